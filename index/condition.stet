@@ -1,0 +1,19 @@
+// The conditions that users build rules from.
+
+// A test of one field of an item. An item that lacks the field fails it.
+pub type Condition<Field: Key + Copy + Owned, Value: Key + Ordered + Copy + Owned> =
+  | equals(Field, Value)
+  | one_of(Field, List<Value>)
+  | at_least(Field, Value)
+  | at_most(Field, Value)
+  | greater_than(Field, Value)
+  | less_than(Field, Value)
+  | between(Field, Value, Value)  // This includes both ends.
+
+pub fn Condition.field(self) -> Field {
+  match self {
+    :equals(field, _) | :one_of(field, _) | :between(field, _, _) => field
+    :at_least(field, _) | :at_most(field, _) => field
+    :greater_than(field, _) | :less_than(field, _) => field
+  }
+}

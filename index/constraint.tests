@@ -1,0 +1,36 @@
+type Axis = x | y
+
+// Returns the digits that the merged conditions allow for x.
+fn allowed(conditions: [Condition<Axis, Int>]) -> List<Int> {
+  constraints = by_field(conditions)
+  List.filled_by(10, digit => digit).filter(digit => constraints[:x].allows(digit))
+}
+
+test "each kind of condition allows what its name says" {
+  expect allowed([:equals(:x, 3)]) == [3]
+  expect allowed([:one_of(:x, [5, 1, 5])]) == [1, 5]
+  expect allowed([:at_least(:x, 7)]) == [7, 8, 9]
+  expect allowed([:at_most(:x, 2)]) == [0, 1, 2]
+  expect allowed([:greater_than(:x, 7)]) == [8, 9]
+  expect allowed([:less_than(:x, 2)]) == [0, 1]
+  expect allowed([:between(:x, 3, 5)]) == [3, 4, 5]
+}
+
+test "conditions on one field all have to hold" {
+  expect allowed([:at_least(:x, 3), :less_than(:x, 5)]) == [3, 4]
+  expect allowed([:one_of(:x, [1, 2, 3]), :one_of(:x, [2, 3, 4])]) == [2, 3]
+  expect allowed([:one_of(:x, [1, 5, 9]), :greater_than(:x, 1)]) == [5, 9]
+  expect allowed([:greater_than(:x, 1), :one_of(:x, [1, 5, 9])]) == [5, 9]
+}
+
+test "impossible conditions allow nothing" {
+  expect allowed([:one_of(:x, [])]) == []
+  expect allowed([:between(:x, 5, 3)]) == []
+  expect allowed([:equals(:x, 1), :equals(:x, 2)]) == []
+  expect allowed([:at_least(:x, 4), :less_than(:x, 4)]) == []
+}
+
+test "conditions on different fields stay apart" {
+  expect allowed([:equals(:x, 1), :equals(:y, 2)]) == [1]
+  expect by_field<Axis, Int>([:equals(:x, 1), :equals(:y, 2), :at_most(:x, 3)]).size == 2
+}
