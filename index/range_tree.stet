@@ -65,6 +65,24 @@ pub fn RangeTree.insert(edit self, take entry: Entry<Value>) {
   self = RangeTree.balanced(replace(edit @node, :leaf([])))
 }
 
+// Removes an entry, if the tree has it. A leaf that this empties is removed too.
+pub fn RangeTree.remove(edit self, entry: Entry<Value>) {
+  match edit @node {
+    :leaf(entries) => if entries.find(entry) is some(at) { _ = entries.remove(at) }
+    :branch(left, pivot, right) => {
+      if entry.precedes(pivot) { left.remove(entry) } else { right.remove(entry) }
+    }
+  }
+
+  self = match take replace(edit @node, :leaf([])) {
+    :branch(left, _, right) if left.is_empty() => right
+    :branch(left, _, right) if right.is_empty() => left
+    node => RangeTree.balanced(node)
+  }
+}
+
+fn RangeTree.is_empty(self) -> Bool { @node is :leaf(entries) and entries.is_empty() }
+
 fn Node.split(entries: [Entry<Value>]) -> Node<Value> {
   require entries.size >= 2
 

@@ -75,3 +75,30 @@ test "a tree stays balanced whatever order its ranges come in" {
 
   expect tree.height <= 9
 }
+
+test "a tree agrees with a list as it grows, shrinks and grows again" {
+  var rng = random.new(u64(each(0..5))), tree = RangeTree<Int>.new(), entries = List<Entry<Int>>()
+  for step in 0..2400 {
+    insert_percent = if 800 <= step < 1800 { 20 } else { 80 }
+    if entries.is_empty() or rng.below(100) < insert_percent {
+      entry = random_entry(edit rng, step)
+      tree.insert(entry)
+      entries.push(entry)
+    } else {
+      tree.remove(entries.swap_remove(rng.below(entries.size)))
+    }
+
+    if step % 50 == 0 { expect_same_as_list(tree, entries) }
+  }
+
+  for entry in entries { tree.remove(entry) }
+  expect tree == RangeTree.new()
+}
+
+test "removing one of many equal ranges leaves the others" {
+  var tree = RangeTree<Int>.new()
+  for slot in 0..200 { tree.insert(between(1, 2, slot)) }
+  for slot in 1..199 { tree.remove(between(1, 2, slot)) }
+  tree.remove(between(1, 3, 0))
+  expect hits_at(tree, 1) == [0, 199]
+}
