@@ -1,0 +1,63 @@
+type Field = rooms | price | floor
+type Index = RuleIndex<Text, Field, Int>
+
+fn answer(index: Index, item: [(Field, Int)]) -> List<Text> {
+  values = Map.of_pairs(item)
+  index.matches(field => values.get(field))
+}
+
+test "an empty index matches nothing" { expect answer(Index.new(), [(:rooms, 1)]) == [] }
+
+test "a rule matches only when all of its conditions hold" {
+  var index = Index.new()
+  index.add("flat", [:equals(:rooms, 2), :at_most(:price, 300), :one_of(:floor, [0, 1])])
+  expect answer(index, [(:rooms, 2), (:price, 300), (:floor, 1)]) == ["flat"]
+  expect answer(index, [(:rooms, 3), (:price, 300), (:floor, 1)]) == []
+  expect answer(index, [(:rooms, 2), (:price, 301), (:floor, 1)]) == []
+  expect answer(index, [(:rooms, 2), (:price, 300), (:floor, 2)]) == []
+}
+
+test "several hits on one field don't make up for a miss on another" {
+  var index = Index.new()
+  index.add("repeats", [:equals(:rooms, 2), :equals(:rooms, 2), :equals(:floor, 0)])
+  index.add("listed twice", [:one_of(:rooms, [2, 2]), :equals(:floor, 0)])
+  expect answer(index, [(:rooms, 2), (:floor, 1)]) == []
+  expect answer(index, [(:rooms, 2), (:floor, 0)]) == ["listed twice", "repeats"]
+}
+
+test "a missing field fails even a condition that every value meets" {
+  var index = Index.new()
+  index.add("any price", [:at_least(:price, Int.min_value())])
+  expect answer(index, [(:rooms, 2)]) == []
+  expect answer(index, [(:price, Int.min_value())]) == ["any price"]
+}
+
+test "an empty rule matches everything, and an impossible one nothing" {
+  var index = Index.new()
+  index.add("all", [])
+  index.add("no choices", [:one_of(:rooms, [])])
+  index.add("backward", [:between(:rooms, 3, 1)])
+  expect answer(index, []) == ["all"]
+  expect answer(index, [(:rooms, 2)]) == ["all"]
+  expect index.size() == 3
+}
+
+test "an id that's in use is refused, and its rule stays" {
+  var index = Index.new()
+  index.add("flat", [:equals(:rooms, 2)])
+  before = copy index
+  expect index.add("flat", [:equals(:rooms, 3)]) fails DuplicateId {}
+  expect index == before and index.has("flat") and not index.has("house")
+}
+
+test "each field that a rule names is read once, and no other" {
+  var index = Index.new(), asked = List<Field>()
+  index.add("a", [:at_least(:price, 1), :at_most(:price, 9)])
+  index.add("b", [:equals(:price, 5)])
+  _ = index.matches(field => {
+    asked.push(field)
+    5
+  })
+
+  expect asked == [:price]
+}
