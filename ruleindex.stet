@@ -19,13 +19,17 @@ pub type Condition<Field: Key + Copy + Owned, Value: Key + Ordered + Copy + Owne
 
 pub type RuleIndex<Id: Key + Ordered + Copy + Owned, Field: Key + Copy + Owned, Value: Key + Ordered + Copy + Owned> {
   slots: Map<Id, Slot>,
-  ids: List<Id>,
+  rules: List<Rule<Id, Field>?>,
+  vacant: List<Slot>,
   // How many fields each rule has. It's a list of its own so that counting reads little memory.
   hits_needed: List<u32>,
   // The rules that have no conditions, and so are never hit.
   unconditional: Set<Slot>,
   fields: Map<Field, FieldIndex<Value>>,
 }
+
+// A rule's constraints are kept by the indexes of these fields.
+type Rule<Id: Copy + Owned, Field: Key + Copy + Owned> { id: Id, fields: List<Field> }
 
 // The index already has a rule with that id.
 pub data DuplicateId {}
@@ -35,7 +39,14 @@ DuplicateId is Shown {
 }
 
 pub fn RuleIndex.new() -> RuleIndex<Id, Field, Value> {
-  RuleIndex { slots: Map(), ids: [], hits_needed: [], unconditional: Set(), fields: Map() }
+  RuleIndex {
+    slots: Map(),
+    rules: [],
+    vacant: [],
+    hits_needed: [],
+    unconditional: Set(),
+    fields: Map(),
+  }
 }
 
 // The number of rules.
@@ -49,14 +60,36 @@ pub fn RuleIndex.add(edit self, id: Id, conditions: [Condition<Field, Value>]) f
   if @slots.has(id) { fail DuplicateId {} }
 
   constraints = constraint.by_field(conditions)
-  slot = u32(@ids.size)
+  slot = @vacant.pop() else { @add_slot() }
   @slots[id] = slot
-  @ids.push(id)
-  @hits_needed.push(u32(constraints.size))
+  @rules[slot] = Rule { id, fields: constraints.keys() }
+  @hits_needed[slot] = u32(constraints.size)
   if constraints.is_empty() { @unconditional.add(slot) }
   for (field, merged) in take constraints.into_list() {
     @fields.get_or_insert_by(field, FieldIndex.new).add(slot, merged)
   }
+}
+
+fn RuleIndex.add_slot(edit self) -> Slot {
+  @rules.push(none)
+  @hits_needed.push(0)
+  u32(@rules.size - 1)
+}
+
+// Removes a rule, and returns whether there was one with that id.
+pub fn RuleIndex.remove(edit self, id: Id) -> ignorable Bool {
+  slot = @slots.swap_remove(id) else return false
+  rule = @rules[slot].take() else panic("an id's slot holds its rule")
+  for field in rule.fields {
+    edit index = @fields[field]
+    index.remove(slot)
+    if index.is_empty() { @fields.swap_remove(field) }
+  }
+
+  @hits_needed[slot] = 0
+  @unconditional.swap_remove(slot)
+  @vacant.push(slot)
+  true
 }
 
 // Returns the ids of the rules that an item satisfies, in ascending order.
@@ -71,7 +104,7 @@ pub fn RuleIndex.matches(self, value_of: fn(Field) -> Value?) -> List<Id> {
 
   var matching = tally.complete_slots(hits, @hits_needed)
   for slot in @unconditional { matching.push(slot) }
-  var ids = matching.map(slot => @ids[slot])
+  var ids = matching.map(slot => @rules[slot]?.id else panic("a vacant slot is never hit"))
   ids.sort()
   ids
 }

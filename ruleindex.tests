@@ -61,3 +61,33 @@ test "each field that a rule names is read once, and no other" {
 
   expect asked == [:price]
 }
+
+test "a removed rule stops matching, and its id can be used again" {
+  var index = Index.new()
+  index.add("flat", [:equals(:rooms, 2)])
+  index.add("twin", [:equals(:rooms, 2)])
+  expect index.remove("flat")
+  expect not index.remove("flat")
+  expect answer(index, [(:rooms, 2)]) == ["twin"]
+
+  index.add("flat", [:equals(:rooms, 3)])
+  expect answer(index, [(:rooms, 2)]) == ["twin"] and answer(index, [(:rooms, 3)]) == ["flat"]
+}
+
+test "a rule that takes over an empty rule's slot doesn't match everything" {
+  var index = Index.new()
+  index.add("all", [])
+  index.remove("all")
+  index.add("cheap", [:at_most(:price, 5)])
+  expect answer(index, []) == []
+}
+
+test "a steady turnover of rules needs no more memory, and leaves no field to read" {
+  var index = Index.new()
+  for n in 0..100 {
+    index.add("rule {n}", [:equals(:rooms, n), :at_least(:price, n), :one_of(:floor, [])])
+    index.remove("rule {n}")
+  }
+
+  expect index.rules.size == 1 and index.fields.is_empty()
+}
