@@ -1,0 +1,126 @@
+// Compares the index, as a user sees it, with testing every rule in turn.
+import random
+import ruleindex { Condition, RuleIndex }
+
+// With so few fields and values, conditions often share them.
+type Field = a | b | c
+type Small = Int where 0 <= it <= 4
+
+type Rule = List<Condition<Field, Small>>
+type Item = Map<Field, Small>
+type Index = RuleIndex<Int, Field, Small>
+
+fn holds(condition: Condition<Field, Small>, item: Item) -> Bool {
+  match condition {
+    :equals(field, wanted) => item.has(field) and item[field] == wanted
+    :one_of(field, choices) => item.has(field) and choices.has(item[field])
+    :at_least(field, low) => item.has(field) and item[field] >= low
+    :at_most(field, high) => item.has(field) and item[field] <= high
+    :greater_than(field, low) => item.has(field) and item[field] > low
+    :less_than(field, high) => item.has(field) and item[field] < high
+    :between(field, low, high) => item.has(field) and low <= item[field] <= high
+  }
+}
+
+// Every item there is, including those that lack fields.
+fn all_items() -> List<Item> {
+  var items: List<Item> = [Map()]
+  for field in Field.all {
+    for item in copy items {
+      for value in 0..=4 {
+        var longer = copy item
+        longer[field] = value
+        items.push(longer)
+      }
+    }
+  }
+
+  items
+}
+
+fn model_answers(rules: Map<Int, Rule>) -> List<List<Int>> {
+  ids = rules.keys().sorted()
+  all_items().map(item => ids.filter(id => rules[id].all(condition => holds(condition, item))))
+}
+
+fn answers(index: Index) -> List<List<Int>> {
+  all_items().map(item => index.matches(field => item.get(field)))
+}
+
+fn index_of(rules: [Rule]) -> Index {
+  var index = Index.new()
+  for id, rule in rules { index.add(id, rule) }
+  index
+}
+
+type Step = add(Small, Rule) | remove(Small)
+
+test "after any adds and removals, the answers are those of testing every rule" (
+  steps: List<Step>,
+) {
+  var index = Index.new(), model = Map<Int, Rule>()
+  for step in steps {
+    match step {
+      :add(id, rule) => if model.has(id) {
+        expect index.add(id, rule) fails ruleindex.DuplicateId {}
+      } else {
+        index.add(id, rule)
+        model[id] = rule
+      }
+      :remove(id) => {
+        expect index.remove(id) == (model.swap_remove(id) is not none)
+      }
+    }
+
+    expect index.size() == model.size
+  }
+
+  expect answers(index) == model_answers(model)
+}
+
+test "insertion order never matters" (rules: List<Rule>, seed: u64) {
+  var ids = List.filled_by(rules.size, id => id), rng = random.new(seed), shuffled = Index.new()
+  rng.shuffle(edit ids)
+  for id in ids { shuffled.add(id, rules[id]) }
+  expect answers(shuffled) == answers(index_of(rules))
+}
+
+test "adding a new rule and removing it restores every answer" (rules: List<Rule>, extra: Rule) {
+  var index = index_of(rules)
+  before = answers(index)
+  index.add(-1, extra)
+  index.remove(-1)
+  expect answers(index) == before
+}
+
+fn random_condition(edit rng: random.Rng) -> Condition<Field, Small> {
+  field = Field.all[rng.below(3)]
+  value: Small = rng.below(5)
+  other: Small = rng.below(5)
+  match rng.below(7) {
+    0 => :equals(field, value)
+    1 => :one_of(field, [value, other])
+    2 => :at_least(field, value)
+    3 => :at_most(field, value)
+    4 => :greater_than(field, value)
+    5 => :less_than(field, value)
+    else => :between(field, value, other)
+  }
+}
+
+// Generated lists are too short to make a range tree split and rotate.
+test "the answers stay right as a thousand rules come and go" {
+  var rng = random.new(1), index = Index.new(), model = Map<Int, Rule>()
+  for step in 1..=6000 {
+    id = rng.below(2000)
+    if model.swap_remove(id) is not none {
+      expect index.remove(id)
+    } else {
+      size = rng.below(5)
+      model[id] = List.filled_by(size, _ => random_condition(edit rng))
+      index.add(id, model[id])
+    }
+
+    if step % 2000 == 0 { expect answers(index) == model_answers(model) }
+  }
+}
