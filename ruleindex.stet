@@ -9,6 +9,7 @@ pub module
 import ./index/condition
 import ./index/constraint
 import ./index/field_index { FieldIndex }
+import ./index/scalar
 import ./index/slot { Slot }
 import ./index/tally
 
@@ -17,6 +18,11 @@ import ./index/tally
 pub type Condition<Field: Key + Copy + Owned, Value: Key + Ordered + Copy + Owned> =
   condition.Condition<Field, Value>
 
+// A Value for items that mix numbers and text. Make one with `Scalar.of_int`, `of_float` or
+// `of_text`. Numbers sort by value, and before all text.
+pub type Scalar = scalar.Scalar
+
+// Rules with ids of type Id, whose conditions compare an item's Fields with Values.
 pub type RuleIndex<Id: Key + Ordered + Copy + Owned, Field: Key + Copy + Owned, Value: Key + Ordered + Copy + Owned> {
   slots: Map<Id, Slot>,
   rules: List<Rule<Id, Field>?>,
