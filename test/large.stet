@@ -1,0 +1,92 @@
+// Checks a large index against testing every rule in turn, and prints how long each takes. Its
+// argument is the number of rules.
+import random
+import ruleindex { Condition, RuleIndex }
+
+const default_rule_count = 100_000
+const item_count = 50
+const value_count = 1_000_000
+
+type Field = source | level | size
+type Rule = List<Condition<Field, Int>>
+type Item = [Int; 3]
+
+// A rule picks one source, two levels, and a range of sizes up to this wide.
+table Workload | sources: Int | levels: Int | widest: Int {
+  narrow       | 100_000      | 100_000     | 20
+  medium       | 100          | 100         | 20_000
+  broad        | 4            | 8           | 1_000_000
+}
+
+fn Workload.rule(self, edit rng: random.Rng) -> Rule {
+  low = rng.below(value_count)
+  [
+    :equals(:source, rng.below(@sources)),
+    :one_of(:level, [rng.below(@levels), rng.below(@levels)]),
+    :between(:size, low, low + rng.below(@widest)),
+  ]
+}
+
+// A random item would seldom match a narrow rule, so each is made from one.
+fn item_for(rule: Rule) -> Item {
+  [:equals(_, source), :one_of(_, levels), :between(_, _, high)] = rule else never
+  [source, levels[0], high]
+}
+
+fn holds(condition: Condition<Field, Int>, item: Item) -> Bool {
+  match condition {
+    :equals(field, value) => item[Int(field)] == value
+    :one_of(field, values) => values.has(item[Int(field)])
+    :between(field, low, high) => low <= item[Int(field)] <= high
+    else => never
+  }
+}
+
+fn scan(rules: [Rule], item: Item) -> List<Int> {
+  var ids = List<Int>()
+  for id, rule in rules {
+    if rule.all(condition => holds(condition, item)) { ids.push(id) }
+  }
+
+  ids
+}
+
+// Runs a step for each number below count, and returns the mean time that one took.
+fn mean_time<E>(count: Int, step: fn(Int) fails E) -> Duration fails E {
+  start = Clock.monotonic()
+  for n in 0..count { step(n) }
+  (Clock.monotonic() - start) / count
+}
+
+fn Workload.run(self, rule_count: Int) {
+  var rng = random.new(1), index = RuleIndex<Int, Field, Int>.new()
+  rules = List.filled_by(rule_count, _ => @rule(edit rng))
+  items = List.filled_by(item_count, _ => item_for(rules[rng.below(rule_count)]))
+
+  var found = List<List<Int>>(), expected = List<List<Int>>()
+  add_time = mean_time(rule_count, id => index.add(id, rules[id]))
+  query_time = mean_time(item_count, n => found.push(index.matches(field => items[n][Int(field)])))
+  scan_time = mean_time(item_count, n => expected.push(scan(rules, items[n])))
+  remove_time = mean_time(rule_count, id => { index.remove(id) })
+  Console.print(
+    "{@name}: query {query_time}, scan {scan_time}, add {add_time}, remove {remove_time}"
+  )
+
+  if found != expected { panic("the index and the scan disagree") }
+  if not index.matches(field => items[0][Int(field)]).is_empty() { panic("a removed rule matched") }
+
+  // The real margin is a hundredfold or more, so a busy machine won't trip this.
+  if self is :narrow and rule_count >= default_rule_count and query_time * 10 > scan_time {
+    panic("a narrow query paid for rules that it missed")
+  }
+}
+
+fn main() {
+  rule_count = if Env.args() is [count] {
+    count.to_int() else panic("give a number of rules")
+  } else {
+    default_rule_count
+  }
+
+  for workload in Workload.all { workload.run(rule_count) }
+}
