@@ -17,3 +17,33 @@ pub fn Condition.field(self) -> Field {
     :greater_than(field, _) | :less_than(field, _) => field
   }
 }
+
+// What each condition means. Only claims use this, so that they share no mistake with the code.
+pub spec fn Condition.accepts(self, value: Value) -> Bool {
+  match self {
+    :equals(_, wanted) => value == wanted
+    :one_of(_, choices) => choices.has(value)
+    :at_least(_, low) => value >= low
+    :at_most(_, high) => value <= high
+    :greater_than(_, low) => value > low
+    :less_than(_, high) => value < high
+    :between(_, low, high) => low <= value <= high
+  }
+}
+
+// Whether any of the conditions is about this field.
+pub spec fn names<Field: Key + Copy + Owned, Value: Key + Ordered + Copy + Owned>(
+  conditions: [Condition<Field, Value>],
+  field: Field,
+) -> Bool {
+  any condition in conditions { condition.field() == field }
+}
+
+// Whether the value meets all of the conditions that are about this field.
+pub spec fn all_accept<Field: Key + Copy + Owned, Value: Key + Ordered + Copy + Owned>(
+  conditions: [Condition<Field, Value>],
+  field: Field,
+  value: Value,
+) -> Bool {
+  every condition in conditions { condition.field() != field or condition.accepts(value) }
+}

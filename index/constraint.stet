@@ -3,7 +3,7 @@
 // A value then hits a rule at most once for each field, which is what lets a count of hits stand
 // for the whole rule. It's also faster: "at least 100" and "at most 110" are both broad, but
 // together they're narrow.
-import ./condition { Condition }
+import ./condition { Condition, all_accept, names }
 import ./range { Range }
 
 pub type Constraint<Value: Key + Ordered + Copy + Owned> = values(Set<Value>) | range(Range<Value>)
@@ -12,8 +12,20 @@ pub type Constraint<Value: Key + Ordered + Copy + Owned> = values(Set<Value>) | 
 pub fn by_field<Field: Key + Copy + Owned, Value: Key + Ordered + Copy + Owned>(
   conditions: [Condition<Field, Value>],
 ) -> Map<Field, Constraint<Value>> {
+  claim every field: Field { result.has(field) == names(conditions, field) }
+  claim every field, merged in result {
+    every value: Value { merged.allows(value) == all_accept(conditions, field, value) }
+  }
+
   var constraints = Map<Field, Constraint<Value>>()
-  for condition in conditions {
+  for at, condition in conditions {
+    invariant every field: Field { constraints.has(field) == names(conditions[..at], field) }
+    invariant every field, merged in constraints {
+      every value: Value {
+        merged.allows(value) == all_accept(conditions[..at], field, value)
+      }
+    }
+
     constraints.get_or_insert(condition.field(), :range(Range {})).narrow(constraint_of(condition))
   }
 
@@ -23,6 +35,8 @@ pub fn by_field<Field: Key + Copy + Owned, Value: Key + Ordered + Copy + Owned>(
 fn constraint_of<Field: Key + Copy + Owned, Value: Key + Ordered + Copy + Owned>(
   condition: Condition<Field, Value>,
 ) -> Constraint<Value> {
+  claim every value: Value { result.allows(value) == condition.accepts(value) }
+
   match condition {
     :equals(_, value) => :values(Set.of([value]))
     :one_of(_, values) => :values(Set.of(values))
@@ -36,6 +50,10 @@ fn constraint_of<Field: Key + Copy + Owned, Value: Key + Ordered + Copy + Owned>
 
 // Keeps only the values that the other constraint allows too.
 fn Constraint.narrow(edit self, take other: Constraint<Value>) {
+  claim every value: Value {
+    @allows(value) == ((old self).allows(value) and (old other).allows(value))
+  }
+
   match edit self {
     :values(values) => values.retain(value => other.allows(value))
     :range(range) => match edit other {

@@ -43,12 +43,20 @@ pub fn Range.ends_after(self, other: Range<Value>) -> Bool {
 
 // Shrinks the range to the values that are also in the other, which may be none.
 pub fn Range.narrow(edit self, other: Range<Value>) {
+  claim every value: Value {
+    @contains(value) == ((old self).contains(value) and other.contains(value))
+  }
+
   if @starts_before(other) { @low = other.low }
   if @ends_after(other) { @high = other.high }
 }
 
 // Grows the range until it covers the other, and any gap between them.
 pub fn Range.widen(edit self, other: Range<Value>) {
+  claim every value: Value {
+    if (old self).contains(value) or other.contains(value) { @contains(value) }
+  }
+
   if other.starts_before(self) { @low = other.low }
   if other.ends_after(self) { @high = other.high }
 }
