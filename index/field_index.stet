@@ -10,41 +10,158 @@ pub type FieldIndex<Value: Key + Ordered + Copy + Owned> {
   posting_lists: Map<Value, Set<Slot>>,
   ranges: RangeTree<Value>,
 }
+  // The posting lists and the ranges hold just what the constraints say.
+  claim every slot: Slot {
+    every value: Value {
+      is_posted(@posting_lists, value, slot)
+        == (@constraints.get(slot) is some(:values(values)) and values.has(value))
+    }
+  }
+  claim every entry: Entry<Value> {
+    @ranges.has(entry)
+      == (@constraints.get(entry.slot) is some(:range(range)) and range == entry.range)
+  }
 
 pub fn FieldIndex.new() -> FieldIndex<Value> {
+  claim result.is_empty()
+
   FieldIndex { constraints: Map(), posting_lists: Map(), ranges: RangeTree.new() }
 }
 
 pub fn FieldIndex.is_empty(self) -> Bool { @constraints.is_empty() }
 
+pub fn FieldIndex.has(self, slot: Slot) -> Bool { @constraints.has(slot) }
+
 // Adds the constraint of a rule that has none on this field yet.
 pub fn FieldIndex.add(edit self, slot: Slot, take constraint: Constraint<Value>) {
+  require not @has(slot)
+  claim @has(slot) and @agrees_except_on(slot, old self)
+  claim every value: Value { @allows(slot, value) == (old constraint).allows(value) }
+
   match constraint {
-    :values(values) => for value in values { @posting_lists.get_or_insert(value, Set()).add(slot) }
+    :values(values) => post(edit @posting_lists, values, slot)
     :range(range) => @ranges.insert(Entry { range, slot })
   }
 
   @constraints[slot] = constraint
 }
 
-// Removes a rule's constraint, if it has one, and any posting list that this empties.
+// Removes a rule's constraint, if it has one.
 pub fn FieldIndex.remove(edit self, slot: Slot) {
+  claim not @has(slot) and @agrees_except_on(slot, old self)
+
   constraint = @constraints.swap_remove(slot) else return
   match take constraint {
-    :values(values) => for value in values {
-      edit slots = @posting_lists[value]
-      slots.swap_remove(slot)
-      if slots.is_empty() { @posting_lists.swap_remove(value) }
-    }
+    :values(values) => unpost(edit @posting_lists, values, slot)
     :range(range) => @ranges.remove(Entry { range, slot })
   }
 }
 
 // Appends the slot of each rule whose constraint allows the value.
 pub fn FieldIndex.collect(self, value: Value, edit hits: List<Slot>) {
+  claim every slot: Slot {
+    hits.count_of(slot) == (old hits).count_of(slot) + Int(@allows(slot, value))
+  } by {
+    counts_range_hit(self, value, slot)
+  }
+
   if @posting_lists.get(value) is some(slots) {
-    for slot in slots { hits.push(slot) }
+    for slot in slots {
+      invariant every other: Slot {
+        hits.count_of(other)
+          == (old hits).count_of(other) + Int(slots.has(other) and not _rest.has(other))
+      }
+
+      hits.push(slot)
+    }
   }
 
   @ranges.collect(value, edit hits)
+}
+
+fn post<Value: Key + Copy + Owned>(
+  edit lists: Map<Value, Set<Slot>>,
+  values: Set<Value>,
+  slot: Slot,
+) {
+  proved require every key: Value { not is_posted(lists, key, slot) }
+  claim every key: Value { is_posted(lists, key, slot) == values.has(key) }
+  claim differ_only_on(slot, lists, old lists)
+
+  for value in values {
+    invariant every key: Value {
+      is_posted(lists, key, slot) == (values.has(key) and not _rest.has(key))
+    }
+
+    invariant differ_only_on(slot, lists, old lists)
+
+    lists.get_or_insert(value, Set()).add(slot)
+  }
+}
+
+// A posting list that this empties is removed too.
+fn unpost<Value: Key + Copy + Owned>(
+  edit lists: Map<Value, Set<Slot>>,
+  values: Set<Value>,
+  slot: Slot,
+) {
+  proved require every key: Value { is_posted(lists, key, slot) == values.has(key) }
+  claim every key: Value { not is_posted(lists, key, slot) }
+  claim differ_only_on(slot, lists, old lists)
+
+  for value in values {
+    invariant every key: Value { is_posted(lists, key, slot) == _rest.has(key) }
+    invariant differ_only_on(slot, lists, old lists)
+
+    edit slots = lists[value]
+    slots.swap_remove(slot)
+    if slots.is_empty() { lists.swap_remove(value) }
+  }
+}
+
+// The claims above are written in terms of these definitions.
+
+pub spec fn FieldIndex.allows(self, slot: Slot, value: Value) -> Bool {
+  @constraints.get(slot) is some(constraint) and constraint.allows(value)
+}
+
+pub spec fn FieldIndex.agrees_except_on(self, changed: Slot, other: FieldIndex<Value>) -> Bool {
+  every slot: Slot {
+    slot == changed or identical(@constraints.get(slot), other.constraints.get(slot))
+  }
+}
+
+spec fn is_posted<Value: Key + Copy + Owned>(
+  lists: Map<Value, Set<Slot>>,
+  value: Value,
+  slot: Slot,
+) -> Bool {
+  lists.get(value) is some(slots) and slots.has(slot)
+}
+
+spec fn differ_only_on<Value: Key + Copy + Owned>(
+  changed: Slot,
+  a: Map<Value, Set<Slot>>,
+  b: Map<Value, Set<Slot>>,
+) -> Bool {
+  every value: Value {
+    every slot: Slot {
+      slot == changed or is_posted(a, value, slot) == is_posted(b, value, slot)
+    }
+  }
+}
+
+proof fn counts_range_hit<Value: Key + Ordered + Copy + Owned>(
+  index: FieldIndex<Value>,
+  value: Value,
+  slot: Slot,
+) {
+  claim index.ranges.hit_count(value, slot)
+    == Int(index.constraints.get(slot) is some(:range(range)) and range.contains(value))
+
+  if index.constraints.get(slot) is some(:range(range)) and range.contains(value) {
+    range_tree.counts_one_hit(index.ranges, value, Entry { range, slot })
+  } else {
+    range_tree.counts_no_hit(index.ranges, value, slot)
+  }
 }

@@ -16,6 +16,9 @@ pub type RangeTree<Value: Ordered + Copy + Owned> {
   hull: Range<Value>,
   height: Size,
 }
+  claim @node.is_ordered()
+  claim @height == @node.height()
+  claim @node.is_covered_by(@hull)
 
 // A branch has a pivot in the middle. The entries that precede it are on the left, and the rest are
 // on the right. The pivot itself may have been removed since it was chosen.
@@ -30,17 +33,37 @@ fn Entry.precedes(self, other: Entry<Value>) -> Bool {
   @slot < other.slot
 }
 
-pub fn RangeTree.new() -> RangeTree<Value> { RangeTree.of(:leaf([])) }
+pub fn RangeTree.new() -> RangeTree<Value> {
+  claim every entry: Entry<Value> { not result.has(entry) }
+
+  RangeTree.of(:leaf([]))
+}
 
 fn RangeTree.of(take node: Node<Value>) -> RangeTree<Value> {
+  proved require node.is_ordered()
+  claim result.node == old node
+
   RangeTree { hull: node.hull(), height: node.height(), node }
 }
 
 // Appends the slot of each range that contains the value.
 pub fn RangeTree.collect(self, value: Value, edit hits: List<Slot>) {
-  if not @hull.contains(value) { return }
+  claim every slot: Slot {
+    hits.count_of(slot) == (old hits).count_of(slot) + @hit_count(value, slot)
+  }
+
+  if not @hull.contains(value) {
+    prove every slot: Slot { @hit_count(value, slot) == 0 } by { counts_no_hit(self, value, slot) }
+    return
+  }
+
   match @node {
-    :leaf(entries) => for entry in entries {
+    :leaf(entries) => for at, entry in entries {
+      invariant every slot: Slot {
+        hits.count_of(slot)
+          == (old hits).count_of(slot) + entries[..at].count(done => done.is_hit(value, slot))
+      }
+
       if entry.range.contains(value) { hits.push(entry.slot) }
     }
     :branch(left, _, right) => {
@@ -52,6 +75,9 @@ pub fn RangeTree.collect(self, value: Value, edit hits: List<Slot>) {
 
 // Adds an entry that the tree doesn't have.
 pub fn RangeTree.insert(edit self, take entry: Entry<Value>) {
+  proved require not @has(entry)
+  claim every other: Entry<Value> { @has(other) == (other == old entry or (old self).has(other)) }
+
   match edit @node {
     :leaf(entries) => {
       entries.insert(entries.partition_point(other => other.precedes(entry)), entry)
@@ -67,6 +93,8 @@ pub fn RangeTree.insert(edit self, take entry: Entry<Value>) {
 
 // Removes an entry, if the tree has it. A leaf that this empties is removed too.
 pub fn RangeTree.remove(edit self, entry: Entry<Value>) {
+  claim every other: Entry<Value> { @has(other) == (other != entry and (old self).has(other)) }
+
   match edit @node {
     :leaf(entries) => if entries.find(entry) is some(at) { _ = entries.remove(at) }
     :branch(left, pivot, right) => {
@@ -85,6 +113,9 @@ fn RangeTree.is_empty(self) -> Bool { @node is :leaf(entries) and entries.is_emp
 
 fn Node.split(entries: [Entry<Value>]) -> Node<Value> {
   require entries.size >= 2
+  proved require is_rising(entries)
+  claim result.is_ordered()
+  claim every entry: Entry<Value> { result.has(entry) == entries.has(entry) }
 
   middle = entries.size / 2
   left = RangeTree.of(:leaf(copy entries[..middle]))
@@ -94,6 +125,9 @@ fn Node.split(entries: [Entry<Value>]) -> Node<Value> {
 
 // Makes a tree of a node, by rotating it if one side has become two levels taller than the other.
 fn RangeTree.balanced(take node: Node<Value>) -> RangeTree<Value> {
+  proved require node.is_ordered()
+  claim result.node.has_same_entries(old node)
+
   tilt = node.tilt()
   if -1 <= tilt <= 1 { return RangeTree.of(node) }
   :branch(left, pivot, right) = take node else never
@@ -107,14 +141,22 @@ fn RangeTree.balanced(take node: Node<Value>) -> RangeTree<Value> {
 }
 
 fn Node.rotated_left(take self) -> RangeTree<Value> {
+  proved require @is_ordered() and @tilt() > 0
+  claim result.node.has_same_entries(old self)
+
   :branch(first, low_pivot, rest) = take self else never
   :branch(second, high_pivot, third) = take rest.node else never
+  prove low_pivot.precedes(high_pivot) by { has_an_entry(second) }
   RangeTree.of(:branch(RangeTree.of(:branch(first, low_pivot, second)), high_pivot, third))
 }
 
 fn Node.rotated_right(take self) -> RangeTree<Value> {
+  proved require @is_ordered() and @tilt() < 0
+  claim result.node.has_same_entries(old self)
+
   :branch(rest, high_pivot, third) = take self else never
   :branch(first, low_pivot, second) = take rest.node else never
+  prove low_pivot.precedes(high_pivot) by { has_an_entry(second) }
   RangeTree.of(:branch(first, low_pivot, RangeTree.of(:branch(second, high_pivot, third))))
 }
 
@@ -130,6 +172,8 @@ fn Node.height(self) -> Size {
 // The smallest range that covers all of the node's. An empty leaf has nothing to skip, so any range
 // will do for it.
 fn Node.hull(self) -> Range<Value> {
+  claim @is_covered_by(result)
+
   match self {
     :leaf(entries) => {
       first = entries.first() else return Range {}
@@ -141,6 +185,106 @@ fn Node.hull(self) -> Range<Value> {
       var hull = left.hull
       hull.widen(right.hull)
       hull
+    }
+  }
+}
+
+// The claims above are written in terms of these definitions.
+
+pub spec fn RangeTree.has(self, entry: Entry<Value>) -> Bool { @node.has(entry) }
+
+spec fn Node.has(self, entry: Entry<Value>) -> Bool {
+  match self {
+    :leaf(entries) => entries.has(entry)
+    :branch(left, _, right) => left.node.has(entry) or right.node.has(entry)
+  }
+}
+
+// How many of a slot's ranges contain the value.
+pub spec fn RangeTree.hit_count(self, value: Value, slot: Slot) -> Int {
+  match @node {
+    :leaf(entries) => entries.count(entry => entry.is_hit(value, slot))
+    :branch(left, _, right) => left.hit_count(value, slot) + right.hit_count(value, slot)
+  }
+}
+
+pub spec fn Entry.is_hit(self, value: Value, slot: Slot) -> Bool {
+  @slot == slot and @range.contains(value)
+}
+
+spec fn Node.has_same_entries(self, other: Node<Value>) -> Bool {
+  every entry: Entry<Value> { @has(entry) == other.has(entry) }
+}
+
+spec fn Node.is_covered_by(self, hull: Range<Value>) -> Bool {
+  every entry: Entry<Value> {
+    every value: Value {
+      if @has(entry) and entry.range.contains(value) { hull.contains(value) }
+    }
+  }
+}
+
+spec fn Node.is_ordered(self) -> Bool {
+  match self {
+    :leaf(entries) => is_rising(entries)
+    :branch(left, pivot, right) => not left.is_empty()
+      and not right.is_empty()
+      and every entry: Entry<Value> {
+        if entry.precedes(pivot) { not right.has(entry) } else { not left.has(entry) }
+      }
+  }
+}
+
+spec fn is_rising<Value: Ordered + Copy + Owned>(entries: [Entry<Value>]) -> Bool {
+  every j in 0..entries.size {
+    every i in 0..j { entries[i].precedes(entries[j]) }
+  }
+}
+
+proof fn has_an_entry<Value: Ordered + Copy + Owned>(tree: RangeTree<Value>) {
+  claim tree.is_empty() or any entry: Entry<Value> { tree.has(entry) }
+
+  if tree.node is :branch(left, _, _) { has_an_entry(left) }
+  if tree.node is :leaf([first, ..]) { prove tree.has(first) }
+}
+
+pub proof fn counts_no_hit<Value: Ordered + Copy + Owned>(
+  tree: RangeTree<Value>,
+  value: Value,
+  slot: Slot,
+) {
+  require every entry: Entry<Value> { not (tree.has(entry) and entry.is_hit(value, slot)) }
+  claim tree.hit_count(value, slot) == 0
+
+  if tree.node is :branch(left, _, right) {
+    counts_no_hit(left, value, slot)
+    counts_no_hit(right, value, slot)
+  }
+}
+
+pub proof fn counts_one_hit<Value: Ordered + Copy + Owned>(
+  tree: RangeTree<Value>,
+  value: Value,
+  hit: Entry<Value>,
+) {
+  require tree.has(hit), hit.range.contains(value)
+  require every entry: Entry<Value> {
+    entry == hit or not (tree.has(entry) and entry.slot == hit.slot)
+  }
+
+  claim tree.hit_count(value, hit.slot) == 1
+
+  if tree.node is :leaf(entries) and entries.find(hit) is some(at) {
+    count_differs_at(entries, at, entry => entry.is_hit(value, hit.slot), _ => false)
+  }
+
+  if tree.node is :branch(left, _, right) {
+    if left.has(hit) {
+      counts_one_hit(left, value, hit)
+      counts_no_hit(right, value, hit.slot)
+    } else {
+      counts_no_hit(left, value, hit.slot)
+      counts_one_hit(right, value, hit)
     }
   }
 }
