@@ -8,7 +8,7 @@ pub module
 
 import ./index/condition
 import ./index/constraint
-import ./index/field_index { FieldIndex }
+import ./index/fields { Fields }
 import ./index/scalar
 import ./index/slot { Slot }
 import ./index/tally
@@ -31,7 +31,7 @@ pub type RuleIndex<Id: Key + Ordered + Copy + Owned, Field: Key + Copy + Owned, 
   hits_needed: List<u32>,
   // The rules that have no conditions, and so are never hit.
   unconditional: Set<Slot>,
-  fields: Map<Field, FieldIndex<Value>>,
+  fields: Fields<Field, Value>,
 }
 
 // A rule's constraints are kept by the indexes of these fields.
@@ -51,7 +51,7 @@ pub fn RuleIndex.new() -> RuleIndex<Id, Field, Value> {
     vacant: [],
     hits_needed: [],
     unconditional: Set(),
-    fields: Map(),
+    fields: Fields.new(),
   }
 }
 
@@ -71,9 +71,7 @@ pub fn RuleIndex.add(edit self, id: Id, conditions: [Condition<Field, Value>]) f
   @rules[slot] = Rule { id, fields: constraints.keys() }
   @hits_needed[slot] = u32(constraints.size)
   if constraints.is_empty() { @unconditional.add(slot) }
-  for (field, merged) in take constraints.into_list() {
-    @fields.get_or_insert_by(field, FieldIndex.new).add(slot, merged)
-  }
+  @fields.add(slot, constraints)
 }
 
 fn RuleIndex.add_slot(edit self) -> Slot {
@@ -86,12 +84,7 @@ fn RuleIndex.add_slot(edit self) -> Slot {
 pub fn RuleIndex.remove(edit self, id: Id) -> ignorable Bool {
   slot = @slots.swap_remove(id) else return false
   rule = @rules[slot].take() else panic("an id's slot holds its rule")
-  for field in rule.fields {
-    edit index = @fields[field]
-    index.remove(slot)
-    if index.is_empty() { @fields.swap_remove(field) }
-  }
-
+  @fields.remove(slot, rule.fields)
   @hits_needed[slot] = 0
   @unconditional.swap_remove(slot)
   @vacant.push(slot)
@@ -103,12 +96,7 @@ pub fn RuleIndex.remove(edit self, id: Id) -> ignorable Bool {
 // value_of returns the item's value for a field, or none if it lacks that field. It's called once
 // for each field that any rule names, in no particular order.
 pub fn RuleIndex.matches(self, value_of: fn(Field) -> Value?) -> List<Id> {
-  var hits = List<Slot>()
-  for field, index in @fields {
-    if value_of(field) is some(value) { index.collect(value, edit hits) }
-  }
-
-  var matching = tally.complete_slots(hits, @hits_needed)
+  var matching = tally.complete_slots(@fields.hits(value_of), @hits_needed)
   for slot in @unconditional { matching.push(slot) }
   var ids = matching.map(slot => @rules[slot]?.id else panic("a vacant slot is never hit"))
   ids.sort()

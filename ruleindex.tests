@@ -89,5 +89,5 @@ test "a steady turnover of rules needs no more memory, and leaves no field to re
     index.remove("rule {n}")
   }
 
-  expect index.rules.size == 1 and index.fields.is_empty()
+  expect index.rules.size == 1 and index.fields == Fields.new()
 }
