@@ -33,6 +33,28 @@ pub type RuleIndex<Id: Key + Ordered + Copy + Owned, Field: Key + Copy + Owned, 
   unconditional: Set<Slot>,
   fields: Fields<Field, Value>,
 }
+  // Each id leads to the one slot that holds its rule.
+  claim every id, slot in @slots { @rule_at(slot) is some(rule) and rule.id == id }
+  claim every slot: Slot {
+    if @rule_at(slot) is some(rule) { @slots.get(rule.id) == slot }
+  }
+  // A vacant slot is empty, and is only listed once.
+  claim every slot in @vacant {
+    slot < @rules.size and @rules[slot] is none and @vacant.count_of(slot) == 1
+  }
+  // The rest of the index agrees with the rules.
+  claim @hits_needed.size == @rules.size
+  claim every slot: Slot { (@hits_needed.get(slot) else 0) == @fields.field_count(slot) }
+  claim every slot: Slot {
+    @unconditional.has(slot) == (@rule_at(slot) is not none and @fields.field_count(slot) == 0)
+  }
+  claim every slot: Slot {
+    if @rule_at(slot) is some(rule) {
+      @fields.are_listed(slot, rule.fields)
+    } else {
+      @fields.are_listed(slot, [])
+    }
+  }
 
 // A rule's constraints are kept by the indexes of these fields.
 type Rule<Id: Copy + Owned, Field: Key + Copy + Owned> { id: Id, fields: List<Field> }
@@ -65,19 +87,17 @@ pub fn RuleIndex.has(self, id: Id) -> Bool { @slots.has(id) }
 pub fn RuleIndex.add(edit self, id: Id, conditions: [Condition<Field, Value>]) fails DuplicateId {
   if @slots.has(id) { fail DuplicateId {} }
 
-  constraints = constraint.by_field(conditions)
-  slot = @vacant.pop() else { @add_slot() }
-  @slots[id] = slot
-  @rules[slot] = Rule { id, fields: constraints.keys() }
-  @hits_needed[slot] = u32(constraints.size)
-  if constraints.is_empty() { @unconditional.add(slot) }
-  @fields.add(slot, constraints)
-}
+  slot = @vacant.pop() else {
+    @rules.push(none)
+    @hits_needed.push(0)
+    u32(@rules.size - 1)
+  }
 
-fn RuleIndex.add_slot(edit self) -> Slot {
-  @rules.push(none)
-  @hits_needed.push(0)
-  u32(@rules.size - 1)
+  named = @fields.add(slot, constraint.by_field(conditions))
+  if named.is_empty() { @unconditional.add(slot) }
+  @hits_needed[slot] = u32(named.size)
+  @rules[slot] = Rule { id, fields: named }
+  @slots[id] = slot
 }
 
 // Removes a rule, and returns whether there was one with that id.
@@ -101,4 +121,10 @@ pub fn RuleIndex.matches(self, value_of: fn(Field) -> Value?) -> List<Id> {
   var ids = matching.map(slot => @rules[slot]?.id else panic("a vacant slot is never hit"))
   ids.sort()
   ids
+}
+
+// The claims above are written in terms of these definitions.
+
+spec fn RuleIndex.rule_at(self, slot: Slot) -> Rule<Id, Field>? {
+  if slot < @rules.size { @rules[slot] } else { none }
 }

@@ -30,11 +30,9 @@ pub fn FieldIndex.new() -> FieldIndex<Value> {
 
 pub fn FieldIndex.is_empty(self) -> Bool { @constraints.is_empty() }
 
-pub fn FieldIndex.has(self, slot: Slot) -> Bool { @constraints.has(slot) }
-
 // Adds the constraint of a rule that has none on this field yet.
 pub fn FieldIndex.add(edit self, slot: Slot, take constraint: Constraint<Value>) {
-  require not @has(slot)
+  proved require not @has(slot)
   claim @has(slot) and @agrees_except_on(slot, old self)
   claim every value: Value { @allows(slot, value) == (old constraint).allows(value) }
 
@@ -120,6 +118,8 @@ fn unpost<Value: Key + Copy + Owned>(
 }
 
 // The claims above are written in terms of these definitions.
+
+pub spec fn FieldIndex.has(self, slot: Slot) -> Bool { @constraints.has(slot) }
 
 pub spec fn FieldIndex.allows(self, slot: Slot, value: Value) -> Bool {
   @constraints.get(slot) is some(constraint) and constraint.allows(value)
