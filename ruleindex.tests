@@ -47,7 +47,10 @@ test "an id that's in use is refused, and its rule stays" {
   index.add("flat", [:equals(:rooms, 2)])
   before = copy index
   expect index.add("flat", [:equals(:rooms, 3)]) fails DuplicateId {}
-  expect index == before and index.has("flat") and not index.has("house")
+  expect index.slots == before.slots and index.fields == before.fields
+  expect index.rules.size == 1 and index.hits_needed == before.hits_needed
+  expect answer(index, [(:rooms, 2)]) == ["flat"] and answer(index, [(:rooms, 3)]) == []
+  expect index.has("flat") and not index.has("house")
 }
 
 test "each field that a rule names is read once, and no other" {

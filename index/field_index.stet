@@ -1,7 +1,7 @@
 // Indexes the constraints that rules put on one field, to find those that allow a value.
 import ./constraint { Constraint }
 import ./range_tree { Entry, RangeTree }
-import ./slot { Slot }
+import ./slot { Slot, push_all }
 
 // A posting list holds the rules that list a value. It's a Set so that a rule can leave a long one
 // in constant time.
@@ -63,17 +63,7 @@ pub fn FieldIndex.collect(self, value: Value, edit hits: List<Slot>) {
     counts_range_hit(self, value, slot)
   }
 
-  if @posting_lists.get(value) is some(slots) {
-    for slot in slots {
-      invariant every other: Slot {
-        hits.count_of(other)
-          == (old hits).count_of(other) + Int(slots.has(other) and not _rest.has(other))
-      }
-
-      hits.push(slot)
-    }
-  }
-
+  if @posting_lists.get(value) is some(slots) { push_all(edit hits, slots) }
   @ranges.collect(value, edit hits)
 }
 
