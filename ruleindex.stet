@@ -6,6 +6,8 @@
 
 pub module
 
+must only panic explicitly
+
 import ./index/condition { all_accept, names }
 import ./index/constraint
 import ./index/fields { Fields }
@@ -109,7 +111,7 @@ pub fn RuleIndex.add(edit self, id: Id, conditions: [Condition<Field, Value>]) f
   slot = @vacant.pop() else {
     @rules.push(none)
     @hits_needed.push(0)
-    u32(@rules.size - 1)
+    u32.of(@rules.size - 1) else panic("the Map of ids fills up before the slots run out")
   }
 
   named = @fields.add(slot, constraint.by_field(conditions))
@@ -163,7 +165,8 @@ fn RuleIndex.matching_slots(self, value_of: fn(Field) -> Value?) -> List<Slot> {
 }
 
 fn RuleIndex.id_at(self, slot: Slot) -> Id {
-  @rules[slot]?.id else panic("a vacant slot is never hit")
+  some(some(rule)) = @rules.get(slot) else panic("only a slot that holds a rule is hit")
+  rule.id
 }
 
 // The claims above are written in terms of these definitions.

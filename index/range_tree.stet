@@ -166,7 +166,8 @@ fn Node.tilt(self) -> Int {
 }
 
 fn Node.height(self) -> Size {
-  if self is :branch(left, _, right) { max(left.height, right.height) + 1 } else { 0 }
+  :branch(left, _, right) = self else return 0
+  Size.of(max(left.height, right.height) + 1) else panic("no tree in memory is that tall")
 }
 
 // The smallest range that covers all of the node's. An empty leaf has nothing to skip, so any range
