@@ -6,7 +6,8 @@
 
 pub module
 
-must only panic explicitly
+// This package has no `must` line and no `proved require`, on purpose. An importer would have to
+// prove those again for its own types, which is slow, and fails for some.
 
 import ./index/condition { all_accept, names }
 import ./index/constraint

@@ -10,6 +10,7 @@ pub type FieldIndex<Value: Key + Ordered + Copy + Owned> {
   posting_lists: Map<Value, Set<Slot>>,
   ranges: RangeTree<Value>,
 }
+  claim @ranges.is_ordered()
   // The posting lists and the ranges hold just what the constraints say.
   claim every slot: Slot {
     every value: Value {
@@ -32,7 +33,7 @@ pub fn FieldIndex.is_empty(self) -> Bool { @constraints.is_empty() }
 
 // Adds the constraint of a rule that has none on this field yet.
 pub fn FieldIndex.add(edit self, slot: Slot, take constraint: Constraint<Value>) {
-  proved require not @has(slot)
+  require not @constraints.has(slot)
   claim @has(slot) and @agrees_except_on(slot, old self)
   claim every value: Value { @allows(slot, value) == (old constraint).allows(value) }
 
@@ -72,13 +73,16 @@ fn post<Value: Key + Copy + Owned>(
   values: Set<Value>,
   slot: Slot,
 ) {
-  proved require every key: Value { not is_posted(lists, key, slot) }
-  claim every key: Value { is_posted(lists, key, slot) == values.has(key) }
+  claim every key: Value {
+    is_posted(lists, key, slot) == (is_posted(old lists, key, slot) or values.has(key))
+  }
+
   claim differ_only_on(slot, lists, old lists)
 
   for value in values {
     invariant every key: Value {
-      is_posted(lists, key, slot) == (values.has(key) and not _rest.has(key))
+      is_posted(lists, key, slot)
+        == (is_posted(old lists, key, slot) or (values.has(key) and not _rest.has(key)))
     }
 
     invariant differ_only_on(slot, lists, old lists)
@@ -93,12 +97,18 @@ fn unpost<Value: Key + Copy + Owned>(
   values: Set<Value>,
   slot: Slot,
 ) {
-  proved require every key: Value { is_posted(lists, key, slot) == values.has(key) }
-  claim every key: Value { not is_posted(lists, key, slot) }
+  claim every key: Value {
+    is_posted(lists, key, slot) == (is_posted(old lists, key, slot) and not values.has(key))
+  }
+
   claim differ_only_on(slot, lists, old lists)
 
   for value in values {
-    invariant every key: Value { is_posted(lists, key, slot) == _rest.has(key) }
+    invariant every key: Value {
+      is_posted(lists, key, slot)
+        == (is_posted(old lists, key, slot) and (_rest.has(key) or not values.has(key)))
+    }
+
     invariant differ_only_on(slot, lists, old lists)
 
     edit slots = lists[value]

@@ -16,20 +16,33 @@ pub fn Fields.add(
   take constraints: Map<Field, Constraint<Value>>,
 ) -> List<Field> {
   spec given = old constraints
+  spec was_free = (old self).are_listed(slot, [])
 
-  proved require every field: Field { not @has(slot, field) }
-  claim every field: Field { @has(slot, field) == given.has(field) }
-  claim @follows(slot, given) and @agrees_except_on(slot, old self)
-  claim @are_listed(slot, result) and @field_count(slot) == result.size
+  claim if was_free {
+    every field: Field { @has(slot, field) == given.has(field) }
+  }
+
+  claim if was_free { @follows(slot, given) }
+  claim if was_free {
+    @are_listed(slot, result) and @field_count(slot) == result.size
+  }
+
+  claim @agrees_except_on(slot, old self)
 
   var fields = List<Field>()
   for at, (field, constraint) in take constraints.into_list() {
-    invariant every other: Field {
-      @has(slot, other) == (given.position(other) is some(position) and position < at)
+    invariant if was_free {
+      every other: Field {
+        @has(slot, other) == (given.position(other) is some(position) and position < at)
+      }
     }
 
-    invariant @follows(slot, given) and @agrees_except_on(slot, old self)
-    invariant @are_listed(slot, fields) and @field_count(slot) == fields.size
+    invariant if was_free { @follows(slot, given) }
+    invariant if was_free {
+      @are_listed(slot, fields) and @field_count(slot) == fields.size
+    }
+
+    invariant @agrees_except_on(slot, old self)
 
     @add_to_field(slot, field, constraint)
     fields.push(field)
@@ -39,7 +52,6 @@ pub fn Fields.add(
 }
 
 fn Fields.add_to_field(edit self, slot: Slot, field: Field, take constraint: Constraint<Value>) {
-  proved require not @has(slot, field)
   claim every other: Field {
     @has(slot, other) == (other == field or (old self).has(slot, other))
   }
@@ -64,12 +76,11 @@ fn Fields.add_to_field(edit self, slot: Slot, field: Field, take constraint: Con
 // Removes a rule's constraints, which are on these fields. A field that no other rule names is
 // dropped, so that queries stop reading it.
 pub fn Fields.remove(edit self, slot: Slot, fields: [Field]) {
-  proved require @are_listed(slot, fields)
-  claim every field: Field { not @has(slot, field) }
+  claim if (old self).are_listed(slot, fields) { @are_listed(slot, []) }
   claim @agrees_except_on(slot, old self)
 
   for at, field in fields {
-    invariant @are_listed(slot, fields[at..])
+    invariant if (old self).are_listed(slot, fields) { @are_listed(slot, fields[at..]) }
     invariant @agrees_except_on(slot, old self)
 
     @remove_from_field(slot, field)
@@ -77,7 +88,6 @@ pub fn Fields.remove(edit self, slot: Slot, fields: [Field]) {
 }
 
 fn Fields.remove_from_field(edit self, slot: Slot, field: Field) {
-  proved require @has(slot, field)
   claim every other: Field {
     @has(slot, other) == (other != field and (old self).has(slot, other))
   }

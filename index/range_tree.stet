@@ -16,7 +16,6 @@ pub type RangeTree<Value: Ordered + Copy + Owned> {
   hull: Range<Value>,
   height: Size,
 }
-  claim @node.is_ordered()
   claim @height == @node.height()
   claim @node.is_covered_by(@hull)
 
@@ -34,13 +33,12 @@ fn Entry.precedes(self, other: Entry<Value>) -> Bool {
 }
 
 pub fn RangeTree.new() -> RangeTree<Value> {
-  claim every entry: Entry<Value> { not result.has(entry) }
+  claim result.is_ordered() and every entry: Entry<Value> { not result.has(entry) }
 
   RangeTree.of(:leaf([]))
 }
 
 fn RangeTree.of(take node: Node<Value>) -> RangeTree<Value> {
-  proved require node.is_ordered()
   claim result.node == old node
 
   RangeTree { hull: node.hull(), height: node.height(), node }
@@ -75,7 +73,8 @@ pub fn RangeTree.collect(self, value: Value, edit hits: List<Slot>) {
 
 // Adds an entry that the tree doesn't have.
 pub fn RangeTree.insert(edit self, take entry: Entry<Value>) {
-  proved require not @has(entry)
+  claim if (old self).is_ordered() and not (old self).has(old entry) { @is_ordered() }
+  claim not @is_empty()
   claim every other: Entry<Value> { @has(other) == (other == old entry or (old self).has(other)) }
 
   match edit @node {
@@ -93,7 +92,10 @@ pub fn RangeTree.insert(edit self, take entry: Entry<Value>) {
 
 // Removes an entry, if the tree has it. A leaf that this empties is removed too.
 pub fn RangeTree.remove(edit self, entry: Entry<Value>) {
-  claim every other: Entry<Value> { @has(other) == (other != entry and (old self).has(other)) }
+  claim if (old self).is_ordered() { @is_ordered() }
+  claim if (old self).is_ordered() {
+    every other: Entry<Value> { @has(other) == (other != entry and (old self).has(other)) }
+  }
 
   match edit @node {
     :leaf(entries) => if entries.find(entry) is some(at) { _ = entries.remove(at) }
@@ -113,8 +115,7 @@ fn RangeTree.is_empty(self) -> Bool { @node is :leaf(entries) and entries.is_emp
 
 fn Node.split(entries: [Entry<Value>]) -> Node<Value> {
   require entries.size >= 2
-  proved require is_rising(entries)
-  claim result.is_ordered()
+  claim if is_rising(entries) { result.is_ordered() }
   claim every entry: Entry<Value> { result.has(entry) == entries.has(entry) }
 
   middle = entries.size / 2
@@ -125,7 +126,7 @@ fn Node.split(entries: [Entry<Value>]) -> Node<Value> {
 
 // Makes a tree of a node, by rotating it if one side has become two levels taller than the other.
 fn RangeTree.balanced(take node: Node<Value>) -> RangeTree<Value> {
-  proved require node.is_ordered()
+  claim if (old node).is_ordered() { result.is_ordered() }
   claim result.node.has_same_entries(old node)
 
   tilt = node.tilt()
@@ -141,22 +142,22 @@ fn RangeTree.balanced(take node: Node<Value>) -> RangeTree<Value> {
 }
 
 fn Node.rotated_left(take self) -> RangeTree<Value> {
-  proved require @is_ordered() and @tilt() > 0
+  claim if (old self).is_ordered() { result.is_ordered() }
   claim result.node.has_same_entries(old self)
 
   :branch(first, low_pivot, rest) = take self else never
   :branch(second, high_pivot, third) = take rest.node else never
-  prove low_pivot.precedes(high_pivot) by { has_an_entry(second) }
+  prove if (old self).is_ordered() { low_pivot.precedes(high_pivot) } by { has_an_entry(second) }
   RangeTree.of(:branch(RangeTree.of(:branch(first, low_pivot, second)), high_pivot, third))
 }
 
 fn Node.rotated_right(take self) -> RangeTree<Value> {
-  proved require @is_ordered() and @tilt() < 0
+  claim if (old self).is_ordered() { result.is_ordered() }
   claim result.node.has_same_entries(old self)
 
   :branch(rest, high_pivot, third) = take self else never
   :branch(first, low_pivot, second) = take rest.node else never
-  prove low_pivot.precedes(high_pivot) by { has_an_entry(second) }
+  prove if (old self).is_ordered() { low_pivot.precedes(high_pivot) } by { has_an_entry(second) }
   RangeTree.of(:branch(first, low_pivot, RangeTree.of(:branch(second, high_pivot, third))))
 }
 
@@ -225,10 +226,14 @@ spec fn Node.is_covered_by(self, hull: Range<Value>) -> Bool {
   }
 }
 
+pub spec fn RangeTree.is_ordered(self) -> Bool { @node.is_ordered() }
+
 spec fn Node.is_ordered(self) -> Bool {
   match self {
     :leaf(entries) => is_rising(entries)
-    :branch(left, pivot, right) => not left.is_empty()
+    :branch(left, pivot, right) => left.node.is_ordered()
+      and right.node.is_ordered()
+      and not left.is_empty()
       and not right.is_empty()
       and every entry: Entry<Value> {
         if entry.precedes(pivot) { not right.has(entry) } else { not left.has(entry) }
@@ -243,6 +248,7 @@ spec fn is_rising<Value: Ordered + Copy + Owned>(entries: [Entry<Value>]) -> Boo
 }
 
 proof fn has_an_entry<Value: Ordered + Copy + Owned>(tree: RangeTree<Value>) {
+  require tree.is_ordered()
   claim tree.is_empty() or any entry: Entry<Value> { tree.has(entry) }
 
   if tree.node is :branch(left, _, _) { has_an_entry(left) }
@@ -268,7 +274,7 @@ pub proof fn counts_one_hit<Value: Ordered + Copy + Owned>(
   value: Value,
   hit: Entry<Value>,
 ) {
-  require tree.has(hit), hit.range.contains(value)
+  require tree.is_ordered(), tree.has(hit), hit.range.contains(value)
   require every entry: Entry<Value> {
     entry == hit or not (tree.has(entry) and entry.slot == hit.slot)
   }

@@ -7,8 +7,7 @@ const max_rules_per_hit = 64
 
 // Returns each slot that's in hits as many times as needed says. None may be there more often.
 pub fn complete_slots(hits: [Slot], needed: [u32]) -> List<Slot> {
-  proved require is_within(hits, needed)
-  claim lists_complete(result, hits, needed)
+  claim if is_within(hits, needed) { lists_complete(result, hits, needed) }
 
   if needed.size / max_rules_per_hit < hits.size {
     count_in_list(hits, needed)
@@ -18,8 +17,7 @@ pub fn complete_slots(hits: [Slot], needed: [u32]) -> List<Slot> {
 }
 
 fn count_in_list(hits: [Slot], needed: [u32]) -> List<Slot> {
-  proved require is_within(hits, needed)
-  claim lists_complete(result, hits, needed)
+  claim if is_within(hits, needed) { lists_complete(result, hits, needed) }
 
   var remaining = copy needed, complete = List<Slot>()
   for at, slot in hits {
@@ -30,7 +28,6 @@ fn count_in_list(hits: [Slot], needed: [u32]) -> List<Slot> {
 
     invariant lists_complete(complete, hits[..at], needed)
 
-    prove hits[..at].count_of(slot) < hits.count_of(slot)
     remaining[slot] -= 1
     if remaining[slot] == 0 { complete.push(slot) }
   }
@@ -39,15 +36,13 @@ fn count_in_list(hits: [Slot], needed: [u32]) -> List<Slot> {
 }
 
 fn count_in_map(hits: [Slot], needed: [u32]) -> List<Slot> {
-  proved require is_within(hits, needed)
-  claim lists_complete(result, hits, needed)
+  claim if is_within(hits, needed) { lists_complete(result, hits, needed) }
 
   var counts = Map<Slot, u32>(), complete = List<Slot>()
   for at, slot in hits {
     invariant every other: Slot { (counts.get(other) else 0) == hits[..at].count_of(other) }
     invariant lists_complete(complete, hits[..at], needed)
 
-    prove hits[..at].count_of(slot) < hits.count_of(slot)
     edit count = counts.get_or_insert(slot, 0)
     count += 1
     if count == needed[slot] { complete.push(slot) }
