@@ -13,5 +13,5 @@
 6. A query doesn't pay for the rules whose conditions it misses.
 
 ## Other rules
-- Matches come in the order of their ids.
 - A rule that nothing can satisfy is accepted, and never matches.
+- A removed rule's room in the index is reused by a later rule, and isn't all given back.

@@ -1,3 +1,80 @@
 # ruleindex
+A Stet package for reverse search: it stores many rules, and finds those that an item satisfies, without testing each one. A property site can find the saved searches that a new listing meets, and a log router the alerts that an event triggers.
 
-An index of many rules, which finds those that an item satisfies. SPEC.md describes it.
+Add it to your project with `stet add PATH/TO/THIS/FOLDER local/ruleindex`.
+
+```stet
+import local/ruleindex { RuleIndex, Scalar }
+
+fn main() {
+  // The types are those of your rule ids, your field keys and your values.
+  var alerts = RuleIndex<Text, Text, Scalar>.new()
+  alerts.add("archive", [])
+  alerts.add("slow", [:greater_than("seconds", Scalar.of_int(2))])
+  alerts.add("shop is down", [
+    :equals("service", Scalar.of_text("shop")),
+    :between("status", Scalar.of_int(500), Scalar.of_int(599)),
+  ])
+
+  var event = Map<Text, Scalar>()
+  event["service"] = Scalar.of_text("shop")
+  event["status"] = Scalar.of_int(503)
+  triggered = alerts.matches(field => event.get(field))
+  Console.print(triggered.join(", "))  // archive, shop is down
+}
+```
+
+demo/main.stet is a property site whose items are records. Try it with `stet build demo/main.stet -o tmp/demo && tmp/demo`.
+
+## Calls
+| Call | What it does |
+|-|-|
+| `add(id, conditions)` | Adds a rule. If the id is in use, it fails with `DuplicateId` and changes nothing. |
+| `remove(id)` | Removes a rule, and returns whether there was one. |
+| `matches(value_of)` | Returns the ids of the rules that an item satisfies, in ascending order. |
+| `has(id)`, `size()` | Say whether a rule is there, and how many are. |
+
+`value_of` returns the item's value for a field, or `none` if the item lacks it. It's called once for each field that any rule names, in no particular order. It can't fail, so parse the item first.
+
+## Conditions
+| Condition | The item's value is |
+|-|-|
+| `:equals(field, x)` | x |
+| `:one_of(field, [x, y])` | in the list |
+| `:at_least(field, x)`, `:greater_than(field, x)` | ≥ x, > x |
+| `:at_most(field, x)`, `:less_than(field, x)` | ≤ x, < x |
+| `:between(field, x, y)` | ≥ x and ≤ y |
+
+All of a rule's conditions must hold, and several may be on one field, so a half-open range is an `:at_least` and a `:less_than`. A missing field fails its conditions, and an empty rule matches everything.
+
+## Types
+A field key can be anything that can key a Map. Ids and values have to be ordered too, as Int, Text, a Decimal, a tuple or an `Ordered` record is.
+
+One index has one type of value. For floats, or to mix numbers and text, use `Scalar`, with `of_int`, `of_float` and `of_text`.
+- Ints and floats compare exactly, so 3 equals 3.0. `of_float` returns `none` for NaN.
+- Text compares by its bytes, and is greater than every number. So if a field may hold either, give its numeric ranges an upper end.
+
+## How it works, and what it costs
+A rule's conditions on each field are merged into one set of values or one range. Each field has a posting list for every listed value, and a balanced interval tree of the ranges. A query counts the hits for each rule, and returns the rules that were hit on all of their fields. Removal takes a rule out at once, so nothing is ever rebuilt.
+
+A query pays for a lookup in each field that's in use, and then for each hit. These times are for a million rules of three conditions each, from test/large.stet:
+
+| The share of conditions that an item hits | Query | Testing every rule |
+|-|-:|-:|
+| About 1 in 70,000 | 0.005 ms | 9 ms |
+| About 1 in 70 | 1.2 ms | 12 ms |
+| About 1 in 4 | 22 ms | 16 ms |
+
+So the index doesn't help if most conditions are broad. Adding or removing a rule takes about 3 µs.
+
+## What's proved, and what's tested
+These are proved of every call that returns, for any rules, any item and any history of adds and removals:
+- The answer has exactly the rules that testing each in turn would find, each once and in order.
+- A missing field fails its conditions, and an empty rule matches everything.
+- Two indexes that hold the same rules give the same answers, so insertion order never matters.
+- Adding a new rule and then removing it restores every answer.
+- `add` only refuses an id that's in use, and neither `add` nor `remove` changes another rule.
+
+The proofs are checked for Text ids, Text fields and Scalar values (proved.stet). Other types run the same code, and tests compare an index of Ints with a plain scan.
+
+These are only tested: that Scalar orders numbers as it should, that the tree stays balanced, that a narrow query is fast, and that removal leaves nothing behind. It isn't proved that no call panics: some internal lookups and counts are checked at run time.
