@@ -81,7 +81,6 @@ pub fn Fields.remove(edit self, slot: Slot, fields: [Field]) {
 
   for at, field in fields {
     invariant if (old self).are_listed(slot, fields) { @are_listed(slot, fields[at..]) }
-    invariant @agrees_except_on(slot, old self)
 
     @remove_from_field(slot, field)
   }

@@ -7,12 +7,5 @@ pub fn push_all(edit list: List<Slot>, slots: Set<Slot>) {
     list.count_of(slot) == (old list).count_of(slot) + Int(slots.has(slot))
   }
 
-  for slot in slots {
-    invariant every other: Slot {
-      list.count_of(other)
-        == (old list).count_of(other) + Int(slots.has(other) and not _rest.has(other))
-    }
-
-    list.push(slot)
-  }
+  for slot in slots { list.push(slot) }
 }

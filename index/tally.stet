@@ -21,11 +21,11 @@ fn count_in_list(hits: [Slot], needed: [u32]) -> List<Slot> {
 
   var remaining = copy needed, complete = List<Slot>()
   for at, slot in hits {
-    invariant remaining.size == needed.size
     invariant every other: Slot {
       other >= needed.size or remaining[other] == needed[other] - hits[..at].count_of(other)
     }
 
+    // The answer is already right for the hits so far.
     invariant lists_complete(complete, hits[..at], needed)
 
     remaining[slot] -= 1
