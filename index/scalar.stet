@@ -1,29 +1,63 @@
 // A value type for items that mix numbers and text. An index has one type for all of its values,
 // and a variant can't be ordered, so this is a record whose fields sort in the right way.
 
-// A number is split into the part that an Int can hold and the rest, so that Ints and floats
-// compare exactly, even above 2^53.
-pub type Scalar { is_text: Bool = false, whole: Int = 0, rank_of_rest: Int = 0, text: Text = "" }
+// high and low are the halves of one 128-bit key, so that most Scalars own no memory, and compare
+// in a step or two.
+//
+// - A number's key is a zero byte, the rank of the nearest float, and how far the number is from
+//   that float. So Ints and floats compare exactly, even above 2^53.
+// - A text's key is its first 15 bytes and its size, plus enough to put it after every number. Only
+//   a longer text is stored as well.
+pub type Scalar { high: u64, low: u64, long_text: Text = "" }
 
 Scalar is Ordered
 
-pub fn Scalar.of_text(take text: Text) -> Scalar { Scalar { is_text: true, text } }
+const max_short_size = 15
+const sign_bit: u64 = 1 << 63
 
-pub fn Scalar.of_int(number: Int) -> Scalar { Scalar { whole: number } }
+// The least key that isn't a number's. Adding it can't overflow, as no byte of UTF-8 is over 0xf4.
+const first_text_key: u64 = 1 << 56
+
+// No Int is further than this from the nearest float.
+const max_rounding_error = 512
+
+pub fn Scalar.of_text(text: Str) -> Scalar {
+  high = word_at(text.bytes, 0) + first_text_key
+  low = word_at(text.bytes, 8)
+  if text.size <= max_short_size { return Scalar { high, low: low | u64(text.size) } }
+  Scalar { high, low: low | 0xff, long_text: text }
+}
+
+// The eight bytes that start here, in big-endian order and padded with zeros.
+inline fn word_at(bytes: [u8], start: Size) -> u64 {
+  if bytes.be64(start) is some(word) { return word }
+
+  var word: u64 = 0
+  for at in start..bytes.size { word |= u64(bytes[at]) << (56 - 8 * (at - start)) }
+  word
+}
+
+pub fn Scalar.of_int(number: Int) -> Scalar {
+  nearest = F64(number)
+
+  // The greatest Ints round up to 2^63, which isn't one.
+  error = if nearest.to_int() is some(whole) {
+    number - whole
+  } else {
+    number - Int.max_value() - 1
+  }
+
+  Scalar.near(nearest, error)
+}
 
 // Returns none for NaN, which has no place in the order. So in an item, NaN is a missing field.
 pub fn Scalar.of_float(number: F64) -> Scalar? {
-  if number.is_nan() { return none }
-  if number.to_int() is some(whole) {
-    return Scalar { whole, rank_of_rest: rank(number - F64(whole)) }
-  }
-
-  nearest = if number > 0.0 { Int.max_value() } else { Int.min_value() }
-  Scalar { whole: nearest, rank_of_rest: rank(number) }
+  if number.is_nan() { none } else { Scalar.near(number, 0) }
 }
 
-// An Int that sorts as the float does, and can be a key. Both zeros get the same one.
-fn rank(number: F64) -> Int {
-  magnitude = Int(number.bits() & 0x7fff_ffff_ffff_ffff)
-  if number < 0.0 { -magnitude } else { magnitude }
+fn Scalar.near(number: F64, error: Int) -> Scalar {
+  // This sorts as the float does, and is the same for both zeros.
+  magnitude = number.bits() & ~sign_bit
+  rank = if number < 0.0 { sign_bit - magnitude } else { sign_bit + magnitude }
+  Scalar { high: rank >> 8, low: ((rank & 0xff) << 56) | u64(error + max_rounding_error) }
 }

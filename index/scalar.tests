@@ -34,3 +34,31 @@ test "floats compare as they did" (a: F64, b: F64) {
   if a.is_nan() or b.is_nan() { return }
   expect (float(a) < float(b)) == (a < b) and (float(a) == float(b)) == (a == b)
 }
+
+test "Ints compare as they did, even where they round to one float" (a: Int, step: i16) {
+  b = a.checked_add(step) else return
+  expect (Scalar.of_int(a) < Scalar.of_int(b)) == (a < b)
+  expect (Scalar.of_int(a) == Scalar.of_int(b)) == (a == b)
+}
+
+test "the least and the greatest Ints stay in order" {
+  first = each(Int.min_value(), -(1 << 53) - 1500, (1 << 53) - 1500, Int.max_value() - 3000)
+  for n in first..first + 3000 { expect Scalar.of_int(n) < Scalar.of_int(n + 1) }
+}
+
+test "texts compare as they did, on either side of the size that fits in a key" (a: Text, b: Text) {
+  prefix = "x".repeat(each(0, 7, 13, 14, 15, 16))
+  (first, second) = (Scalar.of_text(prefix + a), Scalar.of_text(prefix + b))
+  expect (first < second) == (a < b) and (first == second) == (a == b)
+}
+
+test "a zero byte isn't mistaken for the end of a text" {
+  rising = List.filled_by(20, size => Scalar.of_text("\u{0}".repeat(size)))
+  for at in 1..rising.size { expect rising[at - 1] < rising[at] }
+  expect rising[19] < Scalar.of_text("\u{10ffff}".repeat(each(1..6)))
+}
+
+test "of_text can still be passed as a function" {
+  names: List<Text> = ["York"]
+  expect names.map(Scalar.of_text) == [Scalar.of_text("York")]
+}
