@@ -1,0 +1,45 @@
+import random
+
+test "an id in use is refused, and one that was removed gets a new slot" {
+  var ids = Ids<Text>.new()
+  expect ids.add("a", _ => 7) and not ids.add("a", _ => 8)
+  expect ids.remove("a") == Entry { slot: 0, tag: 7 }
+  expect ids.remove("a") is none and ids.remove("b") is none and not ids.has("a")
+  expect ids.add("a", slot => slot + 8) and ids.has("a") and ids.size == 1
+  expect ids.remove("a") == Entry { slot: 1, tag: 9 }
+}
+
+test "an item's place is the number of old items before it" (a: List<u8>, b: List<u8>, last: u8) {
+  (olds, news) = (a.sorted(), (b + [last]).sorted())
+  places = merge_places(olds.size, news.size, (at, n) => olds[at] < news[n])
+  expect places == news.map(item => u32(olds.count(other => other < item)))
+  expect merged(olds, news) == (olds + news).sorted()
+}
+
+test "any slots' ids come out in order, as ids come, go and are renumbered" {
+  var rng = random.new(u64(each(0..5))), ids = Ids<Text>.new()
+  var by_slot = List<Text?>()
+  for step in 1..=3000 {
+    id = "{rng.below(1500)}"
+    if ids.remove(id) is some(entry) {
+      expect by_slot[entry.slot].take() == id
+    } else {
+      expect ids.add(id, _ => 0)
+      by_slot.push(id)
+    }
+
+    if step % 25 != 0 { continue }
+    used = List.filled_by(by_slot.size, slot => u32(slot)).filter(slot => by_slot[slot] is not none)
+    spacing = 1 + rng.below(40)
+    chosen = used.filter(_ => rng.below(spacing) == 0)
+    expect ids.in_order(chosen) == chosen.filter_map(slot => by_slot[slot]).sorted()
+
+    if rng.below(20) == 0 {
+      var kept = List.filled(bitmap.size_for(u32(by_slot.size)), u64(0))
+      for slot in used { kept[bitmap.word_of(slot)] |= bitmap.bit_of(slot) }
+      ids.renumber(Renumbering.new(kept))
+      by_slot.retain(held => held is not none)
+      expect ids.entries.size == by_slot.size and ids.slot_count() == ids.size
+    }
+  }
+}
