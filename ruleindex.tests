@@ -1,3 +1,5 @@
+import bytes
+
 type Field = rooms | price | floor
 type Index = RuleIndex<Text, Field, Int>
 
@@ -47,8 +49,7 @@ test "an id that's in use is refused, and its rule stays" {
   index.add("flat", [:equals(:rooms, 2)])
   before = copy index
   expect index.add("flat", [:equals(:rooms, 3)]) fails DuplicateId {}
-  expect index.slots == before.slots and index.fields == before.fields
-  expect index.rules.size == 1 and index.hits_needed == before.hits_needed
+  expect index.ids == before.ids and index.fields == before.fields
   expect answer(index, [(:rooms, 2)]) == ["flat"] and answer(index, [(:rooms, 3)]) == []
   expect index.has("flat") and not index.has("house")
 }
@@ -79,18 +80,32 @@ test "a removed rule stops matching, and its id can be used again" {
 
 test "a rule that takes over an empty rule's slot doesn't match everything" {
   var index = Index.new()
-  index.add("all", [])
-  index.remove("all")
+  for _ in 0..each(1, min_removed_slots) {
+    index.add("all", [])
+    index.remove("all")
+  }
+
   index.add("cheap", [:at_most(:price, 5)])
   expect answer(index, []) == []
 }
 
 test "a steady turnover of rules needs no more memory, and leaves no field to read" {
-  var index = Index.new()
-  for n in 0..100 {
+  var index = Index.new(), earlier = Index.new()
+  for n in 0..3 * min_removed_slots {
+    if n == min_removed_slots { earlier = index }
     index.add("rule {n}", [:equals(:rooms, n), :at_least(:price, n), :one_of(:floor, [])])
     index.remove("rule {n}")
+    expect index.ids.slot_count() < min_removed_slots
+    expect index.matches(_ => panic("a field was read")) == []
   }
 
-  expect index.rules.size == 1 and index.fields == Fields.new()
+  expect index.ids == Ids.new()
+  expect bytes.memory_size(index.fields) == bytes.memory_size(earlier.fields)
+}
+
+test "conditions on different fields stay apart" {
+  var index = Index.new()
+  index.add("flat", [:equals(:rooms, 1), :equals(:floor, 2), :at_most(:rooms, 3)])
+  expect answer(index, [(:rooms, 1), (:floor, 2)]) == ["flat"]
+  expect answer(index, [(:rooms, 2), (:floor, 2)]) == []
 }

@@ -30,20 +30,3 @@ pub spec fn Condition.accepts(self, value: Value) -> Bool {
     :between(_, low, high) => low <= value <= high
   }
 }
-
-// Whether any of the conditions is about this field.
-pub spec fn names<Field: Key + Copy + Owned, Value: Key + Ordered + Copy + Owned>(
-  conditions: [Condition<Field, Value>],
-  field: Field,
-) -> Bool {
-  any condition in conditions { condition.field() == field }
-}
-
-// Whether the value meets all of the conditions that are about this field.
-pub spec fn all_accept<Field: Key + Copy + Owned, Value: Key + Ordered + Copy + Owned>(
-  conditions: [Condition<Field, Value>],
-  field: Field,
-  value: Value,
-) -> Bool {
-  every condition in conditions { condition.field() != field or condition.accepts(value) }
-}

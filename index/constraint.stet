@@ -3,36 +3,12 @@
 // A value then hits a rule at most once for each field, which is what lets a count of hits stand
 // for the whole rule. It's also faster: "at least 100" and "at most 110" are both broad, but
 // together they're narrow.
-import ./condition { Condition, all_accept, names }
+import ./condition { Condition }
 import ./range { Range }
 
 pub type Constraint<Value: Key + Ordered + Copy + Owned> = values(Set<Value>) | range(Range<Value>)
 
-// Returns a constraint for each field that the conditions name.
-pub fn by_field<Field: Key + Copy + Owned, Value: Key + Ordered + Copy + Owned>(
-  conditions: [Condition<Field, Value>],
-) -> Map<Field, Constraint<Value>> {
-  claim every field: Field { result.has(field) == names(conditions, field) }
-  claim every field, merged in result {
-    every value: Value { merged.allows(value) == all_accept(conditions, field, value) }
-  }
-
-  var constraints = Map<Field, Constraint<Value>>()
-  for at, condition in conditions {
-    invariant every field: Field { constraints.has(field) == names(conditions[..at], field) }
-    invariant every field, merged in constraints {
-      every value: Value {
-        merged.allows(value) == all_accept(conditions[..at], field, value)
-      }
-    }
-
-    constraints.get_or_insert(condition.field(), :range(Range {})).narrow(constraint_of(condition))
-  }
-
-  constraints
-}
-
-fn constraint_of<Field: Key + Copy + Owned, Value: Key + Ordered + Copy + Owned>(
+pub fn of<Field: Key + Copy + Owned, Value: Key + Ordered + Copy + Owned>(
   condition: Condition<Field, Value>,
 ) -> Constraint<Value> {
   claim every value: Value { result.allows(value) == condition.accepts(value) }
@@ -49,7 +25,7 @@ fn constraint_of<Field: Key + Copy + Owned, Value: Key + Ordered + Copy + Owned>
 }
 
 // Keeps only the values that the other constraint allows too.
-fn Constraint.narrow(edit self, take other: Constraint<Value>) {
+pub fn Constraint.narrow(edit self, take other: Constraint<Value>) {
   claim every value: Value {
     @allows(value) == ((old self).allows(value) and (old other).allows(value))
   }

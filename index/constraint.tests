@@ -2,8 +2,9 @@ type Axis = x | y
 
 // Returns the digits that the merged conditions allow for x.
 fn allowed(conditions: [Condition<Axis, Int>]) -> List<Int> {
-  constraints = by_field(conditions)
-  List.filled_by(10, digit => digit).filter(digit => constraints[:x].allows(digit))
+  var merged = of(conditions[0])
+  for condition in conditions[1..] { merged.narrow(of(condition)) }
+  List.filled_by(10, digit => digit).filter(digit => merged.allows(digit))
 }
 
 test "each kind of condition allows what its name says" {
@@ -28,9 +29,4 @@ test "impossible conditions allow nothing" {
   expect allowed([:between(:x, 5, 3)]) == []
   expect allowed([:equals(:x, 1), :equals(:x, 2)]) == []
   expect allowed([:at_least(:x, 4), :less_than(:x, 4)]) == []
-}
-
-test "conditions on different fields stay apart" {
-  expect allowed([:equals(:x, 1), :equals(:y, 2)]) == [1]
-  expect by_field<Axis, Int>([:equals(:x, 1), :equals(:y, 2), :at_most(:x, 3)]).size == 2
 }

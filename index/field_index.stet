@@ -1,167 +1,68 @@
 // Indexes the constraints that rules put on one field, to find those that allow a value.
+import ./condition { Condition }
 import ./constraint { Constraint }
-import ./range_tree { Entry, RangeTree }
-import ./slot { Slot, push_all }
+import ./postings { Postings }
+import ./range { Range }
+import ./renumbering { Renumbering }
+import ./slot { Slot }
+import ./windows { Window, Windows }
 
-// A posting list holds the rules that list a value. It's a Set so that a rule can leave a long one
-// in constant time.
+// A rule is added once at most, and after all those with lower slots.
 pub type FieldIndex<Value: Key + Ordered + Copy + Owned> {
-  constraints: Map<Slot, Constraint<Value>>,
-  posting_lists: Map<Value, Set<Slot>>,
-  ranges: RangeTree<Value>,
-}
-  claim @ranges.is_ordered()
-  // The posting lists and the ranges hold just what the constraints say.
-  claim every slot: Slot {
-    every value: Value {
-      is_posted(@posting_lists, value, slot)
-        == (@constraints.get(slot) is some(:values(values)) and values.has(value))
-    }
-  }
-  claim every entry: Entry<Value> {
-    @ranges.has(entry)
-      == (@constraints.get(entry.slot) is some(:range(range)) and range == entry.range)
-  }
-
-pub fn FieldIndex.new() -> FieldIndex<Value> {
-  claim result.is_empty()
-
-  FieldIndex { constraints: Map(), posting_lists: Map(), ranges: RangeTree.new() }
+  posting_lists: Map<Value, Postings>,
+  ranges: Windows<Value>?,
 }
 
-pub fn FieldIndex.is_empty(self) -> Bool { @constraints.is_empty() }
+pub fn FieldIndex.new() -> FieldIndex<Value> { FieldIndex { posting_lists: Map(), ranges: none } }
 
-// Adds the constraint of a rule that has none on this field yet.
-pub fn FieldIndex.add(edit self, slot: Slot, take constraint: Constraint<Value>) {
-  require not @constraints.has(slot)
-  claim @has(slot) and @agrees_except_on(slot, old self)
-  claim every value: Value { @allows(slot, value) == (old constraint).allows(value) }
-
+pub fn FieldIndex.add(edit self, slot: Slot, constraint: Constraint<Value>) {
   match constraint {
-    :values(values) => post(edit @posting_lists, values, slot)
-    :range(range) => @ranges.insert(Entry { range, slot })
-  }
-
-  @constraints[slot] = constraint
-}
-
-// Removes a rule's constraint, if it has one.
-pub fn FieldIndex.remove(edit self, slot: Slot) {
-  claim not @has(slot) and @agrees_except_on(slot, old self)
-
-  constraint = @constraints.swap_remove(slot) else return
-  match take constraint {
-    :values(values) => unpost(edit @posting_lists, values, slot)
-    :range(range) => @ranges.remove(Entry { range, slot })
+    :values(values) => for value in values { @post(slot, value) }
+    :range(range) => @add_range(slot, range)
   }
 }
 
-// Appends the slot of each rule whose constraint allows the value.
-pub fn FieldIndex.collect(self, value: Value, edit hits: List<Slot>) {
-  claim every slot: Slot {
-    hits.count_of(slot) == (old hits).count_of(slot) + Int(@allows(slot, value))
-  } by {
-    counts_range_hit(self, value, slot)
-  }
-
-  if @posting_lists.get(value) is some(slots) { push_all(edit hits, slots) }
-  @ranges.collect(value, edit hits)
-}
-
-fn post<Value: Key + Copy + Owned>(
-  edit lists: Map<Value, Set<Slot>>,
-  values: Set<Value>,
+// Does what `add` does with the constraint of a lone condition, but builds no Set.
+pub inline fn FieldIndex.add_condition<Value: Key + Ordered + Copy + Owned, Field: Key + Copy + Owned>(
+  edit self,
   slot: Slot,
+  condition: Condition<Field, Value>,
 ) {
-  claim every key: Value {
-    is_posted(lists, key, slot) == (is_posted(old lists, key, slot) or values.has(key))
+  match condition {
+    :equals(_, value) => @post(slot, value)
+    :one_of(_, values) => for value in values { @post(slot, value) }
+    else => @add(slot, constraint.of(condition))
   }
+}
 
-  claim differ_only_on(slot, lists, old lists)
+inline fn FieldIndex.post(edit self, slot: Slot, value: Value) {
+  @posting_lists.get_or_insert_by(value, () => Postings.of([])).push_unique(slot)
+}
 
-  for value in values {
-    invariant every key: Value {
-      is_posted(lists, key, slot)
-        == (is_posted(old lists, key, slot) or (values.has(key) and not _rest.has(key)))
-    }
+fn FieldIndex.add_range(edit self, slot: Slot, range: Range<Value>) {
+  if @ranges is none { @ranges = Windows.new() }
+  edit windows = @ranges else never
+  windows.add(slot, range)
+}
 
-    invariant differ_only_on(slot, lists, old lists)
+// The rules that list a value.
+pub inline fn FieldIndex.posting_list(self, value: Value) -> read Postings? {
+  from self
 
-    lists.get_or_insert(value, Set()).add(slot)
-  }
+  @posting_lists.get(value)
+}
+
+// The rules whose ranges contain a value, or come close.
+pub inline fn FieldIndex.window(self, value: Value) -> read Window<Value>? {
+  from self
+
+  if @ranges is some(windows) { windows.around(value) } else { none }
 }
 
 // A posting list that this empties is removed too.
-fn unpost<Value: Key + Copy + Owned>(
-  edit lists: Map<Value, Set<Slot>>,
-  values: Set<Value>,
-  slot: Slot,
-) {
-  claim every key: Value {
-    is_posted(lists, key, slot) == (is_posted(old lists, key, slot) and not values.has(key))
-  }
-
-  claim differ_only_on(slot, lists, old lists)
-
-  for value in values {
-    invariant every key: Value {
-      is_posted(lists, key, slot)
-        == (is_posted(old lists, key, slot) and (_rest.has(key) or not values.has(key)))
-    }
-
-    invariant differ_only_on(slot, lists, old lists)
-
-    edit slots = lists[value]
-    slots.swap_remove(slot)
-    if slots.is_empty() { lists.swap_remove(value) }
-  }
-}
-
-// The claims above are written in terms of these definitions.
-
-pub spec fn FieldIndex.has(self, slot: Slot) -> Bool { @constraints.has(slot) }
-
-pub spec fn FieldIndex.allows(self, slot: Slot, value: Value) -> Bool {
-  @constraints.get(slot) is some(constraint) and constraint.allows(value)
-}
-
-pub spec fn FieldIndex.agrees_except_on(self, changed: Slot, other: FieldIndex<Value>) -> Bool {
-  every slot: Slot {
-    slot == changed or identical(@constraints.get(slot), other.constraints.get(slot))
-  }
-}
-
-spec fn is_posted<Value: Key + Copy + Owned>(
-  lists: Map<Value, Set<Slot>>,
-  value: Value,
-  slot: Slot,
-) -> Bool {
-  lists.get(value) is some(slots) and slots.has(slot)
-}
-
-spec fn differ_only_on<Value: Key + Copy + Owned>(
-  changed: Slot,
-  a: Map<Value, Set<Slot>>,
-  b: Map<Value, Set<Slot>>,
-) -> Bool {
-  every value: Value {
-    every slot: Slot {
-      slot == changed or is_posted(a, value, slot) == is_posted(b, value, slot)
-    }
-  }
-}
-
-proof fn counts_range_hit<Value: Key + Ordered + Copy + Owned>(
-  index: FieldIndex<Value>,
-  value: Value,
-  slot: Slot,
-) {
-  claim index.ranges.hit_count(value, slot)
-    == Int(index.constraints.get(slot) is some(:range(range)) and range.contains(value))
-
-  if index.constraints.get(slot) is some(:range(range)) and range.contains(value) {
-    range_tree.counts_one_hit(index.ranges, value, Entry { range, slot })
-  } else {
-    range_tree.counts_no_hit(index.ranges, value, slot)
-  }
+pub fn FieldIndex.renumber(edit self, moves: Renumbering) {
+  for _, edit postings in @posting_lists { postings.renumber(moves) }
+  @posting_lists.retain((_, postings) => postings.size > 0)
+  @posting_lists.shrink_to_fit()
+  if edit @ranges is some(windows) { windows.renumber(moves) }
 }

@@ -1,8 +1,11 @@
-import ./range { Range }
-
 fn hits_at(index: FieldIndex<Int>, value: Int) -> List<Slot> {
   var hits = List<Slot>()
-  index.collect(value, edit hits)
+  if index.posting_list(value) is some(postings) { hits.append(postings.slots()) }
+  if index.window(value) is some(window) {
+    hits.append(window.postings.slots())
+    window.ends.drop_misses(value, edit hits)
+  }
+
   hits.sorted()
 }
 
@@ -25,17 +28,12 @@ test "a value hits its posting list and the ranges that contain it" {
 
 test "removing a rule leaves the others in its posting lists" {
   var index = sample()
-  index.remove(0)
-  index.remove(9)
-  expect hits_at(index, 1) == [] and hits_at(index, 2) == [1, 2]
+  index.renumber(Renumbering.new([0b1110]))
+  expect hits_at(index, 1) == [] and hits_at(index, 2) == [0, 1]
 }
 
 test "removing every rule leaves nothing behind" {
   var index = sample()
-  for slot in 0..4 {
-    expect not index.is_empty()
-    index.remove(u32(slot))
-  }
-
-  expect index.is_empty() and index == FieldIndex.new()
+  index.renumber(Renumbering.new([0]))
+  expect index.posting_lists.is_empty() and index.ranges == Windows<Int>.new()
 }

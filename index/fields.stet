@@ -1,179 +1,192 @@
-// Keeps an index for each field that a rule names.
+// Keeps an index for each field that a rule names, and matches an item by counting its hits in
+// them.
+import ./bitmap
+import ./condition { Condition }
 import ./constraint { Constraint }
+import ./counter { Counter, Hits }
+import ./ends { Ends }
 import ./field_index { FieldIndex }
+import ./postings { Postings }
+import ./renumbering { Renumbering }
 import ./slot { Slot }
 
+// Says which fields a rule names. Each of the first fields has a bit, and the top bit says that the
+// rule has others in more_numbers.
+pub type FieldBits = u32
+
+const numbers_with_bits = 31
+const has_more: FieldBits = 1 << numbers_with_bits
+
 pub type Fields<Field: Key + Copy + Owned, Value: Key + Ordered + Copy + Owned> {
-  indexes: Map<Field, FieldIndex<Value>>,
+  // A field's number is its place in named. It's reused once no rule names the field.
+  numbers: Map<Field, u32>,
+  named: List<Named<Field, Value>>,
+  vacant_numbers: List<u32>,
+  more_numbers: Map<Slot, List<u32>>,
+  // The rules that have no conditions. Each needs one hit, and every item hits this list.
+  unconditional: Postings,
+  conditional_count: Size,
+  counter: Counter,
+  // The fields of the rule that's being added.
+  drafted: List<u32>,
 }
 
-pub fn Fields.new() -> Fields<Field, Value> { Fields { indexes: Map() } }
+type Named<Field: Key + Copy + Owned, Value: Key + Ordered + Copy + Owned> {
+  field: Field,
+  rule_count: Size = 0,
+  index: FieldIndex<Value> = FieldIndex.new(),
+  draft: Draft<Value> = :unnamed,
+}
 
-// Adds the constraints of a rule that has none yet. Returns their fields, which `remove` needs.
-pub fn Fields.add(
-  edit self,
-  slot: Slot,
-  take constraints: Map<Field, Constraint<Value>>,
-) -> List<Field> {
-  spec given = old constraints
-  spec was_free = (old self).are_listed(slot, [])
+// What the rule that's being added asks of a field: the condition at some position, or what several
+// have been merged into.
+type Draft<Value: Key + Ordered + Copy + Owned> = unnamed | lone(Size) | merged(Constraint<Value>)
 
-  claim if was_free {
-    every field: Field { @has(slot, field) == given.has(field) }
+pub fn Fields.new() -> Fields<Field, Value> {
+  Fields {
+    numbers: Map(),
+    named: [],
+    vacant_numbers: [],
+    more_numbers: Map(),
+    unconditional: Postings.of([]),
+    conditional_count: 0,
+    counter: Counter.new(),
+    drafted: [],
+  }
+}
+
+// Adds a rule in the next slot. Returns its fields, which `remove` needs.
+pub fn Fields.add(edit self, slot: Slot, conditions: [Condition<Field, Value>]) -> FieldBits {
+  if conditions.is_empty() {
+    @unconditional.push(slot)
+    @counter.add(slot, 1)
+    return 0
   }
 
-  claim if was_free { @follows(slot, given) }
-  claim if was_free {
-    @are_listed(slot, result) and @field_count(slot) == result.size
+  @draft(conditions)
+  var bits: FieldBits = 0
+  for number in @drafted {
+    edit named = @named[number]
+    match named.draft {
+      :lone(at) => named.index.add_condition(slot, conditions[at])
+      :merged(merged) => named.index.add(slot, merged)
+      :unnamed => never
+    }
+
+    named.draft = :unnamed
+    named.rule_count += 1
+    if number < numbers_with_bits {
+      bits |= u32(1) << number
+    } else {
+      bits |= has_more
+      @more_numbers.get_or_insert(slot, []).push(number)
+    }
   }
 
-  claim @agrees_except_on(slot, old self)
+  @counter.add(slot, @drafted.size)
+  @conditional_count += 1
+  bits
+}
 
-  var fields = List<Field>()
-  for at, (field, constraint) in take constraints.into_list() {
-    invariant if was_free {
-      every other: Field {
-        @has(slot, other) == (given.position(other) is some(position) and position < at)
+// Gathers a rule's conditions by field.
+inline fn Fields.draft(edit self, conditions: [Condition<Field, Value>]) {
+  @drafted.clear()
+  for at, condition in conditions {
+    number = @numbers.get(condition.field()) else @add_field(condition.field())
+    edit draft = @named[number].draft
+    match edit draft {
+      :unnamed => {
+        draft = :lone(at)
+        @drafted.push(number)
       }
-    }
-
-    invariant if was_free { @follows(slot, given) }
-    invariant if was_free {
-      @are_listed(slot, fields) and @field_count(slot) == fields.size
-    }
-
-    invariant @agrees_except_on(slot, old self)
-
-    @add_to_field(slot, field, constraint)
-    fields.push(field)
-  }
-
-  fields
-}
-
-fn Fields.add_to_field(edit self, slot: Slot, field: Field, take constraint: Constraint<Value>) {
-  claim every other: Field {
-    @has(slot, other) == (other == field or (old self).has(slot, other))
-  }
-
-  claim every other: Field {
-    every value: Value {
-      @allows(slot, other, value)
-        == if other == field {
-          (old constraint).allows(value)
-        } else {
-          (old self).allows(slot, other, value)
-        }
-    }
-  }
-
-  claim @field_count(slot) == (old self).field_count(slot) + 1
-  claim @agrees_except_on(slot, old self)
-
-  @indexes.get_or_insert_by(field, FieldIndex.new).add(slot, constraint)
-}
-
-// Removes a rule's constraints, which are on these fields. A field that no other rule names is
-// dropped, so that queries stop reading it.
-pub fn Fields.remove(edit self, slot: Slot, fields: [Field]) {
-  claim if (old self).are_listed(slot, fields) { @are_listed(slot, []) }
-  claim @agrees_except_on(slot, old self)
-
-  for at, field in fields {
-    invariant if (old self).are_listed(slot, fields) { @are_listed(slot, fields[at..]) }
-
-    @remove_from_field(slot, field)
-  }
-}
-
-fn Fields.remove_from_field(edit self, slot: Slot, field: Field) {
-  claim every other: Field {
-    @has(slot, other) == (other != field and (old self).has(slot, other))
-  }
-
-  claim @agrees_except_on(slot, old self)
-
-  edit index = @indexes[field]
-  index.remove(slot)
-  if index.is_empty() { @indexes.swap_remove(field) }
-}
-
-// Returns a rule's slot once for each of its constraints that the item meets.
-pub fn Fields.hits(self, value_of: fn(Field) -> Value?) -> List<Slot> {
-  claim every slot: Slot { result.count_of(slot) <= @field_count(slot) }
-  claim every slot: Slot {
-    (result.count_of(slot) == @field_count(slot)) == every field: Field {
-      if @has(slot, field) {
-        value_of(field) is some(value) and @allows(slot, field, value)
+      :lone(first) => {
+        var merged = constraint.of(conditions[first])
+        merged.narrow(constraint.of(condition))
+        draft = :merged(merged)
       }
-    }
-  }
-
-  var hits = List<Slot>()
-  for at in 0..@indexes.size {
-    spec done = @indexes.entry_list()[..at]
-
-    invariant every slot: Slot {
-      hits.count_of(slot) <= done.count(entry => entry.value.has(slot))
-    }
-
-    invariant every slot: Slot {
-      (hits.count_of(slot) == done.count(entry => entry.value.has(slot))) == every entry in done {
-        if entry.value.has(slot) {
-          value_of(entry.key) is some(value) and entry.value.allows(slot, value)
-        }
-      }
-    }
-
-    if value_of(@indexes.key_at(at)) is some(value) {
-      @indexes.value_at(at).collect(value, edit hits)
-    }
-  }
-
-  hits
-}
-
-// The claims above are written in terms of these definitions.
-
-// Whether a rule has a constraint on the field.
-pub spec fn Fields.has(self, slot: Slot, field: Field) -> Bool {
-  @indexes.get(field) is some(index) and index.has(slot)
-}
-
-pub spec fn Fields.allows(self, slot: Slot, field: Field, value: Value) -> Bool {
-  @indexes.get(field) is some(index) and index.allows(slot, value)
-}
-
-// How many fields a rule has constraints on.
-pub spec fn Fields.field_count(self, slot: Slot) -> Int {
-  @indexes.entry_list().count(entry => entry.value.has(slot))
-}
-
-// The list has each field that the rule has a constraint on, once, and no other.
-pub spec fn Fields.are_listed(self, slot: Slot, fields: [Field]) -> Bool {
-  every field: Field { fields.count_of(field) == Int(@has(slot, field)) }
-}
-
-// Wherever a rule has a constraint, it allows the same values as the one that's given here.
-pub spec fn Fields.follows(self, slot: Slot, constraints: Map<Field, Constraint<Value>>) -> Bool {
-  every field: Field {
-    every value: Value {
-      if @has(slot, field) {
-        constraints.get(field) is some(constraint)
-          and @allows(slot, field, value) == constraint.allows(value)
-      }
+      :merged(merged) => merged.narrow(constraint.of(condition))
     }
   }
 }
 
-pub spec fn Fields.agrees_except_on(self, changed: Slot, other: Fields<Field, Value>) -> Bool {
-  every slot: Slot {
-    if slot != changed {
-      @field_count(slot) == other.field_count(slot) and every field: Field {
-        @has(slot, field) == other.has(slot, field) and every value: Value {
-          @allows(slot, field, value) == other.allows(slot, field, value)
+fn Fields.add_field(edit self, field: Field) -> u32 {
+  number = @vacant_numbers.pop() else {
+    @named.push(Named<Field, Value> { field })
+    u32(@named.size - 1)
+  }
+
+  @named[number].field = field
+  @numbers[field] = number
+  number
+}
+
+// Stops a rule from matching. It stays in its posting lists until they're renumbered.
+pub fn Fields.remove(edit self, slot: Slot, bits: FieldBits) {
+  @counter.remove(slot)
+  if bits == 0 { return }
+
+  @conditional_count -= 1
+  bitmap.each_in_word(bits & ~has_more, 0, number => @release(number))
+  if (bits & has_more) != 0 {
+    numbers = @more_numbers.swap_remove(slot) else panic("a rule's other fields were lost")
+    for number in numbers { @release(number) }
+  }
+}
+
+// A field that no other rule names is dropped, so that queries stop reading it.
+inline fn Fields.release(edit self, number: u32) {
+  edit named = @named[number]
+  named.rule_count -= 1
+  if named.rule_count > 0 { return }
+
+  named.index = FieldIndex.new()
+  @numbers.swap_remove(named.field)
+  @vacant_numbers.push(number)
+}
+
+// Takes the removed rules out of every posting list, and moves the others down into their slots.
+pub fn Fields.renumber(edit self) -> Renumbering {
+  moves = Renumbering.new(@counter.used_slots())
+  @counter.renumber()
+  @unconditional.renumber(moves)
+  for _, number in @numbers { @named[number].index.renumber(moves) }
+
+  var more_numbers = Map<Slot, List<u32>>()
+  for (slot, numbers) in take replace(edit @more_numbers, Map()).into_list() {
+    more_numbers[moves.get(slot) else never] = numbers
+  }
+
+  @more_numbers = more_numbers
+  moves
+}
+
+// A value, and the ends of the ranges that were counted as hits but may miss it.
+type NearMisses<Value: Ordered + Copy + Owned> { value: Value, ends: read Ends<Value> }
+
+// Returns the slots of the rules that an item satisfies, in no particular order.
+pub fn Fields.matching_slots(self, value_of: fn(Field) -> Value?) -> List<Slot> {
+  var hits = Hits.new(), near_misses = List<NearMisses<Value>>(), needs_listed_hit = false
+  for field, number in @numbers {
+    named = @named[number]
+    bitmap_count = hits.bitmaps.size
+    if value_of(field) is some(value) {
+      if named.index.posting_list(value) is some(postings) { hits.add(postings) }
+      if named.index.window(value) is some(window) {
+        hits.add(window.postings)
+        if not window.ends.list.is_empty() {
+          near_misses.push(NearMisses { value, ends: window.ends })
         }
       }
     }
+
+    // Every rule needs a hit on this field, and none can get it from a bitmap.
+    if named.rule_count == @conditional_count and hits.bitmaps.size == bitmap_count {
+      needs_listed_hit = true
+    }
   }
+
+  hits.add(@unconditional)
+  var slots = @counter.complete_slots(hits, needs_listed_hit and @unconditional.form is :sorted(_))
+  for near in near_misses { near.ends.drop_misses(near.value, edit slots) }
+  slots
 }

@@ -50,13 +50,3 @@ pub fn Range.narrow(edit self, other: Range<Value>) {
   if @starts_before(other) { @low = other.low }
   if @ends_after(other) { @high = other.high }
 }
-
-// Grows the range until it covers the other, and any gap between them.
-pub fn Range.widen(edit self, other: Range<Value>) {
-  claim every value: Value {
-    if (old self).contains(value) or other.contains(value) { @contains(value) }
-  }
-
-  if other.starts_before(self) { @low = other.low }
-  if other.ends_after(self) { @high = other.high }
-}

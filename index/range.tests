@@ -18,22 +18,14 @@ test "a range with no ends has the least and the greatest value" {
   expect everything.contains(Int.min_value()) and everything.contains(Int.max_value())
 }
 
-test "narrowing keeps just the shared values, and widening loses none" {
+test "narrowing keeps just the shared values" {
   for a in small_ranges() {
     for b in small_ranges() {
-      var narrowed = copy a, widened = copy a
+      var narrowed = copy a
       narrowed.narrow(b)
-      widened.widen(b)
       for value in -1..=5 {
         expect narrowed.contains(value) == (a.contains(value) and b.contains(value))
-        if a.contains(value) or b.contains(value) { expect widened.contains(value) }
       }
     }
   }
-}
-
-test "widening goes no further than it has to" {
-  var range = Range<Int> { low: :exclusive(0), high: :inclusive(1) }
-  range.widen(Range { low: :inclusive(5), high: :exclusive(6) })
-  expect range == Range { low: :exclusive(0), high: :exclusive(6) }
 }

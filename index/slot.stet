@@ -1,11 +1,3 @@
 // A rule's number inside one index. Posting lists hold these in place of users' ids, since they're
-// small and can index a list of counts.
+// small and can stand for a bit in a bitmap. A new rule's slot is greater than all the others.
 pub type Slot = u32
-
-pub fn push_all(edit list: List<Slot>, slots: Set<Slot>) {
-  claim every slot: Slot {
-    list.count_of(slot) == (old list).count_of(slot) + Int(slots.has(slot))
-  }
-
-  for slot in slots { list.push(slot) }
-}

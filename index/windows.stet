@@ -43,6 +43,8 @@ pub fn Windows.new() -> Windows<Value> {
 }
 
 pub inline fn Windows.around(self, value: Value) -> read Window<Value> {
+  from self
+
   @windows[@count_below(value, false)]
 }
 

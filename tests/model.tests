@@ -93,6 +93,19 @@ test "adding a new rule and removing it restores every answer" (rules: List<Rule
   expect answers(index) == before
 }
 
+test "a missing field fails its conditions, and an empty rule matches everything" (
+  rules: List<Rule>,
+) {
+  index = index_of(rules + [[]])
+  for item in all_items() {
+    found = index.matches(field => item.get(field))
+    expect found.has(rules.size)
+    for id, rule in rules {
+      if rule.any(condition => not item.has(condition.field())) { expect not found.has(id) }
+    }
+  }
+}
+
 fn random_condition(edit rng: random.Rng) -> Condition<Field, Small> {
   field = Field.all[rng.below(3)]
   value: Small = rng.below(5)
@@ -108,7 +121,7 @@ fn random_condition(edit rng: random.Rng) -> Condition<Field, Small> {
   }
 }
 
-// Generated lists are too short to make a range tree split and rotate.
+// Generated lists are too short to make bitmaps, split windows or renumber the index.
 test "the answers stay right as a thousand rules come and go" {
   var rng = random.new(1), index = Index.new(), model = Map<Int, Rule>()
   for step in 1..=6000 {
