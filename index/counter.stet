@@ -3,6 +3,7 @@
 // Numbers are kept in bit planes, where plane n is a bitmap that has bit n of every rule's number.
 // So a few vector instructions add a bitmap of hits to the counts of 512 rules.
 import masks
+import cpu/simd
 import sorted/numbers
 import ./bitmap { row_words }
 import ./postings { Postings }
@@ -10,6 +11,9 @@ import ./slot { Slot }
 
 // The counts of this many bitmaps fit in three planes, and so in registers.
 const max_bitmaps_at_once = 7
+
+// Listed rules are counted this many at a time, side by side in a vector.
+const lanes = 8
 const block_words = 64
 
 // With fewer listed hits than this, it's never worth copying the planes.
@@ -123,20 +127,57 @@ pub fn Counter.complete_slots(self, hits: Hits, needs_listed_hit: Bool) -> List<
 
 // Counts the hits of each rule in a sorted list, which has it once for each of its listed hits.
 simd fn Counter.count_listed(self, slots: [Slot], bitmaps: [[u64]], edit complete: List<Slot>) {
+  simd.enable_gathers()
   var size = complete.size, previous = -1, listed = 0
   complete.grow_by(slots.size, 0)
-  for slot in slots {
-    listed = if slot == previous { listed + 1 } else { 1 }
-    previous = slot
-    var count = listed
-    for words in bitmaps { count += Int(bitmap.has(words, slot)) }
+  for start in 0..slots.size by lanes {
+    batch = slots[start..min(start + lanes, slots.size)]
+    var group = [u32(0); lanes], lacking = [u64(0); lanes]
+    if batch.size == lanes {
+      for k in 0..lanes { group[k] = batch[k] }
+    } else {
+      for k, slot in batch { group[k] = slot }
+    }
 
-    // Whether a rule is complete is hard to predict, so there's no branch on it.
-    complete[size] = slot
-    size += Int(count == @needed(slot))
+    for plane in reverse @planes {
+      bits = bits_at(plane, group)
+      for k in 0..lanes { lacking[k] = (lacking[k] << 1) | bits[k] }
+    }
+
+    for words in bitmaps {
+      bits = bits_at(words, group)
+      for k in 0..lanes { lacking[k] -= bits[k] }
+    }
+
+    for k, slot in batch {
+      listed = if slot == previous { listed + 1 } else { 1 }
+      previous = slot
+
+      // Whether a rule is complete is hard to predict, so there's no branch on it.
+      complete[size] = slot
+      size += Int(listed == lacking[k])
+    }
   }
 
   complete.truncate(size)
+}
+
+// Each slot's bit in a bitmap. A slot that's past the end reads the last word and then ignores it,
+// since a gather can't branch.
+inline fn bits_at(words: [u64], slots: [Slot; lanes]) -> [u64; lanes] {
+  var bits = [u64(0); lanes]
+  if words.is_empty() { return bits }
+
+  for k in 0..lanes {
+    bits[k] = words[min(bitmap.word_of(slots[k]), words.size - 1)]
+  }
+
+  for k in 0..lanes {
+    is_inside = bitmap.word_of(slots[k]) < words.size
+    bits[k] = if is_inside { (bits[k] >> (slots[k] & 63)) & 1 } else { 0 }
+  }
+
+  bits
 }
 
 // Counts up to max_bitmaps_at_once bitmaps, for every rule in the first word_count words.

@@ -20,6 +20,8 @@ pub data End<Value: Ordered + Copy + Owned> { cut: Cut<Value>, slot: Slot, is_lo
 pub type Ends<Value: Ordered + Copy + Owned> {
   // These are in order of slot.
   pub readonly list: List<End<Value>> = [],
+  // Their slots again, so that a search reads little memory.
+  slots: List<Slot> = [],
   // Few of the rules that a query asks about have an end here, and this filter spares a search for
   // the rest. It's a bitmap that wraps around, with at least one word for every two ends.
   filter: List<u64> = [],
@@ -27,7 +29,7 @@ pub type Ends<Value: Ordered + Copy + Owned> {
 
 // The ends have to be in order of slot.
 pub fn Ends.of(take list: List<End<Value>>) -> Ends<Value> {
-  var ends = Ends { list }
+  var ends = Ends { slots: list.map(end => end.slot), list }
   ends.rebuild_filter()
   ends
 }
@@ -36,12 +38,13 @@ pub fn Ends.of(take list: List<End<Value>>) -> Ends<Value> {
 pub fn Ends.push(edit self, take end: End<Value>) {
   slot = end.slot
   @list.push(end)
+  @slots.push(slot)
   if @list.size > @filter.size * 2 { @rebuild_filter() } else { mark(edit @filter, slot) }
 }
 
 fn Ends.rebuild_filter(edit self) {
   @filter = if @list.is_empty() { [] } else { List.filled(1 << (@list.size / 2).bit_width(), 0) }
-  for end in @list { mark(edit @filter, end.slot) }
+  for slot in @slots { mark(edit @filter, slot) }
 }
 
 inline fn mark(edit filter: [u64], slot: Slot) {
@@ -69,9 +72,9 @@ pub fn Ends.has(self, slot: Slot, is_low: Bool) -> Bool {
 }
 
 inline fn Ends.of_slot(self, slot: Slot) -> [End<Value>] {
-  first = @list.partition_point(end => end.slot < slot)
+  first = @slots.partition_point(other => other < slot)
   var last = first
-  while last < @list.size and @list[last].slot == slot { last += 1 }
+  while @slots.get(last) == slot { last += 1 }
   @list[first..last]
 }
 

@@ -131,6 +131,14 @@ pub fn Ids.in_order(self, take slots: List<Slot>) -> List<Id> {
   ranked_count = order.partition_point(rank => rank < @ranked_count)
   for edit rank in order { rank = @positions[rank] }
 
+  // This check is here for speed. Its loop is so short that its cache misses overlap, and the
+  // copies below then find the ids in the cache.
+  for at in 1..order.size by 2 {
+    if @entries.key_at(order[at - 1]) == @entries.key_at(order[at]) {
+      panic("a rule matched twice")
+    }
+  }
+
   ranked: List<Id> = order[..ranked_count].map(position => copy @entries.key_at(position))
   if ranked_count == order.size { return ranked }
 

@@ -6,7 +6,7 @@ import ./slot { Slot }
 // A list becomes a bitmap once it has one slot in this many, since counting a whole bitmap then
 // takes less time than counting those slots one by one. It changes back at half of that density, so
 // a bitmap's size always follows the number of slots in it.
-const max_slots_per_posting = 256
+const max_slots_per_posting = 128
 const min_bitmap_postings = 16
 
 pub type Postings { pub readonly size: u32 = 0, pub readonly form: Form = :sorted([]) }

@@ -19,7 +19,7 @@ const min_end_limit = 32
 const windows_per_end = 256
 
 // A window's bitmap takes about as much memory as this share of the slots would as ends.
-const slots_per_end = 256
+const slots_per_end = 128
 
 // Windows are looked over for merging after this many postings each.
 const postings_per_merge_pass = 64
