@@ -5,20 +5,18 @@
 import sorted/numbers
 import ./bitmap
 import ./renumbering { Renumbering }
-import ./slot { Slot }
+import ./slot { Slot, no_slot }
 
 // The newest ids have no rank until they're this share of the rest, or this many in a small index.
 const ranked_per_unranked = 8
 const min_batch_size = 32
 
-// The slot of an id that has been removed.
-const no_slot: Slot = u32.max_value()
-
 // The tag is the owner's to use. It's here since it fills what would otherwise be padding.
 pub data Entry { slot: Slot, tag: u32 }
 
 pub type Ids<Id: Key + Ordered + Copy + Owned> {
-  // A removed id stays here until the next renumbering, so that the others keep their positions.
+  // A removed id stays here with no_slot until the next renumbering, so that the others keep their
+  // positions.
   entries: Map<Id, Entry>,
   // The rank of each slot, and the position in entries of each rank.
   ranks: List<u32>,

@@ -1,7 +1,7 @@
 // A posting list, which holds the slots of the rules that some value hits.
 import ./bitmap
 import ./renumbering { Renumbering }
-import ./slot { Slot }
+import ./slot { Slot, no_slot }
 
 // A list becomes a bitmap once it has one slot in this many, since counting a whole bitmap then
 // takes less time than counting those slots one by one. It changes back at half of that density, so
@@ -9,7 +9,13 @@ import ./slot { Slot }
 const max_slots_per_posting = 128
 const min_bitmap_postings = 16
 
-pub type Postings { pub readonly size: u32 = 0, pub readonly form: Form = :sorted([]) }
+pub type Postings {
+  pub readonly size: u32 = 0,
+  // The slot that push_unique was last given. Reading it from the list would be a cache miss.
+  last_unique: Slot = no_slot,
+  pub readonly form: Form = :sorted([]),
+}
+
 pub type Form = sorted(List<Slot>) | bitmap(List<u64>)
 
 // The slots have to be in ascending order.
@@ -49,14 +55,9 @@ fn Postings.grow(edit self, slot: Slot) {
   }
 }
 
-// Adds a slot that no other is greater than, unless the list has it already.
+// Adds a slot as `push` does, unless the last call was for the same one.
 pub inline fn Postings.push_unique(edit self, slot: Slot) {
-  is_posted = match @form {
-    :sorted(slots) => slots.last() == slot
-    :bitmap(words) => bitmap.has(words, slot)
-  }
-
-  if not is_posted { @push(slot) }
+  if replace(edit @last_unique, slot) != slot { @push(slot) }
 }
 
 pub fn Postings.slots(self) -> List<Slot> { @minus(Postings {}) }
