@@ -4,10 +4,9 @@
 // So a few vector instructions add a bitmap of hits to the counts of 512 rules.
 import masks
 import cpu/simd
-import sorted/numbers
 import ./bitmap { row_words }
 import ./postings { Postings }
-import ./slot { Slot }
+import ./slot { Slot, sort }
 
 // The counts of this many bitmaps fit in three planes, and so in registers.
 const max_bitmaps_at_once = 7
@@ -22,9 +21,21 @@ const few_hits = 64
 type Row = [u64; row_words]
 
 // The posting lists that an item hit. No rule may be in more of them than it needs.
-pub type Hits { pub readonly bitmaps: List<[u64]>, lists: List<[Slot]>, listed_count: Int }
+pub type Hits {
+  pub readonly bitmaps: List<[u64]>,
+  lists: List<[Slot]>,
+  // Hits that were picked out of a list, in no order.
+  picked: List<Slot>,
+  // The number of hits that aren't in bitmaps.
+  listed_count: Int,
+}
 
-pub fn Hits.new() -> Hits { Hits { bitmaps: [], lists: [], listed_count: 0 } }
+pub fn Hits.new() -> Hits { Hits { bitmaps: [], lists: [], picked: [], listed_count: 0 } }
+
+pub fn Hits.add_picked(edit self, take slots: List<Slot>) {
+  @listed_count += slots.size
+  @picked.append(slots)
+}
 
 pub inline fn Hits.add(edit self, postings: Postings) {
   from postings
@@ -111,13 +122,14 @@ pub fn Counter.complete_slots(self, hits: Hits, needs_listed_hit: Bool) -> List<
   }
 
   match hits.lists {
-    [] => {}
-    [slots] => @count_listed(slots, hits.bitmaps, edit complete)
+    [] if hits.picked.is_empty() => {}
+    [slots] if hits.picked.is_empty() => @count_listed(slots, hits.bitmaps, edit complete)
     lists => {
       var slots = List<Slot>()
       slots.reserve(hits.listed_count)
       for list in lists { slots.extend(list) }
-      numbers.sort_u32s(edit slots)
+      slots.extend(hits.picked)
+      sort(edit slots)
       @count_listed(slots, hits.bitmaps, edit complete)
     }
   }
@@ -237,11 +249,8 @@ inline fn add_lacking(edit lacking: Row, needed: [u64], counted: Row) {
 // For a great many hits: takes those that count_rows can't off a copy of what each rule needs.
 simd fn Counter.count_on_copy(self, hits: Hits, edit complete: List<Slot>) {
   var planes = copy @planes
-  for slots in hits.lists {
-    for slot in slots {
-      subtract(edit planes, bitmap.word_of(slot), bitmap.bit_of(slot))
-    }
-  }
+  for slots in hits.lists { subtract_each(edit planes, slots) }
+  subtract_each(edit planes, hits.picked)
 
   first = hits.bitmaps.first_items(max_bitmaps_at_once)
   for words in hits.bitmaps[first.size..] {
@@ -249,6 +258,12 @@ simd fn Counter.count_on_copy(self, hits: Hits, edit complete: List<Slot>) {
   }
 
   count_rows(planes, first, planes[0].size, edit complete)
+}
+
+inline fn subtract_each(edit planes: [List<u64>], slots: [Slot]) {
+  for slot in slots {
+    subtract(edit planes, bitmap.word_of(slot), bitmap.bit_of(slot))
+  }
 }
 
 // Takes one from the number of each slot in a word.

@@ -17,6 +17,8 @@ pub inline fn Cut.is_below(self, value: Value) -> Bool {
 
 pub data End<Value: Ordered + Copy + Owned> { cut: Cut<Value>, slot: Slot, is_low: Bool }
 
+inline fn End.allows(self, value: Value) -> Bool { @cut.is_below(value) == @is_low }
+
 pub type Ends<Value: Ordered + Copy + Owned> {
   // These are in order of slot.
   pub readonly list: List<End<Value>> = [],
@@ -54,7 +56,20 @@ inline fn mark(edit filter: [u64], slot: Slot) {
 // A filter's size is a power of two.
 inline fn word_in(filter: [u64], slot: Slot) -> Int { bitmap.word_of(slot) & (filter.size - 1) }
 
-// Drops the slots whose range has an end here that leaves the value out.
+// The slots whose range has an end here that leaves the value out, in ascending order. That's never
+// both ends of one range.
+pub fn Ends.misses(self, value: Value) -> List<Slot> {
+  var slots = List.filled(@list.size, u32(0)), size = 0
+  for end in @list {
+    slots[size] = end.slot
+    size += Int(not end.allows(value))
+  }
+
+  slots.truncate(size)
+  slots
+}
+
+// Drops the slots that `misses` would return, in time that follows the slots and not the ends.
 pub fn Ends.drop_misses(self, value: Value, edit slots: List<Slot>) {
   if @list.is_empty() { return }
 
@@ -64,7 +79,7 @@ pub fn Ends.drop_misses(self, value: Value, edit slots: List<Slot>) {
 }
 
 fn Ends.allow(self, slot: Slot, value: Value) -> Bool {
-  @of_slot(slot).all(end => end.cut.is_below(value) == end.is_low)
+  @of_slot(slot).all(end => end.allows(value))
 }
 
 pub fn Ends.has(self, slot: Slot, is_low: Bool) -> Bool {

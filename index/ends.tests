@@ -20,7 +20,7 @@ test "a slot is dropped just if one of its ends leaves the value out" (
   misses = list.filter(end => end.is_low == (place(end.cut) > value * 3)).map(end => end.slot)
   expected = slots.filter(slot => not misses.has(slot))
   ends.drop_misses(value, edit slots)
-  expect slots == expected
+  expect slots == expected and ends.misses(value) == misses
 }
 
 test "at most half of the ends are on each side of the median" (cuts: List<Cut<Small>>) {

@@ -6,7 +6,7 @@ import ./constraint { Constraint }
 import ./counter { Counter, Hits }
 import ./ends { Ends }
 import ./field_index { FieldIndex }
-import ./postings { Postings }
+import ./postings { Postings, sorted_minus }
 import ./renumbering { Renumbering }
 import ./slot { Slot }
 
@@ -16,6 +16,10 @@ pub type FieldBits = u32
 
 const numbers_with_bits = 31
 const has_more: FieldBits = 1 << numbers_with_bits
+
+// About this many slots of an answer can be checked in the time that it takes to set one miss
+// aside.
+const slots_checked_per_end = 16
 
 pub type Fields<Field: Key + Copy + Owned, Value: Key + Ordered + Copy + Owned> {
   // A field's number is its place in named. It's reused once no rule names the field.
@@ -172,8 +176,13 @@ pub fn Fields.matching_slots(self, value_of: fn(Field) -> Value?) -> List<Slot> 
     if value_of(field) is some(value) {
       if named.index.posting_list(value) is some(postings) { hits.add(postings) }
       if named.index.window(value) is some(window) {
-        hits.add(window.postings)
-        if not window.ends.list.is_empty() {
+        if window.ends.list.is_empty() {
+          hits.add(window.postings)
+        } else if window.postings.form is :sorted(slots) {
+          hits.add_picked(sorted_minus(slots, window.ends.misses(value)))
+        } else {
+          // Few of a bitmap's rules will be complete, so it's quicker to check just those later.
+          hits.add(window.postings)
           near_misses.push(NearMisses { value, ends: window.ends })
         }
       }
@@ -187,6 +196,24 @@ pub fn Fields.matching_slots(self, value_of: fn(Field) -> Value?) -> List<Slot> 
 
   hits.add(@unconditional)
   var slots = @counter.complete_slots(hits, needs_listed_hit and @unconditional.form is :sorted(_))
-  for near in near_misses { near.ends.drop_misses(near.value, edit slots) }
+  drop_near_misses(near_misses, edit slots)
   slots
+}
+
+// A pass over a long answer for each of many fields would take far longer than the counting did. So
+// the fields that have few ends share one pass.
+fn drop_near_misses<Value: Ordered + Copy + Owned>(
+  near_misses: [NearMisses<Value>],
+  edit slots: List<Slot>,
+) {
+  var missed = Set<Slot>()
+  for near in near_misses {
+    if near.ends.list.size * slots_checked_per_end < slots.size {
+      missed.extend(near.ends.misses(near.value))
+    } else {
+      near.ends.drop_misses(near.value, edit slots)
+    }
+  }
+
+  if not missed.is_empty() { slots.retain(slot => not missed.has(slot)) }
 }

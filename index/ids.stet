@@ -2,10 +2,9 @@
 //
 // Sorting an answer's ids would cost more than finding them. So the ids are sorted ahead of time, a
 // batch at a time, and a query sorts their ranks, which are small integers.
-import sorted/numbers
 import ./bitmap
 import ./renumbering { Renumbering }
-import ./slot { Slot, no_slot }
+import ./slot { Slot, no_slot, sort }
 
 // The newest ids have no rank until they're this share of the rest, or this many in a small index.
 const ranked_per_unranked = 8
@@ -125,7 +124,7 @@ inline fn merge_places(
 pub fn Ids.in_order(self, take slots: List<Slot>) -> List<Id> {
   var order = slots
   for edit slot in order { slot = @ranks[slot] }
-  numbers.sort_u32s(edit order)
+  sort(edit order)
   ranked_count = order.partition_point(rank => rank < @ranked_count)
   for edit rank in order { rank = @positions[rank] }
 

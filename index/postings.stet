@@ -72,7 +72,7 @@ pub fn Postings.minus(self, other: Postings) -> List<Slot> {
   }
 }
 
-fn sorted_minus(slots: [Slot], others: [Slot]) -> List<Slot> {
+pub fn sorted_minus(slots: [Slot], others: [Slot]) -> List<Slot> {
   var rest = List<Slot>(), at = 0
   for slot in slots {
     while at < others.size and others[at] < slot { at += 1 }

@@ -81,6 +81,16 @@ fn Workload.run(self, rule_count: Int) {
   }
 }
 
+// A query that passed over its answer once for each field would take hundreds of times as long
+// as the adds here, and not about a tenth as long.
+fn check_many_fields(rule_count: Int) {
+  var index = RuleIndex<Int, Int, Int>.new(), found = List<Int>()
+  build_time = mean_time(1, _ => for id in 0..rule_count { index.add(id, [:at_least(id, 1)]) })
+  query_time = mean_time(1, _ => { found = index.matches(field => field % 2) })
+  if found.size != rule_count / 2 { panic("a rule with a field of its own was missed") }
+  if query_time > build_time * 20 { panic("a query paid for each field and each match") }
+}
+
 fn main() {
   rule_count = if Env.args() is [count] {
     count.to_int() else panic("give a number of rules")
@@ -89,4 +99,5 @@ fn main() {
   }
 
   for workload in Workload.all { workload.run(rule_count) }
+  check_many_fields(default_rule_count)
 }
