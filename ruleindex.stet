@@ -35,8 +35,10 @@ pub type Scalar = scalar.Scalar
 pub type RuleIndex<Id: Key + Ordered + Copy + Owned, Field: Key + Copy + Owned, Value: Key + Ordered + Copy + Owned> {
   ids: Ids<Id>,
   fields: Fields<Field, Value>,
-  rules: ProofOnly<Map<Id, List<Condition<Field, Value>>>>,
+  // What each rule was added with. Only the claims on `matches` tie these conditions to the fields.
+  rules: ProofOnly<SpecMap<Id, List<Condition<Field, Value>>>>,
 }
+  claim every id: Id { @ids.has(id) == @rules.has(id) }
 
 // The index already has a rule with that id.
 pub data DuplicateId {}
@@ -46,16 +48,16 @@ DuplicateId is Shown {
 }
 
 pub fn RuleIndex.new() -> RuleIndex<Id, Field, Value> {
-  tested claim result.size() == 0 and every id: Id { result.conditions_of(id) is none }
+  claim result.size() == 0 and every id: Id { result.conditions_of(id) is none }
 
-  RuleIndex { ids: Ids.new(), fields: Fields.new(), rules: proof_only(Map()) }
+  RuleIndex { ids: Ids.new(), fields: Fields.new(), rules: proof_only(SpecMap()) }
 }
 
 // The number of rules.
 pub fn RuleIndex.size(self) -> Size { @ids.size }
 
 pub fn RuleIndex.has(self, id: Id) -> Bool {
-  tested claim result == (@conditions_of(id) is not none)
+  claim result == (@conditions_of(id) is not none)
 
   @ids.has(id)
 }
@@ -63,24 +65,26 @@ pub fn RuleIndex.has(self, id: Id) -> Bool {
 // Adds a rule, which matches the items that meet all of its conditions. If the id is in use, it
 // fails and changes nothing.
 pub fn RuleIndex.add(edit self, id: Id, conditions: [Condition<Field, Value>]) fails DuplicateId {
-  tested claim fails == (old self).has(id)
-  tested claim if fails { identical(self, old self) }
-  tested claim if succeeds { @conditions_of(id) is some(stored) and stored == conditions }
-  tested claim if succeeds { @size() == (old self).size() + 1 }
-  tested claim @agrees_except_on(id, old self)
+  claim fails == (old self).has(id)
+  claim if fails { identical(self, old self) }
+  claim if succeeds { @conditions_of(id) is some(stored) and stored == conditions }
+  claim if succeeds { @size() == (old self).size() + 1 }
+  claim @agrees_except_on(id, old self)
 
   if not @ids.add(id, slot => @fields.add(slot, conditions)) { fail DuplicateId {} }
+  @rules = proof_only(@rules.with_entry(id, conditions))
   @renumber_at(@ids.size / rules_per_removed_slot)
 }
 
 // Removes a rule, and returns whether there was one with that id.
 pub fn RuleIndex.remove(edit self, id: Id) -> ignorable Bool {
-  tested claim result == (old self).has(id)
-  tested claim not @has(id) and @size() == (old self).size() - Int(result)
-  tested claim @agrees_except_on(id, old self)
+  claim result == (old self).has(id)
+  claim not @has(id) and @size() == (old self).size() - Int(result)
+  claim @agrees_except_on(id, old self)
 
   entry = @ids.remove(id) else return false
   @fields.remove(entry.slot, entry.tag)
+  @rules = proof_only(@rules.without(id))
   @renumber_at(@ids.size * removed_slots_per_rule)
   true
 }
@@ -97,7 +101,9 @@ inline fn RuleIndex.renumber_at(edit self, limit: Int) {
 // value_of returns the item's value for a field, or none if it lacks that field. It's called once
 // for each field that any rule names, in no particular order.
 pub fn RuleIndex.matches(self, value_of: fn(Field) -> Value?) -> List<Id> {
-  // The answer is that of testing every rule in turn, and has no id twice.
+  // The answer is that of testing every rule in turn, and has no id twice. Proving that needs
+  // claims that tie the fields to the rules. Tests can't read the first claim, so those in tests/
+  // compare answers with a scan in its place.
   tested claim every id: Id {
     result.has(id) == (@conditions_of(id) is some(conditions) and satisfies(value_of, conditions))
   }

@@ -13,6 +13,8 @@ const min_batch_size = 32
 // The tag is the owner's to use. It's here since it fills what would otherwise be padding.
 pub data Entry { slot: Slot, tag: u32 }
 
+type Count = Int where 0 <= it <= no_slot
+
 pub type Ids<Id: Key + Ordered + Copy + Owned> {
   // A removed id stays here with no_slot until the next renumbering, so that the others keep their
   // positions.
@@ -22,10 +24,12 @@ pub type Ids<Id: Key + Ordered + Copy + Owned> {
   positions: List<u32>,
   // The ranks below this are in order of id. Each of the rest is the same as its slot.
   ranked_count: Size,
-  pub readonly size: Size,
+  pub readonly size: Count,
 }
 
 pub fn Ids.new() -> Ids<Id> {
+  claim result.size == 0 and every id: Id { not result.has(id) }
+
   Ids { entries: Map(), ranks: [], positions: [], ranked_count: 0, size: 0 }
 }
 
@@ -36,6 +40,10 @@ pub fn Ids.slot_count(self) -> Size { @ranks.size }
 
 // Gives an id the next slot, and the tag that tag_for returns. Returns false if it has one already.
 pub inline fn Ids.add(edit self, id: Id, tag_for: fn(Slot) -> u32) -> Bool {
+  claim result != (old self).has(id) and @size == old @size + Int(result)
+  claim every other: Id { @has(other) == (other == id or (old self).has(other)) }
+  claim result or identical(self, old self)
+
   position = @entries.position_or_insert(id, Entry { slot: no_slot, tag: 0 })
   edit entry = @entries.value_at(position)
   if entry.slot != no_slot { return false }
@@ -53,6 +61,9 @@ pub inline fn Ids.add(edit self, id: Id, tag_for: fn(Slot) -> u32) -> Bool {
 }
 
 pub inline fn Ids.remove(edit self, id: Id) -> Entry? {
+  claim (result is not none) == (old self).has(id) and @size == old @size - Int(result is not none)
+  claim every other: Id { @has(other) == (other != id and (old self).has(other)) }
+
   edit entry = try @entries.get(id)
   if entry.slot == no_slot { return none }
 
@@ -63,6 +74,8 @@ pub inline fn Ids.remove(edit self, id: Id) -> Entry? {
 type Newcomer<Id> { id: Id, slot: Slot }
 
 fn Ids.rank_newest(edit self) {
+  claim identical(@entries, old @entries) and @size == old @size
+
   // Sorting copies is several times faster than sorting slots by the ids that they lead to.
   var batch = List.filled_by(@ranks.size - @ranked_count, n => {
     slot = u32(@ranked_count + n)
@@ -164,6 +177,8 @@ fn merged<Id: Ordered + Owned>(take many: List<Id>, take few: List<Id>) -> List<
 
 // Forgets the removed ids, and moves the rest to their new slots.
 pub fn Ids.renumber(edit self, moves: Renumbering) {
+  claim @size == old @size and every id: Id { @has(id) == (old self).has(id) }
+
   @entries.retain((_, entry) => entry.slot != no_slot)
   @entries.shrink_to_fit()
 
@@ -176,7 +191,12 @@ pub fn Ids.renumber(edit self, moves: Renumbering) {
 
   rank_moves = Renumbering.new(kept_ranks)
   var ranks = List.filled(@size, u32(0)), positions = List.filled(@size, u32(0))
+  spec kept = @entries
+
   for position in 0..@entries.size {
+    invariant every id: Id { @entries.has(id) == kept.has(id) }
+    invariant every _, entry in @entries { entry.slot != no_slot }
+
     edit entry = @entries.value_at(position)
     rank = rank_moves.get(@ranks[entry.slot]) else never
     entry.slot = moves.get(entry.slot) else panic("a rule that has an id was removed")
