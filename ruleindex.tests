@@ -109,3 +109,17 @@ test "conditions on different fields stay apart" {
   expect answer(index, [(:rooms, 1), (:floor, 2)]) == ["flat"]
   expect answer(index, [(:rooms, 2), (:floor, 2)]) == []
 }
+
+test "the room that removed rules hold follows the number of rules that are left" {
+  var index = Index.new()
+  for n in 0..4000 {
+    if n >= 1000 { index.remove("rule {n - 1000}") }
+    index.add("rule {n}", [:equals(:rooms, n), :at_least(:price, n)])
+    expect index.ids.slot_count() <= 1500
+  }
+
+  for n in 3000..4000 {
+    index.remove("rule {n}")
+    expect index.ids.slot_count() <= 8 * index.size() + min_removed_slots
+  }
+}

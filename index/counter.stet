@@ -58,7 +58,7 @@ pub fn Counter.new() -> Counter { Counter { planes: [[], [], []] } }
 
 // Sets how many hits the rule in a new slot needs, which has to be at least one.
 pub fn Counter.add(edit self, slot: Slot, needed: Size) {
-  while (needed + 1) >> @planes.size != 0 { @planes.push(@vacant_slots()) }
+  for _ in @planes.size..(needed + 1).bit_width() { @planes.push(@vacant_slots()) }
   for place, edit plane in @planes {
     plane.grow_to(bitmap.size_for(slot), u64.max_value())
     plane[bitmap.word_of(slot)] &= ~(u64(~(needed >> place) & 1) << (slot & 63))
