@@ -10,8 +10,9 @@
 3. A rule with no conditions matches every item.
 4. The order in which I added my rules never changes an answer.
 5. If I add a new rule and then remove it, every answer is what it was before.
-6. A query doesn't pay for the rules whose conditions it misses.
+6. A query's cost follows the conditions that it hits, and not the number of rules that it misses.
 
 ## Other rules
 - A rule that nothing can satisfy is accepted, and never matches.
-- A removed rule's room in the index is reused by a later rule, and isn't all given back.
+- A removed rule keeps its room, its id included, until the index is compacted. That happens once there are at least 64 such rules: on an add if they're half as many as the rest, and on a removal if they're seven times as many. Until then queries still pay for its hits.
+- A query also looks at some ranges that end near the item's value and miss it. Past a hundred thousand or so narrow ranges on one field, their number grows with the square root of that count.

@@ -55,26 +55,41 @@ One index has one type of value. For floats, or to mix numbers and text, use `Sc
 - Text compares by its bytes, and is greater than every number. So if a field may hold either, give its numeric ranges an upper end.
 
 ## How it works, and what it costs
-A rule's conditions on each field are merged into one set of values or one range. Each field has a posting list for every listed value, and a balanced interval tree of the ranges. A query counts the hits for each rule, and returns the rules that were hit on all of their fields. Removal takes a rule out at once, so nothing is ever rebuilt.
+A rule's conditions on each field are merged into one set of values or one range. Each field has a posting list for every listed value. For its ranges, the order is cut into windows, each with a posting list of the ranges that reach into it and a record of those that end inside it. A query counts the hits for each rule, and returns the rules that were hit on all of their fields.
 
-A query pays for a lookup in each field that's in use, and then for each hit. These times are for a million rules of three conditions each, from test/large.stet:
+A crowded posting list is a bitmap, and those are counted 512 rules at a time. Ids are ranked ahead of time, so a query mostly sorts small integers. A removed rule stops matching at once, and leaves the posting lists when the index is next compacted.
+
+These times are for the two loads in test/load.stet, on one core of a shared server, where they varied by up to 2x:
+
+| Load | Add | Query | Remove | Peak memory |
+|-|-:|-:|-:|-:|
+| 500,000 saved searches, with about 1,200 matches for a listing | 0.9 µs | 90 µs | 0.3 µs | 83 MB |
+| 100,000 alerts, with about 28 matches for an event | 0.6 µs | 3 µs | 0.2 µs | 19 MB |
+
+Those are means. Now and then an add or a removal ranks ids or compacts the index, which takes time in proportion to its size. With 500,000 searches, the slowest add took 20 ms while the index was built, and 150 ms while its rules turned over.
+
+A query pays for a lookup in each field that's in use, for its hits, and for copying the ids that it returns. These times are for a million rules of three conditions each, from test/large.stet:
 
 | The share of conditions that an item hits | Query | Testing every rule |
 |-|-:|-:|
-| About 1 in 70,000 | 0.005 ms | 9 ms |
-| About 1 in 70 | 1.2 ms | 12 ms |
-| About 1 in 4 | 22 ms | 16 ms |
+| About 1 in 70,000 | 0.003 ms | 10 ms |
+| About 1 in 70 | 0.04 ms | 11 ms |
+| About 1 in 4 | 0.65 ms | 17 ms |
 
-So the index doesn't help if most conditions are broad. Adding or removing a rule takes about 3 µs.
+Even with a handful of rules a query takes 0.1 to 0.3 µs, so there it's quicker to test each one.
 
 ## What's proved, and what's tested
-These are proved of every call that returns, for any rules, any item and any history of adds and removals:
+These are proved of every call that returns, for any history of adds and removals:
+- `has` is true of just the ids that were added and haven't been removed since. `size` goes up or down by one with each of those.
+- `add` only refuses an id that's in use, and then changes nothing. `remove` says whether the id was there.
+- Merging two conditions on a field allows just the values that both accept. Picking which ones to merge is only tested.
+
+The proofs are checked for Text ids, Text fields and Scalar values (proved.stet). Other types run the same code.
+
+**Nothing about the answers of `matches` is proved.** Tests compare them with testing every rule in turn, on generated rules (tests/) and on large loads (test/). So these are only tested:
 - The answer has exactly the rules that testing each in turn would find, each once and in order.
 - A missing field fails its conditions, and an empty rule matches everything.
-- Two indexes that hold the same rules give the same answers, so insertion order never matters.
-- Adding a new rule and then removing it restores every answer.
-- `add` only refuses an id that's in use, and neither `add` nor `remove` changes another rule.
+- Insertion order never matters, and adding a new rule and then removing it restores every answer.
+- Scalar orders numbers and text as it should, a narrow query is fast, and the room that removed rules hold stays bounded.
 
-The proofs are checked for Text ids, Text fields and Scalar values (proved.stet). Other types run the same code, and tests compare an index of Ints with a plain scan.
-
-These are only tested: that Scalar orders numbers as it should, that the tree stays balanced, that a narrow query is fast, and that removal leaves nothing behind. It isn't proved that no call panics: some internal lookups and counts are checked at run time.
+It isn't proved that no call panics: internal lookups and counts are checked at run time.
