@@ -1,0 +1,48 @@
+#!/bin/sh
+# Adds the package to a new program whose ids, fields and values are its own types, and releases it.
+#
+# That release mustn't have to prove anything. A `must` line would make it, and so would a `proved
+# require` on any function that's marked `pub`.
+set -eu
+
+work=$(mktemp -d)
+trap 'rm -rf "$work"' EXIT
+mkdir -p "$work/ruleindex" "$work/app/src"
+cp -R package.stet ruleindex.stet index "$work/ruleindex"
+head -n 1 package.stet > "$work/app/package.stet"
+cd "$work/app"
+
+cat > src/main.stet <<'STET'
+import local/ruleindex { RuleIndex }
+
+data Ticket { queue: Text, number: u16 }
+
+Ticket is Ordered
+
+type Field = version | plugin(Text)
+type Version = List<Int>
+
+fn version_of(field: Field) -> Version? {
+  if field is :version { [2, 10] } else { none }
+}
+
+fn main() {
+  var index = RuleIndex<Ticket, Field, Version>.new()
+  index.add(Ticket { queue: "web", number: 7 }, [:between(:version, [2, 9], [3])])
+  index.add(Ticket { queue: "web", number: 8 }, [:at_least(:plugin("maps"), [1])])
+  index.add(Ticket { queue: "web", number: 9 }, [:equals(:version, [2, 10])])
+  index.add(Ticket { queue: "app", number: 8 }, [])
+  index.remove(Ticket { queue: "web", number: 9 })
+  found = index.matches(version_of).map(ticket => "{ticket.queue}-{ticket.number}")
+  Console.print(found.join(" "))
+}
+STET
+
+stet add ../ruleindex local/ruleindex
+stet release --no-tests > release.log 2>&1 || { cat release.log; exit 1; }
+if grep -E '^Proved|proving' release.log; then
+  echo "the importer had to prove some of the package again"
+  exit 1
+fi
+
+test "$(out/main)" = "app-8 web-7"
