@@ -3,6 +3,7 @@
 ## Open questions about the spec
 - **What if an id is added twice?** The spec only speaks of adding a new rule. The second add is refused, since replacing the rule could lose one without a word. To change a rule, remove it first.
 - **Can a field have several values, such as a list of tags?** Here it has one value or none, so two conditions on one field are about the same value. Give each tag a field of its own.
+- **May a query's cost grow with the number of fields?** The spec says that cost mostly follows the conditions hit, but a function that reads fields can't say which ones an item has. So every field in use is read, and rule 6 says so. Avoiding that would take a call that's given the item's fields.
 
 ## Rules that must always hold
 1. I get exactly the rules that testing each one in turn would give me, each once, even if a rule has several conditions on one field.
@@ -10,7 +11,7 @@
 3. A rule with no conditions matches every item.
 4. The order in which I added my rules never changes an answer.
 5. If I add a new rule and then remove it, every answer is what it was before.
-6. A query's cost follows the conditions that it hits, and not the number of rules that it misses.
+6. A query doesn't pay for the rules whose conditions it misses. It pays for the conditions that it hits, and for one lookup in each field that any rule names, whether or not the item has that field.
 
 ## Other rules
 - A rule that nothing can satisfy is accepted, and never matches.

@@ -49,6 +49,16 @@ pub inline fn Hits.add(edit self, postings: Postings) {
   }
 }
 
+// A slot for each hit that isn't in a bitmap.
+fn Hits.sorted_slots(self) -> List<Slot> {
+  var slots = List<Slot>()
+  slots.reserve(@listed_count)
+  for list in @lists { slots.extend(list) }
+  slots.extend(@picked)
+  sort(edit slots)
+  slots
+}
+
 // How many hits each rule needs. There are at least three planes, all of one size. A slot with no
 // rule has a bit in every plane, which is more than any rule needs, so it's never complete however
 // many posting lists it's still in.
@@ -108,30 +118,28 @@ pub fn Counter.renumber(edit self) {
 // in the other lists are then counted.
 pub fn Counter.complete_slots(self, hits: Hits, needs_listed_hit: Bool) -> List<Slot> {
   var complete = List<Slot>()
-  counts_rows = not needs_listed_hit and not hits.bitmaps.is_empty()
-  if hits.listed_count > few_hits + @planes[0].size
-      or (counts_rows and hits.bitmaps.size > max_bitmaps_at_once) {
-    @count_on_copy(hits, edit complete)
+  if hits.listed_count > few_hits + @planes[0].size {
+    @count_on_copy(hits, @planes[0].size, edit complete)
     return complete
   }
 
-  // A rule that the bitmaps complete has no hit to spare, so these two never find the same one.
-  if counts_rows {
-    word_count = hits.bitmaps.map(words => words.size).max() else never
+  if not needs_listed_hit and hits.bitmaps.map(words => words.size).max() is some(word_count) {
+    if hits.bitmaps.size > max_bitmaps_at_once {
+      // The copy stops where the bitmaps do, so that it costs no more than reading them.
+      @count_on_copy(hits, word_count, edit complete)
+      later = hits.sorted_slots().filter(slot => bitmap.word_of(slot) >= word_count)
+      @count_listed(later, [], edit complete)
+      return complete
+    }
+
+    // A rule that the bitmaps complete has no hit to spare, so it isn't found again below.
     count_rows(@planes, hits.bitmaps, word_count, edit complete)
   }
 
   match hits.lists {
     [] if hits.picked.is_empty() => {}
     [slots] if hits.picked.is_empty() => @count_listed(slots, hits.bitmaps, edit complete)
-    lists => {
-      var slots = List<Slot>()
-      slots.reserve(hits.listed_count)
-      for list in lists { slots.extend(list) }
-      slots.extend(hits.picked)
-      sort(edit slots)
-      @count_listed(slots, hits.bitmaps, edit complete)
-    }
+    else => @count_listed(hits.sorted_slots(), hits.bitmaps, edit complete)
   }
 
   complete
@@ -246,9 +254,10 @@ inline fn add_lacking(edit lacking: Row, needed: [u64], counted: Row) {
   for k in 0..row_words { lacking[k] |= needed[k] & ~counted[k] }
 }
 
-// For a great many hits: takes those that count_rows can't off a copy of what each rule needs.
-simd fn Counter.count_on_copy(self, hits: Hits, edit complete: List<Slot>) {
-  var planes = copy @planes
+// For a great many hits: takes those that count_rows can't off a copy of what each rule needs. It
+// only counts the rules in the first word_count words, which have to cover all of the bitmaps.
+simd fn Counter.count_on_copy(self, hits: Hits, word_count: Size, edit complete: List<Slot>) {
+  var planes: List<List<u64>> = @planes.map(plane => copy plane[..word_count])
   for slots in hits.lists { subtract_each(edit planes, slots) }
   subtract_each(edit planes, hits.picked)
 
@@ -257,12 +266,13 @@ simd fn Counter.count_on_copy(self, hits: Hits, edit complete: List<Slot>) {
     for at, word in words { subtract(edit planes, at, word) }
   }
 
-  count_rows(planes, first, planes[0].size, edit complete)
+  count_rows(planes, first, word_count, edit complete)
 }
 
 inline fn subtract_each(edit planes: [List<u64>], slots: [Slot]) {
   for slot in slots {
-    subtract(edit planes, bitmap.word_of(slot), bitmap.bit_of(slot))
+    at = bitmap.word_of(slot)
+    if at < planes[0].size { subtract(edit planes, at, bitmap.bit_of(slot)) }
   }
 }
 

@@ -171,9 +171,15 @@ type NearMisses<Value: Ordered + Copy + Owned> { value: Value, ends: read Ends<V
 pub fn Fields.matching_slots(self, value_of: fn(Field) -> Value?) -> List<Slot> {
   var hits = Hits.new(), near_misses = List<NearMisses<Value>>(), needs_listed_hit = false
   for field, number in @numbers {
+    found = value_of(field)
+
+    // A missing field only matters if every rule names it, and then it's nearly always one of the
+    // first. Checking all the others would cost a cache miss for each.
+    if found is none and number >= numbers_with_bits { continue }
+
     named = @named[number]
     bitmap_count = hits.bitmaps.size
-    if value_of(field) is some(value) {
+    if found is some(value) {
       if named.index.posting_list(value) is some(postings) { hits.add(postings) }
       if named.index.window(value) is some(window) {
         if window.ends.list.is_empty() {

@@ -91,6 +91,39 @@ fn check_many_fields(rule_count: Int) {
   if query_time > build_time * 20 { panic("a query paid for each field and each match") }
 }
 
+// The least time that a query took, over enough tries that a busy machine won't show in it.
+fn best_time(index: RuleIndex<Int, Int, Int>, match_count: Int) -> Duration {
+  times = List.filled_by(
+    50,
+    _ => mean_time(
+      1,
+      _ => for _ in 0..100 {
+        if index.matches(_ => 1).size != match_count { panic("a rule was missed") }
+      },
+    ),
+  )
+
+  times.min() else never
+}
+
+// Times an item that has 1 in every field, as more and more rules miss it. It hits a bitmap in each
+// field, and one list that has the newest rule.
+fn check_missed_rules(field_count: Int, missing: fn(Int) -> Condition<Int, Int>) {
+  wanted = List.filled_by(field_count, field => Condition<Int, Int>.equals(field, 1))
+  times = [1000, 1_000_000].map(missed_count => {
+    var index = RuleIndex<Int, Int, Int>.new()
+    for id in 0..16 { index.add(-2 - id, wanted) }
+    for id in 0..missed_count { index.add(id, [missing(id + 2)]) }
+    index.add(-1, [:equals(field_count, 1)])
+    best_time(index, 17)
+  })
+
+  // The two are about the same. A pass over one bit for each rule would make it 20 times or more.
+  if times[1] > times[0] * 5 {
+    panic("a query of {field_count} fields paid for missed rules")
+  }
+}
+
 fn main() {
   rule_count = if Env.args() is [count] {
     count.to_int() else panic("give a number of rules")
@@ -100,4 +133,8 @@ fn main() {
 
   for workload in Workload.all { workload.run(rule_count) }
   check_many_fields(default_rule_count)
+
+  // Up to seven bitmaps are counted in one way, and more in another.
+  for field_count in [1, 7, 8, 20] { check_missed_rules(field_count, n => :equals(0, n)) }
+  check_missed_rules(8, n => :between(0, n, n + 5))
 }
