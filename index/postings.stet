@@ -1,7 +1,7 @@
 // A posting list, which holds the slots of the rules that some value hits.
 import ./bitmap
 import ./renumbering { Renumbering }
-import ./slot { Slot, no_slot }
+import ./slot { Slot, never_falls, no_slot, rises, rises_from_zero }
 
 // A list becomes a bitmap once it has one slot in this many, since counting a whole bitmap then
 // takes less time than counting those slots one by one. It changes back at half of that density, so
@@ -15,20 +15,35 @@ pub type Postings {
   last_unique: Slot = no_slot,
   pub readonly form: Form = :sorted([]),
 }
+  claim if @form is :sorted(slots) { rises(slots) and @size == slots.size }
+  claim if @form is :bitmap(words) {
+    bitmap.has_whole_rows(words) and @size == bitmap.count(words)
+  }
+  claim not @has(no_slot) and (@last_unique == no_slot or @has(@last_unique))
 
 pub type Form = sorted(List<Slot>) | bitmap(List<u64>)
 
-// The slots have to be in ascending order.
-pub fn Postings.of(slots: [Slot]) -> Postings {
+internal fn Postings.of(slots: [Slot]) -> Postings {
+  proved require rises(slots) and not slots.has(no_slot)
+  claim every slot: Slot { result.has(slot) == slots.has(slot) }
+
   var postings = Postings {}
-  for slot in slots { postings.push(slot) }
+  for at, slot in slots {
+    invariant every other: Slot { postings.has(other) == slots[..at].has(other) }
+
+    postings.push(slot)
+  }
+
   postings
 }
 
 // Adds a slot that's greater than all the others.
-pub inline fn Postings.push(edit self, slot: Slot) {
+internal inline fn Postings.push(edit self, slot: Slot) {
+  proved require slot != no_slot and @is_below(slot)
+  claim every other: Slot { @has(other) == (other == slot or (old self).has(other)) }
+
   if edit @form is :bitmap(words) and bitmap.word_of(slot) < words.size {
-    words[bitmap.word_of(slot)] |= bitmap.bit_of(slot)
+    bitmap.set(edit words, slot)
     @size += 1
   } else {
     @grow(slot)
@@ -36,93 +51,181 @@ pub inline fn Postings.push(edit self, slot: Slot) {
 }
 
 fn Postings.grow(edit self, slot: Slot) {
-  @size += 1
+  proved require slot != no_slot and @is_below(slot)
+  claim every other: Slot { @has(other) == (other == slot or (old self).has(other)) }
+
+  size = Int(@size) + 1
   match edit @form {
     :sorted(slots) => {
       slots.push(slot)
-      if @size >= min_bitmap_postings and Int(@size) * max_slots_per_posting > slot {
-        var words = List.filled(bitmap.size_for(slot), u64(0))
-        for posted in slots { words[bitmap.word_of(posted)] |= bitmap.bit_of(posted) }
-        @form = :bitmap(words)
+      proof rises_from_zero(slots)
+      if size >= min_bitmap_postings and size * max_slots_per_posting > slot {
+        @form = :bitmap(bitmap.of(slots, bitmap.size_for(slot)))
       }
+
+      @size = u32(size)
     }
-    :bitmap(words) => if Int(@size) * max_slots_per_posting * 2 > slot {
-      words.grow_to(bitmap.size_for(slot), 0)
-      words[bitmap.word_of(slot)] |= bitmap.bit_of(slot)
+    :bitmap(words) => if size * max_slots_per_posting * 2 > slot {
+      bitmap.grow(edit words, slot)
+      bitmap.set(edit words, slot)
+      @size = u32(size)
     } else {
-      @form = :sorted(@slots() + [slot])
+      slots = bitmap.list(words) + [slot]
+      proof rises_from_zero(slots)
+      @size = u32(slots.size)
+      @form = :sorted(slots)
     }
   }
 }
 
 // Adds a slot as `push` does, unless the last call was for the same one.
-pub inline fn Postings.push_unique(edit self, slot: Slot) {
-  if replace(edit @last_unique, slot) != slot { @push(slot) }
+internal inline fn Postings.push_unique(edit self, slot: Slot) {
+  proved require slot != no_slot and @can_take(slot)
+  claim @can_take(slot)
+  claim every other: Slot { @has(other) == (other == slot or (old self).has(other)) }
+
+  if @last_unique == slot { return }
+  @push(slot)
+  @last_unique = slot
 }
 
-pub fn Postings.slots(self) -> List<Slot> { @minus(Postings {}) }
+internal fn Postings.slots(self) -> List<Slot> {
+  claim rises(result) and every slot: Slot { result.has(slot) == @has(slot) }
+
+  @minus(Postings {})
+}
 
 // The slots that the other list lacks, in ascending order.
-pub fn Postings.minus(self, other: Postings) -> List<Slot> {
+internal fn Postings.minus(self, other: Postings) -> List<Slot> {
+  claim rises(result)
+    and every slot: Slot { result.has(slot) == (@has(slot) and not other.has(slot)) }
+
   match (@form, other.form) {
     (:sorted(slots), :sorted(others)) => sorted_minus(slots, others)
     (:sorted(slots), :bitmap(others)) => slots.filter(slot => not bitmap.has(others, slot))
-    (:bitmap(words), :sorted(others)) => sorted_minus(bitmap_minus(words, []), others)
-    (:bitmap(words), :bitmap(others)) => bitmap_minus(words, others)
+    (:bitmap(words), :sorted(others)) => sorted_minus(bitmap.list(words), others)
+    (:bitmap(words), :bitmap(others)) => bitmap.pick(words, others, is_shared: false)
   }
 }
 
-pub fn sorted_minus(slots: [Slot], others: [Slot]) -> List<Slot> {
+internal fn sorted_minus(slots: [Slot], others: [Slot]) -> List<Slot> {
+  proved require rises(slots) and never_falls(others)
+  claim rises(result)
+  claim every slot: Slot {
+    result.has(slot) == (slots.has(slot) and not others.has(slot))
+  }
+
   var rest = List<Slot>(), at = 0
-  for slot in slots {
-    while at < others.size and others[at] < slot { at += 1 }
+  for done, slot in slots {
+    invariant 0 <= at <= others.size and rises(rest)
+    invariant every passed in 0..at { done > 0 and others[passed] < slots[done - 1] }
+    invariant every each: Slot {
+      rest.has(each) == (slots[..done].has(each) and not others.has(each))
+    }
+
+    while at < others.size and others[at] < slot {
+      invariant 0 <= at <= others.size and every passed in 0..at { others[passed] < slot }
+
+      at += 1
+    }
+
     if others.get(at) != slot { rest.push(slot) }
   }
 
   rest
 }
 
-fn bitmap_minus(words: [u64], others: [u64]) -> List<Slot> {
-  var rest = List<Slot>()
-  for at, word in words {
-    bitmap.each_in_word(word & ~bitmap.word_at(others, at), at, slot => rest.push(slot))
-  }
+// Returns the list without some of its own slots.
+internal fn Postings.without(self, removed: [Slot]) -> Postings {
+  proved require rises(removed) and every slot in removed { @has(slot) }
+  claim every slot: Slot { result.has(slot) == (@has(slot) and not removed.has(slot)) }
 
-  rest
-}
-
-// Returns the list without some of its own slots, which have to be in ascending order.
-pub fn Postings.without(self, removed: [Slot]) -> Postings {
-  size = u32(@size - removed.size)
-  if @form is :bitmap(words) and Int(size) * max_slots_per_posting * 2 > words.size * 64 {
+  size = Int(@size) - removed.size
+  if @form is :bitmap(words) and size * max_slots_per_posting * 2 > words.size * 64 {
     var rest = copy words
-    for slot in removed { rest[bitmap.word_of(slot)] &= ~bitmap.bit_of(slot) }
-    return Postings { size, form: :bitmap(rest) }
+    for at, slot in removed {
+      invariant rest.size == words.size and bitmap.count(rest) == @size - at
+      invariant every each: Slot {
+        bitmap.holds(rest, each) == (@has(each) and not removed[..at].has(each))
+      }
+
+      bitmap.clear(edit rest, slot)
+    }
+
+    return Postings { size: u32(size), form: :bitmap(rest) }
   }
 
   Postings.of(sorted_minus(@slots(), removed))
 }
 
 // Returns the list with some slots that it lacks, which can be in any order.
-pub fn Postings.plus(self, added: [Slot]) -> Postings {
+internal fn Postings.plus(self, added: [Slot]) -> Postings {
+  proved require added.all_distinct(slot => slot)
+    and every slot in added { slot != no_slot and not @has(slot) }
+  claim every slot: Slot { result.has(slot) == (@has(slot) or added.has(slot)) }
+
   if @form is :bitmap(words) and added.all(slot => bitmap.word_of(slot) < words.size) {
     var more = copy words
-    for slot in added { more[bitmap.word_of(slot)] |= bitmap.bit_of(slot) }
+    for at, slot in added {
+      invariant more.size == words.size and bitmap.count(more) == @size + at
+      invariant every each: Slot {
+        bitmap.holds(more, each) == (@has(each) or added[..at].has(each))
+      }
+
+      bitmap.set(edit more, slot)
+    }
+
     return Postings { size: u32(@size + added.size), form: :bitmap(more) }
   }
 
   Postings.of((@slots() + added).sorted())
 }
 
-pub fn Postings.renumber(edit self, moves: Renumbering) {
-  var moved = Postings {}
-  match @form {
-    :sorted(slots) => for slot in slots { moved.push(moves.get(slot) else continue) }
-    :bitmap(words) => for at, word in words {
-      kept = word & bitmap.word_at(moves.kept, at)
-      bitmap.each_in_word(kept, at, slot => moved.push(moves.get(slot) else never))
-    }
+internal fn Postings.renumber(edit self, moves: Renumbering) {
+  claim every slot: Slot {
+    @has(slot) == (slot < moves.size and (old self).has(moves.sources[slot]))
   }
 
-  self = moved
+  self = match @form {
+    :sorted(slots) => moved(slots, moves)
+    :bitmap(words) => moved(bitmap.pick(words, moves.kept, is_shared: true), moves)
+  }
+}
+
+fn moved(slots: [Slot], moves: Renumbering) -> Postings {
+  proved require rises(slots) and not slots.has(no_slot)
+  claim every slot: Slot {
+    result.has(slot) == (slot < moves.size and slots.has(moves.sources[slot]))
+  }
+
+  var postings = Postings {}
+  for at, slot in slots {
+    invariant every each: Slot {
+      postings.has(each) == (each < moves.size and slots[..at].has(moves.sources[each]))
+    }
+
+    postings.push(moves.get(slot) else continue)
+  }
+
+  postings
+}
+
+// The claims above are written in terms of these definitions.
+
+internal spec fn Postings.has(self, slot: Slot) -> Bool {
+  match @form {
+    :sorted(slots) => slots.has(slot)
+    :bitmap(words) => bitmap.holds(words, slot)
+  }
+}
+
+internal spec fn Postings.is_below(self, limit: Int) -> Bool {
+  every slot: Slot {
+    if @has(slot) { slot < limit }
+  }
+}
+
+// Whether push_unique may be given this slot.
+internal spec fn Postings.can_take(self, slot: Slot) -> Bool {
+  @is_below(slot) or (@last_unique == slot and @is_below(slot + 1))
 }

@@ -1,28 +1,50 @@
 // Says where each rule moves to when the gaps that removed rules left are closed.
 import ./bitmap
-import ./slot { Slot }
+import ./slot { Slot, rises, rises_from_zero }
 
 // The rules keep their order, so a sorted list of slots stays sorted.
 pub type Renumbering {
   pub readonly kept: List<u64>,
   new_slots: List<Slot>,
   pub readonly size: Size,
+  // The slot that each new one was moved from.
+  pub readonly sources: ProofOnly<List<Slot>>,
 }
-
-// kept is a bitmap of the slots that hold a rule.
-pub fn Renumbering.new(take kept: List<u64>) -> Renumbering {
-  var new_slots = List.filled(kept.size * 64, u32(0)), size: Size = 0
-  for at, word in kept {
-    bitmap.each_in_word(word, at, slot => {
-      new_slots[slot] = u32(size)
-      size += 1
-    })
+  claim @kept.size <= bitmap.max_words and @new_slots.size == @kept.size * 64
+  claim @size == @sources.size and @size <= @new_slots.size and rises(@sources)
+  claim every moved, slot in @sources { moved <= slot and @keeps(slot) and @target(slot) == moved }
+  claim every slot: Slot {
+    if @keeps(slot) { @target(slot) < @size and @sources[@target(slot)] == slot }
   }
 
-  Renumbering { kept, new_slots, size }
+// kept is a bitmap of the slots that hold a rule.
+internal fn Renumbering.new(take kept: List<u64>) -> Renumbering {
+  proved require kept.size <= bitmap.max_words
+  claim result.kept == old kept
+
+  sources = bitmap.list(kept)
+  proof rises_from_zero(sources)
+  var new_slots = List.filled(kept.size * 64, u32(0))
+  for moved, slot in sources {
+    invariant every earlier in 0..moved { new_slots[sources[earlier]] == earlier }
+
+    new_slots[slot] = u32(moved)
+  }
+
+  Renumbering { kept, new_slots, size: sources.size, sources: proof_only(sources) }
 }
 
 // Returns none if the slot's rule was removed.
-pub inline fn Renumbering.get(self, slot: Slot) -> Slot? {
+internal inline fn Renumbering.get(self, slot: Slot) -> Slot? {
+  claim (result is not none) == @keeps(slot)
+  claim if result is some(moved) { moved == @target(slot) }
+
   if bitmap.has(@kept, slot) { @new_slots[slot] } else { none }
+}
+
+internal spec fn Renumbering.keeps(self, slot: Slot) -> Bool { bitmap.holds(@kept, slot) }
+
+// Where a slot that's kept moves to.
+internal spec fn Renumbering.target(self, slot: Slot) -> Slot {
+  if slot < @new_slots.size { @new_slots[slot] } else { 0 }
 }

@@ -8,6 +8,26 @@ pub type Slot = u32
 pub const no_slot: Slot = u32.max_value()
 
 // Sorts slots or ranks. They're often in order already, as when ids count upward.
-pub inline fn sort(edit list: [u32]) {
+internal inline fn sort(edit list: [u32]) {
+  claim is_permutation(list, old list) and never_falls(list)
+
   if not list.is_sorted() { numbers.sort_u32s(edit list) }
+}
+
+internal spec fn never_falls(slots: [Slot]) -> Bool {
+  every j in 0..slots.size {
+    every i in 0..j { slots[i] <= slots[j] }
+  }
+}
+
+internal spec fn rises(slots: [Slot]) -> Bool {
+  every j in 0..slots.size {
+    every i in 0..j { slots[i] < slots[j] }
+  }
+}
+
+// Slots that rise can't stay below their positions.
+internal proof fn rises_from_zero(slots: [Slot]) {
+  require rises(slots)
+  claim every at in 0..slots.size { slots[at] >= at }
 }
