@@ -2,25 +2,14 @@
 import sorted
 import ./bitmap
 import ./renumbering { Renumbering }
-import ./slot { Slot }
-
-// A place in the order, just before a value or just after it.
-pub data Cut<Value: Ordered + Copy + Owned> { value: Value, is_after: Bool }
-
-pub inline fn Cut.precedes(self, other: Cut<Value>) -> Bool {
-  if @value == other.value { other.is_after and not @is_after } else { @value < other.value }
-}
-
-pub inline fn Cut.is_below(self, value: Value) -> Bool {
-  if @is_after { @value < value } else { @value <= value }
-}
+import ./slot { Slot, never_falls }
+import ./span { Cut }
 
 pub data End<Value: Ordered + Copy + Owned> { cut: Cut<Value>, slot: Slot, is_low: Bool }
 
 inline fn End.allows(self, value: Value) -> Bool { @cut.is_below(value) == @is_low }
 
 pub type Ends<Value: Ordered + Copy + Owned> {
-  // These are in order of slot.
   pub readonly list: List<End<Value>> = [],
   // Their slots again, so that a search reads little memory.
   slots: List<Slot> = [],
@@ -28,29 +17,60 @@ pub type Ends<Value: Ordered + Copy + Owned> {
   // the rest. It's a bitmap that wraps around, with at least one word for every two ends.
   filter: List<u64> = [],
 }
+  claim are_by_slot(@list)
+  claim @slots.size == @list.size and every at, end in @list { @slots[at] == end.slot }
+  claim every slot in @slots { is_marked(@filter, slot) }
 
-// The ends have to be in order of slot.
-pub fn Ends.of(take list: List<End<Value>>) -> Ends<Value> {
-  var ends = Ends { slots: list.map(end => end.slot), list }
-  ends.rebuild_filter()
-  ends
+internal fn Ends.of(take list: List<End<Value>>) -> Ends<Value> {
+  proved require are_by_slot(list)
+  claim identical(result.list, old list)
+
+  slots = list.map(end => end.slot)
+  Ends { filter: filter_of(slots), slots, list }
 }
 
 // Adds an end whose slot is at least as great as the others.
-pub fn Ends.push(edit self, take end: End<Value>) {
+internal fn Ends.push(edit self, take end: End<Value>) {
+  proved require every other in @list { other.slot <= end.slot }
+  claim identical(@list, old @list + [old end])
+
   slot = end.slot
   @list.push(end)
   @slots.push(slot)
-  if @list.size > @filter.size * 2 { @rebuild_filter() } else { mark(edit @filter, slot) }
+  if @list.size > @filter.size * 2 { @filter = filter_of(@slots) } else { mark(edit @filter, slot) }
 }
 
-fn Ends.rebuild_filter(edit self) {
-  @filter = if @list.is_empty() { [] } else { List.filled(1 << (@list.size / 2).bit_width(), 0) }
-  for slot in @slots { mark(edit @filter, slot) }
+fn filter_of(slots: [Slot]) -> List<u64> {
+  claim every slot in slots { is_marked(result, slot) }
+
+  if slots.is_empty() { return [] }
+
+  size = 1 << (slots.size / 2).bit_width()
+  var filter = List.filled(size, u64(0))
+  for at, slot in slots {
+    invariant filter.size == size and every done in 0..at { is_marked(filter, slots[done]) }
+
+    mark(edit filter, slot)
+  }
+
+  filter
 }
 
 inline fn mark(edit filter: [u64], slot: Slot) {
+  proved require filter.size > 0
+  claim is_marked(filter, slot)
+  claim every other: Slot {
+    if is_marked(old filter, other) { is_marked(filter, other) }
+  }
+
   filter[word_in(filter, slot)] |= bitmap.bit_of(slot)
+}
+
+inline fn may_have(filter: [u64], slot: Slot) -> Bool {
+  proved require filter.size > 0
+  claim result == is_marked(filter, slot)
+
+  (filter[word_in(filter, slot)] & bitmap.bit_of(slot)) != 0
 }
 
 // A filter's size is a power of two.
@@ -58,9 +78,14 @@ inline fn word_in(filter: [u64], slot: Slot) -> Int { bitmap.word_of(slot) & (fi
 
 // The slots whose range has an end here that leaves the value out, in ascending order. That's never
 // both ends of one range.
-pub fn Ends.misses(self, value: Value) -> List<Slot> {
+internal fn Ends.misses(self, value: Value) -> List<Slot> {
+  claim never_falls(result) and every slot: Slot { result.has(slot) == @rules_out(slot, value) }
+
   var slots = List.filled(@list.size, u32(0)), size = 0
-  for end in @list {
+  for at, end in @list {
+    invariant slots.size == @list.size and 0 <= size <= at
+    invariant slots[..size] == @list[..at].filter(end => not end.allows(value)).map(end => end.slot)
+
     slots[size] = end.slot
     size += Int(not end.allows(value))
   }
@@ -70,37 +95,92 @@ pub fn Ends.misses(self, value: Value) -> List<Slot> {
 }
 
 // Drops the slots that `misses` would return, in time that follows the slots and not the ends.
-pub fn Ends.drop_misses(self, value: Value, edit slots: List<Slot>) {
+internal fn Ends.drop_misses(self, value: Value, edit slots: List<Slot>) {
+  claim every slot: Slot {
+    slots.count_of(slot) == if @rules_out(slot, value) { 0 } else { (old slots).count_of(slot) }
+  }
+
   if @list.is_empty() { return }
 
-  slots.retain(slot => {
-    (@filter[word_in(@filter, slot)] & bitmap.bit_of(slot)) == 0 or @allow(slot, value)
-  })
+  slots.retain(slot => @lets_through(slot, value))
+}
+
+inline fn Ends.lets_through(self, slot: Slot, value: Value) -> Bool {
+  claim result == not @rules_out(slot, value)
+
+  @list.is_empty() or not may_have(@filter, slot) or @allow(slot, value)
 }
 
 fn Ends.allow(self, slot: Slot, value: Value) -> Bool {
-  @of_slot(slot).all(end => end.allows(value))
+  claim result == not @rules_out(slot, value)
+
+  (first, last) = @places_of(slot)
+  @list[first..last].all(end => end.allows(value))
 }
 
-pub fn Ends.has(self, slot: Slot, is_low: Bool) -> Bool {
-  @of_slot(slot).any(end => end.is_low == is_low)
+internal fn Ends.has(self, slot: Slot, is_low: Bool) -> Bool {
+  claim result == lists(@list, slot, is_low)
+
+  (first, last) = @places_of(slot)
+  @list[first..last].any(end => end.is_low == is_low)
 }
 
-inline fn Ends.of_slot(self, slot: Slot) -> [End<Value>] {
+// Where a slot's ends start and stop.
+inline fn Ends.places_of(self, slot: Slot) -> (Int, Int) {
+  claim 0 <= result.0 <= result.1 <= @list.size
+  claim every at, end in @list { (end.slot == slot) == (result.0 <= at < result.1) }
+
   first = @slots.partition_point(other => other < slot)
   var last = first
-  while @slots.get(last) == slot { last += 1 }
-  @list[first..last]
+  while @slots.get(last) == slot {
+    decreases @slots.size - last
+    invariant first <= last <= @slots.size and every at in first..last { @slots[at] == slot }
+
+    last += 1
+  }
+
+  (first, last)
 }
 
 // A cut that has at most half of the ends on each side of it.
-pub fn Ends.median(self) -> Cut<Value> {
+internal fn Ends.median(self) -> Cut<Value> {
+  proved require @list.size > 0
+  claim any end in @list { end.cut == result }
+
   var order = List.filled_by(@list.size, at => at)
   middle = order.size / 2
   sorted.select_nth(edit order, middle, (a, b) => @list[a].cut.precedes(@list[b].cut))
   @list[order[middle]].cut
 }
 
-pub fn Ends.renumber(edit self, moves: Renumbering) {
+internal fn Ends.renumber(edit self, moves: Renumbering) {
+  claim identical(@list, (old @list)
+    .filter(end => moves.keeps(end.slot))
+    .map(end => End { ..end, slot: moves.target(end.slot) }))
+
   self = Ends.of(@list.filter_map(end => End { ..end, slot: try moves.get(end.slot) }))
+}
+
+// The claims above are written in terms of these definitions.
+
+internal spec fn Ends.rules_out(self, slot: Slot, value: Value) -> Bool {
+  any end in @list { end.slot == slot and not end.allows(value) }
+}
+
+internal spec fn lists<Value: Ordered + Copy + Owned>(
+  ends: [End<Value>],
+  slot: Slot,
+  is_low: Bool,
+) -> Bool {
+  any end in ends { end.slot == slot and end.is_low == is_low }
+}
+
+internal spec fn are_by_slot<Value: Ordered + Copy + Owned>(ends: [End<Value>]) -> Bool {
+  every j in 0..ends.size {
+    every i in 0..j { ends[i].slot <= ends[j].slot }
+  }
+}
+
+spec fn is_marked(filter: [u64], slot: Slot) -> Bool {
+  filter.size > 0 and has_bit(filter[(slot / 64) & (filter.size - 1)], slot % 64)
 }

@@ -1,3 +1,5 @@
+import ./span { Cut }
+
 type Small = Int where 0 <= it <= 4
 
 // The cuts around a value n are at 3n - 1 and 3n + 1, if the value itself is at 3n.

@@ -6,11 +6,12 @@
 //
 // A window with too many ends is split at their median. So a value that many ranges end at soon
 // gets a cut, and those ends are then stored nowhere.
-import ./ends { Cut, End, Ends }
+import ./ends { End, Ends }
 import ./postings { Postings }
 import ./range { Range }
 import ./renumbering { Renumbering }
 import ./slot { Slot }
+import ./span { Cut }
 
 const min_end_limit = 32
 
