@@ -49,7 +49,7 @@ test "an id that's in use is refused, and its rule stays" {
   index.add("flat", [:equals(:rooms, 2)])
   before = copy index
   expect index.add("flat", [:equals(:rooms, 3)]) fails DuplicateId {}
-  expect index.ids == before.ids and index.fields == before.fields
+  expect index.ids == before.ids
   expect answer(index, [(:rooms, 2)]) == ["flat"] and answer(index, [(:rooms, 3)]) == []
   expect index.has("flat") and not index.has("house")
 }

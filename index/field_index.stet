@@ -5,7 +5,8 @@ import ./postings { Postings }
 import ./range { Range }
 import ./renumbering { Renumbering }
 import ./slot { Slot }
-import ./windows { Window, Windows }
+import ./window { Window }
+import ./windows { Windows }
 
 // A rule is added once at most, and after all those with lower slots.
 pub type FieldIndex<Value: Key + Ordered + Copy + Owned> {

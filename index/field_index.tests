@@ -35,5 +35,6 @@ test "removing a rule leaves the others in its posting lists" {
 test "removing every rule leaves nothing behind" {
   var index = sample()
   index.renumber(Renumbering.new([0]))
-  expect index.posting_lists.is_empty() and index.ranges == Windows<Int>.new()
+  expect index.posting_lists.is_empty()
+  expect index.window(each(0..4)) is some(window) and window == Window<Int> {}
 }

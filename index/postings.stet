@@ -26,10 +26,12 @@ pub type Form = sorted(List<Slot>) | bitmap(List<u64>)
 internal fn Postings.of(slots: [Slot]) -> Postings {
   proved require rises(slots) and not slots.has(no_slot)
   claim every slot: Slot { result.has(slot) == slots.has(slot) }
+  claim result.is_below(if slots.last() is some(last) { last + 1 } else { 0 })
 
   var postings = Postings {}
   for at, slot in slots {
     invariant every other: Slot { postings.has(other) == slots[..at].has(other) }
+    invariant postings.is_below(if at > 0 { slots[at - 1] + 1 } else { 0 })
 
     postings.push(slot)
   }
@@ -40,6 +42,7 @@ internal fn Postings.of(slots: [Slot]) -> Postings {
 // Adds a slot that's greater than all the others.
 internal inline fn Postings.push(edit self, slot: Slot) {
   proved require slot != no_slot and @is_below(slot)
+  claim @is_below(slot + 1)
   claim every other: Slot { @has(other) == (other == slot or (old self).has(other)) }
 
   if edit @form is :bitmap(words) and bitmap.word_of(slot) < words.size {
@@ -52,6 +55,7 @@ internal inline fn Postings.push(edit self, slot: Slot) {
 
 fn Postings.grow(edit self, slot: Slot) {
   proved require slot != no_slot and @is_below(slot)
+  claim @is_below(slot + 1)
   claim every other: Slot { @has(other) == (other == slot or (old self).has(other)) }
 
   size = Int(@size) + 1
@@ -138,6 +142,10 @@ internal fn sorted_minus(slots: [Slot], others: [Slot]) -> List<Slot> {
 // Returns the list without some of its own slots.
 internal fn Postings.without(self, removed: [Slot]) -> Postings {
   proved require rises(removed) and every slot in removed { @has(slot) }
+  claim every limit: Slot {
+    if @is_below(limit) { result.is_below(limit) }
+  }
+
   claim every slot: Slot { result.has(slot) == (@has(slot) and not removed.has(slot)) }
 
   size = Int(@size) - removed.size
@@ -163,6 +171,9 @@ internal fn Postings.plus(self, added: [Slot]) -> Postings {
   proved require added.all_distinct(slot => slot)
     and every slot in added { slot != no_slot and not @has(slot) }
   claim every slot: Slot { result.has(slot) == (@has(slot) or added.has(slot)) }
+  claim every limit: Slot {
+    if @is_below(limit) and (every slot in added { slot < limit }) { result.is_below(limit) }
+  }
 
   if @form is :bitmap(words) and added.all(slot => bitmap.word_of(slot) < words.size) {
     var more = copy words
@@ -182,6 +193,7 @@ internal fn Postings.plus(self, added: [Slot]) -> Postings {
 }
 
 internal fn Postings.renumber(edit self, moves: Renumbering) {
+  claim @is_below(moves.size)
   claim every slot: Slot {
     @has(slot) == (slot < moves.size and (old self).has(moves.sources[slot]))
   }
@@ -194,12 +206,18 @@ internal fn Postings.renumber(edit self, moves: Renumbering) {
 
 fn moved(slots: [Slot], moves: Renumbering) -> Postings {
   proved require rises(slots) and not slots.has(no_slot)
+  claim result.is_below(moves.size)
   claim every slot: Slot {
     result.has(slot) == (slot < moves.size and slots.has(moves.sources[slot]))
   }
 
   var postings = Postings {}
   for at, slot in slots {
+    invariant postings.is_below(moves.size)
+    invariant every later in at..slots.size {
+      if moves.keeps(slots[later]) { postings.is_below(moves.target(slots[later])) }
+    }
+
     invariant every each: Slot {
       postings.has(each) == (each < moves.size and slots[..at].has(moves.sources[each]))
     }
@@ -219,10 +237,12 @@ internal spec fn Postings.has(self, slot: Slot) -> Bool {
   }
 }
 
+// Whether all of its slots are below a limit, and it has no row of words past that.
 internal spec fn Postings.is_below(self, limit: Int) -> Bool {
-  every slot: Slot {
-    if @has(slot) { slot < limit }
-  }
+  (if @form is :bitmap(words) { (words.size - bitmap.row_words) * 64 < limit })
+    and every slot: Slot {
+      if @has(slot) { slot < limit }
+    }
 }
 
 // Whether push_unique may be given this slot.

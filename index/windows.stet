@@ -6,12 +6,15 @@
 //
 // A window with too many ends is split at their median. So a value that many ranges end at soon
 // gets a cut, and those ends are then stored nowhere.
-import ./ends { End, Ends }
-import ./postings { Postings }
+import ./ends { End }
 import ./range { Range }
 import ./renumbering { Renumbering }
-import ./slot { Slot }
-import ./span { Cut }
+import ./slot { Slot, no_slot }
+import ./span { Cut, Span }
+import ./window {
+  Spans, Window, are_proper, extended, finds_ranges, has_no_later_slots, moved, new_end, span_of,
+  takes_range,
+}
 
 const min_end_limit = 32
 
@@ -29,30 +32,62 @@ pub type Windows<Value: Ordered + Copy + Owned> {
   // Window n lies between cuts n - 1 and n.
   cuts: List<Cut<Value>>,
   windows: List<Box<Window<Value>>>,
-  postings_since_merge_pass: Int,
+  postings_since_merge_pass: Size,
+  spans: Spans<Value>,
+}
+  claim @windows.size == @cuts.size + 1 and cuts_rise(@cuts)
+  claim are_proper(@spans)
+  claim every at in 0..@windows.size { @windows[at].fits(area_of(@cuts, at), @spans) }
+
+internal fn Windows.new() -> Windows<Value> {
+  claim result.is_below(0)
+
+  Windows {
+    cuts: [],
+    windows: [Box.of(Window<Value> {})],
+    postings_since_merge_pass: 0,
+    spans: proof_only([]),
+  }
 }
 
-pub type Window<Value: Ordered + Copy + Owned> {
-  pub readonly postings: Postings = Postings.of([]),
-  pub readonly ends: Ends<Value> = Ends.of([]),
-  // How many ranges end exactly at the cut below, and so would need an End if it weren't there.
-  ends_on_cut: Int = 0,
-}
-
-pub fn Windows.new() -> Windows<Value> {
-  Windows { cuts: [], windows: [Box.of(Window<Value> {})], postings_since_merge_pass: 0 }
-}
-
-pub inline fn Windows.around(self, value: Value) -> read Window<Value> {
+internal inline fn Windows.around(self, value: Value) -> read Window<Value> {
   from self
+  claim every limit: Slot {
+    if @is_below(limit) { result.postings.is_below(limit) }
+  }
 
-  @windows[@count_below(value, false)]
+  claim every slot: Slot { result.hits(slot, value) == @allows(slot, value) }
+  claim every slot: Slot {
+    if result.postings.has(slot) or result.ends.rules_out(slot, value) { @has(slot) }
+  }
+
+  at = count_below(@cuts, value, false)
+  proof finds_ranges(@windows[at], area_of(@cuts, at), @spans, value)
+  @windows[at]
 }
 
 // The number of cuts that are below a value. With includes_after, the one just after it counts too.
-inline fn Windows.count_below(self, value: Value, includes_after: Bool) -> Int {
-  var count = @cuts.partition_point(cut => cut.value < value)
-  while @cuts.get(count) is some(cut) and cut.value == value {
+inline fn count_below<Value: Ordered + Copy + Owned>(
+  cuts: [Cut<Value>],
+  value: Value,
+  includes_after: Bool,
+) -> Int {
+  proved require cuts_rise(cuts)
+  claim 0 <= result <= cuts.size
+  claim every at, cut in cuts {
+    (at < result) == (cut.is_below(value) or (includes_after and cut.value == value))
+  }
+
+  var count = cuts.partition_point(cut => cut.value < value)
+  while cuts.get(count) is some(cut) and cut.value == value {
+    decreases cuts.size - count
+    invariant 0 <= count <= cuts.size
+    invariant every at in 0..count {
+      cuts[at].is_below(value) or (includes_after and cuts[at].value == value)
+    }
+
+    invariant every at in count..cuts.size { not cuts[at].value < value }
+
     if cut.is_after and not includes_after { break }
     count += 1
   }
@@ -61,83 +96,135 @@ inline fn Windows.count_below(self, value: Value, includes_after: Bool) -> Int {
 }
 
 // Adds the range of a rule whose slot is greater than all the others.
-pub fn Windows.add(edit self, slot: Slot, range: Range<Value>) {
-  low: Cut<Value>? = match range.low {
-    :unbounded => none
-    :inclusive(value) => Cut { value, is_after: false }
-    :exclusive(value) => Cut { value, is_after: true }
+internal fn Windows.add(edit self, slot: Slot, range: Range<Value>) {
+  proved require slot != no_slot and @is_below(slot)
+  claim @is_below(slot + 1)
+  claim every other: Slot { other == slot or @has(other) == (old self).has(other) }
+  claim every other: Slot {
+    every value: Value {
+      @allows(other, value)
+        == if other == slot { range.contains(value) } else { (old self).allows(other, value) }
+    }
   }
 
-  high: Cut<Value>? = match range.high {
-    :unbounded => none
-    :inclusive(value) => Cut { value, is_after: true }
-    :exclusive(value) => Cut { value, is_after: false }
-  }
+  span = Span.of(range)
+  if span.is_empty() { return }
 
-  if low is some(start) and high is some(end) and not start.precedes(end) { return }
-
-  first = if low is some(cut) { @add_end(slot, cut, true) } else { 0 }
-  last = if high is some(cut) { @add_end(slot, cut, false) } else { @cuts.size }
-  for edit window in @windows[first..last + 1] { window.postings.push(slot) }
+  (first, last) = @post(slot, span)
 
   // The later window goes first, since a split moves those after it.
   if @is_crowded(last, slot) { @split(last) }
   if @is_crowded(first, slot) { @split(first) }
 
-  @postings_since_merge_pass += last + 1 - first
-  if @postings_since_merge_pass > postings_per_merge_pass * @windows.size { @merge_pass(slot) }
+  posted = @postings_since_merge_pass + last + 1 - first
+  if posted > postings_per_merge_pass * @windows.size {
+    @merge_pass(slot)
+  } else {
+    @postings_since_merge_pass = posted
+  }
+}
+
+// Posts a range in the windows that it reaches into, and returns the first and the last of those.
+inline fn Windows.post(edit self, slot: Slot, span: Span<Value>) -> (Int, Int) {
+  proved require slot != no_slot and @is_below(slot) and not span.is_empty()
+  claim 0 <= result.0 <= result.1 < @windows.size
+  claim identical(@spans, extended(old @spans, slot, span))
+
+  prove every at in 0..@windows.size {
+    @windows[at].postings.is_below(slot) and every end in @windows[at].ends.list { end.slot < slot }
+  } by {
+    has_no_later_slots(@windows[at], area_of(@cuts, at), @spans)
+  }
+
+  first = add_end(@cuts, edit @windows, slot, span.low, is_low: true)
+  last = add_end(@cuts, edit @windows, slot, span.high, is_low: false)
+  prove every at in 0..@windows.size { span.overlaps(area_of(@cuts, at)) == (first <= at <= last) }
+  post_in(edit @windows[first..last + 1], slot)
+
+  prove every at in 0..@windows.size {
+    @windows[at].fits(area_of(@cuts, at), extended(@spans, slot, span))
+  } by {
+    takes_range((old @windows)[at], @windows[at], area_of(@cuts, at), @spans, slot, span)
+  }
+
+  @spans = proof_only(extended(@spans, slot, span))
+  (first, last)
+}
+
+inline fn post_in<Value: Ordered + Copy + Owned>(edit windows: [Box<Window<Value>>], slot: Slot) {
+  proved require slot != no_slot and every window in windows { window.postings.is_below(slot) }
+  claim every at in 0..windows.size { is_posted(windows[at], (old windows)[at], slot) }
+
+  for at, edit window in windows {
+    invariant every done in 0..at { is_posted(windows[done], (old windows)[done], slot) }
+    invariant every rest in at..windows.size { identical(windows[rest], (old windows)[rest]) }
+
+    window.postings.push(slot)
+  }
 }
 
 // Records one end of a range, and returns the window that the range starts or stops in.
-inline fn Windows.add_end(edit self, slot: Slot, cut: Cut<Value>, is_low: Bool) -> Int {
-  at = @count_below(cut.value, cut.is_after)
-  if at > 0 and @cuts[at - 1] == cut {
-    @windows[at].ends_on_cut += 1
+inline fn add_end<Value: Ordered + Copy + Owned>(
+  cuts: [Cut<Value>],
+  edit windows: [Box<Window<Value>>],
+  slot: Slot,
+  end: Cut<Value>?,
+  is_low: Bool,
+) -> Int {
+  proved require windows.size == cuts.size + 1 and cuts_rise(cuts)
+  proved require every window in windows {
+    every other in window.ends.list { other.slot <= slot }
+  }
+
+  claim 0 <= result < windows.size
+  claim every at, cut in cuts {
+    (at < result)
+      == if end is some(given) {
+        if is_low { not given.precedes(cut) } else { cut.precedes(given) }
+      } else {
+        not is_low
+      }
+  }
+
+  claim every at in 0..windows.size {
+    identical(windows[at].postings, (old windows)[at].postings)
+      and identical(
+        windows[at].ends.list,
+        (old windows)[at].ends.list + new_end(area_of(cuts, at), slot, end, is_low),
+      )
+  }
+
+  cut = end else return if is_low { 0 } else { cuts.size }
+  at = count_below(cuts, cut.value, cut.is_after)
+  if at > 0 and cuts[at - 1] == cut {
+    windows[at].ends_on_cut += 1
     return if is_low { at } else { at - 1 }
   }
 
-  @windows[at].ends.push(End { cut, slot, is_low })
+  windows[at].ends.push(End { cut, slot, is_low })
   at
 }
 
 // How many ends a window with this many postings may have. At least half of a large window's ranges
 // cover it, so a query's misses there never outnumber its hits.
-inline fn Windows.end_limit(self, posting_count: Int, slot_count: Int) -> Int {
-  least = max(min_end_limit, @windows.size / windows_per_end)
+inline fn end_limit(posting_count: Int, window_count: Int, slot_count: Int) -> Int {
+  least = max(min_end_limit, window_count / windows_per_end)
   max(least, min(posting_count / 2, slot_count / slots_per_end))
 }
 
 inline fn Windows.is_crowded(self, at: Int, slot_count: Int) -> Bool {
   window = @windows[at]
-  window.ends.list.size > @end_limit(window.postings.size, slot_count)
+  window.ends.list.size > end_limit(window.postings.size, @windows.size, slot_count)
 }
 
 fn Windows.split(edit self, at: Int) {
-  window = @windows[at]
-  cut = window.ends.median()
-  var ends_below = List<End<Value>>(), ends_above = List<End<Value>>()
-  var only_below = List<Slot>(), only_above = List<Slot>()
-  for end in window.ends.list {
-    is_below = end.cut.precedes(cut)
-    is_above = cut.precedes(end.cut)
-    if is_below { ends_below.push(end) }
-    if is_above { ends_above.push(end) }
-    if end.is_low and not is_below { only_above.push(end.slot) }
-    if not end.is_low and not is_above { only_below.push(end.slot) }
-  }
+  proved require 0 <= at < @windows.size and @windows[at].ends.list.size > 0
+  claim identical(@spans, old @spans) and @windows.size == old @windows.size + 1
+  claim @end_count() < (old self).end_count()
 
-  above = Window {
-    postings: window.postings.without(only_below),
-    ends_on_cut: window.ends.list.size - ends_below.size - ends_above.size,
-    ends: Ends.of(ends_above),
-  }
-
-  below = Window {
-    postings: window.postings.without(only_above),
-    ends_on_cut: window.ends_on_cut,
-    ends: Ends.of(ends_below),
-  }
-
+  cut = @windows[at].ends.median()
+  proof has_no_later_slots(@windows[at], area_of(@cuts, at), @spans)
+  (below, above) = @windows[at].split(cut, proof_only(area_of(@cuts, at)), @spans)
   @windows[at] = Box.of(below)
   @windows.insert(at + 1, Box.of(above))
   @cuts.insert(at, cut)
@@ -146,14 +233,29 @@ fn Windows.split(edit self, at: Int) {
 // Merges neighbors that have few ends for their size. Otherwise, wide ranges that came after many
 // narrow ones would each be posted in a great many windows.
 fn Windows.merge_pass(edit self, slot_count: Int) {
+  claim identical(@spans, old @spans)
+
   @postings_since_merge_pass = 0
   var kept = 0
   for at in 1..@windows.size {
+    invariant 0 <= kept < at and @windows.size == old @windows.size and @cuts.size == old @cuts.size
+    invariant every rest in at..@windows.size { identical(@windows[rest], (old @windows)[rest]) }
+    invariant every rest in at - 1..@cuts.size { identical(@cuts[rest], (old @cuts)[rest]) }
+    invariant cuts_rise(@cuts[..kept])
+    invariant every done in 0..kept { at > @cuts.size or @cuts[done].precedes(@cuts[at - 1]) }
+    invariant every done in 0..kept { @windows[done].fits(area_of(@cuts, done), @spans) }
+    invariant @windows[kept].fits(
+      Span { low: @cuts.get(kept - 1), high: @cuts.get(at - 1) },
+      @spans,
+    )
+
     below = @windows[kept]
     above = @windows[at]
     end_count = below.ends.list.size + above.ends_on_cut + above.ends.list.size
-    if end_count * 2 <= @end_limit(max(below.postings.size, above.postings.size), slot_count) {
-      @windows[kept] = Box.of(below.merged(@cuts[at - 1], above))
+    posting_count = max(below.postings.size, above.postings.size)
+    if end_count * 2 <= end_limit(posting_count, @windows.size, slot_count) {
+      spec area = Span { low: @cuts.get(kept - 1), high: @cuts.get(at) }
+      @windows[kept] = Box.of(below.merged(@cuts[at - 1], above, proof_only(area), @spans))
     } else {
       @cuts.swap(kept, at - 1)
       kept += 1
@@ -165,44 +267,85 @@ fn Windows.merge_pass(edit self, slot_count: Int) {
   @windows.truncate(kept + 1)
 }
 
-fn Window.merged(self, cut: Cut<Value>, above: Window<Value>) -> Window<Value> {
-  var list = @ends.list + above.ends.list
-  only_above = above.postings.minus(@postings)
-  for slot in @postings.minus(above.postings) {
-    if not @ends.has(slot, false) { list.push(End { cut, slot, is_low: false }) }
+internal fn Windows.renumber(edit self, moves: Renumbering) {
+  proved require moves.size <= no_slot
+  claim @is_below(moves.size)
+  claim every slot: Slot {
+    @has(slot) == (slot < moves.size and (old self).has(moves.sources[slot]))
   }
 
-  for slot in only_above {
-    if not above.ends.has(slot, true) { list.push(End { cut, slot, is_low: true }) }
+  claim every slot: Slot {
+    every value: Value {
+      @allows(slot, value) == (slot < moves.size and (old self).allows(moves.sources[slot], value))
+    }
   }
 
-  list.sort_by_int(end => end.slot)
-  Window { postings: @postings.plus(only_above), ends: Ends.of(list), ends_on_cut: @ends_on_cut }
-}
-
-// A range that's in just one of two neighbors either ends inside that one or on the cut.
-fn Window.count_ends_on_cut(self, above: Window<Value>) -> Int {
-  stopping = @postings.minus(above.postings).size
-  starting = above.postings.size - (@postings.size - stopping)
-  stopping
-    - @ends.list.count(end => not end.is_low)
-    + starting
-    - above.ends.list.count(end => end.is_low)
-}
-
-pub fn Windows.renumber(edit self, moves: Renumbering) {
-  for edit window in @windows {
-    window.postings.renumber(moves)
-    window.ends.renumber(moves)
-  }
-
-  for at in 1..@windows.size {
-    @windows[at].ends_on_cut = @windows[at - 1].count_ends_on_cut(@windows[at])
-  }
-
+  @move_slots(moves)
   @merge_pass(moves.size)
   var at = 0
   while at < @windows.size {
+    decreases (@end_count(), @windows.size - at)
+    invariant at >= 0 and identical(@spans, moved(old @spans, moves))
+
     if @is_crowded(at, moves.size) { @split(at) } else { at += 1 }
   }
+}
+
+fn Windows.move_slots(edit self, moves: Renumbering) {
+  proved require moves.size <= no_slot
+  claim identical(@spans, moved(old @spans, moves))
+
+  for at in 0..@windows.size {
+    invariant @windows.size == old @windows.size
+    invariant every done in 0..at {
+      @windows[done].fits(area_of(@cuts, done), moved(@spans, moves))
+    }
+
+    invariant every rest in at..@windows.size { identical(@windows[rest], (old @windows)[rest]) }
+
+    @windows[at].renumber(moves, proof_only(area_of(@cuts, at)), @spans)
+    @windows[at].ends_on_cut = if at == 0 {
+      0
+    } else {
+      @windows[at - 1].count_ends_on_cut(@windows[at])
+    }
+  }
+
+  @spans = proof_only(moved(@spans, moves))
+}
+
+// The claims above are written in terms of these definitions.
+
+// Whether a rule has a range here.
+internal spec fn Windows.has(self, slot: Slot) -> Bool { span_of(@spans, slot) is not none }
+
+internal spec fn Windows.allows(self, slot: Slot, value: Value) -> Bool {
+  span_of(@spans, slot) is some(span) and span.contains(value)
+}
+
+internal spec fn Windows.is_below(self, limit: Int) -> Bool { @spans.size <= limit }
+
+spec fn Windows.end_count(self) -> Int { @windows.sum(window => window.ends.list.size) }
+
+spec fn area_of<Value: Ordered + Copy + Owned>(cuts: [Cut<Value>], at: Int) -> Span<Value> {
+  Span { low: cuts.get(at - 1), high: cuts.get(at) }
+}
+
+spec fn cuts_rise<Value: Ordered + Copy + Owned>(cuts: [Cut<Value>]) -> Bool {
+  every j in 0..cuts.size {
+    every i in 0..j { cuts[i].precedes(cuts[j]) }
+  }
+}
+
+spec fn is_posted<Value: Ordered + Copy + Owned>(
+  after: Window<Value>,
+  before: Window<Value>,
+  slot: Slot,
+) -> Bool {
+  after.postings.is_below(slot + 1)
+    and identical(after.ends, before.ends)
+    and after.ends_on_cut == before.ends_on_cut
+    and every other: Slot {
+      after.postings.has(other) == (other == slot or before.postings.has(other))
+    }
 }

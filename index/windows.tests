@@ -99,7 +99,8 @@ test "windows agree with a list as it grows, shrinks and grows again" {
     expect_same_as_list(windows, ranges)
   }
 
-  expect windows == Windows.new()
+  expect windows.cuts == [] and windows.windows == Windows<Int>.new().windows
+  expect windows.postings_since_merge_pass == 0
 }
 
 test "removing one of many equal ranges leaves the others" {

@@ -1,0 +1,340 @@
+// One stretch of the order, with the ranges that reach into it.
+import ./ends { End, Ends, are_by_slot, lists }
+import ./postings { Postings }
+import ./renumbering { Renumbering }
+import ./slot { Slot, no_slot, rises }
+import ./span { Cut, Span }
+
+pub data Window<Value: Ordered + Copy + Owned> {
+  postings: Postings = Postings.of([]),
+  ends: Ends<Value> = Ends.of([]),
+  // How many ranges end exactly at the cut below, and so would need an End if it weren't there.
+  // This only decides when windows are merged.
+  ends_on_cut: Int = 0,
+}
+
+// The range of each slot, for proofs. A slot with an empty range has none.
+pub type Spans<Value: Ordered + Copy + Owned> = ProofOnly<List<Span<Value>?>>
+
+// Returns the windows below a cut and above it.
+internal fn Window.split(
+  self,
+  cut: Cut<Value>,
+  area: ProofOnly<Span<Value>>,
+  spans: Spans<Value>,
+) -> (Window<Value>, Window<Value>) {
+  proved require are_proper(spans) and @fits(area, spans) and area.surrounds(cut)
+  claim result.0.fits(Span { low: area.low, high: cut }, spans)
+  claim result.1.fits(Span { low: cut, high: area.high }, spans)
+  claim result.0.ends_on_cut == @ends_on_cut and 0 <= result.1.ends_on_cut <= @ends.list.size
+  claim if any end in @ends.list { end.cut == cut } {
+    result.0.ends.list.size + result.1.ends.list.size < @ends.list.size
+  }
+
+  var ends_below = List<End<Value>>(), ends_above = List<End<Value>>()
+  var only_below = List<Slot>(), only_above = List<Slot>()
+  for at, end in @ends.list {
+    spec done = @ends.list[..at]
+
+    invariant identical(ends_below, done.filter(end => end.cut.precedes(cut)))
+    invariant identical(ends_above, done.filter(end => cut.precedes(end.cut)))
+    invariant only_above
+      == done.filter(end => end.is_low and not end.cut.precedes(cut)).map(end => end.slot)
+    invariant only_below
+      == done.filter(end => not end.is_low and not cut.precedes(end.cut)).map(end => end.slot)
+    invariant ends_below.size + ends_above.size + done.count(end => end.cut == cut) == at
+
+    is_below = end.cut.precedes(cut)
+    is_above = cut.precedes(end.cut)
+    if is_below { ends_below.push(end) }
+    if is_above { ends_above.push(end) }
+    if end.is_low and not is_below { only_above.push(end.slot) }
+    if not end.is_low and not is_above { only_below.push(end.slot) }
+  }
+
+  prove rises(only_above) and rises(only_below)
+  prove every slot: Slot {
+    only_above.has(slot)
+      == (@postings.has(slot) and end_of(spans, slot, true) is some(low) and not low.precedes(cut))
+  }
+
+  prove every slot: Slot {
+    only_below.has(slot)
+      == (@postings.has(slot)
+        and end_of(spans, slot, false) is some(high)
+        and not cut.precedes(high))
+  }
+
+  proof divides_ends(@ends.list, area, spans, cut)
+  above = Window {
+    postings: @postings.without(only_below),
+    ends_on_cut: @ends.list.size - ends_below.size - ends_above.size,
+    ends: Ends.of(ends_above),
+  }
+
+  below = Window {
+    postings: @postings.without(only_above),
+    ends_on_cut: @ends_on_cut,
+    ends: Ends.of(ends_below),
+  }
+
+  (below, above)
+}
+
+internal fn Window.merged(
+  self,
+  cut: Cut<Value>,
+  above: Window<Value>,
+  area: ProofOnly<Span<Value>>,
+  spans: Spans<Value>,
+) -> Window<Value> {
+  proved require are_proper(spans) and area.surrounds(cut)
+  proved require @fits(Span { low: area.low, high: cut }, spans)
+  proved require above.fits(Span { low: cut, high: area.high }, spans)
+  claim result.fits(area, spans) and result.ends_on_cut == @ends_on_cut
+
+  only_above = above.postings.minus(@postings)
+  stopping = @ends_at(cut, @postings.minus(above.postings), is_low: false)
+  starting = above.ends_at(cut, only_above, is_low: true)
+  prove every slot: Slot {
+    lists(stopping, slot, false) == (end_of(spans, slot, false) == cut)
+  }
+
+  prove every slot: Slot {
+    lists(starting, slot, true) == (end_of(spans, slot, true) == cut)
+  }
+
+  var list = @ends.list + above.ends.list + stopping + starting
+  prove are_ends_in(list, area, spans)
+  spec unsorted = list
+  list.sort_by_int(end => end.slot)
+  proof any_order_will_do(list, unsorted, area, spans)
+  Window { postings: @postings.plus(only_above), ends: Ends.of(list), ends_on_cut: @ends_on_cut }
+}
+
+// Ends on a cut, for those of these slots that don't end inside the window.
+fn Window.ends_at(self, cut: Cut<Value>, slots: [Slot], is_low: Bool) -> List<End<Value>> {
+  proved require rises(slots)
+  claim are_distinct(result) and every end in result { end.cut == cut and end.is_low == is_low }
+  claim every slot: Slot {
+    lists(result, slot, is_low) == (slots.has(slot) and not lists(@ends.list, slot, is_low))
+  }
+
+  var ends = List<End<Value>>()
+  for at, slot in slots {
+    invariant are_distinct(ends) and every end in ends { end.cut == cut and end.is_low == is_low }
+    invariant every each: Slot {
+      lists(ends, each, is_low) == (slots[..at].has(each) and not lists(@ends.list, each, is_low))
+    }
+
+    if not @ends.has(slot, is_low) { ends.push(End { cut, slot, is_low }) }
+  }
+
+  ends
+}
+
+// A range that's in just one of two neighbors either ends inside that one or on the cut.
+internal fn Window.count_ends_on_cut(self, above: Window<Value>) -> Int {
+  claim -(1 << 50) <= result <= 1 << 50
+
+  stopping = @postings.minus(above.postings).size
+  starting = above.postings.size - (@postings.size - stopping)
+  stopping
+    - @ends.list.count(end => not end.is_low)
+    + starting
+    - above.ends.list.count(end => end.is_low)
+}
+
+internal fn Window.renumber(
+  edit self,
+  moves: Renumbering,
+  area: ProofOnly<Span<Value>>,
+  spans: Spans<Value>,
+) {
+  proved require @fits(area, spans)
+  claim @fits(area, moved(spans, moves))
+
+  @postings.renumber(moves)
+  @ends.renumber(moves)
+}
+
+// The claims above are written in terms of these definitions.
+
+// Whether the window has just the ranges that reach into an area, and just their ends inside it.
+internal spec fn Window.fits(self, area: Span<Value>, spans: [Span<Value>?]) -> Bool {
+  opaque
+
+  @postings.is_below(spans.size) and are_ends_in(@ends.list, area, spans) and every slot: Slot {
+    @postings.has(slot) == (span_of(spans, slot) is some(span) and span.overlaps(area))
+  }
+}
+
+spec fn are_ends_in<Value: Ordered + Copy + Owned>(
+  ends: [End<Value>],
+  area: Span<Value>,
+  spans: [Span<Value>?],
+) -> Bool {
+  are_distinct(ends)
+    and (every end in ends {
+      end_of(spans, end.slot, end.is_low) == end.cut and area.surrounds(end.cut)
+    })
+    and (every slot: Slot {
+      if end_of(spans, slot, true) is some(cut) and area.surrounds(cut) { lists(ends, slot, true) }
+    })
+    and (every slot: Slot {
+      if end_of(spans, slot, false) is some(cut) and area.surrounds(cut) {
+        lists(ends, slot, false)
+      }
+    })
+}
+
+spec fn are_distinct<Value: Ordered + Copy + Owned>(ends: [End<Value>]) -> Bool {
+  ends.all_distinct(end => (end.slot, end.is_low))
+}
+
+internal spec fn span_of<Value: Ordered + Copy + Owned>(
+  spans: [Span<Value>?],
+  slot: Slot,
+) -> Span<Value>? {
+  if slot < spans.size { spans[slot] } else { none }
+}
+
+spec fn end_of<Value: Ordered + Copy + Owned>(
+  spans: [Span<Value>?],
+  slot: Slot,
+  is_low: Bool,
+) -> Cut<Value>? {
+  if span_of(spans, slot) is some(span) { span.end(is_low) } else { none }
+}
+
+internal spec fn are_proper<Value: Ordered + Copy + Owned>(spans: [Span<Value>?]) -> Bool {
+  spans.size <= no_slot and every slot: Slot {
+    if span_of(spans, slot) is some(span) { not span.is_empty() }
+  }
+}
+
+internal spec fn moved<Value: Ordered + Copy + Owned>(
+  spans: [Span<Value>?],
+  moves: Renumbering,
+) -> [Span<Value>?] {
+  opaque
+
+  claim result.size == moves.size
+  claim every slot in 0..moves.size { identical(result[slot], span_of(spans, moves.sources[slot])) }
+
+  moves.sources.map(slot => span_of(spans, slot))
+}
+
+proof fn divides_ends<Value: Ordered + Copy + Owned>(
+  ends: [End<Value>],
+  area: Span<Value>,
+  spans: [Span<Value>?],
+  cut: Cut<Value>,
+) {
+  spec below = ends.filter(end => end.cut.precedes(cut))
+  spec above = ends.filter(end => cut.precedes(end.cut))
+
+  require are_ends_in(ends, area, spans), area.surrounds(cut)
+
+  claim are_ends_in(below, Span { low: area.low, high: cut }, spans)
+  claim are_ends_in(above, Span { low: cut, high: area.high }, spans)
+}
+
+proof fn any_order_will_do<Value: Ordered + Copy + Owned>(
+  ends: [End<Value>],
+  others: [End<Value>],
+  area: Span<Value>,
+  spans: [Span<Value>?],
+) {
+  require is_permutation(ends, others), are_ends_in(others, area, spans)
+  claim are_ends_in(ends, area, spans)
+
+  permutation_distinct(ends, others, end => (end.slot, end.is_low))
+  permutation_has_same_items(ends, others)
+}
+
+// A value in the window's area is in just those of its ranges that no end rules out.
+internal proof fn finds_ranges<Value: Ordered + Copy + Owned>(
+  window: Window<Value>,
+  area: Span<Value>,
+  spans: [Span<Value>?],
+  value: Value,
+) {
+  require are_proper(spans), window.fits(area, spans), area.contains(value)
+  claim window.postings.is_below(spans.size)
+  claim every slot: Slot {
+    window.hits(slot, value) == (span_of(spans, slot) is some(span) and span.contains(value))
+  }
+
+  claim every slot: Slot {
+    if window.postings.has(slot) or window.ends.rules_out(slot, value) {
+      span_of(spans, slot) is not none
+    }
+  }
+}
+
+internal spec fn Window.hits(self, slot: Slot, value: Value) -> Bool {
+  @postings.has(slot) and not @ends.rules_out(slot, value)
+}
+
+// A new range is posted if it reaches into the window, and its ends are listed if they're inside.
+internal proof fn takes_range<Value: Ordered + Copy + Owned>(
+  before: Window<Value>,
+  after: Window<Value>,
+  area: Span<Value>,
+  spans: [Span<Value>?],
+  slot: Slot,
+  span: Span<Value>,
+) {
+  require spans.size <= slot, before.fits(area, spans), after.postings.is_below(slot + 1)
+  require every other: Slot {
+    after.postings.has(other)
+      == (before.postings.has(other) or (other == slot and span.overlaps(area)))
+  }
+
+  require identical(
+    after.ends.list,
+    before.ends.list + new_end(area, slot, span.low, true) + new_end(area, slot, span.high, false),
+  )
+  claim after.fits(area, extended(spans, slot, span))
+}
+
+internal proof fn has_no_later_slots<Value: Ordered + Copy + Owned>(
+  window: Window<Value>,
+  area: Span<Value>,
+  spans: [Span<Value>?],
+) {
+  require window.fits(area, spans)
+  claim window.postings.is_below(spans.size)
+  claim every end in window.ends.list { end.slot < spans.size and area.surrounds(end.cut) }
+}
+
+// The End that a window needs for one end of a new range, if any.
+internal spec fn new_end<Value: Ordered + Copy + Owned>(
+  area: Span<Value>,
+  slot: Slot,
+  cut: Cut<Value>?,
+  is_low: Bool,
+) -> [End<Value>] {
+  if cut is some(inside) and area.surrounds(inside) {
+    [End { cut: inside, slot, is_low }]
+  } else {
+    []
+  }
+}
+
+internal spec fn extended<Value: Ordered + Copy + Owned>(
+  spans: [Span<Value>?],
+  slot: Slot,
+  span: Span<Value>,
+) -> [Span<Value>?] {
+  opaque
+
+  claim result.size == slot + 1 and identical(span_of(result, slot), span)
+  claim every other: Slot {
+    if other < slot { identical(span_of(result, other), span_of(spans, other)) }
+  }
+
+  range_list(0, slot + 1)
+    .map(other => if other == slot { span } else { span_of(spans, u32(other)) })
+}
