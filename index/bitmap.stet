@@ -90,8 +90,7 @@ pub inline fn word_at(words: [u64], at: Size) -> u64 {
 internal inline fn push_word(edit slots: List<Slot>, word: u64, at: Size) {
   proved require at < max_words
   claim every slot: Slot {
-    slots.count_of(slot)
-      == (old slots).count_of(slot) + Int(slot / 64 == at and has_bit(word, slot % 64))
+    slots.count_of(slot) == (old slots).count_of(slot) + Int(word_holds(word, at, slot))
   }
 
   claim if rises(old slots) and (every slot in old slots { slot < at * 64 }) { rises(slots) }
@@ -166,6 +165,11 @@ pub inline fn each_in_word(word: u64, at: Size, visit: fn(Slot)) {
 
 internal spec fn holds(words: [u64], slot: Slot) -> Bool {
   slot / 64 < words.size and has_bit(words[slot / 64], slot % 64)
+}
+
+// Whether a slot is in the word that's at this position in a bitmap.
+internal spec fn word_holds(word: u64, at: Int, slot: Slot) -> Bool {
+  slot / 64 == at and has_bit(word, slot % 64)
 }
 
 internal spec fn has_whole_rows(words: [u64]) -> Bool {

@@ -1,112 +1,194 @@
 // Counts a query's hits for each rule, to find the rules that got all that they need.
-//
-// Numbers are kept in bit planes, where plane n is a bitmap that has bit n of every rule's number.
-// So a few vector instructions add a bitmap of hits to the counts of 512 rules.
-import masks
-import cpu/simd
-import ./bitmap { row_words }
-import ./postings { Postings }
-import ./slot { Slot, sort }
-
-// The counts of this many bitmaps fit in three planes, and so in registers.
-const max_bitmaps_at_once = 7
-
-// Listed rules are counted this many at a time, side by side in a vector.
-const lanes = 8
-const block_words = 64
+import ./bitmap
+import ./hits { Hits, in_bitmaps, in_lists }
+import ./listed { count_listed }
+import ./planes {
+  all_have_size, has_bounds, is_full, is_set, keeps_number, max_planes, number, number_from, spells,
+  first_words, subtract_bitmap, subtract_each,
+}
+import ./renumbering { Renumbering }
+import ./rows { count_rows, max_bitmaps_at_once }
+import ./slot { Slot }
 
 // With fewer listed hits than this, it's never worth copying the planes.
 const few_hits = 64
 
-type Row = [u64; row_words]
-
-// The posting lists that an item hit. No rule may be in more of them than it needs.
-pub type Hits {
-  pub readonly bitmaps: List<[u64]>,
-  lists: List<[Slot]>,
-  // Hits that were picked out of a list, in no order.
-  picked: List<Slot>,
-  // The number of hits that aren't in bitmaps.
-  listed_count: Int,
-}
-
-pub fn Hits.new() -> Hits { Hits { bitmaps: [], lists: [], picked: [], listed_count: 0 } }
-
-pub fn Hits.add_picked(edit self, take slots: List<Slot>) {
-  @listed_count += slots.size
-  @picked.append(slots)
-}
-
-pub inline fn Hits.add(edit self, postings: Postings) {
-  from postings
-
-  match postings.form {
-    :bitmap(words) => @bitmaps.push(words)
-    :sorted(slots) => if not slots.is_empty() {
-      @lists.push(slots)
-      @listed_count += slots.size
-    }
-  }
-}
-
-// A slot for each hit that isn't in a bitmap.
-fn Hits.sorted_slots(self) -> List<Slot> {
-  var slots = List<Slot>()
-  slots.reserve(@listed_count)
-  for list in @lists { slots.extend(list) }
-  slots.extend(@picked)
-  sort(edit slots)
-  slots
-}
-
-// How many hits each rule needs. There are at least three planes, all of one size. A slot with no
-// rule has a bit in every plane, which is more than any rule needs, so it's never complete however
-// many posting lists it's still in.
+// How many hits each rule needs. A slot with no rule has a bit in every plane, which is more than
+// any rule needs, so it's never complete however many posting lists it's still in.
 pub type Counter { planes: List<List<u64>> }
+  claim 3 <= @planes.size <= max_planes
+  claim bitmap.has_whole_rows(@planes[0]) and all_have_size(@planes, @planes[0].size)
+  claim every slot: Slot { number(@planes, slot) > 0 }
 
-pub fn Counter.new() -> Counter { Counter { planes: [[], [], []] } }
+internal fn Counter.new() -> Counter {
+  claim every slot: Slot { not result.has(slot) }
 
-// Sets how many hits the rule in a new slot needs, which has to be at least one.
-pub fn Counter.add(edit self, slot: Slot, needed: Size) {
-  for _ in @planes.size..(needed + 1).bit_width() { @planes.push(@vacant_slots()) }
+  Counter { planes: [[], [], []] }
+}
+
+// Sets how many hits the rule in a vacant slot needs.
+internal fn Counter.add(edit self, slot: Slot, needed: Size) {
+  proved require 0 < needed < (1 << max_planes) - 1 and not @has(slot)
+  claim @has(slot) and @needs(slot) == needed and @room() >= max(slot + 1, (old self).room())
+  claim every other: Slot { other == slot or @agrees_on(other, old self) }
+
+  while @planes.size < (needed + 1).bit_width() {
+    decreases max_planes - @planes.size
+    invariant @room() == (old self).room() and every other: Slot { @agrees_on(other, old self) }
+
+    @add_plane()
+  }
+
+  spec before = @planes
   for place, edit plane in @planes {
-    plane.grow_to(bitmap.size_for(slot), u64.max_value())
-    plane[bitmap.word_of(slot)] &= ~(u64(~(needed >> place) & 1) << (slot & 63))
+    invariant @planes.size == before.size
+    invariant every rest in place..before.size { @planes[rest] == before[rest] }
+    invariant every done in 0..place {
+      @planes[done].size == max(before[0].size, bitmap.size_for(slot))
+    }
+
+    invariant every other: Slot {
+      every done in 0..place {
+        is_set(@planes[done], other)
+          == if other == slot { has_bit(u64(needed), done) } else { is_set(before[done], other) }
+      }
+    }
+
+    write(edit plane, slot, u64(needed >> place) & 1)
+  }
+
+  proof {
+    spells(@planes, slot, needed, 0)
+    has_bounds(@planes, slot, 0)
+  }
+
+  prove every other: Slot {
+    other == slot or number(@planes, other) == number(before, other)
+  } by {
+    if other != slot { keeps_number(before, @planes, other, 0) }
   }
 }
 
-pub fn Counter.remove(edit self, slot: Slot) {
-  for edit plane in @planes { plane[bitmap.word_of(slot)] |= bitmap.bit_of(slot) }
+inline fn write(edit plane: List<u64>, slot: Slot, bit: u64) {
+  proved require bit <= 1 and is_set(plane, slot)
+  claim plane.size == max(old plane.size, bitmap.size_for(slot))
+  claim every other: Slot {
+    is_set(plane, other) == if other == slot { bit == 1 } else { is_set(old plane, other) }
+  }
+
+  plane.grow_to(bitmap.size_for(slot), u64.max_value())
+  plane[bitmap.word_of(slot)] &= ~((bit ^ 1) << (slot & 63))
+}
+
+fn Counter.add_plane(edit self) {
+  proved require @planes.size < max_planes
+  claim @planes.size == old @planes.size + 1 and @room() == (old self).room()
+  claim every slot: Slot { @agrees_on(slot, old self) }
+
+  @planes.push(@vacant_slots())
+  prove every slot: Slot {
+    number(@planes, slot) >= number(old @planes, slot)
+      and (is_full(old @planes, slot) or number(@planes, slot) == number(old @planes, slot))
+  } by {
+    keeps_number(old @planes, @planes, slot, 0)
+  }
+}
+
+internal fn Counter.remove(edit self, slot: Slot) {
+  proved require @has(slot)
+  claim not @has(slot) and @needs(slot) > (old self).needs(slot) and @room() == (old self).room()
+  claim every other: Slot { other == slot or @agrees_on(other, old self) }
+
+  for place, edit plane in @planes {
+    invariant @planes.size == old @planes.size and all_have_size(@planes, (old @planes)[0].size)
+    invariant every other: Slot {
+      every at in 0..@planes.size {
+        is_set(@planes[at], other)
+          == (is_set((old @planes)[at], other) or (other == slot and at < place))
+      }
+    }
+
+    bitmap.set(edit plane, slot)
+  }
+
+  proof {
+    has_bounds(@planes, slot, 0)
+    has_bounds(old @planes, slot, 0)
+  }
+
+  prove every other: Slot {
+    other == slot or number(@planes, other) == number(old @planes, other)
+  } by {
+    if other != slot { keeps_number(old @planes, @planes, other, 0) }
+  }
 }
 
 fn Counter.vacant_slots(self) -> List<u64> {
-  List.filled_by(@planes[0].size, at => {
-    var word = u64.max_value()
-    for plane in @planes { word &= plane[at] }
-    word
-  })
+  claim result.size == @planes[0].size
+    and every slot: Slot { is_set(result, slot) == not @has(slot) }
+
+  List.filled_by(@planes[0].size, at => @vacant_in_word(at))
+}
+
+inline fn Counter.vacant_in_word(self, at: Int) -> u64 {
+  proved require 0 <= at < @planes[0].size
+  claim every k in 0..64 {
+    has_bit(result, k) == every plane in @planes { has_bit(plane[at], k) }
+  }
+
+  var word = u64.max_value()
+  for place, plane in @planes {
+    invariant every k in 0..64 {
+      has_bit(word, k) == every done in 0..place { has_bit(@planes[done][at], k) }
+    }
+
+    word &= plane[at]
+  }
+
+  word
 }
 
 // A bitmap of the slots that hold a rule.
-pub fn Counter.used_slots(self) -> List<u64> { @vacant_slots().map(word => ~word) }
+internal fn Counter.used_slots(self) -> List<u64> {
+  claim result.size <= bitmap.max_words
+    and every slot: Slot { bitmap.holds(result, slot) == @has(slot) }
+
+  @vacant_slots().map(word => ~word)
+}
 
 inline fn Counter.needed(self, slot: Slot) -> Size {
-  var needed: u64 = 0
-  for plane in reverse @planes {
-    needed = (needed <<% 1) | ((plane[bitmap.word_of(slot)] >> (slot & 63)) & 1)
+  proved require @has(slot)
+  claim result == @needs(slot) and result < (1 << max_planes) - 1
+
+  var needed = 0
+  for place, plane in reverse @planes {
+    invariant needed == number_from(@planes, slot, place)
+
+    proof has_bounds(@planes, slot, place)
+    needed = 2 * needed + Int(bitmap.has(plane, slot))
   }
 
-  Size(needed)
+  proof has_bounds(@planes, slot, 0)
+  needed
 }
 
 // Moves the rules down into the gaps.
-pub fn Counter.renumber(edit self) {
-  var moved = Counter.new(), new_slot: Slot = 0
-  for at, word in @used_slots() {
-    bitmap.each_in_word(word, at, slot => {
-      moved.add(new_slot, @needed(slot))
-      new_slot += 1
-    })
+internal fn Counter.renumber(edit self, moves: Renumbering) {
+  proved require every slot: Slot { moves.keeps(slot) == @has(slot) }
+  claim @room() >= moves.size
+  claim every slot: Slot { @has(slot) == (slot < moves.size) }
+  claim every slot: Slot {
+    if slot < moves.size { @needs(slot) == (old self).needs(moves.sources[slot]) }
+  }
+
+  var moved = Counter.new()
+  for new_slot, slot in moves.kept_slots() {
+    invariant moved.room() >= new_slot and every each: Slot { moved.has(each) == (each < new_slot) }
+    invariant every each: Slot {
+      if each < new_slot { moved.needs(each) == @needs(moves.sources[each]) }
+    }
+
+    moved.add(u32(new_slot), @needed(slot))
   }
 
   self = moved
@@ -116,19 +198,29 @@ pub fn Counter.renumber(edit self) {
 //
 // Set needs_listed_hit if it's known that no rule is complete by the bitmaps alone. Only the rules
 // in the other lists are then counted.
-pub fn Counter.complete_slots(self, hits: Hits, needs_listed_hit: Bool) -> List<Slot> {
+internal fn Counter.complete_slots(self, hits: Hits, needs_listed_hit: Bool) -> List<Slot> {
+  proved require hits.is_below(@room()) and every slot: Slot { hits.count(slot) <= @needs(slot) }
+  proved require if needs_listed_hit {
+    every slot: Slot { in_bitmaps(hits.bitmaps, slot) < @needs(slot) }
+  }
+
+  claim every slot: Slot {
+    result.count_of(slot) == Int(hits.count(slot) == @needs(slot))
+  }
+
   var complete = List<Slot>()
   if hits.listed_count > few_hits + @planes[0].size {
     @count_on_copy(hits, @planes[0].size, edit complete)
     return complete
   }
 
-  if not needs_listed_hit and hits.bitmaps.map(words => words.size).max() is some(word_count) {
+  if not needs_listed_hit and not hits.bitmaps.is_empty() {
+    word_count = widest(hits.bitmaps)
     if hits.bitmaps.size > max_bitmaps_at_once {
       // The copy stops where the bitmaps do, so that it costs no more than reading them.
       @count_on_copy(hits, word_count, edit complete)
       later = hits.sorted_slots().filter(slot => bitmap.word_of(slot) >= word_count)
-      @count_listed(later, [], edit complete)
+      count_listed(@planes, later, [], edit complete)
       return complete
     }
 
@@ -136,151 +228,106 @@ pub fn Counter.complete_slots(self, hits: Hits, needs_listed_hit: Bool) -> List<
     count_rows(@planes, hits.bitmaps, word_count, edit complete)
   }
 
+  prove every slot: Slot {
+    complete.count_of(slot) == Int(in_bitmaps(hits.bitmaps, slot) == @needs(slot))
+  }
+
+  prove every slots in hits.lists {
+    every slot in slots { hits.listed(slot) > 0 }
+  }
+
   match hits.lists {
     [] if hits.picked.is_empty() => {}
-    [slots] if hits.picked.is_empty() => @count_listed(slots, hits.bitmaps, edit complete)
-    else => @count_listed(hits.sorted_slots(), hits.bitmaps, edit complete)
+    [slots] if hits.picked.is_empty() => count_listed(@planes, slots, hits.bitmaps, edit complete)
+    else => count_listed(@planes, hits.sorted_slots(), hits.bitmaps, edit complete)
   }
 
   complete
 }
 
-// Counts the hits of each rule in a sorted list, which has it once for each of its listed hits.
-simd fn Counter.count_listed(self, slots: [Slot], bitmaps: [[u64]], edit complete: List<Slot>) {
-  simd.enable_gathers()
-  var size = complete.size, previous = -1, listed = 0
-  complete.grow_by(slots.size, 0)
-  for start in 0..slots.size by lanes {
-    batch = slots[start..min(start + lanes, slots.size)]
-    var group = [u32(0); lanes], lacking = [u64(0); lanes]
-    if batch.size == lanes {
-      for k in 0..lanes { group[k] = batch[k] }
-    } else {
-      for k, slot in batch { group[k] = slot }
-    }
+inline fn widest(bitmaps: [[u64]]) -> Size {
+  proved require bitmaps.size > 0
+  claim (any words in bitmaps { words.size == result })
+    and every words in bitmaps { words.size <= result }
 
-    for plane in reverse @planes {
-      bits = bits_at(plane, group)
-      for k in 0..lanes { lacking[k] = (lacking[k] << 1) | bits[k] }
-    }
-
-    for words in bitmaps {
-      bits = bits_at(words, group)
-      for k in 0..lanes { lacking[k] -= bits[k] }
-    }
-
-    for k, slot in batch {
-      listed = if slot == previous { listed + 1 } else { 1 }
-      previous = slot
-
-      // Whether a rule is complete is hard to predict, so there's no branch on it.
-      complete[size] = slot
-      size += Int(listed == lacking[k])
-    }
-  }
-
-  complete.truncate(size)
-}
-
-// Each slot's bit in a bitmap. A slot that's past the end reads the last word and then ignores it,
-// since a gather can't branch.
-inline fn bits_at(words: [u64], slots: [Slot; lanes]) -> [u64; lanes] {
-  var bits = [u64(0); lanes]
-  if words.is_empty() { return bits }
-
-  for k in 0..lanes {
-    bits[k] = words[min(bitmap.word_of(slots[k]), words.size - 1)]
-  }
-
-  for k in 0..lanes {
-    is_inside = bitmap.word_of(slots[k]) < words.size
-    bits[k] = if is_inside { (bits[k] >> (slots[k] & 63)) & 1 } else { 0 }
-  }
-
-  bits
-}
-
-// Counts up to max_bitmaps_at_once bitmaps, for every rule in the first word_count words.
-simd fn count_rows(
-  planes: [List<u64>],
-  bitmaps: [[u64]],
-  word_count: Size,
-  edit complete: List<Slot>,
-) {
-  [needs_one, needs_two, needs_four, ..] = planes else never
-  var found = [u64(0); block_words]
-  for start in 0..word_count by block_words {
-    size = min(block_words, word_count - start)
-    if size < block_words { found.fill(0) }
-
-    for offset in 0..size by row_words {
-      at = start + offset
-      var ones: Row = [0; row_words], twos: Row = [0; row_words], fours: Row = [0; row_words]
-      for words in bitmaps {
-        if at + row_words > words.size { continue }
-        for k in 0..row_words {
-          carry = ones[k] & words[at + k]
-          ones[k] ^= words[at + k]
-          fours[k] |= twos[k] & carry
-          twos[k] ^= carry
-        }
-      }
-
-      // No count is over what its rule needs, so it's equal if it has all of the same bits.
-      var lacking: Row = [0; row_words]
-      add_lacking(edit lacking, needs_one[at..at + row_words], ones)
-      add_lacking(edit lacking, needs_two[at..at + row_words], twos)
-      add_lacking(edit lacking, needs_four[at..at + row_words], fours)
-      for plane in planes[3..] {
-        add_lacking(edit lacking, plane[at..at + row_words], [0; row_words])
-      }
-
-      edit row = found[offset..offset + row_words]
-      for k in 0..row_words { row[k] = ~lacking[k] }
-    }
-
-    var nonzero = masks.bitmask_x64(k => found[k] != 0)
-    while nonzero != 0 {
-      k = nonzero.trailing_zeros()
-      bitmap.each_in_word(found[k], start + k, slot => complete.push(slot))
-      nonzero = masks.clear_first_set_bit(nonzero)
-    }
-  }
-}
-
-inline fn add_lacking(edit lacking: Row, needed: [u64], counted: Row) {
-  require needed.size == row_words
-
-  for k in 0..row_words { lacking[k] |= needed[k] & ~counted[k] }
+  bitmaps.map(words => words.size).max() else never
 }
 
 // For a great many hits: takes those that count_rows can't off a copy of what each rule needs. It
-// only counts the rules in the first word_count words, which have to cover all of the bitmaps.
+// only counts the rules in the first word_count words.
 simd fn Counter.count_on_copy(self, hits: Hits, word_count: Size, edit complete: List<Slot>) {
-  var planes: List<List<u64>> = @planes.map(plane => copy plane[..word_count])
-  for slots in hits.lists { subtract_each(edit planes, slots) }
-  subtract_each(edit planes, hits.picked)
-
-  first = hits.bitmaps.first_items(max_bitmaps_at_once)
-  for words in hits.bitmaps[first.size..] {
-    for at, word in words { subtract(edit planes, at, word) }
+  proved require word_count <= @planes[0].size and word_count % bitmap.row_words == 0
+  proved require every words in hits.bitmaps { words.size <= word_count }
+  proved require every slot: Slot { hits.count(slot) <= @needs(slot) }
+  claim every slot: Slot {
+    complete.count_of(slot)
+      == (old complete).count_of(slot)
+        + Int(slot < word_count * 64 and hits.count(slot) == @needs(slot))
   }
 
-  count_rows(planes, first, word_count, edit complete)
+  var planes = first_words(@planes, word_count)
+  for at, slots in hits.lists {
+    invariant planes.size == @planes.size and all_have_size(planes, word_count)
+    invariant every slot: Slot {
+      if slot < word_count * 64 {
+        number(planes, slot) == @needs(slot) - in_lists(hits.lists[..at], slot)
+      }
+    }
+
+    prove every slot: Slot {
+      in_lists(hits.lists[..at], slot) + slots.count_of(slot) <= in_lists(hits.lists, slot)
+    }
+
+    subtract_each(edit planes, slots, word_count)
+  }
+
+  subtract_each(edit planes, hits.picked, word_count)
+
+  first_count = min(hits.bitmaps.size, max_bitmaps_at_once)
+  rest = hits.bitmaps[first_count..]
+  prove every slot: Slot {
+    in_bitmaps(hits.bitmaps[..first_count], slot) + in_bitmaps(rest, slot)
+      == in_bitmaps(hits.bitmaps, slot)
+  }
+
+  for at, words in rest {
+    invariant planes.size == @planes.size and all_have_size(planes, word_count)
+    invariant every slot: Slot {
+      if slot < word_count * 64 {
+        number(planes, slot) == @needs(slot) - hits.listed(slot) - in_bitmaps(rest[..at], slot)
+      }
+    }
+
+    prove every slot: Slot {
+      in_bitmaps(rest[..at], slot) + Int(bitmap.holds(words, slot)) <= in_bitmaps(rest, slot)
+    }
+
+    subtract_bitmap(edit planes, words, proof_only(word_count))
+  }
+
+  count_rows(planes, hits.bitmaps[..first_count], word_count, edit complete)
 }
 
-inline fn subtract_each(edit planes: [List<u64>], slots: [Slot]) {
-  for slot in slots {
-    at = bitmap.word_of(slot)
-    if at < planes[0].size { subtract(edit planes, at, bitmap.bit_of(slot)) }
-  }
+// The claims above are written in terms of these definitions.
+
+// Whether a slot holds a rule.
+internal spec fn Counter.has(self, slot: Slot) -> Bool { not is_full(@planes, slot) }
+
+internal spec fn Counter.needs(self, slot: Slot) -> Int {
+  claim result > 0
+
+  number(@planes, slot)
 }
 
-// Takes one from the number of each slot in a word.
-inline fn subtract(edit planes: [List<u64>], at: Size, word: u64) {
-  var borrow = word
-  for edit plane in planes {
-    plane[at] ^= borrow
-    borrow &= plane[at]
-  }
+// How many slots the planes have room for.
+internal spec fn Counter.room(self) -> Int { @planes[0].size * 64 }
+
+// A vacant slot's number grows with each new plane.
+internal spec fn Counter.agrees_on(self, slot: Slot, earlier: Counter) -> Bool {
+  @has(slot) == earlier.has(slot)
+    and if @has(slot) {
+      @needs(slot) == earlier.needs(slot)
+    } else {
+      @needs(slot) >= earlier.needs(slot)
+    }
 }

@@ -1,4 +1,5 @@
 import random
+import ./postings { Postings }
 
 fn counter_of(needed: [Int]) -> Counter {
   var counter = Counter.new()
@@ -33,7 +34,7 @@ test "a removed rule is never complete, even once other rules need more planes" 
   counter.add(2, 100)
   expect complete_in(counter, List.filled(needed, Postings.of([0, 1]))) == [1]
 
-  counter.renumber()
+  counter.renumber(Renumbering.new(counter.used_slots()))
   expect counter == counter_of([needed, 100])
 }
 

@@ -3,7 +3,8 @@
 import ./bitmap
 import ./condition { Condition }
 import ./constraint { Constraint }
-import ./counter { Counter, Hits }
+import ./counter { Counter }
+import ./hits { Hits }
 import ./ends { Ends }
 import ./field_index { FieldIndex }
 import ./postings { Postings, sorted_minus }
@@ -151,7 +152,7 @@ inline fn Fields.release(edit self, number: u32) {
 // Takes the removed rules out of every posting list, and moves the others down into their slots.
 pub fn Fields.renumber(edit self) -> Renumbering {
   moves = Renumbering.new(@counter.used_slots())
-  @counter.renumber()
+  @counter.renumber(moves)
   @unconditional.renumber(moves)
   for _, number in @numbers { @named[number].index.renumber(moves) }
 

@@ -42,6 +42,14 @@ internal inline fn Renumbering.get(self, slot: Slot) -> Slot? {
   if bitmap.has(@kept, slot) { @new_slots[slot] } else { none }
 }
 
+internal fn Renumbering.kept_slots(self) -> List<Slot> {
+  claim result == @sources
+
+  slots = bitmap.list(@kept)
+  proof same_members_sorted(slots, @sources, (a, b) => a < b)
+  slots
+}
+
 internal spec fn Renumbering.keeps(self, slot: Slot) -> Bool { bitmap.holds(@kept, slot) }
 
 // Where a slot that's kept moves to.

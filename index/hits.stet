@@ -1,0 +1,98 @@
+// Gathers the posting lists that an item hit.
+import ./bitmap
+import ./postings { Postings }
+import ./slot { Slot, never_falls, rises, sort }
+
+pub type Hits {
+  pub readonly bitmaps: List<[u64]>,
+  pub readonly lists: List<[Slot]>,
+  // Hits that were picked out of a list, in no order.
+  pub readonly picked: List<Slot>,
+  // The number of hits that aren't in bitmaps.
+  pub readonly listed_count: Int,
+}
+  claim every words in @bitmaps { bitmap.has_whole_rows(words) }
+  claim every slots in @lists { rises(slots) }
+  claim @listed_count >= 0
+
+internal fn Hits.new() -> Hits {
+  claim result.bitmaps.size == 0 and every slot: Slot { result.count(slot) == 0 }
+
+  Hits { bitmaps: [], lists: [], picked: [], listed_count: 0 }
+}
+
+internal fn Hits.add_picked(edit self, take slots: List<Slot>) {
+  proved require rises(slots)
+  claim identical(@bitmaps, old @bitmaps)
+  claim every slot: Slot {
+    @listed(slot) == (old self).listed(slot) + Int((old slots).has(slot))
+  }
+
+  @listed_count += slots.size
+  @picked.append(slots)
+}
+
+internal inline fn Hits.add(edit self, postings: Postings) {
+  from postings
+  claim every slot: Slot {
+    @count(slot) == (old self).count(slot) + Int(postings.has(slot))
+  }
+
+  claim if postings.form is :bitmap(words) {
+    @bitmaps == old @bitmaps + [words]
+  } else {
+    identical(@bitmaps, old @bitmaps)
+  }
+
+  match postings.form {
+    :bitmap(words) => @bitmaps.push(words)
+    :sorted(slots) => if not slots.is_empty() {
+      @lists.push(slots)
+      @listed_count += slots.size
+    }
+  }
+}
+
+// A slot for each hit that isn't in a bitmap.
+internal fn Hits.sorted_slots(self) -> List<Slot> {
+  claim every slot in result { @listed(slot) > 0 }
+  claim never_falls(result) and every slot: Slot { result.count_of(slot) == @listed(slot) }
+
+  var slots = List<Slot>()
+  slots.reserve(@listed_count)
+  for at, list in @lists {
+    invariant every slot: Slot { slots.count_of(slot) == in_lists(@lists[..at], slot) }
+
+    slots.extend(list)
+  }
+
+  slots.extend(@picked)
+  sort(edit slots)
+  slots
+}
+
+// The claims above are written in terms of these definitions.
+
+// How often a slot was hit.
+internal spec fn Hits.count(self, slot: Slot) -> Int { in_bitmaps(@bitmaps, slot) + @listed(slot) }
+
+internal spec fn Hits.listed(self, slot: Slot) -> Int {
+  in_lists(@lists, slot) + @picked.count_of(slot)
+}
+
+internal spec fn in_bitmaps(bitmaps: [[u64]], slot: Slot) -> Int {
+  bitmaps.count(words => bitmap.holds(words, slot))
+}
+
+internal spec fn in_lists(lists: [[Slot]], slot: Slot) -> Int {
+  claim result >= 0
+
+  lists.sum(slots => slots.count_of(slot))
+}
+
+// Whether no list or bitmap reaches past a limit.
+internal spec fn Hits.is_below(self, limit: Int) -> Bool {
+  (every words in @bitmaps { (words.size - bitmap.row_words) * 64 < limit }) and every slot: Slot {
+    if slot >= limit { @listed(slot) == 0 }
+  }
+}
