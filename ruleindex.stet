@@ -71,7 +71,8 @@ pub fn RuleIndex.add(edit self, id: Id, conditions: [Condition<Field, Value>]) f
   claim if succeeds { @size() == (old self).size() + 1 }
   claim @agrees_except_on(id, old self)
 
-  if not @ids.add(id, slot => @fields.add(slot, conditions)) { fail DuplicateId {} }
+  slot = @ids.add(id) else fail DuplicateId {}
+  @ids.set_tag(slot, @fields.add(slot, conditions))
   @rules = proof_only(@rules.with_entry(id, conditions))
   @renumber_at(@ids.size / rules_per_removed_slot)
 }

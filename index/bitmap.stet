@@ -57,7 +57,7 @@ internal inline fn empty(size: Size) -> List<u64> {
 }
 
 internal fn of(slots: [Slot], size: Size) -> List<u64> {
-  proved require size <= max_words and rises(slots)
+  proved require size <= max_words and slots.all_distinct(slot => slot)
   proved require every slot in slots { slot != no_slot and slot < size * 64 }
   claim result.size == size and count(result) == slots.size
   claim every slot: Slot { holds(result, slot) == slots.has(slot) }

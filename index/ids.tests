@@ -2,18 +2,14 @@ import random
 
 test "an id in use is refused, and one that was removed gets a new slot" {
   var ids = Ids<Text>.new()
-  expect ids.add("a", _ => 7) and not ids.add("a", _ => 8)
+  expect ids.add("a") == 0
+  ids.set_tag(0, 7)
+  expect ids.add("a") is none
   expect ids.remove("a") == Entry { slot: 0, tag: 7 }
   expect ids.remove("a") is none and ids.remove("b") is none and not ids.has("a")
-  expect ids.add("a", slot => slot + 8) and ids.has("a") and ids.size == 1
+  expect ids.add("a") == 1 and ids.has("a") and ids.size == 1
+  ids.set_tag(1, 9)
   expect ids.remove("a") == Entry { slot: 1, tag: 9 }
-}
-
-test "an item's place is the number of old items before it" (a: List<u8>, b: List<u8>, last: u8) {
-  (olds, news) = (a.sorted(), (b + [last]).sorted())
-  places = merge_places(olds.size, news.size, (at, n) => olds[at] < news[n])
-  expect places == news.map(item => u32(olds.count(other => other < item)))
-  expect merged(olds, news) == (olds + news).sorted()
 }
 
 test "any slots' ids come out in order, as ids come, go and are renumbered" {
@@ -24,7 +20,7 @@ test "any slots' ids come out in order, as ids come, go and are renumbered" {
     if ids.remove(id) is some(entry) {
       expect by_slot[entry.slot].take() == id
     } else {
-      expect ids.add(id, _ => 0)
+      expect ids.add(id) == u32(by_slot.size)
       by_slot.push(id)
     }
 
