@@ -30,3 +30,20 @@ pub spec fn Condition.accepts(self, value: Value) -> Bool {
     :between(_, low, high) => low <= value <= high
   }
 }
+
+// Whether any of these conditions is on a field.
+internal spec fn names<Field: Key + Copy + Owned, Value: Key + Ordered + Copy + Owned>(
+  conditions: [Condition<Field, Value>],
+  field: Field,
+) -> Bool {
+  any each in conditions { each.field() == field }
+}
+
+// Whether all those that are on a field accept a value.
+internal spec fn all_accept<Field: Key + Copy + Owned, Value: Key + Ordered + Copy + Owned>(
+  conditions: [Condition<Field, Value>],
+  field: Field,
+  value: Value,
+) -> Bool {
+  every each in conditions { each.field() != field or each.accepts(value) }
+}

@@ -4,7 +4,7 @@ import ./constraint { Constraint }
 import ./postings { Postings }
 import ./range { Range }
 import ./renumbering { Renumbering }
-import ./slot { Slot }
+import ./slot { Slot, no_slot }
 import ./window { Window }
 import ./windows { Windows }
 
@@ -13,57 +13,227 @@ pub type FieldIndex<Value: Key + Ordered + Copy + Owned> {
   posting_lists: Map<Value, Postings>,
   ranges: Windows<Value>?,
 }
+  // A value can't hit a rule twice.
+  claim every slot: Slot {
+    every value: Value { not (@has_range(slot) and @lists(slot, value)) }
+  }
 
-pub fn FieldIndex.new() -> FieldIndex<Value> { FieldIndex { posting_lists: Map(), ranges: none } }
+internal fn FieldIndex.new() -> FieldIndex<Value> {
+  claim result.is_below(0)
 
-pub fn FieldIndex.add(edit self, slot: Slot, constraint: Constraint<Value>) {
+  FieldIndex { posting_lists: Map(), ranges: none }
+}
+
+internal fn FieldIndex.add(edit self, slot: Slot, constraint: Constraint<Value>) {
+  proved require slot != no_slot and @is_below(slot)
+  claim @adds_only(slot, old self)
+  claim every value: Value { @allows(slot, value) == constraint.allows(value) }
+
   match constraint {
-    :values(values) => for value in values { @post(slot, value) }
+    :values(values) => @post_each(slot, values.keys())
     :range(range) => @add_range(slot, range)
   }
 }
 
 // Does what `add` does with the constraint of a lone condition, but builds no Set.
-pub inline fn FieldIndex.add_condition<Value: Key + Ordered + Copy + Owned, Field: Key + Copy + Owned>(
+internal inline fn FieldIndex.add_condition<Value: Key + Ordered + Copy + Owned, Field: Key + Copy + Owned>(
   edit self,
   slot: Slot,
   condition: Condition<Field, Value>,
 ) {
+  proved require slot != no_slot and @is_below(slot)
+  claim @adds_only(slot, old self)
+  claim every value: Value { @allows(slot, value) == condition.accepts(value) }
+
   match condition {
     :equals(_, value) => @post(slot, value)
-    :one_of(_, values) => for value in values { @post(slot, value) }
+    :one_of(_, values) => @post_each(slot, values)
     else => @add(slot, constraint.of(condition))
   }
 }
 
+inline fn FieldIndex.post_each(edit self, slot: Slot, values: [Value]) {
+  proved require slot != no_slot and @is_below(slot)
+  claim @adds_only(slot, old self)
+  claim every value: Value { @allows(slot, value) == values.has(value) }
+
+  for at, value in values {
+    invariant @can_post(slot) and @adds_only(slot, old self)
+    invariant every each: Value { @lists(slot, each) == values[..at].has(each) }
+
+    @post(slot, value)
+  }
+}
+
 inline fn FieldIndex.post(edit self, slot: Slot, value: Value) {
+  proved require slot != no_slot and @can_post(slot)
+  claim @can_post(slot) and @adds_only(slot, old self)
+  claim every each: Value {
+    @lists(slot, each) == (each == value or (old self).lists(slot, each))
+  }
+
   @posting_lists.get_or_insert_by(value, () => Postings.of([])).push_unique(slot)
 }
 
 fn FieldIndex.add_range(edit self, slot: Slot, range: Range<Value>) {
+  proved require slot != no_slot and @is_below(slot)
+  claim @adds_only(slot, old self)
+  claim every value: Value { @allows(slot, value) == range.contains(value) }
+
   if @ranges is none { @ranges = Windows.new() }
   edit windows = @ranges else never
   windows.add(slot, range)
 }
 
 // The rules that list a value.
-pub inline fn FieldIndex.posting_list(self, value: Value) -> read Postings? {
+internal inline fn FieldIndex.posting_list(self, value: Value) -> read Postings? {
   from self
+  claim every slot: Slot {
+    @lists(slot, value) == (result is some(postings) and postings.has(slot))
+  }
+
+  claim if result is some(postings) {
+    every limit: Slot {
+      if @is_below(limit) { postings.is_below(limit) }
+    }
+  }
 
   @posting_lists.get(value)
 }
 
 // The rules whose ranges contain a value, or come close.
-pub inline fn FieldIndex.window(self, value: Value) -> read Window<Value>? {
+internal inline fn FieldIndex.window(self, value: Value) -> read Window<Value>? {
   from self
+  claim every slot: Slot {
+    @allows(slot, value)
+      == (@lists(slot, value) or (result is some(window) and window.hits(slot, value)))
+  }
+
+  claim if result is some(window) {
+    every slot: Slot {
+      if window.postings.has(slot) or window.ends.rules_out(slot, value) {
+        @has_range(slot) and not @lists(slot, value)
+      }
+    }
+  }
+
+  claim if result is some(window) {
+    every limit: Slot {
+      if @is_below(limit) { window.postings.is_below(limit) }
+    }
+  }
 
   if @ranges is some(windows) { windows.around(value) } else { none }
 }
 
 // A posting list that this empties is removed too.
-pub fn FieldIndex.renumber(edit self, moves: Renumbering) {
-  for _, edit postings in @posting_lists { postings.renumber(moves) }
-  @posting_lists.retain((_, postings) => postings.size > 0)
-  @posting_lists.shrink_to_fit()
+internal fn FieldIndex.renumber(edit self, moves: Renumbering) {
+  proved require moves.size <= no_slot
+  claim @is_renumbered(old self, moves)
+
+  renumber_lists(edit @posting_lists, moves)
   if edit @ranges is some(windows) { windows.renumber(moves) }
+}
+
+fn renumber_lists<Value: Key + Ordered + Copy + Owned>(
+  edit lists: Map<Value, Postings>,
+  moves: Renumbering,
+) {
+  claim every _, postings in lists { postings.is_below(moves.size) }
+  claim every slot: Slot {
+    every value: Value {
+      is_posted(lists, slot, value)
+        == (slot < moves.size and is_posted(old lists, moves.sources[slot], value))
+    }
+  }
+
+  for at in 0..lists.size {
+    invariant lists.size == old lists.size
+    invariant every each in 0..lists.size { lists.key_at(each) == (old lists).key_at(each) }
+    invariant every rest in at..lists.size {
+      identical(lists.value_at(rest), (old lists).value_at(rest))
+    }
+
+    invariant every done in 0..at {
+      lists.value_at(done).is_below(moves.size) and every slot: Slot {
+        lists.value_at(done).has(slot)
+          == (slot < moves.size and (old lists).value_at(done).has(moves.sources[slot]))
+      }
+    }
+
+    lists.value_at(at).renumber(moves)
+  }
+
+  prove every value: Value { lists.position(value) == (old lists).position(value) }
+  spec all = lists
+  lists.retain((_, postings) => postings.size > 0)
+  prove every slot: Slot {
+    every value: Value { is_posted(lists, slot, value) == is_posted(all, slot, value) }
+  }
+
+  lists.shrink_to_fit()
+}
+
+// The claims above are written in terms of these definitions.
+
+// Whether a rule has a constraint here that allows a value.
+internal spec fn FieldIndex.allows(self, slot: Slot, value: Value) -> Bool {
+  @lists(slot, value) or (@ranges is some(windows) and windows.allows(slot, value))
+}
+
+// Whether nothing here mentions a slot.
+internal spec fn FieldIndex.lacks(self, slot: Slot) -> Bool {
+  not @has_range(slot) and every value: Value { not @lists(slot, value) }
+}
+
+internal spec fn FieldIndex.lists(self, slot: Slot, value: Value) -> Bool {
+  is_posted(@posting_lists, slot, value)
+}
+
+internal spec fn FieldIndex.has_range(self, slot: Slot) -> Bool {
+  @ranges is some(windows) and windows.has(slot)
+}
+
+internal spec fn FieldIndex.is_below(self, limit: Int) -> Bool {
+  (every _, postings in @posting_lists { postings.is_below(limit) })
+    and if @ranges is some(windows) { windows.is_below(limit) }
+}
+
+// Whether this differs from an earlier index only on its newest slot.
+internal spec fn FieldIndex.adds_only(self, newest: Slot, earlier: FieldIndex<Value>) -> Bool {
+  @is_below(newest + 1) and every slot: Slot { slot == newest or @has_as(slot, earlier, slot) }
+}
+
+internal spec fn FieldIndex.is_renumbered(
+  self,
+  earlier: FieldIndex<Value>,
+  moves: Renumbering,
+) -> Bool {
+  @is_below(moves.size) and every slot: Slot {
+    slot >= moves.size or @has_as(slot, earlier, moves.sources[slot])
+  }
+}
+
+// Whether a slot has the constraint that one had in another index.
+internal spec fn FieldIndex.has_as(
+  self,
+  slot: Slot,
+  other: FieldIndex<Value>,
+  other_slot: Slot,
+) -> Bool {
+  (if other.lacks(other_slot) { @lacks(slot) })
+    and every value: Value { @allows(slot, value) == other.allows(other_slot, value) }
+}
+
+spec fn FieldIndex.can_post(self, slot: Slot) -> Bool {
+  (every _, postings in @posting_lists { postings.can_take(slot) })
+    and if @ranges is some(windows) { windows.is_below(slot) }
+}
+
+spec fn is_posted<Value: Key + Ordered + Copy + Owned>(
+  lists: Map<Value, Postings>,
+  slot: Slot,
+  value: Value,
+) -> Bool {
+  lists.get(value) is some(postings) and postings.has(slot)
 }

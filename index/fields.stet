@@ -5,9 +5,9 @@ import ./condition { Condition }
 import ./constraint { Constraint }
 import ./counter { Counter }
 import ./hits { Hits }
-import ./ends { Ends }
 import ./field_index { FieldIndex }
-import ./postings { Postings, sorted_minus }
+import ./postings { Postings }
+import ./query { Query }
 import ./renumbering { Renumbering }
 import ./slot { Slot }
 
@@ -17,10 +17,6 @@ pub type FieldBits = u32
 
 const numbers_with_bits = 31
 const has_more: FieldBits = 1 << numbers_with_bits
-
-// About this many slots of an answer can be checked in the time that it takes to set one miss
-// aside.
-const slots_checked_per_end = 16
 
 pub type Fields<Field: Key + Copy + Owned, Value: Key + Ordered + Copy + Owned> {
   // A field's number is its place in named. It's reused once no rule names the field.
@@ -165,12 +161,9 @@ pub fn Fields.renumber(edit self) -> Renumbering {
   moves
 }
 
-// A value, and the ends of the ranges that were counted as hits but may miss it.
-type NearMisses<Value: Ordered + Copy + Owned> { value: Value, ends: read Ends<Value> }
-
 // Returns the slots of the rules that an item satisfies, in no particular order.
 pub fn Fields.matching_slots(self, value_of: fn(Field) -> Value?) -> List<Slot> {
-  var hits = Hits.new(), near_misses = List<NearMisses<Value>>(), needs_listed_hit = false
+  var query = Query<Value> { hits: Hits.new(), near_misses: [] }, needs_listed_hit = false
   for field, number in @numbers {
     found = value_of(field)
 
@@ -179,48 +172,18 @@ pub fn Fields.matching_slots(self, value_of: fn(Field) -> Value?) -> List<Slot> 
     if found is none and number >= numbers_with_bits { continue }
 
     named = @named[number]
-    bitmap_count = hits.bitmaps.size
-    if found is some(value) {
-      if named.index.posting_list(value) is some(postings) { hits.add(postings) }
-      if named.index.window(value) is some(window) {
-        if window.ends.list.is_empty() {
-          hits.add(window.postings)
-        } else if window.postings.form is :sorted(slots) {
-          hits.add_picked(sorted_minus(slots, window.ends.misses(value)))
-        } else {
-          // Few of a bitmap's rules will be complete, so it's quicker to check just those later.
-          hits.add(window.postings)
-          near_misses.push(NearMisses { value, ends: window.ends })
-        }
-      }
-    }
+    bitmap_count = query.hits.bitmaps.size
+    if found is some(value) { query.look_up(named.index, value) }
 
     // Every rule needs a hit on this field, and none can get it from a bitmap.
-    if named.rule_count == @conditional_count and hits.bitmaps.size == bitmap_count {
+    if named.rule_count == @conditional_count and query.hits.bitmaps.size == bitmap_count {
       needs_listed_hit = true
     }
   }
 
-  hits.add(@unconditional)
-  var slots = @counter.complete_slots(hits, needs_listed_hit and @unconditional.form is :sorted(_))
-  drop_near_misses(near_misses, edit slots)
+  query.hits.add(@unconditional)
+  var slots =
+    @counter.complete_slots(query.hits, needs_listed_hit and @unconditional.form is :sorted(_))
+  query.drop_near_misses(edit slots)
   slots
-}
-
-// A pass over a long answer for each of many fields would take far longer than the counting did. So
-// the fields that have few ends share one pass.
-fn drop_near_misses<Value: Ordered + Copy + Owned>(
-  near_misses: [NearMisses<Value>],
-  edit slots: List<Slot>,
-) {
-  var missed = Set<Slot>()
-  for near in near_misses {
-    if near.ends.list.size * slots_checked_per_end < slots.size {
-      missed.extend(near.ends.misses(near.value))
-    } else {
-      near.ends.drop_misses(near.value, edit slots)
-    }
-  }
-
-  if not missed.is_empty() { slots.retain(slot => not missed.has(slot)) }
 }
