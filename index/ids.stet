@@ -6,7 +6,7 @@ import ./bitmap
 import ./counting { counts_once, has_no_repeats }
 import ./merge { ascends, merge_places, merged }
 import ./renumbering { Renumbering }
-import ./slot { Slot, never_falls, no_slot, rises_from_zero, sort }
+import ./slot { Slot, index_is_full, never_falls, no_slot, rises_from_zero, sort }
 
 // The newest ids have no rank until they're this share of the rest, or this many in a small index.
 const ranked_per_unranked = 8
@@ -86,8 +86,6 @@ pub inline fn Ids.add(edit self, id: Id) -> Slot? {
   if @ranks.size - @ranked_count >= batch_size { @rank_newest() }
   slot
 }
-
-pub fn index_is_full() -> never { panic("an index has room for about four billion rules") }
 
 pub inline fn Ids.set_tag(edit self, slot: Slot, tag: u32) {
   proved require @holds(slot)

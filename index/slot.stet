@@ -7,6 +7,10 @@ pub type Slot = u32
 // No rule is given this one.
 pub const no_slot: Slot = u32.max_value()
 
+internal fn index_is_full() -> never {
+  panic("an index has room for about four billion rules, and as many fields")
+}
+
 // Sorts slots or ranks. They're often in order already, as when ids count upward.
 internal inline fn sort(edit list: [u32]) {
   claim is_permutation(list, old list) and never_falls(list)
