@@ -7,6 +7,10 @@ import ./ruleindex { Condition, RuleIndex, Scalar }
 pub type Index = RuleIndex<Text, Text, Scalar>
 pub type Conditions = List<Condition<Text, Scalar>>
 
+pub fn answer(index: Index, item: Map<Text, Scalar>) -> List<Text> {
+  index.matches(field => item.get(field))
+}
+
 pub fn add_then_remove_restores_rules(edit index: Index, id: Text, conditions: Conditions) {
   require not index.has(id)
   claim succeeds and index.size() == (old index).size()

@@ -6,21 +6,12 @@
 
 pub module
 
-// This package has no `must` line and no `proved require`, on purpose. An importer would have to
-// prove those again for its own types, which is slow, and fails for some.
+// This package has no `must` line, and no `proved require` on a `pub` function, on purpose. An
+// importer would have to prove those again for its own types, which is slow, and fails for some.
 
 import ./index/condition
-import ./index/fields { Fields }
-import ./index/ids { Ids }
+import ./index/rules { Rules }
 import ./index/scalar
-
-// A removed rule keeps its slot until the index is renumbered, which waits for this many of them.
-const min_removed_slots = 64
-
-// An add also waits for half as many as there are rules, which bounds the memory that turnover
-// takes. A removal waits longer, as the index is then no larger or slower than it just was.
-const rules_per_removed_slot = 2
-const removed_slots_per_rule = 7
 
 // A test of one field, as in `:equals(field, value)`. The others are `:one_of`, `:at_least`,
 // `:at_most`, `:greater_than`, `:less_than` and `:between`.
@@ -33,12 +24,8 @@ pub type Scalar = scalar.Scalar
 
 // Rules with ids of type Id, whose conditions compare an item's Fields with Values.
 pub type RuleIndex<Id: Key + Ordered + Copy + Owned, Field: Key + Copy + Owned, Value: Key + Ordered + Copy + Owned> {
-  ids: Ids<Id>,
-  fields: Fields<Field, Value>,
-  // What each rule was added with. Only the claims on `matches` tie these conditions to the fields.
-  rules: ProofOnly<SpecMap<Id, List<Condition<Field, Value>>>>,
+  rules: Rules<Id, Field, Value>,
 }
-  claim every id: Id { @ids.has(id) == @rules.has(id) }
 
 // The index already has a rule with that id.
 pub data DuplicateId {}
@@ -50,16 +37,16 @@ DuplicateId is Shown {
 pub fn RuleIndex.new() -> RuleIndex<Id, Field, Value> {
   claim result.size() == 0 and every id: Id { result.conditions_of(id) is none }
 
-  RuleIndex { ids: Ids.new(), fields: Fields.new(), rules: proof_only(SpecMap()) }
+  RuleIndex { rules: Rules.new() }
 }
 
 // The number of rules.
-pub fn RuleIndex.size(self) -> Size { @ids.size }
+pub fn RuleIndex.size(self) -> Size { @rules.size() }
 
 pub fn RuleIndex.has(self, id: Id) -> Bool {
   claim result == (@conditions_of(id) is not none)
 
-  @ids.has(id)
+  @rules.has(id)
 }
 
 // Adds a rule, which matches the items that meet all of its conditions. If the id is in use, it
@@ -71,10 +58,7 @@ pub fn RuleIndex.add(edit self, id: Id, conditions: [Condition<Field, Value>]) f
   claim if succeeds { @size() == (old self).size() + 1 }
   claim @agrees_except_on(id, old self)
 
-  slot = @ids.add(id) else fail DuplicateId {}
-  @ids.set_tag(slot, @fields.add(slot, conditions))
-  @rules = proof_only(@rules.with_entry(id, conditions))
-  @renumber_at(@ids.size / rules_per_removed_slot)
+  if not @rules.add(id, conditions) { fail DuplicateId {} }
 }
 
 // Removes a rule, and returns whether there was one with that id.
@@ -83,18 +67,7 @@ pub fn RuleIndex.remove(edit self, id: Id) -> ignorable Bool {
   claim not @has(id) and @size() == (old self).size() - Int(result)
   claim @agrees_except_on(id, old self)
 
-  entry = @ids.remove(id) else return false
-  @fields.remove(entry.slot, entry.tag)
-  @rules = proof_only(@rules.without(id))
-  @renumber_at(@ids.size * removed_slots_per_rule)
-  true
-}
-
-// Frees the removed rules' slots, if there are at least this many.
-inline fn RuleIndex.renumber_at(edit self, limit: Int) {
-  if @ids.slot_count() - @ids.size >= max(min_removed_slots, limit) {
-    @ids.renumber(@fields.renumber())
-  }
+  @rules.remove(id)
 }
 
 // Returns the ids of the rules that an item satisfies, in ascending order.
@@ -102,23 +75,21 @@ inline fn RuleIndex.renumber_at(edit self, limit: Int) {
 // value_of returns the item's value for a field, or none if it lacks that field. It's called once
 // for each field that any rule names, in no particular order.
 pub fn RuleIndex.matches(self, value_of: fn(Field) -> Value?) -> List<Id> {
-  // The answer is that of testing every rule in turn, and has no id twice. Proving that needs
-  // claims that tie the fields to the rules. Tests can't read the first claim, so those in tests/
-  // compare answers with a scan in its place.
-  tested claim every id: Id {
+  // The answer is that of testing every rule in turn, and has no id twice.
+  claim every id: Id {
     result.has(id) == (@conditions_of(id) is some(conditions) and satisfies(value_of, conditions))
   }
 
-  tested claim every at in 1..result.size { result[at - 1] < result[at] }
+  claim every at in 1..result.size { result[at - 1] < result[at] }
 
-  @ids.in_order(@fields.matching_slots(value_of))
+  @rules.matches(value_of)
 }
 
 // The claims above are written in terms of these definitions.
 
 // The conditions that a rule was added with, or none if the index has no such rule.
 pub spec fn RuleIndex.conditions_of(self, id: Id) -> [Condition<Field, Value>]? {
-  if @rules.get(id) is some(conditions) { conditions } else { none }
+  @rules.conditions_of(id)
 }
 
 // Whether an item has a value that each of the conditions accepts.

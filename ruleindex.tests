@@ -1,4 +1,5 @@
 import bytes
+import ./index/rules { min_removed_slots }
 
 type Field = rooms | price | floor
 type Index = RuleIndex<Text, Field, Int>
@@ -49,7 +50,7 @@ test "an id that's in use is refused, and its rule stays" {
   index.add("flat", [:equals(:rooms, 2)])
   before = copy index
   expect index.add("flat", [:equals(:rooms, 3)]) fails DuplicateId {}
-  expect index.ids == before.ids
+  expect index.rules.ids == before.rules.ids
   expect answer(index, [(:rooms, 2)]) == ["flat"] and answer(index, [(:rooms, 3)]) == []
   expect index.has("flat") and not index.has("house")
 }
@@ -95,12 +96,12 @@ test "a steady turnover of rules needs no more memory, and leaves no field to re
     if n == min_removed_slots { earlier = index }
     index.add("rule {n}", [:equals(:rooms, n), :at_least(:price, n), :one_of(:floor, [])])
     index.remove("rule {n}")
-    expect index.ids.slot_count() < min_removed_slots
+    expect index.rules.ids.slot_count() < min_removed_slots
     expect index.matches(_ => panic("a field was read")) == []
   }
 
-  expect index.ids == Ids.new()
-  expect bytes.memory_size(index.fields) == bytes.memory_size(earlier.fields)
+  expect index.rules.ids == Index.new().rules.ids
+  expect bytes.memory_size(index.rules.fields) == bytes.memory_size(earlier.rules.fields)
 }
 
 test "conditions on different fields stay apart" {
@@ -115,11 +116,11 @@ test "the room that removed rules hold follows the number of rules that are left
   for n in 0..4000 {
     if n >= 1000 { index.remove("rule {n - 1000}") }
     index.add("rule {n}", [:equals(:rooms, n), :at_least(:price, n)])
-    expect index.ids.slot_count() <= 1500
+    expect index.rules.ids.slot_count() <= 1500
   }
 
   for n in 3000..4000 {
     index.remove("rule {n}")
-    expect index.ids.slot_count() <= 8 * index.size() + min_removed_slots
+    expect index.rules.ids.slot_count() <= 8 * index.size() + min_removed_slots
   }
 }

@@ -31,6 +31,16 @@ pub spec fn Condition.accepts(self, value: Value) -> Bool {
   }
 }
 
+// Whether an item has a value that each of the conditions accepts.
+pub spec fn satisfies<Field: Key + Copy + Owned, Value: Key + Ordered + Copy + Owned>(
+  value_of: fn(Field) -> Value?,
+  conditions: [Condition<Field, Value>],
+) -> Bool {
+  every each in conditions {
+    value_of(each.field()) is some(value) and each.accepts(value)
+  }
+}
+
 // Whether any of these conditions is on a field.
 internal spec fn names<Field: Key + Copy + Owned, Value: Key + Ordered + Copy + Owned>(
   conditions: [Condition<Field, Value>],

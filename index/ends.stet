@@ -154,11 +154,16 @@ internal fn Ends.median(self) -> Cut<Value> {
 }
 
 internal fn Ends.renumber(edit self, moves: Renumbering) {
-  claim identical(@list, (old @list)
-    .filter(end => moves.keeps(end.slot))
-    .map(end => End { ..end, slot: moves.target(end.slot) }))
+  claim are_moved(@list, old @list, moves)
 
-  self = Ends.of(@list.filter_map(end => End { ..end, slot: try moves.get(end.slot) }))
+  var list = List<End<Value>>()
+  for at, end in @list {
+    invariant are_by_slot(list) and are_moved(list, @list[..at], moves)
+
+    list.push(End { ..end, slot: moves.get(end.slot) else continue })
+  }
+
+  self = Ends.of(list)
 }
 
 // The claims above are written in terms of these definitions.
@@ -179,6 +184,28 @@ internal spec fn are_by_slot<Value: Ordered + Copy + Owned>(ends: [End<Value>]) 
   every j in 0..ends.size {
     every i in 0..j { ends[i].slot <= ends[j].slot }
   }
+}
+
+// Whether no range has two low ends or two high ones.
+internal spec fn are_distinct<Value: Ordered + Copy + Owned>(ends: [End<Value>]) -> Bool {
+  ends.all_distinct(end => (end.slot, end.is_low))
+}
+
+// Whether these are the earlier ends that a renumbering keeps, with their new slots.
+internal spec fn are_moved<Value: Ordered + Copy + Owned>(
+  ends: [End<Value>],
+  earlier: [End<Value>],
+  moves: Renumbering,
+) -> Bool {
+  (if are_distinct(earlier) { are_distinct(ends) })
+    and (every end in ends {
+      end.slot < moves.size and any was in earlier {
+        was.slot == moves.sources[end.slot] and was.cut == end.cut and was.is_low == end.is_low
+      }
+    })
+    and every was in earlier {
+      if moves.keeps(was.slot) { lists(ends, moves.target(was.slot), was.is_low) }
+    }
 }
 
 spec fn is_marked(filter: [u64], slot: Slot) -> Bool {

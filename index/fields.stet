@@ -1,14 +1,17 @@
 // Keeps an index for each field that a rule names, and matches an item by counting its hits in
 // them.
-import ./condition { Condition }
+import ./condition { Condition, satisfies }
 import ./counter { Counter }
-import ./field_sets { FieldBits, FieldSets, numbers_with_bits }
+import ./counting { counts_one_more, has_no_repeats }
+import ./field_sets { FieldBits, FieldSets, numbers_with_bits, spells }
 import ./field_table { FieldTable }
-import ./hits { Hits }
+import ./hits { Hits, in_bitmaps }
 import ./postings { Postings }
 import ./query { Query }
 import ./renumbering { Renumbering }
-import ./slot { Slot }
+import ./slot { Slot, no_slot, rises }
+
+part proofs/fields
 
 pub type Fields<Field: Key + Copy + Owned, Value: Key + Ordered + Copy + Owned> {
   table: FieldTable<Field, Value>,
@@ -19,9 +22,32 @@ pub type Fields<Field: Key + Copy + Owned, Value: Key + Ordered + Copy + Owned> 
   counter: Counter,
   // The numbers of the fields of the rule that's being added or removed.
   scratch: List<u32>,
+  rules: ProofOnly<List<Rule<Field, Value>>>,
+}
+  // Nothing reaches past the last slot.
+  claim @rules.size <= no_slot and @rules.size <= @counter.room()
+  claim @table.is_ready_for(@rules.size) and @unconditional.is_below(@rules.size)
+  // Each part agrees with the rules.
+  claim is_indexed(@table, @rules)
+  claim is_counted(@counter, @rules)
+  claim are_remembered(@sets, @rules)
+  claim every slot: Slot {
+    @unconditional.has(slot) == (slot < @rules.size and @rules[slot].numbers.size == 0)
+  }
+  claim @conditional_count == @rules.count(rule => rule.is_conditional())
+
+// What's in a slot, for proofs. A rule that was removed stays until the next renumbering.
+pub spec data Rule<Field: Key + Copy + Owned, Value: Key + Ordered + Copy + Owned> {
+  conditions: List<Condition<Field, Value>>,
+  // The numbers of its fields.
+  numbers: List<u32>,
+  bits: FieldBits,
+  is_live: Bool,
 }
 
-pub fn Fields.new() -> Fields<Field, Value> {
+internal fn Fields.new() -> Fields<Field, Value> {
+  claim result.slot_count() == 0
+
   Fields {
     table: FieldTable.new(),
     sets: FieldSets.new(),
@@ -29,54 +55,115 @@ pub fn Fields.new() -> Fields<Field, Value> {
     conditional_count: 0,
     counter: Counter.new(),
     scratch: [],
+    rules: proof_only([]),
   }
 }
 
 // Adds a rule in the next slot. Returns its fields, which `remove` needs.
-pub fn Fields.add(edit self, slot: Slot, conditions: [Condition<Field, Value>]) -> FieldBits {
+internal fn Fields.add(edit self, slot: Slot, conditions: [Condition<Field, Value>]) -> FieldBits {
+  proved require slot == @slot_count() and slot != no_slot
+  claim @slot_count() == slot + 1
+  claim @rule_at(slot) is some(rule) and rule.conditions == conditions and rule.bits == result
+  claim every other: Slot {
+    other == slot or identical(@rule_at(other), (old self).rule_at(other))
+  }
+
   @table.add(slot, conditions, edit @scratch)
+  proof {
+    has_no_repeats(@scratch)
+    pigeonhole_in_range(@scratch, number => number, 0, no_slot)
+  }
+
+  prove (@scratch.size == 0) == (conditions.size == 0)
   bits = @sets.add(slot, @scratch)
   @counter.add(slot, max(@scratch.size, 1))
   if conditions.is_empty() { @unconditional.push(slot) } else { @conditional_count += 1 }
+
+  spec rule = Rule { conditions, numbers: @scratch, bits, is_live: true }
+  proof indexes_new_rule(old @table, @table, @rules, rule)
+  @rules = proof_only(@rules + [rule])
   bits
 }
 
 // Stops a rule from matching. It stays in its posting lists until they're renumbered.
-pub fn Fields.remove(edit self, slot: Slot, bits: FieldBits) {
+internal fn Fields.remove(edit self, slot: Slot, bits: FieldBits) {
+  proved require @rule_at(slot) is some(rule) and rule.bits == bits
+  claim @slot_count() == (old self).slot_count() and @rule_at(slot) is none
+  claim every other: Slot {
+    other == slot or identical(@rule_at(other), (old self).rule_at(other))
+  }
+
   @counter.remove(slot)
   @sets.remove(slot, bits, edit @scratch)
+  prove every number: u32 { @scratch.count_of(number) == Int(@rules[slot].names(number)) }
+  prove (@scratch.size == 0) == (@rules[slot].numbers.size == 0) by {
+    same_counts(@scratch, @rules[slot].numbers)
+  }
+
   @table.release_all(@scratch)
   if not @scratch.is_empty() { @conditional_count -= 1 }
+
+  proof indexes_without_rule(old @table, @table, @rules, slot)
+  @rules = proof_only(@rules.with_item_at(slot, Rule { ..@rules[slot], is_live: false }))
 }
 
 // Takes the removed rules out of every posting list, and moves the others down into their slots.
-pub fn Fields.renumber(edit self) -> Renumbering {
+internal fn Fields.renumber(edit self) -> Renumbering {
+  claim @slot_count() == result.size
+  claim every slot: Slot { result.keeps(slot) == ((old self).rule_at(slot) is not none) }
+  claim every slot: Slot {
+    slot >= result.size or identical(@rule_at(slot), (old self).rule_at(result.sources[slot]))
+  }
+
   moves = Renumbering.new(@counter.used_slots())
+  proof keeps_live_rules(@rules, moves)
   @counter.renumber(moves)
   @unconditional.renumber(moves)
+  prove every number: u32 { @table.rule_count(number) <= moves.size }
   @table.renumber(moves)
   @sets.renumber(moves)
+
+  proof indexes_moved_rules(old @table, @table, @rules, moves)
+  @rules = proof_only(moved(@rules, moves))
   moves
 }
 
 // Returns the slots of the rules that an item satisfies, in no particular order.
-pub fn Fields.matching_slots(self, value_of: fn(Field) -> Value?) -> List<Slot> {
+internal fn Fields.matching_slots(self, value_of: fn(Field) -> Value?) -> List<Slot> {
+  claim every slot: Slot {
+    result.count_of(slot)
+      == Int(@rule_at(slot) is some(rule) and satisfies(value_of, rule.conditions))
+  }
+
   var query = Query<Value> { hits: Hits.new(), near_misses: [] }, needs_listed_hit = false
-  for field, number in @table.numbers {
-    found = value_of(field)
+  for at in 0..@table.numbers.size {
+    invariant query.hits.is_below(@rules.size)
+    invariant every slot: Slot { @is_tracked(slot, query, at, needs_listed_hit, value_of) }
 
-    // A missing field only matters if every rule names it, and then it's nearly always one of the
-    // first. Checking all the others would cost a cache miss for each.
-    if found is none and number >= numbers_with_bits { continue }
-
-    named = @table.named[number]
-    bitmap_count = query.hits.bitmaps.size
-    if found is some(value) { query.look_up(named.index, value) }
-
-    // Every rule needs a hit on this field, and none can get it from a bitmap.
-    if named.rule_count == @conditional_count and query.hits.bitmaps.size == bitmap_count {
+    spec earlier = query
+    spec needed_listed_hit = needs_listed_hit
+    number = @table.numbers.value_at(at)
+    if value_of(@table.numbers.key_at(at)) is some(value) {
+      bitmap_count = query.hits.bitmaps.size
+      query.look_up(@table.named[number].index, value)
+      if query.hits.bitmaps.size == bitmap_count and @is_in_every_rule(number) {
+        needs_listed_hit = true
+      }
+    } else if number < numbers_with_bits and @is_in_every_rule(number) {
+      // Such a field is nearly always one of the first. Checking all the others that an item lacks
+      // would cost a cache miss for each.
       needs_listed_hit = true
     }
+
+    prove every slot: Slot { @is_tracked(slot, query, at + 1, needs_listed_hit, value_of) } by {
+      tracks_next_field(
+        self, slot, earlier, query, at, needed_listed_hit, needs_listed_hit, value_of,
+      )
+    }
+  }
+
+  prove every slot: Slot { @is_settled(slot, query, needs_listed_hit, value_of) } by {
+    settles(self, slot, query, needs_listed_hit, value_of)
   }
 
   query.hits.add(@unconditional)
@@ -84,4 +171,84 @@ pub fn Fields.matching_slots(self, value_of: fn(Field) -> Value?) -> List<Slot> 
     @counter.complete_slots(query.hits, needs_listed_hit and @unconditional.form is :sorted(_))
   query.drop_near_misses(edit slots)
   slots
+}
+
+// Whether every rule that has any conditions needs a hit on this field.
+inline fn Fields.is_in_every_rule(self, number: u32) -> Bool {
+  proved require number < @table.named.size
+  claim if result {
+    every rule in @rules {
+      if rule.is_conditional() { rule.names(number) }
+    }
+  }
+
+  proof equal_counts(@rules, number)
+  @table.named[number].rule_count == @conditional_count
+}
+
+// The claims above are written in terms of these definitions.
+
+internal spec fn Fields.slot_count(self) -> Int { @rules.size }
+
+// Returns none if the slot's rule was removed.
+internal spec fn Fields.rule_at(self, slot: Slot) -> Rule<Field, Value>? {
+  if is_live(@rules, slot) { @rules[slot] } else { none }
+}
+
+spec fn is_live<Field: Key + Copy + Owned, Value: Key + Ordered + Copy + Owned>(
+  rules: [Rule<Field, Value>],
+  slot: Int,
+) -> Bool {
+  0 <= slot < rules.size and rules[slot].is_live
+}
+
+spec fn Rule.names(self, number: u32) -> Bool { @is_live and @numbers.has(number) }
+
+spec fn Rule.is_conditional(self) -> Bool { @is_live and @numbers.size > 0 }
+
+// A live rule's constraints mean what its conditions do. A removed one's may be gone, but no rule
+// is in the index of a field that it never named.
+spec fn is_indexed<Field: Key + Copy + Owned, Value: Key + Ordered + Copy + Owned>(
+  table: FieldTable<Field, Value>,
+  rules: [Rule<Field, Value>],
+) -> Bool {
+  (every number: u32 {
+    table.rule_count(number) == rules.count(rule => rule.names(number))
+  }) and every slot: Slot { slot >= rules.size or rules[slot].is_in(table, slot) }
+}
+
+spec fn Rule.is_in(self, table: FieldTable<Field, Value>, slot: Slot) -> Bool {
+  (every number: u32 { @numbers.count_of(number) <= 1 })
+    and (every number: u32 { @numbers.has(number) or table.lacks(number, slot) })
+    and if @is_live { table.stands_for(slot, @conditions, @numbers) }
+}
+
+// A live rule needs a hit on each of its fields, and a removed one needs more than it can get.
+spec fn is_counted<Field: Key + Copy + Owned, Value: Key + Ordered + Copy + Owned>(
+  counter: Counter,
+  rules: [Rule<Field, Value>],
+) -> Bool {
+  every slot: Slot {
+    counter.has(slot) == is_live(rules, slot)
+      and if slot < rules.size {
+        if rules[slot].is_live {
+          counter.needs(slot) == max(rules[slot].numbers.size, 1)
+        } else {
+          counter.needs(slot) > max(rules[slot].numbers.size, 1)
+        }
+      }
+  }
+}
+
+spec fn are_remembered<Field: Key + Copy + Owned, Value: Key + Ordered + Copy + Owned>(
+  sets: FieldSets,
+  rules: [Rule<Field, Value>],
+) -> Bool {
+  every slot: Slot {
+    if is_live(rules, slot) {
+      spells(rules[slot].bits, sets.more(slot), rules[slot].numbers)
+    } else {
+      sets.more(slot) is none
+    }
+  }
 }

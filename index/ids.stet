@@ -41,7 +41,7 @@ pub type Ids<Id: Key + Ordered + Copy + Owned> {
   }
   claim @size == @entries.entry_list().count(entry => entry.value.slot != no_slot)
 
-pub fn Ids.new() -> Ids<Id> {
+internal fn Ids.new() -> Ids<Id> {
   claim result.size == 0
     and result.slot_count() == 0
     and every id: Id { result.entry_of(id) is none }
@@ -49,13 +49,15 @@ pub fn Ids.new() -> Ids<Id> {
   Ids { entries: Map(), ranks: [], positions: [], ranked_count: 0, size: 0 }
 }
 
-pub fn Ids.has(self, id: Id) -> Bool { @entries.get(id) is some(entry) and entry.slot != no_slot }
+internal fn Ids.has(self, id: Id) -> Bool {
+  @entries.get(id) is some(entry) and entry.slot != no_slot
+}
 
 // How many slots have been given out, including those of removed ids.
 pub fn Ids.slot_count(self) -> Size { @ranks.size }
 
 // Gives an id the next slot, and a tag of 0. Returns none if it has a slot already.
-pub inline fn Ids.add(edit self, id: Id) -> Slot? {
+internal inline fn Ids.add(edit self, id: Id) -> Slot? {
   claim (result is none) == (old self).has(id)
   claim if result is none { identical(self, old self) }
   claim if result is some(slot) {
@@ -87,7 +89,7 @@ pub inline fn Ids.add(edit self, id: Id) -> Slot? {
   slot
 }
 
-pub inline fn Ids.set_tag(edit self, slot: Slot, tag: u32) {
+internal inline fn Ids.set_tag(edit self, slot: Slot, tag: u32) {
   proved require @holds(slot)
   claim @size == old @size and @slot_count() == (old self).slot_count()
   claim every other: Slot { @holds(other) == (old self).holds(other) }
@@ -103,7 +105,7 @@ pub inline fn Ids.set_tag(edit self, slot: Slot, tag: u32) {
   @entries.value_at(@positions[@ranks[slot]]).tag = tag
 }
 
-pub inline fn Ids.remove(edit self, id: Id) -> Entry? {
+internal inline fn Ids.remove(edit self, id: Id) -> Entry? {
   claim result == (old self).entry_of(id) and @size == old @size - Int(result is not none)
   claim @slot_count() == (old self).slot_count()
   claim every other: Id {
@@ -221,7 +223,7 @@ fn Ids.merged_ranks(self, batch: [Newcomer<Id>], places: [u32]) -> (List<u32>, L
 }
 
 // Returns the ids of these slots, in ascending order.
-pub fn Ids.in_order(self, take slots: List<Slot>) -> List<Id> {
+internal fn Ids.in_order(self, take slots: List<Slot>) -> List<Id> {
   proved require every slot: Slot { slots.count_of(slot) <= Int(@holds(slot)) }
   claim every id: Id {
     result.has(id) == (@entry_of(id) is some(entry) and (old slots).has(entry.slot))
@@ -305,7 +307,7 @@ inline fn Ids.ids_of_ranks(self, take ranks: List<u32>) -> List<Id> {
 }
 
 // Forgets the removed ids, and moves the rest to their new slots.
-pub fn Ids.renumber(edit self, moves: Renumbering) {
+internal fn Ids.renumber(edit self, moves: Renumbering) {
   proved require every slot: Slot { moves.keeps(slot) == @holds(slot) }
   claim @size == old @size and @slot_count() == moves.size
   claim every slot: Slot { @holds(slot) == (slot < moves.size) }

@@ -60,3 +60,8 @@ internal spec fn is_in_order<Value: Ordered + Copy + Owned>(
 internal spec fn Span.end(self, is_low: Bool) -> Cut<Value>? {
   if is_low { @low } else { @high }
 }
+
+// The part that's on one side of a cut.
+internal spec fn Span.side(self, cut: Cut<Value>, is_above: Bool) -> Span<Value> {
+  if is_above { Span { low: cut, high: @high } } else { Span { low: @low, high: cut } }
+}

@@ -1,5 +1,5 @@
 // One stretch of the order, with the ranges that reach into it.
-import ./ends { End, Ends, are_by_slot, lists }
+import ./ends { End, Ends, are_distinct, are_moved, lists }
 import ./postings { Postings }
 import ./renumbering { Renumbering }
 import ./slot { Slot, no_slot, rises }
@@ -31,54 +31,59 @@ internal fn Window.split(
     result.0.ends.list.size + result.1.ends.list.size < @ends.list.size
   }
 
-  var ends_below = List<End<Value>>(), ends_above = List<End<Value>>()
-  var only_below = List<Slot>(), only_above = List<Slot>()
+  below = @side(cut, area, spans, is_above: false)
+  above = @side(cut, area, spans, is_above: true)
+  proof sides_are_apart(@ends.list, cut)
+  ends_on_cut = @ends.list.size - below.ends.list.size - above.ends.list.size
+  (Window { ..below, ends_on_cut: @ends_on_cut }, Window { ..above, ends_on_cut })
+}
+
+// The part of the window that's on one side of a cut.
+fn Window.side(
+  self,
+  cut: Cut<Value>,
+  area: ProofOnly<Span<Value>>,
+  spans: Spans<Value>,
+  is_above: Bool,
+) -> Window<Value> {
+  proved require are_proper(spans) and @fits(area, spans) and area.surrounds(cut)
+  claim result.fits(area.side(cut, is_above), spans)
+  claim result.ends.list.size == @ends.list.count(end => is_on_side(end, cut, is_above))
+
+  // A range is left behind if it stops short of this side.
+  var ends = List<End<Value>>(), left_behind = List<Slot>()
   for at, end in @ends.list {
-    spec done = @ends.list[..at]
+    invariant identical(ends, @ends.list[..at].filter(end => is_on_side(end, cut, is_above)))
+    invariant rises(left_behind)
+    invariant every slot: Slot {
+      left_behind.has(slot) == stops_short(@ends.list[..at], slot, cut, is_above)
+    }
 
-    invariant identical(ends_below, done.filter(end => end.cut.precedes(cut)))
-    invariant identical(ends_above, done.filter(end => cut.precedes(end.cut)))
-    invariant only_above
-      == done.filter(end => end.is_low and not end.cut.precedes(cut)).map(end => end.slot)
-    invariant only_below
-      == done.filter(end => not end.is_low and not cut.precedes(end.cut)).map(end => end.slot)
-    invariant ends_below.size + ends_above.size + done.count(end => end.cut == cut) == at
+    if is_on_side(end, cut, is_above) {
+      ends.push(end)
+    } else if end.is_low != is_above {
+      prove every earlier in @ends.list[..at] {
+        earlier.is_low != end.is_low or earlier.slot < end.slot
+      }
 
-    is_below = end.cut.precedes(cut)
-    is_above = cut.precedes(end.cut)
-    if is_below { ends_below.push(end) }
-    if is_above { ends_above.push(end) }
-    if end.is_low and not is_below { only_above.push(end.slot) }
-    if not end.is_low and not is_above { only_below.push(end.slot) }
+      left_behind.push(end.slot)
+    }
   }
 
-  prove rises(only_above) and rises(only_below)
-  prove every slot: Slot {
-    only_above.has(slot)
-      == (@postings.has(slot) and end_of(spans, slot, true) is some(low) and not low.precedes(cut))
+  proof {
+    keeps_side_ends(@ends.list, area, spans, cut, is_above)
+    keeps_side_ranges(self, area, spans, cut, is_above)
   }
 
-  prove every slot: Slot {
-    only_below.has(slot)
-      == (@postings.has(slot)
-        and end_of(spans, slot, false) is some(high)
-        and not cut.precedes(high))
-  }
+  Window { postings: @postings.without(left_behind), ends: Ends.of(ends) }
+}
 
-  proof divides_ends(@ends.list, area, spans, cut)
-  above = Window {
-    postings: @postings.without(only_below),
-    ends_on_cut: @ends.list.size - ends_below.size - ends_above.size,
-    ends: Ends.of(ends_above),
-  }
-
-  below = Window {
-    postings: @postings.without(only_above),
-    ends_on_cut: @ends_on_cut,
-    ends: Ends.of(ends_below),
-  }
-
-  (below, above)
+inline fn is_on_side<Value: Ordered + Copy + Owned>(
+  end: End<Value>,
+  cut: Cut<Value>,
+  is_above: Bool,
+) -> Bool {
+  if is_above { cut.precedes(end.cut) } else { end.cut.precedes(cut) }
 }
 
 internal fn Window.merged(
@@ -156,6 +161,7 @@ internal fn Window.renumber(
 
   @postings.renumber(moves)
   @ends.renumber(moves)
+  proof moves_ends(old @ends.list, @ends.list, area, spans, moves)
 }
 
 // The claims above are written in terms of these definitions.
@@ -164,9 +170,17 @@ internal fn Window.renumber(
 internal spec fn Window.fits(self, area: Span<Value>, spans: [Span<Value>?]) -> Bool {
   opaque
 
-  @postings.is_below(spans.size) and are_ends_in(@ends.list, area, spans) and every slot: Slot {
-    @postings.has(slot) == (span_of(spans, slot) is some(span) and span.overlaps(area))
-  }
+  @postings.is_below(spans.size)
+    and are_ends_in(@ends.list, area, spans)
+    and every slot: Slot { @postings.has(slot) == reaches(spans, slot, area) }
+}
+
+spec fn reaches<Value: Ordered + Copy + Owned>(
+  spans: [Span<Value>?],
+  slot: Slot,
+  area: Span<Value>,
+) -> Bool {
+  span_of(spans, slot) is some(span) and span.overlaps(area)
 }
 
 spec fn are_ends_in<Value: Ordered + Copy + Owned>(
@@ -186,10 +200,6 @@ spec fn are_ends_in<Value: Ordered + Copy + Owned>(
         lists(ends, slot, false)
       }
     })
-}
-
-spec fn are_distinct<Value: Ordered + Copy + Owned>(ends: [End<Value>]) -> Bool {
-  ends.all_distinct(end => (end.slot, end.is_low))
 }
 
 internal spec fn span_of<Value: Ordered + Copy + Owned>(
@@ -225,19 +235,70 @@ internal spec fn moved<Value: Ordered + Copy + Owned>(
   moves.sources.map(slot => span_of(spans, slot))
 }
 
-proof fn divides_ends<Value: Ordered + Copy + Owned>(
+spec fn stops_short<Value: Ordered + Copy + Owned>(
+  ends: [End<Value>],
+  slot: Slot,
+  cut: Cut<Value>,
+  is_above: Bool,
+) -> Bool {
+  any end in ends {
+    end.slot == slot and end.is_low != is_above and not is_on_side(end, cut, is_above)
+  }
+}
+
+proof fn keeps_side_ends<Value: Ordered + Copy + Owned>(
   ends: [End<Value>],
   area: Span<Value>,
   spans: [Span<Value>?],
   cut: Cut<Value>,
+  is_above: Bool,
 ) {
-  spec below = ends.filter(end => end.cut.precedes(cut))
-  spec above = ends.filter(end => cut.precedes(end.cut))
-
   require are_ends_in(ends, area, spans), area.surrounds(cut)
+  claim are_ends_in(
+    ends.filter(end => is_on_side(end, cut, is_above)),
+    area.side(cut, is_above),
+    spans,
+  ) by {
+    cases is_above
+  }
+}
 
-  claim are_ends_in(below, Span { low: area.low, high: cut }, spans)
-  claim are_ends_in(above, Span { low: cut, high: area.high }, spans)
+proof fn keeps_side_ranges<Value: Ordered + Copy + Owned>(
+  window: Window<Value>,
+  area: Span<Value>,
+  spans: [Span<Value>?],
+  cut: Cut<Value>,
+  is_above: Bool,
+) {
+  require are_proper(spans), window.fits(area, spans), area.surrounds(cut)
+  claim every slot: Slot {
+    if stops_short(window.ends.list, slot, cut, is_above) { window.postings.has(slot) }
+  }
+
+  claim every slot: Slot {
+    reaches(spans, slot, area.side(cut, is_above))
+      == (window.postings.has(slot) and not stops_short(window.ends.list, slot, cut, is_above))
+  } by {
+    cases is_above
+  }
+}
+
+proof fn sides_are_apart<Value: Ordered + Copy + Owned>(ends: [End<Value>], cut: Cut<Value>) {
+  claim ends.count(end => is_on_side(end, cut, false))
+      + ends.count(end => is_on_side(end, cut, true))
+      + ends.count(end => end.cut == cut)
+    == ends.size
+}
+
+proof fn moves_ends<Value: Ordered + Copy + Owned>(
+  before: [End<Value>],
+  after: [End<Value>],
+  area: Span<Value>,
+  spans: [Span<Value>?],
+  moves: Renumbering,
+) {
+  require are_ends_in(before, area, spans), are_moved(after, before, moves)
+  claim are_ends_in(after, area, moved(spans, moves))
 }
 
 proof fn any_order_will_do<Value: Ordered + Copy + Owned>(

@@ -1,0 +1,313 @@
+// Why each change keeps the fields in step with the rules, and why counting hits finds the matches.
+part of fields
+
+proof fn indexes_new_rule<Field: Key + Copy + Owned, Value: Key + Ordered + Copy + Owned>(
+  before: FieldTable<Field, Value>,
+  after: FieldTable<Field, Value>,
+  rules: [Rule<Field, Value>],
+  rule: Rule<Field, Value>,
+) {
+  spec slot = u32(rules.size)
+
+  require rules.size < no_slot, is_indexed(before, rules), after.keeps_fields(before)
+  require rule.is_live, rule.is_in(after, slot)
+  require every number: u32 {
+    after.rule_count(number) == before.rule_count(number) + rule.numbers.count_of(number)
+  }
+
+  require every number: u32 {
+    every other: Slot { other == slot or after.has_as(number, other, before, other) }
+  }
+
+  claim is_indexed(after, rules + [rule])
+
+  prove every other: Slot { other >= slot or rules[other].is_in(after, other) } by {
+    if other < slot { carries_over(before, after, rules[other], other, other) }
+  }
+}
+
+proof fn indexes_without_rule<Field: Key + Copy + Owned, Value: Key + Ordered + Copy + Owned>(
+  before: FieldTable<Field, Value>,
+  after: FieldTable<Field, Value>,
+  rules: [Rule<Field, Value>],
+  slot: Slot,
+) {
+  spec rest = rules.with_item_at(slot, Rule { ..rules[slot], is_live: false })
+
+  require slot < rules.size, is_indexed(before, rules), after.only_drops_unused(before)
+  require every number: u32 {
+    after.rule_count(number) == before.rule_count(number) - Int(rules[slot].names(number))
+  }
+
+  claim is_indexed(after, rest)
+
+  prove every number: u32 {
+    after.rule_count(number) == rest.count(rule => rule.names(number))
+  }
+
+  prove every rule in rest {
+    every number in rule.numbers {
+      if rule.is_live { after.rule_count(number) > 0 }
+    }
+  }
+}
+
+proof fn indexes_moved_rules<Field: Key + Copy + Owned, Value: Key + Ordered + Copy + Owned>(
+  before: FieldTable<Field, Value>,
+  after: FieldTable<Field, Value>,
+  rules: [Rule<Field, Value>],
+  moves: Renumbering,
+) {
+  require rules.size <= no_slot, every slot: Slot { moves.keeps(slot) == is_live(rules, slot) }
+  require is_indexed(before, rules)
+  require every number: u32 {
+    after.field_of(number) == before.field_of(number)
+      and after.rule_count(number) == before.rule_count(number)
+  }
+
+  require every number: u32 {
+    every slot: Slot {
+      slot >= moves.size or after.has_as(number, slot, before, moves.sources[slot])
+    }
+  }
+
+  claim is_indexed(after, moved(rules, moves))
+
+  keeps_live_rules(rules, moves)
+  prove every slot: Slot {
+    slot >= moves.size or rules[moves.sources[slot]].is_in(after, slot)
+  } by {
+    if slot < moves.size {
+      carries_over(before, after, rules[moves.sources[slot]], moves.sources[slot], slot)
+    }
+  }
+}
+
+proof fn carries_over<Field: Key + Copy + Owned, Value: Key + Ordered + Copy + Owned>(
+  before: FieldTable<Field, Value>,
+  after: FieldTable<Field, Value>,
+  rule: Rule<Field, Value>,
+  from: Slot,
+  to: Slot,
+) {
+  require rule.is_in(before, from), after.keeps_fields(before)
+  require every number: u32 { after.has_as(number, to, before, from) }
+  claim rule.is_in(after, to)
+}
+
+spec fn moved<Field: Key + Copy + Owned, Value: Key + Ordered + Copy + Owned>(
+  rules: [Rule<Field, Value>],
+  moves: Renumbering,
+) -> [Rule<Field, Value>] {
+  opaque
+
+  require every slot in moves.sources { slot < rules.size }
+  claim result.size == moves.size
+  claim every slot, rule in result { identical(rule, rules[moves.sources[slot]]) }
+
+  moves.sources.map(slot => rules[slot])
+}
+
+proof fn keeps_live_rules<Field: Key + Copy + Owned, Value: Key + Ordered + Copy + Owned>(
+  rules: [Rule<Field, Value>],
+  moves: Renumbering,
+) {
+  require rules.size <= no_slot, every slot: Slot { moves.keeps(slot) == is_live(rules, slot) }
+  claim moves.size <= rules.size
+  claim moved(rules, moves).count(rule => rule.is_conditional())
+    == rules.count(rule => rule.is_conditional())
+  claim every number: u32 { counts_alike(moved(rules, moves), rules, number) }
+
+  picks_live_rules(rules, moves.sources)
+  counts_live_rules(rules, 0)
+  prove every number: u32 {
+    counts_alike(rules.filter(rule => rule.is_live), rules, number)
+  } by {
+    counts_live_rules(rules, number)
+  }
+}
+
+spec fn counts_alike<Field: Key + Copy + Owned, Value: Key + Ordered + Copy + Owned>(
+  kept: [Rule<Field, Value>],
+  rules: [Rule<Field, Value>],
+  number: u32,
+) -> Bool {
+  kept.count(rule => rule.names(number)) == rules.count(rule => rule.names(number))
+    and rules.count(rule => rule.names(number)) <= kept.size
+}
+
+proof fn counts_live_rules<Field: Key + Copy + Owned, Value: Key + Ordered + Copy + Owned>(
+  rules: [Rule<Field, Value>],
+  number: u32,
+) {
+  spec kept = rules.filter(rule => rule.is_live)
+
+  claim counts_alike(kept, rules, number)
+  claim kept.count(rule => rule.is_conditional()) == rules.count(rule => rule.is_conditional())
+}
+
+proof fn picks_live_rules<Field: Key + Copy + Owned, Value: Key + Ordered + Copy + Owned>(
+  rules: [Rule<Field, Value>],
+  slots: [Slot],
+) {
+  require rules.size <= no_slot,
+    rises(slots),
+    every slot: Slot { slots.has(slot) == is_live(rules, slot) }
+  decreases rules.size
+  claim identical(slots.map(slot => rules[slot]), rules.filter(rule => rule.is_live))
+
+  if rules.size == 0 {
+    prove if slots.size > 0 { slots.has(slots[0]) }
+  } else {
+    last = rules.size - 1
+    if rules[last].is_live {
+      prove slots.has(u32(last)) and slots.has(slots[slots.size - 1])
+      prove slots[slots.size - 1] == last
+      picks_live_rules(rules[..last], slots[..slots.size - 1])
+    } else {
+      picks_live_rules(rules[..last], slots)
+    }
+  }
+}
+
+proof fn same_counts(a: [u32], b: [u32]) {
+  require every number: u32 { a.count_of(number) == b.count_of(number) }
+  claim (a.size == 0) == (b.size == 0)
+
+  prove if a.size > 0 { a.count_of(a[0]) > 0 }
+  prove if b.size > 0 { b.count_of(b[0]) > 0 }
+}
+
+// A rule that names a field has conditions. So if there are as many of each, they're the same ones.
+proof fn equal_counts<Field: Key + Copy + Owned, Value: Key + Ordered + Copy + Owned>(
+  rules: [Rule<Field, Value>],
+  number: u32,
+) {
+  claim rules.count(rule => rule.names(number)) <= rules.count(rule => rule.is_conditional())
+  claim if rules.count(rule => rule.names(number)) == rules.count(rule => rule.is_conditional()) {
+    every rule in rules {
+      if rule.is_conditional() { rule.names(number) }
+    }
+  }
+}
+
+// What's known of a slot once a query has looked up the first few fields. It has had a hit on each
+// of its own at most, and its fields so far are met just if it has had them all and isn't ruled
+// out.
+spec fn Fields.is_tracked(
+  self,
+  slot: Slot,
+  query: Query<Value>,
+  count: Int,
+  needs_listed_hit: Bool,
+  value_of: fn(Field) -> Value?,
+) -> Bool {
+  opaque
+
+  numbers = if slot < @rules.size { @rules[slot].numbers } else { [] }
+  seen = numbers.count(number => @table.is_among_first(count, number))
+  is_short = needs_listed_hit and slot < @rules.size and @rules[slot].is_conditional()
+  query.hits.count(slot) <= seen
+    and in_bitmaps(query.hits.bitmaps, slot) <= seen - Int(is_short)
+    and (query.hits.count(slot) == seen and not query.rules_out(slot)) == every number in numbers {
+      if @table.is_among_first(count, number) { @is_met(slot, number, value_of) }
+    }
+}
+
+spec fn Fields.is_met(self, slot: Slot, number: u32, value_of: fn(Field) -> Value?) -> Bool {
+  @table.field_of(number) is some(field)
+    and value_of(field) is some(value)
+    and @table.allows(number, slot, value)
+}
+
+proof fn tracks_next_field<Field: Key + Copy + Owned, Value: Key + Ordered + Copy + Owned>(
+  fields: Fields<Field, Value>,
+  slot: Slot,
+  before: Query<Value>,
+  after: Query<Value>,
+  at: Int,
+  needed_listed_hit: Bool,
+  needs_listed_hit: Bool,
+  value_of: fn(Field) -> Value?,
+) {
+  spec number = fields.table.numbers.value_at(at)
+
+  require 0 <= at < fields.table.numbers.size
+  require fields.is_tracked(slot, before, at, needed_listed_hit, value_of)
+  require if value_of(fields.table.numbers.key_at(at)) is some(value) {
+    after.takes_in(
+      slot,
+      before,
+      not fields.table.lacks(number, slot),
+      fields.table.allows(number, slot, value),
+    )
+  } else {
+    identical(after, before)
+  }
+
+  require if needs_listed_hit and not needed_listed_hit {
+    after.hits.bitmaps.size == before.hits.bitmaps.size and every rule in fields.rules {
+      if rule.is_conditional() { rule.names(number) }
+    }
+  }
+
+  claim fields.is_tracked(slot, after, at + 1, needs_listed_hit, value_of)
+
+  numbers = if slot < fields.rules.size { fields.rules[slot].numbers } else { [] }
+  prove numbers.has(number) or fields.table.lacks(number, slot)
+  prove fields.table.field_of(number) == fields.table.numbers.key_at(at)
+  prove not fields.table.is_among_first(at, number)
+  prove every each: u32 {
+    fields.table.is_among_first(at + 1, each)
+      == (each == number or fields.table.is_among_first(at, each))
+  }
+
+  counts_one_more(
+    numbers,
+    number,
+    each => fields.table.is_among_first(at, each),
+    each => fields.table.is_among_first(at + 1, each),
+  )
+  prove numbers.count_of(number) == Int(numbers.has(number))
+  unfold fields.is_tracked(slot, before, at, needed_listed_hit, value_of)
+  unfold fields.is_tracked(slot, after, at + 1, needs_listed_hit, value_of)
+}
+
+// What's known of a slot once every field has been looked up.
+spec fn Fields.is_settled(
+  self,
+  slot: Slot,
+  query: Query<Value>,
+  needs_listed_hit: Bool,
+  value_of: fn(Field) -> Value?,
+) -> Bool {
+  total = query.hits.count(slot) + Int(@unconditional.has(slot))
+  total <= @counter.needs(slot)
+    and (if needs_listed_hit { in_bitmaps(query.hits.bitmaps, slot) < @counter.needs(slot) })
+    and (total == @counter.needs(slot) and not query.rules_out(slot))
+      == (@rule_at(slot) is some(rule) and satisfies(value_of, rule.conditions))
+}
+
+proof fn settles<Field: Key + Copy + Owned, Value: Key + Ordered + Copy + Owned>(
+  fields: Fields<Field, Value>,
+  slot: Slot,
+  query: Query<Value>,
+  needs_listed_hit: Bool,
+  value_of: fn(Field) -> Value?,
+) {
+  spec count = fields.table.numbers.size
+
+  require fields.is_tracked(slot, query, count, needs_listed_hit, value_of)
+
+  claim fields.is_settled(slot, query, needs_listed_hit, value_of)
+
+  unfold fields.is_tracked(slot, query, count, needs_listed_hit, value_of)
+  if fields.rule_at(slot) is some(rule) {
+    prove fields.table.stands_for(slot, rule.conditions, rule.numbers)
+    prove every number in rule.numbers { fields.table.is_among_first(count, number) }
+    prove rule.numbers.count(number => fields.table.is_among_first(count, number))
+      == rule.numbers.size
+    prove satisfies(value_of, rule.conditions)
+      == every number in rule.numbers { fields.is_met(slot, number, value_of) }
+  }
+}

@@ -1,0 +1,96 @@
+// Keeps the table of ids and the fields in step.
+//
+// The modules that this one uses state their preconditions as `proved require`s. An importer would
+// have to prove those again if their functions were `pub`, so only these, which have none, are.
+import ./condition { Condition, satisfies }
+import ./fields { Fields }
+import ./ids { Ids }
+import ./slot { Slot }
+
+// A removed rule keeps its slot until the index is renumbered, which waits for this many of them.
+pub const min_removed_slots = 64
+
+// An add also waits for half as many as there are rules, which bounds the memory that turnover
+// takes. A removal waits longer, as the index is then no larger or slower than it just was.
+const rules_per_removed_slot = 2
+const removed_slots_per_rule = 7
+
+pub type Rules<Id: Key + Ordered + Copy + Owned, Field: Key + Copy + Owned, Value: Key + Ordered + Copy + Owned> {
+  pub readonly ids: Ids<Id>,
+  pub readonly fields: Fields<Field, Value>,
+}
+  claim @ids.slot_count() == @fields.slot_count()
+  claim every slot: Slot { @ids.holds(slot) == (@fields.rule_at(slot) is not none) }
+  claim every id: Id {
+    if @ids.entry_of(id) is some(entry) {
+      @fields.rule_at(entry.slot) is some(rule) and rule.bits == entry.tag
+    }
+  }
+
+pub fn Rules.new() -> Rules<Id, Field, Value> {
+  claim result.size() == 0 and every id: Id { result.conditions_of(id) is none }
+
+  Rules { ids: Ids.new(), fields: Fields.new() }
+}
+
+pub inline fn Rules.size(self) -> Size { @ids.size }
+
+pub inline fn Rules.has(self, id: Id) -> Bool {
+  claim result == (@conditions_of(id) is not none)
+
+  @ids.has(id)
+}
+
+// Returns false if the id is in use.
+pub inline fn Rules.add(edit self, id: Id, conditions: [Condition<Field, Value>]) -> Bool {
+  claim result != (old self).has(id) and @size() == (old self).size() + Int(result)
+  claim if result { @conditions_of(id) == conditions } else { identical(self, old self) }
+  claim every other: Id {
+    other == id or @conditions_of(other) == (old self).conditions_of(other)
+  }
+
+  slot = @ids.add(id) else return false
+  @ids.set_tag(slot, @fields.add(slot, conditions))
+  @renumber_at(@ids.size / rules_per_removed_slot)
+  true
+}
+
+pub inline fn Rules.remove(edit self, id: Id) -> Bool {
+  claim result == (old self).has(id) and @size() == (old self).size() - Int(result)
+  claim every other: Id {
+    @conditions_of(other) == if other == id { none } else { (old self).conditions_of(other) }
+  }
+
+  entry = @ids.remove(id) else return false
+  @fields.remove(entry.slot, entry.tag)
+  @renumber_at(@ids.size * removed_slots_per_rule)
+  true
+}
+
+// Frees the removed rules' slots, if there are at least this many.
+inline fn Rules.renumber_at(edit self, limit: Int) {
+  claim @size() == (old self).size()
+  claim every id: Id { @conditions_of(id) == (old self).conditions_of(id) }
+
+  if @ids.slot_count() - @ids.size >= max(min_removed_slots, limit) {
+    @ids.renumber(@fields.renumber())
+  }
+}
+
+pub inline fn Rules.matches(self, value_of: fn(Field) -> Value?) -> List<Id> {
+  claim every id: Id {
+    result.has(id) == (@conditions_of(id) is some(conditions) and satisfies(value_of, conditions))
+  }
+
+  claim result.strictly_sorted((a, b) => a < b)
+
+  @ids.in_order(@fields.matching_slots(value_of))
+}
+
+pub spec fn Rules.conditions_of(self, id: Id) -> [Condition<Field, Value>]? {
+  if @ids.entry_of(id) is some(entry) and @fields.rule_at(entry.slot) is some(rule) {
+    rule.conditions
+  } else {
+    none
+  }
+}
