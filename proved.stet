@@ -1,23 +1,134 @@
-// A law that's proved of a function that makes the real calls. Users can't import this file.
+// The spec's laws, each proved of a function that makes the real calls. Users can't import this
+// file.
 //
-// Generic code is only proved for the types that it's given, so this also picks those. The spec's
-// laws about answers are tested in tests/model.tests, until the claims on `matches` are proved.
+// Generic code is only proved for the types and functions that it's given. So an item here is any
+// Map, which can stand for any function that reads fields.
 import ./ruleindex { Condition, RuleIndex, Scalar }
 
 pub type Index = RuleIndex<Text, Text, Scalar>
 pub type Conditions = List<Condition<Text, Scalar>>
+pub type Item = Map<Text, Scalar>
 
-pub fn answer(index: Index, item: Map<Text, Scalar>) -> List<Text> {
+pub fn answer(index: Index, item: Item) -> List<Text> {
+  claim every id: Text {
+    result.has(id) == (index.conditions_of(id) is some(conditions) and passes(item, conditions))
+  }
+
+  claim result.strictly_sorted((a, b) => a < b)
+
   index.matches(field => item.get(field))
 }
 
-pub fn add_then_remove_restores_rules(edit index: Index, id: Text, conditions: Conditions) {
+// What the README says a rule means. It calls nothing in the package, so it can't share a mistake.
+pub spec fn passes(item: Item, conditions: [Condition<Text, Scalar>]) -> Bool {
+  every condition in conditions {
+    match condition {
+      :equals(field, wanted) => item.get(field) == wanted
+      :one_of(field, choices) => item.get(field) is some(value) and choices.has(value)
+      :at_least(field, low) => item.get(field) is some(value) and value >= low
+      :at_most(field, high) => item.get(field) is some(value) and value <= high
+      :greater_than(field, low) => item.get(field) is some(value) and value > low
+      :less_than(field, high) => item.get(field) is some(value) and value < high
+      :between(field, low, high) => item.get(field) is some(value) and low <= value <= high
+    }
+  }
+}
+
+pub fn missing_field_fails(index: Index, id: Text, field: Text, item: Item) -> Bool {
+  require not item.has(field)
+  claim if index.conditions_of(id) is some(conditions)
+      and conditions.any(each => each.field() == field) {
+    result
+  }
+
+  not answer(index, item).has(id)
+}
+
+pub fn empty_rule_matches_everything(edit index: Index, id: Text, item: Item) -> Bool {
   require not index.has(id)
-  claim succeeds and index.size() == (old index).size()
+  claim succeeds and result
+
+  index.add(id, [])
+  answer(index, item).has(id)
+}
+
+// Two indexes that hold the same rules give the same answers, whatever adds and removals made them.
+pub fn history_never_matters(a: Index, b: Index, item: Item) -> Bool {
+  claim if (every id: Text { a.conditions_of(id) == b.conditions_of(id) }) { result }
+
+  are_same(answer(a, item), answer(b, item))
+}
+
+pub fn adds_can_be_swapped(
+  index: Index,
+  first: (Text, Conditions),
+  second: (Text, Conditions),
+  item: Item,
+) -> Bool {
+  require first.0 != second.0 and not index.has(first.0) and not index.has(second.0)
+  claim succeeds and result
+
+  var in_order = copy index, swapped = copy index
+  in_order.add(first.0, first.1)
+  in_order.add(second.0, second.1)
+  swapped.add(second.0, second.1)
+  swapped.add(first.0, first.1)
+  history_never_matters(in_order, swapped, item)
+}
+
+pub fn add_then_remove_restores(
+  edit index: Index,
+  id: Text,
+  conditions: Conditions,
+  item: Item,
+) -> Bool {
+  require not index.has(id)
+  claim succeeds and result and index.size() == (old index).size()
   claim every other: Text {
     index.conditions_of(other) == (old index).conditions_of(other)
   }
 
+  earlier = answer(index, item)
   index.add(id, conditions)
   index.remove(id)
+  are_same(earlier, answer(index, item))
+}
+
+// Nobody hears of a rule that they've removed, or of one that they never added.
+pub fn removed_rule_never_matches(edit index: Index, id: Text, item: Item) -> Bool {
+  claim result
+
+  index.remove(id)
+  not answer(index, item).has(id)
+}
+
+// Nobody misses a match, or gets a false one, because someone else's rule came or went.
+pub fn other_rules_make_no_difference(
+  edit index: Index,
+  id: Text,
+  other: Text,
+  conditions: Conditions,
+  item: Item,
+) -> Bool {
+  require id != other
+  claim succeeds and result
+
+  did_match = answer(index, item).has(id)
+  index.remove(other)
+  if answer(index, item).has(id) != did_match { return false }
+  index.add(other, conditions)
+  answer(index, item).has(id) == did_match
+}
+
+// A set of ids has only one ascending order.
+fn are_same(a: [Text], b: [Text]) -> Bool {
+  proved require a.strictly_sorted((x, y) => x < y) and b.strictly_sorted((x, y) => x < y)
+  claim result == (a == b)
+  claim if (every id: Text { a.has(id) == b.has(id) }) { result }
+
+  proof if (every id: Text { a.has(id) == b.has(id) }) {
+    same_members_sorted(a, b, (x, y) => x < y)
+  }
+
+  a == b
 }
