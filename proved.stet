@@ -3,6 +3,7 @@
 //
 // Generic code is only proved for the types and functions that it's given. So an item here is any
 // Map, which can stand for any function that reads fields.
+import ./index/slot { index_is_full }
 import ./ruleindex { Condition, RuleIndex, Scalar }
 
 pub type Index = RuleIndex<Text, Text, Scalar>
@@ -15,8 +16,24 @@ pub fn answer(index: Index, item: Item) -> List<Text> {
   }
 
   claim result.strictly_sorted((a, b) => a < b)
+  claim never panics
+  claim terminates
 
   index.matches(field => item.get(field))
+}
+
+pub fn add_ends_well(edit index: Index, id: Text, conditions: Conditions) {
+  claim never panics except [index_is_full]
+  claim terminates
+
+  index.add(id, conditions)
+}
+
+pub fn remove_ends_well(edit index: Index, id: Text) {
+  claim never panics
+  claim terminates
+
+  index.remove(id)
 }
 
 // What the README says a rule means. It calls nothing in the package, so it can't share a mistake.

@@ -29,6 +29,8 @@ internal fn Counter.new() -> Counter {
 // Sets how many hits the rule in a vacant slot needs.
 internal fn Counter.add(edit self, slot: Slot, needed: Size) {
   proved require 0 < needed < (1 << max_planes) - 1 and not @has(slot)
+  claim never panics
+  claim terminates
   claim @has(slot) and @needs(slot) == needed and @room() >= max(slot + 1, (old self).room())
   claim every other: Slot { other == slot or @agrees_on(other, old self) }
 
@@ -96,6 +98,8 @@ fn Counter.add_plane(edit self) {
 
 internal fn Counter.remove(edit self, slot: Slot) {
   proved require @has(slot)
+  claim never panics
+  claim terminates
   claim not @has(slot) and @needs(slot) > (old self).needs(slot) and @room() == (old self).room()
   claim every other: Slot { other == slot or @agrees_on(other, old self) }
 
@@ -150,6 +154,8 @@ inline fn Counter.vacant_in_word(self, at: Int) -> u64 {
 
 // A bitmap of the slots that hold a rule.
 internal fn Counter.used_slots(self) -> List<u64> {
+  claim never panics
+  claim terminates
   claim result.size <= bitmap.max_words
     and every slot: Slot { bitmap.holds(result, slot) == @has(slot) }
 
@@ -175,6 +181,8 @@ inline fn Counter.needed(self, slot: Slot) -> Size {
 // Moves the rules down into the gaps.
 internal fn Counter.renumber(edit self, moves: Renumbering) {
   proved require every slot: Slot { moves.keeps(slot) == @has(slot) }
+  claim never panics
+  claim terminates
   claim @room() >= moves.size
   claim every slot: Slot { @has(slot) == (slot < moves.size) }
   claim every slot: Slot {
@@ -204,6 +212,8 @@ internal fn Counter.complete_slots(self, hits: Hits, needs_listed_hit: Bool) -> 
     every slot: Slot { in_bitmaps(hits.bitmaps, slot) < @needs(slot) }
   }
 
+  claim never panics
+  claim terminates
   claim every slot: Slot {
     result.count_of(slot) == Int(hits.count(slot) == @needs(slot))
   }

@@ -145,12 +145,14 @@ inline fn Ends.places_of(self, slot: Slot) -> (Int, Int) {
 // A cut that has at most half of the ends on each side of it.
 internal fn Ends.median(self) -> Cut<Value> {
   proved require @list.size > 0
+  claim never panics
+  claim terminates
   claim any end in @list { end.cut == result }
 
-  var order = List.filled_by(@list.size, at => at)
-  middle = order.size / 2
-  sorted.select_nth(edit order, middle, (a, b) => @list[a].cut.precedes(@list[b].cut))
-  @list[order[middle]].cut
+  var cuts: List<Cut<Value>> = @list.map(end => copy end.cut)
+  middle = cuts.size / 2
+  sorted.select_nth(edit cuts, middle, (a, b) => a.precedes(b))
+  cuts[middle]
 }
 
 internal fn Ends.renumber(edit self, moves: Renumbering) {

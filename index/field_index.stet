@@ -26,6 +26,8 @@ internal fn FieldIndex.new() -> FieldIndex<Value> {
 
 internal fn FieldIndex.add(edit self, slot: Slot, constraint: Constraint<Value>) {
   proved require slot != no_slot and @is_below(slot)
+  claim never panics
+  claim terminates
   claim @adds_only(slot, old self)
   claim every value: Value { @allows(slot, value) == constraint.allows(value) }
 
@@ -42,6 +44,8 @@ internal inline fn FieldIndex.add_condition<Value: Key + Ordered + Copy + Owned,
   condition: Condition<Field, Value>,
 ) {
   proved require slot != no_slot and @is_below(slot)
+  claim never panics
+  claim terminates
   claim @adds_only(slot, old self)
   claim every value: Value { @allows(slot, value) == condition.accepts(value) }
 
@@ -129,6 +133,8 @@ internal inline fn FieldIndex.window(self, value: Value) -> read Window<Value>? 
 // A posting list that this empties is removed too.
 internal fn FieldIndex.renumber(edit self, moves: Renumbering) {
   proved require moves.size <= no_slot
+  claim never panics
+  claim terminates
   claim @is_renumbered(old self, moves)
 
   renumber_lists(edit @posting_lists, moves)

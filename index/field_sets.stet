@@ -20,6 +20,8 @@ internal fn FieldSets.new() -> FieldSets {
 
 internal inline fn FieldSets.add(edit self, slot: Slot, numbers: [u32]) -> FieldBits {
   proved require @more(slot) is none and every number: u32 { numbers.count_of(number) <= 1 }
+  claim never panics
+  claim terminates
   claim spells(result, @more(slot), numbers)
   claim every other: Slot { other == slot or @more(other) == (old self).more(other) }
 
@@ -55,6 +57,8 @@ internal inline fn FieldSets.remove(
   edit numbers: List<u32>,
 ) {
   proved require has_bit(bits, numbers_with_bits) == (@more(slot) is not none)
+  claim never panics
+  claim terminates
   claim spells(bits, (old self).more(slot), numbers) and @more(slot) is none
   claim every other: Slot { other == slot or @more(other) == (old self).more(other) }
 
@@ -84,6 +88,8 @@ internal inline fn FieldSets.remove(
 
 internal fn FieldSets.renumber(edit self, moves: Renumbering) {
   proved require every slot: Slot { @more(slot) is none or moves.keeps(slot) }
+  claim never panics
+  claim terminates
   claim every slot: Slot {
     @more(slot) == if slot < moves.size { (old self).more(moves.sources[slot]) } else { none }
   }

@@ -42,6 +42,8 @@ internal inline fn FieldTable.add(
   edit drafted: List<u32>,
 ) {
   proved require slot != no_slot and @is_ready_for(slot)
+  claim never panics except [index_is_full]
+  claim terminates
   claim @is_ready_for(slot + 1) and @keeps_fields(old self)
   claim @stands_for(slot, conditions, drafted)
   claim every number: u32 {
@@ -158,6 +160,8 @@ fn FieldTable.add_field(edit self, field: Field) -> u32 {
 // Says that a rule no longer names these fields.
 internal inline fn FieldTable.release_all(edit self, released: [u32]) {
   proved require every number: u32 { released.count_of(number) <= @rule_count(number) }
+  claim never panics
+  claim terminates
   claim every number: u32 {
     @rule_count(number) == (old self).rule_count(number) - released.count_of(number)
   }
@@ -201,6 +205,8 @@ internal fn FieldTable.renumber(edit self, moves: Renumbering) {
     named.draft is :unnamed and named.rule_count <= moves.size
   }
 
+  claim never panics
+  claim terminates
   claim @is_ready_for(moves.size)
   claim every number: u32 {
     @field_of(number) == (old self).field_of(number)

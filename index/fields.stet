@@ -9,7 +9,7 @@ import ./hits { Hits, in_bitmaps }
 import ./postings { Postings }
 import ./query { Query }
 import ./renumbering { Renumbering }
-import ./slot { Slot, no_slot, rises }
+import ./slot { Slot, index_is_full, no_slot, rises }
 
 part proofs/fields
 
@@ -62,6 +62,8 @@ internal fn Fields.new() -> Fields<Field, Value> {
 // Adds a rule in the next slot. Returns its fields, which `remove` needs.
 internal fn Fields.add(edit self, slot: Slot, conditions: [Condition<Field, Value>]) -> FieldBits {
   proved require slot == @slot_count() and slot != no_slot
+  claim never panics except [index_is_full]
+  claim terminates
   claim @slot_count() == slot + 1
   claim @rule_at(slot) is some(rule) and rule.conditions == conditions and rule.bits == result
   claim every other: Slot {
@@ -88,6 +90,8 @@ internal fn Fields.add(edit self, slot: Slot, conditions: [Condition<Field, Valu
 // Stops a rule from matching. It stays in its posting lists until they're renumbered.
 internal fn Fields.remove(edit self, slot: Slot, bits: FieldBits) {
   proved require @rule_at(slot) is some(rule) and rule.bits == bits
+  claim never panics
+  claim terminates
   claim @slot_count() == (old self).slot_count() and @rule_at(slot) is none
   claim every other: Slot {
     other == slot or identical(@rule_at(other), (old self).rule_at(other))
@@ -109,6 +113,8 @@ internal fn Fields.remove(edit self, slot: Slot, bits: FieldBits) {
 
 // Takes the removed rules out of every posting list, and moves the others down into their slots.
 internal fn Fields.renumber(edit self) -> Renumbering {
+  claim never panics
+  claim terminates
   claim @slot_count() == result.size
   claim every slot: Slot { result.keeps(slot) == ((old self).rule_at(slot) is not none) }
   claim every slot: Slot {

@@ -9,11 +9,11 @@ pub type Hits {
   // Hits that were picked out of a list, in no order.
   pub readonly picked: List<Slot>,
   // The number of hits that aren't in bitmaps.
-  pub readonly listed_count: Int,
+  pub readonly listed_count: i128,
 }
   claim every words in @bitmaps { bitmap.has_whole_rows(words) }
   claim every slots in @lists { rises(slots) }
-  claim @listed_count >= 0
+  claim 0 <= @listed_count <= @lists.size * (1 << 56) + @picked.size
 
 internal fn Hits.new() -> Hits {
   claim result.bitmaps.size == 0 and every slot: Slot { result.count(slot) == 0 }
@@ -55,11 +55,12 @@ internal inline fn Hits.add(edit self, postings: Postings) {
 
 // A slot for each hit that isn't in a bitmap.
 internal fn Hits.sorted_slots(self) -> List<Slot> {
+  proved require @listed_count <= Int.max_value()
   claim every slot in result { @listed(slot) > 0 }
   claim never_falls(result) and every slot: Slot { result.count_of(slot) == @listed(slot) }
 
   var slots = List<Slot>()
-  slots.reserve(@listed_count)
+  slots.reserve(Int(@listed_count))
   for at, list in @lists {
     invariant every slot: Slot { slots.count_of(slot) == in_lists(@lists[..at], slot) }
 

@@ -58,6 +58,8 @@ pub fn Ids.slot_count(self) -> Size { @ranks.size }
 
 // Gives an id the next slot, and a tag of 0. Returns none if it has a slot already.
 internal inline fn Ids.add(edit self, id: Id) -> Slot? {
+  claim never panics except [index_is_full]
+  claim terminates
   claim (result is none) == (old self).has(id)
   claim if result is none { identical(self, old self) }
   claim if result is some(slot) {
@@ -91,6 +93,8 @@ internal inline fn Ids.add(edit self, id: Id) -> Slot? {
 
 internal inline fn Ids.set_tag(edit self, slot: Slot, tag: u32) {
   proved require @holds(slot)
+  claim never panics
+  claim terminates
   claim @size == old @size and @slot_count() == (old self).slot_count()
   claim every other: Slot { @holds(other) == (old self).holds(other) }
   claim every id: Id {
@@ -106,6 +110,8 @@ internal inline fn Ids.set_tag(edit self, slot: Slot, tag: u32) {
 }
 
 internal inline fn Ids.remove(edit self, id: Id) -> Entry? {
+  claim never panics
+  claim terminates
   claim result == (old self).entry_of(id) and @size == old @size - Int(result is not none)
   claim @slot_count() == (old self).slot_count()
   claim every other: Id {
@@ -127,6 +133,8 @@ type Newcomer<Id> { id: Id, slot: Slot }
 
 fn Ids.rank_newest(edit self) {
   proved require @ranked_count < @ranks.size
+  claim never panics
+  claim terminates
   claim identical(@entries, old @entries) and @size == old @size and @ranks.size == old @ranks.size
   claim every slot in 0..@ranks.size {
     @positions[@ranks[slot]] == (old @positions)[(old @ranks)[slot]]
@@ -225,6 +233,8 @@ fn Ids.merged_ranks(self, batch: [Newcomer<Id>], places: [u32]) -> (List<u32>, L
 // Returns the ids of these slots, in ascending order.
 internal fn Ids.in_order(self, take slots: List<Slot>) -> List<Id> {
   proved require every slot: Slot { slots.count_of(slot) <= Int(@holds(slot)) }
+  claim never panics
+  claim terminates
   claim every id: Id {
     result.has(id) == (@entry_of(id) is some(entry) and (old slots).has(entry.slot))
   }
@@ -309,6 +319,8 @@ inline fn Ids.ids_of_ranks(self, take ranks: List<u32>) -> List<Id> {
 // Forgets the removed ids, and moves the rest to their new slots.
 internal fn Ids.renumber(edit self, moves: Renumbering) {
   proved require every slot: Slot { moves.keeps(slot) == @holds(slot) }
+  claim never panics
+  claim terminates
   claim @size == old @size and @slot_count() == moves.size
   claim every slot: Slot { @holds(slot) == (slot < moves.size) }
   claim every id: Id {

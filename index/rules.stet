@@ -5,7 +5,7 @@
 import ./condition { Condition, satisfies }
 import ./fields { Fields }
 import ./ids { Ids }
-import ./slot { Slot }
+import ./slot { Slot, index_is_full }
 
 // A removed rule keeps its slot until the index is renumbered, which waits for this many of them.
 pub const min_removed_slots = 64
@@ -43,6 +43,8 @@ pub inline fn Rules.has(self, id: Id) -> Bool {
 
 // Returns false if the id is in use.
 pub inline fn Rules.add(edit self, id: Id, conditions: [Condition<Field, Value>]) -> Bool {
+  claim never panics except [index_is_full]
+  claim terminates
   claim result != (old self).has(id) and @size() == (old self).size() + Int(result)
   claim if result { @conditions_of(id) == conditions } else { identical(self, old self) }
   claim every other: Id {
@@ -56,6 +58,8 @@ pub inline fn Rules.add(edit self, id: Id, conditions: [Condition<Field, Value>]
 }
 
 pub inline fn Rules.remove(edit self, id: Id) -> Bool {
+  claim never panics
+  claim terminates
   claim result == (old self).has(id) and @size() == (old self).size() - Int(result)
   claim every other: Id {
     @conditions_of(other) == if other == id { none } else { (old self).conditions_of(other) }
@@ -69,6 +73,8 @@ pub inline fn Rules.remove(edit self, id: Id) -> Bool {
 
 // Frees the removed rules' slots, if there are at least this many.
 inline fn Rules.renumber_at(edit self, limit: Int) {
+  claim never panics
+  claim terminates
   claim @size() == (old self).size()
   claim every id: Id { @conditions_of(id) == (old self).conditions_of(id) }
 

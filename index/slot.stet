@@ -7,7 +7,7 @@ pub type Slot = u32
 // No rule is given this one.
 pub const no_slot: Slot = u32.max_value()
 
-internal fn index_is_full() -> never {
+pub fn index_is_full() -> never {
   panic("an index has room for about four billion rules, and as many fields")
 }
 

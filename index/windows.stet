@@ -38,6 +38,7 @@ pub type Windows<Value: Ordered + Copy + Owned> {
   claim @windows.size == @cuts.size + 1 and cuts_rise(@cuts)
   claim are_proper(@spans)
   claim every at in 0..@windows.size { @windows[at].fits(area_of(@cuts, at), @spans) }
+  claim every window in @windows { has_small_count(window, @spans.size) }
 
 internal fn Windows.new() -> Windows<Value> {
   claim result.is_below(0)
@@ -98,6 +99,8 @@ inline fn count_below<Value: Ordered + Copy + Owned>(
 // Adds the range of a rule whose slot is greater than all the others.
 internal fn Windows.add(edit self, slot: Slot, range: Range<Value>) {
   proved require slot != no_slot and @is_below(slot)
+  claim never panics
+  claim terminates
   claim @is_below(slot + 1)
   claim every other: Slot { other == slot or @has(other) == (old self).has(other) }
   claim every other: Slot {
@@ -176,7 +179,12 @@ inline fn add_end<Value: Ordered + Copy + Owned>(
     every other in window.ends.list { other.slot <= slot }
   }
 
+  proved require every window in windows { window.ends_on_cut < Int.max_value() }
   claim 0 <= result < windows.size
+  claim every at in 0..windows.size {
+    0 <= windows[at].ends_on_cut - (old windows)[at].ends_on_cut <= 1
+  }
+
   claim every at, cut in cuts {
     (at < result)
       == if end is some(given) {
@@ -219,6 +227,8 @@ inline fn Windows.is_crowded(self, at: Int, slot_count: Int) -> Bool {
 
 fn Windows.split(edit self, at: Int) {
   proved require 0 <= at < @windows.size and @windows[at].ends.list.size > 0
+  claim never panics
+  claim terminates
   claim identical(@spans, old @spans) and @windows.size == old @windows.size + 1
   claim @end_count() < (old self).end_count()
 
@@ -233,6 +243,8 @@ fn Windows.split(edit self, at: Int) {
 // Merges neighbors that have few ends for their size. Otherwise, wide ranges that came after many
 // narrow ones would each be posted in a great many windows.
 fn Windows.merge_pass(edit self, slot_count: Int) {
+  claim never panics
+  claim terminates
   claim identical(@spans, old @spans)
 
   @postings_since_merge_pass = 0
@@ -241,6 +253,7 @@ fn Windows.merge_pass(edit self, slot_count: Int) {
     invariant 0 <= kept < at and @windows.size == old @windows.size and @cuts.size == old @cuts.size
     invariant every rest in at..@windows.size { identical(@windows[rest], (old @windows)[rest]) }
     invariant every rest in at - 1..@cuts.size { identical(@cuts[rest], (old @cuts)[rest]) }
+    invariant every window in @windows { has_small_count(window, @spans.size) }
     invariant cuts_rise(@cuts[..kept])
     invariant every done in 0..kept { at > @cuts.size or @cuts[done].precedes(@cuts[at - 1]) }
     invariant every done in 0..kept { @windows[done].fits(area_of(@cuts, done), @spans) }
@@ -269,6 +282,8 @@ fn Windows.merge_pass(edit self, slot_count: Int) {
 
 internal fn Windows.renumber(edit self, moves: Renumbering) {
   proved require moves.size <= no_slot
+  claim never panics
+  claim terminates
   claim @is_below(moves.size)
   claim every slot: Slot {
     @has(slot) == (slot < moves.size and (old self).has(moves.sources[slot]))
@@ -297,6 +312,7 @@ fn Windows.move_slots(edit self, moves: Renumbering) {
 
   for at in 0..@windows.size {
     invariant @windows.size == old @windows.size
+    invariant every done in 0..at { has_small_count(@windows[done], 0) }
     invariant every done in 0..at {
       @windows[done].fits(area_of(@cuts, done), moved(@spans, moves))
     }
@@ -329,6 +345,14 @@ spec fn Windows.end_count(self) -> Int { @windows.sum(window => window.ends.list
 
 spec fn area_of<Value: Ordered + Copy + Owned>(cuts: [Cut<Value>], at: Int) -> Span<Value> {
   Span { low: cuts.get(at - 1), high: cuts.get(at) }
+}
+
+// Whether the count of ends on a cut is far from overflowing. Each new range adds two at most.
+spec fn has_small_count<Value: Ordered + Copy + Owned>(
+  window: Window<Value>,
+  slot_count: Int,
+) -> Bool {
+  -(1 << 50) <= window.ends_on_cut <= (1 << 50) + 2 * slot_count
 }
 
 spec fn cuts_rise<Value: Ordered + Copy + Owned>(cuts: [Cut<Value>]) -> Bool {
