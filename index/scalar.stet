@@ -1,6 +1,8 @@
 // A value type for items that mix numbers and text. An index has one type for all of its values,
 // and a variant can't be ordered, so this is a record whose fields sort in the right way.
 
+part proofs/scalar
+
 // high and low are the halves of one 128-bit key, so that most Scalars own no memory, and compare
 // in a step or two.
 //
@@ -21,7 +23,13 @@ const first_text_key: u64 = 1 << 56
 // No Int is further than this from the nearest float.
 const max_rounding_error = 512
 
+type RoundingError = Int where -max_rounding_error <= it <= max_rounding_error
+
 pub fn Scalar.of_text(text: Str) -> Scalar {
+  claim result.is_key_of(text.bytes)
+  claim never panics
+
+  proof starts_low(text.bytes)
   high = word_at(text.bytes, 0) + first_text_key
   low = word_at(text.bytes, 8)
   if text.size <= max_short_size { return Scalar { high, low: low | u64(text.size) } }
@@ -30,10 +38,18 @@ pub fn Scalar.of_text(text: Str) -> Scalar {
 
 // The eight bytes that start here, in big-endian order and padded with zeros.
 inline fn word_at(bytes: [u8], start: Size) -> u64 {
+  claim result == packed(bytes, start)
+
   if bytes.be64(start) is some(word) { return word }
 
   var word: u64 = 0
-  for at in start..bytes.size { word |= u64(bytes[at]) << (56 - 8 * (at - start)) }
+  for at in start..bytes.size {
+    invariant word == packed(bytes.first_items(at), start)
+
+    proof adds_byte(bytes, start, at, word)
+    word |= u64(bytes[at]) << (56 - 8 * (at - start))
+  }
+
   word
 }
 
@@ -52,10 +68,12 @@ pub fn Scalar.of_int(number: Int) -> Scalar {
 
 // Returns none for NaN, which has no place in the order. So in an item, NaN is a missing field.
 pub fn Scalar.of_float(number: F64) -> Scalar? {
+  claim never panics
+
   if number.is_nan() { none } else { Scalar.near(number, 0) }
 }
 
-fn Scalar.near(number: F64, error: Int) -> Scalar {
+fn Scalar.near(number: F64, error: RoundingError) -> Scalar {
   // This sorts as the float does, and is the same for both zeros.
   magnitude = number.bits() & ~sign_bit
   rank = if number < 0.0 { sign_bit - magnitude } else { sign_bit + magnitude }

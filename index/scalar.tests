@@ -62,3 +62,17 @@ test "of_text can still be passed as a function" {
   names: List<Text> = ["York"]
   expect names.map(Scalar.of_text) == [Scalar.of_text("York")]
 }
+
+// The proofs can't see that an Int is always near enough to its float, so that's tried here.
+test "Ints of every size stay in order, next to the floats around them" (low_bits: u64) {
+  for width in 1..=62 {
+    magnitude = (1 << width) | Int(low_bits >> (64 - width))
+    for number in [magnitude, -magnitude] {
+      nearest = F64(number)
+      whole = nearest.to_int() else continue
+      expect Scalar.of_int(number - 1) < Scalar.of_int(number)
+      expect (Scalar.of_int(number) < float(nearest)) == (number < whole)
+      expect (Scalar.of_int(number) == float(nearest)) == (number == whole)
+    }
+  }
+}
