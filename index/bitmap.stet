@@ -152,15 +152,6 @@ internal fn pick(words: [u64], others: [u64], is_shared: Bool) -> List<Slot> {
   picked
 }
 
-// Visits the slots of the word that's at this position in a bitmap, in ascending order.
-pub inline fn each_in_word(word: u64, at: Size, visit: fn(Slot)) {
-  var rest = word
-  while rest != 0 {
-    visit(u32(at * 64 + rest.trailing_zeros()))
-    rest = masks.clear_first_set_bit(rest)
-  }
-}
-
 // The claims above are written in terms of these definitions.
 
 internal spec fn holds(words: [u64], slot: Slot) -> Bool {

@@ -1,7 +1,7 @@
 // Keeps the table of ids and the fields in step.
 //
-// The modules that this one uses state their preconditions as `proved require`s. An importer would
-// have to prove those again if their functions were `pub`, so only these, which have none, are.
+// The modules below this one state their preconditions as `proved require`s, and their functions
+// are `internal` so that importers don't have to prove those again. The ones here have none.
 import ./condition { Condition, satisfies }
 import ./fields { Fields }
 import ./ids { Ids }

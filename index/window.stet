@@ -5,6 +5,8 @@ import ./renumbering { Renumbering }
 import ./slot { Slot, no_slot, rises }
 import ./span { Cut, Span }
 
+part proofs/window
+
 pub data Window<Value: Ordered + Copy + Owned> {
   postings: Postings = Postings.of([]),
   ends: Ends<Value> = Ends.of([]),
@@ -235,139 +237,8 @@ internal spec fn moved<Value: Ordered + Copy + Owned>(
   moves.sources.map(slot => span_of(spans, slot))
 }
 
-spec fn stops_short<Value: Ordered + Copy + Owned>(
-  ends: [End<Value>],
-  slot: Slot,
-  cut: Cut<Value>,
-  is_above: Bool,
-) -> Bool {
-  any end in ends {
-    end.slot == slot and end.is_low != is_above and not is_on_side(end, cut, is_above)
-  }
-}
-
-proof fn keeps_side_ends<Value: Ordered + Copy + Owned>(
-  ends: [End<Value>],
-  area: Span<Value>,
-  spans: [Span<Value>?],
-  cut: Cut<Value>,
-  is_above: Bool,
-) {
-  require are_ends_in(ends, area, spans), area.surrounds(cut)
-  claim are_ends_in(
-    ends.filter(end => is_on_side(end, cut, is_above)),
-    area.side(cut, is_above),
-    spans,
-  ) by {
-    cases is_above
-  }
-}
-
-proof fn keeps_side_ranges<Value: Ordered + Copy + Owned>(
-  window: Window<Value>,
-  area: Span<Value>,
-  spans: [Span<Value>?],
-  cut: Cut<Value>,
-  is_above: Bool,
-) {
-  require are_proper(spans), window.fits(area, spans), area.surrounds(cut)
-  claim every slot: Slot {
-    if stops_short(window.ends.list, slot, cut, is_above) { window.postings.has(slot) }
-  }
-
-  claim every slot: Slot {
-    reaches(spans, slot, area.side(cut, is_above))
-      == (window.postings.has(slot) and not stops_short(window.ends.list, slot, cut, is_above))
-  } by {
-    cases is_above
-  }
-}
-
-proof fn sides_are_apart<Value: Ordered + Copy + Owned>(ends: [End<Value>], cut: Cut<Value>) {
-  claim ends.count(end => is_on_side(end, cut, false))
-      + ends.count(end => is_on_side(end, cut, true))
-      + ends.count(end => end.cut == cut)
-    == ends.size
-}
-
-proof fn moves_ends<Value: Ordered + Copy + Owned>(
-  before: [End<Value>],
-  after: [End<Value>],
-  area: Span<Value>,
-  spans: [Span<Value>?],
-  moves: Renumbering,
-) {
-  require are_ends_in(before, area, spans), are_moved(after, before, moves)
-  claim are_ends_in(after, area, moved(spans, moves))
-}
-
-proof fn any_order_will_do<Value: Ordered + Copy + Owned>(
-  ends: [End<Value>],
-  others: [End<Value>],
-  area: Span<Value>,
-  spans: [Span<Value>?],
-) {
-  require is_permutation(ends, others), are_ends_in(others, area, spans)
-  claim are_ends_in(ends, area, spans)
-
-  permutation_distinct(ends, others, end => (end.slot, end.is_low))
-  permutation_has_same_items(ends, others)
-}
-
-// A value in the window's area is in just those of its ranges that no end rules out.
-internal proof fn finds_ranges<Value: Ordered + Copy + Owned>(
-  window: Window<Value>,
-  area: Span<Value>,
-  spans: [Span<Value>?],
-  value: Value,
-) {
-  require are_proper(spans), window.fits(area, spans), area.contains(value)
-  claim window.postings.is_below(spans.size)
-  claim every slot: Slot {
-    window.hits(slot, value) == (span_of(spans, slot) is some(span) and span.contains(value))
-  }
-
-  claim every slot: Slot {
-    if window.postings.has(slot) or window.ends.rules_out(slot, value) {
-      span_of(spans, slot) is not none
-    }
-  }
-}
-
 internal spec fn Window.hits(self, slot: Slot, value: Value) -> Bool {
   @postings.has(slot) and not @ends.rules_out(slot, value)
-}
-
-// A new range is posted if it reaches into the window, and its ends are listed if they're inside.
-internal proof fn takes_range<Value: Ordered + Copy + Owned>(
-  before: Window<Value>,
-  after: Window<Value>,
-  area: Span<Value>,
-  spans: [Span<Value>?],
-  slot: Slot,
-  span: Span<Value>,
-) {
-  require spans.size <= slot, before.fits(area, spans), after.postings.is_below(slot + 1)
-  require every other: Slot {
-    after.postings.has(other)
-      == (before.postings.has(other) or (other == slot and span.overlaps(area)))
-  }
-
-  require identical(
-    after.ends.list,
-    before.ends.list + new_end(area, slot, span.low, true) + new_end(area, slot, span.high, false),
-  )
-  claim after.fits(area, extended(spans, slot, span))
-}
-
-internal proof fn has_no_later_slots<Value: Ordered + Copy + Owned>(
-  window: Window<Value>,
-  area: Span<Value>,
-  spans: [Span<Value>?],
-) {
-  require window.fits(area, spans)
-  claim window.postings.is_below(spans.size)
-  claim every end in window.ends.list { end.slot < spans.size and area.surrounds(end.cut) }
 }
 
 // The End that a window needs for one end of a new range, if any.
