@@ -152,7 +152,11 @@ internal fn Ends.median(self) -> Cut<Value> {
   var cuts: List<Cut<Value>> = @list.map(end => copy end.cut)
   middle = cuts.size / 2
   sorted.select_nth(edit cuts, middle, (a, b) => a.precedes(b))
-  cuts[middle]
+
+  // This search always succeeds, but select_nth's claim doesn't reach the proof for every type. A
+  // split is right at any end's cut, so the answers don't depend on it.
+  at = @list.find_where(end => end.cut == cuts[middle]) else 0
+  @list[at].cut
 }
 
 internal fn Ends.renumber(edit self, moves: Renumbering) {
