@@ -64,7 +64,6 @@ internal fn of(slots: [Slot], size: Size) -> List<u64> {
 
   var words = empty(size)
   for at, slot in slots {
-    invariant words.size == size and count(words) == at
     invariant every other: Slot { holds(words, other) == slots[..at].has(other) }
 
     set(edit words, slot)
@@ -79,7 +78,6 @@ internal inline fn grow(edit words: List<u64>, slot: Slot) {
   claim every other: Slot { holds(words, other) == holds(old words, other) }
 
   words.grow_to(size_for(slot), 0)
-  proof counts_differ(words, old words, 0)
 }
 
 pub inline fn word_at(words: [u64], at: Size) -> u64 {
@@ -139,7 +137,6 @@ internal fn pick(words: [u64], others: [u64], is_shared: Bool) -> List<Slot> {
 
   var picked = List<Slot>()
   for at, word in words {
-    invariant rises(picked)
     invariant every slot: Slot {
       picked.has(slot)
         == (slot < at * 64 and holds(words, slot) and holds(others, slot) == is_shared)

@@ -141,13 +141,7 @@ inline fn Counter.vacant_in_word(self, at: Int) -> u64 {
   }
 
   var word = u64.max_value()
-  for place, plane in @planes {
-    invariant every k in 0..64 {
-      has_bit(word, k) == every done in 0..place { has_bit(@planes[done][at], k) }
-    }
-
-    word &= plane[at]
-  }
+  for plane in @planes { word &= plane[at] }
 
   word
 }
@@ -174,7 +168,6 @@ inline fn Counter.needed(self, slot: Slot) -> Size {
     needed = 2 * needed + Int(bitmap.has(plane, slot))
   }
 
-  proof has_bounds(@planes, slot, 0)
   needed
 }
 
@@ -192,9 +185,6 @@ internal fn Counter.renumber(edit self, moves: Renumbering) {
   var moved = Counter.new()
   for new_slot, slot in moves.kept_slots() {
     invariant moved.room() >= new_slot and every each: Slot { moved.has(each) == (each < new_slot) }
-    invariant every each: Slot {
-      if each < new_slot { moved.needs(each) == @needs(moves.sources[each]) }
-    }
 
     moved.add(u32(new_slot), @needed(slot))
   }
@@ -236,10 +226,6 @@ internal fn Counter.complete_slots(self, hits: Hits, needs_listed_hit: Bool) -> 
 
     // A rule that the bitmaps complete has no hit to spare, so it isn't found again below.
     count_rows(@planes, hits.bitmaps, word_count, edit complete)
-  }
-
-  prove every slot: Slot {
-    complete.count_of(slot) == Int(in_bitmaps(hits.bitmaps, slot) == @needs(slot))
   }
 
   prove every slots in hits.lists {

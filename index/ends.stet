@@ -47,11 +47,7 @@ fn filter_of(slots: [Slot]) -> List<u64> {
 
   size = 1 << (slots.size / 2).bit_width()
   var filter = List.filled(size, u64(0))
-  for at, slot in slots {
-    invariant filter.size == size and every done in 0..at { is_marked(filter, slots[done]) }
-
-    mark(edit filter, slot)
-  }
+  for slot in slots { mark(edit filter, slot) }
 
   filter
 }
@@ -83,7 +79,6 @@ internal fn Ends.misses(self, value: Value) -> List<Slot> {
 
   var slots = List.filled(@list.size, u32(0)), size = 0
   for at, end in @list {
-    invariant slots.size == @list.size and 0 <= size <= at
     invariant slots[..size] == @list[..at].filter(end => not end.allows(value)).map(end => end.slot)
 
     slots[size] = end.slot
@@ -134,7 +129,6 @@ inline fn Ends.places_of(self, slot: Slot) -> (Int, Int) {
   var last = first
   while @slots.get(last) == slot {
     decreases @slots.size - last
-    invariant first <= last <= @slots.size and every at in first..last { @slots[at] == slot }
 
     last += 1
   }

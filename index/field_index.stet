@@ -61,12 +61,7 @@ inline fn FieldIndex.post_each(edit self, slot: Slot, values: [Value]) {
   claim @adds_only(slot, old self)
   claim every value: Value { @allows(slot, value) == values.has(value) }
 
-  for at, value in values {
-    invariant @can_post(slot) and @adds_only(slot, old self)
-    invariant every each: Value { @lists(slot, each) == values[..at].has(each) }
-
-    @post(slot, value)
-  }
+  for value in values { @post(slot, value) }
 }
 
 inline fn FieldIndex.post(edit self, slot: Slot, value: Value) {

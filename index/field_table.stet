@@ -101,11 +101,7 @@ inline fn FieldTable.draft(
   claim @only_drafts(old self) and @has_drafts(conditions, conditions.size, drafted)
 
   drafted.clear()
-  for at in 0..conditions.size {
-    invariant @only_drafts(old self) and @has_drafts(conditions, at, drafted)
-
-    @draft_one(conditions, at, edit drafted)
-  }
+  for at in 0..conditions.size { @draft_one(conditions, at, edit drafted) }
 }
 
 inline fn FieldTable.draft_one(

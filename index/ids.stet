@@ -147,7 +147,6 @@ fn Ids.rank_newest(edit self) {
 
   (positions, new_ranks) = @merged_ranks(batch, places)
   for slot, edit rank in @ranks {
-    invariant @ranks.size == old @ranks.size
     invariant every each in 0..@ranks.size {
       @ranks[each] == if each < slot { new_ranks[(old @ranks)[each]] } else { (old @ranks)[each] }
     }
@@ -169,10 +168,7 @@ fn Ids.newest(self) -> List<Newcomer<Id>> {
     Newcomer<Id> { id: @entries.key_at(@positions[slot]), slot }
   })
 
-  spec unsorted = batch
   batch.sort_by(newcomer => newcomer.id)
-  proof permutation_has_same_items(batch, unsorted)
-  prove every slot in @ranked_count..@ranks.size { unsorted[slot - @ranked_count].slot == slot }
   batch
 }
 
@@ -193,10 +189,8 @@ fn Ids.merged_ranks(self, batch: [Newcomer<Id>], places: [u32]) -> (List<u32>, L
   var positions = List.filled(@ranks.size, u32(0)), new_ranks = List.filled(@ranks.size, u32(0))
   var passed = 0, n = 0
   for new_rank in 0..@ranks.size {
-    invariant positions.size == @ranks.size and new_ranks.size == @ranks.size
     invariant 0 <= passed <= @ranked_count and 0 <= n <= batch.size and passed + n == new_rank
     invariant n == batch.size or places[n] >= passed
-    invariant every position in positions { position < @entries.size }
     invariant every done in 1..new_rank {
       @entries.key_at(positions[done - 1]) <= @entries.key_at(positions[done])
     }
@@ -245,7 +239,6 @@ internal fn Ids.in_order(self, take slots: List<Slot>) -> List<Id> {
   proof has_no_repeats(given)
   var order = slots
   for at, edit slot in order {
-    invariant order.size == given.size
     invariant every each in 0..order.size {
       order[each] == if each < at { @ranks[given[each]] } else { given[each] }
     }
@@ -378,7 +371,6 @@ fn Ids.moved_ranks(self, moves: Renumbering) -> (List<u32>, Size) {
   var ranks = moves.kept_slots()
   ranked_count = ranks.partition_point(slot => slot < @ranked_count)
   for slot, edit rank in ranks {
-    invariant ranks.size == moves.size
     invariant every each in 0..ranks.size {
       ranks[each]
         == if each >= slot {
@@ -393,8 +385,6 @@ fn Ids.moved_ranks(self, moves: Renumbering) -> (List<u32>, Size) {
     rank = if slot < ranked_count { @ranks[rank] } else { u32(slot) }
   }
 
-  spec before = ranks[..ranked_count]
-  prove before.all_distinct(rank => rank)
   close_gaps(edit ranks[..ranked_count], u32(@ranked_count))
   (ranks, ranked_count)
 }
@@ -424,8 +414,6 @@ fn close_gaps(edit ranks: [u32], limit: u32) {
 
     rank = moves.get(rank) else never
   }
-
-  prove every rank in 0..ranks.size { (old ranks).has(moves.sources[rank]) }
 }
 
 // Gives each entry its new slot, and returns the position of each rank.
@@ -453,10 +441,6 @@ fn move_entries<Id: Key + Ordered + Copy + Owned>(
     invariant every done in 0..position { is_moved(entries, old entries, done, moves) }
     invariant every done in 0..position {
       positions[ranks[moves.target((old entries).value_at(done).slot)]] == done
-    }
-
-    invariant every rest in position..entries.size {
-      identical(entries.entry_list()[rest], (old entries).entry_list()[rest])
     }
 
     edit entry = entries.value_at(position)

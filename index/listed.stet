@@ -110,7 +110,6 @@ inline fn lacking_hits(planes: [List<u64>], bitmaps: [[u64]], group: Group) -> [
     invariant every k in 0..lanes { lacking[k] == lacks(planes, bitmaps[..at], group[k]) }
 
     bits = bits_at(words, group)
-    prove every k in 0..lanes { bits[k] <= lacking[k] }
     for k in 0..lanes { lacking[k] -= bits[k] }
   }
 

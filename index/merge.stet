@@ -89,14 +89,12 @@ internal fn merged<Id: Ordered + Copy + Owned>(
     while places.get(next) == u32(at) {
       decreases waiting.size
       invariant is_left(waiting, news, next) and is_merged(all, olds, at, news, next)
-      invariant every n in next..news.size { places[n] >= at }
 
       proof takes_new(all, olds, at, news, next)
       all.push(waiting.pop() else never)
       next += 1
     }
 
-    proof takes_old(all, olds, at, news, next)
     all.push(id)
   }
 
@@ -104,7 +102,6 @@ internal fn merged<Id: Ordered + Copy + Owned>(
     decreases waiting.size
     invariant is_left(waiting, news, next) and is_merged(all, olds, olds.size, news, next)
 
-    proof takes_new(all, olds, olds.size, news, next)
     all.push(waiting.pop() else never)
     next += 1
   }
@@ -158,18 +155,6 @@ spec fn is_merged<Id: Ordered + Copy + Owned>(
     and (every id in all {
       (at == olds.size or id <= olds[at]) and (next == news.size or id <= news[next])
     })
-}
-
-proof fn takes_old<Id: Ordered + Copy + Owned>(
-  all: [Id],
-  olds: [Id],
-  at: Int,
-  news: [Id],
-  next: Int,
-) {
-  require is_merged(all, olds, at, news, next), ascends(olds), at < olds.size
-  require next == news.size or olds[at] <= news[next]
-  claim is_merged(all + [olds[at]], olds, at + 1, news, next)
 }
 
 proof fn takes_new<Id: Ordered + Copy + Owned>(

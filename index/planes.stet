@@ -23,12 +23,6 @@ internal inline fn first_words(planes: [List<u64>], word_count: Size) -> List<Li
     first.push(copy plane[..word_count])
   }
 
-  prove every slot: Slot {
-    if slot < word_count * 64 { number(first, slot) == number(planes, slot) }
-  } by {
-    keeps_number(planes, first, slot, 0)
-  }
-
   first
 }
 
@@ -47,14 +41,12 @@ internal inline fn subtract_each(edit planes: [List<u64>], slots: [Slot], word_c
   }
 
   for done, slot in slots {
-    invariant all_have_size(planes, word_count)
     invariant every each: Slot {
       if each < word_count * 64 {
         number(planes, each) == number(old planes, each) - slots[..done].count_of(each)
       }
     }
 
-    prove slots[..done].count_of(slot) < slots.count_of(slot)
     prove every each: Slot {
       bitmap.word_holds(bitmap.bit_of(slot), bitmap.word_of(slot), each) == (each == slot)
     }
@@ -80,15 +72,7 @@ internal inline fn subtract_bitmap(
     number(planes, slot) == number(old planes, slot) - Int(bitmap.holds(words, slot))
   }
 
-  for at, word in words {
-    invariant all_have_size(planes, word_count)
-    invariant every slot: Slot {
-      number(planes, slot)
-        == number(old planes, slot) - Int(slot < at * 64 and bitmap.holds(words, slot))
-    }
-
-    subtract(edit planes, at, word)
-  }
+  for at, word in words { subtract(edit planes, at, word) }
 }
 
 // Takes one from the number of each slot in a word.
@@ -103,8 +87,6 @@ inline fn subtract(edit planes: [List<u64>], at: Size, word: u64) {
 
   var borrow = word
   for place, edit plane in planes {
-    invariant every rest in place..planes.size { planes[rest] == (old planes)[rest] }
-    invariant every done in 0..place { planes[done].size == (old planes)[done].size }
     invariant every slot: Slot {
       bitmap.word_holds(borrow, at, slot)
         == borrows(old planes, slot, place, bitmap.word_holds(word, at, slot))

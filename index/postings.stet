@@ -30,7 +30,6 @@ internal fn Postings.of(slots: [Slot]) -> Postings {
 
   var postings = Postings {}
   for at, slot in slots {
-    invariant every other: Slot { postings.has(other) == slots[..at].has(other) }
     invariant postings.is_below(if at > 0 { slots[at - 1] + 1 } else { 0 })
 
     postings.push(slot)
@@ -62,7 +61,6 @@ fn Postings.grow(edit self, slot: Slot) {
   match edit @form {
     :sorted(slots) => {
       slots.push(slot)
-      proof rises_from_zero(slots)
       if size >= min_bitmap_postings and size * max_slots_per_posting > slot {
         @form = :bitmap(bitmap.of(slots, bitmap.size_for(slot)))
       }
@@ -121,17 +119,9 @@ internal fn sorted_minus(slots: [Slot], others: [Slot]) -> List<Slot> {
 
   var rest = List<Slot>(), at = 0
   for done, slot in slots {
-    invariant 0 <= at <= others.size and rises(rest)
     invariant every passed in 0..at { done > 0 and others[passed] < slots[done - 1] }
-    invariant every each: Slot {
-      rest.has(each) == (slots[..done].has(each) and not others.has(each))
-    }
 
-    while at < others.size and others[at] < slot {
-      invariant 0 <= at <= others.size and every passed in 0..at { others[passed] < slot }
-
-      at += 1
-    }
+    while at < others.size and others[at] < slot { at += 1 }
 
     if others.get(at) != slot { rest.push(slot) }
   }
@@ -213,7 +203,6 @@ fn moved(slots: [Slot], moves: Renumbering) -> Postings {
 
   var postings = Postings {}
   for at, slot in slots {
-    invariant postings.is_below(moves.size)
     invariant every later in at..slots.size {
       if moves.keeps(slots[later]) { postings.is_below(moves.target(slots[later])) }
     }

@@ -138,6 +138,7 @@ inline fn count_row(bitmaps: [[u64]], at: Size) -> (Row, Row, Row) {
 
   var ones: Row = [0; row_words], twos: Row = [0; row_words], fours: Row = [0; row_words]
   for done, words in bitmaps {
+    // The three rows spell each slot's count so far, in binary.
     invariant every slot: Slot {
       if is_in_row(at, slot) {
         count_in(ones, twos, fours, at, slot) == in_bitmaps(bitmaps[..done], slot)

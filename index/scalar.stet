@@ -29,7 +29,6 @@ pub fn Scalar.of_text(text: Str) -> Scalar {
   claim result.is_key_of(text.bytes)
   claim never panics
 
-  proof starts_low(text.bytes)
   high = word_at(text.bytes, 0) + first_text_key
   low = word_at(text.bytes, 8)
   if text.size <= max_short_size { return Scalar { high, low: low | u64(text.size) } }

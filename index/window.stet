@@ -35,7 +35,6 @@ internal fn Window.split(
 
   below = @side(cut, area, spans, is_above: false)
   above = @side(cut, area, spans, is_above: true)
-  proof sides_are_apart(@ends.list, cut)
   ends_on_cut = @ends.list.size - below.ends.list.size - above.ends.list.size
   (Window { ..below, ends_on_cut: @ends_on_cut }, Window { ..above, ends_on_cut })
 }
@@ -128,12 +127,7 @@ fn Window.ends_at(self, cut: Cut<Value>, slots: [Slot], is_low: Bool) -> List<En
   }
 
   var ends = List<End<Value>>()
-  for at, slot in slots {
-    invariant are_distinct(ends) and every end in ends { end.cut == cut and end.is_low == is_low }
-    invariant every each: Slot {
-      lists(ends, each, is_low) == (slots[..at].has(each) and not lists(@ends.list, each, is_low))
-    }
-
+  for slot in slots {
     if not @ends.has(slot, is_low) { ends.push(End { cut, slot, is_low }) }
   }
 
@@ -163,7 +157,6 @@ internal fn Window.renumber(
 
   @postings.renumber(moves)
   @ends.renumber(moves)
-  proof moves_ends(old @ends.list, @ends.list, area, spans, moves)
 }
 
 // The claims above are written in terms of these definitions.

@@ -12,8 +12,7 @@ import ./renumbering { Renumbering }
 import ./slot { Slot, no_slot }
 import ./span { Cut, Span }
 import ./window {
-  Spans, Window, are_proper, extended, finds_ranges, has_no_later_slots, moved, new_end, span_of,
-  takes_range,
+  Spans, Window, are_proper, extended, finds_ranges, moved, new_end, span_of, takes_range,
 }
 
 const min_end_limit = 32
@@ -63,6 +62,8 @@ internal inline fn Windows.around(self, value: Value) -> read Window<Value> {
   }
 
   at = count_below(@cuts, value, false)
+
+  // The value is in this window's area, so a range that contains it has to reach into the window.
   proof finds_ranges(@windows[at], area_of(@cuts, at), @spans, value)
   @windows[at]
 }
@@ -82,12 +83,6 @@ inline fn count_below<Value: Ordered + Copy + Owned>(
   var count = cuts.partition_point(cut => cut.value < value)
   while cuts.get(count) is some(cut) and cut.value == value {
     decreases cuts.size - count
-    invariant 0 <= count <= cuts.size
-    invariant every at in 0..count {
-      cuts[at].is_below(value) or (includes_after and cuts[at].value == value)
-    }
-
-    invariant every at in count..cuts.size { not cuts[at].value < value }
 
     if cut.is_after and not includes_after { break }
     count += 1
@@ -135,13 +130,10 @@ inline fn Windows.post(edit self, slot: Slot, span: Span<Value>) -> (Int, Int) {
 
   prove every at in 0..@windows.size {
     @windows[at].postings.is_below(slot) and every end in @windows[at].ends.list { end.slot < slot }
-  } by {
-    has_no_later_slots(@windows[at], area_of(@cuts, at), @spans)
   }
 
   first = add_end(@cuts, edit @windows, slot, span.low, is_low: true)
   last = add_end(@cuts, edit @windows, slot, span.high, is_low: false)
-  prove every at in 0..@windows.size { span.overlaps(area_of(@cuts, at)) == (first <= at <= last) }
   post_in(edit @windows[first..last + 1], slot)
 
   prove every at in 0..@windows.size {
@@ -158,12 +150,7 @@ inline fn post_in<Value: Ordered + Copy + Owned>(edit windows: [Box<Window<Value
   proved require slot != no_slot and every window in windows { window.postings.is_below(slot) }
   claim every at in 0..windows.size { is_posted(windows[at], (old windows)[at], slot) }
 
-  for at, edit window in windows {
-    invariant every done in 0..at { is_posted(windows[done], (old windows)[done], slot) }
-    invariant every rest in at..windows.size { identical(windows[rest], (old windows)[rest]) }
-
-    window.postings.push(slot)
-  }
+  for edit window in windows { window.postings.push(slot) }
 }
 
 // Records one end of a range, and returns the window that the range starts or stops in.
@@ -233,7 +220,6 @@ fn Windows.split(edit self, at: Int) {
   claim @end_count() < (old self).end_count()
 
   cut = @windows[at].ends.median()
-  proof has_no_later_slots(@windows[at], area_of(@cuts, at), @spans)
   (below, above) = @windows[at].split(cut, proof_only(area_of(@cuts, at)), @spans)
   @windows[at] = Box.of(below)
   @windows.insert(at + 1, Box.of(above))
@@ -253,7 +239,6 @@ fn Windows.merge_pass(edit self, slot_count: Int) {
     invariant 0 <= kept < at and @windows.size == old @windows.size and @cuts.size == old @cuts.size
     invariant every rest in at..@windows.size { identical(@windows[rest], (old @windows)[rest]) }
     invariant every rest in at - 1..@cuts.size { identical(@cuts[rest], (old @cuts)[rest]) }
-    invariant every window in @windows { has_small_count(window, @spans.size) }
     invariant cuts_rise(@cuts[..kept])
     invariant every done in 0..kept { at > @cuts.size or @cuts[done].precedes(@cuts[at - 1]) }
     invariant every done in 0..kept { @windows[done].fits(area_of(@cuts, done), @spans) }
@@ -300,7 +285,6 @@ internal fn Windows.renumber(edit self, moves: Renumbering) {
   var at = 0
   while at < @windows.size {
     decreases (@end_count(), @windows.size - at)
-    invariant at >= 0 and identical(@spans, moved(old @spans, moves))
 
     if @is_crowded(at, moves.size) { @split(at) } else { at += 1 }
   }
@@ -311,13 +295,12 @@ fn Windows.move_slots(edit self, moves: Renumbering) {
   claim identical(@spans, moved(old @spans, moves))
 
   for at in 0..@windows.size {
-    invariant @windows.size == old @windows.size
-    invariant every done in 0..at { has_small_count(@windows[done], 0) }
+    // The windows so far fit the ranges' new slots, and the rest still fit their old ones.
     invariant every done in 0..at {
       @windows[done].fits(area_of(@cuts, done), moved(@spans, moves))
     }
 
-    invariant every rest in at..@windows.size { identical(@windows[rest], (old @windows)[rest]) }
+    invariant every done in 0..at { has_small_count(@windows[done], 0) }
 
     @windows[at].renumber(moves, proof_only(area_of(@cuts, at)), @spans)
     @windows[at].ends_on_cut = if at == 0 {

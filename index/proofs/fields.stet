@@ -20,10 +20,6 @@ proof fn indexes_new_rule<Field: Key + Copy + Owned, Value: Key + Ordered + Copy
   }
 
   claim is_indexed(after, rules + [rule])
-
-  prove every other: Slot { other >= slot or rules[other].is_in(after, other) } by {
-    if other < slot { carries_over(before, after, rules[other], other, other) }
-  }
 }
 
 proof fn indexes_without_rule<Field: Key + Copy + Owned, Value: Key + Ordered + Copy + Owned>(
@@ -119,12 +115,6 @@ proof fn keeps_live_rules<Field: Key + Copy + Owned, Value: Key + Ordered + Copy
   claim every number: u32 { counts_alike(moved(rules, moves), rules, number) }
 
   picks_live_rules(rules, moves.sources)
-  counts_live_rules(rules, 0)
-  prove every number: u32 {
-    counts_alike(rules.filter(rule => rule.is_live), rules, number)
-  } by {
-    counts_live_rules(rules, number)
-  }
 }
 
 spec fn counts_alike<Field: Key + Copy + Owned, Value: Key + Ordered + Copy + Owned>(
@@ -134,16 +124,6 @@ spec fn counts_alike<Field: Key + Copy + Owned, Value: Key + Ordered + Copy + Ow
 ) -> Bool {
   kept.count(rule => rule.names(number)) == rules.count(rule => rule.names(number))
     and rules.count(rule => rule.names(number)) <= kept.size
-}
-
-proof fn counts_live_rules<Field: Key + Copy + Owned, Value: Key + Ordered + Copy + Owned>(
-  rules: [Rule<Field, Value>],
-  number: u32,
-) {
-  spec kept = rules.filter(rule => rule.is_live)
-
-  claim counts_alike(kept, rules, number)
-  claim kept.count(rule => rule.is_conditional()) == rules.count(rule => rule.is_conditional())
 }
 
 proof fn picks_live_rules<Field: Key + Copy + Owned, Value: Key + Ordered + Copy + Owned>(
@@ -156,13 +136,9 @@ proof fn picks_live_rules<Field: Key + Copy + Owned, Value: Key + Ordered + Copy
   decreases rules.size
   claim identical(slots.map(slot => rules[slot]), rules.filter(rule => rule.is_live))
 
-  if rules.size == 0 {
-    prove if slots.size > 0 { slots.has(slots[0]) }
-  } else {
+  if rules.size > 0 {
     last = rules.size - 1
     if rules[last].is_live {
-      prove slots.has(u32(last)) and slots.has(slots[slots.size - 1])
-      prove slots[slots.size - 1] == last
       picks_live_rules(rules[..last], slots[..slots.size - 1])
     } else {
       picks_live_rules(rules[..last], slots)
@@ -173,9 +149,6 @@ proof fn picks_live_rules<Field: Key + Copy + Owned, Value: Key + Ordered + Copy
 proof fn same_counts(a: [u32], b: [u32]) {
   require every number: u32 { a.count_of(number) == b.count_of(number) }
   claim (a.size == 0) == (b.size == 0)
-
-  prove if a.size > 0 { a.count_of(a[0]) > 0 }
-  prove if b.size > 0 { b.count_of(b[0]) > 0 }
 }
 
 // A rule that names a field has conditions. So if there are as many of each, they're the same ones.
@@ -255,12 +228,6 @@ proof fn tracks_next_field<Field: Key + Copy + Owned, Value: Key + Ordered + Cop
 
   numbers = if slot < fields.rules.size { fields.rules[slot].numbers } else { [] }
   prove numbers.has(number) or fields.table.lacks(number, slot)
-  prove fields.table.field_of(number) == fields.table.numbers.key_at(at)
-  prove not fields.table.is_among_first(at, number)
-  prove every each: u32 {
-    fields.table.is_among_first(at + 1, each)
-      == (each == number or fields.table.is_among_first(at, each))
-  }
 
   counts_one_more(
     numbers,
@@ -269,8 +236,6 @@ proof fn tracks_next_field<Field: Key + Copy + Owned, Value: Key + Ordered + Cop
     each => fields.table.is_among_first(at + 1, each),
   )
   prove numbers.count_of(number) == Int(numbers.has(number))
-  unfold fields.is_tracked(slot, before, at, needed_listed_hit, value_of)
-  unfold fields.is_tracked(slot, after, at + 1, needs_listed_hit, value_of)
 }
 
 // What's known of a slot once every field has been looked up.
@@ -305,8 +270,6 @@ proof fn settles<Field: Key + Copy + Owned, Value: Key + Ordered + Copy + Owned>
   if fields.rule_at(slot) is some(rule) {
     prove fields.table.stands_for(slot, rule.conditions, rule.numbers)
     prove every number in rule.numbers { fields.table.is_among_first(count, number) }
-    prove rule.numbers.count(number => fields.table.is_among_first(count, number))
-      == rule.numbers.size
     prove satisfies(value_of, rule.conditions)
       == every number in rule.numbers { fields.is_met(slot, number, value_of) }
   }

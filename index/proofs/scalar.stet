@@ -77,7 +77,7 @@ proof fn adds_byte(bytes: [u8], start: Size, at: Int, word: u64) {
 
 proof fn or_adds(word: u64, byte: u8, k: Int) {
   require 0 <= k < 8, word % (256 << (56 - 8 * k)) == 0
-  claim (word | (u64(byte) << (56 - 8 * k))) == word + (Int(byte) << (56 - 8 * k)) by { cases k }
+  claim (word | (u64(byte) << (56 - 8 * k))) == word + (Int(byte) << (56 - 8 * k))
 }
 
 // Goes along the bytes that two texts share, until they differ or their keys end.
@@ -94,11 +94,4 @@ proof fn sorts_first(a: [u8], b: [u8], x: Scalar, y: Scalar, shared: Int) {
     prove every at in 0..shared { byte_at(a, at) == byte_at(b, at) }
     prove x < y by { cases shared }
   }
-}
-
-proof fn starts_low(bytes: [u8]) {
-  require is_utf8(bytes)
-  claim byte_at(bytes, 0) <= 0xf4
-
-  unfold is_utf8(bytes) 3
 }

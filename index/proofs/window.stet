@@ -24,9 +24,7 @@ proof fn keeps_side_ends<Value: Ordered + Copy + Owned>(
     ends.filter(end => is_on_side(end, cut, is_above)),
     area.side(cut, is_above),
     spans,
-  ) by {
-    cases is_above
-  }
+  )
 }
 
 proof fn keeps_side_ranges<Value: Ordered + Copy + Owned>(
@@ -44,27 +42,7 @@ proof fn keeps_side_ranges<Value: Ordered + Copy + Owned>(
   claim every slot: Slot {
     reaches(spans, slot, area.side(cut, is_above))
       == (window.postings.has(slot) and not stops_short(window.ends.list, slot, cut, is_above))
-  } by {
-    cases is_above
   }
-}
-
-proof fn sides_are_apart<Value: Ordered + Copy + Owned>(ends: [End<Value>], cut: Cut<Value>) {
-  claim ends.count(end => is_on_side(end, cut, false))
-      + ends.count(end => is_on_side(end, cut, true))
-      + ends.count(end => end.cut == cut)
-    == ends.size
-}
-
-proof fn moves_ends<Value: Ordered + Copy + Owned>(
-  before: [End<Value>],
-  after: [End<Value>],
-  area: Span<Value>,
-  spans: [Span<Value>?],
-  moves: Renumbering,
-) {
-  require are_ends_in(before, area, spans), are_moved(after, before, moves)
-  claim are_ends_in(after, area, moved(spans, moves))
 }
 
 proof fn any_order_will_do<Value: Ordered + Copy + Owned>(
@@ -75,9 +53,6 @@ proof fn any_order_will_do<Value: Ordered + Copy + Owned>(
 ) {
   require is_permutation(ends, others), are_ends_in(others, area, spans)
   claim are_ends_in(ends, area, spans)
-
-  permutation_distinct(ends, others, end => (end.slot, end.is_low))
-  permutation_has_same_items(ends, others)
 }
 
 // A value in the window's area is in just those of its ranges that no end rules out.
@@ -120,14 +95,4 @@ internal proof fn takes_range<Value: Ordered + Copy + Owned>(
     before.ends.list + new_end(area, slot, span.low, true) + new_end(area, slot, span.high, false),
   )
   claim after.fits(area, extended(spans, slot, span))
-}
-
-internal proof fn has_no_later_slots<Value: Ordered + Copy + Owned>(
-  window: Window<Value>,
-  area: Span<Value>,
-  spans: [Span<Value>?],
-) {
-  require window.fits(area, spans)
-  claim window.postings.is_below(spans.size)
-  claim every end in window.ends.list { end.slot < spans.size and area.surrounds(end.cut) }
 }
