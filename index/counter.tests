@@ -2,6 +2,8 @@ import random
 import ./postings { Postings }
 
 fn counter_of(needed: [Int]) -> Counter {
+  require needed.all(count => 0 < count < 1 << 32)
+
   var counter = Counter.new()
   for slot, count in needed { counter.add(u32(slot), count) }
   counter
