@@ -12,6 +12,7 @@
 4. The order in which I added my rules never changes an answer.
 5. If I add a new rule and then remove it, every answer is what it was before.
 6. A query doesn't pay for the rules whose conditions it misses. It pays for the conditions that it hits, and for one lookup in each field that any rule names, whether or not the item has that field.
+7. A call always ends, and only panics if the index has no room for another rule or field.
 
 ## Other rules
 - A rule that nothing can satisfy is accepted, and never matches.

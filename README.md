@@ -68,7 +68,7 @@ These times are for the two loads in test/load.stet, on one core of a shared ser
 
 Those are means. Now and then an add or a removal ranks ids or compacts the index, which takes time in proportion to its size. With 500,000 searches, the slowest add took 20 ms while the index was built, and 150 ms while its rules turned over.
 
-A query pays for a lookup in each field that's in use, for its hits, and for copying the ids that it returns. These times are for a million rules of three conditions each, from test/large.stet:
+A query pays for its hits, for copying the ids that it returns, and for a call of `value_of` on each field that's in use, even one that the item lacks. With 100,000 fields in use, those calls took 0.4 ms. These times are for a million rules of three conditions each, from test/large.stet:
 
 | The share of conditions that an item hits | Query | Testing every rule |
 |-|-:|-:|
@@ -79,17 +79,25 @@ A query pays for a lookup in each field that's in use, for its hits, and for cop
 Even with a handful of rules a query takes 0.1 to 0.3 µs, so there it's quicker to test each one.
 
 ## What's proved, and what's tested
-These are proved of every call that returns, for any history of adds and removals:
+These are proved, for any history of adds and removals:
+- **`matches` returns exactly the rules that testing each in turn would find,** each once and in ascending order, even if a rule has several conditions on one field.
+- A missing field fails its conditions, and an empty rule matches everything.
+- Two indexes that hold the same rules give the same answers. So insertion order never matters, and adding a new rule and then removing it restores every answer.
+- A removed rule never matches, and adding or removing one rule never changes whether another does.
 - `has` is true of just the ids that were added and haven't been removed since. `size` goes up or down by one with each of those.
 - `add` only refuses an id that's in use, and then changes nothing. `remove` says whether the id was there.
-- Merging two conditions on a field allows just the values that both accept. Picking which ones to merge is only tested.
+- `matches`, `add` and `remove` always end, and never panic, except that `add` does once the index has about four billion rules or fields. Running out of memory isn't covered.
+- Scalars that are made from Ints, from floats or from texts compare as those do, and numbers come before text. An Int and a float compare as the Int's nearest float and that float do, and if those tie, as whole numbers.
 
-The proofs are checked for Text ids, Text fields and Scalar values (proved.stet). Other types run the same code.
+Where the proofs stop:
+- They're checked for Text ids, Text fields and Scalar values, with an item that's any Map (proved.stet). Other types run the same code, and your program doesn't prove it again.
+- They take `value_of` to be a plain lookup that doesn't panic. They also take two comparisons of ids to return when their indexes are in range, which `stet prove` lists as assumed.
+- `stet add` still reports about a hundred guards and two loops, as it doesn't use these proofs. The guards stay in your build.
+- `Scalar.of_int` checks on every call that an Int is within 512 of its nearest float. That it never panics is only tested.
 
-**Nothing about the answers of `matches` is proved.** Tests compare them with testing every rule in turn, on generated rules (tests/) and on large loads (test/). So these are only tested:
-- The answer has exactly the rules that testing each in turn would find, each once and in order.
-- A missing field fails its conditions, and an empty rule matches everything.
-- Insertion order never matters, and adding a new rule and then removing it restores every answer.
-- Scalar orders numbers and text as it should, a narrow query is fast, and the room that removed rules hold stays bounded.
+These are only tested:
+- **All costs.** test/large.stet checks that a narrow query is far quicker than a scan, and that a few kinds of query take about as long among a million rules that miss as among a thousand. Other tests check that the room that removed rules hold stays bounded.
+- `value_of` is called once for each field that a rule names, and for no other.
+- A program with types of its own can release the package without proving anything (test/importer.sh).
 
-It isn't proved that no call panics: internal lookups and counts are checked at run time.
+The tests in tests/ and test/ also compare answers with a plain scan, on generated rules and on large loads.
