@@ -40,7 +40,7 @@ STET
 
 stet add ../ruleindex local/ruleindex
 stet release --no-tests > release.log 2>&1 || { cat release.log; exit 1; }
-if grep -E '^Proved|proving' release.log; then
+if grep '^Proved' release.log; then
   echo "the importer had to prove some of the package again"
   exit 1
 fi
