@@ -124,3 +124,35 @@ test "the room that removed rules hold follows the number of rules that are left
     expect index.rules.ids.slot_count() <= 8 * index.size() + min_removed_slots
   }
 }
+
+fn list_of(first: Int, size: Int) -> Condition<Field, Int> {
+  :one_of(:rooms, List.filled_by(size, n => first + n))
+}
+
+fn memory_of(index: Index) -> Int { bytes.memory_size(index) else never }
+
+test "replacing one long list again and again doesn't keep every old one" {
+  var index = Index.new()
+  for n in 0..each(0, 1000) { index.add("rule {n}", [:equals(:price, n)]) }
+  index.add("long", [list_of(0, 2000)])
+  index.add("short", [:equals(:rooms, -1)])
+  first_memory = memory_of(index)
+  for round in 1..50 {
+    index.remove("long")
+    index.add("long", [list_of(round * 2000, 2000)])
+  }
+
+  expect memory_of(index) <= 2 * first_memory
+}
+
+test "a short rule that comes and goes doesn't keep rebuilding a long one" {
+  var index = Index.new(), rebuilds = 0
+  index.add("long", [list_of(0, 10_000)])
+  for n in 0..1000 {
+    index.add("short", [:equals(:price, n)])
+    index.remove("short")
+    rebuilds += Int(index.rules.ids.slot_count() == index.size())
+  }
+
+  expect rebuilds <= 1
+}
