@@ -1,4 +1,5 @@
 import bytes
+import random
 import ./index/rules { min_removed_slots }
 
 type Field = rooms | price | floor
@@ -155,4 +156,41 @@ test "a short rule that comes and goes doesn't keep rebuilding a long one" {
   }
 
   expect rebuilds <= 1
+}
+
+// The index should cost what its conditions and values do, however those are shared among rules.
+test "memory and rebuilding follow the size of the rules, for any mix of long and short" (
+  seed: u32,
+) {
+  set_time_limit(120s)
+  var rng = random.new(seed), index = Index.new(), sizes = Map<Text, Int>()
+  var added = 0, rebuilt = 0
+  (id_count, long_count) = (1 << rng.below(9), rng.below(3))
+  steps_per_long = 1 << rng.below(10)
+  for _ in 0..600 {
+    is_long = long_count > 0 and rng.below(steps_per_long) == 0
+    id = if is_long { "long {rng.below(long_count)}" } else { "short {rng.below(id_count)}" }
+    slot_count = index.rules.ids.slot_count()
+    if index.remove(id) {
+      sizes.swap_remove(id)
+    } else {
+      size = if is_long { 100 + rng.below(400) } else { 1 + rng.below(2) }
+      index.add(id, match rng.below(3) {
+        0 => [list_of(added, size)]
+        1 => [:at_least(:price, added), list_of(added, size)]
+        else => [list_of(added, size), list_of(added, size)]
+      })
+
+      sizes[id] = size
+      added += size
+    }
+
+    if index.rules.ids.slot_count() < slot_count { rebuilt += sizes.values().sum() }
+    if rng.below(50) == 0 {
+      // A value takes about 80 bytes, and removed rules may hold several times what the rest do.
+      expect memory_of(index) <= 20_000 + 1500 * sizes.values().sum()
+    }
+  }
+
+  expect rebuilt <= 10 * added
 }
