@@ -16,5 +16,5 @@
 
 ## Other rules
 - A rule that nothing can satisfy is accepted, and never matches.
-- A removed rule keeps its room, its id included, until the index is compacted. That happens once there are at least 64 such rules: on an add if they're half as many as the rest, and on a removal if they're seven times as many. Until then queries still pay for its hits.
+- A removed rule keeps its room, its id included, until the index is compacted. That happens on an add if the removed rules weigh half as much as the rest, and on a removal if they weigh seven times as much, but not before they weigh 64. A rule weighs one, and one more for each value that it lists and each other condition, however long its texts are. Until then queries still pay for its hits.
 - A query also looks at some ranges that end near the item's value and miss it. Past a hundred thousand or so narrow ranges on one field, their number grows with the square root of that count.

@@ -1,6 +1,6 @@
 import bytes
 import random
-import ./index/rules { min_removed_slots }
+import ./index/rules { min_removed_weight }
 
 type Field = rooms | price | floor
 type Index = RuleIndex<Text, Field, Int>
@@ -82,7 +82,7 @@ test "a removed rule stops matching, and its id can be used again" {
 
 test "a rule that takes over an empty rule's slot doesn't match everything" {
   var index = Index.new()
-  for _ in 0..each(1, min_removed_slots) {
+  for _ in 0..each(1, min_removed_weight) {
     index.add("all", [])
     index.remove("all")
   }
@@ -93,11 +93,11 @@ test "a rule that takes over an empty rule's slot doesn't match everything" {
 
 test "a steady turnover of rules needs no more memory, and leaves no field to read" {
   var index = Index.new(), earlier = Index.new()
-  for n in 0..3 * min_removed_slots {
-    if n == min_removed_slots { earlier = index }
+  for n in 0..3 * min_removed_weight {
+    if n == min_removed_weight { earlier = index }
     index.add("rule {n}", [:equals(:rooms, n), :at_least(:price, n), :one_of(:floor, [])])
     index.remove("rule {n}")
-    expect index.rules.ids.slot_count() < min_removed_slots
+    expect index.rules.ids.slot_count() < min_removed_weight
     expect index.matches(_ => panic("a field was read")) == []
   }
 
@@ -122,7 +122,7 @@ test "the room that removed rules hold follows the number of rules that are left
 
   for n in 3000..4000 {
     index.remove("rule {n}")
-    expect index.rules.ids.slot_count() <= 8 * index.size() + min_removed_slots
+    expect index.rules.ids.slot_count() <= 8 * index.size() + min_removed_weight
   }
 }
 

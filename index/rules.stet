@@ -6,20 +6,24 @@ import ./condition { Condition, satisfies }
 import ./fields { Fields }
 import ./ids { Ids }
 import ./slot { Slot, index_is_full }
+import ./weights { Weights, weight_of }
 
-// A removed rule keeps its slot until the index is renumbered, which waits for this many of them.
-pub const min_removed_slots = 64
+// Removed rules keep their slots until the index is renumbered, which waits until they weigh this
+// much.
+pub const min_removed_weight = 64
 
-// An add also waits for half as many as there are rules, which bounds the memory that turnover
-// takes. A removal waits longer, as the index is then no larger or slower than it just was.
-const rules_per_removed_slot = 2
-const removed_slots_per_rule = 7
+// An add also waits until they weigh half as much as the rest, which bounds the memory that
+// turnover takes. A removal waits longer, as the index is then no larger or slower than it just
+// was.
+const live_weight_per_removed = 2
+const removed_weight_per_live = 7
 
 pub type Rules<Id: Key + Ordered + Copy + Owned, Field: Key + Copy + Owned, Value: Key + Ordered + Copy + Owned> {
   pub readonly ids: Ids<Id>,
   pub readonly fields: Fields<Field, Value>,
+  weights: Weights,
 }
-  claim @ids.slot_count() == @fields.slot_count()
+  claim @ids.slot_count() == @fields.slot_count() and @ids.slot_count() == @weights.slot_count()
   claim every slot: Slot { @ids.holds(slot) == (@fields.rule_at(slot) is not none) }
   claim every id: Id {
     if @ids.entry_of(id) is some(entry) {
@@ -30,7 +34,7 @@ pub type Rules<Id: Key + Ordered + Copy + Owned, Field: Key + Copy + Owned, Valu
 pub fn Rules.new() -> Rules<Id, Field, Value> {
   claim result.size() == 0 and every id: Id { result.conditions_of(id) is none }
 
-  Rules { ids: Ids.new(), fields: Fields.new() }
+  Rules { ids: Ids.new(), fields: Fields.new(), weights: Weights.new() }
 }
 
 pub inline fn Rules.size(self) -> Size { @ids.size }
@@ -53,7 +57,8 @@ pub inline fn Rules.add(edit self, id: Id, conditions: [Condition<Field, Value>]
 
   slot = @ids.add(id) else return false
   @ids.set_tag(slot, @fields.add(slot, conditions))
-  @renumber_at(@ids.size / rules_per_removed_slot)
+  @weights.push(weight_of(conditions))
+  @renumber_at(@weights.live / live_weight_per_removed)
   true
 }
 
@@ -67,19 +72,22 @@ pub inline fn Rules.remove(edit self, id: Id) -> Bool {
 
   entry = @ids.remove(id) else return false
   @fields.remove(entry.slot, entry.tag)
-  @renumber_at(@ids.size * removed_slots_per_rule)
+  @weights.remove(entry.slot)
+  @renumber_at(i128(@weights.live) * removed_weight_per_live)
   true
 }
 
-// Frees the removed rules' slots, if there are at least this many.
-inline fn Rules.renumber_at(edit self, limit: Int) {
+// Frees the removed rules' slots, if they weigh at least this much.
+inline fn Rules.renumber_at(edit self, limit: i128) {
   claim never panics
   claim terminates
   claim @size() == (old self).size()
   claim every id: Id { @conditions_of(id) == (old self).conditions_of(id) }
 
-  if @ids.slot_count() - @ids.size >= max(min_removed_slots, limit) {
-    @ids.renumber(@fields.renumber())
+  if @weights.removed() >= max(min_removed_weight, limit) {
+    moves = @fields.renumber()
+    @ids.renumber(moves)
+    @weights.renumber(moves)
   }
 }
 

@@ -1,0 +1,80 @@
+// Weighs the rules, to tell when the removed ones are worth clearing out.
+//
+// The room that a rule takes, and the time to renumber it, follow its weight. A count of rules
+// wouldn't do, since one of them may list more values than all the rest.
+import ./condition { Condition }
+import ./renumbering { Renumbering }
+import ./slot { Slot, no_slot }
+
+const max_weight = u32.max_value()
+
+pub type Weights {
+  // A removed rule has 0 here.
+  by_slot: List<u32>,
+  pub readonly live: u64,
+  // This includes the removed rules, until they're renumbered.
+  total: u64,
+}
+  claim @by_slot.size <= no_slot
+  claim @live == @by_slot.sum() and @live <= @total <= @by_slot.size * max_weight
+
+// A rule weighs one, and one more for each value that it lists and each other condition.
+pub inline fn weight_of<Field: Key + Copy + Owned, Value: Key + Ordered + Copy + Owned>(
+  conditions: [Condition<Field, Value>],
+) -> u32 {
+  var weight: u32 = 1
+  for each in conditions {
+    size = if each is :one_of(_, values) { max(values.size, 1) } else { 1 }
+    weight = u32(min(weight + size, max_weight))
+  }
+
+  weight
+}
+
+internal fn Weights.new() -> Weights {
+  claim result.slot_count() == 0
+
+  Weights { by_slot: [], live: 0, total: 0 }
+}
+
+pub inline fn Weights.removed(self) -> u64 { @total - @live }
+
+// Weighs the rule in the next slot.
+internal inline fn Weights.push(edit self, weight: u32) {
+  proved require @slot_count() < no_slot
+  claim never panics
+  claim @slot_count() == (old self).slot_count() + 1
+
+  @by_slot.push(weight)
+  @live += weight
+  @total += weight
+}
+
+internal inline fn Weights.remove(edit self, slot: Slot) {
+  proved require slot < @slot_count()
+  claim never panics
+  claim @slot_count() == (old self).slot_count()
+
+  @live -= replace(edit @by_slot[slot], 0)
+}
+
+internal fn Weights.renumber(edit self, moves: Renumbering) {
+  proved require every slot: Slot {
+    if moves.keeps(slot) { slot < @slot_count() }
+  }
+
+  claim never panics
+  claim terminates
+  claim @slot_count() == moves.size
+
+  var moved = Weights.new()
+  for new_slot, slot in moves.kept_slots() {
+    invariant moved.slot_count() == new_slot
+
+    moved.push(@by_slot[slot])
+  }
+
+  self = moved
+}
+
+internal spec fn Weights.slot_count(self) -> Int { @by_slot.size }
