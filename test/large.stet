@@ -124,6 +124,23 @@ fn check_missed_rules(field_count: Int, missing: fn(Int) -> Condition<Int, Int>)
   }
 }
 
+// Every rule names a tenant in field 0. An item of a small tenant hits that tenant's list, and a
+// small bitmap in each of many other fields.
+fn check_other_tenants() {
+  times = [1000, 1_000_000].map(missed_count => {
+    var index = RuleIndex<Int, Int, Int>.new()
+    for id in 0..16 {
+      index.add(-1 - id, List.filled_by(500, field => :equals(field, 1)))
+    }
+
+    for id in 0..missed_count { index.add(id, [:equals(0, 2)]) }
+    for id in 0..3000 { index.add(missed_count + id, [:equals(0, 1)]) }
+    best_time(index, 3016)
+  })
+
+  if times[1] > times[0] * 5 { panic("a query paid for another tenant's rules: {times}") }
+}
+
 fn main() {
   rule_count = if Env.args() is [count] {
     count.to_int() else panic("give a number of rules")
@@ -137,4 +154,5 @@ fn main() {
   // Up to seven bitmaps are counted in one way, and more in another.
   for field_count in [1, 7, 8, 20] { check_missed_rules(field_count, n => :equals(0, n)) }
   check_missed_rules(8, n => :between(0, n, n + 5))
+  check_other_tenants()
 }
