@@ -106,39 +106,27 @@ fn best_time(index: RuleIndex<Int, Int, Int>, match_count: Int) -> Duration {
   times.min() else never
 }
 
-// Times an item that has 1 in every field, as more and more rules miss it. It hits a bitmap in each
-// field, and one list that has the newest rule.
-fn check_missed_rules(field_count: Int, missing: fn(Int) -> Condition<Int, Int>) {
-  wanted = List.filled_by(field_count, field => Condition<Int, Int>.equals(field, 1))
+// The rules that an item hits if it has 1 in every field. The oldest make a small bitmap in each of
+// the first fields, and the newest make a list in one field.
+data Hit { bitmap_count: Int, listed_count: Int = 1, listed_field: Int }
+
+// Times that item as more and more rules miss it.
+fn check_missed_rules(hit: Hit, missing: fn(Int) -> Condition<Int, Int>) {
+  wanted = List.filled_by(hit.bitmap_count, field => Condition<Int, Int>.equals(field, 1))
   times = [1000, 1_000_000].map(missed_count => {
     var index = RuleIndex<Int, Int, Int>.new()
-    for id in 0..16 { index.add(-2 - id, wanted) }
+    for id in 0..16 { index.add(-1 - id, wanted) }
     for id in 0..missed_count { index.add(id, [missing(id + 2)]) }
-    index.add(-1, [:equals(field_count, 1)])
-    best_time(index, 17)
+    for n in 0..hit.listed_count { index.add(missed_count + n, [:equals(hit.listed_field, 1)]) }
+    best_time(index, 16 + hit.listed_count)
   })
 
-  // The two are about the same. A pass over one bit for each rule would make it 20 times or more.
+  // The two are about the same. A pass over one bit for each rule, or over the list for each
+  // bitmap, would make it 10 times or more.
   if times[1] > times[0] * 5 {
-    panic("a query of {field_count} fields paid for missed rules")
+    Log.line("{hit} took {times}")
+    panic("a query paid for missed rules")
   }
-}
-
-// Every rule names a tenant in field 0. An item of a small tenant hits that tenant's list, and a
-// small bitmap in each of many other fields.
-fn check_other_tenants() {
-  times = [1000, 1_000_000].map(missed_count => {
-    var index = RuleIndex<Int, Int, Int>.new()
-    for id in 0..16 {
-      index.add(-1 - id, List.filled_by(500, field => :equals(field, 1)))
-    }
-
-    for id in 0..missed_count { index.add(id, [:equals(0, 2)]) }
-    for id in 0..3000 { index.add(missed_count + id, [:equals(0, 1)]) }
-    best_time(index, 3016)
-  })
-
-  if times[1] > times[0] * 5 { panic("a query paid for another tenant's rules: {times}") }
 }
 
 fn main() {
@@ -151,8 +139,15 @@ fn main() {
   for workload in Workload.all { workload.run(rule_count) }
   check_many_fields(default_rule_count)
 
-  // Up to seven bitmaps are counted in one way, and more in another.
-  for field_count in [1, 7, 8, 20] { check_missed_rules(field_count, n => :equals(0, n)) }
-  check_missed_rules(8, n => :between(0, n, n + 5))
-  check_other_tenants()
+  // Up to seven bitmaps are counted in one way, and more in another. There's a third for when every
+  // rule names the list's field, as they do field 0.
+  for bitmap_count in [1, 7, 8, 20, 500] {
+    for listed_count in [1, 3000] {
+      for listed_field in [0, bitmap_count] {
+        check_missed_rules(Hit { bitmap_count, listed_count, listed_field }, n => :equals(0, n))
+      }
+    }
+  }
+
+  check_missed_rules(Hit { bitmap_count: 8, listed_field: 8 }, n => :between(0, n, n + 5))
 }
