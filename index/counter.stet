@@ -195,7 +195,7 @@ internal fn Counter.renumber(edit self, moves: Renumbering) {
 // Returns the rules that have all the hits they need, in no particular order.
 //
 // Set needs_listed_hit if it's known that no rule is complete by the bitmaps alone. Only the rules
-// in the other lists are then counted.
+// in the other lists are then counted, unless that's slower.
 internal fn Counter.complete_slots(self, hits: Hits, needs_listed_hit: Bool) -> List<Slot> {
   proved require hits.is_below(@room()) and every slot: Slot { hits.count(slot) <= @needs(slot) }
   proved require if needs_listed_hit {
@@ -214,7 +214,7 @@ internal fn Counter.complete_slots(self, hits: Hits, needs_listed_hit: Bool) -> 
     return complete
   }
 
-  if not needs_listed_hit and not hits.bitmaps.is_empty() {
+  if not hits.bitmaps.is_empty() and (not needs_listed_hit or lists_outweigh_bitmaps(hits)) {
     word_count = widest(hits.bitmaps)
     if hits.bitmaps.size > max_bitmaps_at_once {
       // The copy stops where the bitmaps do, so that it costs no more than reading them.
@@ -239,6 +239,13 @@ internal fn Counter.complete_slots(self, hits: Hits, needs_listed_hit: Bool) -> 
   }
 
   complete
+}
+
+// Whether looking up each listed hit in every bitmap would cost more than reading the bitmaps.
+inline fn lists_outweigh_bitmaps(hits: Hits) -> Bool {
+  hits.bitmaps.size > max_bitmaps_at_once
+    and hits.listed_count
+      > few_hits + hits.bitmaps.sum(words => i128(words.size)) / hits.bitmaps.size
 }
 
 inline fn widest(bitmaps: [[u64]]) -> Size {
