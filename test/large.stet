@@ -129,6 +129,19 @@ fn check_missed_rules(hit: Hit, missing: fn(Int) -> Condition<Int, Int>) {
   }
 }
 
+// A long list, and then as many ranges on the same field.
+fn check_long_rule() {
+  count = 20_000
+  conditions = [Condition<Int, Int>.one_of(0, List.filled_by(count, n => n))]
+    + List.filled_by(count, n => Condition<Int, Int>.at_least(0, -n))
+  var index = RuleIndex<Int, Int, Int>.new()
+  apart = mean_time(1, _ => for id, condition in conditions { index.add(id, [condition]) })
+  together = mean_time(1, _ => index.add(-1, conditions))
+  if together > apart * 10 {
+    panic("a long rule took far longer to add than its conditions")
+  }
+}
+
 fn main() {
   rule_count = if Env.args() is [count] {
     count.to_int() else panic("give a number of rules")
@@ -138,6 +151,7 @@ fn main() {
 
   for workload in Workload.all { workload.run(rule_count) }
   check_many_fields(default_rule_count)
+  check_long_rule()
 
   // Up to seven bitmaps are counted in one way, and more in another. There's a third for when every
   // rule names the list's field, as they do field 0.
