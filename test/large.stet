@@ -129,16 +129,33 @@ fn check_missed_rules(hit: Hit, missing: fn(Int) -> Condition<Int, Int>) {
   }
 }
 
-// A long list, and then as many ranges on the same field.
-fn check_long_rule() {
-  count = 20_000
-  conditions = [Condition<Int, Int>.one_of(0, List.filled_by(count, n => n))]
-    + List.filled_by(count, n => Condition<Int, Int>.at_least(0, -n))
-  var index = RuleIndex<Int, Int, Int>.new()
-  apart = mean_time(1, _ => for id, condition in conditions { index.add(id, [condition]) })
-  together = mean_time(1, _ => index.add(-1, conditions))
-  if together > apart * 10 {
-    panic("a long rule took far longer to add than its conditions")
+// A stretch of a long rule. All of its conditions are on one field, and allow 0.
+type Stretch = long_list | short_lists | ranges
+
+fn Stretch.conditions(self, size: Int) -> List<Condition<Int, Int>> {
+  match self {
+    :long_list => [:one_of(0, List.filled_by(size, n => n))]
+    :short_lists => List.filled_by(size, n => :one_of(0, [0, n]))
+    :ranges => List.filled_by(size, n => :between(0, -n, size + n))
+  }
+}
+
+fn best_add_time(rule: [Condition<Int, Int>]) -> Duration {
+  times = List.filled_by(10, _ => {
+    var index = RuleIndex<Int, Int, Int>.new()
+    mean_time(1, _ => index.add(0, rule))
+  })
+
+  times.min() else never
+}
+
+// A rule that's 30 times as long takes about 30 times as long to add, and not 900.
+fn check_long_rule(stretches: [Stretch]) {
+  times =
+    [500, 15_000].map(size => best_add_time(stretches.flat_map(each => each.conditions(size))))
+  if times[1] > times[0] * 200 {
+    Log.line("{stretches} took {times}")
+    panic("the time to add a rule grew faster than its size")
   }
 }
 
@@ -151,7 +168,11 @@ fn main() {
 
   for workload in Workload.all { workload.run(rule_count) }
   check_many_fields(default_rule_count)
-  check_long_rule()
+  for first in Stretch.all {
+    for second in Stretch.all {
+      for third in Stretch.all { check_long_rule([first, second, third]) }
+    }
+  }
 
   // Up to seven bitmaps are counted in one way, and more in another. There's a third for when every
   // rule names the list's field, as they do field 0.
