@@ -6,7 +6,12 @@
 import ./condition { Condition }
 import ./range { Range }
 
-pub type Constraint<Value: Key + Ordered + Copy + Owned> = values(Set<Value>) | range(Range<Value>)
+// The values that are in the range, and in the set too if there is one. The two are kept apart so
+// that a long list isn't gone through again for each range.
+pub data Constraint<Value: Key + Ordered + Copy + Owned> {
+  values: Set<Value>? = none,
+  range: Range<Value> = Range {},
+}
 
 pub fn of<Field: Key + Copy + Owned, Value: Key + Ordered + Copy + Owned>(
   condition: Condition<Field, Value>,
@@ -14,13 +19,15 @@ pub fn of<Field: Key + Copy + Owned, Value: Key + Ordered + Copy + Owned>(
   claim every value: Value { result.allows(value) == condition.accepts(value) }
 
   match condition {
-    :equals(_, value) => :values(Set.of([value]))
-    :one_of(_, values) => :values(Set.of(values))
-    :at_least(_, low) => :range(Range { low: :inclusive(low) })
-    :at_most(_, high) => :range(Range { high: :inclusive(high) })
-    :greater_than(_, low) => :range(Range { low: :exclusive(low) })
-    :less_than(_, high) => :range(Range { high: :exclusive(high) })
-    :between(_, low, high) => :range(Range { low: :inclusive(low), high: :inclusive(high) })
+    :equals(_, value) => Constraint { values: Set.of([value]) }
+    :one_of(_, values) => Constraint { values: Set.of(values) }
+    :at_least(_, low) => Constraint { range: Range { low: :inclusive(low) } }
+    :at_most(_, high) => Constraint { range: Range { high: :inclusive(high) } }
+    :greater_than(_, low) => Constraint { range: Range { low: :exclusive(low) } }
+    :less_than(_, high) => Constraint { range: Range { high: :exclusive(high) } }
+    :between(_, low, high) => Constraint {
+      range: Range { low: :inclusive(low), high: :inclusive(high) },
+    }
   }
 }
 
@@ -30,21 +37,15 @@ pub fn Constraint.narrow(edit self, take other: Constraint<Value>) {
     @allows(value) == ((old self).allows(value) and (old other).allows(value))
   }
 
-  match edit self {
-    :values(values) => values.retain(value => other.allows(value))
-    :range(range) => match edit other {
-      :range(other_range) => range.narrow(other_range)
-      :values(values) => {
-        values.retain(value => range.contains(value))
-        self = other
-      }
-    }
+  @range.narrow(other.range)
+  others = take other.values else return
+  if edit @values is some(values) {
+    values.retain(value => others.has(value))
+  } else {
+    @values = others
   }
 }
 
 pub fn Constraint.allows(self, value: Value) -> Bool {
-  match self {
-    :values(values) => values.has(value)
-    :range(range) => range.contains(value)
-  }
+  @range.contains(value) and (@values?.has(value) else true)
 }

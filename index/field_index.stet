@@ -31,9 +31,12 @@ internal fn FieldIndex.add(edit self, slot: Slot, constraint: Constraint<Value>)
   claim @adds_only(slot, old self)
   claim every value: Value { @allows(slot, value) == constraint.allows(value) }
 
-  match constraint {
-    :values(values) => @post_each(slot, values.keys())
-    :range(range) => @add_range(slot, range)
+  if constraint.values is some(values) {
+    var listed = values.keys()
+    listed.retain(value => constraint.range.contains(value))
+    @post_each(slot, listed)
+  } else {
+    @add_range(slot, constraint.range)
   }
 }
 

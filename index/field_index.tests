@@ -11,10 +11,10 @@ fn hits_at(index: FieldIndex<Int>, value: Int) -> List<Slot> {
 
 fn sample() -> FieldIndex<Int> {
   var index = FieldIndex<Int>.new()
-  index.add(0, :values(Set.of([1, 2])))
-  index.add(1, :values(Set.of([2])))
-  index.add(2, :range(Range { low: :inclusive(2) }))
-  index.add(3, :values(Set()))
+  index.add(0, Constraint { values: Set.of([1, 2]) })
+  index.add(1, Constraint { values: Set.of([2]) })
+  index.add(2, Constraint { range: Range { low: :inclusive(2) } })
+  index.add(3, Constraint { values: Set() })
   index
 }
 
