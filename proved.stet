@@ -24,6 +24,7 @@ pub fn answer(index: Index, item: Item) -> List<Text> {
 
 pub fn add_ends_well(edit index: Index, id: Text, conditions: Conditions) {
   claim never panics except [index_is_full]
+  claim before index_is_full(taken) { taken >= 4_000_000_000 }
   claim terminates
 
   index.add(id, conditions)

@@ -142,7 +142,7 @@ fn FieldTable.add_field(edit self, field: Field) -> u32 {
     }
   }
 
-  if @vacant_numbers.is_empty() and @named.size >= u32.max_value() { index_is_full() }
+  if @vacant_numbers.is_empty() and @named.size >= u32.max_value() { index_is_full(@named.size) }
   number = @vacant_numbers.pop() else {
     @named.push(Named<Field, Value> { field })
     u32(@named.size - 1)

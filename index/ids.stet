@@ -79,7 +79,7 @@ internal inline fn Ids.add(edit self, id: Id) -> Slot? {
   edit entry = @entries.value_at(position)
   if entry.slot != no_slot { return none }
 
-  if @ranks.size >= no_slot { index_is_full() }
+  if @ranks.size >= no_slot { index_is_full(@ranks.size) }
   slot = u32(@ranks.size)
   entry = Entry { slot, tag: 0 }
   @ranks.push(slot)

@@ -7,7 +7,8 @@ pub type Slot = u32
 // No rule is given this one.
 pub const no_slot: Slot = u32.max_value()
 
-pub fn index_is_full() -> never {
+// The claims allow this one panic, and only once enough slots or fields are taken.
+pub fn index_is_full(_taken: Size) -> never {
   panic("an index has room for about four billion rules, and as many fields")
 }
 
