@@ -52,12 +52,12 @@ A field key can be anything that can key a Map. Ids and values have to be ordere
 
 One index has one type of value. For floats, or to mix numbers and text, use `Scalar`, with `of_int`, `of_float` and `of_text`.
 - Ints and floats compare exactly, so 3 equals 3.0. `of_float` returns `none` for NaN.
-- Text compares by its bytes, and is greater than every number. So if a field may hold either, give its numeric ranges an upper end.
+- Text compares by its bytes, and is greater than every number. So `:at_least` 100 matches the text "POA", and `:less_than` "m" matches every number. If a field may hold either, give its ranges both ends.
 
 ## How it works, and what it costs
 A rule's conditions on each field are merged into one set of values or one range. Each field has a posting list for every listed value. For its ranges, the order is cut into windows, each with a posting list of the ranges that reach into it and a record of those that end inside it. A query counts the hits for each rule, and returns the rules that were hit on all of their fields.
 
-A crowded posting list is a bitmap, and those are counted 512 rules at a time. Ids are ranked ahead of time, so a query mostly sorts small integers. A removed rule stops matching at once, and leaves the posting lists when the index is next compacted.
+A crowded posting list is a bitmap, and those are counted 512 rules at a time. Ids are ranked ahead of time, so a query mostly sorts small integers. A removed rule stops matching at once, and leaves the posting lists when the index is next compacted. That waits until the removed rules' conditions and listed values are a large share of the index.
 
 These times are for the two loads in test/load.stet, on one core of a shared server, where they varied by up to 2x:
 
@@ -86,7 +86,7 @@ These are proved, for any history of adds and removals:
 - A removed rule never matches, and adding or removing one rule never changes whether another does.
 - `has` is true of just the ids that were added and haven't been removed since. `size` goes up or down by one with each of those.
 - `add` only refuses an id that's in use, and then changes nothing. `remove` says whether the id was there.
-- `matches`, `add` and `remove` always end, and never panic, except that `add` does once the index has about four billion rules or fields. Running out of memory isn't covered.
+- `matches`, `add` and `remove` always end, and never panic, except that `add` may once the index has four billion rules or fields, counting removed rules that still hold room. Running out of memory isn't covered.
 - Scalars that are made from Ints, from floats or from texts compare as those do, and numbers come before text. An Int and a float compare as the Int's nearest float and that float do, and if those tie, as whole numbers.
 
 Where the proofs stop:
@@ -96,7 +96,7 @@ Where the proofs stop:
 - `Scalar.of_int` checks on every call that an Int is within 512 of its nearest float. That it never panics is only tested.
 
 These are only tested:
-- **All costs.** test/large.stet checks that a narrow query is far quicker than a scan, and that a few kinds of query take about as long among a million rules that miss as among a thousand. Other tests check that the room that removed rules hold stays bounded.
+- **All costs.** test/large.stet checks that a narrow query is far quicker than a scan, that many kinds of query take about as long among a million rules that miss as among a thousand, and that an add's time follows its rule's size. Other tests check that memory and compaction follow the size of the rules, as long and short ones come and go.
 - `value_of` is called once for each field that a rule names, and for no other.
 - A program with types of its own can release the package without proving anything (test/importer.sh).
 
