@@ -439,6 +439,8 @@ fn move_entries<Id: Key + Ordered + Copy + Owned>(
     invariant entries.size == old entries.size and positions.size == ranks.size
     invariant every each in positions { each == 0 or each < entries.size }
     invariant every done in 0..position { is_moved(entries, old entries, done, moves) }
+
+    // The rank of each entry that has moved leads back to it.
     invariant every done in 0..position {
       positions[ranks[moves.target((old entries).value_at(done).slot)]] == done
     }

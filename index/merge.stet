@@ -90,6 +90,7 @@ internal fn merged<Id: Ordered + Copy + Owned>(
       decreases waiting.size
       invariant is_left(waiting, news, next) and is_merged(all, olds, at, news, next)
 
+      // The new id is no greater than the next old one, so it can go first.
       proof takes_new(all, olds, at, news, next)
       all.push(waiting.pop() else never)
       next += 1

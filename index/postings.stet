@@ -29,11 +29,7 @@ internal fn Postings.of(slots: [Slot]) -> Postings {
   claim result.is_below(if slots.last() is some(last) { last + 1 } else { 0 })
 
   var postings = Postings {}
-  for at, slot in slots {
-    invariant postings.is_below(if at > 0 { slots[at - 1] + 1 } else { 0 })
-
-    postings.push(slot)
-  }
+  for slot in slots { postings.push(slot) }
 
   postings
 }

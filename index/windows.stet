@@ -300,8 +300,6 @@ fn Windows.move_slots(edit self, moves: Renumbering) {
       @windows[done].fits(area_of(@cuts, done), moved(@spans, moves))
     }
 
-    invariant every done in 0..at { has_small_count(@windows[done], 0) }
-
     @windows[at].renumber(moves, proof_only(area_of(@cuts, at)), @spans)
     @windows[at].ends_on_cut = if at == 0 {
       0
