@@ -10,6 +10,7 @@ pub module
 // importer would have to prove those again for its own types, which is slow, and fails for some.
 
 import ./index/condition
+import ./index/kinds { KindsOf, OneKind }
 import ./index/rules { Rules }
 import ./index/scalar
 
@@ -22,9 +23,20 @@ pub type Condition<Field: Key + Copy + Owned, Value: Key + Ordered + Copy + Owne
 // `of_text`. Numbers sort by value, and before all text.
 pub type Scalar = scalar.Scalar
 
+// The two kinds of Scalar. Ints and floats are one, and texts are the other.
+pub type NumberOrText = kinds.NumberOrText
+
+// A RuleIndex of Scalars, in which a range of numbers never matches a text, and a range of texts
+// never matches a number.
+pub type ScalarIndex<Id: Key + Ordered + Copy + Owned, Field: Key + Copy + Owned> =
+  RuleIndex<Id, Field, Scalar, NumberOrText>
+
 // Rules with ids of type Id, whose conditions compare an item's Fields with Values.
-pub type RuleIndex<Id: Key + Ordered + Copy + Owned, Field: Key + Copy + Owned, Value: Key + Ordered + Copy + Owned> {
-  rules: Rules<Id, Field, Value>,
+//
+// Leave Kinds out, and ranges follow the Values' plain order. For Scalars that puts every text
+// above every number, so use a ScalarIndex for those.
+pub type RuleIndex<Id: Key + Ordered + Copy + Owned, Field: Key + Copy + Owned, Value: Key + Ordered + Copy + Owned, Kinds: KindsOf<Value> = OneKind> {
+  rules: Rules<Id, Field, Value, Kinds>,
 }
 
 // The index already has a rule with that id.
@@ -34,7 +46,7 @@ DuplicateId is Shown {
   fn text(self) -> Text { "the index already has a rule with that id" }
 }
 
-pub fn RuleIndex.new() -> RuleIndex<Id, Field, Value> {
+pub fn RuleIndex.new() -> RuleIndex<Id, Field, Value, Kinds> {
   claim result.size() == 0 and every id: Id { result.conditions_of(id) is none }
 
   RuleIndex { rules: Rules.new() }
@@ -77,7 +89,9 @@ pub fn RuleIndex.remove(edit self, id: Id) -> ignorable Bool {
 pub fn RuleIndex.matches(self, value_of: fn(Field) -> Value?) -> List<Id> {
   // The answer is that of testing every rule in turn, and has no id twice.
   claim every id: Id {
-    result.has(id) == (@conditions_of(id) is some(conditions) and satisfies(value_of, conditions))
+    result.has(id)
+      == (@conditions_of(id) is some(conditions)
+        and satisfies_by_kind<Field, Value, Kinds>(value_of, conditions))
   }
 
   claim every at in 1..result.size { result[at - 1] < result[at] }
@@ -93,6 +107,16 @@ pub spec fn RuleIndex.conditions_of(self, id: Id) -> [Condition<Field, Value>]? 
 }
 
 // Whether an item has a value that each of the conditions accepts.
+pub spec fn satisfies_by_kind<Field: Key + Copy + Owned, Value: Key + Ordered + Copy + Owned, Kinds: KindsOf<Value>>(
+  value_of: fn(Field) -> Value?,
+  conditions: [Condition<Field, Value>],
+) -> Bool {
+  every each in conditions {
+    value_of(each.field()) is some(value) and each.accepts_by_kind<Kinds>(value)
+  }
+}
+
+// The same where all values are of one kind, for an importer's claims about a plain RuleIndex.
 pub spec fn satisfies<Field: Key + Copy + Owned, Value: Key + Ordered + Copy + Owned>(
   value_of: fn(Field) -> Value?,
   conditions: [Condition<Field, Value>],
@@ -105,7 +129,7 @@ pub spec fn satisfies<Field: Key + Copy + Owned, Value: Key + Ordered + Copy + O
 pub spec fn RuleIndex.agrees_except_on(
   self,
   changed: Id,
-  other: RuleIndex<Id, Field, Value>,
+  other: RuleIndex<Id, Field, Value, Kinds>,
 ) -> Bool {
   every id: Id {
     id == changed or @conditions_of(id) == other.conditions_of(id)

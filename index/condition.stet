@@ -1,4 +1,5 @@
 // The conditions that users build rules from.
+import ./kinds { KindsOf }
 
 // A test of one field of an item. An item that lacks the field fails it.
 pub type Condition<Field: Key + Copy + Owned, Value: Key + Ordered + Copy + Owned> =
@@ -18,7 +19,8 @@ pub fn Condition.field(self) -> Field {
   }
 }
 
-// What each condition means. Only claims use this, so that they share no mistake with the code.
+// What each condition means within one kind of value. Only claims use this, so that they share no
+// mistake with the code.
 pub spec fn Condition.accepts(self, value: Value) -> Bool {
   match self {
     :equals(_, wanted) => value == wanted
@@ -31,13 +33,27 @@ pub spec fn Condition.accepts(self, value: Value) -> Bool {
   }
 }
 
+// A range also needs a value of the same kind as each of its ends.
+pub spec fn Condition.accepts_by_kind<Field: Key + Copy + Owned, Value: Key + Ordered + Copy + Owned, Kinds: KindsOf<Value>>(
+  self,
+  value: Value,
+) -> Bool {
+  kind = Kinds.kind_of(value)
+  @accepts(value) and match self {
+    :equals(_, _) | :one_of(_, _) => true
+    :at_least(_, low) | :greater_than(_, low) => Kinds.kind_of(low) == kind
+    :at_most(_, high) | :less_than(_, high) => Kinds.kind_of(high) == kind
+    :between(_, low, high) => Kinds.kind_of(low) == kind and Kinds.kind_of(high) == kind
+  }
+}
+
 // Whether an item has a value that each of the conditions accepts.
-pub spec fn satisfies<Field: Key + Copy + Owned, Value: Key + Ordered + Copy + Owned>(
+pub spec fn satisfies<Field: Key + Copy + Owned, Value: Key + Ordered + Copy + Owned, Kinds: KindsOf<Value>>(
   value_of: fn(Field) -> Value?,
   conditions: [Condition<Field, Value>],
 ) -> Bool {
   every each in conditions {
-    value_of(each.field()) is some(value) and each.accepts(value)
+    value_of(each.field()) is some(value) and each.accepts_by_kind<Kinds>(value)
   }
 }
 
@@ -50,10 +66,10 @@ internal spec fn names<Field: Key + Copy + Owned, Value: Key + Ordered + Copy + 
 }
 
 // Whether all those that are on a field accept a value.
-internal spec fn all_accept<Field: Key + Copy + Owned, Value: Key + Ordered + Copy + Owned>(
+internal spec fn all_accept<Field: Key + Copy + Owned, Value: Key + Ordered + Copy + Owned, Kinds: KindsOf<Value>>(
   conditions: [Condition<Field, Value>],
   field: Field,
   value: Value,
 ) -> Bool {
-  every each in conditions { each.field() != field or each.accepts(value) }
+  every each in conditions { each.field() != field or each.accepts_by_kind<Kinds>(value) }
 }

@@ -4,40 +4,65 @@
 // for the whole rule. It's also faster: "at least 100" and "at most 110" are both broad, but
 // together they're narrow.
 import ./condition { Condition }
-import ./range { Range }
+import ./kinds { Kind, KindsOf, kind_count }
+import ./range { Bound, Range }
 
 // The values that are in the range, and in the set too if there is one. The two are kept apart so
 // that a long list isn't gone through again for each range.
-pub data Constraint<Value: Key + Ordered + Copy + Owned> {
+pub data Constraint<Value: Key + Ordered + Copy + Owned, Kinds: KindsOf<Value>> {
   values: Set<Value>? = none,
   range: Range<Value> = Range {},
+  // The range's ends can't tell this, since narrowing may drop an end for one of another kind.
+  allows_kind: [Bool; kind_count] = [true; kind_count],
 }
 
-pub fn of<Field: Key + Copy + Owned, Value: Key + Ordered + Copy + Owned>(
+pub fn of<Field: Key + Copy + Owned, Value: Key + Ordered + Copy + Owned, Kinds: KindsOf<Value>>(
   condition: Condition<Field, Value>,
-) -> Constraint<Value> {
-  claim every value: Value { result.allows(value) == condition.accepts(value) }
+) -> Constraint<Value, Kinds> {
+  claim every value: Value {
+    result.allows(value) == condition.accepts_by_kind<Kinds>(value)
+  }
 
   match condition {
     :equals(_, value) => Constraint { values: Set.of([value]) }
     :one_of(_, values) => Constraint { values: Set.of(values) }
-    :at_least(_, low) => Constraint { range: Range { low: :inclusive(low) } }
-    :at_most(_, high) => Constraint { range: Range { high: :inclusive(high) } }
-    :greater_than(_, low) => Constraint { range: Range { low: :exclusive(low) } }
-    :less_than(_, high) => Constraint { range: Range { high: :exclusive(high) } }
-    :between(_, low, high) => Constraint {
-      range: Range { low: :inclusive(low), high: :inclusive(high) },
-    }
+    :at_least(_, low) => Constraint.of_range(Range { low: :inclusive(low) })
+    :at_most(_, high) => Constraint.of_range(Range { high: :inclusive(high) })
+    :greater_than(_, low) => Constraint.of_range(Range { low: :exclusive(low) })
+    :less_than(_, high) => Constraint.of_range(Range { high: :exclusive(high) })
+    :between(_, low, high) =>
+      Constraint.of_range(Range { low: :inclusive(low), high: :inclusive(high) })
+  }
+}
+
+inline fn Constraint.of_range(take range: Range<Value>) -> Constraint<Value, Kinds> {
+  var allows_kind = [true; kind_count]
+  for kind in 0..kind_count {
+    allows_kind[kind] =
+      suits<Value, Kinds>(range.low, kind) and suits<Value, Kinds>(range.high, kind)
+  }
+
+  Constraint { range, allows_kind }
+}
+
+inline fn suits<Value, Kinds: KindsOf<Value>>(end: Bound<Value>, kind: Kind) -> Bool {
+  match end {
+    :unbounded => true
+    :inclusive(value) | :exclusive(value) => Kinds.kind_of(value) == kind
   }
 }
 
 // Keeps only the values that the other constraint allows too.
-pub fn Constraint.narrow(edit self, take other: Constraint<Value>) {
+pub fn Constraint.narrow(edit self, take other: Constraint<Value, Kinds>) {
   claim every value: Value {
     @allows(value) == ((old self).allows(value) and (old other).allows(value))
   }
 
   @range.narrow(other.range)
+  for kind in 0..kind_count {
+    if not other.allows_kind[kind] { @allows_kind[kind] = false }
+  }
+
   others = take other.values else return
   if edit @values is some(values) {
     values.retain(value => others.has(value))
@@ -47,5 +72,9 @@ pub fn Constraint.narrow(edit self, take other: Constraint<Value>) {
 }
 
 pub fn Constraint.allows(self, value: Value) -> Bool {
-  @range.contains(value) and (@values?.has(value) else true)
+  @is_in_range(value) and (@values?.has(value) else true)
+}
+
+pub fn Constraint.is_in_range(self, value: Value) -> Bool {
+  @allows_kind[Kinds.kind_of(value)] and @range.contains(value)
 }

@@ -1,8 +1,10 @@
+import ./kinds { OneKind }
+
 type Axis = x | y
 
 // Returns the digits that the merged conditions allow for x.
 fn allowed(conditions: [Condition<Axis, Int>]) -> List<Int> {
-  var merged = of(conditions[0])
+  var merged = of<Axis, Int, OneKind>(conditions[0])
   for condition in conditions[1..] { merged.narrow(of(condition)) }
   List.filled_by(10, digit => digit).filter(digit => merged.allows(digit))
 }

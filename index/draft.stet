@@ -1,15 +1,16 @@
 // Gathers the conditions that one rule has on one field.
 import ./condition { Condition, all_accept, names }
 import ./constraint { Constraint }
+import ./kinds { KindsOf }
 
 // The condition at some position in the rule, or what several have been merged into.
-pub type Draft<Value: Key + Ordered + Copy + Owned> =
+pub type Draft<Value: Key + Ordered + Copy + Owned, Kinds: KindsOf<Value>> =
   | unnamed
   | lone(Size)
-  | merged(Constraint<Value>)
+  | merged(Constraint<Value, Kinds>)
 
 // Takes in the condition at this position, after all the earlier ones on its field.
-internal inline fn Draft.add<Value: Key + Ordered + Copy + Owned, Field: Key + Copy + Owned>(
+internal inline fn Draft.add<Value: Key + Ordered + Copy + Owned, Kinds: KindsOf<Value>, Field: Key + Copy + Owned>(
   edit self,
   conditions: [Condition<Field, Value>],
   at: Size,
@@ -20,7 +21,7 @@ internal inline fn Draft.add<Value: Key + Ordered + Copy + Owned, Field: Key + C
   match edit self {
     :unnamed => self = :lone(at)
     :lone(first) => {
-      var merged = constraint.of(conditions[first])
+      var merged = constraint.of<Field, Value, Kinds>(conditions[first])
       merged.narrow(constraint.of(conditions[at]))
       self = :merged(merged)
     }
@@ -29,7 +30,7 @@ internal inline fn Draft.add<Value: Key + Ordered + Copy + Owned, Field: Key + C
 }
 
 // Whether the draft allows just the values that the first few conditions accept for a field.
-internal spec fn Draft.stands_for<Value: Key + Ordered + Copy + Owned, Field: Key + Copy + Owned>(
+internal spec fn Draft.stands_for<Value: Key + Ordered + Copy + Owned, Kinds: KindsOf<Value>, Field: Key + Copy + Owned>(
   self,
   conditions: [Condition<Field, Value>],
   count: Int,
@@ -40,17 +41,18 @@ internal spec fn Draft.stands_for<Value: Key + Ordered + Copy + Owned, Field: Ke
     and match self {
       :unnamed => true
       :lone(at) => at < count and every value: Value {
-        conditions[at].accepts(value) == all_accept(conditions[..count], field, value)
+        conditions[at].accepts_by_kind<Kinds>(value)
+          == all_accept<Field, Value, Kinds>(conditions[..count], field, value)
       }
       :merged(merged) => every value: Value {
-        merged.allows(value) == all_accept(conditions[..count], field, value)
+        merged.allows(value) == all_accept<Field, Value, Kinds>(conditions[..count], field, value)
       }
     }
 }
 
 // A condition changes nothing for the other fields.
-internal proof fn ignores_other_fields<Value: Key + Ordered + Copy + Owned, Field: Key + Copy + Owned>(
-  draft: Draft<Value>,
+internal proof fn ignores_other_fields<Value: Key + Ordered + Copy + Owned, Kinds: KindsOf<Value>, Field: Key + Copy + Owned>(
+  draft: Draft<Value, Kinds>,
   conditions: [Condition<Field, Value>],
   at: Int,
   field: Field,

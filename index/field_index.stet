@@ -1,6 +1,7 @@
 // Indexes the constraints that rules put on one field, to find those that allow a value.
 import ./condition { Condition }
 import ./constraint { Constraint }
+import ./kinds { Kind, KindsOf, kind_count }
 import ./postings { Postings }
 import ./range { Range }
 import ./renumbering { Renumbering }
@@ -9,22 +10,23 @@ import ./window { Window }
 import ./windows { Windows }
 
 // A rule is added once at most, and after all those with lower slots.
-pub type FieldIndex<Value: Key + Ordered + Copy + Owned> {
+pub type FieldIndex<Value: Key + Ordered + Copy + Owned, Kinds: KindsOf<Value>> {
   posting_lists: Map<Value, Postings>,
-  ranges: Windows<Value>?,
+  // Each kind has its own, so a query never meets a range of another kind.
+  ranges: [Box<Windows<Value>>?; kind_count],
 }
   // A value can't hit a rule twice.
   claim every slot: Slot {
     every value: Value { not (@has_range(slot) and @lists(slot, value)) }
   }
 
-internal fn FieldIndex.new() -> FieldIndex<Value> {
+internal fn FieldIndex.new() -> FieldIndex<Value, Kinds> {
   claim result.is_below(0)
 
-  FieldIndex { posting_lists: Map(), ranges: none }
+  FieldIndex { posting_lists: Map(), ranges: [none, none] }
 }
 
-internal fn FieldIndex.add(edit self, slot: Slot, constraint: Constraint<Value>) {
+internal fn FieldIndex.add(edit self, slot: Slot, constraint: Constraint<Value, Kinds>) {
   proved require slot != no_slot and @is_below(slot)
   claim never panics
   claim terminates
@@ -33,15 +35,17 @@ internal fn FieldIndex.add(edit self, slot: Slot, constraint: Constraint<Value>)
 
   if constraint.values is some(values) {
     var listed = values.keys()
-    listed.retain(value => constraint.range.contains(value))
+    listed.retain(value => constraint.is_in_range(value))
     @post_each(slot, listed)
   } else {
-    @add_range(slot, constraint.range)
+    for kind in 0..kind_count {
+      if constraint.allows_kind[kind] { @add_range(slot, kind, constraint.range) }
+    }
   }
 }
 
 // Does what `add` does with the constraint of a lone condition, but builds no Set.
-internal inline fn FieldIndex.add_condition<Value: Key + Ordered + Copy + Owned, Field: Key + Copy + Owned>(
+internal inline fn FieldIndex.add_condition<Value: Key + Ordered + Copy + Owned, Kinds: KindsOf<Value>, Field: Key + Copy + Owned>(
   edit self,
   slot: Slot,
   condition: Condition<Field, Value>,
@@ -50,7 +54,9 @@ internal inline fn FieldIndex.add_condition<Value: Key + Ordered + Copy + Owned,
   claim never panics
   claim terminates
   claim @adds_only(slot, old self)
-  claim every value: Value { @allows(slot, value) == condition.accepts(value) }
+  claim every value: Value {
+    @allows(slot, value) == condition.accepts_by_kind<Kinds>(value)
+  }
 
   match condition {
     :equals(_, value) => @post(slot, value)
@@ -77,13 +83,13 @@ inline fn FieldIndex.post(edit self, slot: Slot, value: Value) {
   @posting_lists.get_or_insert_by(value, () => Postings.of([])).push_unique(slot)
 }
 
-fn FieldIndex.add_range(edit self, slot: Slot, range: Range<Value>) {
+fn FieldIndex.add_range(edit self, slot: Slot, kind: Kind, range: Range<Value>) {
   proved require slot != no_slot and @is_below(slot)
   claim @adds_only(slot, old self)
   claim every value: Value { @allows(slot, value) == range.contains(value) }
 
-  if @ranges is none { @ranges = Windows.new() }
-  edit windows = @ranges else never
+  if @ranges[kind] is none { @ranges[kind] = Box.of(Windows.new()) }
+  edit windows = @ranges[kind] else never
   windows.add(slot, range)
 }
 
@@ -125,7 +131,7 @@ internal inline fn FieldIndex.window(self, value: Value) -> read Window<Value>? 
     }
   }
 
-  if @ranges is some(windows) { windows.around(value) } else { none }
+  if @ranges[Kinds.kind_of(value)] is some(windows) { windows.around(value) } else { none }
 }
 
 // A posting list that this empties is removed too.
@@ -136,7 +142,9 @@ internal fn FieldIndex.renumber(edit self, moves: Renumbering) {
   claim @is_renumbered(old self, moves)
 
   renumber_lists(edit @posting_lists, moves)
-  if edit @ranges is some(windows) { windows.renumber(moves) }
+  for kind in 0..kind_count {
+    if edit @ranges[kind] is some(windows) { windows.renumber(moves) }
+  }
 }
 
 fn renumber_lists<Value: Key + Ordered + Copy + Owned>(
@@ -182,7 +190,8 @@ fn renumber_lists<Value: Key + Ordered + Copy + Owned>(
 
 // Whether a rule has a constraint here that allows a value.
 internal spec fn FieldIndex.allows(self, slot: Slot, value: Value) -> Bool {
-  @lists(slot, value) or (@ranges is some(windows) and windows.allows(slot, value))
+  @lists(slot, value)
+    or (@ranges[Kinds.kind_of(value)] is some(windows) and windows.allows(slot, value))
 }
 
 // Whether nothing here mentions a slot.
@@ -195,22 +204,31 @@ internal spec fn FieldIndex.lists(self, slot: Slot, value: Value) -> Bool {
 }
 
 internal spec fn FieldIndex.has_range(self, slot: Slot) -> Bool {
-  @ranges is some(windows) and windows.has(slot)
+  any each in @ranges { each is some(windows) and windows.has(slot) }
 }
 
 internal spec fn FieldIndex.is_below(self, limit: Int) -> Bool {
-  (every _, postings in @posting_lists { postings.is_below(limit) })
-    and if @ranges is some(windows) { windows.is_below(limit) }
+  (every _, postings in @posting_lists { postings.is_below(limit) }) and @has_ranges_below(limit)
+}
+
+spec fn FieldIndex.has_ranges_below(self, limit: Int) -> Bool {
+  every each in @ranges {
+    if each is some(windows) { windows.is_below(limit) }
+  }
 }
 
 // Whether this differs from an earlier index only on its newest slot.
-internal spec fn FieldIndex.adds_only(self, newest: Slot, earlier: FieldIndex<Value>) -> Bool {
+internal spec fn FieldIndex.adds_only(
+  self,
+  newest: Slot,
+  earlier: FieldIndex<Value, Kinds>,
+) -> Bool {
   @is_below(newest + 1) and every slot: Slot { slot == newest or @has_as(slot, earlier, slot) }
 }
 
 internal spec fn FieldIndex.is_renumbered(
   self,
-  earlier: FieldIndex<Value>,
+  earlier: FieldIndex<Value, Kinds>,
   moves: Renumbering,
 ) -> Bool {
   @is_below(moves.size) and every slot: Slot {
@@ -222,7 +240,7 @@ internal spec fn FieldIndex.is_renumbered(
 internal spec fn FieldIndex.has_as(
   self,
   slot: Slot,
-  other: FieldIndex<Value>,
+  other: FieldIndex<Value, Kinds>,
   other_slot: Slot,
 ) -> Bool {
   (if other.lacks(other_slot) { @lacks(slot) })
@@ -230,8 +248,7 @@ internal spec fn FieldIndex.has_as(
 }
 
 spec fn FieldIndex.can_post(self, slot: Slot) -> Bool {
-  (every _, postings in @posting_lists { postings.can_take(slot) })
-    and if @ranges is some(windows) { windows.is_below(slot) }
+  (every _, postings in @posting_lists { postings.can_take(slot) }) and @has_ranges_below(slot)
 }
 
 spec fn is_posted<Value: Key + Ordered + Copy + Owned>(

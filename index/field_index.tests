@@ -1,4 +1,6 @@
-fn hits_at(index: FieldIndex<Int>, value: Int) -> List<Slot> {
+import ./kinds { OneKind }
+
+fn hits_at(index: FieldIndex<Int, OneKind>, value: Int) -> List<Slot> {
   var hits = List<Slot>()
   if index.posting_list(value) is some(postings) { hits.append(postings.slots()) }
   if index.window(value) is some(window) {
@@ -9,8 +11,8 @@ fn hits_at(index: FieldIndex<Int>, value: Int) -> List<Slot> {
   hits.sorted()
 }
 
-fn sample() -> FieldIndex<Int> {
-  var index = FieldIndex<Int>.new()
+fn sample() -> FieldIndex<Int, OneKind> {
+  var index = FieldIndex<Int, OneKind>.new()
   index.add(0, Constraint { values: Set.of([1, 2]) })
   index.add(1, Constraint { values: Set.of([2]) })
   index.add(2, Constraint { range: Range { low: :inclusive(2) } })

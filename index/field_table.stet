@@ -2,13 +2,14 @@
 import ./condition { Condition, all_accept, names }
 import ./draft { Draft, ignores_other_fields }
 import ./field_index { FieldIndex }
+import ./kinds { KindsOf }
 import ./renumbering { Renumbering }
 import ./slot { Slot, index_is_full, no_slot }
 
-pub type FieldTable<Field: Key + Copy + Owned, Value: Key + Ordered + Copy + Owned> {
+pub type FieldTable<Field: Key + Copy + Owned, Value: Key + Ordered + Copy + Owned, Kinds: KindsOf<Value>> {
   // A field's number is its place in named. It's reused once no rule names the field.
   pub readonly numbers: Map<Field, u32>,
-  pub readonly named: List<Named<Field, Value>>,
+  pub readonly named: List<Named<Field, Value, Kinds>>,
   vacant_numbers: List<u32>,
 }
   claim every field, number in @numbers { number < @named.size and @named[number].field == field }
@@ -20,15 +21,15 @@ pub type FieldTable<Field: Key + Copy + Owned, Value: Key + Ordered + Copy + Own
     if number < @named.size and @field_of(number) is none { @named[number].is_blank() }
   }
 
-pub data Named<Field: Key + Copy + Owned, Value: Key + Ordered + Copy + Owned> {
+pub data Named<Field: Key + Copy + Owned, Value: Key + Ordered + Copy + Owned, Kinds: KindsOf<Value>> {
   field: Field,
   rule_count: Size = 0,
-  index: FieldIndex<Value> = FieldIndex.new(),
+  index: FieldIndex<Value, Kinds> = FieldIndex.new(),
   // What the rule that's being added asks of this field.
-  draft: Draft<Value> = :unnamed,
+  draft: Draft<Value, Kinds> = :unnamed,
 }
 
-internal fn FieldTable.new() -> FieldTable<Field, Value> {
+internal fn FieldTable.new() -> FieldTable<Field, Value, Kinds> {
   claim result.named.size == 0
 
   FieldTable { numbers: Map(), named: [], vacant_numbers: [] }
@@ -144,7 +145,7 @@ fn FieldTable.add_field(edit self, field: Field) -> u32 {
 
   if @vacant_numbers.is_empty() and @named.size >= u32.max_value() { index_is_full(@named.size) }
   number = @vacant_numbers.pop() else {
-    @named.push(Named<Field, Value> { field })
+    @named.push(Named<Field, Value, Kinds> { field })
     u32(@named.size - 1)
   }
 
@@ -272,7 +273,7 @@ internal spec fn FieldTable.stands_for(
     })
     and every number in numbers {
       @field_of(number) is some(field) and names(conditions, field) and every value: Value {
-        @allows(number, slot, value) == all_accept(conditions, field, value)
+        @allows(number, slot, value) == all_accept<Field, Value, Kinds>(conditions, field, value)
       }
     }
 }
@@ -284,7 +285,7 @@ internal spec fn FieldTable.is_ready_for(self, slot: Int) -> Bool {
   }
 }
 
-internal spec fn FieldTable.keeps_fields(self, earlier: FieldTable<Field, Value>) -> Bool {
+internal spec fn FieldTable.keeps_fields(self, earlier: FieldTable<Field, Value, Kinds>) -> Bool {
   every number: u32 {
     earlier.field_of(number) is none or @field_of(number) == earlier.field_of(number)
   }
@@ -295,7 +296,7 @@ internal spec fn FieldTable.has_as(
   self,
   number: u32,
   slot: Slot,
-  other: FieldTable<Field, Value>,
+  other: FieldTable<Field, Value, Kinds>,
   other_slot: Slot,
 ) -> Bool {
   (if other.lacks(number, other_slot) { @lacks(number, slot) }) and every value: Value {
@@ -304,7 +305,10 @@ internal spec fn FieldTable.has_as(
 }
 
 // Whether the fields are as they were, but for some that no rule names.
-internal spec fn FieldTable.only_drops_unused(self, earlier: FieldTable<Field, Value>) -> Bool {
+internal spec fn FieldTable.only_drops_unused(
+  self,
+  earlier: FieldTable<Field, Value, Kinds>,
+) -> Bool {
   @named.size == earlier.named.size and every number: u32 {
     number >= @named.size
       or @named[number].is_blank()
@@ -315,7 +319,7 @@ internal spec fn FieldTable.only_drops_unused(self, earlier: FieldTable<Field, V
 }
 
 // Whether the rules are as they were, though there may be new fields and drafts.
-spec fn FieldTable.only_drafts(self, earlier: FieldTable<Field, Value>) -> Bool {
+spec fn FieldTable.only_drafts(self, earlier: FieldTable<Field, Value, Kinds>) -> Bool {
   @keeps_fields(earlier) and @named.size >= earlier.named.size and every number, named in @named {
     if number < earlier.named.size {
       named.rule_count == earlier.named[number].rule_count
@@ -351,7 +355,7 @@ internal spec fn Named.is_blank(self) -> Bool {
 
 spec fn Named.has_added(
   self,
-  earlier: Named<Field, Value>,
+  earlier: Named<Field, Value, Kinds>,
   slot: Slot,
   conditions: [Condition<Field, Value>],
 ) -> Bool {
@@ -360,11 +364,11 @@ spec fn Named.has_added(
     and @rule_count == earlier.rule_count + 1
     and @index.adds_only(slot, earlier.index)
     and every value: Value {
-      @index.allows(slot, value) == all_accept(conditions, @field, value)
+      @index.allows(slot, value) == all_accept<Field, Value, Kinds>(conditions, @field, value)
     }
 }
 
-spec fn Named.is_renumbered(self, earlier: Named<Field, Value>, moves: Renumbering) -> Bool {
+spec fn Named.is_renumbered(self, earlier: Named<Field, Value, Kinds>, moves: Renumbering) -> Bool {
   @field == earlier.field
     and @draft is :unnamed
     and @rule_count == earlier.rule_count

@@ -6,6 +6,7 @@ import ./counting { counts_one_more, has_no_repeats }
 import ./field_sets { FieldBits, FieldSets, numbers_with_bits, spells }
 import ./field_table { FieldTable }
 import ./hits { Hits, in_bitmaps }
+import ./kinds { KindsOf }
 import ./postings { Postings }
 import ./query { Query }
 import ./renumbering { Renumbering }
@@ -13,8 +14,8 @@ import ./slot { Slot, index_is_full, no_slot, rises }
 
 part proofs/fields
 
-pub type Fields<Field: Key + Copy + Owned, Value: Key + Ordered + Copy + Owned> {
-  table: FieldTable<Field, Value>,
+pub type Fields<Field: Key + Copy + Owned, Value: Key + Ordered + Copy + Owned, Kinds: KindsOf<Value>> {
+  table: FieldTable<Field, Value, Kinds>,
   sets: FieldSets,
   // The rules that have no conditions. Each needs one hit, and every item hits this list.
   unconditional: Postings,
@@ -45,7 +46,7 @@ pub spec data Rule<Field: Key + Copy + Owned, Value: Key + Ordered + Copy + Owne
   is_live: Bool,
 }
 
-internal fn Fields.new() -> Fields<Field, Value> {
+internal fn Fields.new() -> Fields<Field, Value, Kinds> {
   claim result.slot_count() == 0
 
   Fields {
@@ -137,8 +138,9 @@ internal fn Fields.renumber(edit self) -> Renumbering {
 // Returns the slots of the rules that an item satisfies, in no particular order.
 internal fn Fields.matching_slots(self, value_of: fn(Field) -> Value?) -> List<Slot> {
   claim every slot: Slot {
-    result.count_of(slot)
-      == Int(@rule_at(slot) is some(rule) and satisfies(value_of, rule.conditions))
+    result.count_of(slot) == Int(
+      @rule_at(slot) is some(rule) and satisfies<Field, Value, Kinds>(value_of, rule.conditions)
+    )
   }
 
   var query = Query<Value> { hits: Hits.new(), near_misses: [] }, needs_listed_hit = false
@@ -214,8 +216,8 @@ spec fn Rule.is_conditional(self) -> Bool { @is_live and @numbers.size > 0 }
 
 // A live rule's constraints mean what its conditions do. A removed one's may be gone, but no rule
 // is in the index of a field that it never named.
-spec fn is_indexed<Field: Key + Copy + Owned, Value: Key + Ordered + Copy + Owned>(
-  table: FieldTable<Field, Value>,
+spec fn is_indexed<Field: Key + Copy + Owned, Value: Key + Ordered + Copy + Owned, Kinds: KindsOf<Value>>(
+  table: FieldTable<Field, Value, Kinds>,
   rules: [Rule<Field, Value>],
 ) -> Bool {
   (every number: u32 {
@@ -223,7 +225,11 @@ spec fn is_indexed<Field: Key + Copy + Owned, Value: Key + Ordered + Copy + Owne
   }) and every slot: Slot { slot >= rules.size or rules[slot].is_in(table, slot) }
 }
 
-spec fn Rule.is_in(self, table: FieldTable<Field, Value>, slot: Slot) -> Bool {
+spec fn Rule.is_in<Field: Key + Copy + Owned, Value: Key + Ordered + Copy + Owned, Kinds: KindsOf<Value>>(
+  self,
+  table: FieldTable<Field, Value, Kinds>,
+  slot: Slot,
+) -> Bool {
   (every number: u32 { @numbers.count_of(number) <= 1 })
     and (every number: u32 { @numbers.has(number) or table.lacks(number, slot) })
     and if @is_live { table.stands_for(slot, @conditions, @numbers) }

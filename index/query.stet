@@ -2,6 +2,7 @@
 import ./ends { Ends }
 import ./field_index { FieldIndex }
 import ./hits { Hits, in_bitmaps }
+import ./kinds { KindsOf }
 import ./postings { sorted_minus }
 import ./slot { Slot }
 import ./window { Window }
@@ -19,7 +20,11 @@ pub data Query<Value: Key + Ordered + Copy + Owned> {
 pub type NearMisses<Value: Ordered + Copy + Owned> { value: Value, ends: read Ends<Value> }
 
 // Each rule that the value satisfies gets one hit. Any other gets none, or else is ruled out.
-internal inline fn Query.look_up(edit self, index: FieldIndex<Value>, value: Value) {
+internal inline fn Query.look_up<Value: Key + Ordered + Copy + Owned, Kinds: KindsOf<Value>>(
+  edit self,
+  index: FieldIndex<Value, Kinds>,
+  value: Value,
+) {
   from index
   claim every slot: Slot {
     @takes_in(slot, old self, not index.lacks(slot), index.allows(slot, value))

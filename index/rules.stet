@@ -5,6 +5,7 @@
 import ./condition { Condition, satisfies }
 import ./fields { Fields }
 import ./ids { Ids }
+import ./kinds { KindsOf }
 import ./slot { Slot, index_is_full }
 import ./weights { Weights, weight_of }
 
@@ -18,9 +19,9 @@ pub const min_removed_weight = 64
 const live_weight_per_removed = 2
 const removed_weight_per_live = 7
 
-pub type Rules<Id: Key + Ordered + Copy + Owned, Field: Key + Copy + Owned, Value: Key + Ordered + Copy + Owned> {
+pub type Rules<Id: Key + Ordered + Copy + Owned, Field: Key + Copy + Owned, Value: Key + Ordered + Copy + Owned, Kinds: KindsOf<Value>> {
   pub readonly ids: Ids<Id>,
-  pub readonly fields: Fields<Field, Value>,
+  pub readonly fields: Fields<Field, Value, Kinds>,
   weights: Weights,
 }
   claim @ids.slot_count() == @fields.slot_count() and @ids.slot_count() == @weights.slot_count()
@@ -31,7 +32,7 @@ pub type Rules<Id: Key + Ordered + Copy + Owned, Field: Key + Copy + Owned, Valu
     }
   }
 
-pub fn Rules.new() -> Rules<Id, Field, Value> {
+pub fn Rules.new() -> Rules<Id, Field, Value, Kinds> {
   claim result.size() == 0 and every id: Id { result.conditions_of(id) is none }
 
   Rules { ids: Ids.new(), fields: Fields.new(), weights: Weights.new() }
@@ -93,7 +94,9 @@ inline fn Rules.renumber_at(edit self, limit: i128) {
 
 pub inline fn Rules.matches(self, value_of: fn(Field) -> Value?) -> List<Id> {
   claim every id: Id {
-    result.has(id) == (@conditions_of(id) is some(conditions) and satisfies(value_of, conditions))
+    result.has(id)
+      == (@conditions_of(id) is some(conditions)
+        and satisfies<Field, Value, Kinds>(value_of, conditions))
   }
 
   claim result.strictly_sorted((a, b) => a < b)

@@ -72,6 +72,8 @@ pub fn Scalar.of_float(number: F64) -> Scalar? {
   if number.is_nan() { none } else { Scalar.near(number, 0) }
 }
 
+internal inline fn Scalar.is_text(self) -> Bool { @high >= first_text_key }
+
 fn Scalar.near(number: F64, error: RoundingError) -> Scalar {
   // This sorts as the float does, and is the same for both zeros.
   magnitude = number.bits() & ~sign_bit

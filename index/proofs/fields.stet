@@ -1,9 +1,9 @@
 // Why each change keeps the fields in step with the rules, and why counting hits finds the matches.
 part of fields
 
-proof fn indexes_new_rule<Field: Key + Copy + Owned, Value: Key + Ordered + Copy + Owned>(
-  before: FieldTable<Field, Value>,
-  after: FieldTable<Field, Value>,
+proof fn indexes_new_rule<Field: Key + Copy + Owned, Value: Key + Ordered + Copy + Owned, Kinds: KindsOf<Value>>(
+  before: FieldTable<Field, Value, Kinds>,
+  after: FieldTable<Field, Value, Kinds>,
   rules: [Rule<Field, Value>],
   rule: Rule<Field, Value>,
 ) {
@@ -22,9 +22,9 @@ proof fn indexes_new_rule<Field: Key + Copy + Owned, Value: Key + Ordered + Copy
   claim is_indexed(after, rules + [rule])
 }
 
-proof fn indexes_without_rule<Field: Key + Copy + Owned, Value: Key + Ordered + Copy + Owned>(
-  before: FieldTable<Field, Value>,
-  after: FieldTable<Field, Value>,
+proof fn indexes_without_rule<Field: Key + Copy + Owned, Value: Key + Ordered + Copy + Owned, Kinds: KindsOf<Value>>(
+  before: FieldTable<Field, Value, Kinds>,
+  after: FieldTable<Field, Value, Kinds>,
   rules: [Rule<Field, Value>],
   slot: Slot,
 ) {
@@ -48,9 +48,9 @@ proof fn indexes_without_rule<Field: Key + Copy + Owned, Value: Key + Ordered + 
   }
 }
 
-proof fn indexes_moved_rules<Field: Key + Copy + Owned, Value: Key + Ordered + Copy + Owned>(
-  before: FieldTable<Field, Value>,
-  after: FieldTable<Field, Value>,
+proof fn indexes_moved_rules<Field: Key + Copy + Owned, Value: Key + Ordered + Copy + Owned, Kinds: KindsOf<Value>>(
+  before: FieldTable<Field, Value, Kinds>,
+  after: FieldTable<Field, Value, Kinds>,
   rules: [Rule<Field, Value>],
   moves: Renumbering,
 ) {
@@ -79,9 +79,9 @@ proof fn indexes_moved_rules<Field: Key + Copy + Owned, Value: Key + Ordered + C
   }
 }
 
-proof fn carries_over<Field: Key + Copy + Owned, Value: Key + Ordered + Copy + Owned>(
-  before: FieldTable<Field, Value>,
-  after: FieldTable<Field, Value>,
+proof fn carries_over<Field: Key + Copy + Owned, Value: Key + Ordered + Copy + Owned, Kinds: KindsOf<Value>>(
+  before: FieldTable<Field, Value, Kinds>,
+  after: FieldTable<Field, Value, Kinds>,
   rule: Rule<Field, Value>,
   from: Slot,
   to: Slot,
@@ -193,8 +193,8 @@ spec fn Fields.is_met(self, slot: Slot, number: u32, value_of: fn(Field) -> Valu
     and @table.allows(number, slot, value)
 }
 
-proof fn tracks_next_field<Field: Key + Copy + Owned, Value: Key + Ordered + Copy + Owned>(
-  fields: Fields<Field, Value>,
+proof fn tracks_next_field<Field: Key + Copy + Owned, Value: Key + Ordered + Copy + Owned, Kinds: KindsOf<Value>>(
+  fields: Fields<Field, Value, Kinds>,
   slot: Slot,
   before: Query<Value>,
   after: Query<Value>,
@@ -250,11 +250,12 @@ spec fn Fields.is_settled(
   total <= @counter.needs(slot)
     and (if needs_listed_hit { in_bitmaps(query.hits.bitmaps, slot) < @counter.needs(slot) })
     and (total == @counter.needs(slot) and not query.rules_out(slot))
-      == (@rule_at(slot) is some(rule) and satisfies(value_of, rule.conditions))
+      == (@rule_at(slot) is some(rule)
+        and satisfies<Field, Value, Kinds>(value_of, rule.conditions))
 }
 
-proof fn settles<Field: Key + Copy + Owned, Value: Key + Ordered + Copy + Owned>(
-  fields: Fields<Field, Value>,
+proof fn settles<Field: Key + Copy + Owned, Value: Key + Ordered + Copy + Owned, Kinds: KindsOf<Value>>(
+  fields: Fields<Field, Value, Kinds>,
   slot: Slot,
   query: Query<Value>,
   needs_listed_hit: Bool,
@@ -270,7 +271,7 @@ proof fn settles<Field: Key + Copy + Owned, Value: Key + Ordered + Copy + Owned>
   if fields.rule_at(slot) is some(rule) {
     prove fields.table.stands_for(slot, rule.conditions, rule.numbers)
     prove every number in rule.numbers { fields.table.is_among_first(count, number) }
-    prove satisfies(value_of, rule.conditions)
+    prove satisfies<Field, Value, Kinds>(value_of, rule.conditions)
       == every number in rule.numbers { fields.is_met(slot, number, value_of) }
   }
 }
