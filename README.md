@@ -4,11 +4,11 @@ A Stet package for reverse search: it stores many rules, and finds those that an
 Add it to your project with `stet add PATH/TO/THIS/FOLDER local/ruleindex`.
 
 ```stet
-import local/ruleindex { RuleIndex, Scalar }
+import local/ruleindex { Scalar, ScalarIndex }
 
 fn main() {
-  // The types are those of your rule ids, your field keys and your values.
-  var alerts = RuleIndex<Text, Text, Scalar>.new()
+  // The types are those of your rule ids and your field keys.
+  var alerts = ScalarIndex<Text, Text>.new()
   alerts.add("archive", [])
   alerts.add("slow", [:greater_than("seconds", Scalar.of_int(2))])
   alerts.add("shop is down", [

@@ -1,10 +1,10 @@
 // A property site, which finds the saved searches that each new listing satisfies.
-import ruleindex { RuleIndex, Scalar }
+import ruleindex { Scalar, ScalarIndex }
 
 data Listing { town: Text, price: Int, bedrooms: Int, garden_area: F64? = none }
 
 type Field = town | price | bedrooms | garden_area
-type Searches = RuleIndex<Text, Field, Scalar>
+type Searches = ScalarIndex<Text, Field>
 
 fn Listing.value_of(self, field: Field) -> Scalar? {
   match field {

@@ -4,7 +4,7 @@
 // Each index is built, queried while its rules turn over, and then emptied in random order. Give
 // "searches" or "alerts" to run just one, and "random-ids" for ids that don't count upward.
 import random
-import ruleindex { Condition, RuleIndex, Scalar }
+import ruleindex { Condition, Scalar, ScalarIndex }
 
 const queries_per_turnover = 10
 const checked_queries = 20
@@ -15,7 +15,7 @@ const batch_size = 100
 
 type Rule = List<Condition<Text, Scalar>>
 type Item = Map<Text, Scalar>
-type Index = RuleIndex<Text, Text, Scalar>
+type Index = ScalarIndex<Text, Text>
 
 table Load | rule_count: Int | query_count: Int | prefix: Str {
   searches | 500_000         | 5_000            | "search"
@@ -123,15 +123,25 @@ fn Load.item(self, edit rng: random.Rng) -> Item {
   if self is :searches { listing(edit rng) } else { event(edit rng) }
 }
 
+fn is_text(value: Scalar) -> Bool { value >= text("") }
+
+// The item's value for a field, if it's of the same kind as a range's end.
+fn value_like(item: Item, field: Text, end: Scalar) -> Scalar? {
+  value = try item.get(field)
+  if is_text(value) == is_text(end) { value } else { none }
+}
+
 fn holds(condition: Condition<Text, Scalar>, item: Item) -> Bool {
   match condition {
     :equals(field, wanted) => item.get(field) is some(value) and value == wanted
     :one_of(field, choices) => item.get(field) is some(value) and choices.has(value)
-    :at_least(field, low) => item.get(field) is some(value) and value >= low
-    :at_most(field, high) => item.get(field) is some(value) and value <= high
-    :greater_than(field, low) => item.get(field) is some(value) and value > low
-    :less_than(field, high) => item.get(field) is some(value) and value < high
-    :between(field, low, high) => item.get(field) is some(value) and low <= value <= high
+    :at_least(field, low) => value_like(item, field, low) is some(value) and value >= low
+    :at_most(field, high) => value_like(item, field, high) is some(value) and value <= high
+    :greater_than(field, low) => value_like(item, field, low) is some(value) and value > low
+    :less_than(field, high) => value_like(item, field, high) is some(value) and value < high
+    :between(field, low, high) => is_text(low) == is_text(high)
+      and value_like(item, field, low) is some(value)
+      and low <= value <= high
   }
 }
 
