@@ -16,7 +16,7 @@ pub data Constraint<Value: Key + Ordered + Copy + Owned, Kinds: KindsOf<Value>> 
   allows_kind: [Bool; kind_count] = [true; kind_count],
 }
 
-pub fn of<Field: Key + Copy + Owned, Value: Key + Ordered + Copy + Owned, Kinds: KindsOf<Value>>(
+pub inline fn of<Field: Key + Copy + Owned, Value: Key + Ordered + Copy + Owned, Kinds: KindsOf<Value>>(
   condition: Condition<Field, Value>,
 ) -> Constraint<Value, Kinds> {
   claim every value: Value {
