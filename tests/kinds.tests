@@ -1,4 +1,5 @@
 // In a ScalarIndex, a range only holds for values of its own kind.
+import random
 import ruleindex { Condition, RuleIndex, Scalar, ScalarIndex }
 
 type Index = ScalarIndex<Text, Text>
@@ -89,4 +90,120 @@ test "a plain RuleIndex of Scalars keeps their plain order" {
   index.add("span", [:between("x", int(1), text("m"))])
   expect index.matches(_ => text("POA")) == ["big", "early", "span"]
   expect index.matches(_ => int(3)) == ["early", "span"]
+}
+
+// The model knows a value's kind by its case, and never compares Scalars.
+type Value = whole(i16) | halves(i16) | infinity(Bool) | word(Text)
+
+fn Value.number(self) -> F64? {
+  match self {
+    :whole(n) => F64(n)
+    :halves(n) => F64(n) / 2.0
+    :infinity(is_positive) => if is_positive { F64.infinity() } else { -F64.infinity() }
+    :word(_) => none
+  }
+}
+
+fn Value.scalar(self) -> Scalar {
+  match self {
+    :whole(n) => int(n)
+    :word(word) => text(word)
+    :halves(_) | :infinity(_) => float(@number() else never)
+  }
+}
+
+fn is_at_most(a: Value, b: Value) -> Bool {
+  if a is :word(x) and b is :word(y) { return x <= y }
+  a.number() is some(x) and b.number() is some(y) and x <= y
+}
+
+fn is_less(a: Value, b: Value) -> Bool { is_at_most(a, b) and not is_at_most(b, a) }
+
+fn is_equal(a: Value, b: Value) -> Bool { is_at_most(a, b) and is_at_most(b, a) }
+
+type Field = x | y
+type Operator = equals | one_of | at_least | at_most | greater_than | less_than | between
+type Check { field: Field, operator: Operator, first: Value, second: Value }
+
+fn Check.holds(self, item: Map<Field, Value>) -> Bool {
+  value = item.get(@field) else return false
+  match @operator {
+    :equals => is_equal(value, @first)
+    :one_of => is_equal(value, @first) or is_equal(value, @second)
+    :at_least => is_at_most(@first, value)
+    :at_most => is_at_most(value, @first)
+    :greater_than => is_less(@first, value)
+    :less_than => is_less(value, @first)
+    :between => is_at_most(@first, value) and is_at_most(value, @second)
+  }
+}
+
+fn Check.condition(self) -> Condition<Field, Scalar> {
+  (first, second) = (@first.scalar(), @second.scalar())
+  match @operator {
+    :equals => :equals(@field, first)
+    :one_of => :one_of(@field, [first, second])
+    :at_least => :at_least(@field, first)
+    :at_most => :at_most(@field, first)
+    :greater_than => :greater_than(@field, first)
+    :less_than => :less_than(@field, first)
+    :between => :between(@field, first, second)
+  }
+}
+
+// Some are at the edges of their kinds, and some texts are too long for a Scalar's key.
+fn Value.random(edit rng: random.Rng, text_percent: Int) -> Value {
+  is_edge = rng.below(20) == 0
+  n = i16(rng.below(200) - 100)
+  if rng.below(100) < text_percent {
+    return :word(
+      if is_edge { "\u{0}".repeat(rng.below(2)) } else { "{n}".repeat(1 + rng.below(8)) }
+    )
+  }
+
+  if is_edge { :infinity(n >= 0) } else if rng.below(2) == 0 { :whole(n) } else { :halves(n) }
+}
+
+fn Check.random(edit rng: random.Rng, text_percent: Int) -> Check {
+  Check {
+    field: Field.all[rng.below(2)],
+    operator: Operator.all[rng.below(7)],
+    first: Value.random(edit rng, text_percent),
+    second: Value.random(edit rng, text_percent),
+  }
+}
+
+fn expect_same_as_scan(seed: Int, id_count: Int, text_percent: Int) {
+  var rng = random.new(seed), index = ScalarIndex<Int, Field>.new(), model = Map<Int, List<Check>>()
+  for _ in 0..4 * id_count {
+    id = rng.below(id_count)
+    if model.swap_remove(id) is not none {
+      expect index.remove(id)
+    } else {
+      size = rng.below(4)
+      model[id] = List.filled_by(size, _ => Check.random(edit rng, text_percent))
+      index.add(id, model[id].map(check => check.condition()))
+    }
+
+    if rng.below(id_count) >= 20 { continue }
+
+    var item = Map<Field, Value>()
+    for field in Field.all {
+      if rng.below(8) > 0 { item[field] = Value.random(edit rng, 50) }
+    }
+
+    expected = model.keys().filter(each => model[each].all(check => check.holds(item)))
+    expect index.matches(field => item.get(field)?.scalar()) == expected.sorted()
+    expect index.size() == model.size
+  }
+}
+
+test "a few rules of both kinds give the answers of testing each" (seed: u32) {
+  expect_same_as_scan(seed, 20, 50)
+}
+
+// This many rules make bitmaps, split each kind's windows and get renumbered.
+test "the answers stay right as thousands of rules of both kinds come and go" {
+  set_time_limit(120s)
+  expect_same_as_scan(each(0..3), 3000, each(0, 5, 50, 95, 100))
 }
