@@ -83,7 +83,7 @@ inline fn FieldIndex.post(edit self, slot: Slot, value: Value) {
   @posting_lists.get_or_insert_by(value, () => Postings.of([])).push_unique(slot)
 }
 
-inline fn FieldIndex.add_range(edit self, slot: Slot, kind: Kind, range: Range<Value>) {
+fn FieldIndex.add_range(edit self, slot: Slot, kind: Kind, range: Range<Value>) {
   proved require slot != no_slot and @is_below(slot)
   claim @adds_only(slot, old self)
   claim every value: Value { @allows(slot, value) == range.contains(value) }
