@@ -1,7 +1,7 @@
 // Checks a large index against testing every rule in turn, and prints how long each takes. Its
 // argument is the number of rules.
 import random
-import ruleindex { Condition, RuleIndex }
+import ruleindex { Condition, RuleIndex, Scalar, ScalarIndex }
 
 const default_rule_count = 100_000
 const item_count = 50
@@ -92,13 +92,13 @@ fn check_many_fields(rule_count: Int) {
 }
 
 // The least time that a query took, over enough tries that a busy machine won't show in it.
-fn best_time(index: RuleIndex<Int, Int, Int>, match_count: Int) -> Duration {
+fn best_time(match_count: Int, query: fn() -> List<Int>) -> Duration {
   times = List.filled_by(
     50,
     _ => mean_time(
       1,
       _ => for _ in 0..100 {
-        if index.matches(_ => 1).size != match_count { panic("a rule was missed") }
+        if query().size != match_count { panic("a query found too many rules or too few") }
       },
     ),
   )
@@ -118,7 +118,7 @@ fn check_missed_rules(hit: Hit, missing: fn(Int) -> Condition<Int, Int>) {
     for id in 0..16 { index.add(-1 - id, wanted) }
     for id in 0..missed_count { index.add(id, [missing(id + 2)]) }
     for n in 0..hit.listed_count { index.add(missed_count + n, [:equals(hit.listed_field, 1)]) }
-    best_time(index, 16 + hit.listed_count)
+    best_time(16 + hit.listed_count, () => index.matches(_ => 1))
   })
 
   // The two are about the same. A pass over one bit for each rule, or over the list for each
@@ -126,6 +126,35 @@ fn check_missed_rules(hit: Hit, missing: fn(Int) -> Condition<Int, Int>) {
   if times[1] > times[0] * 5 {
     Log.line("{hit} took {times}")
     panic("a query paid for missed rules")
+  }
+}
+
+// Rules that a value only misses by being of the other kind.
+type OtherKind = at_least | greater_than | at_most | less_than | between | pair
+
+fn OtherKind.rule(self, n: Int) -> List<Condition<Text, Scalar>> {
+  (number, text) = (Scalar.of_int(n), Scalar.of_text("{n}"))
+  match self {
+    :at_least => [:at_least("status", number)]
+    :greater_than => [:greater_than("status", number)]
+    :at_most => [:at_most("status", text)]
+    :less_than => [:less_than("status", text)]
+    :between => [:between("status", number, text)]
+    :pair => [:at_least("status", number), :at_most("status", text)]
+  }
+}
+
+fn check_other_kind(shape: OtherKind) {
+  status = if shape is :at_most | :less_than { Scalar.of_int(503) } else { Scalar.of_text("-") }
+  times = [1000, 1_000_000].map(missed_count => {
+    var index = ScalarIndex<Int, Text>.new()
+    for n in 1..=missed_count { index.add(n, shape.rule(n)) }
+    best_time(0, () => index.matches(_ => status))
+  })
+
+  if times[1] > times[0] * 5 {
+    Log.line("{shape} took {times}")
+    panic("a query paid for ranges of the other kind")
   }
 }
 
@@ -185,4 +214,5 @@ fn main() {
   }
 
   check_missed_rules(Hit { bitmap_count: 8, listed_field: 8 }, n => :between(0, n, n + 5))
+  for shape in OtherKind.all { check_other_kind(shape) }
 }
