@@ -4,9 +4,9 @@
 // Generic code is only proved for the types and functions that it's given. So an item here is any
 // Map, which can stand for any function that reads fields.
 import ./index/slot { index_is_full }
-import ./ruleindex { Condition, RuleIndex, Scalar }
+import ./ruleindex { Condition, RuleIndex, Scalar, ScalarIndex }
 
-pub type Index = RuleIndex<Text, Text, Scalar>
+pub type Index = ScalarIndex<Text, Text>
 pub type Conditions = List<Condition<Text, Scalar>>
 pub type Item = Map<Text, Scalar>
 
@@ -37,8 +37,19 @@ pub fn remove_ends_well(edit index: Index, id: Text) {
   index.remove(id)
 }
 
-// What the README says a rule means. It calls nothing in the package, so it can't share a mistake.
+// What the README says a rule means. It shares no code with the index, and so no mistake.
 pub spec fn passes(item: Item, conditions: [Condition<Text, Scalar>]) -> Bool {
+  passes_in_plain_order(item, conditions) and every condition in conditions {
+    match condition {
+      :equals(_, _) | :one_of(_, _) => true
+      :at_least(field, low) | :greater_than(field, low) => has_kind_of(item, field, low)
+      :at_most(field, high) | :less_than(field, high) => has_kind_of(item, field, high)
+      :between(field, low, high) => has_kind_of(item, field, low) and has_kind_of(item, field, high)
+    }
+  }
+}
+
+pub spec fn passes_in_plain_order(item: Item, conditions: [Condition<Text, Scalar>]) -> Bool {
   every condition in conditions {
     match condition {
       :equals(field, wanted) => item.get(field) == wanted
@@ -50,6 +61,64 @@ pub spec fn passes(item: Item, conditions: [Condition<Text, Scalar>]) -> Bool {
       :between(field, low, high) => item.get(field) is some(value) and low <= value <= high
     }
   }
+}
+
+spec fn has_kind_of(item: Item, field: Text, end: Scalar) -> Bool {
+  item.get(field) is some(value) and is_text(value) == is_text(end)
+}
+
+const least_text = Scalar.of_text("")
+
+spec fn is_text(value: Scalar) -> Bool { value >= least_text }
+
+// A Scalar's kind is that of what it was made from, whatever a text spells.
+pub fn scalars_keep_their_kind(whole: Int, float: F64, text: Str) -> (Scalar, Scalar?, Scalar) {
+  claim not is_text(result.0) and is_text(result.2)
+  claim if result.1 is some(number) { not is_text(number) }
+
+  (Scalar.of_int(whole), Scalar.of_float(float), Scalar.of_text(text))
+}
+
+// Nobody is woken by a text where a number belongs, or by a number where a text does.
+pub fn range_never_matches_other_kind(
+  index: Index,
+  id: Text,
+  field: Text,
+  end: Scalar,
+  item: Item,
+) -> Bool {
+  claim if index.conditions_of(id) is some(conditions)
+      and (any each in conditions { ends_at(each, field, end) })
+      and item.get(field) is some(value)
+      and is_text(value) != is_text(end) {
+    result
+  }
+
+  not answer(index, item).has(id)
+}
+
+spec fn ends_at(condition: Condition<Text, Scalar>, field: Text, end: Scalar) -> Bool {
+  condition.field() == field and match condition {
+    :equals(_, _) | :one_of(_, _) => false
+    :at_least(_, x) | :at_most(_, x) | :greater_than(_, x) | :less_than(_, x) => end == x
+    :between(_, low, high) => end == low or end == high
+  }
+}
+
+pub fn plain_index_ignores_kinds(index: RuleIndex<Text, Text, Scalar>, item: Item) -> List<Text> {
+  claim every id: Text {
+    result.has(id)
+      == (index.conditions_of(id) is some(conditions) and passes_in_plain_order(item, conditions))
+  }
+
+  index.matches(field => item.get(field))
+}
+
+pub fn new_index_matches_nothing(id: Text, item: Item) -> Bool {
+  claim result
+
+  index = Index.new()
+  index.size() == 0 and not index.has(id) and not answer(index, item).has(id)
 }
 
 pub fn missing_field_fails(index: Index, id: Text, field: Text, item: Item) -> Bool {

@@ -39,6 +39,12 @@ internal inline fn FieldIndex.add(edit self, slot: Slot, constraint: Constraint<
     @post_each(slot, listed)
   } else {
     for kind in 0..kind_count {
+      invariant @adds_only(slot, old self)
+      invariant every rest: Kind { rest < kind or @can_add_range(slot, rest) }
+      invariant every value: Value {
+        @allows(slot, value) == (Kinds.kind_of(value) < kind and constraint.is_in_range(value))
+      }
+
       if constraint.allows_kind[kind] { @add_range(slot, kind, constraint.range) }
     }
   }
@@ -84,9 +90,20 @@ inline fn FieldIndex.post(edit self, slot: Slot, value: Value) {
 }
 
 fn FieldIndex.add_range(edit self, slot: Slot, kind: Kind, range: Range<Value>) {
-  proved require slot != no_slot and @is_below(slot)
+  proved require slot != no_slot and @is_below(slot + 1) and @can_add_range(slot, kind)
   claim @adds_only(slot, old self)
-  claim every value: Value { @allows(slot, value) == range.contains(value) }
+  claim every other: Kind {
+    if other != kind and (old self).can_add_range(slot, other) { @can_add_range(slot, other) }
+  }
+
+  claim every value: Value {
+    @allows(slot, value)
+      == if Kinds.kind_of(value) == kind {
+        range.contains(value)
+      } else {
+        (old self).allows(slot, value)
+      }
+  }
 
   if @ranges[kind] is none { @ranges[kind] = Box.of(Windows.new()) }
   edit windows = @ranges[kind] else never
@@ -249,6 +266,11 @@ internal spec fn FieldIndex.has_as(
 
 spec fn FieldIndex.can_post(self, slot: Slot) -> Bool {
   (every _, postings in @posting_lists { postings.can_take(slot) }) and @has_ranges_below(slot)
+}
+
+spec fn FieldIndex.can_add_range(self, slot: Slot, kind: Kind) -> Bool {
+  (every _, postings in @posting_lists { postings.is_below(slot) })
+    and if @ranges[kind] is some(windows) { windows.is_below(slot) }
 }
 
 spec fn is_posted<Value: Key + Ordered + Copy + Owned>(
