@@ -12,8 +12,10 @@ import ./windows { Windows }
 // A rule is added once at most, and after all those with lower slots.
 pub type FieldIndex<Value: Key + Ordered + Copy + Owned, Kinds: KindsOf<Value>> {
   posting_lists: Map<Value, Postings>,
-  // Each kind has its own, so a query never meets a range of another kind.
-  ranges: [Box<Windows<Value>>?; kind_count],
+  // Each kind has its own ranges, so a query never meets those of the other. Few fields have any of
+  // the second kind, so those are boxed to keep a field small.
+  first_ranges: Windows<Value>?,
+  second_ranges: Box<Windows<Value>>?,
 }
   // A value can't hit a rule twice.
   claim every slot: Slot {
@@ -23,7 +25,7 @@ pub type FieldIndex<Value: Key + Ordered + Copy + Owned, Kinds: KindsOf<Value>> 
 internal fn FieldIndex.new() -> FieldIndex<Value, Kinds> {
   claim result.is_below(0)
 
-  FieldIndex { posting_lists: Map(), ranges: [none, none] }
+  FieldIndex { posting_lists: Map(), first_ranges: none, second_ranges: none }
 }
 
 internal inline fn FieldIndex.add(edit self, slot: Slot, constraint: Constraint<Value, Kinds>) {
@@ -105,9 +107,16 @@ fn FieldIndex.add_range(edit self, slot: Slot, kind: Kind, range: Range<Value>) 
       }
   }
 
-  if @ranges[kind] is none { @ranges[kind] = Box.of(Windows.new()) }
-  edit windows = @ranges[kind] else never
+  if @ranges_of(kind) is none {
+    if kind == 0 { @first_ranges = Windows.new() } else { @second_ranges = Box.of(Windows.new()) }
+  }
+
+  edit windows = @ranges_of(kind) else never
   windows.add(slot, range)
+}
+
+inline fn FieldIndex.ranges_of(self, kind: Kind) -> edit Windows<Value>? {
+  if kind == 0 { try @first_ranges } else { try @second_ranges }
 }
 
 // The rules that list a value.
@@ -148,7 +157,7 @@ internal inline fn FieldIndex.window(self, value: Value) -> read Window<Value>? 
     }
   }
 
-  if @ranges[Kinds.kind_of(value)] is some(windows) { windows.around(value) } else { none }
+  if @ranges_of(Kinds.kind_of(value)) is some(windows) { windows.around(value) } else { none }
 }
 
 // A posting list that this empties is removed too.
@@ -159,9 +168,8 @@ internal fn FieldIndex.renumber(edit self, moves: Renumbering) {
   claim @is_renumbered(old self, moves)
 
   renumber_lists(edit @posting_lists, moves)
-  for kind in 0..kind_count {
-    if edit @ranges[kind] is some(windows) { windows.renumber(moves) }
-  }
+  if edit @first_ranges is some(windows) { windows.renumber(moves) }
+  if edit @second_ranges is some(windows) { windows.renumber(moves) }
 }
 
 fn renumber_lists<Value: Key + Ordered + Copy + Owned>(
@@ -208,7 +216,7 @@ fn renumber_lists<Value: Key + Ordered + Copy + Owned>(
 // Whether a rule has a constraint here that allows a value.
 internal spec fn FieldIndex.allows(self, slot: Slot, value: Value) -> Bool {
   @lists(slot, value)
-    or (@ranges[Kinds.kind_of(value)] is some(windows) and windows.allows(slot, value))
+    or (@ranges_of(Kinds.kind_of(value)) is some(windows) and windows.allows(slot, value))
 }
 
 // Whether nothing here mentions a slot.
@@ -221,7 +229,8 @@ internal spec fn FieldIndex.lists(self, slot: Slot, value: Value) -> Bool {
 }
 
 internal spec fn FieldIndex.has_range(self, slot: Slot) -> Bool {
-  any each in @ranges { each is some(windows) and windows.has(slot) }
+  (@first_ranges is some(first) and first.has(slot))
+    or (@second_ranges is some(second) and second.has(slot))
 }
 
 internal spec fn FieldIndex.is_below(self, limit: Int) -> Bool {
@@ -229,9 +238,8 @@ internal spec fn FieldIndex.is_below(self, limit: Int) -> Bool {
 }
 
 spec fn FieldIndex.has_ranges_below(self, limit: Int) -> Bool {
-  every each in @ranges {
-    if each is some(windows) { windows.is_below(limit) }
-  }
+  (if @first_ranges is some(first) { first.is_below(limit) })
+    and if @second_ranges is some(second) { second.is_below(limit) }
 }
 
 // Whether this differs from an earlier index only on its newest slot.
@@ -270,7 +278,7 @@ spec fn FieldIndex.can_post(self, slot: Slot) -> Bool {
 
 spec fn FieldIndex.can_add_range(self, slot: Slot, kind: Kind) -> Bool {
   (every _, postings in @posting_lists { postings.is_below(slot) })
-    and if @ranges[kind] is some(windows) { windows.is_below(slot) }
+    and if @ranges_of(kind) is some(windows) { windows.is_below(slot) }
 }
 
 spec fn is_posted<Value: Key + Ordered + Copy + Owned>(
