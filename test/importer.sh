@@ -13,7 +13,7 @@ head -n 1 package.stet > "$work/app/package.stet"
 cd "$work/app"
 
 cat > src/main.stet <<'STET'
-import local/ruleindex { RuleIndex }
+import local/ruleindex { RuleIndex, Scalar, ScalarIndex }
 
 data Ticket { queue: Text, number: u16 }
 
@@ -35,6 +35,11 @@ fn main() {
   index.remove(Ticket { queue: "web", number: 9 })
   found = index.matches(version_of).map(ticket => "{ticket.queue}-{ticket.number}")
   Console.print(found.join(" "))
+
+  var alerts = ScalarIndex<u16, Field>.new()
+  alerts.add(1, [:at_least(:version, Scalar.of_int(2))])
+  alerts.add(2, [:at_least(:version, Scalar.of_text("2"))])
+  Console.print("{alerts.matches(_ => Scalar.of_text("3"))}")
 }
 STET
 
@@ -45,4 +50,5 @@ if grep '^Proved' release.log; then
   exit 1
 fi
 
-test "$(out/main)" = "app-8 web-7"
+test "$(out/main)" = "app-8 web-7
+[2]"
