@@ -14,7 +14,7 @@ There are none.
 8. In a `ScalarIndex`, a range of numbers never matches a text, and a range of texts never matches a number.
 
 ## Other rules
-- A rule that nothing can satisfy is accepted, counted and removable, and never matches. In a `ScalarIndex`, that includes one with a `between` that has an end of each kind, or with ranges of both kinds on one field.
+- A rule that nothing can satisfy is accepted, counted and removable, and never matches.
 - A field has one value or none, so two conditions on one field are about the same value. For a list of tags, give each tag a field of its own.
 - A field that no rule names any more keeps its room, which the next new field takes over. It isn't given back.
 - A removed rule keeps its room, its id included, until the index is compacted, and until then queries still pay for its hits. An add compacts it if the removed rules weigh half as much as the rest, and a removal if they weigh seven times as much, but neither does before they weigh 64.

@@ -45,14 +45,19 @@ demo/main.stet is a property site whose items are records. Try it with `stet bui
 | `:at_most(field, x)`, `:less_than(field, x)` | ≤ x, < x |
 | `:between(field, x, y)` | ≥ x and ≤ y |
 
-All of a rule's conditions must hold, and several may be on one field, so a half-open range is an `:at_least` and a `:less_than`. A missing field fails its conditions, and an empty rule matches everything.
+All of a rule's conditions must hold, and several may be on one field, so a half-open range is an `:at_least` and a `:less_than`. A field has one value or none. A missing field fails its conditions, and an empty rule matches everything.
 
 ## Types
 A field key can be anything that can key a Map. Ids and values have to be ordered too, as Int, Text, a Decimal, a tuple or an `Ordered` record is.
 
-One index has one type of value. For floats, or to mix numbers and text, use `Scalar`, with `of_int`, `of_float` and `of_text`.
+One index has one type of value, and `RuleIndex<Id, Field, Value>.new()` makes one for any such type. For floats, or to mix numbers and text, use `ScalarIndex<Id, Field>.new()`, which has the same calls. Its values are `Scalar`s, made with `of_int`, `of_float` and `of_text`.
 - Ints and floats compare exactly, so 3 equals 3.0. `of_float` returns `none` for NaN.
-- Text compares by its bytes, and is greater than every number. So `:at_least` 100 matches the text "POA", and `:less_than` "m" matches every number. If a field may hold either, give its ranges both ends.
+- Text compares by its bytes, and sorts after every number.
+- A Scalar is of one of two kinds, number or text. The infinities are numbers, the empty text is text, and a text is never read as a number.
+- A range only holds for a value of the same kind as each of its ends. So `:at_least` 100 matches neither "POA" nor "200", and `:less_than` "m" matches no number.
+- A `:between` with an end of each kind never matches, and nor does a rule with ranges of both kinds on one field. A `:one_of` may mix kinds.
+
+**`RuleIndex<Id, Field, Scalar>` still builds, and keeps the plain order.** There `:at_least` 100 does match "POA". To keep ranges to their kind, change that type to `ScalarIndex<Id, Field>`.
 
 ## How it works, and what it costs
 A rule's conditions on each field are merged into one set of values or one range. Each field has a posting list for every listed value. For its ranges, the order is cut into windows, each with a posting list of the ranges that reach into it and a record of those that end inside it. A query counts the hits for each rule, and returns the rules that were hit on all of their fields.
@@ -78,9 +83,14 @@ A query pays for its hits, for copying the ids that it returns, and for a call o
 
 Even with a handful of rules a query takes 0.1 to 0.3 µs, so there it's quicker to test each one.
 
+Memory follows the number of conditions and listed values, with two limits:
+- **A text's length doesn't count towards compaction,** so removed rules can hold on to long texts. Among 100,000 short rules, adding and removing one more on the same field 5,000 times, with a different text of 100,000 bytes each time, took peak memory from 22 to 501 MB. Cap the length of texts that come from strangers.
+- **A field's room is reused, and isn't given back.** A field that no rule names any more leaves about 300 bytes and its key, which the next new field takes over. So an index that once had a million fields keeps about 300 MB.
+
 ## What's proved, and what's tested
-These are proved, for any history of adds and removals:
+These are proved of a `ScalarIndex`, for any history of adds and removals:
 - **`matches` returns exactly the rules that testing each in turn would find,** each once and in ascending order, even if a rule has several conditions on one field.
+- **A range of numbers never matches a text, and a range of texts never matches a number.** `of_int` and `of_float` only make numbers, and `of_text` only texts.
 - A missing field fails its conditions, and an empty rule matches everything.
 - Two indexes that hold the same rules give the same answers. So insertion order never matters, and adding a new rule and then removing it restores every answer.
 - A removed rule never matches, and adding or removing one rule never changes whether another does.
@@ -90,13 +100,13 @@ These are proved, for any history of adds and removals:
 - Scalars that are made from Ints, from floats or from texts compare as those do, and numbers come before text. An Int and a float compare as the Int's nearest float and that float do, and if those tie, as whole numbers.
 
 Where the proofs stop:
-- They're checked for Text ids, Text fields and Scalar values, with an item that's any Map (proved.stet). Other types run the same code, and your program doesn't prove it again.
+- They're checked for the example's `ScalarIndex<Text, Text>`, with an item that's any Map (proved.stet). `RuleIndex<Text, Text, Scalar>` is proved to find exactly the rules that hold in the plain order. Other types run the same code, and your program doesn't prove it again.
 - They take `value_of` to be a plain lookup that doesn't panic. They also take two comparisons of ids to return when their indexes are in range, which `stet prove` lists as assumed.
 - `stet add` still reports about a hundred guards and two loops, as it doesn't use these proofs. The guards stay in your build.
 - `Scalar.of_int` checks on every call that an Int is within 512 of its nearest float. That it never panics is only tested.
 
 These are only tested:
-- **All costs.** test/large.stet checks that a narrow query is far quicker than a scan, that many kinds of query take about as long among a million rules that miss as among a thousand, and that an add's time follows its rule's size. Other tests check that memory and compaction follow the size of the rules, as long and short ones come and go.
+- **All costs.** test/large.stet checks that a narrow query is far quicker than a scan, that many kinds of query take about as long among a million rules that miss as among a thousand, even if those are ranges of the other kind, and that an add's time follows its rule's size. Other tests check that memory and compaction follow the number of conditions and listed values, as long and short rules come and go.
 - `value_of` is called once for each field that a rule names, and for no other.
 - A program with types of its own can release the package without proving anything (test/importer.sh).
 
