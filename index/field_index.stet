@@ -41,7 +41,6 @@ internal inline fn FieldIndex.add(edit self, slot: Slot, constraint: Constraint<
     @post_each(slot, listed)
   } else {
     for kind in 0..kind_count {
-      invariant @adds_only(slot, old self)
       invariant every rest: Kind { rest < kind or @can_add_range(slot, rest) }
       invariant every value: Value {
         @allows(slot, value) == (Kinds.kind_of(value) < kind and constraint.is_in_range(value))

@@ -59,9 +59,6 @@ internal inline fn FieldTable.add(
   @draft(conditions, edit drafted)
   spec before = self
   for at, number in drafted {
-    invariant @named.size == before.named.size
-      and identical(@numbers, before.numbers)
-      and @vacant_numbers == before.vacant_numbers
     invariant every each: u32 {
       if each < @named.size {
         if drafted[..at].has(each) {

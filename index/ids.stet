@@ -438,6 +438,8 @@ fn move_entries<Id: Key + Ordered + Copy + Owned>(
   for position in 0..entries.size {
     invariant entries.size == old entries.size and positions.size == ranks.size
     invariant every each in positions { each == 0 or each < entries.size }
+
+    // The entries so far have their new slots.
     invariant every done in 0..position { is_moved(entries, old entries, done, moves) }
 
     // The rank of each entry that has moved leads back to it.
