@@ -44,6 +44,7 @@ demo/main.stet is a property site whose items are records. Try it with `stet bui
 | `:at_least(field, x)`, `:greater_than(field, x)` | ≥ x, > x |
 | `:at_most(field, x)`, `:less_than(field, x)` | ≤ x, < x |
 | `:between(field, x, y)` | ≥ x and ≤ y |
+| `:present(field)` | anything, of any kind |
 
 All of a rule's conditions must hold, and several may be on one field, so a half-open range is an `:at_least` and a `:less_than`. A field has one value or none. A missing field fails its conditions, and an empty rule matches everything.
 

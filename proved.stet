@@ -41,7 +41,7 @@ pub fn remove_ends_well(edit index: Index, id: Text) {
 pub spec fn passes(item: Item, conditions: [Condition<Text, Scalar>]) -> Bool {
   passes_in_plain_order(item, conditions) and every condition in conditions {
     match condition {
-      :equals(_, _) | :one_of(_, _) => true
+      :equals(_, _) | :one_of(_, _) | :present(_) => true
       :at_least(field, low) | :greater_than(field, low) => has_kind_of(item, field, low)
       :at_most(field, high) | :less_than(field, high) => has_kind_of(item, field, high)
       :between(field, low, high) => has_kind_of(item, field, low) and has_kind_of(item, field, high)
@@ -59,6 +59,7 @@ pub spec fn passes_in_plain_order(item: Item, conditions: [Condition<Text, Scala
       :greater_than(field, low) => item.get(field) is some(value) and value > low
       :less_than(field, high) => item.get(field) is some(value) and value < high
       :between(field, low, high) => item.get(field) is some(value) and low <= value <= high
+      :present(field) => item.has(field)
     }
   }
 }
@@ -99,7 +100,7 @@ pub fn range_never_matches_other_kind(
 
 spec fn ends_at(condition: Condition<Text, Scalar>, field: Text, end: Scalar) -> Bool {
   condition.field() == field and match condition {
-    :equals(_, _) | :one_of(_, _) => false
+    :equals(_, _) | :one_of(_, _) | :present(_) => false
     :at_least(_, x) | :at_most(_, x) | :greater_than(_, x) | :less_than(_, x) => end == x
     :between(_, low, high) => end == low or end == high
   }

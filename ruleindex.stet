@@ -15,7 +15,7 @@ import ./index/rules { Rules }
 import ./index/scalar
 
 // A test of one field, as in `:equals(field, value)`. The others are `:one_of`, `:at_least`,
-// `:at_most`, `:greater_than`, `:less_than` and `:between`.
+// `:at_most`, `:greater_than`, `:less_than`, `:between` and `:present`.
 pub type Condition<Field: Key + Copy + Owned, Value: Key + Ordered + Copy + Owned> =
   condition.Condition<Field, Value>
 

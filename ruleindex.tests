@@ -36,6 +36,15 @@ test "a missing field fails even a condition that every value meets" {
   expect answer(index, [(:price, Int.min_value())]) == ["any price"]
 }
 
+test "a field is present whatever its value is" {
+  var index = Index.new()
+  index.add("has", [:present(:price)])
+  index.add("big", [:present(:price), :at_least(:price, 5)])
+  expect answer(index, [(:price, Int.min_value())]) == ["has"]
+  expect answer(index, [(:price, 5)]) == ["big", "has"]
+  expect answer(index, [(:rooms, 5)]) == []
+}
+
 test "an empty rule matches everything, and an impossible one nothing" {
   var index = Index.new()
   index.add("all", [])

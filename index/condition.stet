@@ -10,12 +10,13 @@ pub type Condition<Field: Key + Copy + Owned, Value: Key + Ordered + Copy + Owne
   | greater_than(Field, Value)
   | less_than(Field, Value)
   | between(Field, Value, Value)  // This includes both ends.
+  | present(Field)
 
 pub fn Condition.field(self) -> Field {
   match self {
     :equals(field, _) | :one_of(field, _) | :between(field, _, _) => field
     :at_least(field, _) | :at_most(field, _) => field
-    :greater_than(field, _) | :less_than(field, _) => field
+    :greater_than(field, _) | :less_than(field, _) | :present(field) => field
   }
 }
 
@@ -30,6 +31,7 @@ pub spec fn Condition.accepts(self, value: Value) -> Bool {
     :greater_than(_, low) => value > low
     :less_than(_, high) => value < high
     :between(_, low, high) => low <= value <= high
+    :present(_) => true
   }
 }
 
@@ -40,7 +42,7 @@ pub spec fn Condition.accepts_by_kind<Field: Key + Copy + Owned, Value: Key + Or
 ) -> Bool {
   kind = Kinds.kind_of(value)
   @accepts(value) and match self {
-    :equals(_, _) | :one_of(_, _) => true
+    :equals(_, _) | :one_of(_, _) | :present(_) => true
     :at_least(_, low) | :greater_than(_, low) => Kinds.kind_of(low) == kind
     :at_most(_, high) | :less_than(_, high) => Kinds.kind_of(high) == kind
     :between(_, low, high) => Kinds.kind_of(low) == kind and Kinds.kind_of(high) == kind

@@ -32,6 +32,7 @@ pub inline fn of<Field: Key + Copy + Owned, Value: Key + Ordered + Copy + Owned,
     :less_than(_, high) => Constraint.of_range(Range { high: :exclusive(high) })
     :between(_, low, high) =>
       Constraint.of_range(Range { low: :inclusive(low), high: :inclusive(high) })
+    :present(_) => Constraint {}
   }
 }
 
@@ -73,6 +74,17 @@ pub fn Constraint.narrow(edit self, take other: Constraint<Value, Kinds>) {
 
 pub fn Constraint.allows(self, value: Value) -> Bool {
   @is_in_range(value) and (@values?.has(value) else true)
+}
+
+pub inline fn Constraint.allows_any(self) -> Bool {
+  claim if result {
+    every value: Value { @allows(value) }
+  }
+
+  @range.low is :unbounded
+    and @range.high is :unbounded
+    and @values is none
+    and @allows_kind == [true; kind_count]
 }
 
 pub fn Constraint.is_in_range(self, value: Value) -> Bool {

@@ -16,16 +16,22 @@ pub type FieldIndex<Value: Key + Ordered + Copy + Owned, Kinds: KindsOf<Value>> 
   // the second kind, so those are boxed to keep a field small.
   first_ranges: Windows<Value>?,
   second_ranges: Box<Windows<Value>>?,
+  // The rules that only need the field to be present. As a range, each would be posted in every
+  // window of both kinds.
+  present: Box<Postings>?,
 }
   // A value can't hit a rule twice.
   claim every slot: Slot {
     every value: Value { not (@has_range(slot) and @lists(slot, value)) }
   }
+  claim every slot: Slot {
+    if @takes_any(slot) { @lacks_values(slot) }
+  }
 
 internal fn FieldIndex.new() -> FieldIndex<Value, Kinds> {
   claim result.is_below(0)
 
-  FieldIndex { posting_lists: Map(), first_ranges: none, second_ranges: none }
+  FieldIndex { posting_lists: Map(), first_ranges: none, second_ranges: none, present: none }
 }
 
 internal inline fn FieldIndex.add(edit self, slot: Slot, constraint: Constraint<Value, Kinds>) {
@@ -39,6 +45,8 @@ internal inline fn FieldIndex.add(edit self, slot: Slot, constraint: Constraint<
     var listed = values.keys()
     listed.retain(value => constraint.is_in_range(value))
     @post_each(slot, listed)
+  } else if constraint.allows_any() {
+    @post_present(slot)
   } else {
     for kind in 0..kind_count {
       invariant every rest: Kind { rest < kind or @can_add_range(slot, rest) }
@@ -90,6 +98,17 @@ inline fn FieldIndex.post(edit self, slot: Slot, value: Value) {
   @posting_lists.get_or_insert_by(value, () => Postings.of([])).push_unique(slot)
 }
 
+fn FieldIndex.post_present(edit self, slot: Slot) {
+  proved require slot != no_slot and @is_below(slot)
+  claim @adds_only(slot, old self) and @takes_any(slot)
+
+  if edit @present is some(postings) {
+    postings.push(slot)
+  } else {
+    @present = Box.of(Postings.of([slot]))
+  }
+}
+
 fn FieldIndex.add_range(edit self, slot: Slot, kind: Kind, range: Range<Value>) {
   proved require slot != no_slot and @is_below(slot + 1) and @can_add_range(slot, kind)
   claim @adds_only(slot, old self)
@@ -134,12 +153,30 @@ internal inline fn FieldIndex.posting_list(self, value: Value) -> read Postings?
   @posting_lists.get(value)
 }
 
+// The rules that any value hits.
+internal inline fn FieldIndex.present_list(self) -> read Postings? {
+  from self
+  claim every slot: Slot {
+    @takes_any(slot) == (result is some(postings) and postings.has(slot))
+  }
+
+  claim if result is some(postings) {
+    every limit: Slot {
+      if @is_below(limit) { postings.is_below(limit) }
+    }
+  }
+
+  try @present
+}
+
 // The rules whose ranges contain a value, or come close.
 internal inline fn FieldIndex.window(self, value: Value) -> read Window<Value>? {
   from self
   claim every slot: Slot {
     @allows(slot, value)
-      == (@lists(slot, value) or (result is some(window) and window.hits(slot, value)))
+      == (@lists(slot, value)
+        or @takes_any(slot)
+        or (result is some(window) and window.hits(slot, value)))
   }
 
   claim if result is some(window) {
@@ -169,6 +206,7 @@ internal fn FieldIndex.renumber(edit self, moves: Renumbering) {
   renumber_lists(edit @posting_lists, moves)
   if edit @first_ranges is some(windows) { windows.renumber(moves) }
   if edit @second_ranges is some(windows) { windows.renumber(moves) }
+  if edit @present is some(postings) { postings.renumber(moves) }
 }
 
 fn renumber_lists<Value: Key + Ordered + Copy + Owned>(
@@ -215,16 +253,25 @@ fn renumber_lists<Value: Key + Ordered + Copy + Owned>(
 // Whether a rule has a constraint here that allows a value.
 internal spec fn FieldIndex.allows(self, slot: Slot, value: Value) -> Bool {
   @lists(slot, value)
+    or @takes_any(slot)
     or (@ranges_of(Kinds.kind_of(value)) is some(windows) and windows.allows(slot, value))
 }
 
 // Whether nothing here mentions a slot.
 internal spec fn FieldIndex.lacks(self, slot: Slot) -> Bool {
+  @lacks_values(slot) and not @takes_any(slot)
+}
+
+spec fn FieldIndex.lacks_values(self, slot: Slot) -> Bool {
   not @has_range(slot) and every value: Value { not @lists(slot, value) }
 }
 
 internal spec fn FieldIndex.lists(self, slot: Slot, value: Value) -> Bool {
   is_posted(@posting_lists, slot, value)
+}
+
+internal spec fn FieldIndex.takes_any(self, slot: Slot) -> Bool {
+  @present is some(postings) and postings.has(slot)
 }
 
 internal spec fn FieldIndex.has_range(self, slot: Slot) -> Bool {
@@ -233,7 +280,13 @@ internal spec fn FieldIndex.has_range(self, slot: Slot) -> Bool {
 }
 
 internal spec fn FieldIndex.is_below(self, limit: Int) -> Bool {
-  (every _, postings in @posting_lists { postings.is_below(limit) }) and @has_ranges_below(limit)
+  (every _, postings in @posting_lists { postings.is_below(limit) })
+    and @has_ranges_below(limit)
+    and @has_present_below(limit)
+}
+
+spec fn FieldIndex.has_present_below(self, limit: Int) -> Bool {
+  if @present is some(postings) { postings.is_below(limit) }
 }
 
 spec fn FieldIndex.has_ranges_below(self, limit: Int) -> Bool {
@@ -272,11 +325,14 @@ internal spec fn FieldIndex.has_as(
 }
 
 spec fn FieldIndex.can_post(self, slot: Slot) -> Bool {
-  (every _, postings in @posting_lists { postings.can_take(slot) }) and @has_ranges_below(slot)
+  (every _, postings in @posting_lists { postings.can_take(slot) })
+    and @has_ranges_below(slot)
+    and @has_present_below(slot)
 }
 
 spec fn FieldIndex.can_add_range(self, slot: Slot, kind: Kind) -> Bool {
   (every _, postings in @posting_lists { postings.is_below(slot) })
+    and @has_present_below(slot)
     and if @ranges_of(kind) is some(windows) { windows.is_below(slot) }
 }
 

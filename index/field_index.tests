@@ -3,6 +3,7 @@ import ./kinds { OneKind }
 fn hits_at(index: FieldIndex<Int, OneKind>, value: Int) -> List<Slot> {
   var hits = List<Slot>()
   if index.posting_list(value) is some(postings) { hits.append(postings.slots()) }
+  if index.present_list() is some(postings) { hits.append(postings.slots()) }
   if index.window(value) is some(window) {
     hits.append(window.postings.slots())
     window.ends.drop_misses(value, edit hits)
@@ -26,6 +27,15 @@ test "a value hits its posting list and the ranges that contain it" {
   expect hits_at(index, 1) == [0]
   expect hits_at(index, 2) == [0, 1, 2]
   expect hits_at(index, 3) == [2]
+}
+
+test "a rule that allows any value is posted once, and in no window" {
+  var index = sample()
+  index.add(4, Constraint {})
+  expect hits_at(index, 0) == [4] and hits_at(index, 3) == [2, 4]
+  expect index.window(3) is some(window) and window.postings.slots() == [2]
+  index.renumber(Renumbering.new([0b10001]))
+  expect hits_at(index, 1) == [0, 1]
 }
 
 test "removing a rule leaves the others in its posting lists" {

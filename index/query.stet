@@ -35,6 +35,7 @@ internal inline fn Query.look_up<Value: Key + Ordered + Copy + Owned, Kinds: Kin
   }
 
   if index.posting_list(value) is some(postings) { @hits.add(postings) }
+  if index.present_list() is some(postings) { @hits.add(postings) }
   if index.window(value) is some(window) { @add_window(window, value) }
 }
 

@@ -142,6 +142,7 @@ fn holds(condition: Condition<Text, Scalar>, item: Item) -> Bool {
     :between(field, low, high) => is_text(low) == is_text(high)
       and value_like(item, field, low) is some(value)
       and low <= value <= high
+    :present(field) => item.has(field)
   }
 }
 

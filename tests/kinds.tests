@@ -77,6 +77,15 @@ test "a list may mix kinds, and a range beside it keeps just its own" {
   expect answer(index, text("250")) == []
 }
 
+test "a value of either kind is present, and a range beside that keeps to its own" {
+  var index = Index.new()
+  index.add("any", [:present("x")])
+  index.add("big", [:present("x"), :at_least("x", int(5))])
+  expect answer(index, int(5)) == ["any", "big"]
+  expect answer(index, each(text(""), text("9"), float(-F64.infinity()))) == ["any"]
+  expect index.matches(_ => none) == []
+}
+
 test "an index of plain Text has no kinds" {
   var index = RuleIndex<Text, Text, Text>.new()
   index.add("code", [:at_least("x", "100")])
@@ -122,7 +131,7 @@ fn is_less(a: Value, b: Value) -> Bool { is_at_most(a, b) and not is_at_most(b, 
 fn is_equal(a: Value, b: Value) -> Bool { is_at_most(a, b) and is_at_most(b, a) }
 
 type Field = x | y
-type Operator = equals | one_of | at_least | at_most | greater_than | less_than | between
+type Operator = equals | one_of | at_least | at_most | greater_than | less_than | between | present
 type Check { field: Field, operator: Operator, first: Value, second: Value }
 
 fn Check.holds(self, item: Map<Field, Value>) -> Bool {
@@ -135,6 +144,7 @@ fn Check.holds(self, item: Map<Field, Value>) -> Bool {
     :greater_than => is_less(@first, value)
     :less_than => is_less(value, @first)
     :between => is_at_most(@first, value) and is_at_most(value, @second)
+    :present => true
   }
 }
 
@@ -148,6 +158,7 @@ fn Check.condition(self) -> Condition<Field, Scalar> {
     :greater_than => :greater_than(@field, first)
     :less_than => :less_than(@field, first)
     :between => :between(@field, first, second)
+    :present => :present(@field)
   }
 }
 
@@ -167,7 +178,7 @@ fn Value.random(edit rng: random.Rng, text_percent: Int) -> Value {
 fn Check.random(edit rng: random.Rng, text_percent: Int) -> Check {
   Check {
     field: Field.all[rng.below(2)],
-    operator: Operator.all[rng.below(7)],
+    operator: Operator.all[rng.below(8)],
     first: Value.random(edit rng, text_percent),
     second: Value.random(edit rng, text_percent),
   }

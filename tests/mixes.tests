@@ -41,11 +41,12 @@ fn Mix.condition(self, edit rng: random.Rng, field: Int) -> Condition<Int, Int> 
     return :one_of(field, List.filled_by(size, _ => value + rng.below(@max_width)))
   }
 
-  match rng.below(if @max_width == @value_count { 6 } else { 200 }) {
+  match rng.below(if @max_width == @value_count { 7 } else { 200 }) {
     0 => :at_least(field, value)
     1 => :at_most(field, value)
     2 => :greater_than(field, value)
     3 => :less_than(field, value)
+    4 => :present(field)
     else => :between(field, value, value + rng.below(@max_width))
   }
 }
@@ -74,6 +75,7 @@ fn Mix.item(self, edit rng: random.Rng, rule: Rule) -> Item {
       :greater_than(field, value) => item[field] = value + rng.below(2)
       :less_than(field, value) => item[field] = value - rng.below(2)
       :between(field, low, high) => item[field] = pick(edit rng, [low, high])
+      :present(field) => item[field] = rng.below(@value_count)
     }
   }
 
@@ -90,6 +92,7 @@ fn holds(condition: Condition<Int, Int>, item: Item) -> Bool {
     :greater_than(_, low) => value > low
     :less_than(_, high) => value < high
     :between(_, low, high) => low <= value <= high
+    :present(_) => true
   }
 }
 

@@ -19,6 +19,7 @@ fn holds(condition: Condition<Field, Small>, item: Item) -> Bool {
     :greater_than(field, low) => item.has(field) and item[field] > low
     :less_than(field, high) => item.has(field) and item[field] < high
     :between(field, low, high) => item.has(field) and low <= item[field] <= high
+    :present(field) => item.has(field)
   }
 }
 
@@ -110,13 +111,14 @@ fn random_condition(edit rng: random.Rng) -> Condition<Field, Small> {
   field = Field.all[rng.below(3)]
   value: Small = rng.below(5)
   other: Small = rng.below(5)
-  match rng.below(7) {
+  match rng.below(8) {
     0 => :equals(field, value)
     1 => :one_of(field, [value, other])
     2 => :at_least(field, value)
     3 => :at_most(field, value)
     4 => :greater_than(field, value)
     5 => :less_than(field, value)
+    6 => :present(field)
     else => :between(field, value, other)
   }
 }
