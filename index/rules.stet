@@ -26,10 +26,10 @@ pub type Rules<Id: Key + Ordered + Copy + Owned, Field: Key + Copy + Owned, Valu
 }
   claim @ids.slot_count() == @fields.slot_count() and @ids.slot_count() == @weights.slot_count()
   claim every slot: Slot { @ids.holds(slot) == (@fields.rule_at(slot) is not none) }
+  claim every slot: Slot { @ids.holds(slot) or @weights.at(slot) == 0 }
+  // An id's tag is its rule's weight.
   claim every id: Id {
-    if @ids.entry_of(id) is some(entry) {
-      @fields.rule_at(entry.slot) is some(rule) and rule.bits == entry.tag
-    }
+    if @ids.entry_of(id) is some(entry) { entry.tag == @weights.at(entry.slot) }
   }
 
 pub fn Rules.new() -> Rules<Id, Field, Value, Kinds> {
@@ -57,8 +57,10 @@ pub inline fn Rules.add(edit self, id: Id, conditions: [Condition<Field, Value>]
   }
 
   slot = @ids.add(id) else return false
-  @ids.set_tag(slot, @fields.add(slot, conditions))
-  @weights.push(weight_of(conditions))
+  @fields.add(slot, conditions)
+  weight = weight_of(conditions)
+  @ids.set_tag(slot, weight)
+  @weights.push(weight)
   @renumber_at(@weights.live / live_weight_per_removed)
   true
 }
@@ -72,8 +74,8 @@ pub inline fn Rules.remove(edit self, id: Id) -> Bool {
   }
 
   entry = @ids.remove(id) else return false
-  @fields.remove(entry.slot, entry.tag)
-  @weights.remove(entry.slot)
+  @fields.remove(entry.slot)
+  @weights.remove(entry.slot, entry.tag)
   @renumber_at(i128(@weights.live) * removed_weight_per_live)
   true
 }
