@@ -1,8 +1,8 @@
 // An index of many rules, which finds those that an item satisfies.
 //
-// A rule is a list of conditions that must all hold. A query looks up each of the item's values in
-// that field's posting lists and ranges, counts the hits for each rule, and returns the rules that
-// were hit on all of their fields.
+// A rule has alternatives, each a list of conditions that must all hold. A query looks up each of
+// the item's values in that field's posting lists and ranges, counts the hits for each alternative,
+// and returns the rules that have one that was hit on all of its fields.
 
 pub module
 
@@ -18,6 +18,10 @@ import ./index/scalar
 // `:at_most`, `:greater_than`, `:less_than`, `:between` and `:present`.
 pub type Condition<Field: Key + Copy + Owned, Value: Key + Ordered + Copy + Owned> =
   condition.Condition<Field, Value>
+
+// A list of conditions that must all hold. An empty one holds for every item.
+pub type Clause<Field: Key + Copy + Owned, Value: Key + Ordered + Copy + Owned> =
+  condition.Clause<Field, Value>
 
 // A Value for items that mix numbers and text. Make one with `Scalar.of_int`, `of_float` or
 // `of_text`. Numbers sort by value, and before all text.
@@ -47,7 +51,7 @@ DuplicateId is Shown {
 }
 
 pub fn RuleIndex.new() -> RuleIndex<Id, Field, Value, Kinds> {
-  claim result.size() == 0 and every id: Id { result.conditions_of(id) is none }
+  claim result.size() == 0 and every id: Id { result.rule_of(id) is none }
 
   RuleIndex { rules: Rules.new() }
 }
@@ -56,7 +60,7 @@ pub fn RuleIndex.new() -> RuleIndex<Id, Field, Value, Kinds> {
 pub fn RuleIndex.size(self) -> Size { @rules.size() }
 
 pub fn RuleIndex.has(self, id: Id) -> Bool {
-  claim result == (@conditions_of(id) is not none)
+  claim result == (@rule_of(id) is not none)
 
   @rules.has(id)
 }
@@ -70,7 +74,23 @@ pub fn RuleIndex.add(edit self, id: Id, conditions: [Condition<Field, Value>]) f
   claim if succeeds { @size() == (old self).size() + 1 }
   claim @agrees_except_on(id, old self)
 
-  if not @rules.add(id, conditions) { fail DuplicateId {} }
+  if not @rules.add(id, [conditions]) { fail DuplicateId {} }
+}
+
+// Adds one rule, which matches the items that any of its alternatives holds for. If the id is in
+// use, it fails and changes nothing.
+pub fn RuleIndex.add_any(edit self, id: Id, alternatives: [Clause<Field, Value>])
+    fails DuplicateId {
+  claim fails == (old self).has(id)
+  claim if fails { identical(self, old self) }
+  claim if succeeds {
+    @rule_of(id) is some(rule) and rule.alternatives == alternatives
+  }
+
+  claim if succeeds { @size() == (old self).size() + 1 }
+  claim @agrees_except_on(id, old self)
+
+  if not @rules.add(id, alternatives.map(clause => clause[..])) { fail DuplicateId {} }
 }
 
 // Removes a rule, and returns whether there was one with that id.
@@ -85,13 +105,14 @@ pub fn RuleIndex.remove(edit self, id: Id) -> ignorable Bool {
 // Returns the ids of the rules that an item satisfies, in ascending order.
 //
 // value_of returns the item's value for a field, or none if it lacks that field. It's called once
-// for each field that any rule names, in no particular order.
+// for each field that any alternative names, in no particular order.
 pub fn RuleIndex.matches(self, value_of: fn(Field) -> Value?) -> List<Id> {
   // The answer is that of testing every rule in turn, and has no id twice.
   claim every id: Id {
     result.has(id)
-      == (@conditions_of(id) is some(conditions)
-        and satisfies_by_kind<Field, Value, Kinds>(value_of, conditions))
+      == (@rule_of(id) is some(rule) and any clause in rule.alternatives {
+        satisfies_by_kind<Field, Value, Kinds>(value_of, clause)
+      })
   }
 
   claim every at in 1..result.size { result[at - 1] < result[at] }
@@ -101,9 +122,20 @@ pub fn RuleIndex.matches(self, value_of: fn(Field) -> Value?) -> List<Id> {
 
 // The claims above are written in terms of these definitions.
 
-// The conditions that a rule was added with, or none if the index has no such rule.
+// The clauses that a rule was added with.
+pub type Rule<Field: Key + Copy + Owned, Value: Key + Ordered + Copy + Owned> =
+  rules.Rule<Field, Value>
+
+// Returns none if the index has no such rule.
+pub spec fn RuleIndex.rule_of(self, id: Id) -> Rule<Field, Value>? { @rules.rule_of(id) }
+
+// The conditions of a rule such as `add` makes. It's none for any other rule, and if there is none.
 pub spec fn RuleIndex.conditions_of(self, id: Id) -> [Condition<Field, Value>]? {
-  @rules.conditions_of(id)
+  if @rule_of(id) is some(rule) and rule.alternatives.size == 1 {
+    rule.alternatives[0]
+  } else {
+    none
+  }
 }
 
 // Whether an item has a value that each of the conditions accepts.
@@ -131,7 +163,5 @@ pub spec fn RuleIndex.agrees_except_on(
   changed: Id,
   other: RuleIndex<Id, Field, Value, Kinds>,
 ) -> Bool {
-  every id: Id {
-    id == changed or @conditions_of(id) == other.conditions_of(id)
-  }
+  every id: Id { id == changed or @rule_of(id) == other.rule_of(id) }
 }

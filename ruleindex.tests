@@ -111,7 +111,8 @@ test "a steady turnover of rules needs no more memory, and leaves no field to re
   }
 
   expect index.rules.ids == Index.new().rules.ids
-  expect bytes.memory_size(index.rules.fields) == bytes.memory_size(earlier.rules.fields)
+  expect bytes.memory_size(index.rules.alternatives)
+    == bytes.memory_size(earlier.rules.alternatives)
 }
 
 test "conditions on different fields stay apart" {
@@ -165,6 +166,20 @@ test "a short rule that comes and goes doesn't keep rebuilding a long one" {
   }
 
   expect rebuilds <= 1
+}
+
+test "every alternative counts towards compaction, and so does a rule that has none" {
+  var index = Index.new()
+  for n in 0..1000 { index.add("rule {n}", [:equals(:price, n)]) }
+  alternatives = List.filled(each(0, 1, 2000), each<Clause<Field, Int>>([], [:present(:rooms)]))
+  index.add_any("first", alternatives)
+  first_memory = memory_of(index)
+  for round in 0..10_000 / (1 + alternatives.size / 20) {
+    index.add_any("passing {round}", alternatives)
+    index.remove("passing {round}")
+  }
+
+  expect memory_of(index) <= 2 * first_memory
 }
 
 // The index should cost what its conditions and values do, however those are shared among rules.

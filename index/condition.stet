@@ -12,6 +12,10 @@ pub type Condition<Field: Key + Copy + Owned, Value: Key + Ordered + Copy + Owne
   | between(Field, Value, Value)  // This includes both ends.
   | present(Field)
 
+// Conditions that must all hold.
+pub type Clause<Field: Key + Copy + Owned, Value: Key + Ordered + Copy + Owned> =
+  List<Condition<Field, Value>>
+
 pub fn Condition.field(self) -> Field {
   match self {
     :equals(field, _) | :one_of(field, _) | :between(field, _, _) => field
@@ -57,6 +61,14 @@ pub spec fn satisfies<Field: Key + Copy + Owned, Value: Key + Ordered + Copy + O
   every each in conditions {
     value_of(each.field()) is some(value) and each.accepts_by_kind<Kinds>(value)
   }
+}
+
+// Whether an item satisfies at least one of the clauses.
+pub spec fn satisfies_any<Field: Key + Copy + Owned, Value: Key + Ordered + Copy + Owned, Kinds: KindsOf<Value>>(
+  value_of: fn(Field) -> Value?,
+  clauses: [Clause<Field, Value>],
+) -> Bool {
+  any clause in clauses { satisfies<Field, Value, Kinds>(value_of, clause) }
 }
 
 // Whether any of these conditions is on a field.

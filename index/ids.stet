@@ -309,6 +309,22 @@ inline fn Ids.ids_of_ranks(self, take ranks: List<u32>) -> List<Id> {
   ids
 }
 
+// A bitmap of the slots that have an id.
+internal fn Ids.used_slots(self) -> List<u64> {
+  claim never panics
+  claim terminates
+  claim result.size <= bitmap.max_words
+    and every slot: Slot { bitmap.holds(result, slot) == @holds(slot) }
+
+  var words = bitmap.empty(bitmap.size_for(u32(@ranks.size)))
+  for position in 0..@entries.size {
+    slot = @entries.value_at(position).slot
+    if slot != no_slot { bitmap.set(edit words, slot) }
+  }
+
+  words
+}
+
 // Forgets the removed ids, and moves the rest to their new slots.
 internal fn Ids.renumber(edit self, moves: Renumbering) {
   proved require every slot: Slot { moves.keeps(slot) == @holds(slot) }

@@ -33,6 +33,7 @@ test "any slots' ids come out in order, as ids come, go and are renumbered" {
     if rng.below(20) == 0 {
       var kept = List.filled(bitmap.size_for(u32(by_slot.size)), u64(0))
       for slot in used { kept[bitmap.word_of(slot)] |= bitmap.bit_of(slot) }
+      expect ids.used_slots() == kept
       ids.renumber(Renumbering.new(kept))
       by_slot.retain(held => held is not none)
       expect ids.entries.size == by_slot.size and ids.slot_count() == ids.size

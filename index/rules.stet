@@ -1,11 +1,12 @@
-// Keeps the table of ids and the fields in step.
+// Keeps the table of ids and the rules' clauses in step.
 //
 // The modules below this one state their preconditions as `proved require`s, and their functions
 // are `internal` so that importers don't have to prove those again. The ones here have none.
-import ./condition { Condition, satisfies }
-import ./fields { Fields }
+import ./alternatives { Alternatives }
+import ./condition { Clause, Condition, satisfies_any }
 import ./ids { Ids }
 import ./kinds { KindsOf }
+import ./renumbering { Renumbering }
 import ./slot { Slot, index_is_full }
 import ./weights { Weights, weight_of }
 
@@ -21,44 +22,53 @@ const removed_weight_per_live = 7
 
 pub type Rules<Id: Key + Ordered + Copy + Owned, Field: Key + Copy + Owned, Value: Key + Ordered + Copy + Owned, Kinds: KindsOf<Value>> {
   pub readonly ids: Ids<Id>,
-  pub readonly fields: Fields<Field, Value, Kinds>,
+  pub readonly alternatives: Alternatives<Field, Value, Kinds>,
   weights: Weights,
 }
-  claim @ids.slot_count() == @fields.slot_count() and @ids.slot_count() == @weights.slot_count()
-  claim every slot: Slot { @ids.holds(slot) == (@fields.rule_at(slot) is not none) }
+  claim @ids.slot_count() == @alternatives.rule_count()
+    and @ids.slot_count() == @weights.slot_count()
+  claim every slot: Slot { @ids.holds(slot) == (@alternatives.of(slot) is not none) }
   claim every slot: Slot { @ids.holds(slot) or @weights.at(slot) == 0 }
   // An id's tag is its rule's weight.
   claim every id: Id {
     if @ids.entry_of(id) is some(entry) { entry.tag == @weights.at(entry.slot) }
   }
 
-pub fn Rules.new() -> Rules<Id, Field, Value, Kinds> {
-  claim result.size() == 0 and every id: Id { result.conditions_of(id) is none }
+// What a rule was added with, for claims.
+pub spec data Rule<Field: Key + Copy + Owned, Value: Key + Ordered + Copy + Owned> {
+  alternatives: List<Clause<Field, Value>>,
+}
 
-  Rules { ids: Ids.new(), fields: Fields.new(), weights: Weights.new() }
+pub fn Rules.new() -> Rules<Id, Field, Value, Kinds> {
+  claim result.size() == 0 and every id: Id { result.rule_of(id) is none }
+
+  Rules { ids: Ids.new(), alternatives: Alternatives.new(), weights: Weights.new() }
 }
 
 pub inline fn Rules.size(self) -> Size { @ids.size }
 
 pub inline fn Rules.has(self, id: Id) -> Bool {
-  claim result == (@conditions_of(id) is not none)
+  claim result == (@rule_of(id) is not none)
 
   @ids.has(id)
 }
 
 // Returns false if the id is in use.
-pub inline fn Rules.add(edit self, id: Id, conditions: [Condition<Field, Value>]) -> Bool {
+pub inline fn Rules.add(edit self, id: Id, alternatives: [[Condition<Field, Value>]]) -> Bool {
   claim never panics except [index_is_full]
   claim terminates
   claim result != (old self).has(id) and @size() == (old self).size() + Int(result)
-  claim if result { @conditions_of(id) == conditions } else { identical(self, old self) }
-  claim every other: Id {
-    other == id or @conditions_of(other) == (old self).conditions_of(other)
+  claim if result {
+    @rule_of(id) is some(rule) and rule.alternatives == alternatives
+  } else {
+    identical(self, old self)
   }
 
+  claim every other: Id { other == id or @rule_of(other) == (old self).rule_of(other) }
+
   slot = @ids.add(id) else return false
-  @fields.add(slot, conditions)
-  weight = weight_of(conditions)
+  @alternatives.add(slot, alternatives)
+  weight = weight_of(alternatives)
   @ids.set_tag(slot, weight)
   @weights.push(weight)
   @renumber_at(@weights.live / live_weight_per_removed)
@@ -70,11 +80,11 @@ pub inline fn Rules.remove(edit self, id: Id) -> Bool {
   claim terminates
   claim result == (old self).has(id) and @size() == (old self).size() - Int(result)
   claim every other: Id {
-    @conditions_of(other) == if other == id { none } else { (old self).conditions_of(other) }
+    @rule_of(other) == if other == id { none } else { (old self).rule_of(other) }
   }
 
   entry = @ids.remove(id) else return false
-  @fields.remove(entry.slot)
+  @alternatives.remove(entry.slot)
   @weights.remove(entry.slot, entry.tag)
   @renumber_at(i128(@weights.live) * removed_weight_per_live)
   true
@@ -85,10 +95,11 @@ inline fn Rules.renumber_at(edit self, limit: i128) {
   claim never panics
   claim terminates
   claim @size() == (old self).size()
-  claim every id: Id { @conditions_of(id) == (old self).conditions_of(id) }
+  claim every id: Id { @rule_of(id) == (old self).rule_of(id) }
 
   if @weights.removed() >= max(min_removed_weight, limit) {
-    moves = @fields.renumber()
+    moves = Renumbering.new(@ids.used_slots())
+    @alternatives.renumber(moves)
     @ids.renumber(moves)
     @weights.renumber(moves)
   }
@@ -97,18 +108,18 @@ inline fn Rules.renumber_at(edit self, limit: i128) {
 pub inline fn Rules.matches(self, value_of: fn(Field) -> Value?) -> List<Id> {
   claim every id: Id {
     result.has(id)
-      == (@conditions_of(id) is some(conditions)
-        and satisfies<Field, Value, Kinds>(value_of, conditions))
+      == (@rule_of(id) is some(rule)
+        and satisfies_any<Field, Value, Kinds>(value_of, rule.alternatives))
   }
 
   claim result.strictly_sorted((a, b) => a < b)
 
-  @ids.in_order(@fields.matching_slots(value_of))
+  @ids.in_order(@alternatives.matching_rules(value_of))
 }
 
-pub spec fn Rules.conditions_of(self, id: Id) -> [Condition<Field, Value>]? {
-  if @ids.entry_of(id) is some(entry) and @fields.rule_at(entry.slot) is some(rule) {
-    rule.conditions
+pub spec fn Rules.rule_of(self, id: Id) -> Rule<Field, Value>? {
+  if @ids.entry_of(id) is some(entry) and @alternatives.of(entry.slot) is some(alternatives) {
+    Rule { alternatives }
   } else {
     none
   }

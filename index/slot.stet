@@ -1,7 +1,10 @@
 import sorted/numbers
 
-// A rule's number inside one index. Posting lists hold these in place of users' ids, since they're
+// A rule's number inside one index. These are used in place of users' ids, since they're
 // small and can stand for a bit in a bitmap. A new rule's slot is greater than all the others.
+//
+// Alternatives have slots too, which are counted apart. Those are the ones that posting lists hold,
+// and the fields and the modules below them call each alternative a rule.
 pub type Slot = u32
 
 // No rule is given this one.
@@ -9,7 +12,7 @@ pub const no_slot: Slot = u32.max_value()
 
 // The claims allow this one panic, and only once enough slots or fields are taken.
 pub fn index_is_full(_taken: Size) -> never {
-  panic("an index has room for about four billion rules, and as many fields")
+  panic("an index has room for about four billion rules, and as many alternatives and fields")
 }
 
 // Sorts slots or ranks. They're often in order already, as when ids count upward.

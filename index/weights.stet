@@ -18,17 +18,25 @@ pub type Weights {
   claim @by_slot.size <= no_slot
   claim @live == @by_slot.sum() and @live <= @total <= @by_slot.size * max_weight
 
-// A rule weighs one, and one more for each value that it lists and each other condition.
+// A clause weighs one, and one more for each value that it lists and each other condition. A rule
+// with no clauses still holds its id, so it weighs one too.
 pub inline fn weight_of<Field: Key + Copy + Owned, Value: Key + Ordered + Copy + Owned>(
-  conditions: [Condition<Field, Value>],
+  alternatives: [[Condition<Field, Value>]],
 ) -> u32 {
-  var weight: u32 = 1
+  var weight = u32(alternatives.size.clamp(1, max_weight))
+  for clause in alternatives { add_conditions(edit weight, clause) }
+
+  weight
+}
+
+inline fn add_conditions<Field: Key + Copy + Owned, Value: Key + Ordered + Copy + Owned>(
+  edit weight: u32,
+  conditions: [Condition<Field, Value>],
+) {
   for each in conditions {
     size = if each is :one_of(_, values) { max(values.size, 1) } else { 1 }
     weight = u32(min(weight + size, max_weight))
   }
-
-  weight
 }
 
 internal fn Weights.new() -> Weights {

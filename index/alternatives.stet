@@ -1,0 +1,89 @@
+// Finds the rules that have an alternative that holds. Each alternative has a slot of its own in
+// the fields, which take it for a whole rule.
+import ./condition { Clause, Condition, satisfies, satisfies_any }
+import ./fields { Fields }
+import ./kinds { KindsOf }
+import ./owners { Owners }
+import ./renumbering { Renumbering }
+import ./slot { Slot, index_is_full, no_slot }
+
+pub type Alternatives<Field: Key + Copy + Owned, Value: Key + Ordered + Copy + Owned, Kinds: KindsOf<Value>> {
+  pub readonly fields: Fields<Field, Value, Kinds>,
+  owners: Owners,
+  // Each rule's alternatives, or none if it was removed.
+  rules: ProofOnly<List<List<Clause<Field, Value>>?>>,
+}
+  claim @owners.size() == @fields.slot_count() and @owners.is_below(@rules.size)
+
+internal fn Alternatives.new() -> Alternatives<Field, Value, Kinds> {
+  claim result.rule_count() == 0
+
+  Alternatives { fields: Fields.new(), owners: Owners.new(), rules: proof_only([]) }
+}
+
+// Adds the alternatives of the rule in the next slot.
+internal inline fn Alternatives.add(edit self, rule: Slot, clauses: [[Condition<Field, Value>]]) {
+  proved require rule == @rule_count() and rule != no_slot
+  claim never panics except [index_is_full]
+  claim terminates
+  claim @rule_count() == rule + 1 and @of(rule) == clauses
+  claim every other: Slot { other == rule or identical(@of(other), (old self).of(other)) }
+
+  for clause in clauses {
+    slot = @owners.size()
+    if slot >= no_slot { index_is_full(slot) }
+    @fields.add(u32(slot), clause)
+    @owners.push(rule)
+  }
+
+  @rules = proof_only(@rules + [clauses])
+}
+
+internal inline fn Alternatives.remove(edit self, rule: Slot) {
+  proved require @of(rule) is not none
+  claim never panics
+  claim terminates
+  claim @rule_count() == (old self).rule_count() and @of(rule) is none
+  claim every other: Slot { other == rule or identical(@of(other), (old self).of(other)) }
+
+  for slot in @owners.count_before(rule)..@owners.count_before(Int(rule) + 1) {
+    @fields.remove(u32(slot))
+  }
+
+  @rules = proof_only(@rules.with_item_at(rule, none))
+}
+
+// Frees the slots of the removed rules' alternatives, and follows the other rules to their new
+// ones.
+internal fn Alternatives.renumber(edit self, moves: Renumbering) {
+  proved require every rule: Slot { moves.keeps(rule) == (@of(rule) is not none) }
+  claim never panics
+  claim terminates
+  claim @rule_count() == moves.size
+  claim every rule: Slot {
+    rule >= moves.size or identical(@of(rule), (old self).of(moves.sources[rule]))
+  }
+
+  slot_moves = @fields.renumber()
+  @owners.renumber(slot_moves, moves)
+  @rules = proof_only(moves.sources.map(rule => @rules[rule]))
+}
+
+// Returns the rules that have an alternative that an item satisfies, in no particular order.
+internal inline fn Alternatives.matching_rules(self, value_of: fn(Field) -> Value?) -> List<Slot> {
+  claim every rule: Slot {
+    result.count_of(rule)
+      == Int(@of(rule) is some(clauses) and satisfies_any<Field, Value, Kinds>(value_of, clauses))
+  }
+
+  @owners.rules_of(@fields.matching_slots(value_of))
+}
+
+// The claims above are written in terms of these definitions.
+
+internal spec fn Alternatives.rule_count(self) -> Int { @rules.size }
+
+// Returns none if the rule was removed.
+internal spec fn Alternatives.of(self, rule: Slot) -> List<Clause<Field, Value>>? {
+  if rule < @rules.size { @rules[rule] } else { none }
+}
