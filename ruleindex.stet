@@ -2,7 +2,8 @@
 //
 // A rule has alternatives, each a list of conditions that must all hold. A query looks up each of
 // the item's values in that field's posting lists and ranges, counts the hits for each alternative,
-// and returns the rules that have one that was hit on all of its fields.
+// and returns the rules that have one that was hit on all of its fields. Those rules are
+// then tested against their exceptions.
 
 pub module
 
@@ -74,23 +75,29 @@ pub fn RuleIndex.add(edit self, id: Id, conditions: [Condition<Field, Value>]) f
   claim if succeeds { @size() == (old self).size() + 1 }
   claim @agrees_except_on(id, old self)
 
-  if not @rules.add(id, [conditions]) { fail DuplicateId {} }
+  if not @rules.add(id, [conditions], []) { fail DuplicateId {} }
 }
 
-// Adds one rule, which matches the items that any of its alternatives holds for. If the id is in
-// use, it fails and changes nothing.
-pub fn RuleIndex.add_any(edit self, id: Id, alternatives: [Clause<Field, Value>])
-    fails DuplicateId {
+// Adds one rule, which matches the items that any of its alternatives holds for, and none of its
+// exceptions. If the id is in use, it fails and changes nothing.
+pub fn RuleIndex.add_any(
+  edit self,
+  id: Id,
+  alternatives: [Clause<Field, Value>],
+  exceptions: [Clause<Field, Value>] = [],
+) fails DuplicateId {
   claim fails == (old self).has(id)
   claim if fails { identical(self, old self) }
   claim if succeeds {
-    @rule_of(id) is some(rule) and rule.alternatives == alternatives
+    @rule_of(id) is some(rule)
+      and rule.alternatives == alternatives
+      and rule.exceptions == exceptions
   }
 
   claim if succeeds { @size() == (old self).size() + 1 }
   claim @agrees_except_on(id, old self)
 
-  if not @rules.add(id, alternatives.map(clause => clause[..])) { fail DuplicateId {} }
+  if not @rules.add(id, alternatives.map(clause => clause[..]), exceptions) { fail DuplicateId {} }
 }
 
 // Removes a rule, and returns whether there was one with that id.
@@ -105,14 +112,19 @@ pub fn RuleIndex.remove(edit self, id: Id) -> ignorable Bool {
 // Returns the ids of the rules that an item satisfies, in ascending order.
 //
 // value_of returns the item's value for a field, or none if it lacks that field. It's called once
-// for each field that any alternative names, in no particular order.
+// for each field that any alternative names, and at most once for each that only exceptions do, in
+// no particular order.
 pub fn RuleIndex.matches(self, value_of: fn(Field) -> Value?) -> List<Id> {
   // The answer is that of testing every rule in turn, and has no id twice.
   claim every id: Id {
     result.has(id)
-      == (@rule_of(id) is some(rule) and any clause in rule.alternatives {
-        satisfies_by_kind<Field, Value, Kinds>(value_of, clause)
-      })
+      == (@rule_of(id) is some(rule)
+        and (any clause in rule.alternatives {
+          satisfies_by_kind<Field, Value, Kinds>(value_of, clause)
+        })
+        and not any clause in rule.exceptions {
+          satisfies_by_kind<Field, Value, Kinds>(value_of, clause)
+        })
   }
 
   claim every at in 1..result.size { result[at - 1] < result[at] }
@@ -131,7 +143,7 @@ pub spec fn RuleIndex.rule_of(self, id: Id) -> Rule<Field, Value>? { @rules.rule
 
 // The conditions of a rule such as `add` makes. It's none for any other rule, and if there is none.
 pub spec fn RuleIndex.conditions_of(self, id: Id) -> [Condition<Field, Value>]? {
-  if @rule_of(id) is some(rule) and rule.alternatives.size == 1 {
+  if @rule_of(id) is some(rule) and rule.alternatives.size == 1 and rule.exceptions.size == 0 {
     rule.alternatives[0]
   } else {
     none

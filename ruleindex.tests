@@ -168,15 +168,22 @@ test "a short rule that comes and goes doesn't keep rebuilding a long one" {
   expect rebuilds <= 1
 }
 
-test "every alternative counts towards compaction, and so does a rule that has none" {
+test "every clause counts towards compaction, and so does a rule that has none" {
   var index = Index.new()
   for n in 0..1000 { index.add("rule {n}", [:equals(:price, n)]) }
-  alternatives = List.filled(each(0, 1, 2000), each<Clause<Field, Int>>([], [:present(:rooms)]))
-  index.add_any("first", alternatives)
+  clauses = List.filled(each(0, 1, 2000), each<Clause<Field, Int>>([], [:present(:rooms)]))
+  (alternatives, exceptions) = if each(false, true) {
+    (clauses[..], clauses[..0])
+  } else {
+    (clauses[..0], clauses[..])
+  }
+
+  index.add_any("first", alternatives, exceptions)
   first_memory = memory_of(index)
-  for round in 0..10_000 / (1 + alternatives.size / 20) {
-    index.add_any("passing {round}", alternatives)
+  for round in 0..10_000 / (1 + clauses.size / 20) {
+    index.add_any("passing {round}", alternatives, exceptions)
     index.remove("passing {round}")
+    if clauses.size == 2000 { expect index.rules.ids.slot_count() <= index.size() + 2 }
   }
 
   expect memory_of(index) <= 2 * first_memory

@@ -6,6 +6,7 @@ import ./kinds { KindsOf }
 import ./owners { Owners }
 import ./renumbering { Renumbering }
 import ./slot { Slot, index_is_full, no_slot }
+import ./values { Values }
 
 pub type Alternatives<Field: Key + Copy + Owned, Value: Key + Ordered + Copy + Owned, Kinds: KindsOf<Value>> {
   pub readonly fields: Fields<Field, Value, Kinds>,
@@ -69,14 +70,19 @@ internal fn Alternatives.renumber(edit self, moves: Renumbering) {
   @rules = proof_only(moves.sources.map(rule => @rules[rule]))
 }
 
-// Returns the rules that have an alternative that an item satisfies, in no particular order.
-internal inline fn Alternatives.matching_rules(self, value_of: fn(Field) -> Value?) -> List<Slot> {
+// Returns the rules that have an alternative that an item satisfies, in no particular order. Unless
+// values is none, it's given those that are read.
+internal inline fn Alternatives.matching_rules(
+  self,
+  value_of: fn(Field) -> Value?,
+  edit values: Values<Value>?,
+) -> List<Slot> {
   claim every rule: Slot {
     result.count_of(rule)
       == Int(@of(rule) is some(clauses) and satisfies_any<Field, Value, Kinds>(value_of, clauses))
   }
 
-  @owners.rules_of(@fields.matching_slots(value_of))
+  @owners.rules_of(@fields.matching_slots(value_of, edit values))
 }
 
 // The claims above are written in terms of these definitions.

@@ -16,7 +16,9 @@ pub type Condition<Field: Key + Copy + Owned, Value: Key + Ordered + Copy + Owne
 pub type Clause<Field: Key + Copy + Owned, Value: Key + Ordered + Copy + Owned> =
   List<Condition<Field, Value>>
 
-pub fn Condition.field(self) -> Field {
+pub fn Condition.field(self) -> Field { @borrowed_field() }
+
+internal inline fn Condition.borrowed_field(self) -> read Field {
   match self {
     :equals(field, _) | :one_of(field, _) | :between(field, _, _) => field
     :at_least(field, _) | :at_most(field, _) => field

@@ -102,23 +102,7 @@ internal fn FieldSets.renumber(edit self, moves: Renumbering) {
   }
 
   @bits = moves.kept_slots().map(slot => @bits[slot])
-  var moved = Map<Slot, List<u32>>()
-  for at, (slot, numbers) in take replace(edit @more_numbers, Map()).into_list() {
-    invariant every each: Slot {
-      moved.get(each)
-        == if each < moves.size
-            and (old @more_numbers).position(moves.sources[each]) is some(position)
-            and position < at {
-              (old self).more(moves.sources[each])
-            } else {
-              none
-            }
-    }
-
-    moved[moves.get(slot) else never] = numbers
-  }
-
-  @more_numbers = moved
+  @more_numbers = moves.moved_keys(replace(edit @more_numbers, Map()))
 }
 
 // The claims above are written in terms of these definitions.

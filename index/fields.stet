@@ -11,6 +11,7 @@ import ./postings { Postings }
 import ./query { Query }
 import ./renumbering { Renumbering }
 import ./slot { Slot, index_is_full, no_slot, rises }
+import ./values { Values }
 
 part proofs/fields
 
@@ -133,8 +134,13 @@ internal fn Fields.renumber(edit self) -> Renumbering {
   moves
 }
 
-// Returns the slots of the rules that an item satisfies, in no particular order.
-internal fn Fields.matching_slots(self, value_of: fn(Field) -> Value?) -> List<Slot> {
+// Returns the slots of the rules that an item satisfies, in no particular order. Unless values is
+// none, it's given those that are read.
+internal fn Fields.matching_slots(
+  self,
+  value_of: fn(Field) -> Value?,
+  edit values: Values<Value>?,
+) -> List<Slot> {
   claim every slot: Slot {
     result.count_of(slot) == Int(
       @rule_at(slot) is some(rule) and satisfies<Field, Value, Kinds>(value_of, rule.conditions)
@@ -155,6 +161,8 @@ internal fn Fields.matching_slots(self, value_of: fn(Field) -> Value?) -> List<S
       if query.hits.bitmaps.size == bitmap_count and @is_in_every_rule(number) {
         needs_listed_hit = true
       }
+
+      if edit values is some(kept) { kept.push(at, value) }
     } else if number < numbers_with_bits and @is_in_every_rule(number) {
       // Such a field is nearly always one of the first. Checking all the others that an item lacks
       // would cost a cache miss for each.
@@ -178,6 +186,9 @@ internal fn Fields.matching_slots(self, value_of: fn(Field) -> Value?) -> List<S
   query.drop_near_misses(edit slots)
   slots
 }
+
+// The fields that a query reads, in order.
+internal inline fn Fields.numbers(self) -> read Map<Field, u32> { @table.numbers }
 
 // Whether every rule that has any conditions needs a hit on this field.
 inline fn Fields.is_in_every_rule(self, number: u32) -> Bool {

@@ -50,6 +50,37 @@ internal fn Renumbering.kept_slots(self) -> List<Slot> {
   slots
 }
 
+// Puts each of a map's values under its rule's new slot.
+internal fn Renumbering.moved_keys<T: Owned>(self, take by_slot: Map<Slot, T>) -> Map<Slot, T> {
+  proved require every slot, _ in by_slot { @keeps(slot) }
+  claim never panics
+  claim terminates
+  claim every slot: Slot {
+    if slot < @size {
+      identical(result.get(slot), (old by_slot).get(@sources[slot]))
+    } else {
+      not result.has(slot)
+    }
+  }
+
+  var moved = Map<Slot, T>()
+  for at, (slot, value) in take by_slot.into_list() {
+    invariant every each: Slot {
+      if each < @size
+          and (old by_slot).position(@sources[each]) is some(position)
+          and position < at {
+        identical(moved.get(each), (old by_slot).get(@sources[each]))
+      } else {
+        not moved.has(each)
+      }
+    }
+
+    moved[@get(slot) else never] = value
+  }
+
+  moved
+}
+
 internal spec fn Renumbering.keeps(self, slot: Slot) -> Bool { bitmap.holds(@kept, slot) }
 
 // Where a slot that's kept moves to.

@@ -4,10 +4,12 @@
 // are `internal` so that importers don't have to prove those again. The ones here have none.
 import ./alternatives { Alternatives }
 import ./condition { Clause, Condition, satisfies_any }
+import ./exceptions { Exceptions }
 import ./ids { Ids }
 import ./kinds { KindsOf }
 import ./renumbering { Renumbering }
 import ./slot { Slot, index_is_full }
+import ./values { Values }
 import ./weights { Weights, weight_of }
 
 // Removed rules keep their slots until the index is renumbered, which waits until they weigh this
@@ -23,12 +25,15 @@ const removed_weight_per_live = 7
 pub type Rules<Id: Key + Ordered + Copy + Owned, Field: Key + Copy + Owned, Value: Key + Ordered + Copy + Owned, Kinds: KindsOf<Value>> {
   pub readonly ids: Ids<Id>,
   pub readonly alternatives: Alternatives<Field, Value, Kinds>,
+  exceptions: Exceptions<Field, Value, Kinds>,
   weights: Weights,
 }
   claim @ids.slot_count() == @alternatives.rule_count()
     and @ids.slot_count() == @weights.slot_count()
   claim every slot: Slot { @ids.holds(slot) == (@alternatives.of(slot) is not none) }
-  claim every slot: Slot { @ids.holds(slot) or @weights.at(slot) == 0 }
+  claim every slot: Slot {
+    @ids.holds(slot) or (@weights.at(slot) == 0 and @exceptions.of(slot).size == 0)
+  }
   // An id's tag is its rule's weight.
   claim every id: Id {
     if @ids.entry_of(id) is some(entry) { entry.tag == @weights.at(entry.slot) }
@@ -37,12 +42,18 @@ pub type Rules<Id: Key + Ordered + Copy + Owned, Field: Key + Copy + Owned, Valu
 // What a rule was added with, for claims.
 pub spec data Rule<Field: Key + Copy + Owned, Value: Key + Ordered + Copy + Owned> {
   alternatives: List<Clause<Field, Value>>,
+  exceptions: List<Clause<Field, Value>>,
 }
 
 pub fn Rules.new() -> Rules<Id, Field, Value, Kinds> {
   claim result.size() == 0 and every id: Id { result.rule_of(id) is none }
 
-  Rules { ids: Ids.new(), alternatives: Alternatives.new(), weights: Weights.new() }
+  Rules {
+    ids: Ids.new(),
+    alternatives: Alternatives.new(),
+    exceptions: Exceptions.new(),
+    weights: Weights.new(),
+  }
 }
 
 pub inline fn Rules.size(self) -> Size { @ids.size }
@@ -54,12 +65,19 @@ pub inline fn Rules.has(self, id: Id) -> Bool {
 }
 
 // Returns false if the id is in use.
-pub inline fn Rules.add(edit self, id: Id, alternatives: [[Condition<Field, Value>]]) -> Bool {
+pub inline fn Rules.add(
+  edit self,
+  id: Id,
+  alternatives: [[Condition<Field, Value>]],
+  exceptions: [Clause<Field, Value>],
+) -> Bool {
   claim never panics except [index_is_full]
   claim terminates
   claim result != (old self).has(id) and @size() == (old self).size() + Int(result)
   claim if result {
-    @rule_of(id) is some(rule) and rule.alternatives == alternatives
+    @rule_of(id) is some(rule)
+      and rule.alternatives == alternatives
+      and rule.exceptions == exceptions
   } else {
     identical(self, old self)
   }
@@ -68,7 +86,8 @@ pub inline fn Rules.add(edit self, id: Id, alternatives: [[Condition<Field, Valu
 
   slot = @ids.add(id) else return false
   @alternatives.add(slot, alternatives)
-  weight = weight_of(alternatives)
+  @exceptions.add(slot, exceptions)
+  weight = weight_of(alternatives, exceptions)
   @ids.set_tag(slot, weight)
   @weights.push(weight)
   @renumber_at(@weights.live / live_weight_per_removed)
@@ -85,6 +104,7 @@ pub inline fn Rules.remove(edit self, id: Id) -> Bool {
 
   entry = @ids.remove(id) else return false
   @alternatives.remove(entry.slot)
+  @exceptions.remove(entry.slot)
   @weights.remove(entry.slot, entry.tag)
   @renumber_at(i128(@weights.live) * removed_weight_per_live)
   true
@@ -100,6 +120,7 @@ inline fn Rules.renumber_at(edit self, limit: i128) {
   if @weights.removed() >= max(min_removed_weight, limit) {
     moves = Renumbering.new(@ids.used_slots())
     @alternatives.renumber(moves)
+    @exceptions.renumber(moves)
     @ids.renumber(moves)
     @weights.renumber(moves)
   }
@@ -109,17 +130,24 @@ pub inline fn Rules.matches(self, value_of: fn(Field) -> Value?) -> List<Id> {
   claim every id: Id {
     result.has(id)
       == (@rule_of(id) is some(rule)
-        and satisfies_any<Field, Value, Kinds>(value_of, rule.alternatives))
+        and satisfies_any<Field, Value, Kinds>(value_of, rule.alternatives)
+        and not satisfies_any<Field, Value, Kinds>(value_of, rule.exceptions))
   }
 
   claim result.strictly_sorted((a, b) => a < b)
 
-  @ids.in_order(@alternatives.matching_rules(value_of))
+  var values: Values<Value>? = if @exceptions.is_empty() { none } else { Values.new() }
+  var slots = @alternatives.matching_rules(value_of, edit values)
+  if values is some(kept) {
+    slots = @exceptions.unsilenced(slots, @alternatives.fields.numbers(), kept, value_of)
+  }
+
+  @ids.in_order(slots)
 }
 
 pub spec fn Rules.rule_of(self, id: Id) -> Rule<Field, Value>? {
   if @ids.entry_of(id) is some(entry) and @alternatives.of(entry.slot) is some(alternatives) {
-    Rule { alternatives }
+    Rule { alternatives, exceptions: @exceptions.of(entry.slot) }
   } else {
     none
   }

@@ -2,7 +2,7 @@
 //
 // The room that a rule takes, and the time to renumber it, follow its weight. A count of rules
 // wouldn't do, since one of them may list more values than all the rest.
-import ./condition { Condition }
+import ./condition { Clause, Condition }
 import ./renumbering { Renumbering }
 import ./slot { Slot, no_slot }
 
@@ -22,9 +22,11 @@ pub type Weights {
 // with no clauses still holds its id, so it weighs one too.
 pub inline fn weight_of<Field: Key + Copy + Owned, Value: Key + Ordered + Copy + Owned>(
   alternatives: [[Condition<Field, Value>]],
+  exceptions: [Clause<Field, Value>],
 ) -> u32 {
-  var weight = u32(alternatives.size.clamp(1, max_weight))
+  var weight = u32((alternatives.size + exceptions.size).clamp(1, max_weight))
   for clause in alternatives { add_conditions(edit weight, clause) }
+  for clause in exceptions { add_conditions(edit weight, clause) }
 
   weight
 }

@@ -1,4 +1,4 @@
-// A rule matches if any of its alternatives holds.
+// A rule matches if any of its alternatives holds, and none of its exceptions does.
 import ruleindex { DuplicateId, Scalar, ScalarIndex }
 
 type Index = ScalarIndex<Text, Text>
@@ -7,9 +7,57 @@ fn text(word: Str) -> Scalar { Scalar.of_text(word) }
 
 fn int(number: Int) -> Scalar { Scalar.of_int(number) }
 
-fn answer(index: Index, item: [(Text, Scalar)]) -> List<Text> {
-  values = Map.of_pairs(item)
+fn answer(index: Index, item: [(Str, Scalar)]) -> List<Text> {
+  values: Map<Text, Scalar> = Map.of(item, ((field, value)) => (copy field, value))
   index.matches(field => values.get(field))
+}
+
+test "an alert comes back once, unless it's from a canary or about a health check" {
+  var index = Index.new()
+  index.add_any(
+    "page",
+    [[:at_least("status", int(500))], [:greater_than("seconds", int(2))]],
+    exceptions: [
+      [:one_of("host", [text("c1"), text("c2"), text("c3")])],
+      [:one_of("path", [text("/health"), text("/ready")])],
+    ],
+  )
+  index.add("all", [])
+  index.add("zed", [:equals("status", int(503))])
+  expect index.size() == 3
+
+  failing = ("status", int(503))
+  slow = ("seconds", int(5))
+  expect answer(index, [failing, slow, ("host", text("w1")), ("path", text("/cart"))])
+    == ["all", "page", "zed"]
+  expect answer(index, [failing]) == ["all", "page", "zed"]
+  expect answer(index, [failing, ("host", text("c2"))]) == ["all", "zed"]
+  expect answer(index, [slow, ("path", text("/ready"))]) == ["all"]
+  expect answer(index, [("status", int(200)), ("seconds", int(2))]) == ["all"]
+}
+
+test "an exception only holds if all of its conditions do" {
+  var index = Index.new()
+  index.add_any("err", [[:at_least("level", int(3))]], exceptions: [
+    [:equals("env", text("test")), :less_than("level", int(5))],
+  ])
+  expect answer(index, [("level", int(4)), ("env", text("test"))]) == []
+  expect answer(index, [("level", int(5)), ("env", text("test"))]) == ["err"]
+  expect answer(index, [("level", int(4)), ("env", text("prod"))]) == ["err"]
+  expect answer(index, [("level", int(4))]) == ["err"]
+}
+
+test "an exception fails on a missing field, and its range on the other kind" {
+  var index = Index.new()
+  index.add_any("fair", [[]], exceptions: [[:greater_than("price", int(300))]])
+  index.add_any("priced", [[:present("price")]], exceptions: [[:greater_than("price", int(300))]])
+  index.add_any("unpriced", [[]], exceptions: [[:present("price")]])
+  for price in [int(300), text("POA")] {
+    expect answer(index, [("price", price)]) == ["fair", "priced"]
+  }
+
+  expect answer(index, [("price", Scalar.of_float(300.5) else never)]) == []
+  expect answer(index, []) == ["fair", "unpriced"]
 }
 
 test "conditions in different alternatives never combine, even on one field" {
@@ -28,13 +76,51 @@ test "conditions in different alternatives never combine, even on one field" {
   for x in [int(9), text("m")] { expect answer(index, [("x", x)]) == [] }
 }
 
-test "a rule with no alternatives never matches, and one with two that hold comes back once" {
+test "a rule with no alternatives, or an empty exception, is counted but never matches" {
   var index = Index.new()
   index.add_any("none", [])
+  index.add_any("mute", [[]], exceptions: [[]])
   index.add_any("twice", [[], []])
-  expect index.size() == 2
+  expect index.size() == 3
   expect answer(index, []) == ["twice"] and answer(index, [("x", int(1))]) == ["twice"]
   expect index.add("none", []) fails DuplicateId {}
-  for id in ["none", "twice"] { expect index.remove(id) }
+  for id in ["none", "mute", "twice"] { expect index.remove(id) }
   expect index.size() == 0 and answer(index, []) == []
+}
+
+test "a rule's exceptions silence no other, even one that takes over its id" {
+  var index = Index.new()
+  both = [("x", int(1)), ("y", int(1))]
+  second = [("x", int(2))]
+  index.add_any("a", [[:equals("x", int(1))], [:equals("x", int(2))]], exceptions: [
+    [:equals("y", int(1))],
+  ])
+  index.add("b", [:equals("x", int(1))])
+  expect index.add_any("b", [[]]) fails DuplicateId {}
+  expect answer(index, both) == ["b"] and answer(index, second) == ["a"]
+
+  index.remove("a")
+  index.add("a", [:equals("x", int(1))])
+  expect answer(index, both) == ["a", "b"] and answer(index, second) == []
+}
+
+test "no field is read twice, and one that only exceptions name waits for an alternative" {
+  var index = Index.new()
+  for id in ["a", "b"] {
+    index.add_any(
+      id,
+      [[:equals("x", int(1))], [:at_most("x", int(1))], [:present("y")]],
+      exceptions: [[:present("y")], [:present("z")], [:equals("x", int(0))]],
+    )
+  }
+
+  for (x, expected) in [(1, "x y z"), (2, "x y")] {
+    var asked = List<Text>()
+    _ = index.matches(field => {
+      asked.push(field)
+      if field == "x" { int(x) } else { none }
+    })
+
+    expect asked.sorted().join(" ") == expected
+  }
 }

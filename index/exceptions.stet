@@ -1,0 +1,149 @@
+// Keeps each rule's exceptions, and drops the rules that they silence from an answer.
+//
+// Exceptions aren't indexed, since a query would then pay for the hits of every rule's, and a
+// common exception is in a great many rules. They're tested once a rule has matched otherwise.
+import ./check { Check }
+import ./condition { Clause, satisfies, satisfies_any }
+import ./kinds { KindsOf }
+import ./renumbering { Renumbering }
+import ./slot { Slot }
+import ./values { Values }
+
+pub type Exceptions<Field: Key + Copy + Owned, Value: Key + Ordered + Copy + Owned, Kinds: KindsOf<Value>> {
+  // Only the rules that have exceptions are here.
+  by_rule: Map<Slot, Prepared<Field, Value, Kinds>>,
+}
+
+// One rule's exceptions.
+type Prepared<Field: Key + Copy + Owned, Value: Key + Ordered + Copy + Owned, Kinds: KindsOf<Value>> {
+  clauses: List<List<Check<Field, Value, Kinds>>>,
+  given: ProofOnly<List<Clause<Field, Value>>>,
+}
+
+// What a query has read of an item, so that it reads no field twice.
+type Item<Field: Key + Copy + Owned, Value: Key + Ordered + Copy + Owned> {
+  // The fields that alternatives name have all been read, in this order.
+  indexed_fields: read Map<Field, u32>,
+  indexed_values: read Values<Value>,
+  others: Map<Field, Value?>,
+}
+
+internal fn Exceptions.new() -> Exceptions<Field, Value, Kinds> {
+  claim every rule: Slot { result.of(rule).size == 0 }
+
+  Exceptions { by_rule: Map() }
+}
+
+internal inline fn Exceptions.is_empty(self) -> Bool { @by_rule.is_empty() }
+
+internal inline fn Exceptions.add(edit self, rule: Slot, clauses: [Clause<Field, Value>]) {
+  proved require @of(rule).size == 0
+  claim never panics
+  claim terminates
+  claim @of(rule) == clauses
+  claim every other: Slot { other == rule or identical(@of(other), (old self).of(other)) }
+
+  if not clauses.is_empty() { @by_rule[rule] = Prepared.of(clauses) }
+}
+
+fn Prepared.of(clauses: [Clause<Field, Value>]) -> Prepared<Field, Value, Kinds> {
+  Prepared {
+    clauses: clauses.map(clause => clause.map(each => Check<Field, Value, Kinds>.of(each))),
+    given: proof_only(clauses),
+  }
+}
+
+internal inline fn Exceptions.remove(edit self, rule: Slot) {
+  claim never panics
+  claim terminates
+  claim @of(rule).size == 0
+  claim every other: Slot { other == rule or identical(@of(other), (old self).of(other)) }
+
+  if not @is_empty() { @by_rule.swap_remove(rule) }
+}
+
+internal fn Exceptions.renumber(edit self, moves: Renumbering) {
+  proved require every rule: Slot { @of(rule).size == 0 or moves.keeps(rule) }
+  claim never panics
+  claim terminates
+  claim every rule: Slot {
+    if rule < moves.size {
+      identical(@of(rule), (old self).of(moves.sources[rule]))
+    } else {
+      @of(rule).size == 0
+    }
+  }
+
+  @by_rule = moves.moved_keys(replace(edit @by_rule, Map()))
+}
+
+// Returns those of the rules that have no exception that holds. The item's values for some fields
+// have been read already.
+internal fn Exceptions.unsilenced(
+  self,
+  rules: [Slot],
+  fields: Map<Field, u32>,
+  values: Values<Value>,
+  value_of: fn(Field) -> Value?,
+) -> List<Slot> {
+  claim every rule: Slot {
+    result.count_of(rule)
+      == if satisfies_any<Field, Value, Kinds>(value_of, @of(rule)) {
+        0
+      } else {
+        rules.count_of(rule)
+      }
+  }
+
+  var item = Item<Field, Value> { indexed_fields: fields, indexed_values: values, others: Map() }
+  var kept = List<Slot>()
+  for rule in rules {
+    if @by_rule.get(rule) is some(prepared) and prepared.any_holds(edit item, value_of) { continue }
+    kept.push(rule)
+  }
+
+  kept
+}
+
+inline fn Prepared.any_holds(
+  self,
+  edit item: Item<Field, Value>,
+  value_of: fn(Field) -> Value?,
+) -> Bool {
+  for clause in @clauses {
+    if item.passes_all(clause, value_of) { return true }
+  }
+
+  false
+}
+
+inline fn Item.passes_all<Field: Key + Copy + Owned, Value: Key + Ordered + Copy + Owned, Kinds: KindsOf<Value>>(
+  edit self,
+  checks: [Check<Field, Value, Kinds>],
+  value_of: fn(Field) -> Value?,
+) -> Bool {
+  for check in checks {
+    if not @passes(check, value_of) { return false }
+  }
+
+  true
+}
+
+inline fn Item.passes<Field: Key + Copy + Owned, Value: Key + Ordered + Copy + Owned, Kinds: KindsOf<Value>>(
+  edit self,
+  check: Check<Field, Value, Kinds>,
+  value_of: fn(Field) -> Value?,
+) -> Bool {
+  field = check.field()
+  if @indexed_fields.position(field) is some(place) {
+    @indexed_values.get(place) is some(value) and check.accepts(value)
+  } else {
+    @others.get_or_insert_by(field, () => value_of(field)) is some(value) and check.accepts(value)
+  }
+}
+
+// The claims above are written in terms of these definitions.
+
+internal spec fn Exceptions.of(self, rule: Slot) -> [Clause<Field, Value>] {
+  if @by_rule.get(rule) is some(prepared) { prepared.given } else { [] }
+}

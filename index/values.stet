@@ -1,0 +1,42 @@
+// Keeps the values that a query reads for the alternatives, so that exceptions needn't read them
+// again.
+
+// A field is known by its place in the order of reading. One that the item lacks takes no room.
+pub type Values<Value: Copy + Owned> { found: List<Found<Value>> }
+  claim @found.strictly_sorted((a, b) => a.place < b.place)
+
+type Found<Value> { place: Size, value: Value }
+
+internal fn Values.new() -> Values<Value> {
+  claim result.is_below(0)
+
+  Values { found: [] }
+}
+
+internal fn Values.push(edit self, place: Size, take value: Value) {
+  proved require @is_below(place)
+  claim @is_below(place + 1) and identical(@at(place), old value)
+  claim every other: Size {
+    other == place or identical(@at(other), (old self).at(other))
+  }
+
+  @found.push(Found { place, value })
+}
+
+internal inline fn Values.get(self, place: Size) -> read Value? {
+  from self
+  claim identical(result, @at(place))
+
+  found = try @found.get(@found.partition_point(each => each.place < place))
+  if found.place == place { found.value } else { none }
+}
+
+// The claims above are written in terms of these definitions.
+
+internal spec fn Values.at(self, place: Int) -> Value? {
+  if @found.find_where(each => each.place == place) is some(at) { @found[at].value } else { none }
+}
+
+internal spec fn Values.is_below(self, limit: Int) -> Bool {
+  every each in @found { each.place < limit }
+}
