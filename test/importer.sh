@@ -32,6 +32,12 @@ fn main() {
   index.add(Ticket { queue: "web", number: 8 }, [:at_least(:plugin("maps"), [1])])
   index.add(Ticket { queue: "web", number: 9 }, [:equals(:version, [2, 10])])
   index.add(Ticket { queue: "app", number: 8 }, [])
+  index.add_any(
+    Ticket { queue: "web", number: 5 },
+    [[:present(:version)], []],
+    exceptions: [[:present(:plugin("maps"))]],
+  )
+  index.add_any(Ticket { queue: "web", number: 6 }, [[]], exceptions: [[:at_most(:version, [3])]])
   index.remove(Ticket { queue: "web", number: 9 })
   found = index.matches(version_of).map(ticket => "{ticket.queue}-{ticket.number}")
   Console.print(found.join(" "))
@@ -50,5 +56,5 @@ if grep '^Proved' release.log; then
   exit 1
 fi
 
-test "$(out/main)" = "app-8 web-7
+test "$(out/main)" = "app-8 web-5 web-7
 [2]"

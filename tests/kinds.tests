@@ -209,6 +209,17 @@ fn expect_same_as_scan(seed: Int, id_count: Int, text_percent: Int) {
   }
 }
 
+test "a condition means the same in an exception, whatever the kinds" (seed: u32) {
+  var rng = random.new(seed), index = ScalarIndex<Int, Field>.new()
+  checks = List.filled_by(50, _ => Check.random(edit rng, 50))
+  for id, check in checks { index.add_any(id, [[]], exceptions: [[check.condition()]]) }
+  for value in checks.flat_map(check => [check.first, check.second]) {
+    item = Map.of(Field.all, field => (field, value))
+    expect index.matches(_ => value.scalar())
+      == List.filled_by(checks.size, id => id).filter(id => not checks[id].holds(item))
+  }
+}
+
 test "a few rules of both kinds give the answers of testing each" (seed: u32) {
   expect_same_as_scan(seed, 20, 50)
 }

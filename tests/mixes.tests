@@ -1,9 +1,9 @@
 // Compares larger indexes with testing every rule in turn. Each has its own mix of fields, values
 // and conditions, since those decide which forms the index takes and which ways it counts.
 import random
-import ruleindex { Condition, RuleIndex }
+import ruleindex { Clause, Condition, RuleIndex }
 
-type Rule = List<Condition<Int, Int>>
+type Rule { alternatives: List<Clause<Int, Int>>, exceptions: List<Clause<Int, Int>> = [] }
 type Item = List<Int?>
 type Index = RuleIndex<Text, Int, Int>
 
@@ -13,9 +13,12 @@ type Mix {
   max_conditions: Int,
   max_width: Int,
   range_percent: Int,
-  // Whether every rule that isn't empty has a condition on field 0.
+  // Whether every clause that isn't empty has a condition on field 0.
   shares_a_field: Bool,
-  rules_per_empty_rule: Int,
+  clauses_per_empty_clause: Int,
+  max_list_size: Int = 4,
+  // The share of rules that have any number of alternatives and exceptions.
+  compound_percent: Int = 0,
 }
 
 fn pick(edit rng: random.Rng, choices: [Int]) -> Int { choices[rng.below(choices.size)] }
@@ -29,7 +32,16 @@ fn Mix.random(edit rng: random.Rng) -> Mix {
     max_width: pick(edit rng, [2, 1 + value_count / 100, value_count]),
     range_percent: pick(edit rng, [0, 50, 90, 100]),
     shares_a_field: rng.below(2) == 0,
-    rules_per_empty_rule: pick(edit rng, [20, 500, 1_000_000]),
+    clauses_per_empty_clause: pick(edit rng, [20, 500, 1_000_000]),
+  }
+}
+
+fn Mix.random_compound(edit rng: random.Rng) -> Mix {
+  plain = Mix.random(edit rng)
+  Mix {
+    ..plain,
+    max_list_size: pick(edit rng, [4, 20]),
+    compound_percent: pick(edit rng, [1, 30, 100]),
   }
 }
 
@@ -37,7 +49,7 @@ fn Mix.condition(self, edit rng: random.Rng, field: Int) -> Condition<Int, Int> 
   value = rng.below(@value_count)
   if rng.below(100) >= @range_percent {
     if rng.below(2) == 0 { return :equals(field, value) }
-    size = rng.below(5)
+    size = rng.below(@max_list_size + 1)
     return :one_of(field, List.filled_by(size, _ => value + rng.below(@max_width)))
   }
 
@@ -51,8 +63,8 @@ fn Mix.condition(self, edit rng: random.Rng, field: Int) -> Condition<Int, Int> 
   }
 }
 
-fn Mix.rule(self, edit rng: random.Rng) -> Rule {
-  if rng.below(@rules_per_empty_rule) == 0 { return [] }
+fn Mix.clause(self, edit rng: random.Rng) -> Clause<Int, Int> {
+  if rng.below(@clauses_per_empty_clause) == 0 { return [] }
 
   size = 1 + rng.below(@max_conditions)
   List.filled_by(size, at => {
@@ -61,13 +73,31 @@ fn Mix.rule(self, edit rng: random.Rng) -> Rule {
   })
 }
 
-// A random item would seldom match a narrow rule, so it takes some of its values from one.
+fn Mix.rule(self, edit rng: random.Rng) -> Rule {
+  if @compound_percent == 0 or rng.below(100) >= @compound_percent {
+    return Rule { alternatives: [@clause(edit rng)] }
+  }
+
+  (alternative_count, exception_count) = (rng.below(4), rng.below(3))
+  Rule {
+    alternatives: List.filled_by(alternative_count, _ => @clause(edit rng)),
+    exceptions: List.filled_by(exception_count, _ => @clause(edit rng)),
+  }
+}
+
+// A random item would seldom meet a narrow clause, so it takes some of its values from one of a
+// rule's alternatives, and often from an exception too.
 fn Mix.item(self, edit rng: random.Rng, rule: Rule) -> Item {
   var item: Item = List.filled_by(@field_count, _ => {
     if rng.below(8) == 0 { none } else { rng.below(@value_count) }
   })
 
-  for condition in rule {
+  var conditions: Clause<Int, Int> = rng.choice(rule.alternatives) else []
+  if rng.choice(rule.exceptions) is some(exception) and rng.below(2) == 0 {
+    conditions.extend(exception)
+  }
+
+  for condition in conditions {
     match condition {
       :equals(field, value) | :at_least(field, value) | :at_most(field, value) =>
         item[field] = value
@@ -96,19 +126,33 @@ fn holds(condition: Condition<Int, Int>, item: Item) -> Bool {
   }
 }
 
+fn any_holds(clauses: [Clause<Int, Int>], item: Item) -> Bool {
+  clauses.any(clause => clause.all(condition => holds(condition, item)))
+}
+
+fn fields_of(clauses: [Clause<Int, Int>]) -> List<Int> {
+  clauses.flat_map(clause => clause.map(condition => condition.field()))
+}
+
 fn Mix.expect_same(self, edit rng: random.Rng, index: Index, model: Map<Text, Rule>) {
   expect index.size() == model.size
   var named = Set<Int>()
-  for _, rule in model {
-    for condition in rule { named.add(condition.field()) }
-  }
+  for _, rule in model { named.extend(fields_of(rule.alternatives)) }
 
   for _ in 0..6 {
-    rule: Rule = if model.is_empty() { [] } else { model.value_at(rng.below(model.size)) }
+    rule = if model.is_empty() {
+      Rule { alternatives: [] }
+    } else {
+      model.value_at(rng.below(model.size))
+    }
+
     item = @item(edit rng, rule)
-    expected = model.filter_map((id, conditions) => {
-      if conditions.all(condition => holds(condition, item)) { copy id } else { none }
-    })
+    var expected = List<Text>(), allowed = copy named
+    for id, each in model {
+      if not any_holds(each.alternatives, item) { continue }
+      allowed.extend(fields_of(each.exceptions))
+      if not any_holds(each.exceptions, item) { expected.push(id) }
+    }
 
     var asked = List<Int>()
     found = index.matches(field => {
@@ -117,14 +161,18 @@ fn Mix.expect_same(self, edit rng: random.Rng, index: Index, model: Map<Text, Ru
     })
 
     expect found == expected.sorted()
-    expect asked.sorted() == named.keys().sorted()
+
+    // Each field that an alternative names is read once. Any other is read once at most, and only
+    // for the exceptions of a rule that has an alternative that holds.
+    distinct = Set.of(asked)
+    expect distinct.size == asked.size and distinct.has_all(named) and allowed.has_all(distinct)
   }
 }
 
 // Grows an index, turns its rules over until it's renumbered, and empties it.
-fn expect_same_throughout(seed: Int, rule_count: Int) {
+fn expect_same_throughout(seed: Int, rule_count: Int, is_compound: Bool = false) {
   var rng = random.new(seed), index = Index.new(), model = Map<Text, Rule>()
-  mix = Mix.random(edit rng)
+  mix = if is_compound { Mix.random_compound(edit rng) } else { Mix.random(edit rng) }
   for step in 0..3 * rule_count {
     if step >= rule_count {
       id = copy model.key_at(rng.below(model.size))
@@ -136,8 +184,14 @@ fn expect_same_throughout(seed: Int, rule_count: Int) {
       // There are few enough ids that some come back after they're removed.
       var id = "{rng.below(3 * rule_count)}"
       while model.has(id) { id.add("+") }
-      model[id] = mix.rule(edit rng)
-      index.add(id, model[id])
+      rule = mix.rule(edit rng)
+      if rule.alternatives is [conditions] and rule.exceptions.is_empty() {
+        index.add(id, conditions)
+      } else {
+        index.add_any(id, rule.alternatives, rule.exceptions)
+      }
+
+      model[id] = rule
     }
 
     if rng.below(rule_count / 3) == 0 { mix.expect_same(edit rng, index, model) }
@@ -154,6 +208,16 @@ test "the answers stay right for many mixes of thousands of rules" {
 test "the answers stay right for any mix of hundreds of rules" (seed: u32, size: u8) {
   set_time_limit(120s)
   expect_same_throughout(seed, 3 + 2 * Int(size))
+}
+
+test "the answers stay right for many mixes of thousands of rules with several clauses" {
+  set_time_limit(120s)
+  expect_same_throughout(each(0..30), 1500, is_compound: true)
+}
+
+test "the answers stay right for any mix of rules with several clauses" (seed: u32, size: u8) {
+  set_time_limit(120s)
+  expect_same_throughout(seed, 3 + Int(size), is_compound: true)
 }
 
 test "thousands of rules that each have a field of their own can all be hit at once" {

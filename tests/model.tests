@@ -139,3 +139,57 @@ test "the answers stay right as a thousand rules come and go" {
     if step % 2000 == 0 { expect answers(index) == model_answers(model) }
   }
 }
+
+type Clauses { alternatives: List<Rule>, exceptions: List<Rule> }
+
+fn any_holds(clauses: [Rule], item: Item) -> Bool {
+  clauses.any(clause => clause.all(condition => holds(condition, item)))
+}
+
+fn Clauses.holds_for(self, item: Item) -> Bool {
+  any_holds(@alternatives, item) and not any_holds(@exceptions, item)
+}
+
+type ClauseStep = add(Small, Rule) | add_any(Small, Clauses) | remove(Small)
+
+test "the answers are those of testing every rule, as rules of both sorts come and go" (
+  steps: List<ClauseStep>,
+) {
+  set_time_limit(120s)
+  var index = Index.new(), model = Map<Int, Clauses>()
+  for step in steps {
+    match step {
+      :add(id, rule) if model.has(id) => expect index.add(id, rule) fails ruleindex.DuplicateId {}
+      :add(id, rule) => {
+        index.add(id, rule)
+        model[id] = Clauses { alternatives: [rule], exceptions: [] }
+      }
+      :add_any(id, rule) if model.has(id) => expect index.add_any(
+        id, rule.alternatives, rule.exceptions,
+      ) fails ruleindex.DuplicateId {}
+      :add_any(id, rule) => {
+        index.add_any(id, rule.alternatives, rule.exceptions)
+        model[id] = rule
+      }
+      :remove(id) => {
+        expect index.remove(id) == (model.swap_remove(id) is not none)
+      }
+    }
+
+    expect index.size() == model.size
+  }
+
+  ids = model.keys().sorted()
+  expect answers(index) == all_items().map(item => ids.filter(id => model[id].holds_for(item)))
+}
+
+test "the order of a rule's clauses never matters, and nor do repeats" (rule: Clauses, seed: u64) {
+  var rng = random.new(seed), index = Index.new()
+  var alternatives = rule.alternatives + rule.alternatives
+  var exceptions = rule.exceptions + rule.exceptions
+  rng.shuffle(edit alternatives)
+  rng.shuffle(edit exceptions)
+  index.add_any(0, rule.alternatives, rule.exceptions)
+  index.add_any(1, alternatives, exceptions)
+  for found in answers(index) { expect found == [] or found == [0, 1] }
+}
