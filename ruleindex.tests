@@ -189,6 +189,18 @@ test "every clause counts towards compaction, and so does a rule that has none" 
   expect memory_of(index) <= 2 * first_memory
 }
 
+test "a rule's memory follows the sum of its clauses' sizes, and not their product" {
+  memories = [100, 1000].map(size => {
+    var index = Index.new()
+    clauses: List<Clause<Field, Int>> =
+      List.filled_by(size, n => [list_of(20 * n, 20), :present(:price)])
+    index.add_any("wide", clauses, exceptions: clauses)
+    memory_of(index)
+  })
+
+  expect memories[1] <= 20 * memories[0]
+}
+
 // The index should cost what its conditions and values do, however those are shared among rules.
 test "memory and rebuilding follow the size of the rules, for any mix of long and short" (
   seed: u32,

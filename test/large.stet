@@ -1,7 +1,7 @@
 // Checks a large index against testing every rule in turn, and prints how long each takes. Its
 // argument is the number of rules.
 import random
-import ruleindex { Condition, RuleIndex, Scalar, ScalarIndex }
+import ruleindex { Clause, Condition, RuleIndex, Scalar, ScalarIndex }
 
 const default_rule_count = 100_000
 const item_count = 50
@@ -158,6 +158,65 @@ fn check_other_kind(shape: OtherKind) {
   }
 }
 
+// The nth rule is for service n, outside tests. The seventh may also leave out some hosts.
+fn services(rule_count: Int, host_count: Int) -> ScalarIndex<Int, Text> {
+  var index = ScalarIndex<Int, Text>.new()
+  for n in 1..=rule_count {
+    var exceptions: List<Clause<Text, Scalar>> = [[:equals("env", Scalar.of_text("test"))]]
+    if n == 7 and host_count > 0 {
+      exceptions.push([:one_of("host", List.filled_by(host_count, at => Scalar.of_text("h{at}")))])
+    }
+
+    index.add_any(n, [[:equals("service", Scalar.of_int(n))]], exceptions)
+  }
+
+  index
+}
+
+// Times an event of service 7, from a host that no exception lists.
+fn event_time(index: ScalarIndex<Int, Text>, env: Str, expected: [Int]) -> Duration {
+  var item = Map<Text, Scalar>()
+  item["service"] = Scalar.of_int(7)
+  item["env"] = Scalar.of_text(env)
+  item["host"] = Scalar.of_text("w1")
+  if index.matches(field => item.get(field)) != expected { panic("an exception was misread") }
+  best_time(expected.size, () => index.matches(field => item.get(field)))
+}
+
+fn check_missed_exceptions() {
+  times = [(1000, 0), (1_000_000, 0), (1_000_000, 100_000)].map(((rule_count, host_count)) => {
+    index = services(rule_count, host_count)
+    [event_time(index, "test", []), event_time(index, "prod", [7])]
+  })
+
+  if times.any(each => each[0] > times[0][0] * 5 or each[1] > times[0][1] * 5) {
+    Log.line("events took {times}")
+    panic("a query paid for the exceptions of missed rules, or went through a long list")
+  }
+}
+
+// A rule with 30 times as many of each sort of clause costs about 30 times as much, and not 900,
+// both to add and to match when all of its alternatives hold.
+fn check_many_clauses() {
+  times = [200, 6000].map(size => {
+    alternatives: List<Clause<Int, Int>> = List.filled_by(size, n => [:one_of(0, [0, n])])
+    exceptions: List<Clause<Int, Int>> = List.filled_by(size, n => [:equals(1 + n, 1)])
+    List
+        .filled_by(10, _ => mean_time(1, _ => {
+          var index = RuleIndex<Int, Int, Int>.new()
+          index.add_any(0, alternatives, exceptions)
+          if index.matches(_ => 0) != [0] { panic("a rule with many clauses was missed") }
+        }))
+        .min()
+      else never
+  })
+
+  if times[1] > times[0] * 200 {
+    Log.line("many clauses took {times}")
+    panic("a rule's cost grew faster than the sum of its clauses")
+  }
+}
+
 // A stretch of a long rule. All of its conditions are on one field, and allow 0.
 type Stretch = long_list | short_lists | ranges
 
@@ -215,4 +274,6 @@ fn main() {
 
   check_missed_rules(Hit { bitmap_count: 8, listed_field: 8 }, n => :between(0, n, n + 5))
   for shape in OtherKind.all { check_other_kind(shape) }
+  check_missed_exceptions()
+  check_many_clauses()
 }

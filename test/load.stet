@@ -1,8 +1,9 @@
-// Times two realistic loads, a property site's and a log router's, and checks some of their answers
-// against testing every rule in turn.
+// Times three realistic loads, a property site's and two of a log router's, and checks some of
+// their answers against testing every rule in turn.
 //
 // Each index is built, queried while its rules turn over, and then emptied in random order. Give
-// "searches" or "alerts" to run just one, and "random-ids" for ids that don't count upward.
+// "searches", "alerts" or "pages" to run just one, and "random-ids" for ids that don't count
+// upward.
 import random
 import ruleindex { Condition, Scalar, ScalarIndex }
 
@@ -13,17 +14,20 @@ const checked_queries = 20
 // peak memory are mostly the index's.
 const batch_size = 100
 
-type Rule = List<Condition<Text, Scalar>>
+type Clause = List<Condition<Text, Scalar>>
+type Rule { alternatives: List<Clause>, exceptions: List<Clause> = [] }
 type Item = Map<Text, Scalar>
 type Index = ScalarIndex<Text, Text>
 
 table Load | rule_count: Int | query_count: Int | prefix: Str {
   searches | 500_000         | 5_000            | "search"
   alerts   | 100_000         | 50_000           | "alert"
+  pages    | 100_000         | 50_000           | "page"
 }
 
 const kinds: List<Text> = ["flat", "terrace", "semi", "detached", "bungalow"]
 const environments: List<Text> = ["staging", "test"]
+const paths: List<Text> = ["/health", "/ready", "/", "/cart", "/search", "/login", "/item", "/pay"]
 const statuses = [200, 200, 200, 201, 204, 301, 400, 404, 429, 500, 502, 503]
 
 fn text(word: Str) -> Scalar { Scalar.of_text(word) }
@@ -45,10 +49,10 @@ fn environment(edit rng: random.Rng) -> Scalar {
   text(if rng.below(5) < 4 { "prod" } else { environments[rng.below(2)] })
 }
 
-fn saved_search(edit rng: random.Rng) -> Rule {
+fn saved_search(edit rng: random.Rng) -> Clause {
   town_count = 1 + rng.below(5)
   top_step = 4 + rng.below(57)
-  var rule: Rule = [
+  var rule: Clause = [
     :one_of("town", List.filled_by(town_count, _ => popular(edit rng, "town", 3))),
     :equals("deal", deal(edit rng)),
     :at_most("price", int(top_step * 25_000)),
@@ -82,8 +86,8 @@ fn listing(edit rng: random.Rng) -> Item {
   item
 }
 
-fn alert(edit rng: random.Rng) -> Rule {
-  var rule: Rule = [
+fn alert(edit rng: random.Rng) -> Clause {
+  var rule: Clause = [
     :equals("service", popular(edit rng, "service", 2)),
     :equals("environment", environment(edit rng)),
     :at_least("level", int(rng.below(5))),
@@ -113,14 +117,47 @@ fn event(edit rng: random.Rng) -> Item {
   item
 }
 
+fn host(edit rng: random.Rng) -> Scalar { text("host-{rng.below(100)}") }
+
+// An alert for a service that's failing or slow, except on three canary hosts or two health paths.
+fn page(edit rng: random.Rng) -> Rule {
+  service = popular(edit rng, "service", 2)
+  seconds = float(1.0 + rng.float() * 19.0)
+  Rule {
+    alternatives: [
+      [:equals("service", service), :at_least("status", int(500))],
+      [:equals("service", service), :greater_than("duration", seconds)],
+    ],
+    exceptions: [
+      [:one_of("host", List.filled_by(3, _ => host(edit rng)))],
+      [:one_of("path", [text("/health"), text("/ready")])],
+    ],
+  }
+}
+
+fn request(edit rng: random.Rng) -> Item {
+  var item = event(edit rng)
+  if item.has("host") { item["host"] = host(edit rng) }
+  if rng.below(10) > 0 { item["path"] = text(paths[rng.below(paths.size)]) }
+  item
+}
+
 // A rule depends only on its number, so the check can make it again.
 fn Load.rule(self, number: Int) -> Rule {
   var rng = random.stream(1, number)
-  if self is :searches { saved_search(edit rng) } else { alert(edit rng) }
+  match self {
+    :searches => Rule { alternatives: [saved_search(edit rng)] }
+    :alerts => Rule { alternatives: [alert(edit rng)] }
+    :pages => page(edit rng)
+  }
 }
 
 fn Load.item(self, edit rng: random.Rng) -> Item {
-  if self is :searches { listing(edit rng) } else { event(edit rng) }
+  match self {
+    :searches => listing(edit rng)
+    :alerts => event(edit rng)
+    :pages => request(edit rng)
+  }
 }
 
 fn is_text(value: Scalar) -> Bool { value >= text("") }
@@ -146,6 +183,10 @@ fn holds(condition: Condition<Text, Scalar>, item: Item) -> Bool {
   }
 }
 
+fn any_holds(clauses: [Clause], item: Item) -> Bool {
+  clauses.any(clause => clause.all(condition => holds(condition, item)))
+}
+
 fn time<E>(edit total: Duration, work: fn() fails E) fails E {
   start = Clock.monotonic()
   work()
@@ -166,11 +207,19 @@ fn Run.id(self, number: Int) -> Text {
   "{@load.prefix}-{(u32(number) *% 0x9e37_79b1).hex(8)}"
 }
 
+fn Run.add(edit self, id: Text, rule: Rule) {
+  if @load is :pages {
+    @index.add_any(id, rule.alternatives, rule.exceptions)
+  } else {
+    @index.add(id, rule.alternatives[0])
+  }
+}
+
 fn Run.build(edit self) -> Duration {
   var total = 0s
   for first in 0..@load.rule_count by batch_size {
     batch = List.filled_by(batch_size, n => (@id(first + n), @load.rule(first + n)))
-    time(edit total, () => for (id, rule) in batch { @index.add(id, rule) })
+    time(edit total, () => for (id, rule) in batch { @add(id, rule) })
   }
 
   @numbers = List.filled_by(@load.rule_count, number => u32(number))
@@ -189,7 +238,7 @@ fn Run.query(edit self) -> (Duration, Int) {
     time(edit total, () => {
       for item in items { match_count += @index.matches(field => item.get(field)).size }
       if not @index.remove(old_id) { panic("a rule was lost") }
-      @index.add(new_id, rule)
+      @add(new_id, rule)
     })
   }
 
@@ -202,7 +251,9 @@ fn Run.check(edit self) {
   for number in @numbers {
     rule = @load.rule(number)
     for at, item in items {
-      if rule.all(condition => holds(condition, item)) { expected[at].push(@id(number)) }
+      if any_holds(rule.alternatives, item) and not any_holds(rule.exceptions, item) {
+        expected[at].push(@id(number))
+      }
     }
   }
 
