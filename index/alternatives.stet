@@ -56,7 +56,8 @@ internal inline fn Alternatives.remove(edit self, rule: Slot) {
 
 // Frees the slots of the removed rules' alternatives, and follows the other rules to their new
 // ones.
-internal fn Alternatives.renumber(edit self, moves: Renumbering) {
+internal fn Alternatives.renumber(edit self, moves: Renumbering, rule_count: Size) {
+  proved require rule_count == @rule_count()
   proved require every rule: Slot { moves.keeps(rule) == (@of(rule) is not none) }
   claim never panics
   claim terminates
@@ -65,7 +66,26 @@ internal fn Alternatives.renumber(edit self, moves: Renumbering) {
     rule >= moves.size or identical(@of(rule), (old self).of(moves.sources[rule]))
   }
 
-  slot_moves = @fields.renumber()
+  // Compaction is when an index takes the most memory, so the moves are shared if they can be.
+  if @owners.are_aligned(rule_count) {
+    @move_slots(moves, moves)
+  } else {
+    @move_slots(@fields.renumbering(), moves)
+  }
+}
+
+fn Alternatives.move_slots(edit self, slot_moves: Renumbering, moves: Renumbering) {
+  proved require every slot: Slot {
+    slot_moves.keeps(slot) == (@fields.rule_at(slot) is not none)
+  }
+
+  proved require every rule: Slot { moves.keeps(rule) == (@of(rule) is not none) }
+  claim @rule_count() == moves.size
+  claim every rule: Slot {
+    rule >= moves.size or identical(@of(rule), (old self).of(moves.sources[rule]))
+  }
+
+  @fields.renumber(slot_moves)
   @owners.renumber(slot_moves, moves)
   @rules = proof_only(moves.sources.map(rule => @rules[rule]))
 }

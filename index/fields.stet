@@ -111,17 +111,25 @@ internal fn Fields.remove(edit self, slot: Slot) {
   @rules = proof_only(@rules.with_item_at(slot, Rule { ..@rules[slot], is_live: false }))
 }
 
-// Takes the removed rules out of every posting list, and moves the others down into their slots.
-internal fn Fields.renumber(edit self) -> Renumbering {
+// The moves that close the gaps that removed rules left.
+internal fn Fields.renumbering(self) -> Renumbering {
   claim never panics
   claim terminates
-  claim @slot_count() == result.size
-  claim every slot: Slot { result.keeps(slot) == ((old self).rule_at(slot) is not none) }
+  claim every slot: Slot { result.keeps(slot) == (@rule_at(slot) is not none) }
+
+  Renumbering.new(@counter.used_slots())
+}
+
+// Takes the removed rules out of every posting list, and moves the others down into their slots.
+internal fn Fields.renumber(edit self, moves: Renumbering) {
+  proved require every slot: Slot { moves.keeps(slot) == (@rule_at(slot) is not none) }
+  claim never panics
+  claim terminates
+  claim @slot_count() == moves.size
   claim every slot: Slot {
-    slot >= result.size or identical(@rule_at(slot), (old self).rule_at(result.sources[slot]))
+    slot >= moves.size or identical(@rule_at(slot), (old self).rule_at(moves.sources[slot]))
   }
 
-  moves = Renumbering.new(@counter.used_slots())
   proof keeps_live_rules(@rules, moves)
   @counter.renumber(moves)
   @unconditional.renumber(moves)
@@ -131,7 +139,6 @@ internal fn Fields.renumber(edit self) -> Renumbering {
 
   proof indexes_moved_rules(old @table, @table, @rules, moves)
   @rules = proof_only(moved(@rules, moves))
-  moves
 }
 
 // Returns the slots of the rules that an item satisfies, in no particular order. Unless values is

@@ -22,6 +22,11 @@ internal fn Owners.new() -> Owners {
 // The number of alternatives, including those of removed rules.
 internal inline fn Owners.size(self) -> Size { @aligned_count + @later.size }
 
+// Whether there are this many rules, and each has one alternative.
+internal inline fn Owners.are_aligned(self, rule_count: Size) -> Bool {
+  @aligned_count == rule_count and @later.is_empty()
+}
+
 internal inline fn Owners.of(self, slot: Slot) -> Slot {
   proved require slot < @size()
   claim result == @owner(slot)

@@ -119,7 +119,7 @@ inline fn Rules.renumber_at(edit self, limit: i128) {
 
   if @weights.removed() >= max(min_removed_weight, limit) {
     moves = Renumbering.new(@ids.used_slots())
-    @alternatives.renumber(moves)
+    @alternatives.renumber(moves, @ids.slot_count())
     @exceptions.renumber(moves)
     @ids.renumber(moves)
     @weights.renumber(moves)
