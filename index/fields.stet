@@ -3,7 +3,7 @@
 import ./condition { Condition, satisfies }
 import ./counter { Counter }
 import ./counting { counts_one_more, has_no_repeats }
-import ./field_sets { FieldSets, numbers_with_bits }
+import ./field_sets { FieldBits, FieldSets, numbers_with_bits, spells }
 import ./field_table { FieldTable }
 import ./hits { Hits, in_bitmaps }
 import ./kinds { KindsOf }
@@ -43,6 +43,7 @@ pub spec data Rule<Field: Key + Copy + Owned, Value: Key + Ordered + Copy + Owne
   conditions: List<Condition<Field, Value>>,
   // The numbers of its fields.
   numbers: List<u32>,
+  bits: FieldBits,
   is_live: Bool,
 }
 
@@ -60,13 +61,13 @@ internal fn Fields.new() -> Fields<Field, Value, Kinds> {
   }
 }
 
-// Adds a rule in the next slot.
-internal fn Fields.add(edit self, slot: Slot, conditions: [Condition<Field, Value>]) {
+// Adds a rule in the next slot. Returns its fields, which `remove` needs.
+internal fn Fields.add(edit self, slot: Slot, conditions: [Condition<Field, Value>]) -> FieldBits {
   proved require slot == @slot_count() and slot != no_slot
   claim never panics except [index_is_full]
   claim terminates
   claim @slot_count() == slot + 1
-  claim @rule_at(slot) is some(rule) and rule.conditions == conditions
+  claim @rule_at(slot) is some(rule) and rule.conditions == conditions and rule.bits == result
   claim every other: Slot {
     other == slot or identical(@rule_at(other), (old self).rule_at(other))
   }
@@ -78,18 +79,19 @@ internal fn Fields.add(edit self, slot: Slot, conditions: [Condition<Field, Valu
   }
 
   prove (@scratch.size == 0) == (conditions.size == 0)
-  @sets.add(slot, @scratch)
+  bits = @sets.add(slot, @scratch)
   @counter.add(slot, max(@scratch.size, 1))
   if conditions.is_empty() { @unconditional.push(slot) } else { @conditional_count += 1 }
 
-  spec rule = Rule { conditions, numbers: @scratch, is_live: true }
+  spec rule = Rule { conditions, numbers: @scratch, bits, is_live: true }
   proof indexes_new_rule(old @table, @table, @rules, rule)
   @rules = proof_only(@rules + [rule])
+  bits
 }
 
 // Stops a rule from matching. It stays in its posting lists until they're renumbered.
-internal fn Fields.remove(edit self, slot: Slot) {
-  proved require @rule_at(slot) is not none
+internal fn Fields.remove(edit self, slot: Slot, bits: FieldBits) {
+  proved require @rule_at(slot) is some(rule) and rule.bits == bits
   claim never panics
   claim terminates
   claim @slot_count() == (old self).slot_count() and @rule_at(slot) is none
@@ -98,7 +100,7 @@ internal fn Fields.remove(edit self, slot: Slot) {
   }
 
   @counter.remove(slot)
-  @sets.remove(slot, edit @scratch)
+  @sets.remove(slot, bits, edit @scratch)
   prove every number: u32 { @scratch.count_of(number) == Int(@rules[slot].names(number)) }
   prove (@scratch.size == 0) == (@rules[slot].numbers.size == 0) by {
     same_counts(@scratch, @rules[slot].numbers)
@@ -272,9 +274,9 @@ spec fn are_remembered<Field: Key + Copy + Owned, Value: Key + Ordered + Copy + 
   sets: FieldSets,
   rules: [Rule<Field, Value>],
 ) -> Bool {
-  sets.slot_count() == rules.size and every slot: Slot {
+  every slot: Slot {
     if is_live(rules, slot) {
-      sets.remembers(slot, rules[slot].numbers)
+      spells(rules[slot].bits, sets.more(slot), rules[slot].numbers)
     } else {
       sets.more(slot) is none
     }

@@ -31,12 +31,9 @@ pub type Rules<Id: Key + Ordered + Copy + Owned, Field: Key + Copy + Owned, Valu
   claim @ids.slot_count() == @alternatives.rule_count()
     and @ids.slot_count() == @weights.slot_count()
   claim every slot: Slot { @ids.holds(slot) == (@alternatives.of(slot) is not none) }
-  claim every slot: Slot {
-    @ids.holds(slot) or (@weights.at(slot) == 0 and @exceptions.of(slot).size == 0)
-  }
-  // An id's tag is its rule's weight.
+  claim every slot: Slot { @ids.holds(slot) or @exceptions.of(slot).size == 0 }
   claim every id: Id {
-    if @ids.entry_of(id) is some(entry) { entry.tag == @weights.at(entry.slot) }
+    if @ids.entry_of(id) is some(entry) { @alternatives.of(entry.slot)?.bits == entry.tag }
   }
 
 // What a rule was added with, for claims.
@@ -85,11 +82,9 @@ pub inline fn Rules.add(
   claim every other: Id { other == id or @rule_of(other) == (old self).rule_of(other) }
 
   slot = @ids.add(id) else return false
-  @alternatives.add(slot, alternatives)
+  @ids.set_tag(slot, @alternatives.add(slot, alternatives))
   @exceptions.add(slot, exceptions)
-  weight = weight_of(alternatives, exceptions)
-  @ids.set_tag(slot, weight)
-  @weights.push(weight)
+  @weights.push(weight_of(alternatives, exceptions))
   @renumber_at(@weights.live / live_weight_per_removed)
   true
 }
@@ -103,9 +98,9 @@ pub inline fn Rules.remove(edit self, id: Id) -> Bool {
   }
 
   entry = @ids.remove(id) else return false
-  @alternatives.remove(entry.slot)
+  @alternatives.remove(entry.slot, entry.tag)
   @exceptions.remove(entry.slot)
-  @weights.remove(entry.slot, entry.tag)
+  @weights.remove(entry.slot)
   @renumber_at(i128(@weights.live) * removed_weight_per_live)
   true
 }
@@ -146,8 +141,8 @@ pub inline fn Rules.matches(self, value_of: fn(Field) -> Value?) -> List<Id> {
 }
 
 pub spec fn Rules.rule_of(self, id: Id) -> Rule<Field, Value>? {
-  if @ids.entry_of(id) is some(entry) and @alternatives.of(entry.slot) is some(alternatives) {
-    Rule { alternatives, exceptions: @exceptions.of(entry.slot) }
+  if @ids.entry_of(id) is some(entry) and @alternatives.of(entry.slot) is some(added) {
+    Rule { alternatives: added.clauses, exceptions: @exceptions.of(entry.slot) }
   } else {
     none
   }

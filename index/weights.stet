@@ -9,8 +9,8 @@ import ./slot { Slot, no_slot }
 const max_weight = u32.max_value()
 
 pub type Weights {
-  // The caller keeps each rule's weight, so this is only for proofs. A removed rule has 0 here.
-  by_slot: ProofOnly<List<u32>>,
+  // A removed rule has 0 here.
+  by_slot: List<u32>,
   pub readonly live: u64,
   // This includes the removed rules, until they're renumbered.
   total: u64,
@@ -44,7 +44,7 @@ inline fn add_conditions<Field: Key + Copy + Owned, Value: Key + Ordered + Copy 
 internal fn Weights.new() -> Weights {
   claim result.slot_count() == 0
 
-  Weights { by_slot: proof_only([]), live: 0, total: 0 }
+  Weights { by_slot: [], live: 0, total: 0 }
 }
 
 pub inline fn Weights.removed(self) -> u64 { @total - @live }
@@ -54,43 +54,37 @@ internal inline fn Weights.push(edit self, weight: u32) {
   proved require @slot_count() < no_slot
   claim never panics
   claim @slot_count() == (old self).slot_count() + 1
-  claim every slot: Slot {
-    @at(slot) == if slot == (old self).slot_count() { weight } else { (old self).at(slot) }
-  }
 
-  @by_slot = proof_only(@by_slot + [weight])
+  @by_slot.push(weight)
   @live += weight
   @total += weight
 }
 
-internal inline fn Weights.remove(edit self, slot: Slot, weight: u32) {
-  proved require slot < @slot_count() and @at(slot) == weight
+internal inline fn Weights.remove(edit self, slot: Slot) {
+  proved require slot < @slot_count()
   claim never panics
   claim @slot_count() == (old self).slot_count()
-  claim every other: Slot {
-    @at(other) == if other == slot { 0 } else { (old self).at(other) }
-  }
 
-  @by_slot = proof_only(@by_slot.with_item_at(slot, 0))
-  @live -= weight
+  @live -= replace(edit @by_slot[slot], 0)
 }
 
 internal fn Weights.renumber(edit self, moves: Renumbering) {
   proved require every slot: Slot {
-    if moves.keeps(slot) { slot < @slot_count() } else { @at(slot) == 0 }
+    if moves.keeps(slot) { slot < @slot_count() }
   }
 
   claim never panics
   claim terminates
   claim @slot_count() == moves.size
-  claim every slot: Slot {
-    slot >= moves.size or @at(slot) == (old self).at(moves.sources[slot])
+
+  var moved = Weights.new()
+  for new_slot, slot in moves.kept_slots() {
+    invariant moved.slot_count() == new_slot
+
+    moved.push(@by_slot[slot])
   }
 
-  @by_slot = proof_only(moves.sources.map(slot => @by_slot[slot]))
-  @total = @live
+  self = moved
 }
 
 internal spec fn Weights.slot_count(self) -> Int { @by_slot.size }
-
-internal spec fn Weights.at(self, slot: Slot) -> u32 { @by_slot.get(slot) else 0 }
