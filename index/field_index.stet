@@ -48,14 +48,22 @@ internal inline fn FieldIndex.add(edit self, slot: Slot, constraint: Constraint<
   } else if constraint.allows_any() {
     @post_present(slot)
   } else {
-    for kind in 0..kind_count {
-      invariant every rest: Kind { rest < kind or @can_add_range(slot, rest) }
-      invariant every value: Value {
-        @allows(slot, value) == (Kinds.kind_of(value) < kind and constraint.is_in_range(value))
-      }
+    @add_ranges(slot, constraint)
+  }
+}
 
-      if constraint.allows_kind[kind] { @add_range(slot, kind, constraint.range) }
+inline fn FieldIndex.add_ranges(edit self, slot: Slot, constraint: Constraint<Value, Kinds>) {
+  proved require slot != no_slot and @is_below(slot)
+  claim @adds_only(slot, old self)
+  claim every value: Value { @allows(slot, value) == constraint.is_in_range(value) }
+
+  for kind in 0..kind_count {
+    invariant every rest: Kind { rest < kind or @can_add_range(slot, rest) }
+    invariant every value: Value {
+      @allows(slot, value) == (Kinds.kind_of(value) < kind and constraint.is_in_range(value))
     }
+
+    if constraint.allows_kind[kind] { @add_range(slot, kind, constraint.range) }
   }
 }
 
@@ -76,7 +84,8 @@ internal inline fn FieldIndex.add_condition<Value: Key + Ordered + Copy + Owned,
   match condition {
     :equals(_, value) => @post(slot, value)
     :one_of(_, values) => @post_each(slot, values)
-    else => @add(slot, constraint.of(condition))
+    :present(_) => @post_present(slot)
+    else => @add_ranges(slot, constraint.of(condition))
   }
 }
 
