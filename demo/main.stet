@@ -35,9 +35,20 @@ fn main() {
   searches.add("Cy", [:at_least(:garden_area, Scalar.of_int(50))])
   searches.add("Dee", [])  // Dee hears about every listing.
 
+  // Eve wants Leeds, or any home with a garden, but nothing that's both small and dear.
+  searches.add_any(
+    "Eve",
+    [[:equals(:town, Scalar.of_text("Leeds"))], [:present(:garden_area)]],
+    exceptions: [
+      [:less_than(:bedrooms, Scalar.of_int(3)), :at_least(:price, Scalar.of_int(400_000))],
+    ],
+  )
+
   flat = Listing { town: "York", price: 210_000, bedrooms: 2 }
   announce(searches, flat)
   announce(searches, Listing { town: "Leeds", price: 450_000, bedrooms: 4, garden_area: 82.5 })
+  announce(searches, Listing { town: "Hull", price: 120_000, bedrooms: 2, garden_area: 20.0 })
+  announce(searches, Listing { town: "Leeds", price: 480_000, bedrooms: 2 })
 
   Console.print("Ada has found a home.")
   searches.remove("Ada")
