@@ -4,20 +4,32 @@
 // Generic code is only proved for the types and functions that it's given. So an item here is any
 // Map, which can stand for any function that reads fields.
 import ./index/slot { index_is_full }
-import ./ruleindex { Condition, RuleIndex, Scalar, ScalarIndex }
+import ./ruleindex {
+  Condition, NumberOrText, Rule, RuleIndex, Scalar, ScalarIndex, satisfies_by_kind,
+}
 
 pub type Index = ScalarIndex<Text, Text>
 pub type Conditions = List<Condition<Text, Scalar>>
+pub type Clauses = List<Conditions>
 pub type Item = Map<Text, Scalar>
 
 pub fn answer(index: Index, item: Item) -> List<Text> {
   claim every id: Text {
-    result.has(id) == (index.conditions_of(id) is some(conditions) and passes(item, conditions))
+    result.has(id) == (index.rule_of(id) is some(rule) and is_met(item, rule))
+  }
+
+  claim every id: Text {
+    if index.conditions_of(id) is some(conditions) { result.has(id) == passes(item, conditions) }
   }
 
   claim result.strictly_sorted((a, b) => a < b)
   claim never panics
   claim terminates
+
+  prove every clause: Conditions {
+    passes(item, clause)
+      == satisfies_by_kind<Text, Scalar, NumberOrText>(field => item.get(field), clause)
+  }
 
   index.matches(field => item.get(field))
 }
@@ -30,6 +42,14 @@ pub fn add_ends_well(edit index: Index, id: Text, conditions: Conditions) {
   index.add(id, conditions)
 }
 
+pub fn add_any_ends_well(edit index: Index, id: Text, alternatives: Clauses, exceptions: Clauses) {
+  claim never panics except [index_is_full]
+  claim before index_is_full(taken) { taken >= 4_000_000_000 }
+  claim terminates
+
+  index.add_any(id, alternatives, exceptions)
+}
+
 pub fn remove_ends_well(edit index: Index, id: Text) {
   claim never panics
   claim terminates
@@ -38,6 +58,11 @@ pub fn remove_ends_well(edit index: Index, id: Text) {
 }
 
 // What the README says a rule means. It shares no code with the index, and so no mistake.
+pub spec fn is_met(item: Item, rule: Rule<Text, Scalar>) -> Bool {
+  (any clause in rule.alternatives { passes(item, clause) })
+    and not any clause in rule.exceptions { passes(item, clause) }
+}
+
 pub spec fn passes(item: Item, conditions: [Condition<Text, Scalar>]) -> Bool {
   passes_in_plain_order(item, conditions) and every condition in conditions {
     match condition {
@@ -59,7 +84,7 @@ pub spec fn passes_in_plain_order(item: Item, conditions: [Condition<Text, Scala
       :greater_than(field, low) => item.get(field) is some(value) and value > low
       :less_than(field, high) => item.get(field) is some(value) and value < high
       :between(field, low, high) => item.get(field) is some(value) and low <= value <= high
-      :present(field) => item.has(field)
+      :present(field) => item.get(field) is not none
     }
   }
 }
@@ -88,8 +113,10 @@ pub fn range_never_matches_other_kind(
   end: Scalar,
   item: Item,
 ) -> Bool {
-  claim if index.conditions_of(id) is some(conditions)
-      and (any each in conditions { ends_at(each, field, end) })
+  claim if index.rule_of(id) is some(rule)
+      and (every clause in rule.alternatives {
+        any each in clause { ends_at(each, field, end) }
+      })
       and item.get(field) is some(value)
       and is_text(value) != is_text(end) {
     result
@@ -109,7 +136,9 @@ spec fn ends_at(condition: Condition<Text, Scalar>, field: Text, end: Scalar) ->
 pub fn plain_index_ignores_kinds(index: RuleIndex<Text, Text, Scalar>, item: Item) -> List<Text> {
   claim every id: Text {
     result.has(id)
-      == (index.conditions_of(id) is some(conditions) and passes_in_plain_order(item, conditions))
+      == (index.rule_of(id) is some(rule)
+        and (any clause in rule.alternatives { passes_in_plain_order(item, clause) })
+        and not any clause in rule.exceptions { passes_in_plain_order(item, clause) })
   }
 
   index.matches(field => item.get(field))
@@ -124,8 +153,8 @@ pub fn new_index_matches_nothing(id: Text, item: Item) -> Bool {
 
 pub fn missing_field_fails(index: Index, id: Text, field: Text, item: Item) -> Bool {
   require not item.has(field)
-  claim if index.conditions_of(id) is some(conditions)
-      and conditions.any(each => each.field() == field) {
+  claim if index.rule_of(id) is some(rule)
+      and (every clause in rule.alternatives { clause.any(each => each.field() == field) }) {
     result
   }
 
@@ -142,7 +171,7 @@ pub fn empty_rule_matches_everything(edit index: Index, id: Text, item: Item) ->
 
 // Two indexes that hold the same rules give the same answers, whatever adds and removals made them.
 pub fn history_never_matters(a: Index, b: Index, item: Item) -> Bool {
-  claim if (every id: Text { a.conditions_of(id) == b.conditions_of(id) }) { result }
+  claim if (every id: Text { a.rule_of(id) == b.rule_of(id) }) { result }
 
   are_same(answer(a, item), answer(b, item))
 }
@@ -172,9 +201,7 @@ pub fn add_then_remove_restores(
 ) -> Bool {
   require not index.has(id)
   claim succeeds and result and index.size() == (old index).size()
-  claim every other: Text {
-    index.conditions_of(other) == (old index).conditions_of(other)
-  }
+  claim every other: Text { index.rule_of(other) == (old index).rule_of(other) }
 
   earlier = answer(index, item)
   index.add(id, conditions)
@@ -206,6 +233,89 @@ pub fn other_rules_make_no_difference(
   if answer(index, item).has(id) != did_match { return false }
   index.add(other, conditions)
   answer(index, item).has(id) == did_match
+}
+
+// The same goes for a rule with alternatives and exceptions, and removing it leaves nothing behind.
+pub fn other_clauses_make_no_difference(
+  edit index: Index,
+  other: Text,
+  alternatives: Clauses,
+  exceptions: Clauses,
+  item: Item,
+) -> Bool {
+  require not index.has(other)
+  claim succeeds and result
+
+  earlier = answer(index, item)
+  index.add_any(other, alternatives, exceptions)
+  during = answer(index, item)
+  index.remove(other)
+  earlier.all(id => during.has(id))
+    and during.all(id => id == other or earlier.has(id))
+    and are_same(earlier, answer(index, item))
+}
+
+// Nobody is woken by an event that they made an exception for, however many alternatives it meets.
+pub fn exception_always_silences(
+  edit index: Index,
+  id: Text,
+  alternatives: Clauses,
+  exceptions: Clauses,
+  item: Item,
+) -> Bool {
+  require not index.has(id)
+  claim succeeds and if (any clause in exceptions { passes(item, clause) }) { result }
+
+  index.add_any(id, alternatives, exceptions)
+  not answer(index, item).has(id)
+}
+
+// Nobody misses an event because it lacks a field that their exceptions are about.
+pub fn missing_field_never_silences(index: Index, id: Text, item: Item) -> Bool {
+  claim if index.rule_of(id) is some(rule)
+      and (any clause in rule.alternatives { passes(item, clause) })
+      and (every clause in rule.exceptions {
+        any each in clause { not item.has(each.field()) }
+      }) {
+    result
+  }
+
+  answer(index, item).has(id)
+}
+
+// Nobody inherits the exceptions of a rule that had their id.
+pub fn reused_id_starts_afresh(
+  edit index: Index,
+  id: Text,
+  conditions: Conditions,
+  item: Item,
+) -> Bool {
+  claim succeeds and result == passes(item, conditions)
+
+  index.remove(id)
+  index.add(id, conditions)
+  answer(index, item).has(id)
+}
+
+pub fn order_and_repeats_of_clauses_never_matter(
+  index: Index,
+  a: Text,
+  b: Text,
+  item: Item,
+) -> Bool {
+  claim if index.rule_of(a) is some(first)
+      and index.rule_of(b) is some(second)
+      and have_same_members(first.alternatives, second.alternatives)
+      and have_same_members(first.exceptions, second.exceptions) {
+    result
+  }
+
+  found = answer(index, item)
+  found.has(a) == found.has(b)
+}
+
+spec fn have_same_members(a: [Conditions], b: [Conditions]) -> Bool {
+  (every clause in a { b.has(clause) }) and every clause in b { a.has(clause) }
 }
 
 // A set of ids has only one ascending order.

@@ -19,6 +19,12 @@ pub type Alternatives<Field: Key + Copy + Owned, Value: Key + Ordered + Copy + O
   rules: ProofOnly<List<Added<Field, Value>?>>,
 }
   claim @owners.size() == @fields.slot_count() and @owners.is_below(@rules.size)
+  claim @rules.size <= no_slot
+  // Each slot holds an alternative of its rule, and each alternative of a rule has a slot.
+  claim every slot: Slot { is_owned(@fields, @owners, @other_bits, @rules, slot) }
+  claim every rule: Slot {
+    if added_at(@rules, rule) is some(added) { are_held(@fields, @owners, rule, added.clauses) }
+  }
 
 // One rule's alternatives, for proofs.
 pub spec data Added<Field: Key + Copy + Owned, Value: Key + Ordered + Copy + Owned> {
@@ -54,6 +60,25 @@ internal inline fn Alternatives.add(
 
   var first_bits: FieldBits = 0
   for at, clause in clauses {
+    invariant @owners.size() == @fields.slot_count() and @owners.is_below(rule + 1)
+    invariant @owners.size() == (old @owners).size() + at
+    invariant every slot: Slot {
+      if slot < (old @owners).size() {
+        @owners.owner(slot) == (old @owners).owner(slot)
+          and identical(@fields.rule_at(slot), (old @fields).rule_at(slot))
+          and @other_bits.get(slot) == (old @other_bits).get(slot)
+      } else if slot < @owners.size() {
+        @owners.owner(slot) == rule
+          and @fields.rule_at(slot) is some(held)
+          and held.conditions == clauses[slot - (old @owners).size()]
+          and held.bits == (@other_bits.get(slot) else first_bits)
+      } else {
+        not @other_bits.has(slot)
+      }
+    }
+
+    invariant are_held(@fields, @owners, rule, clauses[..at])
+
     slot = @owners.size()
     if slot >= no_slot { index_is_full(slot) }
     bits = @fields.add(u32(slot), clause)
@@ -72,7 +97,18 @@ internal inline fn Alternatives.remove(edit self, rule: Slot, first_bits: FieldB
   claim @rule_count() == (old self).rule_count() and @of(rule) is none
   claim every other: Slot { other == rule or identical(@of(other), (old self).of(other)) }
 
-  for slot in @owners.count_before(rule)..@owners.count_before(Int(rule) + 1) {
+  first = @owners.count_before(rule)
+  for slot in first..@owners.count_before(Int(rule) + 1) {
+    invariant @fields.slot_count() == @owners.size()
+    invariant every each: Slot {
+      if first <= each < slot {
+        @fields.rule_at(each) is none and not @other_bits.has(each)
+      } else {
+        identical(@fields.rule_at(each), (old @fields).rule_at(each))
+          and @other_bits.get(each) == (old @other_bits).get(each)
+      }
+    }
+
     bits = if @other_bits.is_empty() { none } else { @other_bits.swap_remove(u32(slot)) }
     @fields.remove(u32(slot), bits else first_bits)
   }
@@ -114,6 +150,34 @@ fn Alternatives.move_slots(edit self, slot_moves: Renumbering, moves: Renumberin
   @fields.renumber(slot_moves)
   @owners.renumber(slot_moves, moves)
   @other_bits = slot_moves.moved_keys(replace(edit @other_bits, Map()))
+
+  prove every rule: Slot {
+    if rule < moves.size and added_at(@rules, moves.sources[rule]) is some(added) {
+      are_held(@fields, @owners, rule, added.clauses)
+    }
+  } by {
+    if rule < moves.size and added_at(@rules, moves.sources[rule]) is some(added) {
+      prove every slot: Slot {
+        if (old @owners).owner(slot) == moves.sources[rule]
+            and (old @fields).rule_at(slot) is not none {
+          @owners.owner(slot_moves.target(slot)) == rule
+            and identical(@fields.rule_at(slot_moves.target(slot)), (old @fields).rule_at(slot))
+        }
+      }
+
+      stay_held(
+        old @fields,
+        old @owners,
+        moves.sources[rule],
+        @fields,
+        @owners,
+        rule,
+        slot_moves,
+        added.clauses,
+      )
+    }
+  }
+
   @rules = proof_only(moves.sources.map(rule => @rules[rule]))
 }
 
@@ -124,13 +188,22 @@ internal inline fn Alternatives.matching_rules(
   value_of: fn(Field) -> Value?,
   edit values: Values<Value>?,
 ) -> List<Slot> {
-  claim every rule: Slot {
-    result.count_of(rule) == Int(
-      @of(rule) is some(added) and satisfies_any<Field, Value, Kinds>(value_of, added.clauses)
-    )
+  proved require if values is some(kept) { kept.is_below(0) }
+  claim (values is none) == (old values is none)
+  claim if values is some(kept) {
+    kept.are_read(@fields.numbers(), @fields.numbers().size, value_of)
   }
 
-  @owners.rules_of(@fields.matching_slots(value_of, edit values))
+  claim every rule: Slot { result.count_of(rule) == Int(@has_match(rule, value_of)) }
+
+  slots = @fields.matching_slots(value_of, edit values)
+  prove every rule: Slot {
+    (any slot in slots { @owners.owner(slot) == rule }) == @has_match(rule, value_of)
+  } by {
+    finds_owner(self, slots, rule, value_of)
+  }
+
+  @owners.rules_of(slots)
 }
 
 // The claims above are written in terms of these definitions.
@@ -139,5 +212,93 @@ internal spec fn Alternatives.rule_count(self) -> Int { @rules.size }
 
 // Returns none if the rule was removed.
 internal spec fn Alternatives.of(self, rule: Slot) -> Added<Field, Value>? {
-  if rule < @rules.size { @rules[rule] } else { none }
+  added_at(@rules, rule)
+}
+
+internal spec fn Alternatives.has_match(self, rule: Slot, value_of: fn(Field) -> Value?) -> Bool {
+  @of(rule) is some(added) and satisfies_any<Field, Value, Kinds>(value_of, added.clauses)
+}
+
+spec fn added_at<Field: Key + Copy + Owned, Value: Key + Ordered + Copy + Owned>(
+  rules: [Added<Field, Value>?],
+  rule: Slot,
+) -> Added<Field, Value>? {
+  if rule < rules.size { rules[rule] } else { none }
+}
+
+// Whether a slot holds one of its rule's alternatives, or is as empty as its rule.
+spec fn is_owned<Field: Key + Copy + Owned, Value: Key + Ordered + Copy + Owned, Kinds: KindsOf<Value>>(
+  fields: Fields<Field, Value, Kinds>,
+  owners: Owners,
+  other_bits: Map<Slot, FieldBits>,
+  rules: [Added<Field, Value>?],
+  slot: Slot,
+) -> Bool {
+  if slot < owners.size() and added_at(rules, owners.owner(slot)) is some(added) {
+    fields.rule_at(slot) is some(held)
+      and added.clauses.has(held.conditions)
+      and held.bits == (other_bits.get(slot) else added.bits)
+  } else {
+    fields.rule_at(slot) is none and not other_bits.has(slot)
+  }
+}
+
+// Whether each of the clauses is in one of a rule's slots.
+spec fn are_held<Field: Key + Copy + Owned, Value: Key + Ordered + Copy + Owned, Kinds: KindsOf<Value>>(
+  fields: Fields<Field, Value, Kinds>,
+  owners: Owners,
+  rule: Slot,
+  clauses: [Clause<Field, Value>],
+) -> Bool {
+  every clause in clauses {
+    any slot: Slot {
+      owners.owner(slot) == rule
+        and fields.rule_at(slot) is some(held)
+        and held.conditions == clause
+    }
+  }
+}
+
+// A rule keeps its clauses if each of its slots moves with it.
+proof fn stay_held<Field: Key + Copy + Owned, Value: Key + Ordered + Copy + Owned, Kinds: KindsOf<Value>>(
+  old_fields: Fields<Field, Value, Kinds>,
+  old_owners: Owners,
+  old_rule: Slot,
+  fields: Fields<Field, Value, Kinds>,
+  owners: Owners,
+  rule: Slot,
+  moves: Renumbering,
+  clauses: [Clause<Field, Value>],
+) {
+  require are_held(old_fields, old_owners, old_rule, clauses)
+  require every slot: Slot {
+    if old_owners.owner(slot) == old_rule and old_fields.rule_at(slot) is not none {
+      owners.owner(moves.target(slot)) == rule
+        and identical(fields.rule_at(moves.target(slot)), old_fields.rule_at(slot))
+    }
+  }
+
+  claim are_held(fields, owners, rule, clauses)
+}
+
+// A rule has an alternative that holds just if one of the matching slots is its own.
+proof fn finds_owner<Field: Key + Copy + Owned, Value: Key + Ordered + Copy + Owned, Kinds: KindsOf<Value>>(
+  alternatives: Alternatives<Field, Value, Kinds>,
+  slots: [Slot],
+  rule: Slot,
+  value_of: fn(Field) -> Value?,
+) {
+  require every slot: Slot {
+    slots.has(slot)
+      == (alternatives.fields.rule_at(slot) is some(held)
+        and satisfies<Field, Value, Kinds>(value_of, held.conditions))
+  }
+
+  claim every slot in slots {
+    if alternatives.owners.owner(slot) == rule { alternatives.has_match(rule, value_of) }
+  }
+
+  claim if alternatives.has_match(rule, value_of) {
+    any slot in slots { alternatives.owners.owner(slot) == rule }
+  }
 }

@@ -3,7 +3,7 @@
 // Exceptions aren't indexed, since a query would then pay for the hits of every rule's, and a
 // common exception is in a great many rules. They're tested once a rule has matched otherwise.
 import ./check { Check }
-import ./condition { Clause, satisfies, satisfies_any }
+import ./condition { Clause, Condition, satisfies, satisfies_any }
 import ./kinds { KindsOf }
 import ./renumbering { Renumbering }
 import ./slot { Slot }
@@ -13,12 +13,15 @@ pub type Exceptions<Field: Key + Copy + Owned, Value: Key + Ordered + Copy + Own
   // Only the rules that have exceptions are here.
   by_rule: Map<Slot, Prepared<Field, Value, Kinds>>,
 }
+  claim every _, prepared in @by_rule { prepared.given.size > 0 }
 
 // One rule's exceptions.
 type Prepared<Field: Key + Copy + Owned, Value: Key + Ordered + Copy + Owned, Kinds: KindsOf<Value>> {
   clauses: List<List<Check<Field, Value, Kinds>>>,
   given: ProofOnly<List<Clause<Field, Value>>>,
 }
+  claim @clauses.size == @given.size
+  claim every at, checks in @clauses { stand_for(checks, @given[at]) }
 
 // What a query has read of an item, so that it reads no field twice.
 type Item<Field: Key + Copy + Owned, Value: Key + Ordered + Copy + Owned> {
@@ -47,6 +50,8 @@ internal inline fn Exceptions.add(edit self, rule: Slot, clauses: [Clause<Field,
 }
 
 fn Prepared.of(clauses: [Clause<Field, Value>]) -> Prepared<Field, Value, Kinds> {
+  claim result.given == clauses
+
   Prepared {
     clauses: clauses.map(clause => clause.map(each => Check<Field, Value, Kinds>.of(each))),
     given: proof_only(clauses),
@@ -86,6 +91,7 @@ internal fn Exceptions.unsilenced(
   values: Values<Value>,
   value_of: fn(Field) -> Value?,
 ) -> List<Slot> {
+  proved require values.are_read(fields, fields.size, value_of)
   claim every rule: Slot {
     result.count_of(rule)
       == if satisfies_any<Field, Value, Kinds>(value_of, @of(rule)) {
@@ -97,7 +103,17 @@ internal fn Exceptions.unsilenced(
 
   var item = Item<Field, Value> { indexed_fields: fields, indexed_values: values, others: Map() }
   var kept = List<Slot>()
-  for rule in rules {
+  for at, rule in rules {
+    invariant item.agrees_with(value_of)
+    invariant every each: Slot {
+      kept.count_of(each)
+        == if satisfies_any<Field, Value, Kinds>(value_of, @of(each)) {
+          0
+        } else {
+          rules[..at].count_of(each)
+        }
+    }
+
     if @by_rule.get(rule) is some(prepared) and prepared.any_holds(edit item, value_of) { continue }
     kept.push(rule)
   }
@@ -110,7 +126,14 @@ inline fn Prepared.any_holds(
   edit item: Item<Field, Value>,
   value_of: fn(Field) -> Value?,
 ) -> Bool {
-  for clause in @clauses {
+  proved require item.agrees_with(value_of)
+  claim item.agrees_with(value_of)
+    and result == satisfies_any<Field, Value, Kinds>(value_of, @given)
+
+  for at, clause in @clauses {
+    invariant item.agrees_with(value_of)
+      and not satisfies_any<Field, Value, Kinds>(value_of, @given[..at])
+
     if item.passes_all(clause, value_of) { return true }
   }
 
@@ -122,7 +145,12 @@ inline fn Item.passes_all<Field: Key + Copy + Owned, Value: Key + Ordered + Copy
   checks: [Check<Field, Value, Kinds>],
   value_of: fn(Field) -> Value?,
 ) -> Bool {
-  for check in checks {
+  proved require @agrees_with(value_of)
+  claim @agrees_with(value_of) and result == every check in checks { is_passed(check, value_of) }
+
+  for at, check in checks {
+    invariant @agrees_with(value_of) and every done in checks[..at] { is_passed(done, value_of) }
+
     if not @passes(check, value_of) { return false }
   }
 
@@ -134,6 +162,9 @@ inline fn Item.passes<Field: Key + Copy + Owned, Value: Key + Ordered + Copy + O
   check: Check<Field, Value, Kinds>,
   value_of: fn(Field) -> Value?,
 ) -> Bool {
+  proved require @agrees_with(value_of)
+  claim @agrees_with(value_of) and result == is_passed(check, value_of)
+
   field = check.field()
   if @indexed_fields.position(field) is some(place) {
     @indexed_values.get(place) is some(value) and check.accepts(value)
@@ -146,4 +177,24 @@ inline fn Item.passes<Field: Key + Copy + Owned, Value: Key + Ordered + Copy + O
 
 internal spec fn Exceptions.of(self, rule: Slot) -> [Clause<Field, Value>] {
   if @by_rule.get(rule) is some(prepared) { prepared.given } else { [] }
+}
+
+spec fn stand_for<Field: Key + Copy + Owned, Value: Key + Ordered + Copy + Owned, Kinds: KindsOf<Value>>(
+  checks: [Check<Field, Value, Kinds>],
+  conditions: [Condition<Field, Value>],
+) -> Bool {
+  checks.size == conditions.size and every at, check in checks { check.stands_for(conditions[at]) }
+}
+
+spec fn is_passed<Field: Key + Copy + Owned, Value: Key + Ordered + Copy + Owned, Kinds: KindsOf<Value>>(
+  check: Check<Field, Value, Kinds>,
+  value_of: fn(Field) -> Value?,
+) -> Bool {
+  value_of(check.field()) is some(value) and check.accepts(value)
+}
+
+// Whether all that has been read is what value_of would return.
+spec fn Item.agrees_with(self, value_of: fn(Field) -> Value?) -> Bool {
+  @indexed_values.are_read(@indexed_fields, @indexed_fields.size, value_of)
+    and every field, value in @others { identical(value, value_of(field)) }
 }

@@ -150,6 +150,9 @@ internal fn Fields.matching_slots(
   value_of: fn(Field) -> Value?,
   edit values: Values<Value>?,
 ) -> List<Slot> {
+  proved require if values is some(kept) { kept.is_below(0) }
+  claim (values is none) == (old values is none)
+  claim if values is some(kept) { kept.are_read(@numbers(), @numbers().size, value_of) }
   claim every slot: Slot {
     result.count_of(slot) == Int(
       @rule_at(slot) is some(rule) and satisfies<Field, Value, Kinds>(value_of, rule.conditions)
@@ -158,6 +161,8 @@ internal fn Fields.matching_slots(
 
   var query = Query<Value> { hits: Hits.new(), near_misses: [] }, needs_listed_hit = false
   for at in 0..@table.numbers.size {
+    invariant (values is none) == (old values is none)
+    invariant if values is some(kept) { kept.are_read(@table.numbers, at, value_of) }
     invariant query.hits.is_below(@rules.size)
     invariant every slot: Slot { @is_tracked(slot, query, at, needs_listed_hit, value_of) }
 

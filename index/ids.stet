@@ -318,6 +318,10 @@ internal fn Ids.used_slots(self) -> List<u64> {
 
   var words = bitmap.empty(bitmap.size_for(u32(@ranks.size)))
   for position in 0..@entries.size {
+    invariant every slot: Slot {
+      bitmap.holds(words, slot) == (@holds(slot) and @positions[@ranks[slot]] < position)
+    }
+
     slot = @entries.value_at(position).slot
     if slot != no_slot { bitmap.set(edit words, slot) }
   }

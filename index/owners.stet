@@ -1,6 +1,7 @@
 // Says which rule each alternative belongs to.
+import ./counting { counts_once }
 import ./renumbering { Renumbering }
-import ./slot { Slot, never_falls, no_slot, sort }
+import ./slot { Slot, never_falls, no_slot, rises, sort }
 
 // A rule's alternatives are next to each other, and in the same order as the rules.
 pub type Owners {
@@ -71,8 +72,18 @@ internal inline fn Owners.rules_of(self, take slots: List<Slot>) -> List<Slot> {
   if @later.is_empty() { return slots }
 
   var rules = slots.map(slot => @of(slot))
+  spec unsorted = rules
+  prove every rule: Slot {
+    unsorted.has(rule) == any slot in slots { @owner(slot) == rule }
+  }
+
   sort(edit rules)
+  proof permutation_has_same_items(rules, unsorted)
+  prove every rule: Slot { rules.has(rule) == unsorted.has(rule) }
   rules.dedup()
+  prove rises(rules)
+  prove every rule: Slot { rules.has(rule) == unsorted.has(rule) }
+  proof counts_once(rules)
   rules
 }
 

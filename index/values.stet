@@ -37,6 +37,18 @@ internal spec fn Values.at(self, place: Int) -> Value? {
   if @found.find_where(each => each.place == place) is some(at) { @found[at].value } else { none }
 }
 
+// Whether these are an item's values for the first few fields, and no others.
+internal spec fn Values.are_read<Value: Copy + Owned, Field: Key + Copy + Owned>(
+  self,
+  fields: Map<Field, u32>,
+  count: Int,
+  value_of: fn(Field) -> Value?,
+) -> Bool {
+  count <= fields.size
+    and @is_below(count)
+    and every place in 0..count { identical(@at(place), value_of(fields.key_at(place))) }
+}
+
 internal spec fn Values.is_below(self, limit: Int) -> Bool {
   every each in @found { each.place < limit }
 }
