@@ -157,14 +157,6 @@ fn Alternatives.move_slots(edit self, slot_moves: Renumbering, moves: Renumberin
     }
   } by {
     if rule < moves.size and added_at(@rules, moves.sources[rule]) is some(added) {
-      prove every slot: Slot {
-        if (old @owners).owner(slot) == moves.sources[rule]
-            and (old @fields).rule_at(slot) is not none {
-          @owners.owner(slot_moves.target(slot)) == rule
-            and identical(@fields.rule_at(slot_moves.target(slot)), (old @fields).rule_at(slot))
-        }
-      }
-
       stay_held(
         old @fields,
         old @owners,

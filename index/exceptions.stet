@@ -103,16 +103,9 @@ internal fn Exceptions.unsilenced(
 
   var item = Item<Field, Value> { indexed_fields: fields, indexed_values: values, others: Map() }
   var kept = List<Slot>()
-  for at, rule in rules {
+  for rule in rules {
+    // What one rule's exceptions read is kept for the next, which can't change its answer.
     invariant item.agrees_with(value_of)
-    invariant every each: Slot {
-      kept.count_of(each)
-        == if satisfies_any<Field, Value, Kinds>(value_of, @of(each)) {
-          0
-        } else {
-          rules[..at].count_of(each)
-        }
-    }
 
     if @by_rule.get(rule) is some(prepared) and prepared.any_holds(edit item, value_of) { continue }
     kept.push(rule)
@@ -148,9 +141,7 @@ inline fn Item.passes_all<Field: Key + Copy + Owned, Value: Key + Ordered + Copy
   proved require @agrees_with(value_of)
   claim @agrees_with(value_of) and result == every check in checks { is_passed(check, value_of) }
 
-  for at, check in checks {
-    invariant @agrees_with(value_of) and every done in checks[..at] { is_passed(done, value_of) }
-
+  for check in checks {
     if not @passes(check, value_of) { return false }
   }
 

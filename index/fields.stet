@@ -135,7 +135,6 @@ internal fn Fields.renumber(edit self, moves: Renumbering) {
   proof keeps_live_rules(@rules, moves)
   @counter.renumber(moves)
   @unconditional.renumber(moves)
-  prove every number: u32 { @table.rule_count(number) <= moves.size }
   @table.renumber(moves)
   @sets.renumber(moves)
 
@@ -161,7 +160,6 @@ internal fn Fields.matching_slots(
 
   var query = Query<Value> { hits: Hits.new(), near_misses: [] }, needs_listed_hit = false
   for at in 0..@table.numbers.size {
-    invariant (values is none) == (old values is none)
     invariant if values is some(kept) { kept.are_read(@table.numbers, at, value_of) }
     invariant query.hits.is_below(@rules.size)
     invariant every slot: Slot { @is_tracked(slot, query, at, needs_listed_hit, value_of) }

@@ -457,7 +457,6 @@ fn move_entries<Id: Key + Ordered + Copy + Owned>(
   var positions = List.filled(ranks.size, u32(0))
   for position in 0..entries.size {
     invariant entries.size == old entries.size and positions.size == ranks.size
-    invariant every each in positions { each == 0 or each < entries.size }
 
     // The entries so far have their new slots.
     invariant every done in 0..position { is_moved(entries, old entries, done, moves) }

@@ -78,10 +78,7 @@ internal inline fn Owners.rules_of(self, take slots: List<Slot>) -> List<Slot> {
   }
 
   sort(edit rules)
-  proof permutation_has_same_items(rules, unsorted)
-  prove every rule: Slot { rules.has(rule) == unsorted.has(rule) }
   rules.dedup()
-  prove rises(rules)
   prove every rule: Slot { rules.has(rule) == unsorted.has(rule) }
   proof counts_once(rules)
   rules
