@@ -45,6 +45,8 @@ internal inline fn Owners.push(edit self, rule: Slot) {
     }
   }
 
+  // This keeps the rules in order. An importer's proof doesn't find it without the step.
+  prove if @aligned_count > 0 { @owner(u32(@aligned_count - 1)) <= rule }
   if rule == @aligned_count and @later.is_empty() { @aligned_count += 1 } else { @later.push(rule) }
 }
 
