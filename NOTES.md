@@ -1,7 +1,7 @@
 # Notes
 
 ## Open questions about the spec
-There are none.
+- Today's programs are to build without an edit, and they do. But an importer's own claim that `conditions_of` describes every rule of any index is false now that a rule can have several clauses, so its release would fail until the claim uses `rule_of`. `conditions_of` is kept, and is none for such a rule. Is that enough?
 
 ## Rules that must always hold
 A clause is a list of conditions that must all hold. A rule has alternatives and exceptions, which are clauses, and one that's added by `add` has one alternative and no exceptions.

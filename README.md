@@ -30,11 +30,12 @@ demo/main.stet is a property site whose items are records. Try it with `stet bui
 | Call | What it does |
 |-|-|
 | `add(id, conditions)` | Adds a rule. If the id is in use, it fails with `DuplicateId` and changes nothing. |
+| `add_any(id, alternatives, exceptions)` | Does the same for a rule with alternatives and exceptions. The exceptions can be left out. |
 | `remove(id)` | Removes a rule, and returns whether there was one. |
 | `matches(value_of)` | Returns the ids of the rules that an item satisfies, in ascending order. |
 | `has(id)`, `size()` | Say whether a rule is there, and how many are. |
 
-`value_of` returns the item's value for a field, or `none` if the item lacks it. It's called once for each field that any rule names, in no particular order. It can't fail, so parse the item first.
+`value_of` returns the item's value for a field, or `none` if the item lacks it. It's called once for each field that `add`'s conditions or any alternative names, and at most once for each that only exceptions do, in no particular order. It can't fail, so parse the item first.
 
 ## Conditions
 | Condition | The item's value is |
@@ -46,7 +47,37 @@ demo/main.stet is a property site whose items are records. Try it with `stet bui
 | `:between(field, x, y)` | ≥ x and ≤ y |
 | `:present(field)` | anything, of any kind |
 
-All of a rule's conditions must hold, and several may be on one field, so a half-open range is an `:at_least` and a `:less_than`. A field has one value or none. A missing field fails its conditions, and an empty rule matches everything.
+All of the conditions that `add` is given must hold, and several may be on one field, so a half-open range is an `:at_least` and a `:less_than`. A field has one value or none. A missing field fails its conditions, and an empty rule matches everything.
+
+## Alternatives and exceptions
+A *clause* is a list of conditions that must all hold. `add_any` adds one rule with any number of clauses as alternatives, and any number as exceptions. It matches if at least one alternative holds and no exception does.
+
+This alert is for a status of at least 500 or seconds over 2, except on three canary hosts or two health paths:
+
+```stet
+alerts.add_any(
+  "page",
+  [[:at_least("status", Scalar.of_int(500))], [:greater_than("seconds", Scalar.of_int(2))]],
+  exceptions: [
+    [:one_of("host", [Scalar.of_text("c1"), Scalar.of_text("c2"), Scalar.of_text("c3")])],
+    [:one_of("path", [Scalar.of_text("/health"), Scalar.of_text("/ready")])],
+  ],
+)
+```
+
+- It's one rule, so its id comes back once, it counts once, and one removal takes it all away. A rule from `add` is one alternative with no exceptions.
+- A condition means the same in every clause, and those in different clauses never combine. So an event with no host isn't stopped by the exception about hosts.
+- An empty clause holds for every item. A rule with no alternatives, or with an empty exception, is accepted and never matches.
+
+To say what a field isn't, use an exception:
+
+| To say | Exception | If a missing field should match | If it shouldn't |
+|-|-|-|-|
+| is not x | `[:equals(field, x)]` | The alternative is `[]` | The alternative is `[:present(field)]` |
+| is none of x and y | `[:one_of(field, [x, y])]` | The alternative is `[]` | The alternative is `[:present(field)]` |
+| is absent | `[:present(field)]` | The alternative is `[]` | That's "is present", which needs no exception |
+
+So "env is there, and is not test" is `add_any(id, [[:present("env")]], exceptions: [[:equals("env", Scalar.of_text("test"))]])`. Put the rule's other conditions in its alternatives, if it has any. An empty alternative holds for every item, so every query then tests that rule's exceptions. An exception applies to all of a rule's alternatives.
 
 ## Types
 A field key can be anything that can key a Map. Ids and values have to be ordered too, as Int, Text, a Decimal, a tuple or an `Ordered` record is.
@@ -56,25 +87,26 @@ One index has one type of value, and `RuleIndex<Id, Field, Value>.new()` makes o
 - Text compares by its bytes, and sorts after every number.
 - A Scalar is of one of two kinds, number or text. The infinities are numbers, the empty text is text, and a text is never read as a number.
 - A range only holds for a value of the same kind as each of its ends. So `:at_least` 100 matches neither "POA" nor "200", and `:less_than` "m" matches no number.
-- A `:between` with an end of each kind never matches, and nor does a rule with ranges of both kinds on one field. A `:one_of` may mix kinds.
+- A `:between` with an end of each kind never matches, and nor does a clause with ranges of both kinds on one field. A `:one_of` may mix kinds.
 
 **`RuleIndex<Id, Field, Scalar>` still builds, and keeps the plain order.** There `:at_least` 100 does match "POA". To keep ranges to their kind, change that type to `ScalarIndex<Id, Field>`.
 
 ## How it works, and what it costs
-A rule's conditions on each field are merged into one set of values or one range. Each field has a posting list for every listed value. For its ranges, the order is cut into windows, each with a posting list of the ranges that reach into it and a record of those that end inside it. A query counts the hits for each rule, and returns the rules that were hit on all of their fields.
+An alternative's conditions on each field are merged into one set of values or one range. Each field has a posting list for every listed value, and one for `:present`. For its ranges, the order is cut into windows, each with a posting list of the ranges that reach into it and a record of those that end inside it. A query counts the hits for each alternative, and finds the rules that have one that was hit on all of its fields. Exceptions aren't indexed. Only those rules' exceptions are tested, each once at most, and a list of more than eight values is looked up in a set.
 
-A crowded posting list is a bitmap, and those are counted 512 rules at a time. Ids are ranked ahead of time, so a query mostly sorts small integers. A removed rule stops matching at once, and leaves the posting lists when the index is next compacted. That waits until the removed rules' conditions and listed values are a large share of the index.
+A crowded posting list is a bitmap, and those are counted 512 rules at a time. Ids are ranked ahead of time, so a query mostly sorts small integers. A removed rule stops matching at once, and leaves the posting lists when the index is next compacted. That waits until the removed rules' clauses, conditions and listed values are a large share of the index.
 
-These times are for the two loads in test/load.stet, on one core of a shared server, where they varied by up to 2x:
+These times are for the three loads in test/load.stet, on one core of a shared server, where they varied by up to 2x:
 
 | Load | Add | Query | Remove | Peak memory |
 |-|-:|-:|-:|-:|
 | 500,000 saved searches, with about 1,200 matches for a listing | 0.9 µs | 90 µs | 0.3 µs | 83 MB |
 | 100,000 alerts, with about 28 matches for an event | 0.6 µs | 3 µs | 0.2 µs | 19 MB |
+| 100,000 alerts like "page" above, each for one service, with about 37 matches for an event | 1.6 µs | 30 µs | 1.6 µs | 90 MB |
 
 Those are means. Now and then an add or a removal ranks ids or compacts the index, which takes time in proportion to its size. With 500,000 searches, the slowest add took 20 ms while the index was built, and 150 ms while its rules turned over.
 
-A query pays for its hits, for copying the ids that it returns, and for a call of `value_of` on each field that's in use, even one that the item lacks. With 100,000 fields in use, those calls took 0.4 ms. These times are for a million rules of three conditions each, from test/large.stet:
+A query pays for its hits, for the exceptions of the rules that have an alternative that holds, for copying the ids that it returns, and for a call of `value_of` on each field that an alternative names, even one that the item lacks. With 100,000 fields in use, those calls took 0.4 ms. These times are for a million rules of three conditions each, from test/large.stet:
 
 | The share of conditions that an item hits | Query | Testing every rule |
 |-|-:|-:|
@@ -84,31 +116,33 @@ A query pays for its hits, for copying the ids that it returns, and for a call o
 
 Even with a handful of rules a query takes 0.1 to 0.3 µs, so there it's quicker to test each one.
 
-Memory follows the number of conditions and listed values, with two limits:
+Memory follows the number of clauses, conditions and listed values, with two limits:
 - **A text's length doesn't count towards compaction,** so removed rules can hold on to long texts. Among 100,000 short rules, adding and removing one more on the same field 5,000 times, with a different text of 100,000 bytes each time, took peak memory from 22 to 501 MB. Cap the length of texts that come from strangers.
-- **A field's room is reused, and isn't given back.** A field that no rule names any more leaves about 300 bytes and its key, which the next new field takes over. So an index that once had a million fields keeps about 300 MB.
+- **A field's room is reused, and isn't given back.** A field that no alternative names any more leaves about 300 bytes and its key, which the next new field takes over. So an index that once had a million fields keeps about 300 MB.
 
 ## What's proved, and what's tested
 These are proved of a `ScalarIndex`, for any history of adds and removals:
-- **`matches` returns exactly the rules that testing each in turn would find,** each once and in ascending order, even if a rule has several conditions on one field.
-- **A range of numbers never matches a text, and a range of texts never matches a number.** `of_int` and `of_float` only make numbers, and `of_text` only texts.
-- A missing field fails its conditions, and an empty rule matches everything.
+- **`matches` returns exactly the rules that testing each in turn would find,** each once and in ascending order, even if a clause has several conditions on one field.
+- **A rule never matches when one of its exceptions holds.** Otherwise it matches if any of its alternatives holds, and not if none does. The order and the repeats of its clauses never matter.
+- **A range of numbers never holds for a text, and a range of texts never holds for a number.** `of_int` and `of_float` only make numbers, and `of_text` only texts.
+- A missing field fails its conditions, in an exception too, and an empty rule matches everything.
 - Two indexes that hold the same rules give the same answers. So insertion order never matters, and adding a new rule and then removing it restores every answer.
-- A removed rule never matches, and adding or removing one rule never changes whether another does.
+- A removed rule never matches, and adding or removing one rule never changes whether another does. A rule that takes over an id gets none of the old one's exceptions.
 - `has` is true of just the ids that were added and haven't been removed since. `size` goes up or down by one with each of those.
-- `add` only refuses an id that's in use, and then changes nothing. `remove` says whether the id was there.
-- `matches`, `add` and `remove` always end, and never panic, except that `add` may once the index has four billion rules or fields, counting removed rules that still hold room. Running out of memory isn't covered.
+- `add` and `add_any` only refuse an id that's in use, and then change nothing. `remove` says whether the id was there.
+- `matches`, `add`, `add_any` and `remove` always end, and never panic, except that an add may once the index has four billion rules, alternatives or fields, counting removed rules that still hold room. Running out of memory isn't covered.
 - Scalars that are made from Ints, from floats or from texts compare as those do, and numbers come before text. An Int and a float compare as the Int's nearest float and that float do, and if those tie, as whole numbers.
 
 Where the proofs stop:
 - They're checked for the example's `ScalarIndex<Text, Text>`, with an item that's any Map (proved.stet). `RuleIndex<Text, Text, Scalar>` is proved to find exactly the rules that hold in the plain order. Other types run the same code, and your program doesn't prove it again.
+- For claims of your own, `rule_of(id)` gives any rule's clauses. `conditions_of(id)` is none unless the rule has one alternative and no exceptions, so a claim about every rule of any index needs `rule_of`.
 - They take `value_of` to be a plain lookup that doesn't panic. They also take two comparisons of ids to return when their indexes are in range, which `stet prove` lists as assumed.
 - `stet add` still reports about a hundred guards and two loops, as it doesn't use these proofs. The guards stay in your build.
 - `Scalar.of_int` checks on every call that an Int is within 512 of its nearest float. That it never panics is only tested.
 
 These are only tested:
-- **All costs.** test/large.stet checks that a narrow query is far quicker than a scan, that many kinds of query take about as long among a million rules that miss as among a thousand, even if those are ranges of the other kind, and that an add's time follows its rule's size. Other tests check that memory and compaction follow the number of conditions and listed values, as long and short rules come and go.
-- `value_of` is called once for each field that a rule names, and for no other.
+- **All costs.** test/large.stet checks that a narrow query is far quicker than a scan, that many kinds of query take about as long among a million rules that miss as among a thousand, even if those are ranges of the other kind or have exceptions, that a list of 100,000 values in an exception doesn't slow a query, and that an add's time follows the sum of its clauses' sizes. Other tests check that memory and compaction follow the number of clauses, conditions and listed values, as long and short rules come and go.
+- `value_of` is called once for each field that an alternative names. For any other field it's called once at most, and only for an exception of a rule that has an alternative that holds.
 - A program with types of its own can release the package without proving anything (test/importer.sh).
 
 The tests in tests/ and test/ also compare answers with a plain scan, on generated rules and on large loads.

@@ -1,5 +1,7 @@
 // Keeps an index for each field that a rule names, and matches an item by counting its hits in
 // them.
+//
+// A rule here is one list of conditions. To a user, that's one of a rule's alternatives.
 import ./condition { Condition, satisfies }
 import ./counter { Counter }
 import ./counting { counts_one_more, has_no_repeats }

@@ -60,6 +60,19 @@ test "an exception fails on a missing field, and its range on the other kind" {
   expect answer(index, []) == ["fair", "unpriced"]
 }
 
+test "the README's ways to say is not, is none of and is absent" {
+  var index = Index.new()
+  index.add_any("not", [[]], exceptions: [[:equals("x", int(1))]])
+  index.add_any("none of", [[]], exceptions: [[:one_of("x", [int(1), int(2)])]])
+  index.add_any("absent", [[]], exceptions: [[:present("x")]])
+  index.add_any("there, not", [[:present("x")]], exceptions: [[:equals("x", int(1))]])
+  index.add_any("there, none of", [[:present("x")]], exceptions: [[:one_of("x", [int(1), int(2)])]])
+  expect answer(index, []) == ["absent", "none of", "not"]
+  expect answer(index, [("x", int(1))]) == []
+  expect answer(index, [("x", int(2))]) == ["not", "there, not"]
+  expect answer(index, [("x", text("1"))]) == ["none of", "not", "there, none of", "there, not"]
+}
+
 test "conditions in different alternatives never combine, even on one field" {
   var index = Index.new()
   index.add_any("homes", [
