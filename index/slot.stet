@@ -1,7 +1,7 @@
 import sorted/numbers
 
-// A rule's number inside one index. These are used in place of users' ids, since they're
-// small and can stand for a bit in a bitmap. A new rule's slot is greater than all the others.
+// A rule's number inside one index. These are used in place of users' ids, since they're small and
+// can stand for a bit in a bitmap. A new rule's slot is greater than all the others.
 //
 // Alternatives have slots too, which are counted apart. Those are the ones that posting lists hold,
 // and the fields and the modules below them call each alternative a rule.
