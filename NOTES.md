@@ -1,7 +1,7 @@
 # Notes
 
 ## Open questions about the spec
-- Today's programs are to build without an edit, and they do. But an importer's own claim that `conditions_of` describes every rule of any index is false now that a rule can have several clauses, so its release would fail until the claim uses `rule_of`. `conditions_of` is kept, and is none for such a rule. Is that enough?
+None.
 
 ## Rules that must always hold
 A clause is a list of conditions that must all hold. A rule has alternatives and exceptions, which are clauses, and one that's added by `add` has one alternative and no exceptions.
@@ -11,13 +11,16 @@ A clause is a list of conditions that must all hold. A rule has alternatives and
 3. A clause with no conditions holds for every item.
 4. The order in which I added my rules never changes an answer, and nor do the order or the repeats of a rule's clauses.
 5. If I add a new rule and then remove it, every answer is what it was before.
-6. A query doesn't pay for the rules whose conditions it misses, and that includes the ranges that it misses by being of the other kind. It pays for the conditions that it hits, and for one lookup in each field that any alternative names, whether or not the item has that field.
+6. A query doesn't pay for the rules whose conditions it misses, and that includes the ranges that it misses by being of the other kind. It pays for the conditions that it hits, and for one lookup in each field that any alternative names, whether or not the item has that field. A query that lists its fields pays for the length of its list in place of those lookups.
 7. A call always ends, and only panics if the index has no room for another rule, alternative or field.
 8. In a `ScalarIndex`, a range of numbers never holds for a text, and a range of texts never holds for a number.
 9. I never hear of a rule when one of its exceptions holds. Otherwise I hear of it exactly once if any of its alternatives holds, and not at all if none does.
 10. One rule's exceptions never silence another rule, even one that's later added under the same id.
 11. A query doesn't pay for the exceptions of rules whose alternatives it misses. It tests each of the others once at most, and never goes through a long list of values.
-12. A query reads no field twice, and none that no rule names.
+12. A query reads no field twice, and none that no rule names, whatever it lists.
+13. A query that lists its fields answers as the other query would for an item that has only those. The order and the repeats of the list never change an answer.
+14. A field that I don't list is never read, and counts as missing, in alternatives and exceptions alike.
+15. The fields that I don't list don't slow my query, however many are in use.
 
 ## Other rules
 - A rule that nothing can satisfy is accepted, counted and removable, and never matches.
