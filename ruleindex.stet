@@ -132,6 +132,14 @@ pub fn RuleIndex.matches(self, value_of: fn(Field) -> Value?) -> List<Id> {
   @rules.matches(value_of)
 }
 
+// Answers as `matches` would for an item that has only the listed fields, and doesn't pay for the
+// other fields that rules name. The list may be in any order, and may have repeats.
+//
+// value_of is only called for listed fields, and for those just as `matches` would call it.
+pub fn RuleIndex.matches_listed(self, fields: [Field], value_of: fn(Field) -> Value?) -> List<Id> {
+  @rules.matches_listed(fields, value_of)
+}
+
 // The claims above are written in terms of these definitions.
 
 // The clauses that a rule was added with.

@@ -12,7 +12,7 @@ import ./kinds { KindsOf }
 import ./postings { Postings }
 import ./query { Query }
 import ./renumbering { Renumbering }
-import ./slot { Slot, index_is_full, no_slot, rises }
+import ./slot { Slot, index_is_full, no_slot, rises, sort }
 import ./values { Values }
 
 part proofs/fields
@@ -146,8 +146,12 @@ internal fn Fields.renumber(edit self, moves: Renumbering) {
 
 // Returns the slots of the rules that an item satisfies, in no particular order. Unless values is
 // none, it's given those that are read.
+//
+// A field's place is its position in `numbers`. If there's a list of places, the item has to lack
+// the fields at all the others, which are skipped.
 internal fn Fields.matching_slots(
   self,
+  places: [u32]?,
   value_of: fn(Field) -> Value?,
   edit values: Values<Value>?,
 ) -> List<Slot> {
@@ -161,11 +165,12 @@ internal fn Fields.matching_slots(
   }
 
   var query = Query<Value> { hits: Hits.new(), near_misses: [] }, needs_listed_hit = false
-  for at in 0..@table.numbers.size {
-    invariant if values is some(kept) { kept.are_read(@table.numbers, at, value_of) }
+  for step in 0..(places?.size else @table.numbers.size) {
+    invariant if values is some(kept) { kept.are_read(@table.numbers, step, value_of) }
     invariant query.hits.is_below(@rules.size)
-    invariant every slot: Slot { @is_tracked(slot, query, at, needs_listed_hit, value_of) }
+    invariant every slot: Slot { @is_tracked(slot, query, step, needs_listed_hit, value_of) }
 
+    at = if places is some(chosen) { Int(chosen[step]) } else { step }
     spec earlier = query
     spec needed_listed_hit = needs_listed_hit
     number = @table.numbers.value_at(at)
@@ -199,6 +204,17 @@ internal fn Fields.matching_slots(
     @counter.complete_slots(query.hits, needs_listed_hit and @unconditional.form is :sorted(_))
   query.drop_near_misses(edit slots)
   slots
+}
+
+// The places that a query reads, in order, if its item only has these fields.
+internal fn Fields.places_to_read(self, listed: Set<Field>) -> List<u32> {
+  var places = List<u32>()
+  for field in listed {
+    if @table.numbers.position(field) is some(place) { places.push(u32(place)) }
+  }
+
+  sort(edit places)
+  places
 }
 
 // The fields that a query reads, in order.

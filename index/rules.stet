@@ -131,8 +131,23 @@ pub inline fn Rules.matches(self, value_of: fn(Field) -> Value?) -> List<Id> {
 
   claim result.strictly_sorted((a, b) => a < b)
 
+  @matches_at(none, value_of)
+}
+
+pub inline fn Rules.matches_listed(
+  self,
+  fields: [Field],
+  value_of: fn(Field) -> Value?,
+) -> List<Id> {
+  listed = Set.of(fields)
+  places = @alternatives.fields.places_to_read(listed)
+  @matches_at(places, field => if listed.has(field) { value_of(field) } else { none })
+}
+
+// Of the fields that alternatives name, this only reads those at some places, or else all of them.
+inline fn Rules.matches_at(self, places: [u32]?, value_of: fn(Field) -> Value?) -> List<Id> {
   var values: Values<Value>? = if @exceptions.is_empty() { none } else { Values.new() }
-  var slots = @alternatives.matching_rules(value_of, edit values)
+  var slots = @alternatives.matching_rules(places, value_of, edit values)
   if values is some(kept) {
     slots = @exceptions.unsilenced(slots, @alternatives.fields.numbers(), kept, value_of)
   }

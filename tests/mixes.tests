@@ -147,26 +147,65 @@ fn Mix.expect_same(self, edit rng: random.Rng, index: Index, model: Map<Text, Ru
     }
 
     item = @item(edit rng, rule)
-    var expected = List<Text>(), allowed = copy named
-    for id, each in model {
-      if not any_holds(each.alternatives, item) { continue }
-      allowed.extend(fields_of(each.exceptions))
-      if not any_holds(each.exceptions, item) { expected.push(id) }
-    }
-
     var asked = List<Int>()
     found = index.matches(field => {
       asked.push(field)
       item[field]
     })
 
-    expect found == expected.sorted()
+    (expected, allowed) = scan(model, item, named)
+    expect found == expected
 
     // Each field that an alternative names is read once. Any other is read once at most, and only
     // for the exceptions of a rule that has an alternative that holds.
     distinct = Set.of(asked)
     expect distinct.size == asked.size and distinct.has_all(named) and allowed.has_all(distinct)
+
+    expect_same_if_listed(index, model, item, named, @listed_fields(edit rng))
   }
+}
+
+// Returns the rules that an item satisfies, and the fields that a query may read to find them.
+fn scan(model: Map<Text, Rule>, item: Item, named: Set<Int>) -> (List<Text>, Set<Int>) {
+  var expected = List<Text>(), allowed = copy named
+  for id, each in model {
+    if not any_holds(each.alternatives, item) { continue }
+    allowed.extend(fields_of(each.exceptions))
+    if not any_holds(each.exceptions, item) { expected.push(id) }
+  }
+
+  (expected.sorted(), allowed)
+}
+
+// A few of the fields or most of them, in any order, with repeats and one that no rule names.
+fn Mix.listed_fields(self, edit rng: random.Rng) -> List<Int> {
+  size = rng.below(1 + pick(edit rng, [3, @field_count, 8 * @field_count]))
+  List.filled_by(size, _ => rng.below(@field_count + 1))
+}
+
+// A query that lists fields answers and reads as if the item had no others.
+fn expect_same_if_listed(
+  index: Index,
+  model: Map<Text, Rule>,
+  item: Item,
+  named: Set<Int>,
+  fields: [Int],
+) {
+  var asked = List<Int>()
+  found = index.matches_listed(fields, field => {
+    asked.push(field)
+    item[field]
+  })
+
+  listed = Set.of(fields)
+  part: Item =
+    List.filled_by(item.size, field => if listed.has(field) { item[field] } else { none })
+  (expected, allowed) = scan(model, part, named)
+  expect found == expected
+
+  distinct = Set.of(asked)
+  expect distinct.size == asked.size and listed.has_all(distinct)
+  expect distinct.has_all(named.intersection(listed)) and allowed.has_all(distinct)
 }
 
 // Grows an index, turns its rules over until it's renumbered, and empties it.

@@ -183,6 +183,20 @@ test "the answers are those of testing every rule, as rules of both sorts come a
   expect answers(index) == all_items().map(item => ids.filter(id => model[id].holds_for(item)))
 }
 
+test "listing fields gives the answers of testing every rule on an item that has only those" (
+  rules: List<Clauses>,
+  fields: List<Field>,
+) {
+  set_time_limit(120s)
+  var index = Index.new()
+  for id, rule in rules { index.add_any(id, rule.alternatives, rule.exceptions) }
+  for item in all_items() {
+    part = item.filter((field, _) => fields.has(field))
+    expect index.matches_listed(fields, field => item.get(field))
+      == List.filled_by(rules.size, id => id).filter(id => rules[id].holds_for(part))
+  }
+}
+
 test "the order of a rule's clauses never matters, and nor do repeats" (rule: Clauses, seed: u64) {
   var rng = random.new(seed), index = Index.new()
   var alternatives = rule.alternatives + rule.alternatives
