@@ -213,8 +213,21 @@ internal fn Fields.places_to_read(self, listed: Set<Field>) -> List<u32> {
     if @table.numbers.position(field) is some(place) { places.push(u32(place)) }
   }
 
+  // Finding that the item lacks a field of every rule saves the query from counting its bitmaps.
+  if @unlisted_common_place(listed) is some(place) { places.push(u32(place)) }
   sort(edit places)
   places
+}
+
+// The place of a field that's in every rule and isn't listed, if one of the first few is.
+fn Fields.unlisted_common_place(self, listed: Set<Field>) -> Int? {
+  for number, named in @table.named.first_items(numbers_with_bits) {
+    if @is_in_every_rule(u32(number)) and not listed.has(named.field) {
+      return @table.numbers.position(named.field)
+    }
+  }
+
+  none
 }
 
 // The fields that a query reads, in order.

@@ -217,6 +217,63 @@ fn check_many_clauses() {
   }
 }
 
+// The nth rule is for tag n, and may make an exception for a tag that no alternative names.
+fn tags(rule_count: Int, has_exceptions: Bool = false) -> RuleIndex<Int, Int, Int> {
+  var index = RuleIndex<Int, Int, Int>.new()
+  for n in 1..=rule_count {
+    index.add_any(n, [[:equals(n, 1)]], if has_exceptions { [[:present(-n)]] } else { [] })
+  }
+
+  index
+}
+
+fn check_unlisted_fields(has_exceptions: Bool) {
+  times = [100, 100_000].map(rule_count => {
+    index = tags(rule_count, has_exceptions)
+    best_time(3, () => index.matches_listed([70, 5, 31], _ => 1))
+  })
+
+  // The two are about the same. A pass over one bit for each field would make it 10 times or more.
+  if times[1] > times[0] * 5 {
+    Log.line("three listed fields took {times}")
+    panic("a query paid for fields that it didn't list")
+  }
+}
+
+// A list that's 30 times as long costs about 30 times as much, and not 900, even if it's backward
+// and each of its fields brings up an exception on one that isn't listed.
+fn check_long_list() {
+  index = tags(30_000, has_exceptions: true)
+  times = [1000, 30_000].map(size => {
+    fields = List.filled_by(size, n => size - n)
+    tries = List.filled_by(10, _ => mean_time(1, _ => {
+      if index.matches_listed(fields, _ => 1).size != size { panic("a listed field was missed") }
+    }))
+
+    tries.min() else never
+  })
+
+  if times[1] > times[0] * 200 {
+    Log.line("long lists took {times}")
+    panic("a query's cost grew faster than its list")
+  }
+}
+
+// An item that lacks a field of every rule is quickly done with, however many rules its other
+// fields hit. That holds for a field that isn't listed too.
+fn check_unlisted_common_field() {
+  times = [1000, 1_000_000].map(rule_count => {
+    var index = RuleIndex<Int, Int, Int>.new()
+    for id in 0..rule_count { index.add(id, [:equals(0, 1), :equals(1, 1)]) }
+    best_time(0, () => index.matches_listed([0], _ => 1))
+  })
+
+  if times[1] > times[0] * 5 {
+    Log.line("a list without a common field took {times}")
+    panic("a query counted hits that could complete no rule")
+  }
+}
+
 // A stretch of a long rule. All of its conditions are on one field, and allow 0.
 type Stretch = long_list | short_lists | ranges
 
@@ -276,4 +333,7 @@ fn main() {
   for shape in OtherKind.all { check_other_kind(shape) }
   check_missed_exceptions()
   check_many_clauses()
+  for has_exceptions in [false, true] { check_unlisted_fields(has_exceptions) }
+  check_long_list()
+  check_unlisted_common_field()
 }
