@@ -177,7 +177,8 @@ fn Alternatives.move_slots(edit self, slot_moves: Renumbering, moves: Renumberin
 // values is none, it's given those that are read.
 internal inline fn Alternatives.matching_rules(
   self,
-  places: [u32]?,
+  place_count: Size,
+  place_at: fn(Size) -> Size,
   value_of: fn(Field) -> Value?,
   edit values: Values<Value>?,
 ) -> List<Slot> {
@@ -189,7 +190,7 @@ internal inline fn Alternatives.matching_rules(
 
   claim every rule: Slot { result.count_of(rule) == Int(@has_match(rule, value_of)) }
 
-  slots = @fields.matching_slots(places, value_of, edit values)
+  slots = @fields.matching_slots(place_count, place_at, value_of, edit values)
   prove every rule: Slot {
     (any slot in slots { @owners.owner(slot) == rule }) == @has_match(rule, value_of)
   } by {

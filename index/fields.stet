@@ -147,11 +147,13 @@ internal fn Fields.renumber(edit self, moves: Renumbering) {
 // Returns the slots of the rules that an item satisfies, in no particular order. Unless values is
 // none, it's given those that are read.
 //
-// A field's place is its position in `numbers`. If there's a list of places, the item has to lack
-// the fields at all the others, which are skipped.
-internal fn Fields.matching_slots(
+// A field's place is its position in `numbers`. Only those that place_at gives are read, in rising
+// order, so the item has to lack the others. As place_at is a function and this is inline, a query
+// that reads them all compiles to a plain count, with no test of each place.
+internal inline fn Fields.matching_slots(
   self,
-  places: [u32]?,
+  place_count: Size,
+  place_at: fn(Size) -> Size,
   value_of: fn(Field) -> Value?,
   edit values: Values<Value>?,
 ) -> List<Slot> {
@@ -165,12 +167,12 @@ internal fn Fields.matching_slots(
   }
 
   var query = Query<Value> { hits: Hits.new(), near_misses: [] }, needs_listed_hit = false
-  for step in 0..(places?.size else @table.numbers.size) {
+  for step in 0..place_count {
     invariant if values is some(kept) { kept.are_read(@table.numbers, step, value_of) }
     invariant query.hits.is_below(@rules.size)
     invariant every slot: Slot { @is_tracked(slot, query, step, needs_listed_hit, value_of) }
 
-    at = if places is some(chosen) { Int(chosen[step]) } else { step }
+    at = place_at(step)
     spec earlier = query
     spec needed_listed_hit = needs_listed_hit
     number = @table.numbers.value_at(at)

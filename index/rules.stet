@@ -131,7 +131,7 @@ pub inline fn Rules.matches(self, value_of: fn(Field) -> Value?) -> List<Id> {
 
   claim result.strictly_sorted((a, b) => a < b)
 
-  @matches_at(none, value_of)
+  @matches_at(@alternatives.fields.numbers().size, step => step, value_of)
 }
 
 pub inline fn Rules.matches_listed(
@@ -141,13 +141,22 @@ pub inline fn Rules.matches_listed(
 ) -> List<Id> {
   listed = Set.of(fields)
   places = @alternatives.fields.places_to_read(listed)
-  @matches_at(places, field => if listed.has(field) { value_of(field) } else { none })
+  @matches_at(
+    places.size,
+    step => places[step],
+    field => if listed.has(field) { value_of(field) } else { none },
+  )
 }
 
-// Of the fields that alternatives name, this only reads those at some places, or else all of them.
-inline fn Rules.matches_at(self, places: [u32]?, value_of: fn(Field) -> Value?) -> List<Id> {
+// Of the fields that alternatives name, this only reads those at the given places.
+inline fn Rules.matches_at(
+  self,
+  place_count: Size,
+  place_at: fn(Size) -> Size,
+  value_of: fn(Field) -> Value?,
+) -> List<Id> {
   var values: Values<Value>? = if @exceptions.is_empty() { none } else { Values.new() }
-  var slots = @alternatives.matching_rules(places, value_of, edit values)
+  var slots = @alternatives.matching_rules(place_count, place_at, value_of, edit values)
   if values is some(kept) {
     slots = @exceptions.unsilenced(slots, @alternatives.fields.numbers(), kept, value_of)
   }
