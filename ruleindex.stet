@@ -137,6 +137,19 @@ pub fn RuleIndex.matches(self, value_of: fn(Field) -> Value?) -> List<Id> {
 //
 // value_of is only called for listed fields, and for those just as `matches` would call it.
 pub fn RuleIndex.matches_listed(self, fields: [Field], value_of: fn(Field) -> Value?) -> List<Id> {
+  claim every id: Id {
+    result.has(id)
+      == (@rule_of(id) is some(rule)
+        and (any clause in rule.alternatives {
+          satisfies_if_listed<Field, Value, Kinds>(fields, value_of, clause)
+        })
+        and not any clause in rule.exceptions {
+          satisfies_if_listed<Field, Value, Kinds>(fields, value_of, clause)
+        })
+  }
+
+  claim every at in 1..result.size { result[at - 1] < result[at] }
+
   @rules.matches_listed(fields, value_of)
 }
 
@@ -168,7 +181,20 @@ pub spec fn satisfies_by_kind<Field: Key + Copy + Owned, Value: Key + Ordered + 
   }
 }
 
-// The same where all values are of one kind, for an importer's claims about a plain RuleIndex.
+// The same for an item that has only the listed fields.
+pub spec fn satisfies_if_listed<Field: Key + Copy + Owned, Value: Key + Ordered + Copy + Owned, Kinds: KindsOf<Value>>(
+  fields: [Field],
+  value_of: fn(Field) -> Value?,
+  conditions: [Condition<Field, Value>],
+) -> Bool {
+  every each in conditions {
+    fields.has(each.field())
+      and value_of(each.field()) is some(value)
+      and each.accepts_by_kind<Kinds>(value)
+  }
+}
+
+// satisfies_by_kind for values of one kind, for an importer's claims about a plain RuleIndex.
 pub spec fn satisfies<Field: Key + Copy + Owned, Value: Key + Ordered + Copy + Owned>(
   value_of: fn(Field) -> Value?,
   conditions: [Condition<Field, Value>],

@@ -182,6 +182,7 @@ internal inline fn Alternatives.matching_rules(
   value_of: fn(Field) -> Value?,
   edit values: Values<Value>?,
 ) -> List<Slot> {
+  proved require @fields.only_skips_missing(place_count, place_at, value_of)
   proved require if values is some(kept) { kept.is_below(0) }
   claim (values is none) == (old values is none)
   claim if values is some(kept) {

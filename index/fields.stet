@@ -157,6 +157,7 @@ internal inline fn Fields.matching_slots(
   value_of: fn(Field) -> Value?,
   edit values: Values<Value>?,
 ) -> List<Slot> {
+  proved require @only_skips_missing(place_count, place_at, value_of)
   proved require if values is some(kept) { kept.is_below(0) }
   claim (values is none) == (old values is none)
   claim if values is some(kept) { kept.are_read(@numbers(), @numbers().size, value_of) }
@@ -167,12 +168,15 @@ internal inline fn Fields.matching_slots(
   }
 
   var query = Query<Value> { hits: Hits.new(), near_misses: [] }, needs_listed_hit = false
+  spec var done = 0
   for step in 0..place_count {
-    invariant if values is some(kept) { kept.are_read(@table.numbers, step, value_of) }
+    invariant done == passed_by(step, place_at)
+    invariant if values is some(kept) { kept.are_read(@table.numbers, done, value_of) }
     invariant query.hits.is_below(@rules.size)
-    invariant every slot: Slot { @is_tracked(slot, query, step, needs_listed_hit, value_of) }
+    invariant every slot: Slot { @is_tracked(slot, query, done, needs_listed_hit, value_of) }
 
     at = place_at(step)
+    proof skips_missing(self, query, done, at, needs_listed_hit, value_of)
     spec earlier = query
     spec needed_listed_hit = needs_listed_hit
     number = @table.numbers.value_at(at)
@@ -195,8 +199,11 @@ internal inline fn Fields.matching_slots(
         self, slot, earlier, query, at, needed_listed_hit, needs_listed_hit, value_of,
       )
     }
+
+    spec done = at + 1
   }
 
+  proof skips_missing(self, query, done, @table.numbers.size, needs_listed_hit, value_of)
   prove every slot: Slot { @is_settled(slot, query, needs_listed_hit, value_of) } by {
     settles(self, slot, query, needs_listed_hit, value_of)
   }
@@ -210,19 +217,38 @@ internal inline fn Fields.matching_slots(
 
 // The places that a query reads, in order, if its item only has these fields.
 internal fn Fields.places_to_read(self, listed: Set<Field>) -> List<u32> {
+  claim rises(result) and every place in result { place < @numbers().size }
+  claim every place: u32 {
+    if @is_listed(place, listed) { result.has(place) }
+  }
+
   var places = List<u32>()
   for field in listed {
+    invariant every place: u32 {
+      places.count_of(place)
+        == Int(@is_listed(place, listed) and not _rest.has(@numbers().key_at(place)))
+    }
+
     if @table.numbers.position(field) is some(place) { places.push(u32(place)) }
   }
 
   // Finding that the item lacks a field of every rule saves the query from counting its bitmaps.
   if @unlisted_common_place(listed) is some(place) { places.push(u32(place)) }
   sort(edit places)
+  prove every place: u32 {
+    Int(@is_listed(place, listed)) <= places.count_of(place) <= Int(place < @numbers().size)
+  }
+
+  proof has_no_repeats(places)
   places
 }
 
 // The place of a field that's in every rule and isn't listed, if one of the first few is.
 fn Fields.unlisted_common_place(self, listed: Set<Field>) -> Int? {
+  claim if result is some(place) {
+    0 <= place < @numbers().size and not listed.has(@numbers().key_at(place))
+  }
+
   for number, named in @table.named.first_items(numbers_with_bits) {
     if @is_in_every_rule(u32(number)) and not listed.has(named.field) {
       return @table.numbers.position(named.field)
@@ -255,6 +281,33 @@ internal spec fn Fields.slot_count(self) -> Int { @rules.size }
 // Returns none if the slot's rule was removed.
 internal spec fn Fields.rule_at(self, slot: Slot) -> Rule<Field, Value>? {
   if is_live(@rules, slot) { @rules[slot] } else { none }
+}
+
+// Whether some places rise, and the item lacks every field that's before, between or after them.
+internal spec fn Fields.only_skips_missing(
+  self,
+  place_count: Size,
+  place_at: fn(Size) -> Size,
+  value_of: fn(Field) -> Value?,
+) -> Bool {
+  (every step in 0..place_count {
+    place_at(step) < @table.numbers.size
+      and @lacks_between(passed_by(step, place_at), place_at(step), value_of)
+  }) and @lacks_between(passed_by(place_count, place_at), @table.numbers.size, value_of)
+}
+
+spec fn Fields.is_listed(self, place: u32, listed: Set<Field>) -> Bool {
+  place < @table.numbers.size and listed.has(@table.numbers.key_at(place))
+}
+
+// How many fields have been read or skipped after this many steps.
+spec fn passed_by(steps: Size, place_at: fn(Size) -> Size) -> Int {
+  if steps == 0 { 0 } else { place_at(steps - 1) + 1 }
+}
+
+spec fn Fields.lacks_between(self, start: Int, end: Int, value_of: fn(Field) -> Value?) -> Bool {
+  0 <= start <= end <= @table.numbers.size
+    and every place in start..end { value_of(@table.numbers.key_at(place)) is none }
 }
 
 spec fn is_live<Field: Key + Copy + Owned, Value: Key + Ordered + Copy + Owned>(

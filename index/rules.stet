@@ -1,7 +1,7 @@
 // Keeps the table of ids and the rules' clauses in step.
 //
 // The modules below this one state their preconditions as `proved require`s, and their functions
-// are `internal` so that importers don't have to prove those again. The ones here have none.
+// are `internal` so that importers don't have to prove those again. The `pub` ones here have none.
 import ./alternatives { Alternatives }
 import ./condition { Clause, Condition, satisfies_any }
 import ./exceptions { Exceptions }
@@ -122,15 +122,6 @@ inline fn Rules.renumber_at(edit self, limit: i128) {
 }
 
 pub inline fn Rules.matches(self, value_of: fn(Field) -> Value?) -> List<Id> {
-  claim every id: Id {
-    result.has(id)
-      == (@rule_of(id) is some(rule)
-        and satisfies_any<Field, Value, Kinds>(value_of, rule.alternatives)
-        and not satisfies_any<Field, Value, Kinds>(value_of, rule.exceptions))
-  }
-
-  claim result.strictly_sorted((a, b) => a < b)
-
   @matches_at(@alternatives.fields.numbers().size, step => step, value_of)
 }
 
@@ -155,6 +146,16 @@ inline fn Rules.matches_at(
   place_at: fn(Size) -> Size,
   value_of: fn(Field) -> Value?,
 ) -> List<Id> {
+  proved require @alternatives.fields.only_skips_missing(place_count, place_at, value_of)
+  claim every id: Id {
+    result.has(id)
+      == (@rule_of(id) is some(rule)
+        and satisfies_any<Field, Value, Kinds>(value_of, rule.alternatives)
+        and not satisfies_any<Field, Value, Kinds>(value_of, rule.exceptions))
+  }
+
+  claim result.strictly_sorted((a, b) => a < b)
+
   var values: Values<Value>? = if @exceptions.is_empty() { none } else { Values.new() }
   var slots = @alternatives.matching_rules(place_count, place_at, value_of, edit values)
   if values is some(kept) {

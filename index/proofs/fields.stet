@@ -238,6 +238,38 @@ proof fn tracks_next_field<Field: Key + Copy + Owned, Value: Key + Ordered + Cop
   prove numbers.count_of(number) == Int(numbers.has(number))
 }
 
+// Skipping the fields that an item lacks is as good as looking each one up.
+proof fn skips_missing<Field: Key + Copy + Owned, Value: Key + Ordered + Copy + Owned, Kinds: KindsOf<Value>>(
+  fields: Fields<Field, Value, Kinds>,
+  query: Query<Value>,
+  start: Int,
+  end: Int,
+  needs_listed_hit: Bool,
+  value_of: fn(Field) -> Value?,
+) {
+  require fields.lacks_between(start, end, value_of)
+  require every slot: Slot {
+    fields.is_tracked(slot, query, start, needs_listed_hit, value_of)
+  }
+
+  decreases end - start
+  claim every slot: Slot {
+    fields.is_tracked(slot, query, end, needs_listed_hit, value_of)
+  }
+
+  if start < end {
+    prove every slot: Slot {
+      fields.is_tracked(slot, query, start + 1, needs_listed_hit, value_of)
+    } by {
+      tracks_next_field(
+        fields, slot, query, query, start, needs_listed_hit, needs_listed_hit, value_of,
+      )
+    }
+
+    skips_missing(fields, query, start + 1, end, needs_listed_hit, value_of)
+  }
+}
+
 // What's known of a slot once every field has been looked up.
 spec fn Fields.is_settled(
   self,
