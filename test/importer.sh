@@ -41,11 +41,14 @@ fn main() {
   index.remove(Ticket { queue: "web", number: 9 })
   found = index.matches(version_of).map(ticket => "{ticket.queue}-{ticket.number}")
   Console.print(found.join(" "))
+  listed = index.matches_listed([:plugin("maps")], _ => [2, 10])
+  Console.print(listed.map(ticket => "{ticket.queue}-{ticket.number}").join(" "))
 
   var alerts = ScalarIndex<u16, Field>.new()
   alerts.add(1, [:at_least(:version, Scalar.of_int(2))])
   alerts.add(2, [:at_least(:version, Scalar.of_text("2"))])
   Console.print("{alerts.matches(_ => Scalar.of_text("3"))}")
+  Console.print("{alerts.matches_listed([:version, :version], _ => Scalar.of_int(3))}")
 }
 STET
 
@@ -57,4 +60,6 @@ if grep '^Proved' release.log; then
 fi
 
 test "$(out/main)" = "app-8 web-5 web-7
-[2]"
+app-8 web-6 web-8
+[2]
+[1]"
