@@ -378,6 +378,7 @@ proof fn is_met_by_part(part: Item, fields: [Text], item: Item, rule: Rule<Text,
   require is_listed_part(part, fields, item)
   claim is_met(part, rule) == is_met_if_listed(fields, item, rule)
 
+  // The two agree on each clause, of either sort.
   prove every clause in rule.alternatives {
     passes(part, clause) == passes_if_listed(fields, item, clause)
   }

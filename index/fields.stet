@@ -170,9 +170,12 @@ internal inline fn Fields.matching_slots(
   var query = Query<Value> { hits: Hits.new(), near_misses: [] }, needs_listed_hit = false
   spec var done = 0
   for step in 0..place_count {
+    // The fields before this place have all been read or skipped.
     invariant done == passed_by(step, place_at)
     invariant if values is some(kept) { kept.are_read(@table.numbers, done, value_of) }
     invariant query.hits.is_below(@rules.size)
+
+    // Each rule's hits say whether it's met on those fields.
     invariant every slot: Slot { @is_tracked(slot, query, done, needs_listed_hit, value_of) }
 
     at = place_at(step)
