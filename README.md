@@ -33,9 +33,10 @@ demo/main.stet is a property site whose items are records. Try it with `stet bui
 | `add_any(id, alternatives, exceptions)` | Does the same for a rule with alternatives and exceptions. The exceptions can be left out. |
 | `remove(id)` | Removes a rule, and returns whether there was one. |
 | `matches(value_of)` | Returns the ids of the rules that an item satisfies, in ascending order. |
+| `matches_listed(fields, value_of)` | Does the same for an item that has only the listed fields. |
 | `has(id)`, `size()` | Say whether a rule is there, and how many are. |
 
-`value_of` returns the item's value for a field, or `none` if the item lacks it. It's called once for each field that `add`'s conditions or any alternative names, and at most once for each that only exceptions do, in no particular order. It can't fail, so parse the item first.
+`value_of` returns the item's value for a field, or `none` if the item lacks it. `matches` calls it once for each field that `add`'s conditions or any alternative names, and at most once for each that only exceptions do, in no particular order. It can't fail, so parse the item first.
 
 ## Conditions
 | Condition | The item's value is |
@@ -79,6 +80,31 @@ To say what a field isn't, use an exception:
 
 So "env is there, and is not test" is `add_any(id, [[:present("env")]], exceptions: [[:equals("env", Scalar.of_text("test"))]])`. Put the rule's other conditions in its alternatives, if it has any. An empty alternative holds for every item, so every query then tests that rule's exceptions. An exception applies to all of a rule's alternatives.
 
+## Listing an item's fields
+`matches` asks for every field that an alternative names. If those are many, as when each tag has a field of its own, and you know which the item has, give that list to `matches_listed`:
+
+```stet
+alerts.add("db is down", [:present("tag:db"), :at_least("status", Scalar.of_int(500))])
+event["tag:db"] = Scalar.of_int(1)
+tagged = alerts.matches_listed(["status", "tag:db"], field => event.get(field))
+Console.print(tagged.join(", "))  // archive, db is down
+```
+
+- A field that isn't listed is never read, and is missing in alternatives and exceptions alike, even if `value_of` has a value for it. That's why "shop is down" doesn't match here. So list the fields that your exceptions are about too, or they won't silence anything.
+- A listed field that `value_of` has no value for is missing too.
+- The list may be empty or in any order, and may have repeats, or fields that no rule names. A listed field is read just as `matches` would read it, so never twice.
+
+It pays for the length of the list, in place of a lookup for every field in use. Its other costs are those of `matches`. These times are for rules that each have a tag of their own, with Text keys and an event that's a Map of three tags:
+
+| Fields in use | `matches` | `matches_listed` |
+|-:|-:|-:|
+| 3 | 0.13 µs | 0.2 µs |
+| 100 | 0.7 µs | 0.3 µs |
+| 100,000 | 400 µs | 0.3 µs |
+| 1,000,000 | 4,000 µs | 0.3 µs |
+
+**It's the better query when an item has only a small share of the fields in use,** under about one in thirty. Otherwise use `matches`, since a field in the list costs 0.05 to 0.25 µs, and asking a Map for one that it lacks only about 0.005 µs. Listing all 100,000 took 13 ms.
+
 ## Types
 A field key can be anything that can key a Map. Ids and values have to be ordered too, as Int, Text, a Decimal, a tuple or an `Ordered` record is.
 
@@ -106,7 +132,7 @@ These times are for the three loads in test/load.stet, on one core of a shared s
 
 Those are means. Now and then an add or a removal ranks ids or compacts the index, which takes time in proportion to its size. With 500,000 searches, the slowest add took 20 ms while the index was built, and 150 ms while its rules turned over.
 
-A query pays for its hits, for the exceptions of the rules that have an alternative that holds, for copying the ids that it returns, and for a call of `value_of` on each field that an alternative names, even one that the item lacks. With 100,000 fields in use, those calls took 0.4 ms. These times are for a million rules of three conditions each, from test/large.stet:
+A query pays for its hits, for the exceptions of the rules that have an alternative that holds, for copying the ids that it returns, and for a call of `value_of` on each field that an alternative names, even one that the item lacks. With 100,000 fields in use, those calls took 0.4 ms, which is what `matches_listed` saves. These times are for a million rules of three conditions each, from test/large.stet:
 
 | The share of conditions that an item hits | Query | Testing every rule |
 |-|-:|-:|
@@ -123,6 +149,7 @@ Memory follows the number of clauses, conditions and listed values, with two lim
 ## What's proved, and what's tested
 These are proved of a `ScalarIndex`, for any history of adds and removals:
 - **`matches` returns exactly the rules that testing each in turn would find,** each once and in ascending order, even if a clause has several conditions on one field.
+- **`matches_listed` returns what `matches` would for an item that has only the listed fields,** whatever the list's order and repeats, and it never calls `value_of` for any other field.
 - **A rule never matches when one of its exceptions holds.** Otherwise it matches if any of its alternatives holds, and not if none does. The order and the repeats of its clauses never matter.
 - **A range of numbers never holds for a text, and a range of texts never holds for a number.** `of_int` and `of_float` only make numbers, and `of_text` only texts.
 - A missing field fails its conditions, in an exception too, and an empty rule matches everything.
@@ -130,19 +157,19 @@ These are proved of a `ScalarIndex`, for any history of adds and removals:
 - A removed rule never matches, and adding or removing one rule never changes whether another does. A rule that takes over an id gets none of the old one's exceptions.
 - `has` is true of just the ids that were added and haven't been removed since. `size` goes up or down by one with each of those.
 - `add` and `add_any` only refuse an id that's in use, and then change nothing. `remove` says whether the id was there.
-- `matches`, `add`, `add_any` and `remove` always end, and never panic, except that an add may once the index has four billion rules, alternatives or fields, counting removed rules that still hold room. Running out of memory isn't covered.
+- `matches`, `matches_listed`, `add`, `add_any` and `remove` always end, and never panic, except that an add may once the index has four billion rules, alternatives or fields, counting removed rules that still hold room. Running out of memory isn't covered.
 - Scalars that are made from Ints, from floats or from texts compare as those do, and numbers come before text. An Int and a float compare as the Int's nearest float and that float do, and if those tie, as whole numbers.
 
 Where the proofs stop:
-- They're checked for the example's `ScalarIndex<Text, Text>`, with an item that's any Map (proved.stet). `RuleIndex<Text, Text, Scalar>` is proved to find exactly the rules that hold in the plain order. Other types run the same code, and your program doesn't prove it again.
+- They're checked for the example's `ScalarIndex<Text, Text>`, with an item that's any Map (proved.stet). The `matches` of a `RuleIndex<Text, Text, Scalar>` is proved to find exactly the rules that hold in the plain order. Other types run the same code, and your program doesn't prove it again.
 - For claims of your own, `rule_of(id)` gives any rule's clauses. `conditions_of(id)` is none unless the rule has one alternative and no exceptions, so a claim about every rule of any index needs `rule_of`.
 - They take `value_of` to be a plain lookup that doesn't panic. They also take two comparisons of ids to return when their indexes are in range, which `stet prove` lists as assumed.
 - `stet add` still reports about a hundred guards and two loops, as it doesn't use these proofs. The guards stay in your build.
 - `Scalar.of_int` checks on every call that an Int is within 512 of its nearest float. That it never panics is only tested.
 
 These are only tested:
-- **All costs.** test/large.stet checks that a narrow query is far quicker than a scan, that many kinds of query take about as long among a million rules that miss as among a thousand, even if those are ranges of the other kind or have exceptions, that a list of 100,000 values in an exception doesn't slow a query, and that an add's time follows the sum of its clauses' sizes. Other tests check that memory and compaction follow the number of clauses, conditions and listed values, as long and short rules come and go.
-- `value_of` is called once for each field that an alternative names. For any other field it's called once at most, and only for an exception of a rule that has an alternative that holds.
+- **All costs.** test/large.stet checks that a narrow query is far quicker than a scan, that many kinds of query take about as long among a million rules that miss as among a thousand, even if those are ranges of the other kind or have exceptions, that a list of 100,000 values in an exception doesn't slow a query, that three listed fields take about as long among 100,000 as among a hundred, that a longer list's time follows its length, and that an add's time follows the sum of its clauses' sizes. Other tests check that memory and compaction follow the number of clauses, conditions and listed values, as long and short rules come and go.
+- `value_of` is called once for each field that an alternative names. For any other field it's called once at most, and only for an exception of a rule that has an alternative that holds. For `matches_listed`, that goes for the listed fields.
 - A program with types of its own can release the package without proving anything (test/importer.sh).
 
 The tests in tests/ and test/ also compare answers with a plain scan, on generated rules and on large loads.
