@@ -87,7 +87,7 @@ So "env is there, and is not test" is `add_any(id, [[:present("env")]], exceptio
 alerts.add("db is down", [:present("tag:db"), :at_least("status", Scalar.of_int(500))])
 event["tag:db"] = Scalar.of_int(1)
 tagged = alerts.matches_listed(["status", "tag:db"], field => event.get(field))
-Console.print(tagged.join(", "))  // archive, db is down
+Console.print(tagged.join(", "))  // archive, db is down, page
 ```
 
 - A field that isn't listed is never read, and is missing in alternatives and exceptions alike, even if `value_of` has a value for it. That's why "shop is down" doesn't match here. So list the fields that your exceptions are about too, or they won't silence anything.
@@ -147,7 +147,7 @@ Memory follows the number of clauses, conditions and listed values, with two lim
 - **A field's room is reused, and isn't given back.** A field that no alternative names any more leaves about 300 bytes and its key, which the next new field takes over. So an index that once had a million fields keeps about 300 MB.
 
 ## What's proved, and what's tested
-These are proved of a `ScalarIndex`, for any history of adds and removals:
+These are proved of the example's `ScalarIndex<Text, Text>`, for any history of adds and removals:
 - **`matches` returns exactly the rules that testing each in turn would find,** each once and in ascending order, even if a clause has several conditions on one field.
 - **`matches_listed` returns what `matches` would for an item that has only the listed fields,** whatever the list's order and repeats, and it never calls `value_of` for any other field.
 - **A rule never matches when one of its exceptions holds.** Otherwise it matches if any of its alternatives holds, and not if none does. The order and the repeats of its clauses never matter.
@@ -158,18 +158,28 @@ These are proved of a `ScalarIndex`, for any history of adds and removals:
 - `has` is true of just the ids that were added and haven't been removed since. `size` goes up or down by one with each of those.
 - `add` and `add_any` only refuse an id that's in use, and then change nothing. `remove` says whether the id was there.
 - `matches`, `matches_listed`, `add`, `add_any` and `remove` always end, and never panic, except that an add may once the index has four billion rules, alternatives or fields, counting removed rules that still hold room. Running out of memory isn't covered.
-- Scalars that are made from Ints, from floats or from texts compare as those do, and numbers come before text. An Int and a float compare as the Int's nearest float and that float do, and if those tie, as whole numbers.
+- Scalars compare as the Ints, floats and texts that they're made from, and numbers come before text. An Int and a float compare by their exact values.
 
 Where the proofs stop:
-- They're checked for the example's `ScalarIndex<Text, Text>`, with an item that's any Map (proved.stet). The `matches` of a `RuleIndex<Text, Text, Scalar>` is proved to find exactly the rules that hold in the plain order. Other types run the same code, and your program doesn't prove it again.
-- For claims of your own, `rule_of(id)` gives any rule's clauses. `conditions_of(id)` is none unless the rule has one alternative and no exceptions, so a claim about every rule of any index needs `rule_of`.
-- They take `value_of` to be a plain lookup that doesn't panic. They also take two comparisons of ids to return when their indexes are in range, which `stet prove` lists as assumed.
-- `stet add` still reports about a hundred guards and two loops, as it doesn't use these proofs. The guards stay in your build.
+- Other types of id, field and value run the same code, and it isn't proved for all of them. For a `RuleIndex<Text, Text, Scalar>`, `matches` is proved to find exactly the rules that hold in the plain order.
+- The proofs take `value_of` to be a lookup in a Map (proved.stet), so they don't cover one that panics or never returns. They also assume that comparing two ids returns, in the two places where sorted ids are merged.
+- `stet add` doesn't use these proofs, so it still warns of about 120 checks that could panic and two loops that may not end. The checks stay in your build.
 - `Scalar.of_int` checks on every call that an Int is within 512 of its nearest float. That it never panics is only tested.
 
 These are only tested:
-- **All costs.** test/large.stet checks that a narrow query is far quicker than a scan, that many kinds of query take about as long among a million rules that miss as among a thousand, even if those are ranges of the other kind or have exceptions, that a list of 100,000 values in an exception doesn't slow a query, that three listed fields take about as long among 100,000 as among a hundred, that a longer list's time follows its length, and that an add's time follows the sum of its clauses' sizes. Other tests check that memory and compaction follow the number of clauses, conditions and listed values, as long and short rules come and go.
+- **All costs.** The tests check that:
+  - a narrow query is far quicker than a scan;
+  - many kinds of query take about as long among a million rules that miss as among a thousand, even if those are ranges of the other kind or have exceptions;
+  - a list of 100,000 values in an exception doesn't slow a query;
+  - three listed fields take about as long among 100,000 as among a hundred, and a longer list's time follows its length;
+  - an add's time follows the sum of its clauses' sizes;
+  - memory and compaction follow the number of clauses, conditions and listed values, as long and short rules come and go.
 - `value_of` is called once for each field that an alternative names. For any other field it's called once at most, and only for an exception of a rule that has an alternative that holds. For `matches_listed`, that goes for the listed fields.
-- A program with types of its own can release the package without proving anything (test/importer.sh).
+- A program with types of its own, and no claims about the index, can release the package without proving anything (test/importer.sh).
 
 The tests in tests/ and test/ also compare answers with a plain scan, on generated rules and on large loads.
+
+### Claims of your own
+`rule_of(id)` gives any rule's clauses, so use it in a claim about every rule. `conditions_of(id)` is none unless the rule has one alternative and no exceptions.
+
+**A claim that relies on this package's claims has your release prove those again, for your types, and that can fail.** It took 15 to 30 seconds with Int, Text, Decimal, tuple, record and Scalar values. With `List<Int>` values, even a simple claim about `add` fails the release.
