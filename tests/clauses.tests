@@ -137,3 +137,15 @@ test "no field is read twice, and one that only exceptions name waits for an alt
     expect asked.sorted().join(" ") == expected
   }
 }
+
+test "a long text in an exception's list silences just itself" {
+  var index = Index.new()
+  long = "x".repeat(1_000_000)
+  listed = List.filled_by(8, n => text("noise{n}")) + [text(long)]
+  index.add_any("long", [[:present("level")]], exceptions: [[:one_of("message", listed)]])
+  level = ("level", int(1))
+  expect answer(index, [level, ("message", text(long))]) == []
+  for message in ["x".repeat(999_999), "x".repeat(999_999) + "y"] {
+    expect answer(index, [level, ("message", text(message))]) == ["long"]
+  }
+}
