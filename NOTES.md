@@ -21,6 +21,7 @@ A clause is a list of conditions that must all hold. A rule has alternatives and
 13. A query that lists its fields answers as the other query would for an item that has only those. The order and the repeats of the list never change an answer.
 14. A field that I don't list is never read, and counts as missing, in alternatives and exceptions alike.
 15. The fields that I don't list don't slow my query, however many are in use.
+16. The length of an item's value isn't paid for again by each rule whose own values are short.
 
 ## Other rules
 - A rule that nothing can satisfy is accepted, counted and removable, and never matches.
