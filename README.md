@@ -118,7 +118,7 @@ One index has one type of value, and `RuleIndex<Id, Field, Value>.new()` makes o
 **`RuleIndex<Id, Field, Scalar>` still builds, and keeps the plain order.** There `:at_least` 100 does match "POA". To keep ranges to their kind, change that type to `ScalarIndex<Id, Field>`.
 
 ## How it works, and what it costs
-An alternative's conditions on each field are merged into one set of values or one range. Each field has a posting list for every listed value, and one for `:present`. For its ranges, the order is cut into windows, each with a posting list of the ranges that reach into it and a record of those that end inside it. A query counts the hits for each alternative, and finds the rules that have one that was hit on all of its fields. Exceptions aren't indexed. Only those rules' exceptions are tested, each once at most, and a list of more than eight values is looked up in a set.
+An alternative's conditions on each field are merged into one set of values or one range. Each field has a posting list for every listed value, and one for `:present`. For its ranges, the order is cut into windows, each with a posting list of the ranges that reach into it and a record of those that end inside it. A query counts the hits for each alternative, and finds the rules that have one that was hit on all of its fields. Exceptions aren't indexed. Only those rules' exceptions are tested, each once at most, and a list of more than eight values is kept sorted and searched by halves. An item's value is only hashed once, and is otherwise compared with the rules' own values, so a long one isn't paid for again by each rule whose values are short.
 
 A crowded posting list is a bitmap, and those are counted 512 rules at a time. Ids are ranked ahead of time, so a query mostly sorts small integers. A removed rule stops matching at once, and leaves the posting lists when the index is next compacted. That waits until the removed rules' clauses, conditions and listed values are a large share of the index.
 
@@ -171,6 +171,7 @@ These are only tested:
   - a narrow query is far quicker than a scan;
   - many kinds of query take about as long among a million rules that miss as among a thousand, even if those are ranges of the other kind or have exceptions;
   - a list of 100,000 values in an exception doesn't slow a query;
+  - a long value is paid for about once, whatever conditions the rules have;
   - three listed fields take about as long among 100,000 as among a hundred, and a longer list's time follows its length;
   - an add's time follows the sum of its clauses' sizes;
   - memory and compaction follow the number of clauses, conditions and listed values, as long and short rules come and go.

@@ -2,18 +2,19 @@
 import ./condition { Condition }
 import ./kinds { KindsOf }
 
-// A longer list is put in a Set. This one is about as quick to go through, and takes less room.
+// A longer list is sorted and searched. A Set would hash all of an item's value again for each
+// rule, where a comparison stops at the end of the rule's own value.
 const max_plain_list = 8
 
 pub type Check<Field: Key + Copy + Owned, Value: Key + Ordered + Copy + Owned, Kinds: KindsOf<Value>> =
   | plain(Condition<Field, Value>)
-  | long_list(Field, Set<Value>)
+  | long_list(Field, List<Value>)
 
 internal fn Check.of(condition: Condition<Field, Value>) -> Check<Field, Value, Kinds> {
   claim result.stands_for(condition)
 
   if condition is :one_of(field, values) and values.size > max_plain_list {
-    :long_list(field, Set.of(values))
+    :long_list(field, values.sorted())
   } else {
     :plain(condition)
   }
@@ -28,7 +29,7 @@ internal inline fn Check.field(self) -> read Field {
 
 internal fn Check.accepts(self, value: Value) -> Bool {
   match self {
-    :long_list(_, values) => values.has(value)
+    :long_list(_, values) => values.get(values.partition_point(each => each < value)) == value
     :plain(:equals(_, wanted)) => value == wanted
     :plain(:one_of(_, values)) => values.has(value)
     :plain(:at_least(_, low)) => value >= low and are_alike<Value, Kinds>(value, low)

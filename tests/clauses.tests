@@ -149,3 +149,14 @@ test "a long text in an exception's list silences just itself" {
     expect answer(index, [level, ("message", text(message))]) == ["long"]
   }
 }
+
+test "an exception's list silences just its values, whatever its size, order and repeats" (
+  listed: List<i8>,
+) {
+  var index = Index.new()
+  numbers = listed.map(Int) + List.filled_by(each(0, 9, 40), n => n * 7 % 30)
+  index.add_any("rest", [[]], exceptions: [[:one_of("x", numbers.map(int))]])
+  for x in -129..=128 {
+    expect answer(index, [("x", int(x))]).is_empty() == numbers.has(x)
+  }
+}
