@@ -5,7 +5,7 @@
 // Map, which can stand for any function that reads fields.
 import ./index/slot { index_is_full }
 import ./ruleindex {
-  Condition, NumberOrText, Rule, RuleIndex, Scalar, ScalarIndex, satisfies_by_kind,
+  Condition, NumberOrText, Rule, RuleIndex, Scalar, ScalarIndex, satisfies, satisfies_by_kind,
   satisfies_if_listed,
 }
 
@@ -180,6 +180,22 @@ pub fn plain_index_ignores_kinds(index: RuleIndex<Text, Text, Scalar>, item: Ite
   }
 
   index.matches(field => item.get(field))
+}
+
+// An importer that relies on a claim proves the package again for its own values. The prover knows
+// less about the order of lists than that of numbers or texts, so this holds the proofs to that.
+pub fn lists_can_be_values(
+  edit index: RuleIndex<Int, Text, List<Int>>,
+  id: Int,
+  conditions: [Condition<Text, List<Int>>],
+  item: Map<Text, List<Int>>,
+) -> Bool {
+  claim succeeds and index.has(id)
+  claim succeeds and result == satisfies<Text, List<Int>>(field => item.get(field), conditions)
+
+  index.remove(id)
+  index.add(id, conditions)
+  index.matches(field => item.get(field)).has(id)
 }
 
 pub fn new_index_matches_nothing(id: Text, item: Item) -> Bool {
