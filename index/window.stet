@@ -114,7 +114,11 @@ internal fn Window.merged(
   prove are_ends_in(list, area, spans)
   spec unsorted = list
   list.sort_by_int(end => end.slot)
-  proof any_order_will_do(list, unsorted, area, spans)
+  proof {
+    any_order_will_do(list, unsorted, area, spans)
+    reaches_a_side(area, spans, cut)
+  }
+
   Window { postings: @postings.plus(only_above), ends: Ends.of(list), ends_on_cut: @ends_on_cut }
 }
 

@@ -10,7 +10,7 @@ import ./ends { End }
 import ./range { Range }
 import ./renumbering { Renumbering }
 import ./slot { Slot, no_slot }
-import ./span { Cut, Span }
+import ./span { Cut, Span, precedes_in_turn }
 import ./window {
   Spans, Window, are_proper, extended, finds_ranges, moved, new_end, span_of, takes_range,
 }
@@ -223,6 +223,7 @@ fn Windows.split(edit self, at: Int) {
   (below, above) = @windows[at].split(cut, proof_only(area_of(@cuts, at)), @spans)
   @windows[at] = Box.of(below)
   @windows.insert(at + 1, Box.of(above))
+  proof falls_in_place(@cuts, at, cut)
   @cuts.insert(at, cut)
 }
 
@@ -353,4 +354,20 @@ spec fn is_posted<Value: Ordered + Copy + Owned>(
     and every other: Slot {
       after.postings.has(other) == (other == slot or before.postings.has(other))
     }
+}
+
+// A cut inside a window is above all the cuts before it, and below all the rest.
+proof fn falls_in_place<Value: Ordered + Copy + Owned>(
+  cuts: [Cut<Value>],
+  at: Int,
+  cut: Cut<Value>,
+) {
+  require cuts_rise(cuts), 0 <= at <= cuts.size, area_of(cuts, at).surrounds(cut)
+  claim every i in 0..at { cuts[i].precedes(cut) } by {
+    precedes_in_turn(cuts[i], cuts[at - 1], cut)
+  }
+
+  claim every i in at..cuts.size { cut.precedes(cuts[i]) } by {
+    precedes_in_turn(cut, cuts[at], cuts[i])
+  }
 }

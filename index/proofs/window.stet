@@ -45,6 +45,20 @@ proof fn keeps_side_ranges<Value: Ordered + Copy + Owned>(
   }
 }
 
+// A range reaches into an area just if it reaches into one side of a cut there.
+proof fn reaches_a_side<Value: Ordered + Copy + Owned>(
+  area: Span<Value>,
+  spans: [Span<Value>?],
+  cut: Cut<Value>,
+) {
+  require are_proper(spans), area.surrounds(cut)
+  claim every slot: Slot {
+    reaches(spans, slot, area)
+      == (reaches(spans, slot, Span { low: area.low, high: cut })
+        or reaches(spans, slot, Span { low: cut, high: area.high }))
+  }
+}
+
 proof fn any_order_will_do<Value: Ordered + Copy + Owned>(
   ends: [End<Value>],
   others: [End<Value>],
