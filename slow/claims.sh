@@ -39,3 +39,40 @@ fn main() {
   Console.print("{index.matches(_ => [2, 10])} {index.matches(_ => [2, 8])}")
 }
 STET
+
+# Takes a program's name, what it should print, and a query. The rest is the same for each.
+check_query() {
+  check "$1" "$2" <<STET
+import local/ruleindex { Scalar, ScalarIndex }
+
+fn subscribe(edit index: ScalarIndex<Text, Text>, id: Text) {
+  claim if succeeds { index.has(id) }
+
+  index.add(id, [:present("a")])
+}
+
+fn main() {
+  var index = ScalarIndex<Text, Text>.new()
+  subscribe(edit index, "x")
+  $3
+}
+STET
+}
+
+for query in 'matches(' 'matches_listed(["a"], '; do
+  name=${query%%(*}
+  check_query "${name}_counting" '["x"] 1' "var reads = 0
+  found = index.${query}_ => {
+    reads += 1
+    Scalar.of_text(\"v\")
+  })
+  Console.print(\"{found} {reads}\")"
+
+  check_query "${name}_clock" '["x"]' \
+    "Console.print(\"{index.${query}_ => Scalar.of_int(Clock.now().ms()))}\")"
+
+  check_query "${name}_taking" '["x"] 0' "var event = Map<Text, Scalar>()
+  event[\"a\"] = Scalar.of_text(\"v\")
+  found = index.${query}field => event.swap_remove(field))
+  Console.print(\"{found} {event.size}\")"
+done
