@@ -198,6 +198,27 @@ pub fn lists_can_be_values(
   index.matches(field => item.get(field)).has(id)
 }
 
+// It also proves both queries for its own value_of, which may change things, use a port and never
+// give the same value twice. No claim can then say what matches, but all the others have to hold.
+pub fn value_of_can_do_anything(
+  index: Index,
+  fields: [Text],
+  edit item: Item,
+) -> (List<Text>, List<Text>) {
+  claim result.0.strictly_sorted((a, b) => a < b) and result.1.strictly_sorted((a, b) => a < b)
+
+  found = index.matches(field => take_or_ask(edit item, field))
+  (found, index.matches_listed(fields, field => take_or_ask(edit item, field)))
+}
+
+port Outside {
+  value_of(field: Str) -> Scalar?
+}
+
+fn take_or_ask(edit item: Item, field: Text) -> Scalar? {
+  item.swap_remove(field) else Outside.value_of(field)
+}
+
 pub fn new_index_matches_nothing(id: Text, item: Item) -> Bool {
   claim result
 
