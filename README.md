@@ -183,4 +183,4 @@ The tests in tests/ and test/ also compare answers with a plain scan, on generat
 ### Claims of your own
 `rule_of(id)` gives any rule's clauses, so use it in a claim about every rule. `conditions_of(id)` is none unless the rule has one alternative and no exceptions.
 
-**A claim that relies on this package's claims has your release prove those again, for your types, and that can fail.** It took 15 to 30 seconds with Int, Text, Decimal, tuple, record, `List<Int>` and Scalar values.
+**A claim that relies on this package's claims has your release prove those again, for your types, and that can fail.** It took 15 to 30 seconds with Int, Text, Decimal, tuple, record, `List<Int>` and Scalar values. Your `value_of` may change things or use a port, but the claims about which rules match only cover one that doesn't.

@@ -182,20 +182,27 @@ internal inline fn Alternatives.matching_rules(
   value_of: fn(Field) -> Value?,
   edit values: Values<Value>?,
 ) -> List<Slot> {
-  proved require @fields.only_skips_missing(place_count, place_at, value_of)
+  spec skips_no_value = @fields.only_skips_missing(place_count, place_at, value_of)
+
+  proved require @fields.are_rising_places(place_count, place_at)
   proved require if values is some(kept) { kept.is_below(0) }
   claim (values is none) == (old values is none)
-  claim if values is some(kept) {
+  claim every rule: Slot { result.count_of(rule) <= Int(@of(rule) is not none) }
+  claim if skips_no_value and values is some(kept) {
     kept.are_read(@fields.numbers(), @fields.numbers().size, value_of)
   }
 
-  claim every rule: Slot { result.count_of(rule) == Int(@has_match(rule, value_of)) }
+  claim if skips_no_value {
+    every rule: Slot { result.count_of(rule) == Int(@has_match(rule, value_of)) }
+  }
 
   slots = @fields.matching_slots(place_count, place_at, value_of, edit values)
-  prove every rule: Slot {
-    (any slot in slots { @owners.owner(slot) == rule }) == @has_match(rule, value_of)
-  } by {
-    finds_owner(self, slots, rule, value_of)
+  proof if skips_no_value {
+    prove every rule: Slot {
+      (any slot in slots { @owners.owner(slot) == rule }) == @has_match(rule, value_of)
+    } by {
+      finds_owner(self, slots, rule, value_of)
+    }
   }
 
   @owners.rules_of(slots)

@@ -91,21 +91,25 @@ internal fn Exceptions.unsilenced(
   values: Values<Value>,
   value_of: fn(Field) -> Value?,
 ) -> List<Slot> {
-  proved require values.are_read(fields, fields.size, value_of)
-  claim every rule: Slot {
-    result.count_of(rule)
-      == if satisfies_any<Field, Value, Kinds>(value_of, @of(rule)) {
-        0
-      } else {
-        rules.count_of(rule)
-      }
+  spec are_read = values.are_read(fields, fields.size, value_of)
+
+  claim every rule: Slot { result.count_of(rule) <= rules.count_of(rule) }
+  claim if are_read {
+    every rule: Slot {
+      result.count_of(rule)
+        == if satisfies_any<Field, Value, Kinds>(value_of, @of(rule)) {
+          0
+        } else {
+          rules.count_of(rule)
+        }
+    }
   }
 
   var item = Item<Field, Value> { indexed_fields: fields, indexed_values: values, others: Map() }
   var kept = List<Slot>()
   for rule in rules {
     // What one rule's exceptions read is kept for the next, which can't change its answer.
-    invariant item.agrees_with(value_of)
+    invariant if are_read { item.agrees_with(value_of) }
 
     if @by_rule.get(rule) is some(prepared) and prepared.any_holds(edit item, value_of) { continue }
     kept.push(rule)
@@ -119,13 +123,14 @@ inline fn Prepared.any_holds(
   edit item: Item<Field, Value>,
   value_of: fn(Field) -> Value?,
 ) -> Bool {
-  proved require item.agrees_with(value_of)
-  claim item.agrees_with(value_of)
-    and result == satisfies_any<Field, Value, Kinds>(value_of, @given)
+  claim if (old item).agrees_with(value_of) {
+    item.agrees_with(value_of) and result == satisfies_any<Field, Value, Kinds>(value_of, @given)
+  }
 
   for at, clause in @clauses {
-    invariant item.agrees_with(value_of)
-      and not satisfies_any<Field, Value, Kinds>(value_of, @given[..at])
+    invariant if (old item).agrees_with(value_of) {
+      item.agrees_with(value_of) and not satisfies_any<Field, Value, Kinds>(value_of, @given[..at])
+    }
 
     if item.passes_all(clause, value_of) { return true }
   }
@@ -138,8 +143,9 @@ inline fn Item.passes_all<Field: Key + Copy + Owned, Value: Key + Ordered + Copy
   checks: [Check<Field, Value, Kinds>],
   value_of: fn(Field) -> Value?,
 ) -> Bool {
-  proved require @agrees_with(value_of)
-  claim @agrees_with(value_of) and result == every check in checks { is_passed(check, value_of) }
+  claim if (old self).agrees_with(value_of) {
+    @agrees_with(value_of) and result == every check in checks { is_passed(check, value_of) }
+  }
 
   for check in checks {
     if not @passes(check, value_of) { return false }
@@ -153,8 +159,9 @@ inline fn Item.passes<Field: Key + Copy + Owned, Value: Key + Ordered + Copy + O
   check: Check<Field, Value, Kinds>,
   value_of: fn(Field) -> Value?,
 ) -> Bool {
-  proved require @agrees_with(value_of)
-  claim @agrees_with(value_of) and result == is_passed(check, value_of)
+  claim if (old self).agrees_with(value_of) {
+    @agrees_with(value_of) and result == is_passed(check, value_of)
+  }
 
   field = check.field()
   if @indexed_fields.position(field) is some(place) {

@@ -157,14 +157,22 @@ internal inline fn Fields.matching_slots(
   value_of: fn(Field) -> Value?,
   edit values: Values<Value>?,
 ) -> List<Slot> {
-  proved require @only_skips_missing(place_count, place_at, value_of)
+  spec skips_no_value = @only_skips_missing(place_count, place_at, value_of)
+
+  proved require @are_rising_places(place_count, place_at)
   proved require if values is some(kept) { kept.is_below(0) }
   claim (values is none) == (old values is none)
-  claim if values is some(kept) { kept.are_read(@numbers(), @numbers().size, value_of) }
-  claim every slot: Slot {
-    result.count_of(slot) == Int(
-      @rule_at(slot) is some(rule) and satisfies<Field, Value, Kinds>(value_of, rule.conditions)
-    )
+  claim every slot: Slot { result.count_of(slot) <= Int(@rule_at(slot) is not none) }
+  claim if skips_no_value and values is some(kept) {
+    kept.are_read(@numbers(), @numbers().size, value_of)
+  }
+
+  claim if skips_no_value {
+    every slot: Slot {
+      result.count_of(slot) == Int(
+        @rule_at(slot) is some(rule) and satisfies<Field, Value, Kinds>(value_of, rule.conditions)
+      )
+    }
   }
 
   var query = Query<Value> { hits: Hits.new(), near_misses: [] }, needs_listed_hit = false
@@ -172,14 +180,22 @@ internal inline fn Fields.matching_slots(
   for step in 0..place_count {
     // The fields before this place have all been read or skipped.
     invariant done == passed_by(step, place_at)
-    invariant if values is some(kept) { kept.are_read(@table.numbers, done, value_of) }
+    invariant if values is some(kept) { kept.is_below(done) }
+    invariant if skips_no_value and values is some(kept) {
+      kept.are_read(@table.numbers, done, value_of)
+    }
+
+    // Whatever value_of does, no rule has had more than one hit for each of its own.
     invariant query.hits.is_below(@rules.size)
+    invariant every slot: Slot { @is_bounded(slot, query, done, needs_listed_hit) }
 
     // Each rule's hits say whether it's met on those fields.
-    invariant every slot: Slot { @is_tracked(slot, query, done, needs_listed_hit, value_of) }
+    invariant if skips_no_value {
+      every slot: Slot { @is_tracked(slot, query, done, value_of) }
+    }
 
     at = place_at(step)
-    proof skips_missing(self, query, done, at, needs_listed_hit, value_of)
+    proof if skips_no_value { skips_missing(self, query, done, at, value_of) }
     spec earlier = query
     spec needed_listed_hit = needs_listed_hit
     number = @table.numbers.value_at(at)
@@ -197,18 +213,28 @@ internal inline fn Fields.matching_slots(
       needs_listed_hit = true
     }
 
-    prove every slot: Slot { @is_tracked(slot, query, at + 1, needs_listed_hit, value_of) } by {
-      tracks_next_field(
-        self, slot, earlier, query, at, needed_listed_hit, needs_listed_hit, value_of,
-      )
+    prove every slot: Slot { @is_bounded(slot, query, at + 1, needs_listed_hit) } by {
+      bounds_next_field(self, slot, earlier, query, done, at, needed_listed_hit, needs_listed_hit)
+    }
+
+    proof if skips_no_value {
+      prove every slot: Slot { @is_tracked(slot, query, at + 1, value_of) } by {
+        tracks_next_field(self, slot, earlier, query, at, value_of)
+      }
     }
 
     spec done = at + 1
   }
 
-  proof skips_missing(self, query, done, @table.numbers.size, needs_listed_hit, value_of)
-  prove every slot: Slot { @is_settled(slot, query, needs_listed_hit, value_of) } by {
-    settles(self, slot, query, needs_listed_hit, value_of)
+  prove every slot: Slot { @is_countable(slot, query, needs_listed_hit) } by {
+    can_be_counted(self, slot, query, done, needs_listed_hit)
+  }
+
+  proof if skips_no_value {
+    skips_missing(self, query, done, @table.numbers.size, value_of)
+    prove every slot: Slot { @is_settled(slot, query, value_of) } by {
+      settles(self, slot, query, value_of)
+    }
   }
 
   query.hits.add(@unconditional)
@@ -286,7 +312,17 @@ internal spec fn Fields.rule_at(self, slot: Slot) -> Rule<Field, Value>? {
   if is_live(@rules, slot) { @rules[slot] } else { none }
 }
 
-// Whether some places rise, and the item lacks every field that's before, between or after them.
+internal spec fn Fields.are_rising_places(
+  self,
+  place_count: Size,
+  place_at: fn(Size) -> Size,
+) -> Bool {
+  every step in 0..place_count {
+    passed_by(step, place_at) <= place_at(step) < @table.numbers.size
+  }
+}
+
+// Whether the item lacks every field that's before, between or after some places.
 internal spec fn Fields.only_skips_missing(
   self,
   place_count: Size,
@@ -294,8 +330,7 @@ internal spec fn Fields.only_skips_missing(
   value_of: fn(Field) -> Value?,
 ) -> Bool {
   (every step in 0..place_count {
-    place_at(step) < @table.numbers.size
-      and @lacks_between(passed_by(step, place_at), place_at(step), value_of)
+    @lacks_between(passed_by(step, place_at), place_at(step), value_of)
   }) and @lacks_between(passed_by(place_count, place_at), @table.numbers.size, value_of)
 }
 

@@ -113,12 +113,23 @@ internal spec fn Query.takes_in(
   is_met: Bool,
 ) -> Bool {
   gained = @hits.count(slot) - earlier.hits.count(slot)
-  gained_in_bitmaps = in_bitmaps(@hits.bitmaps, slot) - in_bitmaps(earlier.hits.bitmaps, slot)
-  0 <= gained_in_bitmaps <= gained <= Int(is_named)
-    and gained_in_bitmaps <= @hits.bitmaps.size - earlier.hits.bitmaps.size
+  @gains_one_at_most(slot, earlier, is_named)
     and if is_met or not is_named {
       gained == Int(is_met) and @rules_out(slot) == earlier.rules_out(slot)
     } else {
       @rules_out(slot) or (gained == 0 and not earlier.rules_out(slot))
     }
+}
+
+// The part of that which holds whatever the value is.
+internal spec fn Query.gains_one_at_most(
+  self,
+  slot: Slot,
+  earlier: Query<Value>,
+  is_named: Bool,
+) -> Bool {
+  gained = @hits.count(slot) - earlier.hits.count(slot)
+  gained_in_bitmaps = in_bitmaps(@hits.bitmaps, slot) - in_bitmaps(earlier.hits.bitmaps, slot)
+  0 <= gained_in_bitmaps <= gained <= Int(is_named)
+    and gained_in_bitmaps <= @hits.bitmaps.size - earlier.hits.bitmaps.size
 }

@@ -2,6 +2,9 @@
 //
 // The modules below this one state their preconditions as `proved require`s, and their functions
 // are `internal` so that importers don't have to prove those again. The `pub` ones here have none.
+//
+// No `proved require` may mention value_of, or need a fact that does. The prover can't read one
+// that changes things or uses a port, and though it then skips a claim, it can't skip those.
 import ./alternatives { Alternatives }
 import ./condition { Clause, Condition, satisfies_any }
 import ./exceptions { Exceptions }
@@ -146,12 +149,14 @@ inline fn Rules.matches_at(
   place_at: fn(Size) -> Size,
   value_of: fn(Field) -> Value?,
 ) -> List<Id> {
-  proved require @alternatives.fields.only_skips_missing(place_count, place_at, value_of)
-  claim every id: Id {
-    result.has(id)
-      == (@rule_of(id) is some(rule)
-        and satisfies_any<Field, Value, Kinds>(value_of, rule.alternatives)
-        and not satisfies_any<Field, Value, Kinds>(value_of, rule.exceptions))
+  proved require @alternatives.fields.are_rising_places(place_count, place_at)
+  claim if @alternatives.fields.only_skips_missing(place_count, place_at, value_of) {
+    every id: Id {
+      result.has(id)
+        == (@rule_of(id) is some(rule)
+          and satisfies_any<Field, Value, Kinds>(value_of, rule.alternatives)
+          and not satisfies_any<Field, Value, Kinds>(value_of, rule.exceptions))
+    }
   }
 
   claim result.strictly_sorted((a, b) => a < b)
