@@ -22,6 +22,8 @@ A clause is a list of conditions that must all hold. A rule has alternatives and
 14. A field that I don't list is never read, and counts as missing, in alternatives and exceptions alike.
 15. The fields that I don't list don't slow my query, however many are in use.
 16. The length of an item's value isn't paid for again by each rule whose own values are short.
+17. A rule that I save and load again matches exactly the items that it did before.
+18. A Scalar never rounds what it gives back.
 
 ## Other rules
 - A rule that nothing can satisfy is accepted, counted and removable, and never matches.
