@@ -114,6 +114,9 @@ One index has one type of value, and `RuleIndex<Id, Field, Value>.new()` makes o
 - A Scalar is of one of two kinds, number or text. The infinities are numbers, the empty text is text, and a text is never read as a number.
 - A range only holds for a value of the same kind as each of its ends. So `:at_least` 100 matches neither "POA" nor "200", and `:less_than` "m" matches no number.
 - A `:between` with an end of each kind never matches, and nor does a clause with ranges of both kinds on one field. A `:one_of` may mix kinds.
+- `is_number()` and `is_text()` say which kind a Scalar is.
+- `as_text()` gives back its text, `as_int()` its whole number if it's exactly one that fits in an Int, and `as_float()` its float if it's exactly one. Otherwise they return `none`, and never round. So 3 and 3.0 each give both numbers, 2.5 only a float, and 9007199254740993 only an Int.
+- A text prints as itself, a number that gives back an Int as that, and any other as its float does.
 
 **`RuleIndex<Id, Field, Scalar>` still builds, and keeps the plain order.** There `:at_least` 100 does match "POA". To keep ranges to their kind, change that type to `ScalarIndex<Id, Field>`.
 
@@ -159,6 +162,7 @@ These are proved of the example's `ScalarIndex<Text, Text>`, for any history of 
 - `add` and `add_any` only refuse an id that's in use, and then change nothing. `remove` says whether the id was there.
 - `matches`, `matches_listed`, `add`, `add_any` and `remove` always end, and never panic, except that an add may once the index has four billion rules, alternatives or fields, counting removed rules that still hold room. Running out of memory isn't covered.
 - Scalars compare as the Ints, floats and texts that they're made from, and numbers come before text. An Int and a float compare by their exact values.
+- **A Scalar never rounds what it gives back,** and gives no text for a number and no number for a text. One that's made from a text or a float always gives that back. That one made from an Int always does is only tested.
 
 Where the proofs stop:
 - Other types of id, field and value run the same code, and it isn't proved for all of them. For a `RuleIndex<Text, Text, Scalar>`, `matches` is proved to find exactly the rules that hold in the plain order.

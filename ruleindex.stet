@@ -25,7 +25,8 @@ pub type Clause<Field: Key + Copy + Owned, Value: Key + Ordered + Copy + Owned> 
   condition.Clause<Field, Value>
 
 // A Value for items that mix numbers and text. Make one with `Scalar.of_int`, `of_float` or
-// `of_text`. Numbers sort by value, and before all text.
+// `of_text`, and get its value back with `as_int`, `as_float` or `as_text`. Numbers sort by value,
+// and before all text.
 pub type Scalar = scalar.Scalar
 
 // The two kinds of Scalar. Ints and floats are one, and texts are the other.

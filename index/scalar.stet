@@ -14,6 +14,19 @@ pub type Scalar { high: u64, low: u64, long_text: Text = "" }
 
 Scalar is Ordered
 
+Scalar is Shown {
+  fn text(self) -> Text {
+    match @meaning() {
+      :int(number) => "{number}"
+      :float(number) => "{number}"
+      :text(text) => text
+    }
+  }
+}
+
+// What a Scalar stands for. A number is an int if it can be, so equal Scalars have the same one.
+type Meaning = int(Int) | float(F64) | text(Text)
+
 const max_short_size = 15
 const sign_bit: u64 = 1 << 63
 
@@ -72,11 +85,58 @@ pub fn Scalar.of_float(number: F64) -> Scalar? {
   if number.is_nan() { none } else { Scalar.near(number, 0) }
 }
 
-internal inline fn Scalar.is_text(self) -> Bool { @high >= first_text_key }
-
 fn Scalar.near(number: F64, error: RoundingError) -> Scalar {
   // This sorts as the float does, and is the same for both zeros.
   magnitude = number.bits() & ~sign_bit
   rank = if number < 0.0 { sign_bit - magnitude } else { sign_bit + magnitude }
   Scalar { high: rank >> 8, low: ((rank & 0xff) << 56) | u64(error + max_rounding_error) }
+}
+
+pub inline fn Scalar.is_text(self) -> Bool { @high >= first_text_key }
+
+pub inline fn Scalar.is_number(self) -> Bool { not @is_text() }
+
+// Returns none for a number.
+pub fn Scalar.as_text(self) -> Text? {
+  if @is_number() { return none }
+
+  size = @low & 0xff
+  if size > max_short_size { return @long_text }
+  List.filled_by(Int(size), at => @key_byte(at)).into_text() else never
+}
+
+fn Scalar.key_byte(self, at: Int) -> u8 {
+  word = if at < 8 { @high - first_text_key } else { @low }
+  u8.wrap(word >> (56 - 8 * (at % 8)))
+}
+
+// Returns none unless it's a whole number that fits in an Int.
+pub fn Scalar.as_int(self) -> Int? {
+  if @is_text() { return none }
+
+  (nearest, error) = (@nearest_float(), @rounding_error())
+  if nearest.to_int() is some(whole) {
+    if F64(whole) == nearest { whole + error } else { none }
+  } else {
+    // The greatest Ints round up to 2^63, which isn't one.
+    if error < 0 { Int.max_value() + (error + 1) } else { none }
+  }
+}
+
+// Returns none unless it's a number that a float holds exactly.
+pub fn Scalar.as_float(self) -> F64? {
+  if @is_number() and @rounding_error() == 0 { @nearest_float() } else { none }
+}
+
+// This and rounding_error undo `near`.
+fn Scalar.nearest_float(self) -> F64 {
+  rank = (@high << 8) | (@low >> 56)
+  F64.from_bits(if rank < sign_bit { sign_bit | (sign_bit - rank) } else { rank - sign_bit })
+}
+
+fn Scalar.rounding_error(self) -> Int { Int(@low & 0xffff) - max_rounding_error }
+
+fn Scalar.meaning(self) -> Meaning {
+  if @as_text() is some(text) { return :text(text) }
+  if @as_int() is some(number) { :int(number) } else { :float(@nearest_float()) }
 }

@@ -76,3 +76,44 @@ test "Ints of every size stay in order, next to the floats around them" (low_bit
     }
   }
 }
+
+// What a Scalar gives back as an Int, as a float and as a text.
+fn given_back(scalar: Scalar) -> (Int?, F64?, Text?) {
+  (scalar.as_int(), scalar.as_float(), scalar.as_text())
+}
+
+test "a whole number comes back as an Int and as a float, however it was made" {
+  three = each(Scalar.of_int(3), float(3.0))
+  expect given_back(three) == (3, 3.0, none) and "{three}" == "3"
+  expect three.is_number() and not three.is_text()
+  expect given_back(float(-0.0)) == (0, 0.0, none) and "{float(-0.0)}" == "0"
+
+  least = float(-9_223_372_036_854_775_808.0)
+  expect least.as_int() == Int.min_value() and "{least}" == "-9223372036854775808"
+}
+
+test "a float that's no Int comes back only as itself" {
+  number = each(2.5, 1.0e300, 9_223_372_036_854_775_808.0, 5.0e-324, -0.5, -F64.infinity())
+  expect given_back(float(number)) == (none, number, none) and float(number).is_number()
+  expect "{float(number)}" == "{number}"
+}
+
+test "an Int that's no float comes back only as itself" {
+  number = each(9_007_199_254_740_993, Int.max_value(), Int.max_value() - 511, Int.min_value() + 1)
+  expect given_back(Scalar.of_int(number)) == (number, none, none)
+  expect "{Scalar.of_int(number)}" == "{number}"
+}
+
+test "a text comes back only as itself" {
+  text = each<Text>("3", "", "a\u{0}", "fifteen bytes..", "sixteen bytes...", "\u{10ffff}é")
+  scalar = Scalar.of_text(text)
+  expect given_back(scalar) == (none, none, text) and "{scalar}" == text
+  expect scalar.is_text() and not scalar.is_number()
+}
+
+test "Ints of every size come back" (bits: u64) {
+  for shift in 0..64 {
+    number = Int.wrap(bits) >> shift
+    expect Scalar.of_int(number).as_int() == number
+  }
+}

@@ -1,4 +1,4 @@
-// Why Scalars sort as the numbers and texts that they're made from.
+// Why Scalars sort as the numbers and texts that they're made from, and give those back.
 part of scalar
 
 pub proof fn floats_keep_their_order(a: F64, b: F64) {
@@ -46,6 +46,57 @@ pub fn texts_keep_their_order(a: Str, b: Str) -> Bool {
   proof if a < b { sorts_first(a.bytes, b.bytes, x, y, 0) }
   proof if b < a { sorts_first(b.bytes, a.bytes, y, x, 0) }
   (x < y) == (a < b) and (x == y) == (a == b)
+}
+
+// The prover can't see that an Int's nearest float is whole, so that as_int gives an answer at all
+// is left to the tests.
+pub fn ints_are_never_rounded(a: Int) -> Bool {
+  claim result
+
+  x = Scalar.of_int(a)
+  spec error = if F64(a).to_int() is some(whole) { a - whole } else { a - Int.max_value() - 1 }
+  prove -512 <= error <= 512 and x == Scalar.near(F64(a), error)
+  proof undoes_near(F64(a), error)
+  (x.as_int() else a) == a
+    and x.as_text() is none
+    and x.as_float() == if F64(a).to_int() == a { F64(a) } else { none }
+}
+
+pub fn floats_come_back(a: F64) -> Bool {
+  claim result
+
+  x = Scalar.of_float(a) else return true
+  x.as_float() == a
+    and x.as_text() is none
+    and x.as_int() == if a.to_int() is some(whole) and F64(whole) == a { whole } else { none }
+}
+
+pub fn texts_come_back(a: Str) -> Bool {
+  claim result
+
+  x = Scalar.of_text(a)
+  proof if a.size <= max_short_size {
+    prove (x.low & 0xff) == a.size
+    prove every at in 0..a.size { x.key_byte(at) == a.bytes[at] } by { keeps_byte(a.bytes, x, at) }
+  } else {
+    prove (x.low & 0xff) == 0xff
+  }
+
+  x.as_text() == a and x.as_int() is none and x.as_float() is none
+}
+
+proof fn undoes_near(number: F64, error: RoundingError) {
+  spec x = Scalar.near(number, error)
+
+  require not number.is_nan()
+
+  claim x.is_number() and x.nearest_float() == number and x.rounding_error() == error
+  claim x.nearest_float().to_int() == number.to_int()
+}
+
+proof fn keeps_byte(bytes: [u8], x: Scalar, at: Int) {
+  require x.is_key_of(bytes), 0 <= at < bytes.size <= max_short_size
+  claim x.key_byte(at) == bytes[at] by { cases at }
 }
 
 spec fn Scalar.is_key_of(self, bytes: [u8]) -> Bool {
