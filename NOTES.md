@@ -28,6 +28,7 @@ A clause is a list of conditions that must all hold. A rule has alternatives and
 ## Other rules
 - A rule that nothing can satisfy is accepted, counted and removable, and never matches.
 - A field has one value or none, so two conditions on one field are about the same value. For a list of tags, give each tag a field of its own, and have the query list the item's fields.
+- A saved `float` is read as the nearest float, even if it's whole, so `{"float":3}` is read as 3. One that's too large for a float is refused.
 - A field that no alternative names any more keeps its room, which the next new field takes over. It isn't given back.
 - A removed rule keeps its room, its id included, until the index is compacted, and until then queries still pay for its hits. Only its exceptions are freed at once. An add compacts the index if the removed rules weigh half as much as the rest, and a removal if they weigh seven times as much, but neither does before they weigh 64.
 - A clause weighs one, and one more for each value that it lists and each other condition. A rule weighs what its clauses do, or one if it has none. The length of a text doesn't count.

@@ -120,6 +120,26 @@ One index has one type of value, and `RuleIndex<Id, Field, Value>.new()` makes o
 
 **`RuleIndex<Id, Field, Scalar>` still builds, and keeps the plain order.** There `:at_least` 100 does match "POA". To keep ranges to their kind, change that type to `ScalarIndex<Id, Field>`.
 
+## Saving rules
+Scalars, and conditions and clauses of them, can be written as JSON and read again, alone or in a record of yours. The index doesn't give its rules back, so save the clauses that you add.
+
+```stet
+clause: Clause<Text, Scalar> = [:at_least("beds", Scalar.of_int(3)), :present("garden")]
+saved = json.encode(clause)  // [{"at_least":["beds",{"int":3}]},{"present":"garden"}]
+alerts.add("family home", json.decode<Clause<Text, Scalar>>(saved))
+```
+
+| Value | Its JSON |
+|-|-|
+| A whole number that fits in an Int, even if it was made from a float | `{"int":3}` |
+| Any other finite number | `{"float":2.5}` |
+| An infinity | `{"infinity":"positive"}` or `{"infinity":"negative"}` |
+| A text | `{"text":"3"}` |
+| A condition | Its name and its arguments, as in `{"between":["price",{"int":1},{"int":9}]}`, `{"one_of":["town",[{"text":"York"}]]}` or `{"present":"garden"}` |
+| A clause | A list of conditions |
+
+Every value comes back equal and of its own kind, and equal values are written alike. Reading fails on anything else, such as `true`, `null`, a bare `3` or a NaN. JavaScript's `JSON.parse` rounds an int past 2^53, so don't pass saved rules through that.
+
 ## How it works, and what it costs
 An alternative's conditions on each field are merged into one set of values or one range. Each field has a posting list for every listed value, and one for `:present`. For its ranges, the order is cut into windows, each with a posting list of the ranges that reach into it and a record of those that end inside it. A query counts the hits for each alternative, and finds the rules that have one that was hit on all of its fields. Exceptions aren't indexed. Only those rules' exceptions are tested, each once at most, and a list of more than eight values is kept sorted and searched by halves. An item's value is only hashed once, and is otherwise compared with the rules' own values, so a long one isn't paid for again by each rule whose values are short.
 
@@ -180,6 +200,7 @@ These are only tested:
   - an add's time follows the sum of its clauses' sizes;
   - memory and compaction follow the number of clauses, conditions and listed values, as long and short rules come and go.
 - `value_of` is called once for each field that an alternative names. For any other field it's called once at most, and only for an exception of a rule that has an alternative that holds. For `matches_listed`, that goes for the listed fields.
+- Scalars and conditions come back equal from JSON, so a saved rule matches what it did. Reading refuses what isn't in that form.
 - A program with types of its own, and no claims about the index, can release the package without proving anything (test/importer.sh).
 
 The tests in tests/ and test/ also compare answers with a plain scan, on generated rules and on large loads.

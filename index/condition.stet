@@ -1,4 +1,5 @@
 // The conditions that users build rules from.
+import json { Json }
 import ./kinds { KindsOf }
 
 // A test of one field of an item. An item that lacks the field fails it.
@@ -11,6 +12,8 @@ pub type Condition<Field: Key + Copy + Owned, Value: Key + Ordered + Copy + Owne
   | less_than(Field, Value)
   | between(Field, Value, Value)  // This includes both ends.
   | present(Field)
+
+pub Condition<Field: Json, Value: Json> is Json
 
 // Conditions that must all hold.
 pub type Clause<Field: Key + Copy + Owned, Value: Key + Ordered + Copy + Owned> =

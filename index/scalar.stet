@@ -1,6 +1,8 @@
 // A value type for items that mix numbers and text. An index has one type for all of its values,
 // and a variant can't be ordered, so this is a record whose fields sort in the right way.
 
+import json { Json }
+
 part proofs/scalar
 
 // high and low are the halves of one 128-bit key, so that most Scalars own no memory, and compare
@@ -16,16 +18,41 @@ Scalar is Ordered
 
 Scalar is Shown {
   fn text(self) -> Text {
-    match @meaning() {
-      :int(number) => "{number}"
-      :float(number) => "{number}"
-      :text(text) => text
+    if @as_text() is some(text) { return text }
+    if @as_int() is some(number) { "{number}" } else { "{@nearest_float()}" }
+  }
+}
+
+pub Scalar is Json
+
+pub Scalar is StandIn {
+  fn stand_in(self) -> Written {
+    if @as_text() is some(text) { return :text(text) }
+    if @as_int() is some(number) { return :int(number) }
+
+    number = @nearest_float()
+    if number.is_finite() { return :float(number) }
+    :infinity(if number > 0.0 { :positive } else { :negative })
+  }
+
+  rejection = "must be a finite float"
+
+  fn from_stand_in(take written: Written) -> Scalar? {
+    match written {
+      :int(number) => Scalar.of_int(number)
+      :float(number) => if number.is_finite() { Scalar.of_float(number) } else { none }
+      :infinity(:positive) => Scalar.of_float(F64.infinity())
+      :infinity(:negative) => Scalar.of_float(-F64.infinity())
+      :text(text) => Scalar.of_text(text)
     }
   }
 }
 
-// What a Scalar stands for. A number is an int if it can be, so equal Scalars have the same one.
-type Meaning = int(Int) | float(F64) | text(Text)
+// How a Scalar is saved, so these names mustn't change. An infinity has a case of its own, since
+// JSON has no number for one, and a server refuses a float that's spelled "Infinity".
+type Written = int(Int) | float(F64) | infinity(Sign) | text(Text)
+
+type Sign = positive | negative
 
 const max_short_size = 15
 const sign_bit: u64 = 1 << 63
@@ -135,8 +162,3 @@ fn Scalar.nearest_float(self) -> F64 {
 }
 
 fn Scalar.rounding_error(self) -> Int { Int(@low & 0xffff) - max_rounding_error }
-
-fn Scalar.meaning(self) -> Meaning {
-  if @as_text() is some(text) { return :text(text) }
-  if @as_int() is some(number) { :int(number) } else { :float(@nearest_float()) }
-}

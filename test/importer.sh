@@ -13,7 +13,8 @@ head -n 1 package.stet > "$work/app/package.stet"
 cd "$work/app"
 
 cat > src/main.stet <<'STET'
-import local/ruleindex { RuleIndex, Scalar, ScalarIndex }
+import json { Json }
+import local/ruleindex { Clause, RuleIndex, Scalar, ScalarIndex }
 
 data Ticket { queue: Text, number: u16 }
 
@@ -21,6 +22,8 @@ Ticket is Ordered
 
 type Field = version | plugin(Text)
 type Version = List<Int>
+
+data Search is Json { clause: Clause<Field, Scalar> }
 
 fn version_of(field: Field) -> Version? {
   if field is :version { [2, 10] } else { none }
@@ -49,6 +52,9 @@ fn main() {
   alerts.add(2, [:at_least(:version, Scalar.of_text("2"))])
   Console.print("{alerts.matches(_ => Scalar.of_text("3"))}")
   Console.print("{alerts.matches_listed([:version, :version], _ => Scalar.of_int(3))}")
+
+  saved = json.encode(Search { clause: [:at_least(:version, Scalar.of_int(2))] })
+  Console.print("{saved} {json.decode<Search>(saved).clause.size}")
 }
 STET
 
@@ -62,4 +68,5 @@ fi
 test "$(out/main)" = "app-8 web-5 web-7
 app-8 web-6 web-8
 [2]
-[1]"
+[1]
+"'{"clause":[{"at_least":["version",{"int":2}]}]} 1'
