@@ -116,7 +116,7 @@ One index has one type of value, and `RuleIndex<Id, Field, Value>.new()` makes o
 - A `:between` with an end of each kind never matches, and nor does a clause with ranges of both kinds on one field. A `:one_of` may mix kinds.
 - `is_number()` and `is_text()` say which kind a Scalar is.
 - `as_text()` gives back its text, `as_int()` its whole number if it's exactly one that fits in an Int, and `as_float()` its float if it's exactly one. Otherwise they return `none`, and never round. So 3 and 3.0 each give both numbers, 2.5 only a float, and 9007199254740993 only an Int.
-- A text prints as itself, a number that gives back an Int as that, and any other as its float does.
+- A text prints as itself, a number that gives back an Int as that, and any other as its float does. A condition prints as `at_least(beds, 3)`, so a clause can be printed too.
 
 **`RuleIndex<Id, Field, Scalar>` still builds, and keeps the plain order.** There `:at_least` 100 does match "POA". To keep ranges to their kind, change that type to `ScalarIndex<Id, Field>`.
 

@@ -15,6 +15,22 @@ pub type Condition<Field: Key + Copy + Owned, Value: Key + Ordered + Copy + Owne
 
 pub Condition<Field: Json, Value: Json> is Json
 
+// Without this, other packages couldn't print one.
+Condition<Field: Shown, Value: Shown> is Shown {
+  fn text(self) -> Text {
+    match self {
+      :equals(field, value) => "equals({field}, {value})"
+      :one_of(field, values) => "one_of({field}, {values})"
+      :at_least(field, low) => "at_least({field}, {low})"
+      :at_most(field, high) => "at_most({field}, {high})"
+      :greater_than(field, low) => "greater_than({field}, {low})"
+      :less_than(field, high) => "less_than({field}, {high})"
+      :between(field, low, high) => "between({field}, {low}, {high})"
+      :present(field) => "present({field})"
+    }
+  }
+}
+
 // Conditions that must all hold.
 pub type Clause<Field: Key + Copy + Owned, Value: Key + Ordered + Copy + Owned> =
   List<Condition<Field, Value>>

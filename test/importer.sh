@@ -54,7 +54,7 @@ fn main() {
   Console.print("{alerts.matches_listed([:version, :version], _ => Scalar.of_int(3))}")
 
   saved = json.encode(Search { clause: [:at_least(:version, Scalar.of_int(2))] })
-  Console.print("{saved} {json.decode<Search>(saved).clause.size}")
+  Console.print("{saved} {json.decode<Search>(saved).clause}")
 }
 STET
 
@@ -69,4 +69,4 @@ test "$(out/main)" = "app-8 web-5 web-7
 app-8 web-6 web-8
 [2]
 [1]
-"'{"clause":[{"at_least":["version",{"int":2}]}]} 1'
+"'{"clause":[{"at_least":["version",{"int":2}]}]} [at_least(version, 2)]'

@@ -137,3 +137,20 @@ test "every condition comes back equal, whatever its values" (field: Text, sourc
   expect json.decode<Clause<Text, Scalar>>(json.encode(clause)) == clause
   expect json.decode<Condition<Text, Scalar>>(json.encode(clause[1])) == clause[1]
 }
+
+test "a rule can be printed" {
+  expect "{odd().alternatives}"
+    == `[[one_of(v, [9007199254740993, 2.5, 3, Infinity, ])], [at_least(w, Infinity)]]`
+
+  clause: Clause<Text, Scalar> = [
+    :equals("a", text("x")),
+    :at_most("b", int(1)),
+    :greater_than("c", int(2)),
+    :less_than("d", int(3)),
+    :between("e", int(4), float(4.5)),
+    :present("f"),
+  ]
+
+  expect "{clause}"
+    == "[equals(a, x), at_most(b, 1), greater_than(c, 2), less_than(d, 3), between(e, 4, 4.5), present(f)]"
+}
