@@ -32,4 +32,5 @@ A clause is a list of conditions that must all hold. A rule has alternatives and
 - A field that no alternative names any more keeps its room, which the next new field takes over. It isn't given back.
 - A removed rule keeps its room, its id included, until the index is compacted, and until then queries still pay for its hits. Only its exceptions are freed at once. An add compacts the index if the removed rules weigh half as much as the rest, and a removal if they weigh seven times as much, but neither does before they weigh 64.
 - A clause weighs one, and one more for each value that it lists and each other condition. A rule weighs what its clauses do, or one if it has none. The length of a text doesn't count.
+- A wide range that's added among many narrow ones takes time and memory in proportion to those, until enough wide ones have come.
 - A query also looks at some ranges that end near the item's value and miss it. Past a hundred thousand or so narrow ranges on one field, their number grows with the square root of that count.

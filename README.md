@@ -165,9 +165,24 @@ A query pays for its hits, for the exceptions of the rules that have an alternat
 
 Even with a handful of rules a query takes 0.1 to 0.3 µs, so there it's quicker to test each one.
 
-Memory follows the number of clauses, conditions and listed values, with two limits:
+Memory mostly follows the number of clauses, conditions and listed values. These loads are known to take much more:
 - **A text's length doesn't count towards compaction,** so removed rules can hold on to long texts. Among 100,000 short rules, adding and removing one more on the same field 5,000 times, with a different text of 100,000 bytes each time, took peak memory from 22 to 501 MB. Cap the length of texts that come from strangers.
-- **A field's room is reused, and isn't given back.** A field that no alternative names any more leaves about 300 bytes and its key, which the next new field takes over. So an index that once had a million fields keeps about 300 MB.
+- **A field's room is reused, and isn't given back.** A field that no alternative names any more leaves about 500 bytes, which the next new field takes over. So a ScalarIndex that once had a million fields kept about 550 MB when it was emptied.
+- **Wide ranges among many narrow ones are costly,** since each is posted in every window that it crosses, until those are merged. Among 500,000 narrow ranges on one field, each of the first 1,000 very wide ones took about 100 KB, and 0.5 ms to add.
+
+These are a whole program's figures for those last two, from test/memory.stet, with Int ids and Text fields:
+
+| Load | Scalar values | Int values |
+|-|-:|-:|
+| A million rules with a field each, at the peak | 589 MB | 510 MB |
+| Just after all of those were removed | 556 MB | 476 MB |
+| The same, three idle seconds later | 442 MB | 363 MB |
+| 500,000 narrow ranges in a shuffled order, at the peak | 146 MB | 80 MB |
+| Those and then 1,000 wide ones, at the peak | 251 MB | 183 MB |
+| Those and then 5,000 wide ones, at the peak | 280 MB | 242 MB |
+| Those and then 100,000 wide ones, at the peak | 295 MB | 256 MB |
+
+They vary with the program and the order of its adds, so leave room. One user's peak went from 116 MB to 218 MB with 1,000 wide ranges, and to 374 MB with 5,000.
 
 ## What's proved, and what's tested
 These are proved of the example's `ScalarIndex<Text, Text>`, for any history of adds and removals:
