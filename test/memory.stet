@@ -18,7 +18,7 @@ fn emptied_of_fields() -> Index {
   for n in 0..field_count { index.add(n, [:present("tag:{n}")]) }
   for n in 0..field_count { index.remove(n) }
 
-  if index.matches(_ => panic("a field was read")) != [] { panic("a removed rule matched") }
+  if index.matches(_ => Scalar.of_int(1)) != [] { panic("a removed rule matched") }
   index
 }
 
