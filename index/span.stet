@@ -65,12 +65,3 @@ internal spec fn Span.end(self, is_low: Bool) -> Cut<Value>? {
 internal spec fn Span.side(self, cut: Cut<Value>, is_above: Bool) -> Span<Value> {
   if is_above { Span { low: cut, high: @high } } else { Span { low: @low, high: cut } }
 }
-
-// The prover finds this by itself for numbers and texts, but gets lost in the order of lists.
-internal proof fn precedes_in_turn<Value: Ordered + Copy + Owned>(
-  a: Cut<Value>,
-  b: Cut<Value>,
-  c: Cut<Value>,
-) {
-  claim if a.precedes(b) and b.precedes(c) { a.precedes(c) }
-}

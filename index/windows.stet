@@ -10,7 +10,7 @@ import ./ends { End }
 import ./range { Range }
 import ./renumbering { Renumbering }
 import ./slot { Slot, no_slot }
-import ./span { Cut, Span, precedes_in_turn }
+import ./span { Cut, Span }
 import ./window {
   Spans, Window, are_proper, extended, finds_ranges, moved, new_end, span_of, takes_range,
 }
@@ -356,18 +356,14 @@ spec fn is_posted<Value: Ordered + Copy + Owned>(
     }
 }
 
-// A cut inside a window is above all the cuts before it, and below all the rest.
+// A cut inside a window is above all the cuts before it, and below all the rest. If the values are
+// lists, the prover doesn't find that by itself in `split`.
 proof fn falls_in_place<Value: Ordered + Copy + Owned>(
   cuts: [Cut<Value>],
   at: Int,
   cut: Cut<Value>,
 ) {
   require cuts_rise(cuts), 0 <= at <= cuts.size, area_of(cuts, at).surrounds(cut)
-  claim every i in 0..at { cuts[i].precedes(cut) } by {
-    precedes_in_turn(cuts[i], cuts[at - 1], cut)
-  }
-
-  claim every i in at..cuts.size { cut.precedes(cuts[i]) } by {
-    precedes_in_turn(cut, cuts[at], cuts[i])
-  }
+  claim every i in 0..at { cuts[i].precedes(cut) }
+  claim every i in at..cuts.size { cut.precedes(cuts[i]) }
 }

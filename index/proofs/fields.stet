@@ -192,7 +192,6 @@ proof fn sees_next_field<Field: Key + Copy + Owned, Value: Key + Ordered + Copy 
     each => fields.table.is_among_first(at, each),
     each => fields.table.is_among_first(at + 1, each),
   )
-  prove numbers.count_of(number) == Int(numbers.has(number))
 }
 
 // What's known of a slot once a query has got past the first few fields, whatever values it was
@@ -254,8 +253,6 @@ proof fn can_be_counted<Field: Key + Copy + Owned, Value: Key + Ordered + Copy +
 ) {
   require fields.is_bounded(slot, query, done, needs_listed_hit)
   claim fields.is_countable(slot, query, needs_listed_hit)
-
-  unfold fields.is_bounded(slot, query, done, needs_listed_hit)
 }
 
 // What's also known of a slot if the item has one value for each field, and none of those is

@@ -55,7 +55,6 @@ pub fn ints_are_never_rounded(a: Int) -> Bool {
 
   x = Scalar.of_int(a)
   spec error = if F64(a).to_int() is some(whole) { a - whole } else { a - Int.max_value() - 1 }
-  prove -512 <= error <= 512 and x == Scalar.near(F64(a), error)
   proof undoes_near(F64(a), error)
   (x.as_int() else a) == a
     and x.as_text() is none
@@ -76,10 +75,7 @@ pub fn texts_come_back(a: Str) -> Bool {
 
   x = Scalar.of_text(a)
   proof if a.size <= max_short_size {
-    prove (x.low & 0xff) == a.size
     prove every at in 0..a.size { x.key_byte(at) == a.bytes[at] } by { keeps_byte(a.bytes, x, at) }
-  } else {
-    prove (x.low & 0xff) == 0xff
   }
 
   x.as_text() == a and x.as_int() is none and x.as_float() is none

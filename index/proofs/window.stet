@@ -45,7 +45,8 @@ proof fn keeps_side_ranges<Value: Ordered + Copy + Owned>(
   }
 }
 
-// A range reaches into an area just if it reaches into one side of a cut there.
+// A range reaches into an area just if it reaches into one side of a cut there. If the values
+// are lists, the prover doesn't find that by itself in `merged`.
 proof fn reaches_a_side<Value: Ordered + Copy + Owned>(
   area: Span<Value>,
   spans: [Span<Value>?],
