@@ -1,7 +1,7 @@
 # Notes
 
 ## Open questions about the spec
-None.
+**Is an exception that lists 100 or more texts "ordinary", so that it has to keep the speed of a hash?** It's taken not to be. Such a list is searched, so that a long value isn't hashed for each rule. For a short value that's up to four or five times slower than a Set, and adding the list is up to three times slower. One table of all the listed values would spare the query, but in a trial it made adding distinct values three times slower, and removing them twenty times.
 
 ## Rules that must always hold
 A clause is a list of conditions that must all hold. A rule has alternatives and exceptions, which are clauses, and one that's added by `add` has one alternative and no exceptions.

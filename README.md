@@ -141,7 +141,7 @@ alerts.add("family home", json.decode<Clause<Text, Scalar>>(saved))
 Every value comes back equal and of its own kind, and equal values are written alike. Reading fails on anything else, such as `true`, `null`, a bare `3` or a NaN. JavaScript's `JSON.parse` rounds an int past 2^53, so don't pass saved rules through that.
 
 ## How it works, and what it costs
-An alternative's conditions on each field are merged into one set of values or one range. Each field has a posting list for every listed value, and one for `:present`. For its ranges, the order is cut into windows, each with a posting list of the ranges that reach into it and a record of those that end inside it. A query counts the hits for each alternative, and finds the rules that have one that was hit on all of its fields. Exceptions aren't indexed. Only those rules' exceptions are tested, each once at most, and a list of more than eight values is kept sorted and searched by halves. An item's value is only hashed once, and is otherwise compared with the rules' own values, so a long one isn't paid for again by each rule whose values are short.
+An alternative's conditions on each field are merged into one set of values or one range. Each field has a posting list for every listed value, and one for `:present`. For its ranges, the order is cut into windows, each with a posting list of the ranges that reach into it and a record of those that end inside it. A query counts the hits for each alternative, and finds the rules that have one that was hit on all of its fields. Exceptions aren't indexed. Only those rules' exceptions are tested, each once at most, and a list of more than eight values is kept sorted and searched by halves. An item's value is only hashed once, and is otherwise compared with the rules' own values, so a long one isn't paid for again by each rule whose values are short. Testing an exception's list takes under 0.1 µs for nine texts, and up to about 0.8 µs for 100 and 1 µs for 1,000.
 
 A crowded posting list is a bitmap, and those are counted 512 rules at a time. Ids are ranked ahead of time, so a query mostly sorts small integers. A removed rule stops matching at once, and leaves the posting lists when the index is next compacted. That waits until the removed rules' clauses, conditions and listed values are a large share of the index.
 
@@ -200,8 +200,8 @@ These are proved of the example's `ScalarIndex<Text, Text>`, for any history of 
 - **A Scalar never rounds what it gives back,** and gives no text for a number and no number for a text. One that's made from a text or a float always gives that back. That one made from an Int always does is only tested.
 
 Where the proofs stop:
-- Other types of id, field and value run the same code, and it isn't proved for all of them. For a `RuleIndex<Text, Text, Scalar>`, `matches` is proved to find exactly the rules that hold in the plain order.
-- The proofs take `value_of` to be a lookup in a Map (proved.stet), so they don't cover one that panics or never returns. They also assume that comparing two ids returns, in the two places where sorted ids are merged.
+- Other types of id, field and value run the same code, and it isn't proved for all of them. For a `RuleIndex<Text, Text, Scalar>`, `matches` is proved to find exactly the rules that hold in the plain order. For a `RuleIndex<Int, Text, List<Int>>`, a rule that was just added is proved to match exactly when its conditions hold.
+- The proofs of which rules match take `value_of` to be a lookup in a Map (proved.stet), so they don't cover one that panics or never returns. For one that changes things or uses a port, they only show that the ids are in ascending order, each once. They also assume that comparing two ids returns, in the two places where sorted ids are merged.
 - `stet add` doesn't use these proofs, so it still warns of about 120 checks that could panic and two loops that may not end. The checks stay in your build.
 - `Scalar.of_int` checks on every call that an Int is within 512 of its nearest float. That it never panics is only tested.
 
@@ -215,12 +215,14 @@ These are only tested:
   - an add's time follows the sum of its clauses' sizes;
   - memory and compaction follow the number of clauses, conditions and listed values, as long and short rules come and go.
 - `value_of` is called once for each field that an alternative names. For any other field it's called once at most, and only for an exception of a rule that has an alternative that holds. For `matches_listed`, that goes for the listed fields.
-- Scalars and conditions come back equal from JSON, so a saved rule matches what it did. Reading refuses what isn't in that form.
-- A program with types of its own, and no claims about the index, can release the package without proving anything (test/importer.sh).
+- Scalars and conditions print as described, and come back equal from JSON, so a saved rule matches what it did. Reading refuses what isn't in that form.
+- A program with types of its own, and no claims about the index, can release the package without proving anything (test/importer.sh). One with a claim about `add` can release it too, with lists as values or a `value_of` that changes things (slow/claims.sh).
 
 The tests in tests/ and test/ also compare answers with a plain scan, on generated rules and on large loads.
 
 ### Claims of your own
 `rule_of(id)` gives any rule's clauses, so use it in a claim about every rule. `conditions_of(id)` is none unless the rule has one alternative and no exceptions.
 
-**A claim that relies on this package's claims has your release prove those again, for your types, and that can fail.** It took 15 to 30 seconds with Int, Text, Decimal, tuple, record, `List<Int>` and Scalar values. Your `value_of` may change things or use a port, but the claims about which rules match only cover one that doesn't.
+**A claim that relies on this package's claims has your release prove those again, for your types, and that can fail.** The first time takes about a minute. It has passed with Int, Text, Decimal, tuple, record, list, array and Scalar values.
+
+Your `value_of` may change things or use a port, as when it counts its reads, reads the clock or takes the field out of the event. The claims about which rules match only cover one that does neither, so have one that only returns a value wherever your claim is about an answer. One that may panic can make the release take minutes, and one that always panics fails it.

@@ -1,4 +1,5 @@
 # Reviews
+The owner has since decided everything below. Items 1, 2 and 4 of the first review and 1 and 2 of the second were taken up, and the rest are settled as they stand.
 
 ## 2027-01-07, at 5504409
 **No bug was found:** no wrong answer, lost rule or panic. There are seven things below for the owner to decide.
