@@ -237,3 +237,40 @@ test "memory and rebuilding follow the size of the rules, for any mix of long an
 
   expect rebuilt <= 10 * added
 }
+
+test "a copy of an index and the original change apart" {
+  var first = RuleIndex<Text, Text, Int>.new()
+  first.add("a", [:equals("x", 1)])
+  first.add_any("b", [[:present("x")]], exceptions: [[:equals("x", 2)]])
+  var second = copy first
+  first.remove("a")
+  second.remove("b")
+  second.add("b", [:at_least("x", 1)])
+  expect first.matches(_ => 1) == ["b"] and second.matches(_ => 1) == ["a", "b"]
+  expect first.matches(_ => 2) == [] and second.matches(_ => 2) == ["b"]
+}
+
+test "a value_of can query the index that called it" {
+  var index = RuleIndex<Text, Text, Int>.new()
+  index.add("one", [:equals("x", 1)])
+  index.add("two", [:equals("x", 2)])
+  expect index.matches(_ => index.matches(_ => 1).size + 1) == ["two"]
+  expect index.matches_listed(["x"], _ => index.matches(_ => 1).size + 1) == ["two"]
+}
+
+test "text ids come back in the order of their bytes, and the empty one is like any other" {
+  var index = RuleIndex<Text, Text, Int>.new()
+  for id in ["é", "a", "9", "B", "", "10"] { index.add(id, []) }
+  value = each<Int?>(none, 1)
+  expect index.matches(_ => value) == ["", "10", "9", "B", "a", "é"]
+
+  var message = ""
+  index.add("", []) catch e { message = "{e}" }
+  expect message == "the index already has a rule with that id"
+}
+
+test "Int ids come back in order, from the least to the greatest" {
+  var index = RuleIndex<Int, Text, Int>.new()
+  for id in [Int.max_value(), 0, Int.min_value(), -1] { index.add(id, []) }
+  expect index.matches(_ => none) == [Int.min_value(), -1, 0, Int.max_value()]
+}

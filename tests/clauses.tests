@@ -7,6 +7,8 @@ fn text(word: Str) -> Scalar { Scalar.of_text(word) }
 
 fn int(number: Int) -> Scalar { Scalar.of_int(number) }
 
+fn float(number: F64) -> Scalar { Scalar.of_float(number) else panic("not a number") }
+
 fn answer(index: Index, item: [(Str, Scalar)]) -> List<Text> {
   values: Map<Text, Scalar> = Map.of(item, ((field, value)) => (copy field, value))
   index.matches(field => values.get(field))
@@ -159,4 +161,39 @@ test "an exception's list silences just its values, whatever its size, order and
   for x in -129..=128 {
     expect answer(index, [("x", int(x))]).is_empty() == numbers.has(x)
   }
+}
+
+test "a NaN is absent, and an infinity is present" {
+  var index = Index.new()
+  index.add("there", [:present("x")])
+  index.add_any("absent", [[]], exceptions: [[:present("x")]])
+  expect index.matches(_ => Scalar.of_float(0.0 / 0.0)) == ["absent"]
+  expect index.matches(_ => Scalar.of_float(F64.infinity())) == ["there"]
+}
+
+test "an exception's long list may mix kinds, and silences just its values" {
+  choices: List<Scalar> = [
+    text("z"),
+    int(9_007_199_254_740_993),
+    text("4"),
+    float(3.0),
+    text(""),
+    float(-F64.infinity()),
+    int(0),
+    float(2.5),
+    text("sixteen bytes..."),
+  ]
+
+  var index = Index.new()
+  index.add_any("rest", [[]], exceptions: [[:one_of("x", copy choices)]])
+  for x in choices + [int(3), float(-0.0)] { expect answer(index, [("x", x)]) == [] }
+
+  others = [
+    int(4),
+    int(9_007_199_254_740_992),
+    float(F64.infinity()),
+    text("3"),
+    text("sixteen bytes..!"),
+  ]
+  for x in others { expect answer(index, [("x", x)]) == ["rest"] }
 }

@@ -154,3 +154,21 @@ test "a rule can be printed" {
   expect "{clause}"
     == "[equals(a, x), at_most(b, 1), greater_than(c, 2), less_than(d, 3), between(e, 4, 4.5), present(f)]"
 }
+
+test "a float is read as the nearest one, and is written again as an int if that's whole" {
+  (given, written) = each(
+    (`{"float":3}`, `{"int":3}`),
+    (`{"float":9007199254740993}`, `{"int":9007199254740992}`),
+    (`{"float":1e-999}`, `{"int":0}`),
+  )
+
+  expect json.encode(json.decode<Scalar>(given)) == written
+}
+
+test "a clause of plain Ints is written, read and printed too" {
+  clause: Clause<Text, Int> = [:between("beds", 2, 4), :one_of("floor", [])]
+  saved = json.encode(clause)
+  expect saved == `[{"between":["beds",2,4]},{"one_of":["floor",[]]}]`
+  expect json.decode<Clause<Text, Int>>(saved) == clause
+  expect "{clause}" == "[between(beds, 2, 4), one_of(floor, [])]"
+}
