@@ -1,5 +1,5 @@
 // Finds the rules that have an alternative that holds. Each alternative has a slot of its own in
-// the fields, which take it for a whole rule.
+// the fields, which know nothing of rules.
 import ./condition { Clause, Condition, satisfies, satisfies_any }
 import ./field_sets { FieldBits }
 import ./fields { Fields }
@@ -65,11 +65,11 @@ internal inline fn Alternatives.add(
     invariant every slot: Slot {
       if slot < (old @owners).size() {
         @owners.owner(slot) == (old @owners).owner(slot)
-          and identical(@fields.rule_at(slot), (old @fields).rule_at(slot))
+          and identical(@fields.alternative_at(slot), (old @fields).alternative_at(slot))
           and @other_bits.get(slot) == (old @other_bits).get(slot)
       } else if slot < @owners.size() {
         @owners.owner(slot) == rule
-          and @fields.rule_at(slot) is some(held)
+          and @fields.alternative_at(slot) is some(held)
           and held.conditions == clauses[slot - (old @owners).size()]
           and held.bits == (@other_bits.get(slot) else first_bits)
       } else {
@@ -102,9 +102,9 @@ internal inline fn Alternatives.remove(edit self, rule: Slot, first_bits: FieldB
     invariant @fields.slot_count() == @owners.size()
     invariant every each: Slot {
       if first <= each < slot {
-        @fields.rule_at(each) is none and not @other_bits.has(each)
+        @fields.alternative_at(each) is none and not @other_bits.has(each)
       } else {
-        identical(@fields.rule_at(each), (old @fields).rule_at(each))
+        identical(@fields.alternative_at(each), (old @fields).alternative_at(each))
           and @other_bits.get(each) == (old @other_bits).get(each)
       }
     }
@@ -118,59 +118,59 @@ internal inline fn Alternatives.remove(edit self, rule: Slot, first_bits: FieldB
 
 // Frees the slots of the removed rules' alternatives, and follows the other rules to their new
 // ones.
-internal fn Alternatives.renumber(edit self, moves: Renumbering, rule_count: Size) {
+internal fn Alternatives.renumber(edit self, rule_moves: Renumbering, rule_count: Size) {
   proved require rule_count == @rule_count()
-  proved require every rule: Slot { moves.keeps(rule) == (@of(rule) is not none) }
+  proved require every rule: Slot { rule_moves.keeps(rule) == (@of(rule) is not none) }
   claim never panics
   claim terminates
-  claim @rule_count() == moves.size
+  claim @rule_count() == rule_moves.size
   claim every rule: Slot {
-    rule >= moves.size or identical(@of(rule), (old self).of(moves.sources[rule]))
+    rule >= rule_moves.size or identical(@of(rule), (old self).of(rule_moves.sources[rule]))
   }
 
   // Compaction is when an index takes the most memory, so the moves are shared if they can be.
   if @owners.are_aligned(rule_count) {
-    @move_slots(moves, moves)
+    @move_slots(rule_moves, rule_moves)
   } else {
-    @move_slots(@fields.renumbering(), moves)
+    @move_slots(@fields.renumbering(), rule_moves)
   }
 }
 
-fn Alternatives.move_slots(edit self, slot_moves: Renumbering, moves: Renumbering) {
+fn Alternatives.move_slots(edit self, alternative_moves: Renumbering, rule_moves: Renumbering) {
   proved require every slot: Slot {
-    slot_moves.keeps(slot) == (@fields.rule_at(slot) is not none)
+    alternative_moves.keeps(slot) == (@fields.alternative_at(slot) is not none)
   }
 
-  proved require every rule: Slot { moves.keeps(rule) == (@of(rule) is not none) }
-  claim @rule_count() == moves.size
+  proved require every rule: Slot { rule_moves.keeps(rule) == (@of(rule) is not none) }
+  claim @rule_count() == rule_moves.size
   claim every rule: Slot {
-    rule >= moves.size or identical(@of(rule), (old self).of(moves.sources[rule]))
+    rule >= rule_moves.size or identical(@of(rule), (old self).of(rule_moves.sources[rule]))
   }
 
-  @fields.renumber(slot_moves)
-  @owners.renumber(slot_moves, moves)
-  @other_bits = slot_moves.moved_keys(replace(edit @other_bits, Map()))
+  @fields.renumber(alternative_moves)
+  @owners.renumber(alternative_moves, rule_moves)
+  @other_bits = alternative_moves.moved_keys(replace(edit @other_bits, Map()))
 
   prove every rule: Slot {
-    if rule < moves.size and added_at(@rules, moves.sources[rule]) is some(added) {
+    if rule < rule_moves.size and added_at(@rules, rule_moves.sources[rule]) is some(added) {
       are_held(@fields, @owners, rule, added.clauses)
     }
   } by {
-    if rule < moves.size and added_at(@rules, moves.sources[rule]) is some(added) {
+    if rule < rule_moves.size and added_at(@rules, rule_moves.sources[rule]) is some(added) {
       stay_held(
         old @fields,
         old @owners,
-        moves.sources[rule],
+        rule_moves.sources[rule],
         @fields,
         @owners,
         rule,
-        slot_moves,
+        alternative_moves,
         added.clauses,
       )
     }
   }
 
-  @rules = proof_only(moves.sources.map(rule => @rules[rule]))
+  @rules = proof_only(rule_moves.sources.map(rule => @rules[rule]))
 }
 
 // Returns the rules that have an alternative that an item satisfies, in no particular order. Unless
@@ -237,11 +237,11 @@ spec fn is_owned<Field: Key + Copy + Owned, Value: Key + Ordered + Copy + Owned,
   slot: Slot,
 ) -> Bool {
   if slot < owners.size() and added_at(rules, owners.owner(slot)) is some(added) {
-    fields.rule_at(slot) is some(held)
+    fields.alternative_at(slot) is some(held)
       and added.clauses.has(held.conditions)
       and held.bits == (other_bits.get(slot) else added.bits)
   } else {
-    fields.rule_at(slot) is none and not other_bits.has(slot)
+    fields.alternative_at(slot) is none and not other_bits.has(slot)
   }
 }
 
@@ -255,7 +255,7 @@ spec fn are_held<Field: Key + Copy + Owned, Value: Key + Ordered + Copy + Owned,
   every clause in clauses {
     any slot: Slot {
       owners.owner(slot) == rule
-        and fields.rule_at(slot) is some(held)
+        and fields.alternative_at(slot) is some(held)
         and held.conditions == clause
     }
   }
@@ -269,14 +269,17 @@ proof fn stay_held<Field: Key + Copy + Owned, Value: Key + Ordered + Copy + Owne
   fields: Fields<Field, Value, Kinds>,
   owners: Owners,
   rule: Slot,
-  moves: Renumbering,
+  alternative_moves: Renumbering,
   clauses: [Clause<Field, Value>],
 ) {
   require are_held(old_fields, old_owners, old_rule, clauses)
   require every slot: Slot {
-    if old_owners.owner(slot) == old_rule and old_fields.rule_at(slot) is not none {
-      owners.owner(moves.target(slot)) == rule
-        and identical(fields.rule_at(moves.target(slot)), old_fields.rule_at(slot))
+    if old_owners.owner(slot) == old_rule and old_fields.alternative_at(slot) is not none {
+      owners.owner(alternative_moves.target(slot)) == rule
+        and identical(
+          fields.alternative_at(alternative_moves.target(slot)),
+          old_fields.alternative_at(slot),
+        )
     }
   }
 
@@ -292,7 +295,7 @@ proof fn finds_owner<Field: Key + Copy + Owned, Value: Key + Ordered + Copy + Ow
 ) {
   require every slot: Slot {
     slots.has(slot)
-      == (alternatives.fields.rule_at(slot) is some(held)
+      == (alternatives.fields.alternative_at(slot) is some(held)
         and satisfies<Field, Value, Kinds>(value_of, held.conditions))
   }
 

@@ -1,8 +1,8 @@
-// Merges all of a rule's conditions on a field into one constraint.
+// Merges all of an alternative's conditions on a field into one constraint.
 //
-// A value then hits a rule at most once for each field, which is what lets a count of hits stand
-// for the whole rule. It's also faster: "at least 100" and "at most 110" are both broad, but
-// together they're narrow.
+// A value then hits an alternative at most once for each field, which is what lets a count of hits
+// stand for the whole alternative. It's also faster: "at least 100" and "at most 110" are both
+// broad, but together they're narrow.
 import ./condition { Condition }
 import ./kinds { Kind, KindsOf, kind_count }
 import ./range { Bound, Range }

@@ -1,4 +1,4 @@
-// Counts a query's hits for each rule, to find the rules that got all that they need.
+// Counts a query's hits for each alternative, to find the alternatives that got all that they need.
 import ./bitmap
 import ./hits { Hits, in_bitmaps, in_lists }
 import ./listed { count_listed }
@@ -13,8 +13,9 @@ import ./slot { Slot }
 // With fewer listed hits than this, it's never worth copying the planes.
 const few_hits = 64
 
-// How many hits each rule needs. A slot with no rule has a bit in every plane, which is more than
-// any rule needs, so it's never complete however many posting lists it's still in.
+// How many hits each alternative needs. A slot with no alternative has a bit in every plane, which
+// is more than any alternative needs, so it's never complete however many posting lists it's still
+// in.
 pub type Counter { planes: List<List<u64>> }
   claim 3 <= @planes.size <= max_planes
   claim bitmap.has_whole_rows(@planes[0]) and all_have_size(@planes, @planes[0].size)
@@ -26,7 +27,7 @@ internal fn Counter.new() -> Counter {
   Counter { planes: [[], [], []] }
 }
 
-// Sets how many hits the rule in a vacant slot needs.
+// Sets how many hits the alternative in a vacant slot needs.
 internal fn Counter.add(edit self, slot: Slot, needed: Size) {
   proved require 0 < needed < (1 << max_planes) - 1 and not @has(slot)
   claim never panics
@@ -146,7 +147,7 @@ inline fn Counter.vacant_in_word(self, at: Int) -> u64 {
   word
 }
 
-// A bitmap of the slots that hold a rule.
+// A bitmap of the slots that hold an alternative.
 internal fn Counter.used_slots(self) -> List<u64> {
   claim never panics
   claim terminates
@@ -171,7 +172,7 @@ inline fn Counter.needed(self, slot: Slot) -> Size {
   needed
 }
 
-// Moves the rules down into the gaps.
+// Moves the alternatives down into the gaps.
 internal fn Counter.renumber(edit self, moves: Renumbering) {
   proved require every slot: Slot { moves.keeps(slot) == @has(slot) }
   claim never panics
@@ -192,10 +193,10 @@ internal fn Counter.renumber(edit self, moves: Renumbering) {
   self = moved
 }
 
-// Returns the rules that have all the hits they need, in no particular order.
+// Returns the alternatives that have all the hits they need, in no particular order.
 //
-// Set needs_listed_hit if it's known that no rule is complete by the bitmaps alone. Only the rules
-// in the other lists are then counted, unless that's slower.
+// Set needs_listed_hit if it's known that no alternative is complete by the bitmaps alone. Only the
+// alternatives in the other lists are then counted, unless that's slower.
 internal fn Counter.complete_slots(self, hits: Hits, needs_listed_hit: Bool) -> List<Slot> {
   proved require hits.is_below(@room()) and every slot: Slot { hits.count(slot) <= @needs(slot) }
   proved require if needs_listed_hit {
@@ -224,7 +225,7 @@ internal fn Counter.complete_slots(self, hits: Hits, needs_listed_hit: Bool) -> 
       return complete
     }
 
-    // A rule that the bitmaps complete has no hit to spare, so it isn't found again below.
+    // An alternative that the bitmaps complete has no hit to spare, so it isn't found again below.
     count_rows(@planes, hits.bitmaps, word_count, edit complete)
   }
 
@@ -256,8 +257,8 @@ inline fn widest(bitmaps: [[u64]]) -> Size {
   bitmaps.map(words => words.size).max() else never
 }
 
-// For a great many hits: takes those that count_rows can't off a copy of what each rule needs. It
-// only counts the rules in the first word_count words.
+// For a great many hits: takes those that count_rows can't off a copy of what each alternative
+// needs. It only counts the alternatives in the first word_count words.
 simd fn Counter.count_on_copy(self, hits: Hits, word_count: Size, edit complete: List<Slot>) {
   proved require word_count <= @planes[0].size and word_count % bitmap.row_words == 0
   proved require every words in hits.bitmaps { words.size <= word_count }
@@ -313,7 +314,7 @@ simd fn Counter.count_on_copy(self, hits: Hits, word_count: Size, edit complete:
 
 // The claims above are written in terms of these definitions.
 
-// Whether a slot holds a rule.
+// Whether a slot holds an alternative.
 internal spec fn Counter.has(self, slot: Slot) -> Bool { not is_full(@planes, slot) }
 
 internal spec fn Counter.needs(self, slot: Slot) -> Int {

@@ -15,7 +15,7 @@ fn complete_in(counter: Counter, lists: [Postings], needs_listed_hit: Bool = fal
   counter.complete_slots(hits, needs_listed_hit).sorted()
 }
 
-test "a slot is complete when it has all its hits, among few rules or many" {
+test "a slot is complete when it has all its hits, among few alternatives or many" {
   var needed: List<Int> = [1, 2, 3, 1]
   needed.grow_by(each(0, 10_000), 1)
   counter = counter_of(needed)
@@ -29,7 +29,7 @@ test "a count can pass what 16 bits hold" {
   expect complete_in(counter_of([70_001]), lists) == []
 }
 
-test "a removed rule is never complete, even once other rules need more planes" {
+test "a removed alternative is never complete, even once other alternatives need more planes" {
   needed = each(1..20)
   var counter = counter_of([needed, needed])
   counter.remove(0)

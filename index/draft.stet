@@ -1,9 +1,9 @@
-// Gathers the conditions that one rule has on one field.
+// Gathers the conditions that one alternative has on one field.
 import ./condition { Condition, all_accept, names }
 import ./constraint { Constraint }
 import ./kinds { KindsOf }
 
-// The condition at some position in the rule, or what several have been merged into.
+// The condition at some position in the alternative, or what several have been merged into.
 pub type Draft<Value: Key + Ordered + Copy + Owned, Kinds: KindsOf<Value>> =
   | unnamed
   | lone(Size)

@@ -13,8 +13,9 @@ pub type Ends<Value: Ordered + Copy + Owned> {
   pub readonly list: List<End<Value>> = [],
   // Their slots again, so that a search reads little memory.
   slots: List<Slot> = [],
-  // Few of the rules that a query asks about have an end here, and this filter spares a search for
-  // the rest. It's a bitmap that wraps around, with at least one word for every two ends.
+  // Few of the alternatives that a query asks about have an end here, and this filter spares a
+  // search for the rest. It's a bitmap that wraps around, with at least one word for every two
+  // ends.
   filter: List<u64> = [],
 }
   claim are_by_slot(@list)

@@ -1,4 +1,4 @@
-// Indexes the constraints that rules put on one field, to find those that allow a value.
+// Indexes the constraints that alternatives put on one field, to find those that allow a value.
 import ./condition { Condition }
 import ./constraint { Constraint }
 import ./kinds { Kind, KindsOf, kind_count }
@@ -9,18 +9,18 @@ import ./slot { Slot, no_slot }
 import ./window { Window }
 import ./windows { Windows }
 
-// A rule is added once at most, and after all those with lower slots.
+// An alternative is added once at most, and after all those with lower slots.
 pub type FieldIndex<Value: Key + Ordered + Copy + Owned, Kinds: KindsOf<Value>> {
   posting_lists: Map<Value, Postings>,
   // Each kind has its own ranges, so a query never meets those of the other. Few fields have any of
   // the second kind, so those are boxed to keep a field small.
   first_ranges: Windows<Value>?,
   second_ranges: Box<Windows<Value>>?,
-  // The rules that only need the field to be present. As a range, each would be posted in every
-  // window of both kinds.
+  // The alternatives that only need the field to be present. As a range, each would be posted in
+  // every window of both kinds.
   present: Box<Postings>?,
 }
-  // A value can't hit a rule twice.
+  // A value can't hit an alternative twice.
   claim every slot: Slot {
     every value: Value { not (@has_range(slot) and @lists(slot, value)) }
   }
@@ -146,7 +146,7 @@ inline fn FieldIndex.ranges_of(self, kind: Kind) -> edit Windows<Value>? {
   if kind == 0 { try @first_ranges } else { try @second_ranges }
 }
 
-// The rules that list a value.
+// The alternatives that list a value.
 internal inline fn FieldIndex.posting_list(self, value: Value) -> read Postings? {
   from self
   claim every slot: Slot {
@@ -162,7 +162,7 @@ internal inline fn FieldIndex.posting_list(self, value: Value) -> read Postings?
   @posting_lists.get(value)
 }
 
-// The rules that any value hits.
+// The alternatives that any value hits.
 internal inline fn FieldIndex.present_list(self) -> read Postings? {
   from self
   claim every slot: Slot {
@@ -178,7 +178,7 @@ internal inline fn FieldIndex.present_list(self) -> read Postings? {
   try @present
 }
 
-// The rules whose ranges contain a value, or come close.
+// The alternatives whose ranges contain a value, or come close.
 internal inline fn FieldIndex.window(self, value: Value) -> read Window<Value>? {
   from self
   claim every slot: Slot {
@@ -259,7 +259,7 @@ fn renumber_lists<Value: Key + Ordered + Copy + Owned>(
 
 // The claims above are written in terms of these definitions.
 
-// Whether a rule has a constraint here that allows a value.
+// Whether an alternative has a constraint here that allows a value.
 internal spec fn FieldIndex.allows(self, slot: Slot, value: Value) -> Bool {
   @lists(slot, value)
     or @takes_any(slot)

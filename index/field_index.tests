@@ -29,7 +29,7 @@ test "a value hits its posting list and the ranges that contain it" {
   expect hits_at(index, 3) == [2]
 }
 
-test "a rule that allows any value is posted once, and in no window" {
+test "an alternative that allows any value is posted once, and in no window" {
   var index = sample()
   index.add(4, Constraint {})
   expect hits_at(index, 0) == [4] and hits_at(index, 3) == [2, 4]
@@ -38,13 +38,13 @@ test "a rule that allows any value is posted once, and in no window" {
   expect hits_at(index, 1) == [0, 1]
 }
 
-test "removing a rule leaves the others in its posting lists" {
+test "removing an alternative leaves the others in its posting lists" {
   var index = sample()
   index.renumber(Renumbering.new([0b1110]))
   expect hits_at(index, 1) == [] and hits_at(index, 2) == [0, 1]
 }
 
-test "removing every rule leaves nothing behind" {
+test "removing every alternative leaves nothing behind" {
   var index = sample()
   index.renumber(Renumbering.new([0]))
   expect index.posting_lists.is_empty()

@@ -1,10 +1,10 @@
-// Remembers which fields each rule names, so that it can be removed.
+// Remembers which fields each alternative names, so that it can be removed.
 import masks
 import ./renumbering { Renumbering }
 import ./slot { Slot }
 
-// Each of the first fields has a bit, and the top bit says that the rule has others in
-// more_numbers. The caller keeps a rule's bits.
+// Each of the first fields has a bit, and the top bit says that the alternative has others in
+// more_numbers. The caller keeps an alternative's bits.
 pub type FieldBits = u32
 
 internal const numbers_with_bits = 31
@@ -49,7 +49,7 @@ inline fn with_bit(bits: FieldBits, number: u32) -> FieldBits {
   bits | (u32(1) << number)
 }
 
-// Forgets a rule, and sets numbers to those of its fields.
+// Forgets an alternative, and sets numbers to those of its fields.
 internal inline fn FieldSets.remove(
   edit self,
   slot: Slot,
@@ -103,7 +103,7 @@ internal spec fn FieldSets.more(self, slot: Slot) -> [u32]? {
   if @more_numbers.get(slot) is some(numbers) { numbers } else { none }
 }
 
-// Whether a rule's bits and its other numbers come to these, in some order.
+// Whether an alternative's bits and its other numbers come to these, in some order.
 internal spec fn spells(bits: FieldBits, more: [u32]?, numbers: [u32]) -> Bool {
   has_bit(bits, numbers_with_bits) == (more is not none) and every number: u32 {
     numbers.count_of(number)

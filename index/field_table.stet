@@ -1,4 +1,4 @@
-// Numbers the fields that rules name, and keeps an index for each.
+// Numbers the fields that alternatives name, and keeps an index for each.
 import ./condition { Condition, all_accept, names }
 import ./draft { Draft, ignores_other_fields }
 import ./field_index { FieldIndex }
@@ -7,7 +7,7 @@ import ./renumbering { Renumbering }
 import ./slot { Slot, index_is_full, no_slot }
 
 pub type FieldTable<Field: Key + Copy + Owned, Value: Key + Ordered + Copy + Owned, Kinds: KindsOf<Value>> {
-  // A field's number is its place in named. It's reused once no rule names the field.
+  // A field's number is its place in named. It's reused once no alternative names the field.
   pub readonly numbers: Map<Field, u32>,
   pub readonly named: List<Named<Field, Value, Kinds>>,
   vacant_numbers: List<u32>,
@@ -23,9 +23,9 @@ pub type FieldTable<Field: Key + Copy + Owned, Value: Key + Ordered + Copy + Own
 
 pub data Named<Field: Key + Copy + Owned, Value: Key + Ordered + Copy + Owned, Kinds: KindsOf<Value>> {
   field: Field,
-  rule_count: Size = 0,
+  alternative_count: Size = 0,
   index: FieldIndex<Value, Kinds> = FieldIndex.new(),
-  // What the rule that's being added asks of this field.
+  // What the alternative that's being added asks of this field.
   draft: Draft<Value, Kinds> = :unnamed,
 }
 
@@ -35,7 +35,7 @@ internal fn FieldTable.new() -> FieldTable<Field, Value, Kinds> {
   FieldTable { numbers: Map(), named: [], vacant_numbers: [] }
 }
 
-// Indexes a rule's conditions, and sets drafted to the numbers of their fields.
+// Indexes an alternative's conditions, and sets drafted to the numbers of their fields.
 internal inline fn FieldTable.add(
   edit self,
   slot: Slot,
@@ -48,7 +48,7 @@ internal inline fn FieldTable.add(
   claim @is_ready_for(slot + 1) and @keeps_fields(old self)
   claim @stands_for(slot, conditions, drafted)
   claim every number: u32 {
-    @rule_count(number) == (old self).rule_count(number) + drafted.count_of(number)
+    @alternative_count(number) == (old self).alternative_count(number) + drafted.count_of(number)
   }
 
   claim every number: u32 { drafted.has(number) or @lacks(number, slot) }
@@ -75,7 +75,7 @@ internal inline fn FieldTable.add(
 }
 
 inline fn Named.add_draft(edit self, slot: Slot, conditions: [Condition<Field, Value>]) {
-  proved require slot != no_slot and @index.is_below(slot) and @rule_count <= slot
+  proved require slot != no_slot and @index.is_below(slot) and @alternative_count <= slot
   proved require @draft is not :unnamed and @draft.stands_for(conditions, conditions.size, @field)
   claim @has_added(old self, slot, conditions)
 
@@ -86,10 +86,10 @@ inline fn Named.add_draft(edit self, slot: Slot, conditions: [Condition<Field, V
   }
 
   @draft = :unnamed
-  @rule_count += 1
+  @alternative_count += 1
 }
 
-// Gathers a rule's conditions by field.
+// Gathers an alternative's conditions by field.
 inline fn FieldTable.draft(
   edit self,
   conditions: [Condition<Field, Value>],
@@ -151,20 +151,20 @@ fn FieldTable.add_field(edit self, field: Field) -> u32 {
   number
 }
 
-// Says that a rule no longer names these fields.
+// Says that an alternative no longer names these fields.
 internal inline fn FieldTable.release_all(edit self, released: [u32]) {
-  proved require every number: u32 { released.count_of(number) <= @rule_count(number) }
+  proved require every number: u32 { released.count_of(number) <= @alternative_count(number) }
   claim never panics
   claim terminates
   claim every number: u32 {
-    @rule_count(number) == (old self).rule_count(number) - released.count_of(number)
+    @alternative_count(number) == (old self).alternative_count(number) - released.count_of(number)
   }
 
   claim @only_drops_unused(old self)
 
   for at, number in released {
     invariant every each: u32 {
-      @rule_count(each) == (old self).rule_count(each) - released[..at].count_of(each)
+      @alternative_count(each) == (old self).alternative_count(each) - released[..at].count_of(each)
     }
 
     invariant @only_drops_unused(old self)
@@ -174,18 +174,18 @@ internal inline fn FieldTable.release_all(edit self, released: [u32]) {
   }
 }
 
-// A field that no other rule names is dropped, so that queries stop reading it.
+// A field that no other alternative names is dropped, so that queries stop reading it.
 inline fn FieldTable.release(edit self, number: u32) {
-  proved require @rule_count(number) > 0
+  proved require @alternative_count(number) > 0
   claim every other: u32 {
-    @rule_count(other) == (old self).rule_count(other) - Int(other == number)
+    @alternative_count(other) == (old self).alternative_count(other) - Int(other == number)
   }
 
   claim @only_drops_unused(old self)
 
   edit named = @named[number]
-  named.rule_count -= 1
-  if named.rule_count > 0 { return }
+  named.alternative_count -= 1
+  if named.alternative_count > 0 { return }
 
   named.index = FieldIndex.new()
   named.draft = :unnamed
@@ -196,7 +196,7 @@ inline fn FieldTable.release(edit self, number: u32) {
 internal fn FieldTable.renumber(edit self, moves: Renumbering) {
   proved require moves.size <= no_slot
   proved require every named in @named {
-    named.draft is :unnamed and named.rule_count <= moves.size
+    named.draft is :unnamed and named.alternative_count <= moves.size
   }
 
   claim never panics
@@ -204,7 +204,7 @@ internal fn FieldTable.renumber(edit self, moves: Renumbering) {
   claim @is_ready_for(moves.size)
   claim every number: u32 {
     @field_of(number) == (old self).field_of(number)
-      and @rule_count(number) == (old self).rule_count(number)
+      and @alternative_count(number) == (old self).alternative_count(number)
   }
 
   claim every number: u32 {
@@ -244,8 +244,8 @@ internal spec fn FieldTable.is_among_first(self, count: Int, number: u32) -> Boo
   @field_of(number) is some(field) and @numbers.position(field) is some(at) and at < count
 }
 
-internal spec fn FieldTable.rule_count(self, number: u32) -> Int {
-  if number < @named.size { @named[number].rule_count } else { 0 }
+internal spec fn FieldTable.alternative_count(self, number: u32) -> Int {
+  if number < @named.size { @named[number].alternative_count } else { 0 }
 }
 
 internal spec fn FieldTable.allows(self, number: u32, slot: Slot, value: Value) -> Bool {
@@ -256,8 +256,8 @@ internal spec fn FieldTable.lacks(self, number: u32, slot: Slot) -> Bool {
   number >= @named.size or @named[number].index.lacks(slot)
 }
 
-// Whether these are the numbers of a rule's fields, each once, and what's indexed for its slot
-// means the same as its conditions.
+// Whether these are the numbers of an alternative's fields, each once, and what's indexed for its
+// slot means the same as its conditions.
 internal spec fn FieldTable.stands_for(
   self,
   slot: Slot,
@@ -275,10 +275,10 @@ internal spec fn FieldTable.stands_for(
     }
 }
 
-// Whether a rule can be added in this slot.
+// Whether an alternative can be added in this slot.
 internal spec fn FieldTable.is_ready_for(self, slot: Int) -> Bool {
   every named in @named {
-    named.draft is :unnamed and named.index.is_below(slot) and named.rule_count <= slot
+    named.draft is :unnamed and named.index.is_below(slot) and named.alternative_count <= slot
   }
 }
 
@@ -301,7 +301,7 @@ internal spec fn FieldTable.has_as(
   }
 }
 
-// Whether the fields are as they were, but for some that no rule names.
+// Whether the fields are as they were, but for some that no alternative names.
 internal spec fn FieldTable.only_drops_unused(
   self,
   earlier: FieldTable<Field, Value, Kinds>,
@@ -315,14 +315,14 @@ internal spec fn FieldTable.only_drops_unused(
   }
 }
 
-// Whether the rules are as they were, though there may be new fields and drafts.
+// Whether the alternatives are as they were, though there may be new fields and drafts.
 spec fn FieldTable.only_drafts(self, earlier: FieldTable<Field, Value, Kinds>) -> Bool {
   @keeps_fields(earlier) and @named.size >= earlier.named.size and every number, named in @named {
     if number < earlier.named.size {
-      named.rule_count == earlier.named[number].rule_count
+      named.alternative_count == earlier.named[number].alternative_count
         and identical(named.index, earlier.named[number].index)
     } else {
-      named.rule_count == 0 and named.index.is_below(0)
+      named.alternative_count == 0 and named.index.is_below(0)
     }
   }
 }
@@ -347,7 +347,7 @@ spec fn FieldTable.has_drafts(
 }
 
 internal spec fn Named.is_blank(self) -> Bool {
-  @rule_count == 0 and @index.is_below(0) and @draft is :unnamed
+  @alternative_count == 0 and @index.is_below(0) and @draft is :unnamed
 }
 
 spec fn Named.has_added(
@@ -358,7 +358,7 @@ spec fn Named.has_added(
 ) -> Bool {
   @field == earlier.field
     and @draft is :unnamed
-    and @rule_count == earlier.rule_count + 1
+    and @alternative_count == earlier.alternative_count + 1
     and @index.adds_only(slot, earlier.index)
     and every value: Value {
       @index.allows(slot, value) == all_accept<Field, Value, Kinds>(conditions, @field, value)
@@ -368,6 +368,6 @@ spec fn Named.has_added(
 spec fn Named.is_renumbered(self, earlier: Named<Field, Value, Kinds>, moves: Renumbering) -> Bool {
   @field == earlier.field
     and @draft is :unnamed
-    and @rule_count == earlier.rule_count
+    and @alternative_count == earlier.alternative_count
     and @index.is_renumbered(earlier.index, moves)
 }

@@ -1,7 +1,5 @@
-// Keeps an index for each field that a rule names, and matches an item by counting its hits in
-// them.
-//
-// A rule here is one list of conditions. To a user, that's one of a rule's alternatives.
+// Keeps an index for each field that an alternative names, and matches an item by counting its hits
+// in them.
 import ./condition { Condition, satisfies }
 import ./counter { Counter }
 import ./counting { counts_one_more, has_no_repeats }
@@ -20,28 +18,29 @@ part proofs/fields
 pub type Fields<Field: Key + Copy + Owned, Value: Key + Ordered + Copy + Owned, Kinds: KindsOf<Value>> {
   table: FieldTable<Field, Value, Kinds>,
   sets: FieldSets,
-  // The rules that have no conditions. Each needs one hit, and every item hits this list.
+  // The alternatives that have no conditions. Each needs one hit, and every item hits this list.
   unconditional: Postings,
   conditional_count: Size,
   counter: Counter,
-  // The numbers of the fields of the rule that's being added or removed.
+  // The numbers of the fields of the alternative that's being added or removed.
   scratch: List<u32>,
-  rules: ProofOnly<List<Rule<Field, Value>>>,
+  alternatives: ProofOnly<List<Alternative<Field, Value>>>,
 }
   // Nothing reaches past the last slot.
-  claim @rules.size <= no_slot and @rules.size <= @counter.room()
-  claim @table.is_ready_for(@rules.size) and @unconditional.is_below(@rules.size)
-  // Each part agrees with the rules.
-  claim is_indexed(@table, @rules)
-  claim is_counted(@counter, @rules)
-  claim are_remembered(@sets, @rules)
+  claim @alternatives.size <= no_slot and @alternatives.size <= @counter.room()
+  claim @table.is_ready_for(@alternatives.size) and @unconditional.is_below(@alternatives.size)
+  // Each part agrees with the alternatives.
+  claim is_indexed(@table, @alternatives)
+  claim is_counted(@counter, @alternatives)
+  claim are_remembered(@sets, @alternatives)
   claim every slot: Slot {
-    @unconditional.has(slot) == (slot < @rules.size and @rules[slot].numbers.size == 0)
+    @unconditional.has(slot)
+      == (slot < @alternatives.size and @alternatives[slot].numbers.size == 0)
   }
-  claim @conditional_count == @rules.count(rule => rule.is_conditional())
+  claim @conditional_count == @alternatives.count(alternative => alternative.is_conditional())
 
-// What's in a slot, for proofs. A rule that was removed stays until the next renumbering.
-pub spec data Rule<Field: Key + Copy + Owned, Value: Key + Ordered + Copy + Owned> {
+// What's in a slot, for proofs. An alternative that was removed stays until the next renumbering.
+pub spec data Alternative<Field: Key + Copy + Owned, Value: Key + Ordered + Copy + Owned> {
   conditions: List<Condition<Field, Value>>,
   // The numbers of its fields.
   numbers: List<u32>,
@@ -59,19 +58,21 @@ internal fn Fields.new() -> Fields<Field, Value, Kinds> {
     conditional_count: 0,
     counter: Counter.new(),
     scratch: [],
-    rules: proof_only([]),
+    alternatives: proof_only([]),
   }
 }
 
-// Adds a rule in the next slot. Returns its fields, which `remove` needs.
+// Adds an alternative in the next slot. Returns its fields, which `remove` needs.
 internal fn Fields.add(edit self, slot: Slot, conditions: [Condition<Field, Value>]) -> FieldBits {
   proved require slot == @slot_count() and slot != no_slot
   claim never panics except [index_is_full]
   claim terminates
   claim @slot_count() == slot + 1
-  claim @rule_at(slot) is some(rule) and rule.conditions == conditions and rule.bits == result
+  claim @alternative_at(slot) is some(alternative)
+    and alternative.conditions == conditions
+    and alternative.bits == result
   claim every other: Slot {
-    other == slot or identical(@rule_at(other), (old self).rule_at(other))
+    other == slot or identical(@alternative_at(other), (old self).alternative_at(other))
   }
 
   @table.add(slot, conditions, edit @scratch)
@@ -85,67 +86,74 @@ internal fn Fields.add(edit self, slot: Slot, conditions: [Condition<Field, Valu
   @counter.add(slot, max(@scratch.size, 1))
   if conditions.is_empty() { @unconditional.push(slot) } else { @conditional_count += 1 }
 
-  spec rule = Rule { conditions, numbers: @scratch, bits, is_live: true }
-  proof indexes_new_rule(old @table, @table, @rules, rule)
-  @rules = proof_only(@rules + [rule])
+  spec alternative = Alternative { conditions, numbers: @scratch, bits, is_live: true }
+  proof indexes_new_alternative(old @table, @table, @alternatives, alternative)
+  @alternatives = proof_only(@alternatives + [alternative])
   bits
 }
 
-// Stops a rule from matching. It stays in its posting lists until they're renumbered.
+// Stops an alternative from matching. It stays in its posting lists until they're renumbered.
 internal fn Fields.remove(edit self, slot: Slot, bits: FieldBits) {
-  proved require @rule_at(slot) is some(rule) and rule.bits == bits
+  proved require @alternative_at(slot) is some(alternative) and alternative.bits == bits
   claim never panics
   claim terminates
-  claim @slot_count() == (old self).slot_count() and @rule_at(slot) is none
+  claim @slot_count() == (old self).slot_count() and @alternative_at(slot) is none
   claim every other: Slot {
-    other == slot or identical(@rule_at(other), (old self).rule_at(other))
+    other == slot or identical(@alternative_at(other), (old self).alternative_at(other))
   }
 
   @counter.remove(slot)
   @sets.remove(slot, bits, edit @scratch)
-  prove every number: u32 { @scratch.count_of(number) == Int(@rules[slot].names(number)) }
-  prove (@scratch.size == 0) == (@rules[slot].numbers.size == 0) by {
-    same_counts(@scratch, @rules[slot].numbers)
+  prove every number: u32 {
+    @scratch.count_of(number) == Int(@alternatives[slot].names(number))
+  }
+
+  prove (@scratch.size == 0) == (@alternatives[slot].numbers.size == 0) by {
+    same_counts(@scratch, @alternatives[slot].numbers)
   }
 
   @table.release_all(@scratch)
   if not @scratch.is_empty() { @conditional_count -= 1 }
 
-  proof indexes_without_rule(old @table, @table, @rules, slot)
-  @rules = proof_only(@rules.with_item_at(slot, Rule { ..@rules[slot], is_live: false }))
+  proof indexes_without_alternative(old @table, @table, @alternatives, slot)
+  @alternatives = proof_only(
+    @alternatives.with_item_at(slot, Alternative { ..@alternatives[slot], is_live: false })
+  )
 }
 
-// The moves that close the gaps that removed rules left.
+// The moves that close the gaps that removed alternatives left.
 internal fn Fields.renumbering(self) -> Renumbering {
   claim never panics
   claim terminates
-  claim every slot: Slot { result.keeps(slot) == (@rule_at(slot) is not none) }
+  claim every slot: Slot { result.keeps(slot) == (@alternative_at(slot) is not none) }
 
   Renumbering.new(@counter.used_slots())
 }
 
-// Takes the removed rules out of every posting list, and moves the others down into their slots.
+// Takes the removed alternatives out of every posting list, and moves the others down into their
+// slots.
 internal fn Fields.renumber(edit self, moves: Renumbering) {
-  proved require every slot: Slot { moves.keeps(slot) == (@rule_at(slot) is not none) }
+  proved require every slot: Slot { moves.keeps(slot) == (@alternative_at(slot) is not none) }
   claim never panics
   claim terminates
   claim @slot_count() == moves.size
   claim every slot: Slot {
-    slot >= moves.size or identical(@rule_at(slot), (old self).rule_at(moves.sources[slot]))
+    slot >= moves.size
+      or identical(@alternative_at(slot), (old self).alternative_at(moves.sources[slot]))
   }
 
-  proof keeps_live_rules(@rules, moves)
+  proof keeps_live_alternatives(@alternatives, moves)
   @counter.renumber(moves)
   @unconditional.renumber(moves)
   @table.renumber(moves)
   @sets.renumber(moves)
 
-  proof indexes_moved_rules(old @table, @table, @rules, moves)
-  @rules = proof_only(moved(@rules, moves))
+  proof indexes_moved_alternatives(old @table, @table, @alternatives, moves)
+  @alternatives = proof_only(moved(@alternatives, moves))
 }
 
-// Returns the slots of the rules that an item satisfies, in no particular order. Unless values is
-// none, it's given those that are read.
+// Returns the slots of the alternatives that an item satisfies, in no particular order. Unless
+// values is none, it's given those that are read.
 //
 // A field's place is its position in `numbers`. Only those that place_at gives are read, in rising
 // order, so the item has to lack the others. As place_at is a function and this is inline, a query
@@ -162,7 +170,10 @@ internal inline fn Fields.matching_slots(
   proved require @are_rising_places(place_count, place_at)
   proved require if values is some(kept) { kept.is_below(0) }
   claim (values is none) == (old values is none)
-  claim every slot: Slot { result.count_of(slot) <= Int(@rule_at(slot) is not none) }
+  claim every slot: Slot {
+    result.count_of(slot) <= Int(@alternative_at(slot) is not none)
+  }
+
   claim if skips_no_value and values is some(kept) {
     kept.are_read(@numbers(), @numbers().size, value_of)
   }
@@ -170,7 +181,8 @@ internal inline fn Fields.matching_slots(
   claim if skips_no_value {
     every slot: Slot {
       result.count_of(slot) == Int(
-        @rule_at(slot) is some(rule) and satisfies<Field, Value, Kinds>(value_of, rule.conditions)
+        @alternative_at(slot) is some(alternative)
+          and satisfies<Field, Value, Kinds>(value_of, alternative.conditions)
       )
     }
   }
@@ -185,11 +197,11 @@ internal inline fn Fields.matching_slots(
       kept.are_read(@table.numbers, done, value_of)
     }
 
-    // Whatever value_of does, no rule has had more than one hit for each of its own.
-    invariant query.hits.is_below(@rules.size)
+    // Whatever value_of does, no alternative has had more than one hit for each of its own.
+    invariant query.hits.is_below(@alternatives.size)
     invariant every slot: Slot { @is_bounded(slot, query, done, needs_listed_hit) }
 
-    // Each rule's hits say whether it's met on those fields.
+    // Each alternative's hits say whether it's met on those fields.
     invariant if skips_no_value {
       every slot: Slot { @is_tracked(slot, query, done, value_of) }
     }
@@ -202,12 +214,10 @@ internal inline fn Fields.matching_slots(
     if value_of(@table.numbers.key_at(at)) is some(value) {
       bitmap_count = query.hits.bitmaps.size
       query.look_up(@table.named[number].index, value)
-      if query.hits.bitmaps.size == bitmap_count and @is_in_every_rule(number) {
-        needs_listed_hit = true
-      }
+      if query.hits.bitmaps.size == bitmap_count and @is_common(number) { needs_listed_hit = true }
 
       if edit values is some(kept) { kept.push(at, value) }
-    } else if number < numbers_with_bits and @is_in_every_rule(number) {
+    } else if number < numbers_with_bits and @is_common(number) {
       // Such a field is nearly always one of the first. Checking all the others that an item lacks
       // would cost a cache miss for each.
       needs_listed_hit = true
@@ -261,7 +271,8 @@ internal fn Fields.places_to_read(self, listed: Set<Field>) -> List<u32> {
     if @table.numbers.position(field) is some(place) { places.push(u32(place)) }
   }
 
-  // Finding that the item lacks a field of every rule saves the query from counting its bitmaps.
+  // Finding that the item lacks a field of every alternative saves the query from counting its
+  // bitmaps.
   if @unlisted_common_place(listed) is some(place) { places.push(u32(place)) }
   sort(edit places)
   prove every place: u32 {
@@ -272,14 +283,14 @@ internal fn Fields.places_to_read(self, listed: Set<Field>) -> List<u32> {
   places
 }
 
-// The place of a field that's in every rule and isn't listed, if one of the first few is.
+// The place of a field that's in every alternative and isn't listed, if one of the first few is.
 fn Fields.unlisted_common_place(self, listed: Set<Field>) -> Int? {
   claim if result is some(place) {
     0 <= place < @numbers().size and not listed.has(@numbers().key_at(place))
   }
 
   for number, named in @table.named.first_items(numbers_with_bits) {
-    if @is_in_every_rule(u32(number)) and not listed.has(named.field) {
+    if @is_common(u32(number)) and not listed.has(named.field) {
       return @table.numbers.position(named.field)
     }
   }
@@ -290,26 +301,26 @@ fn Fields.unlisted_common_place(self, listed: Set<Field>) -> Int? {
 // The fields that a query reads, in order.
 internal inline fn Fields.numbers(self) -> read Map<Field, u32> { @table.numbers }
 
-// Whether every rule that has any conditions needs a hit on this field.
-inline fn Fields.is_in_every_rule(self, number: u32) -> Bool {
+// Whether every alternative that has any conditions needs a hit on this field.
+inline fn Fields.is_common(self, number: u32) -> Bool {
   proved require number < @table.named.size
   claim if result {
-    every rule in @rules {
-      if rule.is_conditional() { rule.names(number) }
+    every alternative in @alternatives {
+      if alternative.is_conditional() { alternative.names(number) }
     }
   }
 
-  proof equal_counts(@rules, number)
-  @table.named[number].rule_count == @conditional_count
+  proof equal_counts(@alternatives, number)
+  @table.named[number].alternative_count == @conditional_count
 }
 
 // The claims above are written in terms of these definitions.
 
-internal spec fn Fields.slot_count(self) -> Int { @rules.size }
+internal spec fn Fields.slot_count(self) -> Int { @alternatives.size }
 
-// Returns none if the slot's rule was removed.
-internal spec fn Fields.rule_at(self, slot: Slot) -> Rule<Field, Value>? {
-  if is_live(@rules, slot) { @rules[slot] } else { none }
+// Returns none if the slot's alternative was removed.
+internal spec fn Fields.alternative_at(self, slot: Slot) -> Alternative<Field, Value>? {
+  if is_live(@alternatives, slot) { @alternatives[slot] } else { none }
 }
 
 internal spec fn Fields.are_rising_places(
@@ -349,28 +360,31 @@ spec fn Fields.lacks_between(self, start: Int, end: Int, value_of: fn(Field) -> 
 }
 
 spec fn is_live<Field: Key + Copy + Owned, Value: Key + Ordered + Copy + Owned>(
-  rules: [Rule<Field, Value>],
+  alternatives: [Alternative<Field, Value>],
   slot: Int,
 ) -> Bool {
-  0 <= slot < rules.size and rules[slot].is_live
+  0 <= slot < alternatives.size and alternatives[slot].is_live
 }
 
-spec fn Rule.names(self, number: u32) -> Bool { @is_live and @numbers.has(number) }
+spec fn Alternative.names(self, number: u32) -> Bool { @is_live and @numbers.has(number) }
 
-spec fn Rule.is_conditional(self) -> Bool { @is_live and @numbers.size > 0 }
+spec fn Alternative.is_conditional(self) -> Bool { @is_live and @numbers.size > 0 }
 
-// A live rule's constraints mean what its conditions do. A removed one's may be gone, but no rule
-// is in the index of a field that it never named.
+// A live alternative's constraints mean what its conditions do. A removed one's may be gone, but no
+// alternative is in the index of a field that it never named.
 spec fn is_indexed<Field: Key + Copy + Owned, Value: Key + Ordered + Copy + Owned, Kinds: KindsOf<Value>>(
   table: FieldTable<Field, Value, Kinds>,
-  rules: [Rule<Field, Value>],
+  alternatives: [Alternative<Field, Value>],
 ) -> Bool {
   (every number: u32 {
-    table.rule_count(number) == rules.count(rule => rule.names(number))
-  }) and every slot: Slot { slot >= rules.size or rules[slot].is_in(table, slot) }
+    table.alternative_count(number) == alternatives.count(alternative => alternative.names(number))
+  })
+    and every slot: Slot {
+      slot >= alternatives.size or alternatives[slot].is_in(table, slot)
+    }
 }
 
-spec fn Rule.is_in<Field: Key + Copy + Owned, Value: Key + Ordered + Copy + Owned, Kinds: KindsOf<Value>>(
+spec fn Alternative.is_in<Field: Key + Copy + Owned, Value: Key + Ordered + Copy + Owned, Kinds: KindsOf<Value>>(
   self,
   table: FieldTable<Field, Value, Kinds>,
   slot: Slot,
@@ -380,18 +394,19 @@ spec fn Rule.is_in<Field: Key + Copy + Owned, Value: Key + Ordered + Copy + Owne
     and if @is_live { table.stands_for(slot, @conditions, @numbers) }
 }
 
-// A live rule needs a hit on each of its fields, and a removed one needs more than it can get.
+// A live alternative needs a hit on each of its fields, and a removed one needs more than it can
+// get.
 spec fn is_counted<Field: Key + Copy + Owned, Value: Key + Ordered + Copy + Owned>(
   counter: Counter,
-  rules: [Rule<Field, Value>],
+  alternatives: [Alternative<Field, Value>],
 ) -> Bool {
   every slot: Slot {
-    counter.has(slot) == is_live(rules, slot)
-      and if slot < rules.size {
-        if rules[slot].is_live {
-          counter.needs(slot) == max(rules[slot].numbers.size, 1)
+    counter.has(slot) == is_live(alternatives, slot)
+      and if slot < alternatives.size {
+        if alternatives[slot].is_live {
+          counter.needs(slot) == max(alternatives[slot].numbers.size, 1)
         } else {
-          counter.needs(slot) > max(rules[slot].numbers.size, 1)
+          counter.needs(slot) > max(alternatives[slot].numbers.size, 1)
         }
       }
   }
@@ -399,11 +414,11 @@ spec fn is_counted<Field: Key + Copy + Owned, Value: Key + Ordered + Copy + Owne
 
 spec fn are_remembered<Field: Key + Copy + Owned, Value: Key + Ordered + Copy + Owned>(
   sets: FieldSets,
-  rules: [Rule<Field, Value>],
+  alternatives: [Alternative<Field, Value>],
 ) -> Bool {
   every slot: Slot {
-    if is_live(rules, slot) {
-      spells(rules[slot].bits, sets.more(slot), rules[slot].numbers)
+    if is_live(alternatives, slot) {
+      spells(alternatives[slot].bits, sets.more(slot), alternatives[slot].numbers)
     } else {
       sets.more(slot) is none
     }

@@ -421,18 +421,19 @@ fn close_gaps(edit ranks: [u32], limit: u32) {
     every b in 0..ranks.size { (ranks[a] < ranks[b]) == ((old ranks)[a] < (old ranks)[b]) }
   }
 
-  moves = Renumbering.new(bitmap.of(ranks, bitmap.size_for(limit)))
+  rank_moves = Renumbering.new(bitmap.of(ranks, bitmap.size_for(limit)))
   proof {
-    pigeonhole(ranks, rank => rank, moves.sources)
-    pigeonhole(moves.sources, rank => rank, ranks)
+    pigeonhole(ranks, rank => rank, rank_moves.sources)
+    pigeonhole(rank_moves.sources, rank => rank, ranks)
   }
 
   for at, edit rank in ranks {
     invariant every each in 0..ranks.size {
-      ranks[each] == if each < at { moves.target((old ranks)[each]) } else { (old ranks)[each] }
+      ranks[each]
+        == if each < at { rank_moves.target((old ranks)[each]) } else { (old ranks)[each] }
     }
 
-    rank = moves.get(rank) else never
+    rank = rank_moves.get(rank) else never
   }
 }
 

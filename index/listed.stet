@@ -1,11 +1,11 @@
-// Finds the complete rules among those that have a hit in a list.
+// Finds the complete alternatives among those that have a hit in a list.
 import cpu/simd
 import ./bitmap
 import ./hits { in_bitmaps }
 import ./planes { has_bounds, max_planes, number, number_from }
 import ./slot { Slot, never_falls }
 
-// Rules are counted this many at a time, side by side in a vector.
+// Alternatives are counted this many at a time, side by side in a vector.
 const lanes = 8
 
 type Group = [Slot; lanes]
@@ -59,7 +59,7 @@ internal simd fn count_listed(
       listed = if slot == previous { listed + 1 } else { 1 }
       previous = slot
 
-      // Whether a rule is complete is hard to predict, so there's no branch on it.
+      // Whether an alternative is complete is hard to predict, so there's no branch on it.
       complete[size] = slot
       size += Int(listed == lacking[k])
     }

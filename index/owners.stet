@@ -86,24 +86,27 @@ internal inline fn Owners.rules_of(self, take slots: List<Slot>) -> List<Slot> {
   rules
 }
 
-internal fn Owners.renumber(edit self, moves: Renumbering, rule_moves: Renumbering) {
-  proved require moves.size <= no_slot
-  proved require every slot in moves.sources { slot < @size() and rule_moves.keeps(@owner(slot)) }
+internal fn Owners.renumber(edit self, alternative_moves: Renumbering, rule_moves: Renumbering) {
+  proved require alternative_moves.size <= no_slot
+  proved require every slot in alternative_moves.sources {
+    slot < @size() and rule_moves.keeps(@owner(slot))
+  }
+
   claim never panics
   claim terminates
-  claim @size() == moves.size
+  claim @size() == alternative_moves.size
   claim every slot: Slot {
-    if slot < moves.size {
-      @owner(slot) == rule_moves.target((old self).owner(moves.sources[slot]))
+    if slot < alternative_moves.size {
+      @owner(slot) == rule_moves.target((old self).owner(alternative_moves.sources[slot]))
     }
   }
 
   var moved = Owners.new()
-  for new_slot, slot in moves.kept_slots() {
+  for new_slot, slot in alternative_moves.kept_slots() {
     invariant moved.size() == new_slot
     invariant every done: Slot {
       if done < new_slot {
-        moved.owner(done) == rule_moves.target(@owner(moves.sources[done]))
+        moved.owner(done) == rule_moves.target(@owner(alternative_moves.sources[done]))
       }
     }
 

@@ -4,7 +4,7 @@
 import ./bitmap
 import ./slot { Slot }
 
-// No rule names enough fields to need more.
+// No alternative names enough fields to need more.
 internal const max_planes = 33
 
 internal inline fn first_words(planes: [List<u64>], word_count: Size) -> List<List<u64>> {

@@ -1,4 +1,4 @@
-// A posting list, which holds the slots of the rules that some value hits.
+// A posting list, which holds the slots of the alternatives that some value hits.
 import ./bitmap
 import ./renumbering { Renumbering }
 import ./slot { Slot, never_falls, no_slot, rises, rises_from_zero }

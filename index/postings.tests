@@ -56,7 +56,7 @@ test "taking slots out and putting them back agrees with a plain list" (seed: u6
   expect_holds(postings.without(shared).plus(shared.reversed()), slots)
 }
 
-test "renumbering drops removed rules, and closes the gaps" (seed: u64) {
+test "renumbering drops removed alternatives, and closes the gaps" (seed: u64) {
   var rng = random.new(seed)
   slots = random_slots(edit rng)
   kept = Set.of(random_slots(edit rng) + slots.filter(_ => rng.below(2) == 0)).keys().sorted()

@@ -19,7 +19,8 @@ pub data Query<Value: Key + Ordered + Copy + Owned> {
 // A value, and the ends of the ranges that were counted as hits but may miss it.
 pub type NearMisses<Value: Ordered + Copy + Owned> { value: Value, ends: read Ends<Value> }
 
-// Each rule that the value satisfies gets one hit. Any other gets none, or else is ruled out.
+// Each alternative that the value satisfies gets one hit. Any other gets none, or else is ruled
+// out.
 internal inline fn Query.look_up<Value: Key + Ordered + Copy + Owned, Kinds: KindsOf<Value>>(
   edit self,
   index: FieldIndex<Value, Kinds>,
@@ -59,7 +60,7 @@ inline fn Query.add_window(edit self, window: Window<Value>, value: Value) {
   } else if window.postings.form is :sorted(slots) {
     @hits.add_picked(sorted_minus(slots, window.ends.misses(value)))
   } else {
-    // Few of a bitmap's rules will be complete, so it's quicker to check just those later.
+    // Few of a bitmap's alternatives will be complete, so it's quicker to check just those later.
     @hits.add(window.postings)
     @near_misses.push(NearMisses { value, ends: window.ends })
   }
@@ -103,8 +104,8 @@ spec fn is_ruled_out<Value: Ordered + Copy + Owned>(
   any near in near_misses { near.ends.rules_out(slot, near.value) }
 }
 
-// How looking up one more field changes what's known of a rule, which may have a constraint on that
-// field, and may be satisfied by its value.
+// How looking up one more field changes what's known of an alternative, which may have a constraint
+// on that field, and may be satisfied by its value.
 internal spec fn Query.takes_in(
   self,
   slot: Slot,

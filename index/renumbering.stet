@@ -1,8 +1,9 @@
-// Says where each rule moves to when the gaps that removed rules left are closed.
+// Says where each slot moves to when the gaps that removals left are closed. The slots are either
+// those of rules or those of alternatives.
 import ./bitmap
 import ./slot { Slot, rises, rises_from_zero }
 
-// The rules keep their order, so a sorted list of slots stays sorted.
+// The slots keep their order, so a sorted list of them stays sorted.
 pub type Renumbering {
   pub readonly kept: List<u64>,
   new_slots: List<Slot>,
@@ -17,7 +18,7 @@ pub type Renumbering {
     if @keeps(slot) { @target(slot) < @size and @sources[@target(slot)] == slot }
   }
 
-// kept is a bitmap of the slots that hold a rule.
+// kept is a bitmap of the slots that are still in use.
 internal fn Renumbering.new(take kept: List<u64>) -> Renumbering {
   proved require kept.size <= bitmap.max_words
   claim result.kept == old kept
@@ -34,7 +35,7 @@ internal fn Renumbering.new(take kept: List<u64>) -> Renumbering {
   Renumbering { kept, new_slots, size: sources.size, sources: proof_only(sources) }
 }
 
-// Returns none if the slot's rule was removed.
+// Returns none if the slot isn't kept.
 internal inline fn Renumbering.get(self, slot: Slot) -> Slot? {
   claim (result is not none) == @keeps(slot)
   claim if result is some(moved) { moved == @target(slot) }
@@ -50,7 +51,7 @@ internal fn Renumbering.kept_slots(self) -> List<Slot> {
   slots
 }
 
-// Puts each of a map's values under its rule's new slot.
+// Puts each of a map's values under the slot that its key moves to.
 internal fn Renumbering.moved_keys<T: Owned>(self, take by_slot: Map<Slot, T>) -> Map<Slot, T> {
   proved require every slot, _ in by_slot { @keeps(slot) }
   claim never panics

@@ -1,5 +1,5 @@
-// Finds the rules that some bitmaps complete. A few vector instructions add a bitmap's hits to the
-// counts of 512 rules, which are kept in bit planes.
+// Finds the alternatives that some bitmaps complete. A few vector instructions add a bitmap's hits
+// to the counts of 512 alternatives, which are kept in bit planes.
 import masks
 import ./bitmap { row_words }
 import ./hits { in_bitmaps }
@@ -96,7 +96,7 @@ inline fn lacking_in_row(
 
   (ones, twos, fours) = count_row(bitmaps, at)
 
-  // No count is over what its rule needs, so it's equal if it has all of the same bits.
+  // No count is over what its alternative needs, so it's equal if it has all of the same bits.
   var lacking: Row = [0; row_words]
   add_lacking(edit lacking, planes[0], at, ones)
   add_lacking(edit lacking, planes[1], at, twos)

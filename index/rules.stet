@@ -116,11 +116,11 @@ inline fn Rules.renumber_at(edit self, limit: i128) {
   claim every id: Id { @rule_of(id) == (old self).rule_of(id) }
 
   if @weights.removed() >= max(min_removed_weight, limit) {
-    moves = Renumbering.new(@ids.used_slots())
-    @alternatives.renumber(moves, @ids.slot_count())
-    @exceptions.renumber(moves)
-    @ids.renumber(moves)
-    @weights.renumber(moves)
+    rule_moves = Renumbering.new(@ids.used_slots())
+    @alternatives.renumber(rule_moves, @ids.slot_count())
+    @exceptions.renumber(rule_moves)
+    @ids.renumber(rule_moves)
+    @weights.renumber(rule_moves)
   }
 }
 

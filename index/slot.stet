@@ -1,13 +1,11 @@
 import sorted/numbers
 
-// A rule's number inside one index. These are used in place of users' ids, since they're small and
-// can stand for a bit in a bitmap. A new rule's slot is greater than all the others.
-//
-// Alternatives have slots too, which are counted apart. Those are the ones that posting lists hold,
-// and the fields and the modules below them call each alternative a rule.
+// The number of a rule or of an alternative inside one index. These are used in place of users'
+// ids, since they're small and can stand for a bit in a bitmap. Rules and alternatives are each
+// numbered from 0, and a new one's slot is greater than all the others of its sort.
 pub type Slot = u32
 
-// No rule is given this one.
+// No rule or alternative is given this one.
 pub const no_slot: Slot = u32.max_value()
 
 // The claims allow this one panic, and only once enough slots or fields are taken.

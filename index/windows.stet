@@ -91,7 +91,7 @@ inline fn count_below<Value: Ordered + Copy + Owned>(
   count
 }
 
-// Adds the range of a rule whose slot is greater than all the others.
+// Adds the range of an alternative whose slot is greater than all the others.
 internal fn Windows.add(edit self, slot: Slot, range: Range<Value>) {
   proved require slot != no_slot and @is_below(slot)
   claim never panics
@@ -314,7 +314,7 @@ fn Windows.move_slots(edit self, moves: Renumbering) {
 
 // The claims above are written in terms of these definitions.
 
-// Whether a rule has a range here.
+// Whether an alternative has a range here.
 internal spec fn Windows.has(self, slot: Slot) -> Bool { span_of(@spans, slot) is not none }
 
 internal spec fn Windows.allows(self, slot: Slot, value: Value) -> Bool {

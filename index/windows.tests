@@ -117,7 +117,7 @@ test "wide ranges merge the windows that narrow ones left" {
     ranges.push(Range {})
   }
 
-  // The limit only rises this far in an index with many more rules.
+  // The limit only rises this far in an index with many more alternatives.
   windows.merge_pass(1_000_000)
   expect windows.windows.size * 3 < before
   expect_same_as_list(windows, ranges)

@@ -1,64 +1,70 @@
-// Why each change keeps the fields in step with the rules, and why counting hits finds the matches.
+// Why each change keeps the fields in step with the alternatives, and why counting hits finds the
+// matches.
 part of fields
 
-proof fn indexes_new_rule<Field: Key + Copy + Owned, Value: Key + Ordered + Copy + Owned, Kinds: KindsOf<Value>>(
+proof fn indexes_new_alternative<Field: Key + Copy + Owned, Value: Key + Ordered + Copy + Owned, Kinds: KindsOf<Value>>(
   before: FieldTable<Field, Value, Kinds>,
   after: FieldTable<Field, Value, Kinds>,
-  rules: [Rule<Field, Value>],
-  rule: Rule<Field, Value>,
+  alternatives: [Alternative<Field, Value>],
+  alternative: Alternative<Field, Value>,
 ) {
-  spec slot = u32(rules.size)
+  spec slot = u32(alternatives.size)
 
-  require rules.size < no_slot, is_indexed(before, rules), after.keeps_fields(before)
-  require rule.is_live, rule.is_in(after, slot)
+  require alternatives.size < no_slot, is_indexed(before, alternatives), after.keeps_fields(before)
+  require alternative.is_live, alternative.is_in(after, slot)
   require every number: u32 {
-    after.rule_count(number) == before.rule_count(number) + rule.numbers.count_of(number)
+    after.alternative_count(number)
+      == before.alternative_count(number) + alternative.numbers.count_of(number)
   }
 
   require every number: u32 {
     every other: Slot { other == slot or after.has_as(number, other, before, other) }
   }
 
-  claim is_indexed(after, rules + [rule])
+  claim is_indexed(after, alternatives + [alternative])
 }
 
-proof fn indexes_without_rule<Field: Key + Copy + Owned, Value: Key + Ordered + Copy + Owned, Kinds: KindsOf<Value>>(
+proof fn indexes_without_alternative<Field: Key + Copy + Owned, Value: Key + Ordered + Copy + Owned, Kinds: KindsOf<Value>>(
   before: FieldTable<Field, Value, Kinds>,
   after: FieldTable<Field, Value, Kinds>,
-  rules: [Rule<Field, Value>],
+  alternatives: [Alternative<Field, Value>],
   slot: Slot,
 ) {
-  spec rest = rules.with_item_at(slot, Rule { ..rules[slot], is_live: false })
+  spec rest = alternatives.with_item_at(slot, Alternative { ..alternatives[slot], is_live: false })
 
-  require slot < rules.size, is_indexed(before, rules), after.only_drops_unused(before)
+  require slot < alternatives.size,
+    is_indexed(before, alternatives),
+    after.only_drops_unused(before)
   require every number: u32 {
-    after.rule_count(number) == before.rule_count(number) - Int(rules[slot].names(number))
+    after.alternative_count(number)
+      == before.alternative_count(number) - Int(alternatives[slot].names(number))
   }
 
   claim is_indexed(after, rest)
 
   prove every number: u32 {
-    after.rule_count(number) == rest.count(rule => rule.names(number))
+    after.alternative_count(number) == rest.count(alternative => alternative.names(number))
   }
 
-  prove every rule in rest {
-    every number in rule.numbers {
-      if rule.is_live { after.rule_count(number) > 0 }
+  prove every alternative in rest {
+    every number in alternative.numbers {
+      if alternative.is_live { after.alternative_count(number) > 0 }
     }
   }
 }
 
-proof fn indexes_moved_rules<Field: Key + Copy + Owned, Value: Key + Ordered + Copy + Owned, Kinds: KindsOf<Value>>(
+proof fn indexes_moved_alternatives<Field: Key + Copy + Owned, Value: Key + Ordered + Copy + Owned, Kinds: KindsOf<Value>>(
   before: FieldTable<Field, Value, Kinds>,
   after: FieldTable<Field, Value, Kinds>,
-  rules: [Rule<Field, Value>],
+  alternatives: [Alternative<Field, Value>],
   moves: Renumbering,
 ) {
-  require rules.size <= no_slot, every slot: Slot { moves.keeps(slot) == is_live(rules, slot) }
-  require is_indexed(before, rules)
+  require alternatives.size <= no_slot,
+    every slot: Slot { moves.keeps(slot) == is_live(alternatives, slot) }
+  require is_indexed(before, alternatives)
   require every number: u32 {
     after.field_of(number) == before.field_of(number)
-      and after.rule_count(number) == before.rule_count(number)
+      and after.alternative_count(number) == before.alternative_count(number)
   }
 
   require every number: u32 {
@@ -67,14 +73,14 @@ proof fn indexes_moved_rules<Field: Key + Copy + Owned, Value: Key + Ordered + C
     }
   }
 
-  claim is_indexed(after, moved(rules, moves))
+  claim is_indexed(after, moved(alternatives, moves))
 
-  keeps_live_rules(rules, moves)
+  keeps_live_alternatives(alternatives, moves)
   prove every slot: Slot {
-    slot >= moves.size or rules[moves.sources[slot]].is_in(after, slot)
+    slot >= moves.size or alternatives[moves.sources[slot]].is_in(after, slot)
   } by {
     if slot < moves.size {
-      carries_over(before, after, rules[moves.sources[slot]], moves.sources[slot], slot)
+      carries_over(before, after, alternatives[moves.sources[slot]], moves.sources[slot], slot)
     }
   }
 }
@@ -82,66 +88,75 @@ proof fn indexes_moved_rules<Field: Key + Copy + Owned, Value: Key + Ordered + C
 proof fn carries_over<Field: Key + Copy + Owned, Value: Key + Ordered + Copy + Owned, Kinds: KindsOf<Value>>(
   before: FieldTable<Field, Value, Kinds>,
   after: FieldTable<Field, Value, Kinds>,
-  rule: Rule<Field, Value>,
+  alternative: Alternative<Field, Value>,
   from: Slot,
   to: Slot,
 ) {
-  require rule.is_in(before, from), after.keeps_fields(before)
+  require alternative.is_in(before, from), after.keeps_fields(before)
   require every number: u32 { after.has_as(number, to, before, from) }
-  claim rule.is_in(after, to)
+  claim alternative.is_in(after, to)
 }
 
 spec fn moved<Field: Key + Copy + Owned, Value: Key + Ordered + Copy + Owned>(
-  rules: [Rule<Field, Value>],
+  alternatives: [Alternative<Field, Value>],
   moves: Renumbering,
-) -> [Rule<Field, Value>] {
+) -> [Alternative<Field, Value>] {
   opaque
 
-  require every slot in moves.sources { slot < rules.size }
+  require every slot in moves.sources { slot < alternatives.size }
   claim result.size == moves.size
-  claim every slot, rule in result { identical(rule, rules[moves.sources[slot]]) }
+  claim every slot, alternative in result {
+    identical(alternative, alternatives[moves.sources[slot]])
+  }
 
-  moves.sources.map(slot => rules[slot])
+  moves.sources.map(slot => alternatives[slot])
 }
 
-proof fn keeps_live_rules<Field: Key + Copy + Owned, Value: Key + Ordered + Copy + Owned>(
-  rules: [Rule<Field, Value>],
+proof fn keeps_live_alternatives<Field: Key + Copy + Owned, Value: Key + Ordered + Copy + Owned>(
+  alternatives: [Alternative<Field, Value>],
   moves: Renumbering,
 ) {
-  require rules.size <= no_slot, every slot: Slot { moves.keeps(slot) == is_live(rules, slot) }
-  claim moves.size <= rules.size
-  claim moved(rules, moves).count(rule => rule.is_conditional())
-    == rules.count(rule => rule.is_conditional())
-  claim every number: u32 { counts_alike(moved(rules, moves), rules, number) }
+  require alternatives.size <= no_slot,
+    every slot: Slot { moves.keeps(slot) == is_live(alternatives, slot) }
+  claim moves.size <= alternatives.size
+  claim moved(alternatives, moves).count(alternative => alternative.is_conditional())
+    == alternatives.count(alternative => alternative.is_conditional())
+  claim every number: u32 {
+    counts_alike(moved(alternatives, moves), alternatives, number)
+  }
 
-  picks_live_rules(rules, moves.sources)
+  picks_live_alternatives(alternatives, moves.sources)
 }
 
 spec fn counts_alike<Field: Key + Copy + Owned, Value: Key + Ordered + Copy + Owned>(
-  kept: [Rule<Field, Value>],
-  rules: [Rule<Field, Value>],
+  kept: [Alternative<Field, Value>],
+  alternatives: [Alternative<Field, Value>],
   number: u32,
 ) -> Bool {
-  kept.count(rule => rule.names(number)) == rules.count(rule => rule.names(number))
-    and rules.count(rule => rule.names(number)) <= kept.size
+  kept.count(alternative => alternative.names(number))
+      == alternatives.count(alternative => alternative.names(number))
+    and alternatives.count(alternative => alternative.names(number)) <= kept.size
 }
 
-proof fn picks_live_rules<Field: Key + Copy + Owned, Value: Key + Ordered + Copy + Owned>(
-  rules: [Rule<Field, Value>],
+proof fn picks_live_alternatives<Field: Key + Copy + Owned, Value: Key + Ordered + Copy + Owned>(
+  alternatives: [Alternative<Field, Value>],
   slots: [Slot],
 ) {
-  require rules.size <= no_slot,
+  require alternatives.size <= no_slot,
     rises(slots),
-    every slot: Slot { slots.has(slot) == is_live(rules, slot) }
-  decreases rules.size
-  claim identical(slots.map(slot => rules[slot]), rules.filter(rule => rule.is_live))
+    every slot: Slot { slots.has(slot) == is_live(alternatives, slot) }
+  decreases alternatives.size
+  claim identical(
+    slots.map(slot => alternatives[slot]),
+    alternatives.filter(alternative => alternative.is_live),
+  )
 
-  if rules.size > 0 {
-    last = rules.size - 1
-    if rules[last].is_live {
-      picks_live_rules(rules[..last], slots[..slots.size - 1])
+  if alternatives.size > 0 {
+    last = alternatives.size - 1
+    if alternatives[last].is_live {
+      picks_live_alternatives(alternatives[..last], slots[..slots.size - 1])
     } else {
-      picks_live_rules(rules[..last], slots)
+      picks_live_alternatives(alternatives[..last], slots)
     }
   }
 }
@@ -151,21 +166,24 @@ proof fn same_counts(a: [u32], b: [u32]) {
   claim (a.size == 0) == (b.size == 0)
 }
 
-// A rule that names a field has conditions. So if there are as many of each, they're the same ones.
+// An alternative that names a field has conditions. So if there are as many of each, they're the
+// same ones.
 proof fn equal_counts<Field: Key + Copy + Owned, Value: Key + Ordered + Copy + Owned>(
-  rules: [Rule<Field, Value>],
+  alternatives: [Alternative<Field, Value>],
   number: u32,
 ) {
-  claim rules.count(rule => rule.names(number)) <= rules.count(rule => rule.is_conditional())
-  claim if rules.count(rule => rule.names(number)) == rules.count(rule => rule.is_conditional()) {
-    every rule in rules {
-      if rule.is_conditional() { rule.names(number) }
+  claim alternatives.count(alternative => alternative.names(number))
+    <= alternatives.count(alternative => alternative.is_conditional())
+  claim if alternatives.count(alternative => alternative.names(number))
+      == alternatives.count(alternative => alternative.is_conditional()) {
+    every alternative in alternatives {
+      if alternative.is_conditional() { alternative.names(number) }
     }
   }
 }
 
 spec fn Fields.numbers_of(self, slot: Slot) -> [u32] {
-  if slot < @rules.size { @rules[slot].numbers } else { [] }
+  if slot < @alternatives.size { @alternatives[slot].numbers } else { [] }
 }
 
 // How many of a slot's fields are among the first few.
@@ -205,7 +223,7 @@ spec fn Fields.is_bounded(
 ) -> Bool {
   opaque
 
-  is_short = needs_listed_hit and slot < @rules.size and @rules[slot].is_conditional()
+  is_short = needs_listed_hit and slot < @alternatives.size and @alternatives[slot].is_conditional()
   query.hits.count(slot) <= @seen(slot, count)
     and in_bitmaps(query.hits.bitmaps, slot) <= @seen(slot, count) - Int(is_short)
 }
@@ -226,9 +244,10 @@ proof fn bounds_next_field<Field: Key + Copy + Owned, Value: Key + Ordered + Cop
   require fields.is_bounded(slot, before, done, needed_listed_hit)
   require after.gains_one_at_most(slot, before, not fields.table.lacks(number, slot))
   require if needs_listed_hit and not needed_listed_hit {
-    after.hits.bitmaps.size == before.hits.bitmaps.size and every rule in fields.rules {
-      if rule.is_conditional() { rule.names(number) }
-    }
+    after.hits.bitmaps.size == before.hits.bitmaps.size
+      and every alternative in fields.alternatives {
+        if alternative.is_conditional() { alternative.names(number) }
+      }
   }
 
   claim fields.is_bounded(slot, after, at + 1, needs_listed_hit)
@@ -237,10 +256,11 @@ proof fn bounds_next_field<Field: Key + Copy + Owned, Value: Key + Ordered + Cop
   sees_next_field(fields, slot, at)
 }
 
-// Whether a slot's hits are within what the counter allows, and are too few if it has no rule.
+// Whether a slot's hits are within what the counter allows, and are too few if it has no
+// alternative.
 spec fn Fields.is_countable(self, slot: Slot, query: Query<Value>, needs_listed_hit: Bool) -> Bool {
   total = query.hits.count(slot) + Int(@unconditional.has(slot))
-  total <= @counter.needs(slot) - Int(@rule_at(slot) is none)
+  total <= @counter.needs(slot) - Int(@alternative_at(slot) is none)
     and if needs_listed_hit { in_bitmaps(query.hits.bitmaps, slot) < @counter.needs(slot) }
 }
 
@@ -338,7 +358,8 @@ spec fn Fields.is_settled(
 ) -> Bool {
   total = query.hits.count(slot) + Int(@unconditional.has(slot))
   (total == @counter.needs(slot) and not query.rules_out(slot))
-    == (@rule_at(slot) is some(rule) and satisfies<Field, Value, Kinds>(value_of, rule.conditions))
+    == (@alternative_at(slot) is some(alternative)
+      and satisfies<Field, Value, Kinds>(value_of, alternative.conditions))
 }
 
 proof fn settles<Field: Key + Copy + Owned, Value: Key + Ordered + Copy + Owned, Kinds: KindsOf<Value>>(
@@ -354,10 +375,10 @@ proof fn settles<Field: Key + Copy + Owned, Value: Key + Ordered + Copy + Owned,
   claim fields.is_settled(slot, query, value_of)
 
   unfold fields.is_tracked(slot, query, count, value_of)
-  if fields.rule_at(slot) is some(rule) {
-    prove fields.table.stands_for(slot, rule.conditions, rule.numbers)
-    prove every number in rule.numbers { fields.table.is_among_first(count, number) }
-    prove satisfies<Field, Value, Kinds>(value_of, rule.conditions)
-      == every number in rule.numbers { fields.is_met(slot, number, value_of) }
+  if fields.alternative_at(slot) is some(alternative) {
+    prove fields.table.stands_for(slot, alternative.conditions, alternative.numbers)
+    prove every number in alternative.numbers { fields.table.is_among_first(count, number) }
+    prove satisfies<Field, Value, Kinds>(value_of, alternative.conditions)
+      == every number in alternative.numbers { fields.is_met(slot, number, value_of) }
   }
 }
