@@ -24,9 +24,9 @@ test "a rule matches only when all of its conditions hold" {
 test "several hits on one field don't make up for a miss on another" {
   var index = Index.new()
   index.add("repeats", [:equals(:rooms, 2), :equals(:rooms, 2), :equals(:floor, 0)])
-  index.add("listed twice", [:one_of(:rooms, [2, 2]), :equals(:floor, 0)])
+  index.add("chosen twice", [:one_of(:rooms, [2, 2]), :equals(:floor, 0)])
   expect answer(index, [(:rooms, 2), (:floor, 1)]) == []
-  expect answer(index, [(:rooms, 2), (:floor, 0)]) == ["listed twice", "repeats"]
+  expect answer(index, [(:rooms, 2), (:floor, 0)]) == ["chosen twice", "repeats"]
 }
 
 test "a missing field fails even a condition that every value meets" {

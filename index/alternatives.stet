@@ -1,6 +1,6 @@
 // Finds the rules that have an alternative that holds. Each alternative has a slot of its own in
 // the fields, which know nothing of rules.
-import ./condition { Clause, Condition, satisfies, satisfies_any }
+import ./condition { Clause, Condition, satisfies_by_kind, satisfies_any_by_kind }
 import ./field_sets { FieldBits }
 import ./fields { Fields }
 import ./kinds { KindsOf }
@@ -218,7 +218,7 @@ internal spec fn Alternatives.of(self, rule: Slot) -> Added<Field, Value>? {
 }
 
 internal spec fn Alternatives.has_match(self, rule: Slot, value_of: fn(Field) -> Value?) -> Bool {
-  @of(rule) is some(added) and satisfies_any<Field, Value, Kinds>(value_of, added.clauses)
+  @of(rule) is some(added) and satisfies_any_by_kind<Field, Value, Kinds>(value_of, added.clauses)
 }
 
 spec fn added_at<Field: Key + Copy + Owned, Value: Key + Ordered + Copy + Owned>(
@@ -296,7 +296,7 @@ proof fn finds_owner<Field: Key + Copy + Owned, Value: Key + Ordered + Copy + Ow
   require every slot: Slot {
     slots.has(slot)
       == (alternatives.fields.alternative_at(slot) is some(held)
-        and satisfies<Field, Value, Kinds>(value_of, held.conditions))
+        and satisfies_by_kind<Field, Value, Kinds>(value_of, held.conditions))
   }
 
   claim every slot in slots {

@@ -74,8 +74,8 @@ pub spec fn Condition.accepts_by_kind<Field: Key + Copy + Owned, Value: Key + Or
   }
 }
 
-// Whether an item has a value that each of the conditions accepts.
-pub spec fn satisfies<Field: Key + Copy + Owned, Value: Key + Ordered + Copy + Owned, Kinds: KindsOf<Value>>(
+// Whether an item has a value that each of the conditions accepts, and of the right kind.
+pub spec fn satisfies_by_kind<Field: Key + Copy + Owned, Value: Key + Ordered + Copy + Owned, Kinds: KindsOf<Value>>(
   value_of: fn(Field) -> Value?,
   conditions: [Condition<Field, Value>],
 ) -> Bool {
@@ -85,11 +85,11 @@ pub spec fn satisfies<Field: Key + Copy + Owned, Value: Key + Ordered + Copy + O
 }
 
 // Whether an item satisfies at least one of the clauses.
-pub spec fn satisfies_any<Field: Key + Copy + Owned, Value: Key + Ordered + Copy + Owned, Kinds: KindsOf<Value>>(
+pub spec fn satisfies_any_by_kind<Field: Key + Copy + Owned, Value: Key + Ordered + Copy + Owned, Kinds: KindsOf<Value>>(
   value_of: fn(Field) -> Value?,
   clauses: [Clause<Field, Value>],
 ) -> Bool {
-  any clause in clauses { satisfies<Field, Value, Kinds>(value_of, clause) }
+  any clause in clauses { satisfies_by_kind<Field, Value, Kinds>(value_of, clause) }
 }
 
 // Whether any of these conditions is on a field.

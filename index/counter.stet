@@ -1,7 +1,7 @@
 // Counts a query's hits for each alternative, to find the alternatives that got all that they need.
 import ./bitmap
 import ./hits { Hits, in_bitmaps, in_lists }
-import ./listed { count_listed }
+import ./sparse { count_sparse }
 import ./planes {
   all_have_size, has_bounds, is_full, is_set, keeps_number, max_planes, number, number_from, spells,
   first_words, subtract_bitmap, subtract_each,
@@ -10,7 +10,7 @@ import ./renumbering { Renumbering }
 import ./rows { count_rows, max_bitmaps_at_once }
 import ./slot { Slot }
 
-// With fewer listed hits than this, it's never worth copying the planes.
+// With fewer sparse hits than this, it's never worth copying the planes.
 const few_hits = 64
 
 // How many hits each alternative needs. A slot with no alternative has a bit in every plane, which
@@ -195,11 +195,11 @@ internal fn Counter.renumber(edit self, moves: Renumbering) {
 
 // Returns the alternatives that have all the hits they need, in no particular order.
 //
-// Set needs_listed_hit if it's known that no alternative is complete by the bitmaps alone. Only the
-// alternatives in the other lists are then counted, unless that's slower.
-internal fn Counter.complete_slots(self, hits: Hits, needs_listed_hit: Bool) -> List<Slot> {
+// Set needs_sparse_hit if it's known that no alternative is complete by the bitmaps alone. Only
+// those that have a sparse hit are then counted, unless that's slower.
+internal fn Counter.complete_slots(self, hits: Hits, needs_sparse_hit: Bool) -> List<Slot> {
   proved require hits.is_below(@room()) and every slot: Slot { hits.count(slot) <= @needs(slot) }
-  proved require if needs_listed_hit {
+  proved require if needs_sparse_hit {
     every slot: Slot { in_bitmaps(hits.bitmaps, slot) < @needs(slot) }
   }
 
@@ -210,18 +210,18 @@ internal fn Counter.complete_slots(self, hits: Hits, needs_listed_hit: Bool) -> 
   }
 
   var complete = List<Slot>()
-  if hits.listed_count > few_hits + @planes[0].size {
+  if hits.sparse_count > few_hits + @planes[0].size {
     @count_on_copy(hits, @planes[0].size, edit complete)
     return complete
   }
 
-  if not hits.bitmaps.is_empty() and (not needs_listed_hit or lists_outweigh_bitmaps(hits)) {
+  if not hits.bitmaps.is_empty() and (not needs_sparse_hit or lists_outweigh_bitmaps(hits)) {
     word_count = widest(hits.bitmaps)
     if hits.bitmaps.size > max_bitmaps_at_once {
       // The copy stops where the bitmaps do, so that it costs no more than reading them.
       @count_on_copy(hits, word_count, edit complete)
       later = hits.sorted_slots().filter(slot => bitmap.word_of(slot) >= word_count)
-      count_listed(@planes, later, [], edit complete)
+      count_sparse(@planes, later, [], edit complete)
       return complete
     }
 
@@ -230,22 +230,22 @@ internal fn Counter.complete_slots(self, hits: Hits, needs_listed_hit: Bool) -> 
   }
 
   prove every slots in hits.lists {
-    every slot in slots { hits.listed(slot) > 0 }
+    every slot in slots { hits.sparse_hits(slot) > 0 }
   }
 
   match hits.lists {
     [] if hits.picked.is_empty() => {}
-    [slots] if hits.picked.is_empty() => count_listed(@planes, slots, hits.bitmaps, edit complete)
-    else => count_listed(@planes, hits.sorted_slots(), hits.bitmaps, edit complete)
+    [slots] if hits.picked.is_empty() => count_sparse(@planes, slots, hits.bitmaps, edit complete)
+    else => count_sparse(@planes, hits.sorted_slots(), hits.bitmaps, edit complete)
   }
 
   complete
 }
 
-// Whether looking up each listed hit in every bitmap would cost more than reading the bitmaps.
+// Whether looking up each sparse hit in every bitmap would cost more than reading the bitmaps.
 inline fn lists_outweigh_bitmaps(hits: Hits) -> Bool {
   hits.bitmaps.size > max_bitmaps_at_once
-    and hits.listed_count
+    and hits.sparse_count
       > few_hits + hits.bitmaps.sum(words => i128(words.size)) / hits.bitmaps.size
 }
 
@@ -298,7 +298,7 @@ simd fn Counter.count_on_copy(self, hits: Hits, word_count: Size, edit complete:
     invariant planes.size == @planes.size and all_have_size(planes, word_count)
     invariant every slot: Slot {
       if slot < word_count * 64 {
-        number(planes, slot) == @needs(slot) - hits.listed(slot) - in_bitmaps(rest[..at], slot)
+        number(planes, slot) == @needs(slot) - hits.sparse_hits(slot) - in_bitmaps(rest[..at], slot)
       }
     }
 

@@ -9,10 +9,10 @@ fn counter_of(needed: [Int]) -> Counter {
   counter
 }
 
-fn complete_in(counter: Counter, lists: [Postings], needs_listed_hit: Bool = false) -> List<Slot> {
+fn complete_in(counter: Counter, lists: [Postings], needs_sparse_hit: Bool = false) -> List<Slot> {
   var hits = Hits.new()
   for postings in lists { hits.add(postings) }
-  counter.complete_slots(hits, needs_listed_hit).sorted()
+  counter.complete_slots(hits, needs_sparse_hit).sorted()
 }
 
 test "a slot is complete when it has all its hits, among few alternatives or many" {
@@ -49,17 +49,17 @@ test "any mix of bitmaps and lists is counted as one hit at a time would be" (se
     Postings.of(slots.first_items(rng.below(2 * slots.size)).filter(_ => rng.below(spacing) == 0))
   })
 
-  var counts = List.filled(slots.size, 0), is_listed = List.filled(slots.size, false)
+  var counts = List.filled(slots.size, 0), has_sparse_hit = List.filled(slots.size, false)
   for postings in lists {
     for slot in postings.slots() {
       counts[slot] += 1
-      if postings.form is :sorted(_) { is_listed[slot] = true }
+      if postings.form is :sorted(_) { has_sparse_hit[slot] = true }
     }
   }
 
-  needs_listed_hit = rng.below(2) == 0
+  needs_sparse_hit = rng.below(2) == 0
   needed = slots.map(slot => {
-    shortfall = if needs_listed_hit and not is_listed[slot] {
+    shortfall = if needs_sparse_hit and not has_sparse_hit[slot] {
       1
     } else {
       [0, 0, 1, 8][rng.below(4)]
@@ -73,6 +73,6 @@ test "any mix of bitmaps and lists is counted as one hit at a time would be" (se
     if slot % 7 == 3 { counter.remove(slot) }
   }
 
-  expect complete_in(counter, lists, needs_listed_hit)
+  expect complete_in(counter, lists, needs_sparse_hit)
     == slots.filter(slot => slot % 7 != 3 and counts[slot] == needed[slot])
 }

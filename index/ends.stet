@@ -115,7 +115,7 @@ fn Ends.allow(self, slot: Slot, value: Value) -> Bool {
 }
 
 internal fn Ends.has(self, slot: Slot, is_low: Bool) -> Bool {
-  claim result == lists(@list, slot, is_low)
+  claim result == has_end(@list, slot, is_low)
 
   (first, last) = @places_of(slot)
   @list[first..last].any(end => end.is_low == is_low)
@@ -173,7 +173,7 @@ internal spec fn Ends.rules_out(self, slot: Slot, value: Value) -> Bool {
   any end in @list { end.slot == slot and not end.allows(value) }
 }
 
-internal spec fn lists<Value: Ordered + Copy + Owned>(
+internal spec fn has_end<Value: Ordered + Copy + Owned>(
   ends: [End<Value>],
   slot: Slot,
   is_low: Bool,
@@ -205,7 +205,7 @@ internal spec fn are_moved<Value: Ordered + Copy + Owned>(
       }
     })
     and every was in earlier {
-      if moves.keeps(was.slot) { lists(ends, moves.target(was.slot), was.is_low) }
+      if moves.keeps(was.slot) { has_end(ends, moves.target(was.slot), was.is_low) }
     }
 }
 

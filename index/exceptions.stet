@@ -3,7 +3,7 @@
 // Exceptions aren't indexed, since a query would then pay for the hits of every rule's, and a
 // common exception is in a great many rules. They're tested once a rule has matched otherwise.
 import ./check { Check }
-import ./condition { Clause, Condition, satisfies, satisfies_any }
+import ./condition { Clause, Condition, satisfies_by_kind, satisfies_any_by_kind }
 import ./kinds { KindsOf }
 import ./renumbering { Renumbering }
 import ./slot { Slot }
@@ -97,7 +97,7 @@ internal fn Exceptions.unsilenced(
   claim if are_read {
     every rule: Slot {
       result.count_of(rule)
-        == if satisfies_any<Field, Value, Kinds>(value_of, @of(rule)) {
+        == if satisfies_any_by_kind<Field, Value, Kinds>(value_of, @of(rule)) {
           0
         } else {
           rules.count_of(rule)
@@ -124,12 +124,14 @@ inline fn Prepared.any_holds(
   value_of: fn(Field) -> Value?,
 ) -> Bool {
   claim if (old item).agrees_with(value_of) {
-    item.agrees_with(value_of) and result == satisfies_any<Field, Value, Kinds>(value_of, @given)
+    item.agrees_with(value_of)
+      and result == satisfies_any_by_kind<Field, Value, Kinds>(value_of, @given)
   }
 
   for at, clause in @clauses {
     invariant if (old item).agrees_with(value_of) {
-      item.agrees_with(value_of) and not satisfies_any<Field, Value, Kinds>(value_of, @given[..at])
+      item.agrees_with(value_of)
+        and not satisfies_any_by_kind<Field, Value, Kinds>(value_of, @given[..at])
     }
 
     if item.passes_all(clause, value_of) { return true }

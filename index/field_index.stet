@@ -22,7 +22,7 @@ pub type FieldIndex<Value: Key + Ordered + Copy + Owned, Kinds: KindsOf<Value>> 
 }
   // A value can't hit an alternative twice.
   claim every slot: Slot {
-    every value: Value { not (@has_range(slot) and @lists(slot, value)) }
+    every value: Value { not (@has_range(slot) and @has_choice(slot, value)) }
   }
   claim every slot: Slot {
     if @takes_any(slot) { @lacks_values(slot) }
@@ -42,9 +42,9 @@ internal inline fn FieldIndex.add(edit self, slot: Slot, constraint: Constraint<
   claim every value: Value { @allows(slot, value) == constraint.allows(value) }
 
   if constraint.values is some(values) {
-    var listed = values.keys()
-    listed.retain(value => constraint.is_in_range(value))
-    @post_each(slot, listed)
+    var choices = values.keys()
+    choices.retain(value => constraint.is_in_range(value))
+    @post_each(slot, choices)
   } else if constraint.allows_any() {
     @post_present(slot)
   } else {
@@ -101,7 +101,7 @@ inline fn FieldIndex.post(edit self, slot: Slot, value: Value) {
   proved require slot != no_slot and @can_post(slot)
   claim @can_post(slot) and @adds_only(slot, old self)
   claim every each: Value {
-    @lists(slot, each) == (each == value or (old self).lists(slot, each))
+    @has_choice(slot, each) == (each == value or (old self).has_choice(slot, each))
   }
 
   @posting_lists.get_or_insert_by(value, () => Postings.of([])).push_unique(slot)
@@ -146,11 +146,11 @@ inline fn FieldIndex.ranges_of(self, kind: Kind) -> edit Windows<Value>? {
   if kind == 0 { try @first_ranges } else { try @second_ranges }
 }
 
-// The alternatives that list a value.
+// The alternatives that have a value among their choices, as an `:equals` or a `:one_of` does.
 internal inline fn FieldIndex.posting_list(self, value: Value) -> read Postings? {
   from self
   claim every slot: Slot {
-    @lists(slot, value) == (result is some(postings) and postings.has(slot))
+    @has_choice(slot, value) == (result is some(postings) and postings.has(slot))
   }
 
   claim if result is some(postings) {
@@ -183,7 +183,7 @@ internal inline fn FieldIndex.window(self, value: Value) -> read Window<Value>? 
   from self
   claim every slot: Slot {
     @allows(slot, value)
-      == (@lists(slot, value)
+      == (@has_choice(slot, value)
         or @takes_any(slot)
         or (result is some(window) and window.hits(slot, value)))
   }
@@ -191,7 +191,7 @@ internal inline fn FieldIndex.window(self, value: Value) -> read Window<Value>? 
   claim if result is some(window) {
     every slot: Slot {
       if window.postings.has(slot) or window.ends.rules_out(slot, value) {
-        @has_range(slot) and not @lists(slot, value)
+        @has_range(slot) and not @has_choice(slot, value)
       }
     }
   }
@@ -261,7 +261,7 @@ fn renumber_lists<Value: Key + Ordered + Copy + Owned>(
 
 // Whether an alternative has a constraint here that allows a value.
 internal spec fn FieldIndex.allows(self, slot: Slot, value: Value) -> Bool {
-  @lists(slot, value)
+  @has_choice(slot, value)
     or @takes_any(slot)
     or (@ranges_of(Kinds.kind_of(value)) is some(windows) and windows.allows(slot, value))
 }
@@ -272,10 +272,10 @@ internal spec fn FieldIndex.lacks(self, slot: Slot) -> Bool {
 }
 
 spec fn FieldIndex.lacks_values(self, slot: Slot) -> Bool {
-  not @has_range(slot) and every value: Value { not @lists(slot, value) }
+  not @has_range(slot) and every value: Value { not @has_choice(slot, value) }
 }
 
-internal spec fn FieldIndex.lists(self, slot: Slot, value: Value) -> Bool {
+internal spec fn FieldIndex.has_choice(self, slot: Slot, value: Value) -> Bool {
   is_posted(@posting_lists, slot, value)
 }
 

@@ -1,6 +1,6 @@
 // Keeps an index for each field that an alternative names, and matches an item by counting its hits
 // in them.
-import ./condition { Condition, satisfies }
+import ./condition { Condition, satisfies_by_kind }
 import ./counter { Counter }
 import ./counting { counts_one_more, has_no_repeats }
 import ./field_sets { FieldBits, FieldSets, numbers_with_bits, spells }
@@ -182,12 +182,12 @@ internal inline fn Fields.matching_slots(
     every slot: Slot {
       result.count_of(slot) == Int(
         @alternative_at(slot) is some(alternative)
-          and satisfies<Field, Value, Kinds>(value_of, alternative.conditions)
+          and satisfies_by_kind<Field, Value, Kinds>(value_of, alternative.conditions)
       )
     }
   }
 
-  var query = Query<Value> { hits: Hits.new(), near_misses: [] }, needs_listed_hit = false
+  var query = Query<Value> { hits: Hits.new(), near_misses: [] }, needs_sparse_hit = false
   spec var done = 0
   for step in 0..place_count {
     // The fields before this place have all been read or skipped.
@@ -199,7 +199,7 @@ internal inline fn Fields.matching_slots(
 
     // Whatever value_of does, no alternative has had more than one hit for each of its own.
     invariant query.hits.is_below(@alternatives.size)
-    invariant every slot: Slot { @is_bounded(slot, query, done, needs_listed_hit) }
+    invariant every slot: Slot { @is_bounded(slot, query, done, needs_sparse_hit) }
 
     // Each alternative's hits say whether it's met on those fields.
     invariant if skips_no_value {
@@ -209,22 +209,22 @@ internal inline fn Fields.matching_slots(
     at = place_at(step)
     proof if skips_no_value { skips_missing(self, query, done, at, value_of) }
     spec earlier = query
-    spec needed_listed_hit = needs_listed_hit
+    spec needed_sparse_hit = needs_sparse_hit
     number = @table.numbers.value_at(at)
     if value_of(@table.numbers.key_at(at)) is some(value) {
       bitmap_count = query.hits.bitmaps.size
       query.look_up(@table.named[number].index, value)
-      if query.hits.bitmaps.size == bitmap_count and @is_common(number) { needs_listed_hit = true }
+      if query.hits.bitmaps.size == bitmap_count and @is_common(number) { needs_sparse_hit = true }
 
       if edit values is some(kept) { kept.push(at, value) }
     } else if number < numbers_with_bits and @is_common(number) {
       // Such a field is nearly always one of the first. Checking all the others that an item lacks
       // would cost a cache miss for each.
-      needs_listed_hit = true
+      needs_sparse_hit = true
     }
 
-    prove every slot: Slot { @is_bounded(slot, query, at + 1, needs_listed_hit) } by {
-      bounds_next_field(self, slot, earlier, query, done, at, needed_listed_hit, needs_listed_hit)
+    prove every slot: Slot { @is_bounded(slot, query, at + 1, needs_sparse_hit) } by {
+      bounds_next_field(self, slot, earlier, query, done, at, needed_sparse_hit, needs_sparse_hit)
     }
 
     proof if skips_no_value {
@@ -236,8 +236,8 @@ internal inline fn Fields.matching_slots(
     spec done = at + 1
   }
 
-  prove every slot: Slot { @is_countable(slot, query, needs_listed_hit) } by {
-    can_be_counted(self, slot, query, done, needs_listed_hit)
+  prove every slot: Slot { @is_countable(slot, query, needs_sparse_hit) } by {
+    can_be_counted(self, slot, query, done, needs_sparse_hit)
   }
 
   proof if skips_no_value {
@@ -249,7 +249,7 @@ internal inline fn Fields.matching_slots(
 
   query.hits.add(@unconditional)
   var slots =
-    @counter.complete_slots(query.hits, needs_listed_hit and @unconditional.form is :sorted(_))
+    @counter.complete_slots(query.hits, needs_sparse_hit and @unconditional.form is :sorted(_))
   query.drop_near_misses(edit slots)
   slots
 }

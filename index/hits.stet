@@ -1,4 +1,5 @@
-// Gathers the posting lists that an item hit.
+// Gathers the posting lists that an item hit. A hit is either in a bitmap, or else it's sparse, and
+// is a slot in a plain list.
 import ./bitmap
 import ./postings { Postings }
 import ./slot { Slot, never_falls, rises, sort }
@@ -8,27 +9,27 @@ pub type Hits {
   pub readonly lists: List<[Slot]>,
   // Hits that were picked out of a list, in no order.
   pub readonly picked: List<Slot>,
-  // The number of hits that aren't in bitmaps.
-  pub readonly listed_count: i128,
+  // The number of sparse hits.
+  pub readonly sparse_count: i128,
 }
   claim every words in @bitmaps { bitmap.has_whole_rows(words) }
   claim every slots in @lists { rises(slots) }
-  claim 0 <= @listed_count <= @lists.size * (1 << 56) + @picked.size
+  claim 0 <= @sparse_count <= @lists.size * (1 << 56) + @picked.size
 
 internal fn Hits.new() -> Hits {
   claim result.bitmaps.size == 0 and every slot: Slot { result.count(slot) == 0 }
 
-  Hits { bitmaps: [], lists: [], picked: [], listed_count: 0 }
+  Hits { bitmaps: [], lists: [], picked: [], sparse_count: 0 }
 }
 
 internal fn Hits.add_picked(edit self, take slots: List<Slot>) {
   proved require rises(slots)
   claim identical(@bitmaps, old @bitmaps)
   claim every slot: Slot {
-    @listed(slot) == (old self).listed(slot) + Int((old slots).has(slot))
+    @sparse_hits(slot) == (old self).sparse_hits(slot) + Int((old slots).has(slot))
   }
 
-  @listed_count += slots.size
+  @sparse_count += slots.size
   @picked.append(slots)
 }
 
@@ -48,19 +49,19 @@ internal inline fn Hits.add(edit self, postings: Postings) {
     :bitmap(words) => @bitmaps.push(words)
     :sorted(slots) => if not slots.is_empty() {
       @lists.push(slots)
-      @listed_count += slots.size
+      @sparse_count += slots.size
     }
   }
 }
 
-// A slot for each hit that isn't in a bitmap.
+// A slot for each sparse hit.
 internal fn Hits.sorted_slots(self) -> List<Slot> {
-  proved require @listed_count <= Int.max_value()
-  claim every slot in result { @listed(slot) > 0 }
-  claim never_falls(result) and every slot: Slot { result.count_of(slot) == @listed(slot) }
+  proved require @sparse_count <= Int.max_value()
+  claim every slot in result { @sparse_hits(slot) > 0 }
+  claim never_falls(result) and every slot: Slot { result.count_of(slot) == @sparse_hits(slot) }
 
   var slots = List<Slot>()
-  slots.reserve(Int(@listed_count))
+  slots.reserve(Int(@sparse_count))
   for at, list in @lists {
     invariant every slot: Slot { slots.count_of(slot) == in_lists(@lists[..at], slot) }
 
@@ -75,9 +76,11 @@ internal fn Hits.sorted_slots(self) -> List<Slot> {
 // The claims above are written in terms of these definitions.
 
 // How often a slot was hit.
-internal spec fn Hits.count(self, slot: Slot) -> Int { in_bitmaps(@bitmaps, slot) + @listed(slot) }
+internal spec fn Hits.count(self, slot: Slot) -> Int {
+  in_bitmaps(@bitmaps, slot) + @sparse_hits(slot)
+}
 
-internal spec fn Hits.listed(self, slot: Slot) -> Int {
+internal spec fn Hits.sparse_hits(self, slot: Slot) -> Int {
   in_lists(@lists, slot) + @picked.count_of(slot)
 }
 
@@ -94,6 +97,6 @@ internal spec fn in_lists(lists: [[Slot]], slot: Slot) -> Int {
 // Whether no list or bitmap reaches past a limit.
 internal spec fn Hits.is_below(self, limit: Int) -> Bool {
   (every words in @bitmaps { (words.size - bitmap.row_words) * 64 < limit }) and every slot: Slot {
-    if slot >= limit { @listed(slot) == 0 }
+    if slot >= limit { @sparse_hits(slot) == 0 }
   }
 }

@@ -26,7 +26,7 @@ internal inline fn first_words(planes: [List<u64>], word_count: Size) -> List<Li
   first
 }
 
-// Takes one from a slot's number each time that it's listed, unless it's past the planes' end.
+// Takes one from a slot's number each time that it's given, unless it's past the planes' end.
 internal inline fn subtract_each(edit planes: [List<u64>], slots: [Slot], word_count: Size) {
   proved require all_have_size(planes, word_count)
   proved require every slot: Slot {

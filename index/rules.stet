@@ -6,7 +6,7 @@
 // No `proved require` may mention value_of, or need a fact that does. The prover can't read one
 // that changes things or uses a port, and though it then skips a claim, it can't skip those.
 import ./alternatives { Alternatives }
-import ./condition { Clause, Condition, satisfies_any }
+import ./condition { Clause, Condition, satisfies_any_by_kind }
 import ./exceptions { Exceptions }
 import ./ids { Ids }
 import ./kinds { KindsOf }
@@ -154,8 +154,8 @@ inline fn Rules.matches_at(
     every id: Id {
       result.has(id)
         == (@rule_of(id) is some(rule)
-          and satisfies_any<Field, Value, Kinds>(value_of, rule.alternatives)
-          and not satisfies_any<Field, Value, Kinds>(value_of, rule.exceptions))
+          and satisfies_any_by_kind<Field, Value, Kinds>(value_of, rule.alternatives)
+          and not satisfies_any_by_kind<Field, Value, Kinds>(value_of, rule.exceptions))
     }
   }
 

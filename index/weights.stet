@@ -1,7 +1,7 @@
 // Weighs the rules, to tell when the removed ones are worth clearing out.
 //
 // The room that a rule takes, and the time to renumber it, follow its weight. A count of rules
-// wouldn't do, since one of them may list more values than all the rest.
+// wouldn't do, since one of them may have more values than all the rest.
 import ./condition { Clause, Condition }
 import ./renumbering { Renumbering }
 import ./slot { Slot, no_slot }
@@ -18,7 +18,7 @@ pub type Weights {
   claim @by_slot.size <= no_slot
   claim @live == @by_slot.sum() and @live <= @total <= @by_slot.size * max_weight
 
-// A clause weighs one, and one more for each value that it lists and each other condition. A rule
+// A clause weighs one, and one more for each value of a `:one_of` and each other condition. A rule
 // with no clauses still holds its id, so it weighs one too.
 pub inline fn weight_of<Field: Key + Copy + Owned, Value: Key + Ordered + Copy + Owned>(
   alternatives: [[Condition<Field, Value>]],

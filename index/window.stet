@@ -1,5 +1,5 @@
 // One stretch of the order, with the ranges that reach into it.
-import ./ends { End, Ends, are_distinct, are_moved, lists }
+import ./ends { End, Ends, are_distinct, are_moved, has_end }
 import ./postings { Postings }
 import ./renumbering { Renumbering }
 import ./slot { Slot, no_slot, rises }
@@ -103,11 +103,11 @@ internal fn Window.merged(
   stopping = @ends_at(cut, @postings.minus(above.postings), is_low: false)
   starting = above.ends_at(cut, only_above, is_low: true)
   prove every slot: Slot {
-    lists(stopping, slot, false) == (end_of(spans, slot, false) == cut)
+    has_end(stopping, slot, false) == (end_of(spans, slot, false) == cut)
   }
 
   prove every slot: Slot {
-    lists(starting, slot, true) == (end_of(spans, slot, true) == cut)
+    has_end(starting, slot, true) == (end_of(spans, slot, true) == cut)
   }
 
   var list = @ends.list + above.ends.list + stopping + starting
@@ -127,7 +127,7 @@ fn Window.ends_at(self, cut: Cut<Value>, slots: [Slot], is_low: Bool) -> List<En
   proved require rises(slots)
   claim are_distinct(result) and every end in result { end.cut == cut and end.is_low == is_low }
   claim every slot: Slot {
-    lists(result, slot, is_low) == (slots.has(slot) and not lists(@ends.list, slot, is_low))
+    has_end(result, slot, is_low) == (slots.has(slot) and not has_end(@ends.list, slot, is_low))
   }
 
   var ends = List<End<Value>>()
@@ -192,11 +192,13 @@ spec fn are_ends_in<Value: Ordered + Copy + Owned>(
       end_of(spans, end.slot, end.is_low) == end.cut and area.surrounds(end.cut)
     })
     and (every slot: Slot {
-      if end_of(spans, slot, true) is some(cut) and area.surrounds(cut) { lists(ends, slot, true) }
+      if end_of(spans, slot, true) is some(cut) and area.surrounds(cut) {
+        has_end(ends, slot, true)
+      }
     })
     and (every slot: Slot {
       if end_of(spans, slot, false) is some(cut) and area.surrounds(cut) {
-        lists(ends, slot, false)
+        has_end(ends, slot, false)
       }
     })
 }

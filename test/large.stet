@@ -108,7 +108,7 @@ fn best_time(match_count: Int, query: fn() -> List<Int>) -> Duration {
 
 // The rules that an item hits if it has 1 in every field. The oldest make a small bitmap in each of
 // the first fields, and the newest make a list in one field.
-data Hit { bitmap_count: Int, listed_count: Int = 1, listed_field: Int }
+data Hit { bitmap_count: Int, sparse_count: Int = 1, sparse_field: Int }
 
 // Times that item as more and more rules miss it.
 fn check_missed_rules(hit: Hit, missing: fn(Int) -> Condition<Int, Int>) {
@@ -117,8 +117,8 @@ fn check_missed_rules(hit: Hit, missing: fn(Int) -> Condition<Int, Int>) {
     var index = RuleIndex<Int, Int, Int>.new()
     for id in 0..16 { index.add(-1 - id, wanted) }
     for id in 0..missed_count { index.add(id, [missing(id + 2)]) }
-    for n in 0..hit.listed_count { index.add(missed_count + n, [:equals(hit.listed_field, 1)]) }
-    best_time(16 + hit.listed_count, () => index.matches(_ => 1))
+    for n in 0..hit.sparse_count { index.add(missed_count + n, [:equals(hit.sparse_field, 1)]) }
+    best_time(16 + hit.sparse_count, () => index.matches(_ => 1))
   })
 
   // The two are about the same. A pass over one bit for each rule, or over the list for each
@@ -322,14 +322,14 @@ fn main() {
   // Up to seven bitmaps are counted in one way, and more in another. There's a third for when every
   // rule names the list's field, as they do field 0.
   for bitmap_count in [1, 7, 8, 20, 500] {
-    for listed_count in [1, 3000] {
-      for listed_field in [0, bitmap_count] {
-        check_missed_rules(Hit { bitmap_count, listed_count, listed_field }, n => :equals(0, n))
+    for sparse_count in [1, 3000] {
+      for sparse_field in [0, bitmap_count] {
+        check_missed_rules(Hit { bitmap_count, sparse_count, sparse_field }, n => :equals(0, n))
       }
     }
   }
 
-  check_missed_rules(Hit { bitmap_count: 8, listed_field: 8 }, n => :between(0, n, n + 5))
+  check_missed_rules(Hit { bitmap_count: 8, sparse_field: 8 }, n => :between(0, n, n + 5))
   for shape in OtherKind.all { check_other_kind(shape) }
   check_missed_exceptions()
   check_many_clauses()

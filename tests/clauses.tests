@@ -143,8 +143,8 @@ test "no field is read twice, and one that only exceptions name waits for an alt
 test "a long text in an exception's list silences just itself" {
   var index = Index.new()
   long = "x".repeat(1_000_000)
-  listed = List.filled_by(8, n => text("noise{n}")) + [text(long)]
-  index.add_any("long", [[:present("level")]], exceptions: [[:one_of("message", listed)]])
+  choices = List.filled_by(8, n => text("noise{n}")) + [text(long)]
+  index.add_any("long", [[:present("level")]], exceptions: [[:one_of("message", choices)]])
   level = ("level", int(1))
   expect answer(index, [level, ("message", text(long))]) == []
   for message in ["x".repeat(999_999), "x".repeat(999_999) + "y"] {
@@ -153,10 +153,10 @@ test "a long text in an exception's list silences just itself" {
 }
 
 test "an exception's list silences just its values, whatever its size, order and repeats" (
-  listed: List<i8>,
+  choices: List<i8>,
 ) {
   var index = Index.new()
-  numbers = listed.map(Int) + List.filled_by(each(0, 9, 40), n => n * 7 % 30)
+  numbers = choices.map(Int) + List.filled_by(each(0, 9, 40), n => n * 7 % 30)
   index.add_any("rest", [[]], exceptions: [[:one_of("x", numbers.map(int))]])
   for x in -129..=128 {
     expect answer(index, [("x", int(x))]).is_empty() == numbers.has(x)

@@ -219,11 +219,11 @@ spec fn Fields.is_bounded(
   slot: Slot,
   query: Query<Value>,
   count: Int,
-  needs_listed_hit: Bool,
+  needs_sparse_hit: Bool,
 ) -> Bool {
   opaque
 
-  is_short = needs_listed_hit and slot < @alternatives.size and @alternatives[slot].is_conditional()
+  is_short = needs_sparse_hit and slot < @alternatives.size and @alternatives[slot].is_conditional()
   query.hits.count(slot) <= @seen(slot, count)
     and in_bitmaps(query.hits.bitmaps, slot) <= @seen(slot, count) - Int(is_short)
 }
@@ -235,22 +235,22 @@ proof fn bounds_next_field<Field: Key + Copy + Owned, Value: Key + Ordered + Cop
   after: Query<Value>,
   done: Int,
   at: Int,
-  needed_listed_hit: Bool,
-  needs_listed_hit: Bool,
+  needed_sparse_hit: Bool,
+  needs_sparse_hit: Bool,
 ) {
   spec number = fields.table.numbers.value_at(at)
 
   require 0 <= done <= at < fields.table.numbers.size
-  require fields.is_bounded(slot, before, done, needed_listed_hit)
+  require fields.is_bounded(slot, before, done, needed_sparse_hit)
   require after.gains_one_at_most(slot, before, not fields.table.lacks(number, slot))
-  require if needs_listed_hit and not needed_listed_hit {
+  require if needs_sparse_hit and not needed_sparse_hit {
     after.hits.bitmaps.size == before.hits.bitmaps.size
       and every alternative in fields.alternatives {
         if alternative.is_conditional() { alternative.names(number) }
       }
   }
 
-  claim fields.is_bounded(slot, after, at + 1, needs_listed_hit)
+  claim fields.is_bounded(slot, after, at + 1, needs_sparse_hit)
 
   prove fields.seen(slot, done) <= fields.seen(slot, at)
   sees_next_field(fields, slot, at)
@@ -258,10 +258,10 @@ proof fn bounds_next_field<Field: Key + Copy + Owned, Value: Key + Ordered + Cop
 
 // Whether a slot's hits are within what the counter allows, and are too few if it has no
 // alternative.
-spec fn Fields.is_countable(self, slot: Slot, query: Query<Value>, needs_listed_hit: Bool) -> Bool {
+spec fn Fields.is_countable(self, slot: Slot, query: Query<Value>, needs_sparse_hit: Bool) -> Bool {
   total = query.hits.count(slot) + Int(@unconditional.has(slot))
   total <= @counter.needs(slot) - Int(@alternative_at(slot) is none)
-    and if needs_listed_hit { in_bitmaps(query.hits.bitmaps, slot) < @counter.needs(slot) }
+    and if needs_sparse_hit { in_bitmaps(query.hits.bitmaps, slot) < @counter.needs(slot) }
 }
 
 proof fn can_be_counted<Field: Key + Copy + Owned, Value: Key + Ordered + Copy + Owned, Kinds: KindsOf<Value>>(
@@ -269,10 +269,10 @@ proof fn can_be_counted<Field: Key + Copy + Owned, Value: Key + Ordered + Copy +
   slot: Slot,
   query: Query<Value>,
   done: Int,
-  needs_listed_hit: Bool,
+  needs_sparse_hit: Bool,
 ) {
-  require fields.is_bounded(slot, query, done, needs_listed_hit)
-  claim fields.is_countable(slot, query, needs_listed_hit)
+  require fields.is_bounded(slot, query, done, needs_sparse_hit)
+  claim fields.is_countable(slot, query, needs_sparse_hit)
 }
 
 // What's also known of a slot if the item has one value for each field, and none of those is
@@ -359,7 +359,7 @@ spec fn Fields.is_settled(
   total = query.hits.count(slot) + Int(@unconditional.has(slot))
   (total == @counter.needs(slot) and not query.rules_out(slot))
     == (@alternative_at(slot) is some(alternative)
-      and satisfies<Field, Value, Kinds>(value_of, alternative.conditions))
+      and satisfies_by_kind<Field, Value, Kinds>(value_of, alternative.conditions))
 }
 
 proof fn settles<Field: Key + Copy + Owned, Value: Key + Ordered + Copy + Owned, Kinds: KindsOf<Value>>(
@@ -378,7 +378,7 @@ proof fn settles<Field: Key + Copy + Owned, Value: Key + Ordered + Copy + Owned,
   if fields.alternative_at(slot) is some(alternative) {
     prove fields.table.stands_for(slot, alternative.conditions, alternative.numbers)
     prove every number in alternative.numbers { fields.table.is_among_first(count, number) }
-    prove satisfies<Field, Value, Kinds>(value_of, alternative.conditions)
+    prove satisfies_by_kind<Field, Value, Kinds>(value_of, alternative.conditions)
       == every number in alternative.numbers { fields.is_met(slot, number, value_of) }
   }
 }

@@ -90,7 +90,7 @@ internal proof fn finds_ranges<Value: Ordered + Copy + Owned>(
   }
 }
 
-// A new range is posted if it reaches into the window, and its ends are listed if they're inside.
+// A new range is posted if it reaches into the window, and its ends are kept if they're inside.
 internal proof fn takes_range<Value: Ordered + Copy + Owned>(
   before: Window<Value>,
   after: Window<Value>,

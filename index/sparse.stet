@@ -1,4 +1,4 @@
-// Finds the complete alternatives among those that have a hit in a list.
+// Finds the complete alternatives among those that have a sparse hit.
 import cpu/simd
 import ./bitmap
 import ./hits { in_bitmaps }
@@ -11,8 +11,8 @@ const lanes = 8
 type Group = [Slot; lanes]
 
 // Adds each slot whose hits in the list and the bitmaps come to its number in planes. The list has
-// a slot once for each of its listed hits.
-internal simd fn count_listed(
+// a slot once for each of its sparse hits.
+internal simd fn count_sparse(
   planes: [List<u64>],
   slots: [Slot],
   bitmaps: [[u64]],
@@ -28,14 +28,14 @@ internal simd fn count_listed(
   }
 
   simd.enable_gathers()
-  var size = complete.size, previous = -1, listed = 0
+  var size = complete.size, previous = -1, repeats = 0
   complete.grow_by(slots.size, 0)
   for batch_number in 0..slots.size.ceil_div(lanes) {
     spec done = min(batch_number * lanes, slots.size)
 
     invariant complete.size == old complete.size + slots.size
       and 0 <= size <= old complete.size + done
-    invariant is_counting(slots[..done], previous, listed)
+    invariant is_counting(slots[..done], previous, repeats)
     invariant every slot: Slot {
       complete[..size].count_of(slot)
         == (old complete).count_of(slot)
@@ -48,7 +48,7 @@ internal simd fn count_listed(
     for k, slot in batch {
       invariant complete.size == old complete.size + slots.size
         and 0 <= size <= old complete.size + start + k
-      invariant is_counting(slots[..start + k], previous, listed)
+      invariant is_counting(slots[..start + k], previous, repeats)
       invariant every each: Slot {
         complete[..size].count_of(each)
           == (old complete).count_of(each)
@@ -56,12 +56,12 @@ internal simd fn count_listed(
       }
 
       proof takes_next(slots, start + k)
-      listed = if slot == previous { listed + 1 } else { 1 }
+      repeats = if slot == previous { repeats + 1 } else { 1 }
       previous = slot
 
       // Whether an alternative is complete is hard to predict, so there's no branch on it.
       complete[size] = slot
-      size += Int(listed == lacking[k])
+      size += Int(repeats == lacking[k])
     }
   }
 
@@ -146,10 +146,10 @@ internal spec fn is_inside(planes: [List<u64>], slot: Slot) -> Bool {
   every plane in planes { slot < plane.size * 64 }
 }
 
-// Whether previous is the last slot so far, and listed is how often it has come.
-spec fn is_counting(done: [Slot], previous: Int, listed: Int) -> Bool {
+// Whether previous is the last slot so far, and repeats is how often it has come.
+spec fn is_counting(done: [Slot], previous: Int, repeats: Int) -> Bool {
   if done.last() is some(last) {
-    previous == last and listed == done.count_of(last)
+    previous == last and repeats == done.count_of(last)
   } else {
     previous == -1
   }
