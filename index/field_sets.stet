@@ -7,7 +7,7 @@ import ./slot { Slot }
 // more_numbers. The caller keeps an alternative's bits.
 pub type FieldBits = u32
 
-internal const numbers_with_bits = 31
+const numbers_with_bits = 31
 const has_more: FieldBits = 1 << numbers_with_bits
 
 pub type FieldSets { more_numbers: Map<Slot, List<u32>> }

@@ -2,8 +2,8 @@
 // in them.
 import ./condition { Condition, satisfies_by_kind }
 import ./counter { Counter }
-import ./counting { counts_one_more, has_no_repeats }
-import ./field_sets { FieldBits, FieldSets, numbers_with_bits, spells }
+import ./counting { counts_at_least, counts_one_more, has_no_repeats }
+import ./field_sets { FieldBits, FieldSets, spells }
 import ./field_table { FieldTable }
 import ./hits { Hits, in_bitmaps }
 import ./kinds { KindsOf }
@@ -13,7 +13,7 @@ import ./renumbering { Renumbering }
 import ./slot { Slot, index_is_full, no_slot, rises, sort }
 import ./values { Values }
 
-part proofs/fields
+part shortcut, proofs/fields, proofs/matching
 
 pub type Fields<Field: Key + Copy + Owned, Value: Key + Ordered + Copy + Owned, Kinds: KindsOf<Value>> {
   table: FieldTable<Field, Value, Kinds>,
@@ -187,75 +187,79 @@ internal inline fn Fields.matching_slots(
     }
   }
 
-  var query = Query<Value> { hits: Hits.new(), near_misses: [] }, needs_sparse_hit = false
-  spec var done = 0
+  var query = Query<Value>.new(), shortcut = Shortcut {}
+  spec var passed = 0
   for step in 0..place_count {
-    // The fields before this place have all been read or skipped.
-    invariant done == passed_by(step, place_at)
-    invariant if values is some(kept) { kept.is_below(done) }
-    invariant if skips_no_value and values is some(kept) {
-      kept.are_read(@table.numbers, done, value_of)
-    }
+    invariant passed == passed_by(step, place_at)
+    invariant @is_bounded(query, shortcut, values, passed)
+    invariant if skips_no_value { @is_tracked(query, values, passed, value_of) }
 
-    // Whatever value_of does, no alternative has had more than one hit for each of its own.
-    invariant query.hits.is_below(@alternatives.size)
-    invariant every slot: Slot { @is_bounded(slot, query, done, needs_sparse_hit) }
-
-    // Each alternative's hits say whether it's met on those fields.
-    invariant if skips_no_value {
-      every slot: Slot { @is_tracked(slot, query, done, value_of) }
-    }
-
-    at = place_at(step)
-    proof if skips_no_value { skips_missing(self, query, done, at, value_of) }
-    spec earlier = query
-    spec needed_sparse_hit = needs_sparse_hit
-    number = @table.numbers.value_at(at)
-    if value_of(@table.numbers.key_at(at)) is some(value) {
-      bitmap_count = query.hits.bitmaps.size
-      query.look_up(@table.named[number].index, value)
-      if query.hits.bitmaps.size == bitmap_count and @is_common(number) { needs_sparse_hit = true }
-
-      if edit values is some(kept) { kept.push(at, value) }
-    } else if number < numbers_with_bits and @is_common(number) {
-      // Such a field is nearly always one of the first. Checking all the others that an item lacks
-      // would cost a cache miss for each.
-      needs_sparse_hit = true
-    }
-
-    prove every slot: Slot { @is_bounded(slot, query, at + 1, needs_sparse_hit) } by {
-      bounds_next_field(self, slot, earlier, query, done, at, needed_sparse_hit, needs_sparse_hit)
-    }
-
-    proof if skips_no_value {
-      prove every slot: Slot { @is_tracked(slot, query, at + 1, value_of) } by {
-        tracks_next_field(self, slot, earlier, query, at, value_of)
-      }
-    }
-
-    spec done = at + 1
+    place = place_at(step)
+    @read_field(place, value_of, edit query, edit shortcut, edit values, proof_only(passed))
+    spec passed = place + 1
   }
 
-  prove every slot: Slot { @is_countable(slot, query, needs_sparse_hit) } by {
-    can_be_counted(self, slot, query, done, needs_sparse_hit)
+  proof if skips_no_value { settles(self, query, values, passed, value_of) }
+  @complete_slots(query, shortcut, proof_only(passed))
+}
+
+// Looks up the item's value for the field at a place, if it has one. The first few fields have been
+// passed, and any others before this one are skipped.
+inline fn Fields.read_field(
+  self,
+  place: Size,
+  value_of: fn(Field) -> Value?,
+  edit query: Query<Value>,
+  edit shortcut: Shortcut,
+  edit values: Values<Value>?,
+  passed: ProofOnly<Int>,
+) {
+  from self
+  spec is_on_track =
+    @is_tracked(old query, old values, passed, value_of) and @lacks_between(passed, place, value_of)
+
+  proved require 0 <= passed <= place < @table.numbers.size
+  proved require @is_bounded(query, shortcut, values, passed)
+  claim (values is none) == (old values is none)
+  claim @is_bounded(query, shortcut, values, place + 1)
+  claim if is_on_track { @is_tracked(query, values, place + 1, value_of) }
+
+  if value_of(@table.numbers.key_at(place)) is some(value) {
+    number = @table.numbers.value_at(place)
+    bitmap_count = query.hits.bitmaps.size
+    query.look_up(@table.named[number].index, value)
+    @note_lookup(edit shortcut, number, hit_bitmap: query.hits.bitmaps.size != bitmap_count)
+    if edit values is some(kept) { kept.push(place, value) }
   }
 
-  proof if skips_no_value {
-    skips_missing(self, query, done, @table.numbers.size, value_of)
-    prove every slot: Slot { @is_settled(slot, query, value_of) } by {
-      settles(self, slot, query, value_of)
-    }
+  proof bounds_next_field(self, old query, query, old shortcut, shortcut, passed, place)
+  proof if is_on_track {
+    tracks_next_field(self, old query, query, passed, place, value_of)
+  }
+}
+
+// Returns the slots that have had all the hits that they need, and that no range's end rules out.
+inline fn Fields.complete_slots(
+  self,
+  take query: Query<Value>,
+  shortcut: Shortcut,
+  passed: ProofOnly<Int>,
+) -> List<Slot> {
+  proved require @has_few_hits(query, shortcut, passed)
+  claim every slot: Slot { result.count_of(slot) == Int(@is_complete(slot, old query)) }
+  claim every slot: Slot {
+    result.count_of(slot) <= Int(@alternative_at(slot) is not none)
   }
 
+  proof can_be_counted(self, query, shortcut, passed)
   query.hits.add(@unconditional)
-  var slots =
-    @counter.complete_slots(query.hits, needs_sparse_hit and @unconditional.form is :sorted(_))
+  var slots = @counter.complete_slots(query.hits, @needs_sparse_hit(shortcut, query.hits))
   query.drop_near_misses(edit slots)
   slots
 }
 
-// The places that a query reads, in order, if its item only has these fields.
-internal fn Fields.places_to_read(self, listed: Set<Field>) -> List<u32> {
+// The places of those of the listed fields that an alternative names, in order.
+internal fn Fields.places_of(self, listed: Set<Field>) -> List<u32> {
   claim rises(result) and every place in result { place < @numbers().size }
   claim every place: u32 {
     if @is_listed(place, listed) { result.has(place) }
@@ -271,48 +275,14 @@ internal fn Fields.places_to_read(self, listed: Set<Field>) -> List<u32> {
     if @table.numbers.position(field) is some(place) { places.push(u32(place)) }
   }
 
-  // Finding that the item lacks a field of every alternative saves the query from counting its
-  // bitmaps.
-  if @unlisted_common_place(listed) is some(place) { places.push(u32(place)) }
   sort(edit places)
-  prove every place: u32 {
-    Int(@is_listed(place, listed)) <= places.count_of(place) <= Int(place < @numbers().size)
-  }
-
+  prove every place: u32 { places.count_of(place) == Int(@is_listed(place, listed)) }
   proof has_no_repeats(places)
   places
 }
 
-// The place of a field that's in every alternative and isn't listed, if one of the first few is.
-fn Fields.unlisted_common_place(self, listed: Set<Field>) -> Int? {
-  claim if result is some(place) {
-    0 <= place < @numbers().size and not listed.has(@numbers().key_at(place))
-  }
-
-  for number, named in @table.named.first_items(numbers_with_bits) {
-    if @is_common(u32(number)) and not listed.has(named.field) {
-      return @table.numbers.position(named.field)
-    }
-  }
-
-  none
-}
-
 // The fields that a query reads, in order.
 internal inline fn Fields.numbers(self) -> read Map<Field, u32> { @table.numbers }
-
-// Whether every alternative that has any conditions needs a hit on this field.
-inline fn Fields.is_common(self, number: u32) -> Bool {
-  proved require number < @table.named.size
-  claim if result {
-    every alternative in @alternatives {
-      if alternative.is_conditional() { alternative.names(number) }
-    }
-  }
-
-  proof equal_counts(@alternatives, number)
-  @table.named[number].alternative_count == @conditional_count
-}
 
 // The claims above are written in terms of these definitions.
 

@@ -19,6 +19,8 @@ pub data Query<Value: Key + Ordered + Copy + Owned> {
 // A value, and the ends of the ranges that were counted as hits but may miss it.
 pub type NearMisses<Value: Ordered + Copy + Owned> { value: Value, ends: read Ends<Value> }
 
+internal inline fn Query.new() -> Query<Value> { Query { hits: Hits.new(), near_misses: [] } }
+
 // Each alternative that the value satisfies gets one hit. Any other gets none, or else is ruled
 // out.
 internal inline fn Query.look_up<Value: Key + Ordered + Copy + Owned, Kinds: KindsOf<Value>>(

@@ -128,13 +128,16 @@ pub inline fn Rules.matches(self, value_of: fn(Field) -> Value?) -> List<Id> {
   @matches_at(@alternatives.fields.numbers().size, step => step, value_of)
 }
 
+// The places keep the query from going through the other fields that alternatives name. They don't
+// cover the fields that only exceptions name, which have no place and are read when they're needed.
+// So value_of is wrapped too, to give none for those unless they're listed.
 pub inline fn Rules.matches_listed(
   self,
   fields: [Field],
   value_of: fn(Field) -> Value?,
 ) -> List<Id> {
   listed = Set.of(fields)
-  places = @alternatives.fields.places_to_read(listed)
+  places = @alternatives.fields.places_of(listed)
   @matches_at(
     places.size,
     step => places[step],
