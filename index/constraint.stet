@@ -5,7 +5,7 @@
 // broad, but together they're narrow.
 import ./condition { Condition }
 import ./kinds { Kind, KindsOf, kind_count }
-import ./range { Bound, Range }
+import ./range { Cut, Range }
 
 // The values that are in the range, and in the set too if there is one. The two are kept apart so
 // that a long list isn't gone through again for each range.
@@ -26,12 +26,12 @@ pub inline fn of<Field: Key + Copy + Owned, Value: Key + Ordered + Copy + Owned,
   match condition {
     :equals(_, value) => Constraint { values: Set.of([value]) }
     :one_of(_, values) => Constraint { values: Set.of(values) }
-    :at_least(_, low) => Constraint.of_range(Range { low: :inclusive(low) })
-    :at_most(_, high) => Constraint.of_range(Range { high: :inclusive(high) })
-    :greater_than(_, low) => Constraint.of_range(Range { low: :exclusive(low) })
-    :less_than(_, high) => Constraint.of_range(Range { high: :exclusive(high) })
+    :at_least(_, low) => Constraint.of_range(Range { low: Cut.before(low) })
+    :at_most(_, high) => Constraint.of_range(Range { high: Cut.after(high) })
+    :greater_than(_, low) => Constraint.of_range(Range { low: Cut.after(low) })
+    :less_than(_, high) => Constraint.of_range(Range { high: Cut.before(high) })
     :between(_, low, high) =>
-      Constraint.of_range(Range { low: :inclusive(low), high: :inclusive(high) })
+      Constraint.of_range(Range { low: Cut.before(low), high: Cut.after(high) })
     :present(_) => Constraint {}
   }
 }
@@ -46,11 +46,12 @@ inline fn Constraint.of_range(take range: Range<Value>) -> Constraint<Value, Kin
   Constraint { range, allows_kind }
 }
 
-inline fn suits<Value, Kinds: KindsOf<Value>>(end: Bound<Value>, kind: Kind) -> Bool {
-  match end {
-    :unbounded => true
-    :inclusive(value) | :exclusive(value) => Kinds.kind_of(value) == kind
-  }
+inline fn suits<Value: Ordered + Copy + Owned, Kinds: KindsOf<Value>>(
+  end: Cut<Value>?,
+  kind: Kind,
+) -> Bool {
+  cut = end else return true
+  Kinds.kind_of(cut.value) == kind
 }
 
 // Keeps only the values that the other constraint allows too.
@@ -81,8 +82,8 @@ pub inline fn Constraint.allows_any(self) -> Bool {
     every value: Value { @allows(value) }
   }
 
-  @range.low is :unbounded
-    and @range.high is :unbounded
+  @range.low is none
+    and @range.high is none
     and @values is none
     and @allows_kind == [true; kind_count]
 }

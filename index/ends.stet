@@ -3,7 +3,7 @@ import sorted
 import ./bitmap
 import ./renumbering { Renumbering }
 import ./slot { Slot, never_falls }
-import ./span { Cut }
+import ./range { Cut }
 
 pub data End<Value: Ordered + Copy + Owned> { cut: Cut<Value>, slot: Slot, is_low: Bool }
 

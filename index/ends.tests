@@ -1,4 +1,4 @@
-import ./span { Cut }
+import ./range { Cut }
 
 type Small = Int where 0 <= it <= 4
 

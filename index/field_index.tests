@@ -1,4 +1,5 @@
 import ./kinds { OneKind }
+import ./range { Cut }
 
 fn hits_at(index: FieldIndex<Int, OneKind>, value: Int) -> List<Slot> {
   var hits = List<Slot>()
@@ -16,7 +17,7 @@ fn sample() -> FieldIndex<Int, OneKind> {
   var index = FieldIndex<Int, OneKind>.new()
   index.add(0, Constraint { values: Set.of([1, 2]) })
   index.add(1, Constraint { values: Set.of([2]) })
-  index.add(2, Constraint { range: Range { low: :inclusive(2) } })
+  index.add(2, Constraint { range: Range { low: Cut.before(2) } })
   index.add(3, Constraint { values: Set() })
   index
 }

@@ -1,14 +1,14 @@
 // Every range whose ends are 0, 2, 4 or absent. The odd numbers fall between the ends.
 fn small_ranges() -> List<Range<Int>> {
-  var bounds: List<Bound<Int>> = [:unbounded]
-  for end in [0, 2, 4] { bounds.extend([:inclusive(end), :exclusive(end)]) }
-  bounds.flat_map(low => bounds.map(high => Range { low, high }))
+  var ends: List<Cut<Int>?> = [none]
+  for value in [0, 2, 4] { ends.extend([Cut.before(value), Cut.after(value)]) }
+  ends.flat_map(low => ends.map(high => Range { low, high }))
 }
 
-test "an inclusive end is in the range, and an exclusive one isn't" {
+test "a value at an end is in the range just if the cut is on its far side" {
   values = [0, 1, 2, 3, 4]
-  from_one = Range<Int> { low: :inclusive(1), high: :exclusive(3) }
-  up_to_three = Range<Int> { low: :exclusive(1), high: :inclusive(3) }
+  from_one = Range<Int> { low: Cut.before(1), high: Cut.before(3) }
+  up_to_three = Range<Int> { low: Cut.after(1), high: Cut.after(3) }
   expect values.filter(value => from_one.contains(value)) == [1, 2]
   expect values.filter(value => up_to_three.contains(value)) == [2, 3]
 }

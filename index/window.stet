@@ -3,7 +3,7 @@ import ./ends { End, Ends, are_distinct, are_moved, has_end }
 import ./postings { Postings }
 import ./renumbering { Renumbering }
 import ./slot { Slot, no_slot, rises }
-import ./span { Cut, Span }
+import ./range { Cut, Range }
 
 part proofs/window
 
@@ -16,25 +16,25 @@ pub data Window<Value: Ordered + Copy + Owned> {
 }
 
 // The range of each slot, for proofs. A slot with an empty range has none.
-pub type Spans<Value: Ordered + Copy + Owned> = ProofOnly<List<Span<Value>?>>
+pub type Ranges<Value: Ordered + Copy + Owned> = ProofOnly<List<Range<Value>?>>
 
 // Returns the windows below a cut and above it.
 internal fn Window.split(
   self,
   cut: Cut<Value>,
-  area: ProofOnly<Span<Value>>,
-  spans: Spans<Value>,
+  area: ProofOnly<Range<Value>>,
+  ranges: Ranges<Value>,
 ) -> (Window<Value>, Window<Value>) {
-  proved require are_proper(spans) and @fits(area, spans) and area.surrounds(cut)
-  claim result.0.fits(Span { low: area.low, high: cut }, spans)
-  claim result.1.fits(Span { low: cut, high: area.high }, spans)
+  proved require are_proper(ranges) and @fits(area, ranges) and area.surrounds(cut)
+  claim result.0.fits(Range { low: area.low, high: cut }, ranges)
+  claim result.1.fits(Range { low: cut, high: area.high }, ranges)
   claim result.0.ends_on_cut == @ends_on_cut and 0 <= result.1.ends_on_cut <= @ends.list.size
   claim if any end in @ends.list { end.cut == cut } {
     result.0.ends.list.size + result.1.ends.list.size < @ends.list.size
   }
 
-  below = @side(cut, area, spans, is_above: false)
-  above = @side(cut, area, spans, is_above: true)
+  below = @side(cut, area, ranges, is_above: false)
+  above = @side(cut, area, ranges, is_above: true)
   ends_on_cut = @ends.list.size - below.ends.list.size - above.ends.list.size
   (Window { ..below, ends_on_cut: @ends_on_cut }, Window { ..above, ends_on_cut })
 }
@@ -43,12 +43,12 @@ internal fn Window.split(
 fn Window.side(
   self,
   cut: Cut<Value>,
-  area: ProofOnly<Span<Value>>,
-  spans: Spans<Value>,
+  area: ProofOnly<Range<Value>>,
+  ranges: Ranges<Value>,
   is_above: Bool,
 ) -> Window<Value> {
-  proved require are_proper(spans) and @fits(area, spans) and area.surrounds(cut)
-  claim result.fits(area.side(cut, is_above), spans)
+  proved require are_proper(ranges) and @fits(area, ranges) and area.surrounds(cut)
+  claim result.fits(area.side(cut, is_above), ranges)
   claim result.ends.list.size == @ends.list.count(end => is_on_side(end, cut, is_above))
 
   // A range is left behind if it stops short of this side.
@@ -72,8 +72,8 @@ fn Window.side(
   }
 
   proof {
-    keeps_side_ends(@ends.list, area, spans, cut, is_above)
-    keeps_side_ranges(self, area, spans, cut, is_above)
+    keeps_side_ends(@ends.list, area, ranges, cut, is_above)
+    keeps_side_ranges(self, area, ranges, cut, is_above)
   }
 
   Window { postings: @postings.without(left_behind), ends: Ends.of(ends) }
@@ -91,32 +91,32 @@ internal fn Window.merged(
   self,
   cut: Cut<Value>,
   above: Window<Value>,
-  area: ProofOnly<Span<Value>>,
-  spans: Spans<Value>,
+  area: ProofOnly<Range<Value>>,
+  ranges: Ranges<Value>,
 ) -> Window<Value> {
-  proved require are_proper(spans) and area.surrounds(cut)
-  proved require @fits(Span { low: area.low, high: cut }, spans)
-  proved require above.fits(Span { low: cut, high: area.high }, spans)
-  claim result.fits(area, spans) and result.ends_on_cut == @ends_on_cut
+  proved require are_proper(ranges) and area.surrounds(cut)
+  proved require @fits(Range { low: area.low, high: cut }, ranges)
+  proved require above.fits(Range { low: cut, high: area.high }, ranges)
+  claim result.fits(area, ranges) and result.ends_on_cut == @ends_on_cut
 
   only_above = above.postings.minus(@postings)
   stopping = @ends_at(cut, @postings.minus(above.postings), is_low: false)
   starting = above.ends_at(cut, only_above, is_low: true)
   prove every slot: Slot {
-    has_end(stopping, slot, false) == (end_of(spans, slot, false) == cut)
+    has_end(stopping, slot, false) == (end_of(ranges, slot, false) == cut)
   }
 
   prove every slot: Slot {
-    has_end(starting, slot, true) == (end_of(spans, slot, true) == cut)
+    has_end(starting, slot, true) == (end_of(ranges, slot, true) == cut)
   }
 
   var list = @ends.list + above.ends.list + stopping + starting
-  prove are_ends_in(list, area, spans)
+  prove are_ends_in(list, area, ranges)
   spec unsorted = list
   list.sort_by_int(end => end.slot)
   proof {
-    any_order_will_do(list, unsorted, area, spans)
-    reaches_a_side(area, spans, cut)
+    any_order_will_do(list, unsorted, area, ranges)
+    reaches_a_side(area, ranges, cut)
   }
 
   Window { postings: @postings.plus(only_above), ends: Ends.of(list), ends_on_cut: @ends_on_cut }
@@ -153,11 +153,11 @@ internal fn Window.count_ends_on_cut(self, above: Window<Value>) -> Int {
 internal fn Window.renumber(
   edit self,
   moves: Renumbering,
-  area: ProofOnly<Span<Value>>,
-  spans: Spans<Value>,
+  area: ProofOnly<Range<Value>>,
+  ranges: Ranges<Value>,
 ) {
-  proved require @fits(area, spans)
-  claim @fits(area, moved(spans, moves))
+  proved require @fits(area, ranges)
+  claim @fits(area, moved(ranges, moves))
 
   @postings.renumber(moves)
   @ends.renumber(moves)
@@ -166,74 +166,76 @@ internal fn Window.renumber(
 // The claims above are written in terms of these definitions.
 
 // Whether the window has just the ranges that reach into an area, and just their ends inside it.
-internal spec fn Window.fits(self, area: Span<Value>, spans: [Span<Value>?]) -> Bool {
+internal spec fn Window.fits(self, area: Range<Value>, ranges: [Range<Value>?]) -> Bool {
   opaque
 
-  @postings.is_below(spans.size)
-    and are_ends_in(@ends.list, area, spans)
-    and every slot: Slot { @postings.has(slot) == reaches(spans, slot, area) }
+  @postings.is_below(ranges.size)
+    and are_ends_in(@ends.list, area, ranges)
+    and every slot: Slot { @postings.has(slot) == reaches(ranges, slot, area) }
 }
 
 spec fn reaches<Value: Ordered + Copy + Owned>(
-  spans: [Span<Value>?],
+  ranges: [Range<Value>?],
   slot: Slot,
-  area: Span<Value>,
+  area: Range<Value>,
 ) -> Bool {
-  span_of(spans, slot) is some(span) and span.overlaps(area)
+  range_of(ranges, slot) is some(range) and range.overlaps(area)
 }
 
 spec fn are_ends_in<Value: Ordered + Copy + Owned>(
   ends: [End<Value>],
-  area: Span<Value>,
-  spans: [Span<Value>?],
+  area: Range<Value>,
+  ranges: [Range<Value>?],
 ) -> Bool {
   are_distinct(ends)
     and (every end in ends {
-      end_of(spans, end.slot, end.is_low) == end.cut and area.surrounds(end.cut)
+      end_of(ranges, end.slot, end.is_low) == end.cut and area.surrounds(end.cut)
     })
     and (every slot: Slot {
-      if end_of(spans, slot, true) is some(cut) and area.surrounds(cut) {
+      if end_of(ranges, slot, true) is some(cut) and area.surrounds(cut) {
         has_end(ends, slot, true)
       }
     })
     and (every slot: Slot {
-      if end_of(spans, slot, false) is some(cut) and area.surrounds(cut) {
+      if end_of(ranges, slot, false) is some(cut) and area.surrounds(cut) {
         has_end(ends, slot, false)
       }
     })
 }
 
-internal spec fn span_of<Value: Ordered + Copy + Owned>(
-  spans: [Span<Value>?],
+internal spec fn range_of<Value: Ordered + Copy + Owned>(
+  ranges: [Range<Value>?],
   slot: Slot,
-) -> Span<Value>? {
-  if slot < spans.size { spans[slot] } else { none }
+) -> Range<Value>? {
+  if slot < ranges.size { ranges[slot] } else { none }
 }
 
 spec fn end_of<Value: Ordered + Copy + Owned>(
-  spans: [Span<Value>?],
+  ranges: [Range<Value>?],
   slot: Slot,
   is_low: Bool,
 ) -> Cut<Value>? {
-  if span_of(spans, slot) is some(span) { span.end(is_low) } else { none }
+  if range_of(ranges, slot) is some(range) { range.end(is_low) } else { none }
 }
 
-internal spec fn are_proper<Value: Ordered + Copy + Owned>(spans: [Span<Value>?]) -> Bool {
-  spans.size <= no_slot and every slot: Slot {
-    if span_of(spans, slot) is some(span) { not span.is_empty() }
+internal spec fn are_proper<Value: Ordered + Copy + Owned>(ranges: [Range<Value>?]) -> Bool {
+  ranges.size <= no_slot and every slot: Slot {
+    if range_of(ranges, slot) is some(range) { not range.is_empty() }
   }
 }
 
 internal spec fn moved<Value: Ordered + Copy + Owned>(
-  spans: [Span<Value>?],
+  ranges: [Range<Value>?],
   moves: Renumbering,
-) -> [Span<Value>?] {
+) -> [Range<Value>?] {
   opaque
 
   claim result.size == moves.size
-  claim every slot in 0..moves.size { identical(result[slot], span_of(spans, moves.sources[slot])) }
+  claim every slot in 0..moves.size {
+    identical(result[slot], range_of(ranges, moves.sources[slot]))
+  }
 
-  moves.sources.map(slot => span_of(spans, slot))
+  moves.sources.map(slot => range_of(ranges, slot))
 }
 
 internal spec fn Window.hits(self, slot: Slot, value: Value) -> Bool {
@@ -242,7 +244,7 @@ internal spec fn Window.hits(self, slot: Slot, value: Value) -> Bool {
 
 // The End that a window needs for one end of a new range, if any.
 internal spec fn new_end<Value: Ordered + Copy + Owned>(
-  area: Span<Value>,
+  area: Range<Value>,
   slot: Slot,
   cut: Cut<Value>?,
   is_low: Bool,
@@ -255,17 +257,17 @@ internal spec fn new_end<Value: Ordered + Copy + Owned>(
 }
 
 internal spec fn extended<Value: Ordered + Copy + Owned>(
-  spans: [Span<Value>?],
+  ranges: [Range<Value>?],
   slot: Slot,
-  span: Span<Value>,
-) -> [Span<Value>?] {
+  range: Range<Value>,
+) -> [Range<Value>?] {
   opaque
 
-  claim result.size == slot + 1 and identical(span_of(result, slot), span)
+  claim result.size == slot + 1 and identical(range_of(result, slot), range)
   claim every other: Slot {
-    if other < slot { identical(span_of(result, other), span_of(spans, other)) }
+    if other < slot { identical(range_of(result, other), range_of(ranges, other)) }
   }
 
   range_list(0, slot + 1)
-    .map(other => if other == slot { span } else { span_of(spans, u32(other)) })
+    .map(other => if other == slot { range } else { range_of(ranges, u32(other)) })
 }

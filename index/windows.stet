@@ -7,12 +7,11 @@
 // A window with too many ends is split at their median. So a value that many ranges end at soon
 // gets a cut, and those ends are then stored nowhere.
 import ./ends { End }
-import ./range { Range }
 import ./renumbering { Renumbering }
 import ./slot { Slot, no_slot }
-import ./span { Cut, Span }
+import ./range { Cut, Range }
 import ./window {
-  Spans, Window, are_proper, extended, finds_ranges, moved, new_end, span_of, takes_range,
+  Ranges, Window, are_proper, extended, finds_ranges, moved, new_end, range_of, takes_range,
 }
 
 const min_end_limit = 32
@@ -32,12 +31,12 @@ pub type Windows<Value: Ordered + Copy + Owned> {
   cuts: List<Cut<Value>>,
   windows: List<Box<Window<Value>>>,
   postings_since_merge_pass: Size,
-  spans: Spans<Value>,
+  ranges: Ranges<Value>,
 }
   claim @windows.size == @cuts.size + 1 and cuts_rise(@cuts)
-  claim are_proper(@spans)
-  claim every at in 0..@windows.size { @windows[at].fits(area_of(@cuts, at), @spans) }
-  claim every window in @windows { has_small_count(window, @spans.size) }
+  claim are_proper(@ranges)
+  claim every at in 0..@windows.size { @windows[at].fits(area_of(@cuts, at), @ranges) }
+  claim every window in @windows { has_small_count(window, @ranges.size) }
 
 internal fn Windows.new() -> Windows<Value> {
   claim result.is_below(0)
@@ -46,7 +45,7 @@ internal fn Windows.new() -> Windows<Value> {
     cuts: [],
     windows: [Box.of(Window<Value> {})],
     postings_since_merge_pass: 0,
-    spans: proof_only([]),
+    ranges: proof_only([]),
   }
 }
 
@@ -64,7 +63,7 @@ internal inline fn Windows.around(self, value: Value) -> read Window<Value> {
   at = count_below(@cuts, value, false)
 
   // The value is in this window's area, so a range that contains it has to reach into the window.
-  proof finds_ranges(@windows[at], area_of(@cuts, at), @spans, value)
+  proof finds_ranges(@windows[at], area_of(@cuts, at), @ranges, value)
   @windows[at]
 }
 
@@ -105,10 +104,9 @@ internal fn Windows.add(edit self, slot: Slot, range: Range<Value>) {
     }
   }
 
-  span = Span.of(range)
-  if span.is_empty() { return }
+  if range.is_empty() { return }
 
-  (first, last) = @post(slot, span)
+  (first, last) = @post(slot, range)
 
   // The later window goes first, since a split moves those after it.
   if @is_crowded(last, slot) { @split(last) }
@@ -123,26 +121,26 @@ internal fn Windows.add(edit self, slot: Slot, range: Range<Value>) {
 }
 
 // Posts a range in the windows that it reaches into, and returns the first and the last of those.
-inline fn Windows.post(edit self, slot: Slot, span: Span<Value>) -> (Int, Int) {
-  proved require slot != no_slot and @is_below(slot) and not span.is_empty()
+inline fn Windows.post(edit self, slot: Slot, range: Range<Value>) -> (Int, Int) {
+  proved require slot != no_slot and @is_below(slot) and not range.is_empty()
   claim 0 <= result.0 <= result.1 < @windows.size
-  claim identical(@spans, extended(old @spans, slot, span))
+  claim identical(@ranges, extended(old @ranges, slot, range))
 
   prove every at in 0..@windows.size {
     @windows[at].postings.is_below(slot) and every end in @windows[at].ends.list { end.slot < slot }
   }
 
-  first = add_end(@cuts, edit @windows, slot, span.low, is_low: true)
-  last = add_end(@cuts, edit @windows, slot, span.high, is_low: false)
+  first = add_end(@cuts, edit @windows, slot, range.low, is_low: true)
+  last = add_end(@cuts, edit @windows, slot, range.high, is_low: false)
   post_in(edit @windows[first..last + 1], slot)
 
   prove every at in 0..@windows.size {
-    @windows[at].fits(area_of(@cuts, at), extended(@spans, slot, span))
+    @windows[at].fits(area_of(@cuts, at), extended(@ranges, slot, range))
   } by {
-    takes_range((old @windows)[at], @windows[at], area_of(@cuts, at), @spans, slot, span)
+    takes_range((old @windows)[at], @windows[at], area_of(@cuts, at), @ranges, slot, range)
   }
 
-  @spans = proof_only(extended(@spans, slot, span))
+  @ranges = proof_only(extended(@ranges, slot, range))
   (first, last)
 }
 
@@ -216,11 +214,11 @@ fn Windows.split(edit self, at: Int) {
   proved require 0 <= at < @windows.size and @windows[at].ends.list.size > 0
   claim never panics
   claim terminates
-  claim identical(@spans, old @spans) and @windows.size == old @windows.size + 1
+  claim identical(@ranges, old @ranges) and @windows.size == old @windows.size + 1
   claim @end_count() < (old self).end_count()
 
   cut = @windows[at].ends.median()
-  (below, above) = @windows[at].split(cut, proof_only(area_of(@cuts, at)), @spans)
+  (below, above) = @windows[at].split(cut, proof_only(area_of(@cuts, at)), @ranges)
   @windows[at] = Box.of(below)
   @windows.insert(at + 1, Box.of(above))
   proof falls_in_place(@cuts, at, cut)
@@ -232,7 +230,7 @@ fn Windows.split(edit self, at: Int) {
 fn Windows.merge_pass(edit self, slot_count: Int) {
   claim never panics
   claim terminates
-  claim identical(@spans, old @spans)
+  claim identical(@ranges, old @ranges)
 
   @postings_since_merge_pass = 0
   var kept = 0
@@ -242,10 +240,10 @@ fn Windows.merge_pass(edit self, slot_count: Int) {
     invariant every rest in at - 1..@cuts.size { identical(@cuts[rest], (old @cuts)[rest]) }
     invariant cuts_rise(@cuts[..kept])
     invariant every done in 0..kept { at > @cuts.size or @cuts[done].precedes(@cuts[at - 1]) }
-    invariant every done in 0..kept { @windows[done].fits(area_of(@cuts, done), @spans) }
+    invariant every done in 0..kept { @windows[done].fits(area_of(@cuts, done), @ranges) }
     invariant @windows[kept].fits(
-      Span { low: @cuts.get(kept - 1), high: @cuts.get(at - 1) },
-      @spans,
+      Range { low: @cuts.get(kept - 1), high: @cuts.get(at - 1) },
+      @ranges,
     )
 
     below = @windows[kept]
@@ -253,8 +251,8 @@ fn Windows.merge_pass(edit self, slot_count: Int) {
     end_count = below.ends.list.size + above.ends_on_cut + above.ends.list.size
     posting_count = max(below.postings.size, above.postings.size)
     if end_count * 2 <= end_limit(posting_count, @windows.size, slot_count) {
-      spec area = Span { low: @cuts.get(kept - 1), high: @cuts.get(at) }
-      @windows[kept] = Box.of(below.merged(@cuts[at - 1], above, proof_only(area), @spans))
+      spec area = Range { low: @cuts.get(kept - 1), high: @cuts.get(at) }
+      @windows[kept] = Box.of(below.merged(@cuts[at - 1], above, proof_only(area), @ranges))
     } else {
       @cuts.swap(kept, at - 1)
       kept += 1
@@ -293,15 +291,15 @@ internal fn Windows.renumber(edit self, moves: Renumbering) {
 
 fn Windows.move_slots(edit self, moves: Renumbering) {
   proved require moves.size <= no_slot
-  claim identical(@spans, moved(old @spans, moves))
+  claim identical(@ranges, moved(old @ranges, moves))
 
   for at in 0..@windows.size {
     // The windows so far fit the ranges' new slots, and the rest still fit their old ones.
     invariant every done in 0..at {
-      @windows[done].fits(area_of(@cuts, done), moved(@spans, moves))
+      @windows[done].fits(area_of(@cuts, done), moved(@ranges, moves))
     }
 
-    @windows[at].renumber(moves, proof_only(area_of(@cuts, at)), @spans)
+    @windows[at].renumber(moves, proof_only(area_of(@cuts, at)), @ranges)
     @windows[at].ends_on_cut = if at == 0 {
       0
     } else {
@@ -309,24 +307,24 @@ fn Windows.move_slots(edit self, moves: Renumbering) {
     }
   }
 
-  @spans = proof_only(moved(@spans, moves))
+  @ranges = proof_only(moved(@ranges, moves))
 }
 
 // The claims above are written in terms of these definitions.
 
 // Whether an alternative has a range here.
-internal spec fn Windows.has(self, slot: Slot) -> Bool { span_of(@spans, slot) is not none }
+internal spec fn Windows.has(self, slot: Slot) -> Bool { range_of(@ranges, slot) is not none }
 
 internal spec fn Windows.allows(self, slot: Slot, value: Value) -> Bool {
-  span_of(@spans, slot) is some(span) and span.contains(value)
+  range_of(@ranges, slot) is some(range) and range.contains(value)
 }
 
-internal spec fn Windows.is_below(self, limit: Int) -> Bool { @spans.size <= limit }
+internal spec fn Windows.is_below(self, limit: Int) -> Bool { @ranges.size <= limit }
 
 spec fn Windows.end_count(self) -> Int { @windows.sum(window => window.ends.list.size) }
 
-spec fn area_of<Value: Ordered + Copy + Owned>(cuts: [Cut<Value>], at: Int) -> Span<Value> {
-  Span { low: cuts.get(at - 1), high: cuts.get(at) }
+spec fn area_of<Value: Ordered + Copy + Owned>(cuts: [Cut<Value>], at: Int) -> Range<Value> {
+  Range { low: cuts.get(at - 1), high: cuts.get(at) }
 }
 
 // Whether the count of ends on a cut is far from overflowing. Each new range adds two at most.

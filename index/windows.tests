@@ -2,7 +2,7 @@ import random
 import ./bitmap
 
 fn between(low: Int, high: Int) -> Range<Int> {
-  Range { low: :inclusive(low), high: :inclusive(high) }
+  Range { low: Cut.before(low), high: Cut.after(high) }
 }
 
 // Most ranges are short, so that windows differ. Some are empty, and some lack an end.
@@ -10,13 +10,20 @@ fn random_range(edit rng: random.Rng) -> Range<Int> {
   start = rng.below(50)
   end = start + rng.below(6) - 1
   var range = Range<Int> {
-    low: if rng.below(2) == 0 { :inclusive(start) } else { :exclusive(start) },
-    high: if rng.below(2) == 0 { :inclusive(end) } else { :exclusive(end) },
+    low: if rng.below(2) == 0 { Cut.before(start) } else { Cut.after(start) },
+    high: if rng.below(2) == 0 { Cut.after(end) } else { Cut.before(end) },
   }
 
-  if rng.below(40) == 0 { range.low = :unbounded }
-  if rng.below(40) == 0 { range.high = :unbounded }
+  if rng.below(40) == 0 { range.low = none }
+  if rng.below(40) == 0 { range.high = none }
   range
+}
+
+// This compares the ends for itself, as the windows and Range.contains share Cut.is_below.
+fn holds(range: Range<Int>, value: Int) -> Bool {
+  least = range.low.map(low => low.value + Int(low.is_after)) else Int.min_value()
+  greatest = range.high.map(high => high.value - Int(not high.is_after)) else Int.max_value()
+  least <= value <= greatest
 }
 
 fn windows_of(ranges: [Range<Int>]) -> Windows<Int> {
@@ -55,7 +62,7 @@ fn expect_same_as_list(windows: Windows<Int>, ranges: [Range<Int>]) {
   expect_fast_shape(windows)
   slots = List.filled_by(ranges.size, slot => u32(slot))
   for value in -2..57 {
-    expect hits_at(windows, value) == slots.filter(slot => ranges[slot].contains(value))
+    expect hits_at(windows, value) == slots.filter(slot => holds(ranges[slot], value))
   }
 }
 
@@ -124,7 +131,7 @@ test "wide ranges merge the windows that narrow ones left" {
 }
 
 test "ranges that each start below the last don't get a window for every few" {
-  windows = windows_of(List.filled_by(20_000, n => Range<Int> { low: :inclusive(-n) }))
+  windows = windows_of(List.filled_by(20_000, n => Range<Int> { low: Cut.before(-n) }))
 
   // With no merging there would be over 1,100.
   expect windows.windows.size < 800

@@ -14,33 +14,33 @@ spec fn stops_short<Value: Ordered + Copy + Owned>(
 
 proof fn keeps_side_ends<Value: Ordered + Copy + Owned>(
   ends: [End<Value>],
-  area: Span<Value>,
-  spans: [Span<Value>?],
+  area: Range<Value>,
+  ranges: [Range<Value>?],
   cut: Cut<Value>,
   is_above: Bool,
 ) {
-  require are_ends_in(ends, area, spans), area.surrounds(cut)
+  require are_ends_in(ends, area, ranges), area.surrounds(cut)
   claim are_ends_in(
     ends.filter(end => is_on_side(end, cut, is_above)),
     area.side(cut, is_above),
-    spans,
+    ranges,
   )
 }
 
 proof fn keeps_side_ranges<Value: Ordered + Copy + Owned>(
   window: Window<Value>,
-  area: Span<Value>,
-  spans: [Span<Value>?],
+  area: Range<Value>,
+  ranges: [Range<Value>?],
   cut: Cut<Value>,
   is_above: Bool,
 ) {
-  require are_proper(spans), window.fits(area, spans), area.surrounds(cut)
+  require are_proper(ranges), window.fits(area, ranges), area.surrounds(cut)
   claim every slot: Slot {
     if stops_short(window.ends.list, slot, cut, is_above) { window.postings.has(slot) }
   }
 
   claim every slot: Slot {
-    reaches(spans, slot, area.side(cut, is_above))
+    reaches(ranges, slot, area.side(cut, is_above))
       == (window.postings.has(slot) and not stops_short(window.ends.list, slot, cut, is_above))
   }
 }
@@ -48,44 +48,44 @@ proof fn keeps_side_ranges<Value: Ordered + Copy + Owned>(
 // A range reaches into an area just if it reaches into one side of a cut there. If the values
 // are lists, the prover doesn't find that by itself in `merged`.
 proof fn reaches_a_side<Value: Ordered + Copy + Owned>(
-  area: Span<Value>,
-  spans: [Span<Value>?],
+  area: Range<Value>,
+  ranges: [Range<Value>?],
   cut: Cut<Value>,
 ) {
-  require are_proper(spans), area.surrounds(cut)
+  require are_proper(ranges), area.surrounds(cut)
   claim every slot: Slot {
-    reaches(spans, slot, area)
-      == (reaches(spans, slot, Span { low: area.low, high: cut })
-        or reaches(spans, slot, Span { low: cut, high: area.high }))
+    reaches(ranges, slot, area)
+      == (reaches(ranges, slot, Range { low: area.low, high: cut })
+        or reaches(ranges, slot, Range { low: cut, high: area.high }))
   }
 }
 
 proof fn any_order_will_do<Value: Ordered + Copy + Owned>(
   ends: [End<Value>],
   others: [End<Value>],
-  area: Span<Value>,
-  spans: [Span<Value>?],
+  area: Range<Value>,
+  ranges: [Range<Value>?],
 ) {
-  require is_permutation(ends, others), are_ends_in(others, area, spans)
-  claim are_ends_in(ends, area, spans)
+  require is_permutation(ends, others), are_ends_in(others, area, ranges)
+  claim are_ends_in(ends, area, ranges)
 }
 
 // A value in the window's area is in just those of its ranges that no end rules out.
 internal proof fn finds_ranges<Value: Ordered + Copy + Owned>(
   window: Window<Value>,
-  area: Span<Value>,
-  spans: [Span<Value>?],
+  area: Range<Value>,
+  ranges: [Range<Value>?],
   value: Value,
 ) {
-  require are_proper(spans), window.fits(area, spans), area.contains(value)
-  claim window.postings.is_below(spans.size)
+  require are_proper(ranges), window.fits(area, ranges), area.contains(value)
+  claim window.postings.is_below(ranges.size)
   claim every slot: Slot {
-    window.hits(slot, value) == (span_of(spans, slot) is some(span) and span.contains(value))
+    window.hits(slot, value) == (range_of(ranges, slot) is some(range) and range.contains(value))
   }
 
   claim every slot: Slot {
     if window.postings.has(slot) or window.ends.rules_out(slot, value) {
-      span_of(spans, slot) is not none
+      range_of(ranges, slot) is not none
     }
   }
 }
@@ -94,20 +94,22 @@ internal proof fn finds_ranges<Value: Ordered + Copy + Owned>(
 internal proof fn takes_range<Value: Ordered + Copy + Owned>(
   before: Window<Value>,
   after: Window<Value>,
-  area: Span<Value>,
-  spans: [Span<Value>?],
+  area: Range<Value>,
+  ranges: [Range<Value>?],
   slot: Slot,
-  span: Span<Value>,
+  range: Range<Value>,
 ) {
-  require spans.size <= slot, before.fits(area, spans), after.postings.is_below(slot + 1)
+  require ranges.size <= slot, before.fits(area, ranges), after.postings.is_below(slot + 1)
   require every other: Slot {
     after.postings.has(other)
-      == (before.postings.has(other) or (other == slot and span.overlaps(area)))
+      == (before.postings.has(other) or (other == slot and range.overlaps(area)))
   }
 
   require identical(
     after.ends.list,
-    before.ends.list + new_end(area, slot, span.low, true) + new_end(area, slot, span.high, false),
+    before.ends.list
+      + new_end(area, slot, range.low, true)
+      + new_end(area, slot, range.high, false),
   )
-  claim after.fits(area, extended(spans, slot, span))
+  claim after.fits(area, extended(ranges, slot, range))
 }
