@@ -1,4 +1,5 @@
 import random
+import ./helpers { bitmap_of }
 
 test "an id in use is refused, and one that was removed gets a new slot" {
   var ids = Ids<Text>.new()
@@ -31,8 +32,7 @@ test "any slots' ids come out in order, as ids come, go and are renumbered" {
     expect ids.in_order(chosen) == chosen.filter_map(slot => by_slot[slot]).sorted()
 
     if rng.below(20) == 0 {
-      var kept = List.filled(bitmap.size_for(u32(by_slot.size)), u64(0))
-      for slot in used { kept[bitmap.word_of(slot)] |= bitmap.bit_of(slot) }
+      kept = bitmap_of(used, room_for: u32(by_slot.size))
       expect ids.used_slots() == kept
       ids.renumber(Renumbering.new(kept))
       by_slot.retain(held => held is not none)

@@ -1,4 +1,5 @@
 import random
+import ./helpers { bitmap_of }
 
 // Slots in ascending order, in stretches that are crowded enough for a bitmap or far too thin.
 fn random_slots(edit rng: random.Rng) -> List<Slot> {
@@ -60,10 +61,8 @@ test "renumbering drops removed alternatives, and closes the gaps" (seed: u64) {
   var rng = random.new(seed)
   slots = random_slots(edit rng)
   kept = Set.of(random_slots(edit rng) + slots.filter(_ => rng.below(2) == 0)).keys().sorted()
-  var words = List.filled(bitmap.size_for(kept.last() else 0), u64(0))
-  for slot in kept { words[bitmap.word_of(slot)] |= bitmap.bit_of(slot) }
 
   var postings = Postings.of(slots)
-  postings.renumber(Renumbering.new(words))
+  postings.renumber(Renumbering.new(bitmap_of(kept, room_for: kept.last() else 0)))
   expect_holds(postings, slots.filter_map(slot => kept.find(slot).map(at => u32(at))))
 }

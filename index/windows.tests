@@ -1,5 +1,5 @@
 import random
-import ./bitmap
+import ./helpers { bitmap_of }
 
 fn between(low: Int, high: Int) -> Range<Int> {
   Range { low: Cut.before(low), high: Cut.after(high) }
@@ -42,9 +42,7 @@ fn hits_at(windows: Windows<Int>, value: Int) -> List<Slot> {
 // Removes the ranges that aren't to be kept, from both the windows and the plain list.
 fn retain(edit windows: Windows<Int>, edit ranges: List<Range<Int>>, is_kept: fn(Int) -> Bool) {
   kept = List.filled_by(ranges.size, slot => u32(slot)).filter(slot => is_kept(slot))
-  var words = List.filled(bitmap.size_for(u32(ranges.size)), u64(0))
-  for slot in kept { words[bitmap.word_of(slot)] |= bitmap.bit_of(slot) }
-  windows.renumber(Renumbering.new(words))
+  windows.renumber(Renumbering.new(bitmap_of(kept, room_for: u32(ranges.size))))
   ranges = kept.map(slot => ranges[slot])
 }
 

@@ -6,6 +6,7 @@
 // upward.
 import random
 import ruleindex { Condition, Scalar, ScalarIndex }
+import ./helpers/scalars { float, int, text }
 
 const queries_per_turnover = 10
 const checked_queries = 20
@@ -29,12 +30,6 @@ const kinds: List<Text> = ["flat", "terrace", "semi", "detached", "bungalow"]
 const environments: List<Text> = ["staging", "test"]
 const paths: List<Text> = ["/health", "/ready", "/", "/cart", "/search", "/login", "/item", "/pay"]
 const statuses = [200, 200, 200, 201, 204, 301, 400, 404, 429, 500, 502, 503]
-
-fn text(word: Str) -> Scalar { Scalar.of_text(word) }
-
-fn int(number: Int) -> Scalar { Scalar.of_int(number) }
-
-fn float(number: F64) -> Scalar { Scalar.of_float(number) else panic("not a number") }
 
 // One of 2,000 names. A higher skew makes the first few more popular.
 fn popular(edit rng: random.Rng, prefix: Str, skew: Int) -> Scalar {

@@ -1,18 +1,7 @@
 // A rule matches if any of its alternatives holds, and none of its exceptions does.
 import ruleindex { DuplicateId, Scalar, ScalarIndex }
-
-type Index = ScalarIndex<Text, Text>
-
-fn text(word: Str) -> Scalar { Scalar.of_text(word) }
-
-fn int(number: Int) -> Scalar { Scalar.of_int(number) }
-
-fn float(number: F64) -> Scalar { Scalar.of_float(number) else panic("not a number") }
-
-fn answer(index: Index, item: [(Str, Scalar)]) -> List<Text> {
-  values: Map<Text, Scalar> = Map.of(item, ((field, value)) => (copy field, value))
-  index.matches(field => values.get(field))
-}
+import /test/helpers/scalars { float, int, text }
+import ./helpers { Index, answer }
 
 test "an alert comes back once, unless it's from a canary or about a health check" {
   var index = Index.new()

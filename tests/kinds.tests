@@ -1,18 +1,13 @@
 // In a ScalarIndex, a range only holds for values of its own kind.
 import random
 import ruleindex { Condition, RuleIndex, Scalar, ScalarIndex }
+import /test/helpers/scalars { float, int, text }
+import ./helpers { Index }
 
-type Index = ScalarIndex<Text, Text>
 type Rule = List<Condition<Text, Scalar>>
 
-fn text(word: Str) -> Scalar { Scalar.of_text(word) }
-
-fn int(number: Int) -> Scalar { Scalar.of_int(number) }
-
-fn float(number: F64) -> Scalar { Scalar.of_float(number) else panic("not a number") }
-
 // The answer for an item that has this value in every field.
-fn answer(index: Index, value: Scalar) -> List<Text> { index.matches(_ => value) }
+fn answer_for_value(index: Index, value: Scalar) -> List<Text> { index.matches(_ => value) }
 
 fn alerts_for(index: Index, status: Scalar, seconds: Scalar) -> List<Text> {
   index.matches(field => if field == "status" { status } else { seconds })
@@ -32,9 +27,12 @@ test "a range of texts matches no number, and the empty text is text" {
   var index = Index.new()
   index.add("early", [:less_than("name", text("m"))])
   index.add("upto", [:at_most("name", text(""))])
-  for name in [int(3), float(F64.infinity()), text("m")] { expect answer(index, name) == [] }
-  expect answer(index, text("")) == ["early", "upto"]
-  expect answer(index, text("a")) == ["early"]
+  for name in [int(3), float(F64.infinity()), text("m")] {
+    expect answer_for_value(index, name) == []
+  }
+
+  expect answer_for_value(index, text("")) == ["early", "upto"]
+  expect answer_for_value(index, text("a")) == ["early"]
 }
 
 test "Ints, floats and infinity are one kind" {
@@ -43,9 +41,9 @@ test "Ints, floats and infinity are one kind" {
   index.add("big", [:at_least("x", int(100))])
   index.add("over", [:greater_than("x", infinity)])
   index.add("top", [:at_least("x", infinity)])
-  expect answer(index, infinity) == ["big", "top"]
-  expect answer(index, float(100.0)) == ["big"]
-  expect answer(index, text(each("", "POA"))) == []
+  expect answer_for_value(index, infinity) == ["big", "top"]
+  expect answer_for_value(index, float(100.0)) == ["big"]
+  expect answer_for_value(index, text(each("", "POA"))) == []
 }
 
 test "a rule with ends of both kinds is accepted, counted and removable, and never matches" {
@@ -53,7 +51,10 @@ test "a rule with ends of both kinds is accepted, counted and removable, and nev
   index.add("span", [:between("x", int(1), text("m"))])
   index.add("pair", [:at_least("x", int(1)), :at_most("x", text("m"))])
   expect index.size() == 2
-  for value in [int(1), int(5), text("a"), text("m")] { expect answer(index, value) == [] }
+  for value in [int(1), int(5), text("a"), text("m")] {
+    expect answer_for_value(index, value) == []
+  }
+
   expect index.remove("span") and index.remove("pair")
   expect index.size() == 0
 }
@@ -63,7 +64,7 @@ test "a tighter end of the other kind doesn't replace a range's own" {
   lows: Rule = [:at_least("x", int(1)), :at_least("x", text("a"))]
   highs: Rule = [:at_most("x", int(9)), :at_most("x", text("z"))]
   for id, rule in [lows, lows.reversed(), highs, highs.reversed()] { index.add("{id}", rule) }
-  expect answer(index, int(5)) == [] and answer(index, text("m")) == []
+  expect answer_for_value(index, int(5)) == [] and answer_for_value(index, text("m")) == []
 }
 
 test "a list may mix kinds, and a range beside it keeps just its own" {
@@ -72,17 +73,18 @@ test "a list may mix kinds, and a range beside it keeps just its own" {
   dear: Rule = mixed + [:at_least("price", int(200))]
   index.add("mixed", mixed)
   index.add("dear", if each(false, true) { dear.reversed() } else { dear })
-  expect answer(index, text("POA")) == ["mixed"] and answer(index, int(100)) == ["mixed"]
-  expect answer(index, int(250)) == ["dear", "mixed"]
-  expect answer(index, text("250")) == []
+  expect answer_for_value(index, text("POA")) == ["mixed"]
+    and answer_for_value(index, int(100)) == ["mixed"]
+  expect answer_for_value(index, int(250)) == ["dear", "mixed"]
+  expect answer_for_value(index, text("250")) == []
 }
 
 test "a value of either kind is present, and a range beside that keeps to its own" {
   var index = Index.new()
   index.add("any", [:present("x")])
   index.add("big", [:present("x"), :at_least("x", int(5))])
-  expect answer(index, int(5)) == ["any", "big"]
-  expect answer(index, each(text(""), text("9"), float(-F64.infinity()))) == ["any"]
+  expect answer_for_value(index, int(5)) == ["any", "big"]
+  expect answer_for_value(index, each(text(""), text("9"), float(-F64.infinity()))) == ["any"]
   expect index.matches(_ => none) == []
 }
 

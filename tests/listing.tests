@@ -1,23 +1,17 @@
 // A query that lists its fields answers for an item that has only those.
 import ruleindex { RuleIndex, Scalar, ScalarIndex }
-
-type Index = ScalarIndex<Text, Text>
-
-fn text(word: Str) -> Scalar { Scalar.of_text(word) }
-
-fn int(number: Int) -> Scalar { Scalar.of_int(number) }
-
-fn float(number: F64) -> Scalar { Scalar.of_float(number) else panic("not a number") }
+import /test/helpers/scalars { float, int, text }
+import ./helpers { Index, item_of }
 
 // The ids that a query finds, and the fields that it reads, in ascending order.
 data Outcome { found: List<Text>, asked: List<Text> }
 
-fn query(index: Index, fields: [Text], item: [(Str, Scalar)]) -> Outcome {
-  values: Map<Text, Scalar> = Map.of(item, ((field, value)) => (copy field, value))
+fn query(index: Index, fields: [Text], pairs: [(Str, Scalar)]) -> Outcome {
+  item = item_of(pairs)
   var asked = List<Text>()
   found = index.matches_listed(fields, field => {
     asked.push(field)
-    values.get(field)
+    item.get(field)
   })
 
   Outcome { found, asked: asked.sorted() }

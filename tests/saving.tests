@@ -1,22 +1,12 @@
 // Scalars, and conditions and clauses of them, are written as JSON and read again.
 import json { Json }
 import ruleindex { Clause, Condition, Scalar, ScalarIndex }
+import /test/helpers/scalars { float, int, text }
+import ./helpers { Index, answer }
 
-type Index = ScalarIndex<Text, Text>
 type Clauses = List<Clause<Text, Scalar>>
 
 data Saved is Json { alternatives: Clauses, exceptions: Clauses }
-
-fn text(word: Str) -> Scalar { Scalar.of_text(word) }
-
-fn int(number: Int) -> Scalar { Scalar.of_int(number) }
-
-fn float(number: F64) -> Scalar { Scalar.of_float(number) else panic("not a number") }
-
-fn answer(index: Index, item: [(Str, Scalar)]) -> List<Text> {
-  values: Map<Text, Scalar> = Map.of(item, ((field, value)) => (copy field, value))
-  index.matches(field => values.get(field))
-}
 
 fn odd_values() -> List<Scalar> {
   [int(9_007_199_254_740_993), float(2.5), text("3"), text("Infinity"), text("")]
