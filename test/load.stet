@@ -47,27 +47,27 @@ fn environment(edit rng: random.Rng) -> Scalar {
 fn saved_search(edit rng: random.Rng) -> Clause {
   town_count = 1 + rng.below(5)
   top_step = 4 + rng.below(57)
-  var rule: Clause = [
+  var clause: Clause = [
     :one_of("town", List.filled_by(town_count, _ => popular(edit rng, "town", 3))),
     :equals("deal", deal(edit rng)),
     :at_most("price", int(top_step * 25_000)),
   ]
 
   if rng.below(2) == 0 {
-    rule.push(:at_least("price", int(rng.below(top_step) * 25_000)))
+    clause.push(:at_least("price", int(rng.below(top_step) * 25_000)))
   }
 
-  if rng.below(5) < 4 { rule.push(:at_least("bedrooms", int(1 + rng.below(5)))) }
+  if rng.below(5) < 4 { clause.push(:at_least("bedrooms", int(1 + rng.below(5)))) }
   if rng.below(2) == 0 {
     kind_count = 1 + rng.below(3)
-    rule.push(:one_of("kind", List.filled_by(kind_count, _ => text(kinds[rng.below(5)]))))
+    clause.push(:one_of("kind", List.filled_by(kind_count, _ => text(kinds[rng.below(5)]))))
   }
 
   if rng.below(5) == 0 {
-    rule.push(:at_least("area", float(30.0 + rng.float() * 120.0)))
+    clause.push(:at_least("area", float(30.0 + rng.float() * 120.0)))
   }
 
-  rule
+  clause
 }
 
 fn listing(edit rng: random.Rng) -> Item {
@@ -82,7 +82,7 @@ fn listing(edit rng: random.Rng) -> Item {
 }
 
 fn alert(edit rng: random.Rng) -> Clause {
-  var rule: Clause = [
+  var clause: Clause = [
     :equals("service", popular(edit rng, "service", 2)),
     :equals("environment", environment(edit rng)),
     :at_least("level", int(rng.below(5))),
@@ -90,15 +90,18 @@ fn alert(edit rng: random.Rng) -> Clause {
 
   if rng.below(3) == 0 {
     low = 200 + 100 * rng.below(4)
-    rule.push(:between("status", int(low), int(low + 99 + 100 * rng.below(2))))
+    clause.push(:between("status", int(low), int(low + 99 + 100 * rng.below(2))))
   }
 
   if rng.below(3) == 0 {
-    rule.push(:greater_than("duration", float(rng.float() * 10.0)))
+    clause.push(:greater_than("duration", float(rng.float() * 10.0)))
   }
 
-  if rng.below(5) == 0 { rule.push(:equals("host", text("host-{rng.below(20_000)}"))) }
-  rule
+  if rng.below(5) == 0 {
+    clause.push(:equals("host", text("host-{rng.below(20_000)}")))
+  }
+
+  clause
 }
 
 fn event(edit rng: random.Rng) -> Item {

@@ -1,10 +1,8 @@
 // In a ScalarIndex, a range only holds for values of its own kind.
 import random
-import ruleindex { Condition, RuleIndex, Scalar, ScalarIndex }
+import ruleindex { Clause, Condition, RuleIndex, Scalar, ScalarIndex }
 import /test/helpers/scalars { float, int, text }
 import ./helpers { Index }
-
-type Rule = List<Condition<Text, Scalar>>
 
 // The answer for an item that has this value in every field.
 fn answer_for_value(index: Index, value: Scalar) -> List<Text> { index.matches(_ => value) }
@@ -61,16 +59,16 @@ test "a rule with ends of both kinds is accepted, counted and removable, and nev
 
 test "a tighter end of the other kind doesn't replace a range's own" {
   var index = Index.new()
-  lows: Rule = [:at_least("x", int(1)), :at_least("x", text("a"))]
-  highs: Rule = [:at_most("x", int(9)), :at_most("x", text("z"))]
-  for id, rule in [lows, lows.reversed(), highs, highs.reversed()] { index.add("{id}", rule) }
+  lows: Clause<Text, Scalar> = [:at_least("x", int(1)), :at_least("x", text("a"))]
+  highs: Clause<Text, Scalar> = [:at_most("x", int(9)), :at_most("x", text("z"))]
+  for id, clause in [lows, lows.reversed(), highs, highs.reversed()] { index.add("{id}", clause) }
   expect answer_for_value(index, int(5)) == [] and answer_for_value(index, text("m")) == []
 }
 
 test "a list may mix kinds, and a range beside it keeps just its own" {
   var index = Index.new()
-  mixed: Rule = [:one_of("price", [int(100), int(250), text("POA")])]
-  dear: Rule = mixed + [:at_least("price", int(200))]
+  mixed: Clause<Text, Scalar> = [:one_of("price", [int(100), int(250), text("POA")])]
+  dear: Clause<Text, Scalar> = mixed + [:at_least("price", int(200))]
   index.add("mixed", mixed)
   index.add("dear", if each(false, true) { dear.reversed() } else { dear })
   expect answer_for_value(index, text("POA")) == ["mixed"]

@@ -1,12 +1,12 @@
 // Compares the index, as a user sees it, with testing every rule in turn.
 import random
-import ruleindex { Condition, RuleIndex }
+import ruleindex { Clause, Condition, RuleIndex }
 
 // With so few fields and values, conditions often share them.
 type Field = a | b | c
 type Small = Int where 0 <= it <= 4
 
-type Rule = List<Condition<Field, Small>>
+type Rule { alternatives: List<Clause<Field, Small>>, exceptions: List<Clause<Field, Small>> = [] }
 type Item = Map<Field, Small>
 type Index = RuleIndex<Int, Field, Small>
 
@@ -21,6 +21,14 @@ fn holds(condition: Condition<Field, Small>, item: Item) -> Bool {
     :between(field, low, high) => item.has(field) and low <= item[field] <= high
     :present(field) => item.has(field)
   }
+}
+
+fn any_holds(clauses: [Clause<Field, Small>], item: Item) -> Bool {
+  clauses.any(clause => clause.all(condition => holds(condition, item)))
+}
+
+fn Rule.holds_for(self, item: Item) -> Bool {
+  any_holds(@alternatives, item) and not any_holds(@exceptions, item)
 }
 
 // Every item there is, including those that lack fields.
@@ -41,31 +49,41 @@ fn all_items() -> List<Item> {
 
 fn model_answers(rules: Map<Int, Rule>) -> List<List<Int>> {
   ids = rules.keys().sorted()
-  all_items().map(item => ids.filter(id => rules[id].all(condition => holds(condition, item))))
+  all_items().map(item => ids.filter(id => rules[id].holds_for(item)))
 }
 
 fn answers(index: Index) -> List<List<Int>> {
   all_items().map(item => index.matches(field => item.get(field)))
 }
 
-fn index_of(rules: [Rule]) -> Index {
+// An index with a rule for each clause.
+fn index_of(clauses: [Clause<Field, Small>]) -> Index {
   var index = Index.new()
-  for id, rule in rules { index.add(id, rule) }
+  for id, clause in clauses { index.add(id, clause) }
   index
 }
 
-type Step = add(Small, Rule) | remove(Small)
+type Step = add(Small, Clause<Field, Small>) | add_any(Small, Rule) | remove(Small)
 
-test "after any adds and removals, the answers are those of testing every rule" (
+test "the answers are those of testing every rule, as rules of both sorts come and go" (
   steps: List<Step>,
 ) {
+  set_time_limit(120s)
   var index = Index.new(), model = Map<Int, Rule>()
   for step in steps {
     match step {
-      :add(id, rule) => if model.has(id) {
-        expect index.add(id, rule) fails ruleindex.DuplicateId {}
-      } else {
-        index.add(id, rule)
+      :add(id, clause) if model.has(id) => expect index.add(
+        id, clause,
+      ) fails ruleindex.DuplicateId {}
+      :add(id, clause) => {
+        index.add(id, clause)
+        model[id] = Rule { alternatives: [clause] }
+      }
+      :add_any(id, rule) if model.has(id) => expect index.add_any(
+        id, rule.alternatives, rule.exceptions,
+      ) fails ruleindex.DuplicateId {}
+      :add_any(id, rule) => {
+        index.add_any(id, rule.alternatives, rule.exceptions)
         model[id] = rule
       }
       :remove(id) => {
@@ -79,15 +97,18 @@ test "after any adds and removals, the answers are those of testing every rule" 
   expect answers(index) == model_answers(model)
 }
 
-test "insertion order never matters" (rules: List<Rule>, seed: u64) {
-  var ids = List.filled_by(rules.size, id => id), rng = random.new(seed), shuffled = Index.new()
+test "insertion order never matters" (clauses: List<Clause<Field, Small>>, seed: u64) {
+  var ids = List.filled_by(clauses.size, id => id), rng = random.new(seed), shuffled = Index.new()
   rng.shuffle(edit ids)
-  for id in ids { shuffled.add(id, rules[id]) }
-  expect answers(shuffled) == answers(index_of(rules))
+  for id in ids { shuffled.add(id, clauses[id]) }
+  expect answers(shuffled) == answers(index_of(clauses))
 }
 
-test "adding a new rule and removing it restores every answer" (rules: List<Rule>, extra: Rule) {
-  var index = index_of(rules)
+test "adding a new rule and removing it restores every answer" (
+  clauses: List<Clause<Field, Small>>,
+  extra: Clause<Field, Small>,
+) {
+  var index = index_of(clauses)
   before = answers(index)
   index.add(-1, extra)
   index.remove(-1)
@@ -95,14 +116,14 @@ test "adding a new rule and removing it restores every answer" (rules: List<Rule
 }
 
 test "a missing field fails its conditions, and an empty rule matches everything" (
-  rules: List<Rule>,
+  clauses: List<Clause<Field, Small>>,
 ) {
-  index = index_of(rules + [[]])
+  index = index_of(clauses + [[]])
   for item in all_items() {
     found = index.matches(field => item.get(field))
-    expect found.has(rules.size)
-    for id, rule in rules {
-      if rule.any(condition => not item.has(condition.field())) { expect not found.has(id) }
+    expect found.has(clauses.size)
+    for id, clause in clauses {
+      if clause.any(condition => not item.has(condition.field())) { expect not found.has(id) }
     }
   }
 }
@@ -132,59 +153,17 @@ test "the answers stay right as a thousand rules come and go" {
       expect index.remove(id)
     } else {
       size = rng.below(5)
-      model[id] = List.filled_by(size, _ => random_condition(edit rng))
-      index.add(id, model[id])
+      clause = List.filled_by(size, _ => random_condition(edit rng))
+      index.add(id, clause)
+      model[id] = Rule { alternatives: [clause] }
     }
 
     if step % 2000 == 0 { expect answers(index) == model_answers(model) }
   }
 }
 
-type Clauses { alternatives: List<Rule>, exceptions: List<Rule> }
-
-fn any_holds(clauses: [Rule], item: Item) -> Bool {
-  clauses.any(clause => clause.all(condition => holds(condition, item)))
-}
-
-fn Clauses.holds_for(self, item: Item) -> Bool {
-  any_holds(@alternatives, item) and not any_holds(@exceptions, item)
-}
-
-type ClauseStep = add(Small, Rule) | add_any(Small, Clauses) | remove(Small)
-
-test "the answers are those of testing every rule, as rules of both sorts come and go" (
-  steps: List<ClauseStep>,
-) {
-  set_time_limit(120s)
-  var index = Index.new(), model = Map<Int, Clauses>()
-  for step in steps {
-    match step {
-      :add(id, rule) if model.has(id) => expect index.add(id, rule) fails ruleindex.DuplicateId {}
-      :add(id, rule) => {
-        index.add(id, rule)
-        model[id] = Clauses { alternatives: [rule], exceptions: [] }
-      }
-      :add_any(id, rule) if model.has(id) => expect index.add_any(
-        id, rule.alternatives, rule.exceptions,
-      ) fails ruleindex.DuplicateId {}
-      :add_any(id, rule) => {
-        index.add_any(id, rule.alternatives, rule.exceptions)
-        model[id] = rule
-      }
-      :remove(id) => {
-        expect index.remove(id) == (model.swap_remove(id) is not none)
-      }
-    }
-
-    expect index.size() == model.size
-  }
-
-  ids = model.keys().sorted()
-  expect answers(index) == all_items().map(item => ids.filter(id => model[id].holds_for(item)))
-}
-
 test "listing fields gives the answers of testing every rule on an item that has only those" (
-  rules: List<Clauses>,
+  rules: List<Rule>,
   fields: List<Field>,
 ) {
   set_time_limit(120s)
@@ -197,7 +176,7 @@ test "listing fields gives the answers of testing every rule on an item that has
   }
 }
 
-test "the order of a rule's clauses never matters, and nor do repeats" (rule: Clauses, seed: u64) {
+test "the order of a rule's clauses never matters, and nor do repeats" (rule: Rule, seed: u64) {
   var rng = random.new(seed), index = Index.new()
   var alternatives = rule.alternatives + rule.alternatives
   var exceptions = rule.exceptions + rule.exceptions
