@@ -1,15 +1,9 @@
-// Checks that a query pays for a long value about once, and not again for each rule.
+// Checks NOTES.md's rule 11: a query pays for a long value about once, and not again for each rule.
 import ruleindex { Clause, Condition, RuleIndex, Scalar, ScalarIndex }
+import ./helpers/timing { best_of, check_within, time_of }
 
-// The least time that a query took, over enough tries that a busy machine won't show in it.
 fn best_time(query: fn() -> List<Int>) -> Duration {
-  times = List.filled_by(20, _ => {
-    start = Clock.monotonic()
-    _ = query()
-    Clock.monotonic() - start
-  })
-
-  times.min() else never
+  best_of(20, () => time_of(() => { _ = query() }))
 }
 
 // A router's rules all leave out the same noise. The query is given an event's message.
@@ -19,10 +13,7 @@ fn check_noise(rule_count: Int, query: fn(Str) -> List<Int>) {
   if query("noise8") != [] { panic("an exception was missed") }
 
   times = messages.map(message => best_time(() => query(message)))
-  if times[1] > times[0] + 5ms {
-    Log.line("the messages took {times}")
-    panic("a long message stalled the router")
-  }
+  check_within(times[1], times[0] + 5ms, "a long message stalled the router")
 }
 
 fn check_router(noise_count: Int) {
@@ -107,10 +98,9 @@ fn check_every_condition<Value: Key + Ordered + Copy + Owned>(name: Str, make: f
         time = query_time(many, is_listed, long)
 
         // Paying for each rule would make it 100 times or more.
-        if time > (once + usual) * 10 {
-          Log.line("{name}, condition {at} as an {place}, took {time}, against {once} and {usual}")
-          panic("a query paid for a long value again for each rule")
-        }
+        fault =
+          "a query paid for long {name} again for each rule, with condition {at} as an {place}"
+        check_within(time, (once + usual) * 10, fault)
       }
     }
   }
