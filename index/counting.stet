@@ -20,15 +20,3 @@ internal proof fn counts_one_more(
   require not fewer(extra), every item in items { more(item) == (item == extra or fewer(item)) }
   claim items.count(more) == items.count(fewer) + items.count_of(extra)
 }
-
-// The same, if the second test may pass other items too.
-internal proof fn counts_at_least(
-  items: [u32],
-  extra: u32,
-  fewer: fn(u32) -> Bool,
-  more: fn(u32) -> Bool,
-) {
-  require not fewer(extra), every item in items { more(item) or not fewer(item) }
-  claim items.count(more)
-    >= items.count(fewer) + if more(extra) { items.count_of(extra) } else { 0 }
-}

@@ -2,7 +2,7 @@
 // in them.
 import ./condition { Condition, satisfies_by_kind }
 import ./counter { Counter }
-import ./counting { counts_at_least, counts_one_more, has_no_repeats }
+import ./counting { counts_one_more, has_no_repeats }
 import ./field_sets { FieldBits, FieldSets, spells }
 import ./field_table { FieldTable }
 import ./hits { Hits, in_bitmaps }

@@ -55,13 +55,6 @@ proof fn sees_next_bitmap<Field: Key + Copy + Owned, Value: Key + Ordered + Copy
   claim fields.seen_with_bitmap(slot, shortcut, at + 1)
     >= fields.seen_with_bitmap(slot, earlier, passed)
       + Int(hit_bitmap and fields.numbers_of(slot).has(number))
-
-  counts_at_least(
-    fields.numbers_of(slot),
-    number,
-    each => fields.table.is_among_first(passed, each) and not earlier.lacks_bitmap(each),
-    each => fields.table.is_among_first(at + 1, each) and not shortcut.lacks_bitmap(each),
-  )
 }
 
 // An early field that hit no bitmap leaves each alternative that names it short of one.
@@ -156,7 +149,6 @@ proof fn can_be_counted<Field: Key + Copy + Owned, Value: Key + Ordered + Copy +
 ) {
   require every slot: Slot { fields.bounds_slot(slot, query, shortcut, passed) }
   claim every slot: Slot { fields.is_countable(slot, query, shortcut) } by {
-    unfold fields.bounds_slot(slot, query, shortcut, passed)
     misses_a_bitmap(fields, slot, shortcut, passed)
   }
 }
